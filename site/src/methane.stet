@@ -1,7 +1,7 @@
 // What a gas meter gives for one probe, and how that's read and written.
 import json { Json }
 
-type Hundredths = Decimal(2)
+pub type Hundredths = Decimal(2)
 
 // Methane as a percentage by volume.
 pub type Percent = Hundredths where 0 <= it <= 100

@@ -1,0 +1,46 @@
+// The site, its limits and its probes, which carry over from one quarter to the next.
+import json { Json }
+import ./methane { Percent }
+
+pub table Zone | label: Str {
+  boundary     | "Boundary"
+  building     | "Building"
+}
+
+// The defaults are methane's lower explosive limit, and a quarter of it.
+pub data Limits { boundary: Percent = 5, building: Percent = 1.25 }
+
+pub fn Limits.of(self, zone: Zone) -> edit Percent {
+  match zone {
+    :boundary => @boundary
+    :building => @building
+  }
+}
+
+// The name goes inside citations, where brackets and commas have meanings of their own.
+pub type ProbeName = Text
+  where not it.is_blank() and it.bytes.all(byte => byte is not '[' | ']' | ',' | '\n')
+
+pub data Probe { key id: Int, name: ProbeName, location: Text = "", zone: Zone = :boundary }
+
+pub data Letterhead { site: Text = "", permit: Text = "", technician: Text = "" }
+pub Letterhead is Json
+
+// Meters and people spell one probe as GP-4, gp 4 and GP04, and those all have the same key.
+pub fn name_key(name: Str) -> Text {
+  var runs = "", was_digit = false
+  for char in name.lower_ascii().chars {
+    if char.is_digit() != was_digit { runs.push(' ') }
+    runs.push_char(if char is '-' | '_' | '#' { ' ' } else { char })
+    was_digit = char.is_digit()
+  }
+
+  runs.words()
+    .list()
+    .map(run => if run.to_int() is some(number) { "{number}" } else { "{run}" })
+    .join(" ")
+}
+
+expect name_key("GP-04") == name_key("gp4")
+expect name_key("GP-1-1") != name_key("GP-11")
+expect name_key("GP-4A") != name_key("GP-4")

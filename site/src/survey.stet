@@ -1,0 +1,131 @@
+// One quarter's visits and readings. Each number is kept here once, and the prose, the tables and
+// the charts are all drawn from its cells.
+import time { Date }
+import ./calendar { Quarter }
+import ./landfill { Limits, Probe, ProbeName, name_key }
+import ./methane { Percent, Reading }
+
+pub data Visit { key id: Int, date: Date, conditions: Text = "" }
+
+// Where a reading belongs, by the ids of its probe and its visit.
+pub data Spot { probe: Int, visit: Int }
+
+// A reading, with all that a sentence about it might rely on.
+pub data Cell { key spot: Spot, probe: Text, date: Date, reading: Reading, limit: Percent }
+
+pub fn Cell.is_high(self) -> Bool { @reading.is_over(@limit) }
+
+pub fn Cell.is_read(self) -> Bool { @reading is :measured(_) }
+
+pub fn Cell.label(self) -> Text { "{@probe}, {calendar.short_date(@date)}" }
+
+pub type Refusal = outside_quarter(Quarter) | date_taken | name_taken
+
+pub fn Refusal.message(self) -> Text {
+  match self {
+    :outside_quarter(quarter) => "This report covers {quarter.span()}."
+    :date_taken => "There is already a visit on that date."
+    :name_taken => "Another probe has that name."
+  }
+}
+
+pub type Survey {
+  pub readonly quarter: Quarter,
+  pub limits: Limits = Limits {},
+  pub readonly probes: List<Probe> = [],
+  pub readonly visits: List<Visit> = [],
+  readings: Map<Spot, Reading> = Map(),
+  next_probe_id: Int = 1,
+}
+  claim every visit in @visits { @quarter.has(visit.date) }
+
+pub fn Survey.new(quarter: Quarter) -> Survey { Survey { quarter } }
+
+pub fn Survey.reading(self, spot: Spot) -> Reading { @readings.get(spot) else :unread(:missing) }
+
+pub fn Survey.record(edit self, spot: Spot, reading: Reading) {
+  claim @reading(spot) == reading
+  claim every other: Spot {
+    other == spot or @reading(other) == (old self).reading(other)
+  }
+
+  if reading == :unread(:missing) { @readings.swap_remove(spot) } else { @readings[spot] = reading }
+}
+
+pub fn Survey.cell(self, probe: Probe, visit: Visit) -> Cell {
+  spot = Spot { probe: probe.id, visit: visit.id }
+  Cell {
+    spot,
+    probe: probe.name,
+    date: visit.date,
+    reading: @reading(spot),
+    limit: @limits.of(probe.zone),
+  }
+}
+
+// Every probe at every visit, whether or not it was read, from the first visit to the last.
+pub fn Survey.cells(self) -> List<Cell> {
+  @visits.flat_map(visit => @probes.map(probe => @cell(probe, visit)))
+}
+
+pub fn Survey.probe(self, id: Int) -> Probe? { @probes.first_where(probe => probe.id == id) }
+
+pub fn Survey.probe_named(self, name: Str) -> Probe? {
+  wanted = name_key(name)
+  @probes.first_where(probe => name_key(probe.name) == wanted)
+}
+
+pub fn Survey.add_probe(edit self, name: ProbeName) -> Int {
+  if @probe_named(name) is not none { fail Refusal.name_taken }
+  id = @next_probe_id
+  @probes.push(Probe { id, name })
+  @next_probe_id += 1
+  id
+}
+
+pub fn Survey.update_probe(edit self, changed: Probe) {
+  if @probe_named(changed.name) is some(other) and other.id != changed.id {
+    fail Refusal.name_taken
+  }
+
+  at = @probes.find_where(probe => probe.id == changed.id) else return
+  @probes[at] = changed
+}
+
+pub fn Survey.remove_probe(edit self, id: Int) {
+  @probes.retain(probe => probe.id != id)
+  @readings.retain((spot, _) => spot.probe != id)
+}
+
+pub fn Survey.visit(self, id: Int) -> Visit? { @visits.first_where(visit => visit.id == id) }
+
+pub fn Survey.visit_on(self, date: Date) -> Visit? {
+  @visits.first_where(visit => visit.date == date)
+}
+
+// A visit takes the lowest free id, so sentences about last quarter's first visit find this one's.
+pub fn Survey.add_visit(edit self, date: Date) -> Int {
+  @check_free(date)
+  var id = 1
+  while @visit(id) is not none { id += 1 }
+  @visits.push(Visit { id, date })
+  @visits.sort_by(visit => visit.date)
+  id
+}
+
+pub fn Survey.update_visit(edit self, changed: Visit) {
+  at = @visits.find_where(visit => visit.id == changed.id) else return
+  if changed.date != @visits[at].date { @check_free(changed.date) }
+  @visits[at] = changed
+  @visits.sort_by(visit => visit.date)
+}
+
+pub fn Survey.remove_visit(edit self, id: Int) {
+  @visits.retain(visit => visit.id != id)
+  @readings.retain((spot, _) => spot.visit != id)
+}
+
+fn Survey.check_free(self, date: Date) {
+  if not @quarter.has(date) { fail Refusal.outside_quarter(@quarter) }
+  if @visit_on(date) is not none { fail Refusal.date_taken }
+}
