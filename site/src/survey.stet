@@ -63,6 +63,10 @@ pub fn Survey.cell(self, probe: Probe, visit: Visit) -> Cell {
   }
 }
 
+pub fn Survey.cell_at(self, spot: Spot) -> Cell? {
+  @cell(try @probe(spot.probe), try @visit(spot.visit))
+}
+
 // Every probe at every visit, whether or not it was read, from the first visit to the last.
 pub fn Survey.cells(self) -> List<Cell> {
   @visits.flat_map(visit => @probes.map(probe => @cell(probe, visit)))

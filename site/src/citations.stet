@@ -1,0 +1,98 @@
+// What a sentence can cite, and which readings each citation leans on.
+import ./calendar
+import ./landfill { Zone }
+import ./methane { Percent, percent }
+import ./statistics
+import ./survey { Cell, Spot, Survey }
+import ./wording { counted, listed }
+
+pub type Citation =
+  | reading(Spot)
+  | figure(Statistic, Scope)
+  | limit(Zone)
+  | visit_date(Int)
+  | visit_count
+  | probe_count
+  | quarter
+
+pub table Statistic | label: Str {
+  highest           | "highest"
+  where_highest     | "where highest"
+  when_highest      | "when highest"
+  average           | "average"
+  lowest            | "lowest"
+  over_limit        | "readings over limit"
+  taken             | "readings taken"
+  missed            | "readings missed"
+}
+
+pub type Scope = quarter | probe(Int) | visit(Int)
+
+pub fn Scope.has(self, spot: Spot) -> Bool {
+  match self {
+    :quarter => true
+    :probe(id) => spot.probe == id
+    :visit(id) => spot.visit == id
+  }
+}
+
+// What a citation prints, and the readings behind it. Facts that print alike can still differ, as
+// when the highest moves to another probe, or a limit is lowered under a reading.
+pub data Fact { text: Text, basis: List<Cell> = [] }
+
+// Returns none if the survey doesn't have the probe or the visit that's cited.
+pub fn Citation.fact(self, survey: Survey) -> Fact? {
+  match self {
+    :reading(spot) => {
+      cell = try survey.cell_at(spot)
+      Fact { text: cell.reading.in_words(), basis: [cell] }
+    }
+    :figure(statistic, scope) => {
+      if scope is :probe(id) and survey.probe(id) is none { return none }
+      if scope is :visit(id) and survey.visit(id) is none { return none }
+      cells = cells_in(survey, scope)
+      Fact { text: statistic.text(cells), basis: statistic.basis(cells) }
+    }
+    :limit(zone) => Fact { text: percent(survey.limits.of(zone)) }
+    :visit_date(id) => Fact { text: calendar.long_date((try survey.visit(id)).date) }
+    :visit_count => Fact { text: counted(survey.visits.size, "visit") }
+    :probe_count => Fact { text: counted(survey.probes.size, "probe") }
+    :quarter => Fact { text: survey.quarter.in_words() }
+  }
+}
+
+pub fn cells_in(survey: Survey, scope: Scope) -> List<Cell> {
+  survey.cells().filter(cell => scope.has(cell.spot))
+}
+
+// The cells that decide this figure. The highest leans on every reading that ties for it.
+pub fn Statistic.basis(self, cells: [Cell]) -> List<Cell> {
+  match self {
+    :highest | :where_highest | :when_highest => at_level(cells, statistics.highest(cells))
+    :lowest => at_level(cells, statistics.lowest(cells))
+    :average => cells.filter(cell => cell.is_read())
+    :over_limit => cells.filter(cell => cell.is_high())
+    :missed => cells.filter(cell => not cell.is_read())
+    :taken => []
+  }
+}
+
+fn at_level(cells: [Cell], level: Percent?) -> List<Cell> {
+  cells.filter(cell => cell.reading.level() == level)
+}
+
+pub fn Statistic.text(self, cells: [Cell]) -> Text {
+  basis = @basis(cells)
+  taken = basis.filter(cell => cell.is_read())
+  match self {
+    :highest => level_or_unread(statistics.highest(cells))
+    :lowest => level_or_unread(statistics.lowest(cells))
+    :average => level_or_unread(statistics.average(cells))
+    :where_highest => listed(taken.map(cell => cell.probe)) else "no probe"
+    :when_highest => listed(taken.map(cell => calendar.long_date(cell.date))) else "no date"
+    :over_limit | :missed => counted(basis.size, "reading")
+    :taken => counted(cells.count(cell => cell.is_read()), "reading")
+  }
+}
+
+fn level_or_unread(level: Percent?) -> Text { percent(level else return "unread") }

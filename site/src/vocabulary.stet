@@ -1,0 +1,63 @@
+// The names that citations go by between square brackets, such as [highest at GP-4]. Sentences keep
+// ids and not names, so a citation follows a probe that's renamed or a visit that's redated.
+import ./calendar
+import ./citations { Citation, Statistic }
+import ./landfill { Zone }
+import ./survey { Survey }
+
+pub fn name_of(citation: Citation, survey: Survey) -> Text {
+  match citation {
+    :reading(spot) => "{probe_name(spot.probe, survey)}, {visit_name(spot.visit, survey)}"
+    :figure(statistic, :quarter) => statistic.label
+    :figure(statistic, :probe(id)) => "{statistic.label} at {probe_name(id, survey)}"
+    :figure(statistic, :visit(id)) => "{statistic.label} on {visit_name(id, survey)}"
+    :limit(zone) => "{zone.name} limit"
+    :visit_date(id) => visit_name(id, survey)
+    :visit_count => "visits made"
+    :probe_count => "probes on site"
+    :quarter => "quarter"
+  }
+}
+
+fn probe_name(id: Int, survey: Survey) -> Text {
+  (survey.probe(id) else return "removed probe {id}").name
+}
+
+fn visit_name(id: Int, survey: Survey) -> Text {
+  calendar.short_date((survey.visit(id) else return "visit {id}").date)
+}
+
+// All that can be cited, with the likeliest first.
+pub fn catalog(survey: Survey) -> List<Citation> {
+  var all = Statistic.all.map(statistic => Citation.figure(statistic, :quarter))
+  for zone in Zone.all { all.push(:limit(zone)) }
+  all.extend([:quarter, :visit_count, :probe_count])
+  for visit in survey.visits { all.push(:visit_date(visit.id)) }
+  for cell in survey.cells() { all.push(:reading(cell.spot)) }
+  for statistic in Statistic.all {
+    if statistic != :where_highest {
+      for probe in survey.probes { all.push(:figure(statistic, :probe(probe.id))) }
+    }
+
+    if statistic != :when_highest {
+      for visit in survey.visits { all.push(:figure(statistic, :visit(visit.id))) }
+    }
+  }
+
+  all
+}
+
+// The citations whose names have a word that starts with each typed one. Those that have them
+// side by side come first, so that "GP-2 nov" offers GP-2 before GP-1's reading on Nov 2.
+pub fn search(typed: Str, survey: Survey) -> List<Citation> {
+  wanted = landfill.name_key(typed.replace(",", " "))
+  var found = List<(Bool, Citation)>()
+  for citation in catalog(survey) {
+    name = " {landfill.name_key(name_of(citation, survey).replace(",", " "))} "
+    if wanted.words().list().all(word => name.contains(" {word}")) {
+      found.push((not name.contains(" {wanted}"), citation))
+    }
+  }
+
+  found.sorted_by(entry => entry.0).map(entry => entry.1)
+}

@@ -1,0 +1,34 @@
+// Small pieces of English.
+
+const small_numbers: List<Text> = [
+  "no", "one", "two", "three", "four", "five", "six", "seven", "eight", "nine",
+]
+
+// A count brings its noun along, so that a correction can't leave "one readings" in a sentence.
+pub fn counted(count: Size, noun: Str) -> Text {
+  number = small_numbers.get(count) else "{count}"
+  if count == 1 { "{number} {noun}" } else { "{number} {noun}s" }
+}
+
+// Gives each name once, as in "A, B and C".
+pub fn listed(names: [Text]) -> Text? {
+  var distinct = List<Text>()
+  for name in names {
+    if not distinct.has(name) { distinct.push(name) }
+  }
+
+  last = try distinct.pop()
+  if distinct.is_empty() { last } else { "{distinct.join(", ")} and {last}" }
+}
+
+pub fn capitalized(text: Str) -> Text {
+  first = text.first_bytes(1)
+  "{first.upper_ascii()}{text[first.size..]}"
+}
+
+expect [0, 1, 9, 10].map(count => counted(count, "day"))
+  == ["no days", "one day", "nine days", "10 days"]
+
+expect listed(["A", "B", "A", "C"]) == "A, B and C"
+expect listed([]) is none
+expect capitalized("one day") == "One day" and capitalized("") == "" and capitalized("é") == "é"
