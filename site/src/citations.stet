@@ -42,6 +42,10 @@ pub data Fact { text: Text, basis: List<Cell> = [] }
 
 // Returns none if the survey doesn't have the probe or the visit that's cited.
 pub fn Citation.fact(self, survey: Survey) -> Fact? {
+  claim if result is some(fact) {
+    every cell in fact.basis { survey.agrees_with(cell) }
+  }
+
   match self {
     :reading(spot) => {
       cell = try survey.cell_at(spot)
@@ -67,6 +71,8 @@ pub fn cells_in(survey: Survey, scope: Scope) -> List<Cell> {
 
 // The cells that decide this figure. The highest leans on every reading that ties for it.
 pub fn Statistic.basis(self, cells: [Cell]) -> List<Cell> {
+  claim every cell in result { cells.has(cell) }
+
   match self {
     :highest | :where_highest | :when_highest => at_level(cells, statistics.highest(cells))
     :lowest => at_level(cells, statistics.lowest(cells))

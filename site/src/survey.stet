@@ -67,8 +67,19 @@ pub fn Survey.cell_at(self, spot: Spot) -> Cell? {
   @cell(try @probe(spot.probe), try @visit(spot.visit))
 }
 
+pub spec fn Survey.agrees_with(self, cell: Cell) -> Bool {
+  cell.reading == @reading(cell.spot) and any probe in @probes {
+    probe.id == cell.spot.probe and cell.limit == @limits.of(probe.zone)
+  }
+}
+
 // Every probe at every visit, whether or not it was read, from the first visit to the last.
 pub fn Survey.cells(self) -> List<Cell> {
+  claim every cell in result { @agrees_with(cell) }
+  claim every visit in @visits {
+    every probe in @probes { result.has(@cell(probe, visit)) }
+  }
+
   @visits.flat_map(visit => @probes.map(probe => @cell(probe, visit)))
 }
 

@@ -1,0 +1,70 @@
+// A sentence remembers what each of its citations said when it was last read. Its mark isn't
+// stored, but found by comparing that with the survey, so no way of changing a number can skip it.
+import ./citations { Citation, Fact }
+import ./survey { Spot, Survey }
+import ./vocabulary
+import ./wording
+
+pub data Cite { citation: Citation, seen: Fact? }
+
+pub type Piece = words(Text) | cite(Cite)
+
+// The pieces include any spaces and line breaks that follow the sentence. One that `is_carried`
+// was written for an earlier quarter, and hasn't been reread for this one.
+pub data Sentence { pieces: List<Piece>, is_carried: Bool = false }
+
+pub fn Cite.is_stale(self, survey: Survey) -> Bool {
+  @seen is none or @seen != @citation.fact(survey)
+}
+
+pub fn Sentence.is_marked(self, survey: Survey) -> Bool {
+  @is_carried or @pieces.any(piece => piece is :cite(cite) and cite.is_stale(survey))
+}
+
+// Whether it cites something that the survey doesn't have, which no rereading can make true.
+pub fn Sentence.has_gap(self, survey: Survey) -> Bool {
+  @pieces.any(piece => piece is :cite(cite) and cite.citation.fact(survey) is none)
+}
+
+// The sentence once its author has said that it's still true.
+pub fn Sentence.reread(self, survey: Survey) -> Sentence {
+  claim result.is_marked(survey) == @has_gap(survey)
+
+  Sentence { pieces: @pieces.map(piece => piece.reread(survey)) }
+}
+
+fn Piece.reread(self, survey: Survey) -> Piece {
+  match self {
+    :words(_) => self
+    :cite(cite) => Piece.citing(cite.citation, survey)
+  }
+}
+
+pub fn Piece.citing(citation: Citation, survey: Survey) -> Piece {
+  :cite(Cite { citation, seen: citation.fact(survey) })
+}
+
+pub fn Sentence.cites(self) -> List<Cite> {
+  @pieces.filter_map(piece => if piece is :cite(cite) { some(cite) } else { none })
+}
+
+// The piece as it's typed in the editor.
+pub fn Piece.source(self, survey: Survey) -> Text {
+  match self {
+    :words(words) => words
+    :cite(cite) => "[{vocabulary.name_of(cite.citation, survey)}]"
+  }
+}
+
+pub fn Sentence.source(self, survey: Survey) -> Text {
+  @pieces.map(piece => piece.source(survey)).join("")
+}
+
+// The piece as the report prints it, which is always from the survey and never from what was seen.
+pub fn Sentence.printed_piece(self, index: Size, survey: Survey) -> Text {
+  piece = @pieces[index]
+  :cite(cite) = piece else return piece.source(survey)
+  fact = cite.citation.fact(survey) else return piece.source(survey)
+  is_name = cite.citation is :figure(:where_highest, _)
+  if index == 0 and not is_name { wording.capitalized(fact.text) } else { fact.text }
+}
