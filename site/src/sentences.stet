@@ -9,16 +9,16 @@ pub data Cite { citation: Citation, seen: Fact? }
 
 pub type Piece = words(Text) | cite(Cite)
 
-// The pieces include any spaces and line breaks that follow the sentence. One that `is_carried`
-// was written for an earlier quarter, and hasn't been reread for this one.
-pub data Sentence { pieces: List<Piece>, is_carried: Bool = false }
+// The pieces include any spaces and line breaks that follow the sentence. If it was written for an
+// earlier quarter and hasn't been reread for this one, `carried` is the outline that it came with.
+pub data Sentence { pieces: List<Piece>, carried: Text? = none }
 
 pub fn Cite.is_stale(self, survey: Survey) -> Bool {
   @seen is none or @seen != @citation.fact(survey)
 }
 
 pub fn Sentence.is_marked(self, survey: Survey) -> Bool {
-  @is_carried or @pieces.any(piece => piece is :cite(cite) and cite.is_stale(survey))
+  @carried is not none or @pieces.any(piece => piece is :cite(cite) and cite.is_stale(survey))
 }
 
 // Whether it cites something that the survey doesn't have, which no rereading can make true.
@@ -58,6 +58,11 @@ pub fn Piece.source(self, survey: Survey) -> Text {
 
 pub fn Sentence.source(self, survey: Survey) -> Text {
   @pieces.map(piece => piece.source(survey)).join("")
+}
+
+// The words alone, which stay the same when a citation's name changes.
+pub fn Sentence.outline(self) -> Text {
+  @pieces.map(piece => if piece is :words(words) { words } else { "[]" }).join("").trim()
 }
 
 // The piece as the report prints it, which is always from the survey and never from what was seen.

@@ -1,0 +1,95 @@
+import ./fixtures { day, small_survey, spot }
+import ./landfill { Probe }
+import ./survey { Visit }
+
+const summary = Place.section(:summary)
+const note = Place.probe(1)
+const peak = "It peaked at [highest], well under the limit."
+
+data Desk { survey: Survey, prose: Manuscript }
+
+// A summary whose second sentence has just been marked by a correction.
+fn corrected() -> Desk {
+  var desk = Desk { survey: small_survey(), prose: Manuscript() }
+  _ = desk.write(summary, "It rained. {peak}")
+  desk.survey.record(spot(1, 2), :measured(4.9))
+  desk
+}
+
+fn Desk.write(edit self, place: Place, text: Str) -> List<Bool> {
+  @prose.rewrite(place, text, @survey)
+  @marks(place)
+}
+
+fn Desk.marks(self, place: Place) -> List<Bool> {
+  @prose.at(place).map(sentence => sentence.is_marked(@survey))
+}
+
+test "editing doesn't clear a mark, and rereading does" {
+  var desk = corrected()
+  expect desk.write(summary, "It poured. It peaked at [highest], just under.") == [false, true]
+  desk.prose.reread(summary, 1, desk.survey)
+  expect desk.marks(summary) == [false, false]
+  expect desk.write(summary, "It poured. It peaked at [highest].") == [false, false]
+}
+
+test "a new sentence about the corrected figure isn't marked" {
+  var desk = corrected()
+  expect desk.write(summary, "We saw [highest]. It rained. {peak}") == [false, false, true]
+}
+
+test "a mark survives cutting and pasting, and copying" {
+  var desk = corrected()
+  expect desk.write(note, peak) == [true]
+  _ = desk.write(note, "")
+  expect desk.write(summary, "It rained. ") == [false]
+  expect desk.write(note, "Dry.{peak}") == [true]
+}
+
+test "a sentence that was on the clipboard during a correction is marked when it's pasted" {
+  var desk = corrected()
+  _ = desk.write(note, "It fell to [lowest].")
+  _ = desk.write(note, "")
+  desk.survey.record(spot(3, 1), :measured(0.1))
+  expect desk.write(note, "It fell to [lowest].") == [true]
+}
+
+test "deleting a reread sentence doesn't clear one that starts alike" {
+  var desk = corrected()
+  _ = desk.write(summary, "It peaked at [highest], they said. {peak}")
+  expect desk.write(summary, peak) == [true]
+}
+
+test "a mark survives any one character's being deleted and typed again" {
+  var desk = corrected()
+  text = "It rained. {peak}"
+  at = each(0..text.size)
+  _ = desk.write(summary, "{text[..at]}{text[at + 1..]}")
+  expect desk.write(summary, text) == [false, true]
+}
+
+test "a citation's name follows its probe and its visit" {
+  var desk = corrected()
+  _ = desk.write(note, "[GP-1, Oct 5]")
+  desk.survey.update_probe(Probe { id: 1, name: "GP-1R" })
+  desk.survey.update_visit(Visit { id: 1, date: day(10, 6) })
+  expect desk.prose.source(note, desk.survey) == "[GP-1R, Oct 6]"
+}
+
+test "a citation of a removed probe stays marked until it's taken out" {
+  var desk = corrected()
+  _ = desk.write(note, "It read [GP-2, Nov 9].")
+  desk.survey.remove_probe(2)
+  desk.prose.reread(note, 0, desk.survey)
+  expect desk.write(note, "So it read [removed probe 2, Nov 9].") == [true]
+  expect desk.write(note, "It was abandoned.") == [false]
+}
+
+test "a carried sentence is marked, but not one that's typed in front of it" {
+  var desk = corrected()
+  desk.prose = desk.prose.carried_over()
+  expect desk.marks(summary) == [true, true]
+  for typed in ["O", "Oh", "Oh.", "Oh. "] { _ = desk.write(summary, "{typed}It rained. {peak}") }
+  expect desk.marks(summary) == [false, true, true]
+  expect desk.write(summary, "Oh. It snowed. {peak}") == [false, false, true]
+}
