@@ -8,6 +8,7 @@ import ./wording { counted, listed }
 
 pub type Citation =
   | reading(Spot)
+  | recheck(Spot)
   | figure(Statistic, Scope)
   | limit(Zone)
   | visit_date(Int)
@@ -40,7 +41,7 @@ pub fn Scope.has(self, spot: Spot) -> Bool {
 // when the highest moves to another probe, or a limit is lowered under a reading.
 pub data Fact { text: Text, basis: List<Cell> = [] }
 
-// Returns none if the survey doesn't have the probe or the visit that's cited.
+// Returns none if the survey doesn't have the probe, the visit or the recheck that's cited.
 pub fn Citation.fact(self, survey: Survey) -> Fact? {
   claim if result is some(fact) {
     every cell in fact.basis { survey.agrees_with(cell) }
@@ -50,6 +51,10 @@ pub fn Citation.fact(self, survey: Survey) -> Fact? {
     :reading(spot) => {
       cell = try survey.cell_at(spot)
       Fact { text: cell.reading.in_words(), basis: [cell] }
+    }
+    :recheck(spot) => {
+      cell = try survey.cell_at(spot)
+      Fact { text: percent(try survey.recheck(spot).level), basis: [cell] }
     }
     :figure(statistic, scope) => {
       if scope is :probe(id) and survey.probe(id) is none { return none }

@@ -25,6 +25,10 @@ pub fn Manuscript.new() -> Manuscript { Manuscript {} }
 
 pub fn Manuscript.at(self, place: Place) -> List<Sentence> { @passages.get(place) else [] }
 
+pub fn Manuscript.is_written(self, place: Place) -> Bool {
+  @at(place).any(sentence => not sentence.outline().is_empty())
+}
+
 pub fn Manuscript.source(self, place: Place, survey: Survey) -> Text {
   @at(place).map(sentence => sentence.source(survey)).join("")
 }
@@ -41,7 +45,8 @@ pub fn Manuscript.rewrite(edit self, place: Place, text: Str, survey: Survey) {
   }
 
   for at in changed {
-    origins = @take_originals(drafts[at].source(survey), survey) + replaced
+    var origins = @take_originals(drafts[at].source(survey), survey)
+    origins.extend(replaced)
     inherit(edit drafts[at], origins, survey)
   }
 

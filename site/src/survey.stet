@@ -19,6 +19,9 @@ pub fn Cell.is_read(self) -> Bool { @reading is :measured(_) }
 
 pub fn Cell.label(self) -> Text { "{@probe}, {calendar.short_date(@date)}" }
 
+// A second reading after a high one. Its two halves are entered one at a time.
+pub data Recheck { date: Date? = none, level: Percent? = none }
+
 pub type Refusal = outside_quarter(Quarter) | date_taken | name_taken
 
 pub fn Refusal.message(self) -> Text {
@@ -35,6 +38,7 @@ pub type Survey {
   pub readonly probes: List<Probe> = [],
   pub readonly visits: List<Visit> = [],
   readings: Map<Spot, Reading> = Map(),
+  rechecks: Map<Spot, Recheck> = Map(),
   next_probe_id: Int = 1,
 }
   claim every visit in @visits { @quarter.has(visit.date) }
@@ -51,6 +55,10 @@ pub fn Survey.record(edit self, spot: Spot, reading: Reading) {
 
   if reading == :unread(:missing) { @readings.swap_remove(spot) } else { @readings[spot] = reading }
 }
+
+pub fn Survey.recheck(self, spot: Spot) -> Recheck { @rechecks.get(spot) else Recheck {} }
+
+pub fn Survey.record_recheck(edit self, spot: Spot, recheck: Recheck) { @rechecks[spot] = recheck }
 
 pub fn Survey.cell(self, probe: Probe, visit: Visit) -> Cell {
   spot = Spot { probe: probe.id, visit: visit.id }
@@ -110,6 +118,7 @@ pub fn Survey.update_probe(edit self, changed: Probe) {
 pub fn Survey.remove_probe(edit self, id: Int) {
   @probes.retain(probe => probe.id != id)
   @readings.retain((spot, _) => spot.probe != id)
+  @rechecks.retain((spot, _) => spot.probe != id)
 }
 
 pub fn Survey.visit(self, id: Int) -> Visit? { @visits.first_where(visit => visit.id == id) }
@@ -138,6 +147,7 @@ pub fn Survey.update_visit(edit self, changed: Visit) {
 pub fn Survey.remove_visit(edit self, id: Int) {
   @visits.retain(visit => visit.id != id)
   @readings.retain((spot, _) => spot.visit != id)
+  @rechecks.retain((spot, _) => spot.visit != id)
 }
 
 fn Survey.check_free(self, date: Date) {

@@ -8,6 +8,7 @@ import ./survey { Survey }
 pub fn name_of(citation: Citation, survey: Survey) -> Text {
   match citation {
     :reading(spot) => "{probe_name(spot.probe, survey)}, {visit_name(spot.visit, survey)}"
+    :recheck(spot) => "{name_of(:reading(spot), survey)}, recheck"
     :figure(statistic, :quarter) => statistic.label
     :figure(statistic, :probe(id)) => "{statistic.label} at {probe_name(id, survey)}"
     :figure(statistic, :visit(id)) => "{statistic.label} on {visit_name(id, survey)}"
@@ -33,7 +34,11 @@ pub fn catalog(survey: Survey) -> List<Citation> {
   for zone in Zone.all { all.push(:limit(zone)) }
   all.extend([:quarter, :visit_count, :probe_count])
   for visit in survey.visits { all.push(:visit_date(visit.id)) }
-  for cell in survey.cells() { all.push(:reading(cell.spot)) }
+  for cell in survey.cells() {
+    all.push(:reading(cell.spot))
+    if survey.recheck(cell.spot).level is not none { all.push(:recheck(cell.spot)) }
+  }
+
   for statistic in Statistic.all {
     if statistic != :where_highest {
       for probe in survey.probes { all.push(:figure(statistic, :probe(probe.id))) }

@@ -1,0 +1,36 @@
+// A high reading, and how far it has been answered.
+import ./survey { Cell, Recheck }
+
+// `written_for` is the reading as it stood when the action was first written, or last confirmed.
+pub data FollowUp { cell: Cell, has_action: Bool, recheck: Recheck, written_for: Cell? }
+
+pub table Stage    | label: Str {
+  awaiting_both    | "Awaiting the action taken and a recheck"
+  awaiting_action  | "Awaiting the action taken"
+  awaiting_recheck | "Awaiting a recheck"
+  outdated         | "Changed since it was answered"
+  answered         | "Answered"
+}
+
+pub fn FollowUp.stage(self) -> Stage { stage_of(@has_action, @is_rechecked(), @is_outdated()) }
+
+table stage_of(has_action: Bool, is_rechecked: Bool, is_outdated: Bool) -> Stage {
+  false | false | _     => :awaiting_both
+  false | true  | _     => :awaiting_action
+  true  | false | _     => :awaiting_recheck
+  true  | true  | true  => :outdated
+  true  | true  | false => :answered
+}
+
+pub fn FollowUp.is_rechecked(self) -> Bool {
+  @recheck.level is not none and @recheck.date is some(date) and date >= @cell.date
+}
+
+pub fn FollowUp.is_still_high(self) -> Bool {
+  @recheck.level is some(level) and level > @cell.limit
+}
+
+// An action that was enough for 5.1% may not be for 51%, even if its words cite nothing.
+fn FollowUp.is_outdated(self) -> Bool {
+  @written_for is some(then) and (then.reading != @cell.reading or then.limit != @cell.limit)
+}

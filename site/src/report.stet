@@ -1,0 +1,132 @@
+// A quarter's whole report, and the rule for when it's a draft.
+import ./calendar { Quarter }
+import ./follow_up { FollowUp }
+import ./landfill { Letterhead }
+import ./manuscript { Manuscript, Place }
+import ./sentences { Sentence }
+import ./survey { Cell, Spot, Survey }
+
+pub type Report {
+  pub letterhead: Letterhead = Letterhead {},
+  pub survey: Survey,
+  pub readonly prose: Manuscript,
+  // The reading that each action was written for.
+  actions_for: Map<Spot, Cell> = Map(),
+}
+
+// A sentence that needs rereading, and where it is.
+pub data Mark { place: Place, index: Size, sentence: Sentence }
+
+pub fn Report.new(quarter: Quarter) -> Report {
+  Report { survey: Survey(quarter), prose: Manuscript() }
+}
+
+pub fn Report.is_draft(self) -> Bool {
+  spec has_marked_sentence = any place in @places() {
+    any sentence in @prose.at(place) { sentence.is_marked(@survey) }
+  }
+
+  spec has_unanswered_reading = any cell in @survey.cells() {
+    cell.reading is :measured(level) and level > cell.limit and not @answers(cell)
+  }
+
+  claim result == (has_marked_sentence or has_unanswered_reading)
+
+  not @marks().is_empty() or not @unanswered().is_empty()
+}
+
+spec fn Report.answers(self, cell: Cell) -> Bool {
+  recheck = @survey.recheck(cell.spot)
+  then = @actions_for.get(cell.spot) else cell
+  @prose.is_written(:action(cell.spot))
+    and then.reading == cell.reading
+    and then.limit == cell.limit
+    and recheck.level is not none
+    and recheck.date is some(date)
+    and not (date < cell.date)
+}
+
+// The harm to rule out is a final report that passes over a dangerous reading.
+pub proof fn a_final_report_hides_no_high_reading(report: Report) {
+  require not report.is_draft()
+  claim every visit in report.survey.visits {
+    every probe in report.survey.probes {
+      spot = Spot { probe: probe.id, visit: visit.id }
+      if report.survey.reading(spot) is :measured(level)
+          and level > report.survey.limits.of(probe.zone) {
+        report.prose.is_written(:action(spot)) and report.survey.recheck(spot).level is not none
+      }
+    }
+  }
+}
+
+// The passages that the report prints, in order. The action for a reading that's no longer high is
+// left out, but is kept in case that correction was itself a slip.
+pub fn Report.places(self) -> List<Place> {
+  var places: List<Place> = [:section(:summary), :section(:visits), :section(:probes)]
+  places.extend(@survey.probes.map(probe => Place.probe(probe.id)))
+  places.push(:section(:follow_up))
+  places.extend(@follow_ups().map(follow_up => Place.action(follow_up.cell.spot)))
+  places
+}
+
+pub fn Report.marks(self) -> List<Mark> {
+  claim result.is_empty() == every place in @places() { @marks_at(place).is_empty() }
+
+  @places().flat_map(place => @marks_at(place))
+}
+
+pub fn Report.marks_at(self, place: Place) -> List<Mark> {
+  claim result.size == @prose.at(place).count(sentence => sentence.is_marked(@survey))
+
+  var marks = List<Mark>()
+  for index, sentence in @prose.at(place) {
+    if sentence.is_marked(@survey) { marks.push(Mark { place, index, sentence }) }
+  }
+
+  marks
+}
+
+pub fn Report.follow_ups(self) -> List<FollowUp> {
+  spec high =
+    @survey.cells().filter(cell => cell.reading is :measured(level) and level > cell.limit)
+  claim result.map(follow_up => follow_up.cell) == high
+
+  @survey.cells().filter(cell => cell.is_high()).map(cell => FollowUp {
+    cell,
+    has_action: @prose.is_written(:action(cell.spot)),
+    recheck: @survey.recheck(cell.spot),
+    written_for: @actions_for.get(cell.spot),
+  })
+}
+
+pub fn Report.unanswered(self) -> List<FollowUp> {
+  @follow_ups().filter(follow_up => follow_up.stage() != :answered)
+}
+
+pub fn Report.write(edit self, place: Place, text: Str) {
+  @prose.rewrite(place, text, @survey)
+  if place is :action(spot) and not @actions_for.has(spot) { @confirm_action(spot) }
+}
+
+pub fn Report.reread(edit self, place: Place, index: Size) { @prose.reread(place, index, @survey) }
+
+pub fn Report.confirm_action(edit self, spot: Spot) {
+  @actions_for[spot] = @survey.cell_at(spot) else return
+}
+
+pub fn Report.remove_probe(edit self, id: Int) {
+  @survey.remove_probe(id)
+  @prose.retain(place => place != :probe(id))
+  @remove_actions(spot => spot.probe == id)
+}
+
+pub fn Report.remove_visit(edit self, id: Int) {
+  @survey.remove_visit(id)
+  @remove_actions(spot => spot.visit == id)
+}
+
+fn Report.remove_actions(edit self, is_removed: fn(Spot) -> Bool) {
+  @prose.retain(place => not (place is :action(spot) and is_removed(spot)))
+  @actions_for.retain((spot, _) => not is_removed(spot))
+}

@@ -1,0 +1,72 @@
+import ./fixtures { day, small_survey, spot }
+import ./follow_up { Stage }
+import ./survey { Recheck }
+
+const high = Spot { probe: 1, visit: 2 }
+
+fn with_high_reading() -> Report {
+  var report = Report(small_survey().quarter)
+  report.survey = small_survey()
+  report.survey.record(high, :measured(6))
+  report
+}
+
+fn answered() -> Report {
+  var report = with_high_reading()
+  report.write(:action(high), "We opened the well.")
+  report.survey.record_recheck(high, Recheck { date: day(11, 9), level: 0 })
+  report
+}
+
+fn stages(report: Report) -> List<Stage> { report.follow_ups().map(it => it.stage()) }
+
+test "a high reading needs words, and a whole recheck that doesn't come before it" {
+  var report = with_high_reading()
+  report.write(:action(high), " \n ")
+  expect stages(report) == [:awaiting_both]
+  report.write(:action(high), "We opened the well.")
+  partial = each(
+    Recheck { date: day(11, 12) },
+    Recheck { level: 2 },
+    Recheck { date: day(11, 8), level: 2 },
+  )
+  report.survey.record_recheck(high, partial)
+  expect stages(report) == [:awaiting_recheck] and report.is_draft()
+  expect stages(answered()) == [:answered] and not answered().is_draft()
+}
+
+test "correcting a high reading reopens its answer, even after the action is edited" {
+  var report = answered()
+  report.survey.record(high, :measured(60))
+  report.write(:action(high), "We opened the well!")
+  expect stages(report) == [:outdated] and report.is_draft()
+  report.confirm_action(high)
+  expect not report.is_draft()
+}
+
+test "an action that's no longer printed doesn't keep the report a draft, and isn't lost" {
+  var report = answered()
+  report.write(:action(high), "We saw [GP-1, Nov 9], and then [GP-1, Nov 9, recheck].")
+  report.survey.record(high, :measured(0.6))
+  expect stages(report).is_empty() and not report.is_draft()
+  report.survey.record(high, :measured(6))
+  expect stages(report) == [:answered] and not report.is_draft()
+  report.survey.record_recheck(high, Recheck { date: day(11, 9), level: 4 })
+  expect report.marks().size == 1
+}
+
+test "a new visit doesn't inherit the answer of one that was removed" {
+  var report = answered()
+  report.remove_visit(2)
+  report.survey.record(spot(1, report.survey.add_visit(day(11, 2))), :measured(6))
+  expect stages(report) == [:awaiting_both]
+}
+
+test "a marked sentence makes a draft wherever it's printed" {
+  var report = answered()
+  place = each(Place.section(each(manuscript.Section.all)), :probe(3), :action(high))
+  report.write(place, "It fell to [lowest].")
+  expect not report.is_draft()
+  report.survey.record(spot(3, 1), :unread(:flooded))
+  expect report.is_draft()
+}
