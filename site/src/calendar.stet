@@ -1,5 +1,4 @@
 // Quarters, and dates as an American field sheet has them.
-import json { Json }
 import time { Date }
 
 const months: List<Text> = [
@@ -13,7 +12,7 @@ pub type Year = Int where 1 <= it <= 9999
 pub type QuarterNumber = Int where 1 <= it <= 4
 
 pub data Quarter { year: Year, number: QuarterNumber }
-pub Quarter is Json, Ordered
+pub Quarter is Ordered
 
 pub fn Quarter.has(self, date: Date) -> Bool {
   date.year == @year and (date.month + 2) / 3 == @number

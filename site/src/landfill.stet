@@ -1,5 +1,4 @@
 // The site, its limits and its probes, which carry over from one quarter to the next.
-import json { Json }
 import ./methane { Percent }
 
 pub table Zone | label: Str {
@@ -24,7 +23,6 @@ pub type ProbeName = Text
 pub data Probe { key id: Int, name: ProbeName, location: Text = "", zone: Zone = :boundary }
 
 pub data Letterhead { site: Text = "", permit: Text = "", technician: Text = "" }
-pub Letterhead is Json
 
 // Meters and people spell one probe as GP-4, gp 4 and GP04, and those all have the same key.
 pub fn name_key(name: Str) -> Text {

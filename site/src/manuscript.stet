@@ -1,5 +1,6 @@
 // All of the prose. A passage is parsed afresh at every key, and the work here is to carry each
 // sentence's mark across that, so that fixing a typo or moving a sentence doesn't clear it.
+import json { Json }
 import ./citations { Citation }
 import ./parsing
 import ./sentences { Cite, Sentence }
@@ -20,6 +21,8 @@ pub type Manuscript {
   // Sentences that have been cut, in case they're pasted back.
   cuttings: List<Sentence> = [],
 }
+
+pub Manuscript is Json
 
 pub fn Manuscript.new() -> Manuscript { Manuscript {} }
 

@@ -1,5 +1,4 @@
 // What a gas meter gives for one probe, and how that's read and written.
-import json { Json }
 
 pub type Hundredths = Decimal(2)
 
@@ -8,7 +7,6 @@ pub type Percent = Hundredths where 0 <= it <= 100
 
 // An unread probe holds no number, so no sum or chart can take it for zero.
 pub type Reading = measured(Percent) | unread(Reason)
-pub Reading is Json
 
 pub table Reason | label: Str {
   flooded        | "flooded"

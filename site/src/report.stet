@@ -1,4 +1,5 @@
 // A quarter's whole report, and the rule for when it's a draft.
+import json { Json }
 import ./calendar { Quarter }
 import ./follow_up { FollowUp }
 import ./landfill { Letterhead }
@@ -13,6 +14,8 @@ pub type Report {
   // The reading that each action was written for.
   actions_for: Map<Spot, Cell> = Map(),
 }
+
+pub Report is Json
 
 // A sentence that needs rereading, and where it is.
 pub data Mark { place: Place, index: Size, sentence: Sentence }

@@ -73,3 +73,17 @@ pub fn Sentence.printed_piece(self, index: Size, survey: Survey) -> Text {
   is_name = cite.citation is :figure(:where_highest, _)
   if index == 0 and not is_name { wording.capitalized(fact.text) } else { fact.text }
 }
+
+// The positions of each paragraph's sentences. Any line break starts a new paragraph.
+pub fn paragraphs(passage: [Sentence]) -> List<List<Size>> {
+  var all = List<List<Size>>(), current = List<Size>()
+  for index, sentence in passage {
+    if not sentence.outline().is_empty() { current.push(index) }
+    if sentence.pieces.last() is some(:words(words)) and words.has('\n') {
+      all.push(replace(edit current, []))
+    }
+  }
+
+  all.push(current)
+  all.filter(paragraph => not paragraph.is_empty())
+}

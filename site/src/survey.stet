@@ -1,5 +1,6 @@
 // One quarter's visits and readings. Each number is kept here once, and the prose, the tables and
 // the charts are all drawn from its cells.
+import json { Json }
 import time { Date }
 import ./calendar { Quarter }
 import ./landfill { Limits, Probe, ProbeName, name_key }
@@ -42,6 +43,8 @@ pub type Survey {
   next_probe_id: Int = 1,
 }
   claim every visit in @visits { @quarter.has(visit.date) }
+
+pub Survey is Json
 
 pub fn Survey.new(quarter: Quarter) -> Survey { Survey { quarter } }
 

@@ -1,0 +1,60 @@
+.paper {
+  container: paper / inline-size;
+  max-width: 54rem;
+  margin-inline: auto;
+  padding: 3rem clamp(1rem, 5.5%, 3.5rem) 3.5rem;
+  background: var(--paper);
+  box-shadow: 0 1px 2px #3a2a1030, 0 10px 30px #3a2a1026;
+  color: var(--ink);
+  font: 1.0625rem / 1.55 var(--font-serif);
+  overflow-wrap: break-word;
+  print-color-adjust: exact;
+}
+
+.masthead {
+  display: flex;
+  flex-wrap: wrap;
+  align-items: center;
+  justify-content: space-between;
+  gap: 1rem;
+  padding-bottom: 1.25rem;
+  border-bottom: 3px double var(--rule-strong);
+}
+
+.masthead > div { flex: 1 1 18rem; min-width: 0; }
+.kicker { color: var(--rust); font-size: 0.8rem; letter-spacing: 0.18em; text-transform: uppercase; }
+.byline { color: var(--faded-ink); font-style: italic; }
+
+.stamp {
+  padding: 0.1em 0.4em 0.1em 0.6em;
+  border: 4px double currentcolor;
+  border-radius: 4px;
+  color: var(--over);
+  font-size: 1.35rem;
+  font-weight: 700;
+  letter-spacing: 0.2em;
+  text-transform: uppercase;
+  rotate: -6deg;
+}
+
+h1, h2, h3 { color: inherit; font-family: inherit; letter-spacing: 0; }
+h1 { margin-block: 0.2rem; font-size: clamp(1.8rem, 6cqi, 2.6rem); font-weight: 400; line-height: 1.1; }
+h2 { margin-bottom: 0.5rem; font-size: 1.5rem; font-weight: 400; }
+h3 { margin-bottom: 0.2rem; font-size: 1.0625rem; font-weight: 700; }
+h3 i { margin-left: 0.3em; color: var(--faded-ink); font-weight: 400; }
+.numeral { margin-right: 0.6em; color: var(--rust); font-style: italic; }
+section { margin-top: 2.25rem; scroll-margin-top: 1.5rem; }
+
+/* A column of text, with a margin beside it for a chart. */
+.spread { display: grid; grid-template-columns: minmax(0, 1fr) 12rem; gap: 0.75rem 2rem; align-items: start; }
+.spread :global(p + p) { margin-top: 0.6em; }
+.entry { margin-top: 1rem; padding-top: 1rem; border-top: 1px solid var(--rule); break-inside: avoid; scroll-margin: 1.5rem; }
+
+@container paper (width < 30rem) {
+  .spread { grid-template-columns: minmax(0, 1fr); }
+}
+
+@media print {
+  .paper { --paper: white; max-width: none; padding: 0 0.5rem; box-shadow: none; font-size: 11pt; }
+  h2 { break-after: avoid; }
+}
