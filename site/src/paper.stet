@@ -3,14 +3,16 @@ import ./desk
 import ./landfill { Probe }
 import ./manuscript { Section }
 import ./prose_view { Prose }
+import ./tables { ReadingsTable, VisitsTable }
 import ./wording
 
 pub view Paper() {
   <article class="paper light" aria-label="Report">
     <Masthead/>
     <Chapter section={:summary}></Chapter>
-    <Chapter section={:visits}></Chapter>
+    <Chapter section={:visits}><figure><VisitsTable/></figure></Chapter>
     <Chapter section={:probes}>
+      <Readings/>
       for probe in desk.survey.probes { <ProbeEntry probe={probe}/> }
     </Chapter>
     <Chapter section={:follow_up}></Chapter>
@@ -47,6 +49,24 @@ view Chapter(section: Section, margin: view(), children: view()) {
     </div>
     children()
   </section>
+}
+
+view Readings() {
+  <figure>
+    <ReadingsTable label="Methane readings" figures={[:highest, :average]}>
+      view reading(cell) {
+        <span class="reading" class.over={cell.is_high()} class.unread={not cell.is_read()}>
+          if cell.is_high() {
+            <span class="flag" role="img" aria-label="Over the limit:">"▲"</span>
+          }
+          {cell.reading.in_words()}
+        </span>
+      }
+    </ReadingsTable>
+    <figcaption>
+      "Methane by volume. ▲ is over the limit. An unread probe is left out of the highest and the average."
+    </figcaption>
+  </figure>
 }
 
 view ProbeEntry(probe: Probe) {

@@ -1,4 +1,5 @@
 import test_tabs { css, open_tab }
+import ./steps { rows }
 
 with test_tabs
 
@@ -17,4 +18,22 @@ test "the sample is a draft, with the sentence about its corrected reading marke
   tab = open_tab("/")
   expect tab.texts(css(".stamp")) == ["Draft"]
   expect tab.texts(css(".paper mark")) == ["It ended the quarter at 4.6%, well under the limit."]
+}
+
+test "the tables give every reading, and count no unread probe as zero" {
+  tab = open_tab("/")
+  expect rows(tab, ".paper .readings", 7) == [
+    "Probe | Limit | Oct 14 | Nov 12 | Dec 10 | Highest | Average",
+    "GP-1 | 5.0% | 0.0% | 0.1% | 0.0% | 0.1% | 0.03%",
+    "GP-2 | 5.0% | 0.8% | 1.1% | 4.6% | 4.6% | 2.17%",
+    "GP-3 | 5.0% | 3.4% | ▲6.8% | 2.9% | 6.8% | 4.37%",
+    "GP-4 | 5.0% | 0.6% | unread (flooded) | 0.9% | 0.9% | 0.75%",
+    "GP-5 | 5.0% | 0.3% | 0.4% | unread (skipped) | 0.4% | 0.35%",
+    "SH-1 | 1.25% | 0.2% | 0.5% | ▲1.4% | 1.4% | 0.7%",
+  ]
+  expect rows(tab, ".paper .visits", 4)[1..] == [
+    "October 14 | Clear, 58°F, barometer steady | 6 of 6 | 3.4%",
+    "November 12 | After heavy rain, 46°F, barometer falling | 5 of 6 | 6.8%",
+    "December 10 | Frozen ground, 29°F, barometer falling | 5 of 6 | 4.6%",
+  ]
 }
