@@ -1,4 +1,5 @@
 // The typeset report.
+import ./charts { Peaks, ProbeTrend }
 import ./desk
 import ./landfill { Probe }
 import ./manuscript { Section }
@@ -9,7 +10,9 @@ import ./wording
 pub view Paper() {
   <article class="paper light" aria-label="Report">
     <Masthead/>
-    <Chapter section={:summary}></Chapter>
+    <Chapter section={:summary}>
+      view margin() { <Peaks/> }
+    </Chapter>
     <Chapter section={:visits}><figure><VisitsTable/></figure></Chapter>
     <Chapter section={:probes}>
       <Readings/>
@@ -75,5 +78,6 @@ view ProbeEntry(probe: Probe) {
       <h3>{probe.name}<i>" {probe.location}"</i></h3>
       <Prose place={:probe(probe.id)}/>
     </div>
+    <ProbeTrend probe={probe}/>
   </div>
 }

@@ -1,0 +1,117 @@
+// The small methane charts in the report's margin.
+import ./calendar
+import ./citations
+import ./desk
+import ./landfill { Probe }
+import ./methane { Percent, Reading, percent }
+import ./plot { full_scale }
+import ./statistics
+import ./survey { Cell }
+
+pub data Point { label: Text, reading: Reading }
+
+pub fn point(cell: Cell) -> Point {
+  Point { label: calendar.short_date(cell.date), reading: cell.reading }
+}
+
+// These are in the units of the charts' viewBox, which is 192 wide.
+const plot_width = 158.0
+const plot_height = 48.0
+const baseline = 66.0
+const bar_start = 48.0
+const bar_room = 104.0
+
+// With more points than this, their labels would run together.
+const most_labeled = 4
+
+fn x_of(index: Int, count: Int) -> F64 { (F64(index) + 0.5) * plot_width / F64(count) }
+
+fn y_of(height: Int) -> F64 { baseline - plot_height * F64(height) / F64(full_scale) }
+
+pub view Trend(title: Str, points: List<Point>, limit: Percent) {
+  drawn = plot.plot(points.map(it => it.reading), limit)
+  count = points.size
+  limit_y = y_of(drawn.limit_height)
+  said = points.map(it => "{it.label}, {it.reading.in_words()}").join("; ")
+
+  <svg
+    class="trend"
+    class.crowded={count > most_labeled}
+    viewBox="0 0 192 82"
+    role="img"
+    aria-label="{title}: {said}"
+  >
+    <line class="axis" x1="0" x2={plot_width} y1={baseline} y2={baseline}/>
+    <line class="limit" x1="0" x2={plot_width} y1={limit_y} y2={limit_y}/>
+    <text class="limit-label" x={plot_width + 4} y={limit_y + 3}>{percent(limit)}</text>
+    for index in 1..count {
+      if drawn.heights[index - 1] is some(from) and drawn.heights[index] is some(to) {
+        <line
+          class="stroke"
+          x1={x_of(index - 1, count)}
+          y1={y_of(from)}
+          x2={x_of(index, count)}
+          y2={y_of(to)}
+        />
+      }
+    }
+    for index, shown in points key index {
+      x = x_of(index, count)
+      <g class.over={shown.reading.is_over(limit)} class.inner={0 < index < count - 1}>
+        if drawn.heights[index] is some(height) {
+          <circle cx={x} cy={y_of(height)} r="3"/>
+          <text class="value" x={x} y={y_of(height) - 7}>{shown.reading.as_typed()}</text>
+        } else {
+          <rect class="gap" x={x - 6} y={baseline - plot_height} width="12" height={plot_height}/>
+          <text class="unread" x={x} y={baseline - plot_height / 2}>"unread"</text>
+        }
+        <text class="date" x={x} y={baseline + 14}>{shown.label}</text>
+      </g>
+    }
+  </svg>
+}
+
+pub view ProbeTrend(probe: Probe) {
+  <Trend
+    title={probe.name}
+    points={citations.cells_in(desk.survey, :probe(probe.id)).map(point)}
+    limit={desk.survey.limits.of(probe.zone)}
+  />
+}
+
+// A bar for each probe's highest reading, all on one scale.
+pub view Peaks() {
+  survey = desk.survey
+  top_limit = survey.probes.map(probe => survey.limits.of(probe.zone)).max() else return
+  top = max(top_limit, statistics.highest(survey.cells()) else top_limit)
+
+  <figure class="peaks">
+    <svg
+      viewBox="0 0 192 {survey.probes.size * 17}"
+      role="img"
+      aria-label="Each probe's highest reading"
+    >
+      for row, probe in survey.probes { <Peak probe={probe} y={row * 17 + 8} top={top}/> }
+    </svg>
+    <figcaption>"Each probe’s highest, with a tick at its limit."</figcaption>
+  </figure>
+}
+
+view Peak(probe: Probe, y: Int, top: Percent) {
+  peak = statistics.highest(citations.cells_in(desk.survey, :probe(probe.id)))
+  limit = desk.survey.limits.of(probe.zone)
+  limit_x = bar_start + bar_length(limit, top)
+
+  <g class.over={peak is some(level) and level > limit}>
+    <text class="name" x={bar_start - 6} y={y + 4}>{probe.name}</text>
+    if peak is some(level) {
+      <rect class="bar" x={bar_start} y={y - 4} width={bar_length(level, top)} height="8"/>
+    }
+    <line class="tick" x1={limit_x} x2={limit_x} y1={y - 7} y2={y + 7}/>
+    <text class="peak" x="192" y={y + 4}>{peak.map(percent) else "unread"}</text>
+  </g>
+}
+
+fn bar_length(level: Percent, top: Percent) -> F64 {
+  bar_room * F64(plot.scaled(level, top)) / F64(full_scale)
+}
