@@ -18,3 +18,5 @@
   --highlighter: light-dark(#fbe6a2, #574513);
   --linked: light-dark(#cfe8dc, #244a3e);
 }
+
+.hint { color: var(--muted-foreground); font-size: 0.8125rem; }

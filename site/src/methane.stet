@@ -67,3 +67,7 @@ pub fn parse_reading(text: Str) -> Reading? {
     else => :measured(try parse_percent(text))
   }
 }
+
+pub fn complaint(typed: Str) -> Text {
+  "“{typed.trim()}” isn’t a reading. Give 0 to 100 with up to two decimals, or flooded or skipped."
+}

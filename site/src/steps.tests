@@ -6,3 +6,17 @@ pub fn rows(tab: BrowserTab, table: Str, width: Size) -> List<Text> {
   cells = tab.texts(css("{table} th, {table} td"))
   List.filled_by(cells.size / width, row => cells[row * width..(row + 1) * width].join(" | "))
 }
+
+pub fn enter(tab: BrowserTab, field: Str, text: Str) {
+  tab.type(field, text)
+  tab.press("enter")
+}
+
+pub fn marked(tab: BrowserTab) -> List<Text> { tab.texts(css(".paper mark")) }
+
+// The stamp on the report and the badge in the toolbar always have to agree.
+pub fn says_draft(tab: BrowserTab) -> Bool {
+  is_stamped = tab.texts(css(".stamp")) == ["Draft"]
+  expect tab.texts(css(".standing .badge")) == [if is_stamped { "Draft" } else { "Final" }]
+  is_stamped
+}
