@@ -1,8 +1,8 @@
 // The page: an editor, with the report taking shape beside it.
 import extra/panes { Pane, Panes }
 import widgets/toasts
+import ./editor { Editor }
 import ./paper { Paper }
-import ./readings_editor { ReadingsEditor }
 import ./toolbar { Toolbar }
 
 const layout = [
@@ -17,7 +17,7 @@ view Page() {
       <Panes panes={layout}>
         view pane(index) {
           if index == 0 {
-            <div class="editor-side"><ReadingsEditor/></div>
+            <div class="editor-side"><Editor/></div>
           } else {
             <div class="report-side"><Paper/></div>
           }

@@ -1,6 +1,7 @@
 // The report that's being edited, which is saved in the browser at every change.
 import storage
 import widgets/toasts
+import ./manuscript { Place }
 import ./report { Report }
 import ./sample
 import ./survey { Refusal }
@@ -22,3 +23,5 @@ pub fn change(make_change: fn(edit Report) fails Refusal) -> ignorable Bool {
   @store.set(changed)
   true
 }
+
+pub fn write(place: Place, text: Str) { change(report => report.write(place, text)) }

@@ -16,6 +16,15 @@ pub table Section | title: Str {
 // Where a passage goes: at the head of a section, under a probe, or after a high reading.
 pub type Place = section(Section) | probe(Int) | action(Spot)
 
+// A name for the place, to use in an element's id.
+pub fn Place.key(self) -> Text {
+  match self {
+    :section(section) => section.name
+    :probe(id) => "probe-{id}"
+    :action(spot) => "action-{spot.probe}-{spot.visit}"
+  }
+}
+
 pub type Manuscript {
   passages: Map<Place, List<Sentence>> = Map(),
   // Sentences that have been cut, in case they're pasted back.

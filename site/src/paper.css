@@ -9,6 +9,7 @@
   font: 1.0625rem / 1.55 var(--font-serif);
   overflow-wrap: break-word;
   print-color-adjust: exact;
+  scroll-margin-top: 2rem;
 }
 
 .masthead {

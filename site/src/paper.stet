@@ -8,7 +8,7 @@ import ./tables { ReadingsTable, VisitsTable }
 import ./wording
 
 pub view Paper() {
-  <article class="paper light" aria-label="Report">
+  <article class="paper light" id="report-top" aria-label="Report">
     <Masthead/>
     <Chapter section={:summary}>
       view margin() { <Peaks/> }

@@ -1,3 +1,5 @@
+.prose { scroll-margin-block: 5rem; }
+
 mark {
   padding: 0.1em 0;
   border-radius: 2px;

@@ -6,11 +6,13 @@ import ./sentences { Sentence }
 pub view Prose(place: Place) {
   passage = desk.report.prose.at(place)
 
-  for number, paragraph in sentences.paragraphs(passage) key number {
-    <p>
-      for index in paragraph { <SentenceText sentence={passage[index]}/> }
-    </p>
-  }
+  <div class="prose" id="prose-{place.key()}">
+    for number, paragraph in sentences.paragraphs(passage) key number {
+      <p>
+        for index in paragraph { <SentenceText sentence={passage[index]}/> }
+      </p>
+    }
+  </div>
 }
 
 pub view SentenceText(sentence: Sentence) {

@@ -1,5 +1,5 @@
 // What the page tests share.
-import test_tabs { BrowserTab, css }
+import test_tabs { BrowserTab, css, open_tab }
 
 // A table's heading and rows, each as one line.
 pub fn rows(tab: BrowserTab, table: Str, width: Size) -> List<Text> {
@@ -19,4 +19,12 @@ pub fn says_draft(tab: BrowserTab) -> Bool {
   is_stamped = tab.texts(css(".stamp")) == ["Draft"]
   expect tab.texts(css(".standing .badge")) == [if is_stamped { "Draft" } else { "Final" }]
   is_stamped
+}
+
+pub fn go_to(tab: BrowserTab, part: Str) { tab.click(css("[role=tab] span", text: part)) }
+
+pub fn open_at(part: Str) -> BrowserTab {
+  tab = open_tab("/")
+  go_to(tab, part)
+  tab
 }
