@@ -3,6 +3,7 @@ import widgets/tabs
 import ./attention { Tab }
 import ./prose_editor { ProseField }
 import ./readings_editor { ReadingsEditor }
+import ./review { Review }
 
 pub view Editor() {
   <div class="editor">
@@ -17,7 +18,7 @@ pub view Editor() {
     </tabs.Tabs>
     <tabs.Panel id="parts" class="stack panel" key={attention.tab}>
       match attention.tab {
-        :readings => <ReadingsEditor/>
+        :readings => { <ReadingsEditor/><Review/> }
         :summary => <SummaryEditor/>
         :visits => <ProseField place={:section(:visits)} label="About the visits"/>
         :probes => <ProseField place={:section(:probes)} label="About the probes"/>

@@ -6,6 +6,7 @@ import ./attention
 import ./citations { Citation }
 import ./desk
 import ./manuscript { Place }
+import ./review { MarkCards }
 import ./sentences { Sentence }
 import ./typing
 import ./vocabulary
@@ -27,8 +28,7 @@ pub view ProseField(
   fn write(before_caret: Str, after_caret: Str) {
     desk.write(place, before_caret + after_caret)
     @caret = before_caret.size
-    Window.focus("field-{place.key()}")
-    Window.place_caret("field-{place.key()}", before_caret)
+    attention.place_caret(place, before_caret)
   }
 
   action begin_citation() {
@@ -79,6 +79,7 @@ pub view ProseField(
       view row(citation) { <Offer citation={citation}/> }
     </combobox.Listbox>
     if not @list.is_showing { <Untied passage={desk.report.prose.at(place)}/> }
+    <MarkCards marks={desk.marks.filter(mark => mark.place == place)}/>
   </div>
 }
 

@@ -15,7 +15,7 @@ pub view Prose(place: Place) {
   </div>
 }
 
-pub view SentenceText(sentence: Sentence) {
+view SentenceText(sentence: Sentence) {
   if sentence.is_marked(desk.survey) {
     <mark class="sentence"><Pieces sentence={sentence}/></mark>
   } else {
@@ -23,7 +23,7 @@ pub view SentenceText(sentence: Sentence) {
   }
 }
 
-view Pieces(sentence: Sentence) {
+pub view Pieces(sentence: Sentence) {
   for index, piece in sentence.pieces key index {
     text = sentence.printed_piece(index, desk.survey)
     match piece {

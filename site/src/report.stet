@@ -6,6 +6,7 @@ import ./landfill { Letterhead }
 import ./manuscript { Manuscript, Place }
 import ./sentences { Sentence }
 import ./survey { Cell, Spot, Survey }
+import ./vocabulary
 
 pub type Report {
   pub letterhead: Letterhead = Letterhead {},
@@ -71,6 +72,14 @@ pub fn Report.places(self) -> List<Place> {
   places.push(:section(:follow_up))
   places.extend(@follow_ups().map(follow_up => Place.action(follow_up.cell.spot)))
   places
+}
+
+pub fn Report.title_of(self, place: Place) -> Text {
+  match place {
+    :section(section) => section.title
+    :probe(id) => vocabulary.probe_name(id, @survey)
+    :action(spot) => "the action for {vocabulary.name_of(:reading(spot), @survey)}"
+  }
 }
 
 pub fn Report.marks(self) -> List<Mark> {

@@ -20,7 +20,7 @@ pub fn name_of(citation: Citation, survey: Survey) -> Text {
   }
 }
 
-fn probe_name(id: Int, survey: Survey) -> Text {
+pub fn probe_name(id: Int, survey: Survey) -> Text {
   (survey.probe(id) else return "removed probe {id}").name
 }
 

@@ -12,13 +12,18 @@ pub fn counted(count: Size, noun: Str) -> Text {
 
 // Gives each name once, as in "A, B and C".
 pub fn listed(names: [Text]) -> Text? {
-  var distinct = List<Text>()
-  for name in names {
-    if not distinct.has(name) { distinct.push(name) }
+  var others = distinct(names)
+  last = try others.pop()
+  if others.is_empty() { last } else { "{others.join(", ")} and {last}" }
+}
+
+pub fn distinct(texts: [Text]) -> List<Text> {
+  var found = List<Text>()
+  for text in texts {
+    if not found.has(text) { found.push(text) }
   }
 
-  last = try distinct.pop()
-  if distinct.is_empty() { last } else { "{distinct.join(", ")} and {last}" }
+  found
 }
 
 pub fn capitalized(text: Str) -> Text {

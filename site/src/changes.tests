@@ -1,0 +1,17 @@
+import ./fixtures { day, small_survey, spot }
+import ./parsing
+import ./survey { Visit }
+
+fn reasons_after(change: fn(edit Survey) fails survey.Refusal) -> List<Text> {
+  var changed = small_survey()
+  sentence = parsing.parse("It peaked at [highest].", changed)[0]
+  change(edit changed)
+  reasons(sentence, changed)
+}
+
+expect reasons_after(it => it.record(spot(1, 2), :measured(4.5))) == ["highest: 4.0% → 4.5%"]
+expect reasons_after(it => it.record(spot(2, 2), :measured(4))) == ["GP-2, Nov 9: now 4.0%"]
+expect reasons_after(it => it.limits.boundary = 3) == ["limit: 5.0% → 3.0%"]
+
+expect reasons_after(it => it.update_visit(Visit { id: 2, date: day(11, 10) }))
+  == ["GP-1, Nov 9 → GP-1, Nov 10"]

@@ -1,0 +1,51 @@
+// The list of what keeps the report a draft.
+import icons { Icon }
+import ./attention
+import ./changes
+import ./desk
+import ./prose_view { Pieces }
+import ./report { Mark }
+
+pub view Review() {
+  <section class="stack" id="review" tabindex="-1">
+    if desk.is_draft {
+      <h2>"Before this report is final"</h2>
+      <MarkCards marks={desk.marks}/>
+    } else {
+      <p class="alert success">
+        <Icon name={icons.circle_check}/>"Nothing is left to reread or answer. The report is final."
+      </p>
+    }
+  </section>
+}
+
+pub view MarkCards(marks: List<Mark>) {
+  for mark in marks key "{mark.place.key()}-{mark.index}" { <MarkCard mark={mark}/> }
+}
+
+view MarkCard(mark: Mark) {
+  <article class="task reread">
+    <h3>"Reread in " <span>{desk.report.title_of(mark.place)}</span></h3>
+    <blockquote><Pieces sentence={mark.sentence}/></blockquote>
+    <footer>
+      <ul>
+        for reason in changes.reasons(mark.sentence, desk.survey) { <li>{reason}</li> }
+      </ul>
+      <button class="ghost small" on.click={attention.edit_sentence(mark.place, mark.index)}>
+        "Rewrite"
+      </button>
+      <button
+        class="small"
+        disabled={mark.sentence.has_gap(desk.survey)}
+        on.click={reread(mark, event)}
+      >
+        <Icon name={icons.check}/>"Still true"
+      </button>
+    </footer>
+  </article>
+}
+
+// The next card moves up under the pointer, and a double click mustn't clear that one too.
+fn reread(mark: Mark, click: PointerEvent) {
+  if click.click_count <= 1 { desk.change(report => report.reread(mark.place, mark.index)) }
+}

@@ -1,0 +1,32 @@
+import test_tabs { css, in_row, open_tab }
+import ./steps { enter, marked }
+
+with test_tabs
+
+test "a card says what changed, and Still true clears that sentence alone" {
+  tab = open_tab("/")
+  enter(tab, "GP-1, Nov 12", "0.2")
+  expect tab.texts(css(".reread li"))
+    == ["highest at GP-1: 0.1% → 0.2%", "GP-2, Dec 10: 1.6% → 4.6%"]
+  tab.click(in_row("Reread in GP-2", "Still true"))
+  expect marked(tab) == ["The gate probe stayed quiet, and never read more than 0.2%."]
+  enter(tab, "GP-2, Dec 10", "4.7")
+  expect tab.texts(css(".reread li"))[1] == "GP-2, Dec 10: 4.6% → 4.7%"
+}
+
+test "putting a reading back as it was read takes the mark away" {
+  tab = open_tab("/")
+  enter(tab, "GP-2, Dec 10", "1.6")
+  expect marked(tab).is_empty()
+}
+
+test "Rewrite opens the sentence, which stays marked until it's confirmed" {
+  tab = open_tab("/")
+  enter(tab, "SH-1, Dec 10", "1.5")
+  tab.click(in_row("Reread in Summary", "Rewrite"))
+  expect tab.is_focused("The quarter in brief")
+  for key in ["backspace", "!"] { tab.press(key) }
+  expect marked(tab)[0] == "In all we found two readings over the site's limits!"
+  tab.click("Still true")
+  expect tab.count(css("#prose-summary mark")) == 0 and marked(tab).size == 2
+}
