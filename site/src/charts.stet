@@ -2,15 +2,16 @@
 import ./calendar
 import ./citations
 import ./desk
+import ./follow_up { FollowUp }
 import ./landfill { Probe }
 import ./methane { Percent, Reading, percent }
 import ./plot { full_scale }
 import ./statistics
 import ./survey { Cell }
 
-pub data Point { label: Text, reading: Reading }
+data Point { label: Text, reading: Reading }
 
-pub fn point(cell: Cell) -> Point {
+fn point(cell: Cell) -> Point {
   Point { label: calendar.short_date(cell.date), reading: cell.reading }
 }
 
@@ -28,7 +29,7 @@ fn x_of(index: Int, count: Int) -> F64 { (F64(index) + 0.5) * plot_width / F64(c
 
 fn y_of(height: Int) -> F64 { baseline - plot_height * F64(height) / F64(full_scale) }
 
-pub view Trend(title: Str, points: List<Point>, limit: Percent) {
+view Trend(title: Str, points: List<Point>, limit: Percent) {
   drawn = plot.plot(points.map(it => it.reading), limit)
   count = points.size
   limit_y = y_of(drawn.limit_height)
@@ -77,6 +78,13 @@ pub view ProbeTrend(probe: Probe) {
     points={citations.cells_in(desk.survey, :probe(probe.id)).map(point)}
     limit={desk.survey.limits.of(probe.zone)}
   />
+}
+
+pub view RecheckTrend(item: FollowUp) {
+  if item.is_rechecked() and item.recheck.level is some(level) {
+    recheck = Point { label: "recheck", reading: :measured(level) }
+    <Trend title={item.cell.probe} points={[point(item.cell), recheck]} limit={item.cell.limit}/>
+  }
 }
 
 // A bar for each probe's highest reading, all on one scale.

@@ -11,6 +11,7 @@ live store = storage.slot("gas-probe-report", sample.report())
 pub live report = @store.value
 pub live survey = @report.survey
 pub live marks = @report.marks()
+pub live unanswered = @report.unanswered()
 pub live is_draft = @report.is_draft()
 
 // If the survey refuses any part of a change, none of it is kept, and a toast says why.

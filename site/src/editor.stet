@@ -1,6 +1,8 @@
 // The editor's tabs.
 import widgets/tabs
 import ./attention { Tab }
+import ./desk
+import ./follow_up_editor { FollowUpEditor }
 import ./prose_editor { ProseField }
 import ./readings_editor { ReadingsEditor }
 import ./review { Review }
@@ -14,7 +16,7 @@ pub view Editor() {
       selected={attention.tab}
       on.select={attention.open(value)}
     >
-      view label(tab) { <span>{tab.title}</span> }
+      view label(tab) { <TabLabel tab={tab}/> }
     </tabs.Tabs>
     <tabs.Panel id="parts" class="stack panel" key={attention.tab}>
       match attention.tab {
@@ -22,10 +24,20 @@ pub view Editor() {
         :summary => <SummaryEditor/>
         :visits => <ProseField place={:section(:visits)} label="About the visits"/>
         :probes => <ProseField place={:section(:probes)} label="About the probes"/>
-        :follow_up => <ProseField place={:section(:follow_up)} label="About the follow-up"/>
+        :follow_up => <FollowUpEditor/>
       }
     </tabs.Panel>
   </div>
+}
+
+view TabLabel(tab: Tab) {
+  marks = desk.marks.count(mark => attention.tab_of(mark.place) == tab)
+  waiting = if tab == :follow_up { marks + desk.unanswered.size } else { marks }
+
+  <span>{tab.title}</span>
+  if waiting > 0 {
+    <b class="count" role="img" aria-label="({waiting} to do)">"{waiting}"</b>
+  }
 }
 
 view SummaryEditor() {

@@ -1,4 +1,6 @@
 // A high reading, and how far it has been answered.
+import ./calendar
+import ./methane { percent }
 import ./survey { Cell, Recheck }
 
 // `written_for` is the reading as it stood when the action was first written, or last confirmed.
@@ -26,11 +28,21 @@ pub fn FollowUp.is_rechecked(self) -> Bool {
   @recheck.level is not none and @recheck.date is some(date) and date >= @cell.date
 }
 
-pub fn FollowUp.is_still_high(self) -> Bool {
-  @recheck.level is some(level) and level > @cell.limit
-}
+fn FollowUp.is_still_high(self) -> Bool { @recheck.level is some(level) and level > @cell.limit }
 
 // An action that was enough for 5.1% may not be for 51%, even if its words cite nothing.
 fn FollowUp.is_outdated(self) -> Bool {
   @written_for is some(then) and (then.reading != @cell.reading or then.limit != @cell.limit)
+}
+
+pub fn FollowUp.finding(self) -> Text {
+  when = calendar.long_date(@cell.date)
+  "{@cell.probe} read {@cell.reading.in_words()} on {when}, over its limit of {percent(@cell.limit)}."
+}
+
+// What the recheck found, once there has been one.
+pub fn FollowUp.outcome(self) -> Text? {
+  if not @is_rechecked() { return none }
+  verdict = if @is_still_high() { "still over the limit" } else { "within the limit" }
+  "A recheck on {calendar.full_date(try @recheck.date)} read {percent(try @recheck.level)}, {verdict}."
 }

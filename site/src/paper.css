@@ -51,6 +51,11 @@ section { margin-top: 2.25rem; scroll-margin-top: 1.5rem; }
 .spread :global(p + p) { margin-top: 0.6em; }
 .entry { margin-top: 1rem; padding-top: 1rem; border-top: 1px solid var(--rule); break-inside: avoid; scroll-margin: 1.5rem; }
 
+.finding { margin-bottom: 0.6em; }
+.outcome { margin-top: 0.6em; }
+.awaiting { margin-top: 0.6em; padding: 0.3em 0.7em; border: 1px dashed var(--over); background: var(--over-wash); color: var(--over); font-style: italic; }
+.all-clear { color: var(--faded-ink); font-style: italic; }
+
 figure { margin: 1.25rem 0 0; break-inside: avoid; }
 figcaption { margin-top: 0.4rem; color: var(--faded-ink); font-size: 0.85rem; font-style: italic; }
 .reading.over { color: var(--over); font-weight: 700; }

@@ -1,6 +1,7 @@
 // The typeset report.
-import ./charts { Peaks, ProbeTrend }
+import ./charts { Peaks, ProbeTrend, RecheckTrend }
 import ./desk
+import ./follow_up { FollowUp }
 import ./landfill { Probe }
 import ./manuscript { Section }
 import ./prose_view { Prose }
@@ -18,7 +19,7 @@ pub view Paper() {
       <Readings/>
       for probe in desk.survey.probes { <ProbeEntry probe={probe}/> }
     </Chapter>
-    <Chapter section={:follow_up}></Chapter>
+    <Chapter section={:follow_up}><FollowUps/></Chapter>
   </article>
 }
 
@@ -79,5 +80,34 @@ view ProbeEntry(probe: Probe) {
       <Prose place={:probe(probe.id)}/>
     </div>
     <ProbeTrend probe={probe}/>
+  </div>
+}
+
+view FollowUps() {
+  follow_ups = desk.report.follow_ups()
+
+  for item in follow_ups key item.cell.spot { <FollowUpEntry item={item}/> }
+  if follow_ups.is_empty() {
+    <p class="entry all-clear">"No reading over a limit has been recorded."</p>
+  }
+}
+
+view FollowUpEntry(item: FollowUp) {
+  <div class="spread entry">
+    <div>
+      <h3>{item.cell.label()}</h3>
+      <p class="finding">{item.finding()}</p>
+      <Prose place={:action(item.cell.spot)}/>
+      if not item.has_action { <p class="awaiting">"Awaiting the action taken."</p> }
+      if item.outcome() is some(outcome) {
+        <p class="outcome">{outcome}</p>
+      } else {
+        <p class="awaiting">"Awaiting a recheck."</p>
+      }
+      if item.stage() == :outdated {
+        <p class="awaiting">"The reading or its limit has changed since this was answered."</p>
+      }
+    </div>
+    <RecheckTrend item={item}/>
   </div>
 }

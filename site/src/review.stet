@@ -3,6 +3,7 @@ import icons { Icon }
 import ./attention
 import ./changes
 import ./desk
+import ./follow_up { FollowUp }
 import ./prose_view { Pieces }
 import ./report { Mark }
 
@@ -11,6 +12,7 @@ pub view Review() {
     if desk.is_draft {
       <h2>"Before this report is final"</h2>
       <MarkCards marks={desk.marks}/>
+      for item in desk.unanswered key item.cell.spot { <HighReadingCard item={item}/> }
     } else {
       <p class="alert success">
         <Icon name={icons.circle_check}/>"Nothing is left to reread or answer. The report is final."
@@ -48,4 +50,21 @@ view MarkCard(mark: Mark) {
 // The next card moves up under the pointer, and a double click mustn't clear that one too.
 fn reread(mark: Mark, click: PointerEvent) {
   if click.click_count <= 1 { desk.change(report => report.reread(mark.place, mark.index)) }
+}
+
+view HighReadingCard(item: FollowUp) {
+  <article class="task high">
+    <h3>"High reading"</h3>
+    <blockquote>{item.finding()}</blockquote>
+    <footer>
+      <p>{item.stage().label}</p>
+      <button
+        class="small"
+        aria-label="Answer {item.cell.label()}"
+        on.click={attention.edit_sentence(:action(item.cell.spot), 0)}
+      >
+        "Answer"<Icon name={icons.arrow_right}/>
+      </button>
+    </footer>
+  </article>
 }

@@ -28,3 +28,11 @@ pub fn open_at(part: Str) -> BrowserTab {
   go_to(tab, part)
   tab
 }
+
+pub fn reread_all(tab: BrowserTab) {
+  for _ in marked(tab) {
+    tab.click(css(".reread:first-of-type button", text: "Still true"))
+  }
+
+  expect marked(tab).is_empty()
+}

@@ -1,5 +1,6 @@
 import icons { Icon }
 import ./desk
+import ./wording { counted }
 
 pub view Toolbar() {
   <header>
@@ -12,8 +13,22 @@ view Status() {
   <p role="status" class="standing">
     if desk.is_draft {
       <span class="badge warning">"Draft"</span>
+      <span class="hint remaining">{remaining()}</span>
     } else {
       <span class="badge success">"Final"</span>
     }
   </p>
+}
+
+fn remaining() -> Text {
+  var parts = List<Text>()
+  if not desk.marks.is_empty() {
+    parts.push("{counted(desk.marks.size, "sentence")} to reread")
+  }
+
+  if not desk.unanswered.is_empty() {
+    parts.push("{counted(desk.unanswered.size, "high reading")} to answer")
+  }
+
+  wording.capitalized(parts.join(", "))
 }

@@ -1,0 +1,104 @@
+// Where each high reading gets its action and its recheck.
+import locale
+import time { Date }
+import widgets/toasts
+import ./calendar
+import ./desk
+import ./follow_up { FollowUp }
+import ./methane { percent }
+import ./prose_editor { ProseField }
+import ./survey { Recheck, Spot }
+
+pub view FollowUpEditor() {
+  live follow_ups = desk.report.follow_ups()
+
+  <ProseField place={:section(:follow_up)} label="About the follow-up"/>
+  for item in @follow_ups key item.cell.spot { <Answer item={item}/> }
+  if @follow_ups.is_empty() {
+    <p class="empty">"No reading is over its limit. One that is will open a passage here."</p>
+  }
+}
+
+view Answer(item: FollowUp) {
+  cell = item.cell
+  is_answered = item.stage() == :answered
+
+  <section class="stack part">
+    <header class="row">
+      <h2>"{cell.label()}: {cell.reading.in_words()}"</h2>
+      <span class="badge end" class.success={is_answered} class.danger={not is_answered}>
+        {item.stage().label}
+      </span>
+    </header>
+    <ProseField
+      place={:action(cell.spot)}
+      label="Action taken for {cell.label()}"
+      placeholder="What was done about it?"
+    />
+    <RecheckFields item={item}/>
+    if item.stage() == :outdated and item.written_for is some(then) {
+      <div class="row">
+        <p class="hint warning">
+          "This was written for {then.reading.in_words()} against a limit of {percent(then.limit)}."
+        </p>
+        <button
+          class="small end"
+          on.click={desk.change(report => report.confirm_action(cell.spot))}
+        >
+          "It still applies"
+        </button>
+      </div>
+    }
+  </section>
+}
+
+view RecheckFields(item: FollowUp) {
+  var today = locale.local_date(Clock.now())
+
+  cell = item.cell
+
+  <div class="fields">
+    <label>
+      "Recheck date"
+      <input
+        type="date"
+        aria-label="Recheck date for {cell.label()}"
+        value={item.recheck.date}
+        on.change={set_date(cell.spot, value)}
+      />
+    </label>
+    <label>
+      "Recheck methane, %"
+      <input
+        inputmode="decimal"
+        aria-label="Recheck methane for {cell.label()}"
+        value={item.recheck.level.map(methane.digits) else ""}
+        on.change={set_level(cell.spot, value)}
+      />
+    </label>
+  </div>
+  if item.recheck.date is some(date) {
+    if date < cell.date {
+      <p class="hint danger">"A recheck can’t come before {calendar.full_date(cell.date)}."</p>
+    } else if @today is some(now) and date > now {
+      <p class="hint warning">"That date hasn’t come yet."</p>
+    }
+  }
+}
+
+fn set_date(spot: Spot, date: Date?) {
+  recheck = Recheck { ..desk.survey.recheck(spot), date }
+  desk.change(report => report.survey.record_recheck(spot, recheck))
+}
+
+fn set_level(spot: Spot, typed: Str) {
+  recheck = Recheck { ..desk.survey.recheck(spot), level: methane.parse_percent(typed) }
+  if recheck.level is none and not typed.is_blank() {
+    toasts.show(
+      "A recheck has to be a number from 0 to 100, with up to two decimals.",
+      kind: :warning,
+    )
+  } else {
+    desk.change(report => report.survey.record_recheck(spot, recheck))
+  }
+}

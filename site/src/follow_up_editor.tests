@@ -1,0 +1,86 @@
+import test_tabs { BrowserTab, css, open_tab }
+import ./steps { enter, go_to, reread_all, says_draft }
+
+with test_tabs
+
+const action_field = "Action taken for SH-1, Dec 10"
+const date_field = "Recheck date for SH-1, Dec 10"
+const level_field = "Recheck methane for SH-1, Dec 10"
+
+fn last_passage(tab: BrowserTab) -> List<Text> {
+  tab.texts(css("#report-follow_up .entry:last-child p"))
+}
+
+fn open_final() -> BrowserTab {
+  tab = open_tab("/")
+  tab.click("Still true")
+  tab.click("Answer SH-1, Dec 10")
+  expect tab.is_focused(action_field)
+  tab.type(action_field, "We ran the fan.")
+  enter(tab, date_field, "2026-12-11")
+  expect says_draft(tab)
+  enter(tab, level_field, "1.25")
+  expect not says_draft(tab)
+  tab
+}
+
+test "an answered reading is printed with its action and its recheck" {
+  tab = open_final()
+  expect last_passage(tab) == [
+    "SH-1 read 1.4% on December 10, over its limit of 1.25%.",
+    "We ran the fan.",
+    "A recheck on December 11, 2026 read 1.25%, within the limit.",
+  ]
+  expect tab.texts(css("#report-follow_up .value")) == ["6.8", "3.1", "1.4", "1.25"]
+  enter(tab, level_field, "1.3")
+  expect last_passage(tab)[2] == "A recheck on December 11, 2026 read 1.3%, still over the limit."
+}
+
+test "taking away any part of an answer makes the report a draft again" {
+  tab = open_final()
+  enter(tab, each(action_field, date_field, level_field), "")
+  expect says_draft(tab) and tab.texts(css(".remaining")) == ["One high reading to answer"]
+}
+
+test "a recheck can't be flooded or come first, and one in the future is pointed out" {
+  tab = open_final()
+  enter(tab, level_field, "flooded")
+  expect tab.value(level_field) == "1.25"
+  enter(tab, date_field, "2026-12-09")
+  expect says_draft(tab) and last_passage(tab)[2] == "Awaiting a recheck."
+  expect tab.is_visible("A recheck can’t come before December 10, 2026.")
+  enter(tab, date_field, "2062-12-11")
+  expect tab.is_visible("That date hasn’t come yet.")
+}
+
+test "a reading over the limit opens a passage, and one at the limit doesn't" {
+  tab = open_tab("/")
+  enter(tab, "GP-5, Dec 10", "5.01")
+  expect tab.texts(css("#report-follow_up h3")) == ["GP-3, Nov 12", "GP-5, Dec 10", "SH-1, Dec 10"]
+  expect last_passage(tab)[1..] == ["Awaiting the action taken.", "Awaiting a recheck."]
+  expect tab.texts(css(".remaining")) == ["Four sentences to reread, two high readings to answer"]
+  expect tab.texts(css(".count")) == ["1", "1", "2", "2"]
+  enter(tab, "GP-5, Dec 10", "5")
+  expect tab.texts(css("#report-follow_up h3")) == ["GP-3, Nov 12", "SH-1, Dec 10"]
+}
+
+test "a marked sentence alone makes a final report a draft" {
+  tab = open_final()
+  go_to(tab, "Readings")
+  enter(tab, "GP-3, Oct 14", "3.5")
+  expect says_draft(tab)
+  tab.click("Still true")
+  expect not says_draft(tab)
+}
+
+test "an answer has to be confirmed once its reading is corrected" {
+  tab = open_final()
+  go_to(tab, "Readings")
+  enter(tab, "SH-1, Dec 10", "14")
+  reread_all(tab)
+  expect says_draft(tab)
+  tab.click("Answer SH-1, Dec 10")
+  expect tab.is_visible("This was written for 1.4% against a limit of 1.25%.")
+  tab.click("It still applies")
+  expect not says_draft(tab)
+}
