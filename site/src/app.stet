@@ -1,6 +1,8 @@
 // The page: an editor, with the report taking shape beside it.
 import extra/panes { Pane, Panes }
+import widgets/dialog
 import widgets/toasts
+import widgets/tooltips
 import ./editor { Editor }
 import ./paper { Paper }
 import ./toolbar { Toolbar }
@@ -24,6 +26,8 @@ view Page() {
         }
       </Panes>
     </main>
+    <dialog.ConfirmDialog/>
     <toasts.ToastList/>
+    <tooltips.Tooltips/>
   </div>
 }

@@ -8,6 +8,7 @@ pub table Tab | title: Str  | shows: Str {
   visits      | "Visits"    | "report-visits"
   probes      | "Probes"    | "report-probes"
   follow_up   | "Follow-up" | "report-follow_up"
+  site        | "Site"      | "report-top"
 }
 
 pub fn tab_of(place: Place) -> Tab {

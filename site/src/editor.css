@@ -8,6 +8,7 @@
 .panel :global(.fields) { display: flex; align-items: end; gap: 0.6rem; }
 .panel :global(.fields label) { flex: 1; min-width: 0; }
 .panel :global(.fields label.longer) { flex: 2; }
+.panel :global(.fields label.fitted) { flex: none; }
 .panel :global(.fields :is(input, select)) { width: 100%; min-width: 0; }
 
 .count { min-width: 1.15rem; padding-inline: 0.25rem; border-radius: 1rem; background: var(--highlighter); color: var(--foreground); font-size: 0.7rem; line-height: 1.15rem; text-align: center; }

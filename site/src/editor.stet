@@ -3,9 +3,12 @@ import widgets/tabs
 import ./attention { Tab }
 import ./desk
 import ./follow_up_editor { FollowUpEditor }
+import ./probes_editor { ProbesEditor }
 import ./prose_editor { ProseField }
 import ./readings_editor { ReadingsEditor }
 import ./review { Review }
+import ./site_editor { SiteEditor }
+import ./visits_editor { VisitsEditor }
 
 pub view Editor() {
   <div class="editor">
@@ -22,9 +25,10 @@ pub view Editor() {
       match attention.tab {
         :readings => { <ReadingsEditor/><Review/> }
         :summary => <SummaryEditor/>
-        :visits => <ProseField place={:section(:visits)} label="About the visits"/>
-        :probes => <ProseField place={:section(:probes)} label="About the probes"/>
+        :visits => <VisitsEditor/>
+        :probes => <ProbesEditor/>
         :follow_up => <FollowUpEditor/>
+        :site => <SiteEditor/>
       }
     </tabs.Panel>
   </div>

@@ -20,6 +20,8 @@ pub fn Limits.of(self, zone: Zone) -> edit Percent {
 pub type ProbeName = Text
   where not it.is_blank() and it.bytes.all(byte => byte is not '[' | ']' | ',' | '\n')
 
+pub const naming_rule = "A probe needs a name, with no commas or square brackets."
+
 pub data Probe { key id: Int, name: ProbeName, location: Text = "", zone: Zone = :boundary }
 
 pub data Letterhead { site: Text = "", permit: Text = "", technician: Text = "" }

@@ -1,0 +1,91 @@
+import icons { Icon }
+import widgets/dialog
+import widgets/toasts
+import ./desk
+import ./landfill { Probe, ProbeName, Zone }
+import ./prose_editor { ProseField }
+
+pub view ProbesEditor() {
+  <ProseField place={:section(:probes)} label="About the probes"/>
+  for probe in desk.survey.probes {
+    <section class="stack part">
+      <ProbeFields probe={probe}/>
+      <ProseField place={:probe(probe.id)} label="Note on {probe.name}"/>
+    </section>
+  }
+  <NewProbe/>
+}
+
+view ProbeFields(probe: Probe) {
+  <div class="fields">
+    <label>
+      "Probe"
+      <input
+        aria-label="Name of {probe.name}"
+        value="{probe.name}"
+        on.change={rename(probe, value)}
+      />
+    </label>
+    <label class="longer">
+      "Location"
+      <input
+        aria-label="Location of {probe.name}"
+        value={probe.location}
+        on.input={update(Probe { ..probe, location: value })}
+      />
+    </label>
+    <label class="fitted">
+      "Limit"
+      <select
+        aria-label="Limit for {probe.name}"
+        value={probe.zone}
+        on.change={update(Probe { ..probe, zone: value })}
+      >
+        for zone in Zone.all { <option value={zone.name}>{zone.label}</option> }
+      </select>
+    </label>
+    <button
+      class="ghost icon"
+      aria-label="Remove {probe.name}"
+      data-tip="Remove this probe"
+      on.click={await remove(probe)}
+    >
+      <Icon name={icons.trash_2}/>
+    </button>
+  </div>
+}
+
+view NewProbe() {
+  var typed = ""
+
+  fn add() {
+    name = checked_name(@typed) else return
+    if desk.change(report => _ = report.survey.add_probe(name)) { @typed = "" }
+  }
+
+  <form class="part" on.submit={add()}>
+    <div class="fields">
+      <label>"Name of another probe"<input placeholder="GP-6" value={edit @typed}/></label>
+      <button disabled={@typed.is_blank()}><Icon name={icons.plus}/>"Add probe"</button>
+    </div>
+  </form>
+}
+
+fn checked_name(typed: Str) -> ProbeName? {
+  name = ProbeName.of(typed.trim())
+  if name is none { toasts.show(landfill.naming_rule, kind: :warning) }
+  name
+}
+
+fn rename(probe: Probe, typed: Str) {
+  if checked_name(typed) is some(name) { update(Probe { ..probe, name }) }
+}
+
+fn update(probe: Probe) { desk.change(report => report.survey.update_probe(probe)) }
+
+fn remove(probe: Probe) {
+  detail = "Its readings and its note go too, and the sentences that cite it will be marked."
+  if await dialog.confirm("Remove {probe.name}?", detail, accept: "Remove", is_destructive: true) {
+    desk.change(report => report.remove_probe(probe.id))
+  }
+}
