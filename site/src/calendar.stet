@@ -49,7 +49,7 @@ pub fn parse_date(text: Str, usual_year: Int) -> Date? {
   Date.of(year, month, try parts[1].to_int())
 }
 
-fn parse_month(word: Str) -> Int? {
+pub fn parse_month(word: Str) -> Int? {
   start = (word.strip_suffix(".") else word).lower_ascii()
   if start.size < 3 { return none }
   (try months.find_where(month => month.lower_ascii().starts_with(start))) + 1

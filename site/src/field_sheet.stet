@@ -1,0 +1,139 @@
+// Reads readings that were copied from a spreadsheet, a meter's export or a notebook.
+import csv
+import time { Date }
+import ./calendar
+import ./methane { Reading }
+
+pub data Entry { line: Int, probe: Text, date: Date, reading: Reading }
+pub data Problem { line: Int, message: Text }
+pub data Sheet { entries: List<Entry> = [], problems: List<Problem> = [] }
+
+// A heading sets the layout of the lines below it.
+type Layout = plain | named(Columns) | by_date(List<Date>)
+
+data Columns { probe: Size, date: Size, methane: Size, count: Size }
+data Complaint { message: Text }
+
+const probe_headings: List<Text> = [
+  "probe", "probe id", "probe name", "well", "well id", "id", "point",
+]
+
+pub fn read_sheet(text: Str, year: Int) -> Sheet {
+  separator = separator_of(text)
+  var sheet = Sheet {}, layout = Layout.plain
+  for index, line in text.lines() {
+    {
+      cells = split(line, separator)
+      if cells.all(cell => cell.is_empty()) { continue }
+      if heading(cells, year) is some(found) {
+        layout = found
+      } else {
+        sheet.entries.extend(entries_of(cells, layout, index + 1, year))
+      }
+    } catch complaint {
+      sheet.problems.push(Problem { line: index + 1, message: complaint.message })
+    }
+  }
+
+  // A blank cell says nothing, so it mustn't wipe out a reading that's already there.
+  sheet.entries.retain(entry => entry.reading != :unread(:missing))
+  sheet
+}
+
+// The first line decides, so that a stray "4,2" further down is refused and not split in two.
+fn separator_of(text: Str) -> csv.Separator? {
+  lines = text.lines()
+  first = try lines.first_where(line => not line.is_blank())
+  candidates: List<csv.Separator> = ['\t', ';', ',']
+  candidates.first_where(candidate => first.has(candidate))
+}
+
+fn split(line: Str, separator: csv.Separator?) -> List<Text> {
+  rows = csv.rows(line, separator else return split_at_spaces(line)) catch _ {
+    fail Complaint { message: "A quotation mark is out of place." }
+  }
+
+  (rows.first() else return []).map(cell => "{cell.trim()}")
+}
+
+// A date such as Nov 12 stays in one cell.
+fn split_at_spaces(line: Str) -> List<Text> {
+  var cells = List<Text>()
+  for word in line.words() {
+    if edit cells.last() is some(last) and calendar.parse_month(last) is not none {
+      last += " {word}"
+    } else {
+      cells.push(word)
+    }
+  }
+
+  cells
+}
+
+fn heading(cells: [Text], year: Int) -> Layout? {
+  names = cells.map(cell => cell.lower_ascii())
+  dates = cells[1..].filter_map(cell => date_of(cell, year))
+  if (names[0].is_empty() or probe_headings.has(names[0]))
+      and 0 < dates.size
+      and dates.size == cells.size - 1 {
+    return :by_date(dates)
+  }
+
+  :named(Columns {
+    probe: try names.find_where(name => probe_headings.has(name)),
+    date: try names.find_where(name => name.starts_with("date")),
+    methane: try names.find_where(name => is_methane_by_volume(name)),
+    count: cells.size,
+  })
+}
+
+// Meters also give methane in ppm, and as a share of its lower explosive limit.
+fn is_methane_by_volume(name: Str) -> Bool {
+  (name.contains("ch4") or name.contains("methane"))
+    and not (name.contains("lel") or name.contains("ppm"))
+}
+
+fn entries_of(cells: [Text], layout: Layout, line: Int, year: Int) -> List<Entry> {
+  match layout {
+    :plain => {
+      if cells.size != 3 {
+        fail Complaint { message: "Give a probe, a date and a reading." }
+      }
+
+      (probe, date) = if date_of(cells[0], year) is none { (0, 1) } else { (1, 0) }
+      [entry_of(cells, Columns { probe, date, methane: 2, count: 3 }, line, year)]
+    }
+    :named(columns) => [entry_of(cells, columns, line, year)]
+    :by_date(dates) => {
+      check_count(cells, dates.size + 1)
+      List.filled_by(dates.size, at => Entry {
+        line,
+        probe: cells[0],
+        date: dates[at],
+        reading: reading_of(cells[at + 1]),
+      })
+    }
+  }
+}
+
+fn entry_of(cells: [Text], columns: Columns, line: Int, year: Int) -> Entry {
+  check_count(cells, columns.count)
+  date = date_of(cells[columns.date], year)
+    else fail Complaint { message: "“{cells[columns.date]}” isn’t a date such as 11/12/{year}." }
+  Entry { line, probe: cells[columns.probe], date, reading: reading_of(cells[columns.methane]) }
+}
+
+fn check_count(cells: [Text], count: Int) {
+  if cells.size != count {
+    fail Complaint { message: "Its heading has {count} columns, but it has {cells.size}." }
+  }
+}
+
+fn reading_of(cell: Str) -> Reading {
+  methane.parse_reading(cell) else fail Complaint { message: methane.complaint(cell) }
+}
+
+// A meter puts the time of day after the date.
+fn date_of(cell: Str, year: Int) -> Date? {
+  calendar.parse_date(if cell.has(':') { cell.cut(':').0.cut_last(' ').0 } else { cell }, year)
+}
