@@ -1,22 +1,44 @@
 // The table in which readings are typed and corrected.
+import icons { Icon }
 import widgets/toasts
 import ./desk
 import ./methane
+import ./paste_dialog { PasteDialog }
+import ./pasting
 import ./survey { Cell, Spot }
 import ./tables { ReadingsTable }
 
 pub view ReadingsEditor() {
+  // This has the dialog's first text while it's open.
+  var pasted: Text? = none
+
+  fn catch_sheet(paste: TextEvent, spot: Spot) {
+    if paste.text.words().list().size > 1 and methane.parse_reading(paste.text) is none {
+      paste.prevent_default()
+      @pasted = pasting.label_block(paste.text, spot, desk.survey) else paste.text
+    }
+  }
+
+  if @pasted is some(text) { <PasteDialog pasted={text} on.close={@pasted = none}/> }
   <section class="stack">
-    <header class="row"><h2>"Methane, % by volume"</h2></header>
+    <header class="row">
+      <h2>"Methane, % by volume"</h2>
+      <button class="primary end" on.click={@pasted = ""}>
+        <Icon name={icons.clipboard_paste}/>"Paste readings"
+      </button>
+    </header>
     <ReadingsTable label="Readings to edit">
-      view reading(cell) { <ReadingField cell={cell}/> }
+      view reading(cell) {
+        <ReadingField cell={cell} on.paste={catch_sheet(event, cell.spot)}/>
+      }
     </ReadingsTable>
     <p class="hint">"Type over a reading to correct it. Type F for flooded or S for skipped."</p>
   </section>
 }
 
-view ReadingField(cell: Cell) {
+view ReadingField(cell: Cell, ...input) {
   <input
+    ...
     id="reading-{cell.spot.probe}-{cell.spot.visit}"
     class.over={cell.is_high()}
     class.unread={not cell.is_read()}

@@ -13,7 +13,7 @@ pub data Row { id: Int, title: Text, detail: Text }
 pub Row is fields.Fields
 
 // A report has no pages to turn.
-const every_row = Query { page_size: 0xffff_ffff }
+pub const every_row = Query { page_size: 0xffff_ffff }
 
 fn number_column(field: Str, label: Str) -> Column {
   data_table.column(field, label, numeric: true, has_data: false)

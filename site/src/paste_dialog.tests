@@ -1,0 +1,50 @@
+import test_tabs { css, open_tab }
+import ./steps { marked, rows }
+
+with test_tabs
+
+test "the preview says what a paste will do, and then it does that" {
+  tab = open_tab("/")
+  tab.click("Paste readings")
+  expect tab.is_disabled("Enter readings")
+  tab.paste("Readings to paste", "Probe\t12/10\t12/21\ngp1\t0\t\nGP-3\t2.5\t5.5\nGP-9\t\tf")
+  expect rows(tab, ".preview", 3)[1..] == [
+    "GP-1, Dec 10 | 0.0% | none",
+    "GP-3, Dec 10 | 2.5% | was 2.9%",
+    "GP-3, Dec 21 | 5.5% over limit | new",
+    "GP-9, Dec 21 | unread (flooded) | new",
+  ]
+  expect tab.texts(css(".addition"))[0] == "This adds one visit, on December 21."
+  expect tab.texts(css(".addition"))[1].starts_with("This adds GP-9 to the site")
+  tab.click("Enter readings")
+  expect tab.value("GP-3, Dec 21") == "5.5" and tab.value("GP-1, Dec 21") == ""
+  expect marked(tab).has("It was back to 2.5% by the last visit.")
+  expect tab.texts(css("#report-follow_up h3")).has("GP-3, Dec 21")
+}
+
+test "a bad line holds the paste back, and Cancel changes nothing" {
+  tab = open_tab("/")
+  before = tab.screen()
+  tab.paste("GP-1, Oct 14", "GP-1 10/14 3\nGP-2 9/14 3")
+  expect tab.texts(css(".problems li")) == ["Line 2: This report covers October to December 2026."]
+  expect tab.is_disabled("Enter readings")
+  tab.click("Cancel")
+  expect tab.screen() == before and tab.value("GP-1, Oct 14") == "0.0"
+}
+
+test "bare readings that are pasted into a cell fill the cells from there on, if they fit" {
+  tab = open_tab("/")
+  tab.paste("GP-5, Nov 12", "0.7\t0.8\n0.9\tflooded\n")
+  tab.click("Enter readings")
+  expect ["GP-5, Nov 12", "GP-5, Dec 10", "SH-1, Nov 12", "SH-1, Dec 10"].map(
+    field => tab.value(field)
+  ) == ["0.7", "0.8", "0.9", "flooded"]
+  tab.paste("SH-1, Nov 12", "0.1\n0.2")
+  expect tab.is_disabled("Enter readings")
+}
+
+test "the example can be entered" {
+  tab = open_tab("/")
+  for button in ["Paste readings", "Try the example", "Enter readings"] { tab.click(button) }
+  expect tab.value("GP-2, Dec 21") == "5.4"
+}
