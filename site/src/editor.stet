@@ -21,7 +21,12 @@ pub view Editor() {
     >
       view label(tab) { <TabLabel tab={tab}/> }
     </tabs.Tabs>
-    <tabs.Panel id="parts" class="stack panel" key={attention.tab}>
+    <tabs.Panel id="parts" class="stack panel" key={(attention.tab, desk.binder.open_at)}>
+      if desk.is_save_unreadable {
+        <p class="alert danger" role="alert">
+          "The saved reports couldn’t be read, so this is the sample."
+        </p>
+      }
       match attention.tab {
         :readings => { <ReadingsEditor/><Review/> }
         :summary => <SummaryEditor/>

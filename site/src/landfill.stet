@@ -26,6 +26,10 @@ pub data Probe { key id: Int, name: ProbeName, location: Text = "", zone: Zone =
 
 pub data Letterhead { site: Text = "", permit: Text = "", technician: Text = "" }
 
+pub fn Letterhead.site_name(self) -> Text {
+  if @site.is_blank() { "Unnamed site" } else { @site }
+}
+
 // Meters and people spell one probe as GP-4, gp 4 and GP04, and those all have the same key.
 pub fn name_key(name: Str) -> Text {
   var runs = "", was_digit = false

@@ -29,9 +29,7 @@ view Masthead() {
   <header class="masthead">
     <div>
       <p class="kicker">"Quarterly gas probe report"</p>
-      <h1>
-        if letterhead.site.is_blank() { "Unnamed site" } else { {letterhead.site} }
-      </h1>
+      <h1>{letterhead.site_name()}</h1>
       <p class="byline">
         {wording.capitalized(desk.survey.quarter.in_words())}
         if not letterhead.permit.is_blank() { " · Permit {letterhead.permit}" }

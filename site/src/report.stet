@@ -25,6 +25,16 @@ pub fn Report.new(quarter: Quarter) -> Report {
   Report { survey: Survey(quarter), prose: Manuscript() }
 }
 
+pub fn Report.for_next_quarter(self) -> Report? {
+  Report {
+    letterhead: @letterhead,
+    survey: try @survey.for_next_quarter(),
+    prose: @prose.carried_over(),
+  }
+}
+
+pub fn Report.title(self) -> Text { "{@letterhead.site_name()}, {@survey.quarter.label()}" }
+
 pub fn Report.is_draft(self) -> Bool {
   spec has_marked_sentence = any place in @places() {
     any sentence in @prose.at(place) { sentence.is_marked(@survey) }

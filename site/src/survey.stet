@@ -48,6 +48,20 @@ pub Survey is Json
 
 pub fn Survey.new(quarter: Quarter) -> Survey { Survey { quarter } }
 
+// The same probes and limits, with no visits yet.
+pub fn Survey.for_next_quarter(self) -> Survey? {
+  claim if result is some(next) {
+    every spot: Spot { next.reading(spot) == :unread(:missing) }
+  }
+
+  Survey {
+    quarter: try @quarter.next(),
+    limits: @limits,
+    probes: @probes,
+    next_probe_id: @next_probe_id,
+  }
+}
+
 pub fn Survey.reading(self, spot: Spot) -> Reading { @readings.get(spot) else :unread(:missing) }
 
 pub fn Survey.record(edit self, spot: Spot, reading: Reading) {

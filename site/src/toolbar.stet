@@ -1,10 +1,12 @@
 import icons { Icon }
 import ./desk
+import ./report_menu { ReportMenu }
 import ./wording { counted }
 
 pub view Toolbar() {
   <header>
     <strong class="title"><Icon name={icons.gauge}/>"Gas Probe Report"</strong>
+    <ReportMenu/>
     <Status/>
   </header>
 }

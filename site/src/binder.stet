@@ -1,0 +1,39 @@
+// All of a technician's reports, of which one is open.
+import json { Json }
+import ./report { Report }
+
+pub type Binder { pub readonly reports: List<Report>, pub readonly open_at: Size = 0 }
+  where open_at < reports.size
+
+pub Binder is Json
+
+pub fn Binder.new(take report: Report) -> Binder { Binder { reports: [report] } }
+
+pub fn Binder.open(self) -> read Report { @reports[@open_at] }
+
+pub fn Binder.replace_open(edit self, take report: Report) { @reports[@open_at] = report }
+
+pub fn Binder.turn_to(edit self, index: Size) {
+  if index < @reports.size { @open_at = index }
+}
+
+pub fn Binder.add(edit self, take report: Report) {
+  @reports.push(report)
+  @open_at = @reports.size - 1
+}
+
+pub fn Binder.remove_open(edit self) {
+  if @reports.size == 1 { return }
+  index = @open_at
+  @open_at = max(index - 1, 0)
+  _ = @reports.remove(index)
+}
+
+// Opens this site's report for the next quarter, and begins one if there isn't one yet.
+pub fn Binder.turn_to_next_quarter(edit self) {
+  next = @open().for_next_quarter() else return
+  match @reports.find_where(report => report.title() == next.title()) {
+    some(index) => @turn_to(index)
+    none => @add(next)
+  }
+}

@@ -1,0 +1,75 @@
+import test_tabs { BrowserTab, css, open_tab, role }
+import ./steps { enter, marked, reread_all, says_draft }
+
+with test_tabs
+
+const next_quarter = "Start next quarter from this one"
+const blank = "Start a blank report, or open a copy…"
+
+fn choose(tab: BrowserTab, item: Str) {
+  tab.click(css("#reports"))
+  tab.click(item)
+}
+
+fn paste(tab: BrowserTab, sheet: Str) {
+  tab.click("Paste readings")
+  tab.paste("Readings to paste", sheet)
+  tab.click("Enter readings")
+}
+
+test "next quarter keeps the prose, marks all of it, and fills it from new readings" {
+  tab = open_tab("/")
+  choose(tab, next_quarter)
+  expect marked(tab) == tab.texts(css(".paper .sentence")) and marked(tab).size == 18
+  expect not tab.has_text(css(".paper"), "6.8") and says_draft(tab)
+  paste(tab, "GP-3 3/9 2.3\nGP-3 2/9 2.2\nGP-3 1/12 2.1")
+  expect marked(tab).has("Methane rose from 2.1% to 2.2% as the barometer fell.")
+  expect marked(tab).has("The highest methane level was 2.3%, at GP-3 on March 9.")
+  reread_all(tab)
+  expect not says_draft(tab)
+}
+
+test "last quarter's report is kept, and next quarter's is begun only once" {
+  tab = open_tab("/")
+  choose(tab, next_quarter)
+  paste(tab, "GP-3 1/12 2.1")
+  choose(tab, "Alder Hollow Landfill, Q4 2026")
+  expect tab.value("GP-3, Nov 12") == "6.8"
+  choose(tab, next_quarter)
+  expect tab.value("GP-3, Jan 12") == "2.1"
+  choose(tab, "Delete this report…")
+  tab.click("Delete")
+  tab.click(css("#reports"))
+  expect tab.texts(role(:menuitemradio)) == ["Alder Hollow Landfill, Q4 2026"]
+}
+
+test "a blank report gets its probes and visits from a paste" {
+  tab = open_tab("/")
+  choose(tab, blank)
+  tab.type("Quarter", "Q2")
+  enter(tab, "Name of the site", "Crow Hill")
+  expect tab.texts(css("h1, .byline")) == ["Crow Hill", "Second quarter of 2026"]
+  paste(tab, "MP-1 4/2 0.3\nMP-2 4/2 7")
+  expect tab.texts(css(".peak")) == ["0.3%", "7.0%"] and says_draft(tab)
+}
+
+test "a downloaded copy opens on another computer with its marks, and other files don't" {
+  tab = open_tab("/")
+  enter(tab, "GP-3, Nov 12", "8.6")
+  choose(tab, "Download a copy")
+  other = open_tab("/", browser: "office")
+  other.add_file("copy.json", "application/json", tab.downloads()[0].body)
+  other.add_file("other.json", "application/json", "\{}".bytes)
+  choose(other, blank)
+  other.type(css("input[type=file]"), "other.json")
+  expect other.is_visible("That file isn’t a copy of a report.")
+  other.type(css("input[type=file]"), "copy.json")
+  expect other.texts(css(".paper")) == tab.texts(css(".paper")) and marked(other).size == 4
+}
+
+test "saved reports that can't be read aren't passed over in silence" {
+  tab = open_tab("/")
+  tab.store(:local, "gas-probe-reports", `{"reports":[]}`)
+  tab.reload()
+  expect tab.is_visible("The saved reports couldn’t be read, so this is the sample.")
+}
