@@ -1,8 +1,10 @@
 // The page: an editor, with the report taking shape beside it.
 import extra/panes { Pane, Panes }
 import widgets/dialog
+import widgets/shortcuts { Command }
 import widgets/toasts
 import widgets/tooltips
+import ./desk
 import ./editor { Editor }
 import ./paper { Paper }
 import ./toolbar { Toolbar }
@@ -12,8 +14,24 @@ const layout = [
   Pane { label: "Report", least: 380 },
 ]
 
+type Step = undo | redo
+
+const commands = [
+  Command { id: Step.undo, label: "Undo", keys: "mod+z" },
+  Command { id: Step.redo, label: "Redo", keys: "mod+shift+z" },
+]
+
+var listener = shortcuts.Listener()
+
+fn press(key: KeyEvent) {
+  match @listener.press(key, commands) else return {
+    :undo => desk.undo()
+    :redo => desk.redo()
+  }
+}
+
 view Page() {
-  <div class="app">
+  <div class="app" on.keydown={press(event)}>
     <Toolbar/>
     <main>
       <Panes panes={layout}>

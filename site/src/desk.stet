@@ -1,5 +1,6 @@
 // The reports, which are saved in the browser at every change.
 import storage
+import extra/undo { History }
 import widgets/toasts
 import ./binder { Binder }
 import ./manuscript { Place }
@@ -7,7 +8,14 @@ import ./report { Report }
 import ./sample
 import ./survey { Refusal }
 
-live store = storage.slot("gas-probe-reports", Binder(sample.report()))
+var history = History<Binder>.new(max_steps: 100)
+
+// The field that made the last change, if that was a keystroke. A run of those is undone as one.
+var last_typed_in: Text? = none
+
+// Undo would erase another tab's work, so that ends the history.
+live store =
+  storage.slot("gas-probe-reports", Binder(sample.report()), on.outside_change: forget_history())
 
 pub live binder = @store.value
 pub live report = @binder.open()
@@ -15,24 +23,53 @@ pub live survey = @report.survey
 pub live marks = @report.marks()
 pub live unanswered = @report.unanswered()
 pub live is_draft = @report.is_draft()
+pub live can_undo = @history.can_undo()
+pub live can_redo = @history.can_redo()
 pub live is_save_unreadable = @store.is_unreadable
 
 // If the survey refuses any part of a change, none of it is kept, and a toast says why.
-pub fn change(make_change: fn(edit Report) fails Refusal) -> ignorable Bool {
+pub fn change(
+  make_change: fn(edit Report) fails Refusal,
+  typed_in: Text? = none,
+) -> ignorable Bool {
   var changed = copy @report
   make_change(edit changed) catch refusal {
     toasts.show(refusal.message(), kind: :warning)
     return false
   }
 
-  change_binder(it => it.replace_open(copy changed))
+  change_binder(it => it.replace_open(copy changed), typed_in)
   true
 }
 
-pub fn write(place: Place, text: Str) { change(report => report.write(place, text)) }
+pub fn write(place: Place, text: Str) {
+  change(report => report.write(place, text), typed_in: place.key())
+}
 
-pub fn change_binder(make_change: fn(edit Binder)) {
+pub fn change_binder(make_change: fn(edit Binder), typed_in: Text? = none) {
   var changed = copy @binder
   make_change(edit changed)
+  if changed == @binder { return }
+  if typed_in is none or typed_in != @last_typed_in { @history.record(@binder) }
+  save(changed, typed_in)
+}
+
+pub fn undo() {
+  var restored = copy @binder
+  if @history.undo(edit restored) { save(restored, none) }
+}
+
+pub fn redo() {
+  var restored = copy @binder
+  if @history.redo(edit restored) { save(restored, none) }
+}
+
+fn save(changed: Binder, typed_in: Text?) {
+  @last_typed_in = typed_in
   @store.set(changed)
+}
+
+fn forget_history() {
+  @history.clear()
+  @last_typed_in = none
 }

@@ -31,7 +31,7 @@ view ProbeFields(probe: Probe) {
       <input
         aria-label="Location of {probe.name}"
         value={probe.location}
-        on.input={update(Probe { ..probe, location: value })}
+        on.input={update(Probe { ..probe, location: value }, typed_in: "location-{probe.id}")}
       />
     </label>
     <label class="fitted">
@@ -81,7 +81,9 @@ fn rename(probe: Probe, typed: Str) {
   if checked_name(typed) is some(name) { update(Probe { ..probe, name }) }
 }
 
-fn update(probe: Probe) { desk.change(report => report.survey.update_probe(probe)) }
+fn update(probe: Probe, typed_in: Text? = none) {
+  desk.change(report => report.survey.update_probe(probe), typed_in)
+}
 
 fn remove(probe: Probe) {
   detail = "Its readings and its note go too, and the sentences that cite it will be marked."

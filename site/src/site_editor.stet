@@ -12,7 +12,7 @@ pub view SiteEditor() {
       "Site name"
       <input
         value={letterhead.site}
-        on.input={desk.change(report => report.letterhead.site = copy value)}
+        on.input={desk.change(report => report.letterhead.site = copy value, typed_in: "site")}
       />
     </label>
     <div class="fields">
@@ -20,14 +20,20 @@ pub view SiteEditor() {
         "Permit"
         <input
           value={letterhead.permit}
-          on.input={desk.change(report => report.letterhead.permit = copy value)}
+          on.input={desk.change(
+            report => report.letterhead.permit = copy value,
+            typed_in: "permit",
+          )}
         />
       </label>
       <label>
         "Prepared by"
         <input
           value={letterhead.technician}
-          on.input={desk.change(report => report.letterhead.technician = copy value)}
+          on.input={desk.change(
+            report => report.letterhead.technician = copy value,
+            typed_in: "technician",
+          )}
         />
       </label>
     </div>

@@ -8,6 +8,26 @@ pub view Toolbar() {
     <strong class="title"><Icon name={icons.gauge}/>"Gas Probe Report"</strong>
     <ReportMenu/>
     <Status/>
+    <div class="row end tools">
+      <button
+        class="ghost icon"
+        aria-label="Undo"
+        data-tip="Undo"
+        disabled={not desk.can_undo}
+        on.click={desk.undo()}
+      >
+        <Icon name={icons.undo_2}/>
+      </button>
+      <button
+        class="ghost icon"
+        aria-label="Redo"
+        data-tip="Redo"
+        disabled={not desk.can_redo}
+        on.click={desk.redo()}
+      >
+        <Icon name={icons.redo_2}/>
+      </button>
+    </div>
   </header>
 }
 

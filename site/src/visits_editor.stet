@@ -27,7 +27,7 @@ view VisitFields(visit: Visit) {
         aria-label="Conditions on {long_date(visit.date)}"
         placeholder="Weather and barometer"
         value={visit.conditions}
-        on.input={update(Visit { ..visit, conditions: value })}
+        on.input={update(Visit { ..visit, conditions: value }, typed_in: "conditions-{visit.id}")}
       />
     </label>
     <button
@@ -78,8 +78,8 @@ view NewVisit() {
   </form>
 }
 
-fn update(visit: Visit) -> ignorable Bool {
-  desk.change(report => report.survey.update_visit(visit))
+fn update(visit: Visit, typed_in: Text? = none) -> ignorable Bool {
+  desk.change(report => report.survey.update_visit(visit), typed_in)
 }
 
 fn remove(visit: Visit) {

@@ -1,0 +1,29 @@
+import test_tabs { css, open_tab }
+import ./steps { enter, go_to, marked }
+
+with test_tabs
+
+test "Undo takes back a run of typing, a rereading and a correction, one at a time" {
+  tab = open_tab("/")
+  at_first = tab.texts(css(".paper"))
+  enter(tab, "GP-2, Dec 10", "4.7")
+  tab.click("Still true")
+  go_to(tab, "Summary")
+  tab.type("The quarter in brief", "Quiet.")
+  tab.click("Undo")
+  expect tab.value("The quarter in brief").starts_with("We monitored") and marked(tab).is_empty()
+  tab.press("ctrl+z")
+  expect marked(tab) == ["It ended the quarter at 4.7%, well under the limit."]
+  tab.click("Undo")
+  expect tab.texts(css(".paper")) == at_first and tab.is_disabled("Undo")
+  tab.click("Redo")
+  expect marked(tab) == ["It ended the quarter at 4.7%, well under the limit."]
+}
+
+test "Undo can't erase another tab's work" {
+  (first, second) = (open_tab("/"), open_tab("/"))
+  enter(first, "GP-1, Oct 14", "0.3")
+  expect first.is_enabled("Undo")
+  enter(second, "GP-1, Nov 12", "0.6")
+  expect first.is_disabled("Undo")
+}
