@@ -1,6 +1,8 @@
 // Which part of the report the technician is working on. None of this is saved.
+import ./citations { Citation }
 import ./desk
 import ./manuscript { Place }
+import ./survey { Spot }
 
 pub table Tab | title: Str  | shows: Str {
   readings    | "Readings"  | "report-top"
@@ -21,6 +23,26 @@ pub fn tab_of(place: Place) -> Tab {
 }
 
 pub var tab = Tab.readings
+
+// The citation under the pointer lights up its readings, and the reading that's being edited lights
+// up its citations.
+var pointed_at: Citation? = none
+var edited: Spot? = none
+
+pub live lit_readings =
+  Set.of(if @pointed_at is some(citation) { spots_behind(citation) } else { [] })
+
+pub fn is_lit(citation: Citation) -> Bool {
+  @edited is some(spot) and spots_behind(citation).has(spot)
+}
+
+pub fn point_at(citation: Citation?) { @pointed_at = citation }
+
+pub fn edit_reading(spot: Spot?) { @edited = spot }
+
+fn spots_behind(citation: Citation) -> List<Spot> {
+  (citation.fact(desk.survey) else return []).basis.map(cell => cell.spot)
+}
 
 pub fn open(chosen: Tab) {
   @tab = chosen

@@ -60,6 +60,7 @@ figure { margin: 1.25rem 0 0; break-inside: avoid; }
 figcaption { margin-top: 0.4rem; color: var(--faded-ink); font-size: 0.85rem; font-style: italic; }
 .reading.over { color: var(--over); font-weight: 700; }
 .reading.unread { color: var(--faded-ink); font-size: 0.9em; font-style: italic; }
+.reading.lit { border-radius: 2px; background: var(--linked); box-shadow: 0 0 0 4px var(--linked); }
 .flag { margin-right: 0.3em; font-size: 0.7em; }
 
 /* The tables are ruled as a book's are. */

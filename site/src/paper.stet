@@ -1,4 +1,5 @@
 // The typeset report.
+import ./attention
 import ./charts { Peaks, ProbeTrend, RecheckTrend }
 import ./desk
 import ./follow_up { FollowUp }
@@ -57,7 +58,12 @@ view Readings() {
   <figure>
     <ReadingsTable label="Methane readings" figures={[:highest, :average]}>
       view reading(cell) {
-        <span class="reading" class.over={cell.is_high()} class.unread={not cell.is_read()}>
+        <span
+          class="reading"
+          class.lit={attention.lit_readings.has(cell.spot)}
+          class.over={cell.is_high()}
+          class.unread={not cell.is_read()}
+        >
           if cell.is_high() {
             <span class="flag" role="img" aria-label="Over the limit:">"▲"</span>
           }

@@ -37,3 +37,9 @@ test "the tables give every reading, and count no unread probe as zero" {
     "December 10 | Frozen ground, 29°F, barometer falling | 5 of 6 | 4.6%",
   ]
 }
+
+test "a click on a sentence opens its passage" {
+  tab = open_tab("/")
+  tab.click(css("#report-probe-2 mark"))
+  expect tab.is_focused("Note on GP-2")
+}

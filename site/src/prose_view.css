@@ -1,4 +1,4 @@
-.prose { scroll-margin-block: 5rem; }
+.prose { scroll-margin-block: 8rem; }
 
 mark {
   padding: 0.1em 0;
@@ -14,8 +14,10 @@ mark {
   text-underline-offset: 0.22em;
 }
 
+.sentence { cursor: text; }
+.cite:hover, .cite.lit { border-radius: 2px; background: var(--linked); box-shadow: 0 0 0 2px var(--linked); }
 .cite.changed { font-weight: 700; }
 
 @media print {
-  .cite { color: inherit; text-decoration: none; }
+  .cite, .cite.lit { background: none; box-shadow: none; color: inherit; text-decoration: none; }
 }

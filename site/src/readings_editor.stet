@@ -1,6 +1,8 @@
 // The table in which readings are typed and corrected.
+import browser
 import icons { Icon }
 import widgets/toasts
+import ./attention
 import ./desk
 import ./methane
 import ./paste_dialog { PasteDialog }
@@ -42,13 +44,22 @@ view ReadingField(cell: Cell, ...input) {
     id="reading-{cell.spot.probe}-{cell.spot.visit}"
     class.over={cell.is_high()}
     class.unread={not cell.is_read()}
+    class.lit={attention.lit_readings.has(cell.spot)}
     aria-label={cell.label()}
     placeholder="unread"
     autocomplete="off"
     value={cell.reading.as_typed()}
+    on.focus={begin_editing(cell.spot)}
+    on.blur={attention.edit_reading(none)}
     on.change={correct(cell, value)}
     on.keydown.enter={move_down(cell.spot)}
   />
+}
+
+// Typing replaces what's in a cell, as it does in a spreadsheet.
+fn begin_editing(spot: Spot) {
+  attention.edit_reading(spot)
+  if document.active_element?.as<HTMLInputElement>() is some(field) { field.select() }
 }
 
 fn correct(cell: Cell, typed: Str) {

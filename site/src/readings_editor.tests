@@ -52,3 +52,13 @@ test "two tabs keep each other's corrections" {
     expect rows(tab, ".paper .readings", 7)[1] == "GP-1 | 5.0% | 0.3% | 0.6% | 0.0% | 0.6% | 0.3%"
   }
 }
+
+test "a reading lights up what cites it, and a citation lights up its readings" {
+  tab = open_tab("/")
+  tab.focus("GP-4, Oct 14")
+  expect tab.texts(css(".cite.lit")) == ["0.75%"]
+  tab.hover(css(".cite", text: "0.75%"))
+  expect tab.texts(css(".reading.lit")) == ["0.6%", "0.9%"] and tab.count(css("input.lit")) == 2
+  tab.hover(css("h1"))
+  expect tab.count(css(".reading.lit")) == 0
+}
