@@ -20,3 +20,5 @@
 }
 
 .hint { color: var(--muted-foreground); font-size: 0.8125rem; }
+
+@page { margin: 18mm; }

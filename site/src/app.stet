@@ -4,6 +4,7 @@ import widgets/dialog
 import widgets/shortcuts { Command }
 import widgets/toasts
 import widgets/tooltips
+import ./attention
 import ./desk
 import ./editor { Editor }
 import ./paper { Paper }
@@ -33,7 +34,7 @@ fn press(key: KeyEvent) {
 view Page() {
   <div class="app" on.keydown={press(event)}>
     <Toolbar/>
-    <main>
+    <main class.report-in-front={attention.is_report_in_front}>
       <Panes panes={layout}>
         view pane(index) {
           if index == 0 {
@@ -44,6 +45,9 @@ view Page() {
         }
       </Panes>
     </main>
+    <button class="flip" on.click={attention.flip()}>
+      if attention.is_report_in_front { "Back to the editor" } else { "See the report" }
+    </button>
     <dialog.ConfirmDialog/>
     <toasts.ToastList/>
     <tooltips.Tooltips/>

@@ -27,3 +27,24 @@ test "Undo can't erase another tab's work" {
   enter(second, "GP-1, Nov 12", "0.6")
   expect first.is_disabled("Undo")
 }
+
+test "a phone shows one side at a time, and each fits" {
+  tab = open_tab("/")
+  tab.resize(390, 800)
+  for part in ["Readings", "Visits", "Probes", "Follow-up", "Site"] {
+    go_to(tab, part)
+    expect not tab.overflows_horizontally(css(".panel"))
+  }
+
+  expect not tab.is_visible(css(".paper"))
+  tab.click("See the report")
+  expect tab.is_visible(css(".paper")) and not tab.overflows_horizontally(css(".report-side"))
+}
+
+test "a printout has the whole report and its stamp, and nothing else" {
+  tab = open_tab("/")
+  tab.set_printing(true)
+  expect tab.is_visible(css(".stamp"))
+  expect not tab.is_visible(css(".editor")) and not tab.is_visible(css(".tools"))
+  expect tab.bounding_box(css("main")).height >= tab.bounding_box(css(".paper")).height
+}

@@ -24,6 +24,9 @@ pub fn tab_of(place: Place) -> Tab {
 
 pub var tab = Tab.readings
 
+// A phone has room for the editor or the report, but not for both.
+pub var is_report_in_front = false
+
 // The citation under the pointer lights up its readings, and the reading that's being edited lights
 // up its citations.
 var pointed_at: Citation? = none
@@ -44,8 +47,11 @@ fn spots_behind(citation: Citation) -> List<Spot> {
   (citation.fact(desk.survey) else return []).basis.map(cell => cell.spot)
 }
 
+pub fn flip() { @is_report_in_front = not @is_report_in_front }
+
 pub fn open(chosen: Tab) {
   @tab = chosen
+  @is_report_in_front = false
   Window.scroll_to(chosen.shows)
 }
 
@@ -57,6 +63,7 @@ pub fn edit_sentence(place: Place, index: Size) {
   var leading = desk.report.prose.at(place)
   leading.truncate(index + 1)
   @tab = tab_of(place)
+  @is_report_in_front = false
   place_caret(place, leading.map(sentence => sentence.source(desk.survey)).join("").trim_end())
 }
 

@@ -59,14 +59,14 @@ section { margin-top: 2.25rem; scroll-margin-top: 1.5rem; }
 figure { margin: 1.25rem 0 0; break-inside: avoid; }
 figcaption { margin-top: 0.4rem; color: var(--faded-ink); font-size: 0.85rem; font-style: italic; }
 .reading.over { color: var(--over); font-weight: 700; }
-.reading.unread { color: var(--faded-ink); font-size: 0.9em; font-style: italic; }
+.reading.unread { color: var(--faded-ink); font-size: 0.9em; font-style: italic; white-space: normal; }
 .reading.lit { border-radius: 2px; background: var(--linked); box-shadow: 0 0 0 4px var(--linked); }
 .flag { margin-right: 0.3em; font-size: 0.7em; }
 
 /* The tables are ruled as a book's are. */
 figure > :global(div) { margin: 0; padding: 0; border: 0; border-block: 1.5px solid var(--rule-strong); border-radius: 0; background: none; }
 figure :global(table) { color: inherit; font: inherit; font-size: 0.95rem; font-variant-numeric: lining-nums tabular-nums; }
-figure :global(:is(tr, th, td)) { height: auto; border-color: var(--rule); background: none; color: inherit; font-size: inherit; }
+figure :global(:is(tr, th, td)) { height: auto; border-color: var(--rule); background: var(--paper); color: inherit; font-size: inherit; }
 figure :global(:is(th, td)) { padding: 0.35rem 0.5rem; }
 figure :global(th) { color: var(--faded-ink); font-style: italic; font-weight: 400; }
 

@@ -6,8 +6,11 @@ import ./follow_up { FollowUp }
 import ./landfill { Probe }
 import ./manuscript { Section }
 import ./prose_view { Prose }
+import ./survey { Visit }
 import ./tables { ReadingsTable, VisitsTable }
 import ./wording
+
+const visits_per_table = 5
 
 pub view Paper() {
   <article class="paper light" id="report-top" aria-label="Report">
@@ -54,9 +57,23 @@ view Chapter(section: Section, margin: view(), children: view()) {
   </section>
 }
 
+// Paper can't scroll sideways, so a quarter of weekly visits takes several tables.
 view Readings() {
+  visits = desk.survey.visits
+
+  for start in 0..max(visits.size, 1) by visits_per_table {
+    end = min(start + visits_per_table, visits.size)
+    <ReadingsFigure visits={visits[start..end]} is_last={end == visits.size}/>
+  }
+}
+
+view ReadingsFigure(visits: List<Visit>, is_last: Bool) {
   <figure>
-    <ReadingsTable label="Methane readings" figures={[:highest, :average]}>
+    <ReadingsTable
+      label="Methane readings"
+      visits={visits}
+      figures={if is_last { [:highest, :average] } else { [] }}
+    >
       view reading(cell) {
         <span
           class="reading"
@@ -71,9 +88,11 @@ view Readings() {
         </span>
       }
     </ReadingsTable>
-    <figcaption>
-      "Methane by volume. ▲ is over the limit. An unread probe is left out of the highest and the average."
-    </figcaption>
+    if is_last {
+      <figcaption>
+        "Methane by volume. ▲ is over the limit. The highest and average cover the quarter, and leave out what’s unread."
+      </figcaption>
+    }
   </figure>
 }
 

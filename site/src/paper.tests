@@ -43,3 +43,13 @@ test "a click on a sentence opens its passage" {
   tab.click(css("#report-probe-2 mark"))
   expect tab.is_focused("Note on GP-2")
 }
+
+test "a sixth visit starts a second table, whose figures cover the whole quarter" {
+  tab = open_tab("/")
+  tab.paste("GP-1, Oct 14", "Probe 12/15 12/22 12/29\nGP-3 1.0 s 0.9")
+  tab.click("Enter readings")
+  expect rows(tab, "#report-probes figure:nth-of-type(1)", 7)[3]
+    == "GP-3 | 5.0% | 3.4% | ▲6.8% | 2.9% | 1.0% | unread (skipped)"
+  expect rows(tab, "#report-probes figure:nth-of-type(2)", 5)[3]
+    == "GP-3 | 5.0% | 0.9% | 6.8% | 3.0%"
+}

@@ -29,7 +29,7 @@ pub view ReadingsEditor() {
         <Icon name={icons.clipboard_paste}/>"Paste readings"
       </button>
     </header>
-    <ReadingsTable label="Readings to edit">
+    <ReadingsTable label="Readings to edit" visits={desk.survey.visits}>
       view reading(cell) {
         <ReadingField cell={cell} on.paste={catch_sheet(event, cell.spot)}/>
       }

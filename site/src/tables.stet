@@ -5,7 +5,7 @@ import ./calendar
 import ./citations { Scope, Statistic }
 import ./desk
 import ./methane { percent }
-import ./survey { Cell, Spot }
+import ./survey { Cell, Spot, Visit }
 import ./wording
 
 // A row stands for a probe or a visit. Its numbers are read from the survey as they're drawn.
@@ -24,14 +24,19 @@ fn figure(statistic: Statistic, scope: Scope) -> Text {
 }
 
 // A row for each probe, with a column for each visit and then one for each of `figures`.
-pub view ReadingsTable(label: Str, reading: view(Cell), figures: List<Statistic> = []) {
+pub view ReadingsTable(
+  label: Str,
+  visits: List<Visit>,
+  reading: view(Cell),
+  figures: List<Statistic> = [],
+) {
   live rows = desk.survey.probes.map(probe => Row {
     id: probe.id,
     title: probe.name,
     detail: percent(desk.survey.limits.of(probe.zone)),
   })
 
-  live columns = reading_columns(figures)
+  live columns = reading_columns(visits, figures)
   live table = data_table.table(@rows, row => "{row.id}", @columns, every_row)
 
   <data_table.Table
@@ -39,7 +44,7 @@ pub view ReadingsTable(label: Str, reading: view(Cell), figures: List<Statistic>
     label={label}
     cards={false}
     empty="There are no probes yet."
-    class="readings"
+    class="readings pin-first"
   >
     view cell(row, field) {
       if field.to_int() is some(visit) {
@@ -53,12 +58,12 @@ pub view ReadingsTable(label: Str, reading: view(Cell), figures: List<Statistic>
   </data_table.Table>
 }
 
-fn reading_columns(figures: [Statistic]) -> List<Column> {
+fn reading_columns(visits: [Visit], figures: [Statistic]) -> List<Column> {
   var columns: List<Column> = [
     data_table.column("title", "Probe", sortable: false),
     data_table.column("detail", "Limit", sortable: false, numeric: true),
   ]
-  for visit in desk.survey.visits {
+  for visit in visits {
     columns.push(number_column("{visit.id}", calendar.short_date(visit.date)))
   }
 

@@ -27,6 +27,9 @@ pub view Toolbar() {
       >
         <Icon name={icons.redo_2}/>
       </button>
+      <button aria-label="Print" on.click={Window.print()}>
+        <Icon name={icons.printer}/><span class="wide-only">"Print"</span>
+      </button>
     </div>
   </header>
 }

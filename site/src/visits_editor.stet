@@ -50,7 +50,7 @@ view DateField(visit: Visit) {
     if not is_stored { @typed = visit.date }
   }
 
-  <label>
+  <label class="fitted">
     "Date"
     <input
       type="date"
