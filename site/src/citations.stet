@@ -16,6 +16,14 @@ pub type Citation =
   | probe_count
   | quarter
 
+pub fn Citation.is_about(self, probe: Int) -> Bool {
+  match self {
+    :reading(spot) | :recheck(spot) => spot.probe == probe
+    :figure(_, scope) => scope == :probe(probe)
+    else => false
+  }
+}
+
 pub table Statistic | label: Str {
   highest           | "highest"
   where_highest     | "where highest"

@@ -25,6 +25,14 @@ pub fn Place.key(self) -> Text {
   }
 }
 
+pub fn Place.probe_id(self) -> Int? {
+  match self {
+    :section(_) => none
+    :probe(id) => id
+    :action(spot) => spot.probe
+  }
+}
+
 pub type Manuscript {
   passages: Map<Place, List<Sentence>> = Map(),
   // Sentences that have been cut, in case they're pasted back.

@@ -22,7 +22,7 @@ pub view ProseField(
   var caret: Size = 0
   live text = desk.report.prose.source(place, desk.survey)
   live opening = typing.opening_at(@text, @caret)
-  live offered = if @opening is some(begun) { offers(begun.typed) } else { [] }
+  live offered = if @opening is some(begun) { offers(begun.typed, place) } else { [] }
   live list = combobox.choices(@offered, mode: :in_text, on.pick: cite(value))
 
   fn write(before_caret: Str, after_caret: Str) {
@@ -83,8 +83,10 @@ pub view ProseField(
   </div>
 }
 
-fn offers(typed: Str) -> List<Citation> {
+// Under a probe, "highest" most likely means that probe's, so its own figures come first.
+fn offers(typed: Str, place: Place) -> List<Citation> {
   var found = vocabulary.search(typed, desk.survey)
+  if place.probe_id() is some(id) { found.sort_by(citation => not citation.is_about(id)) }
   found.truncate(most_offered)
   found
 }

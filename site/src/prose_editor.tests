@@ -41,3 +41,9 @@ test "a typed number and a misspelled citation are pointed out" {
   expect tab.texts(css(".untied"))
     == ["“4.2%” and “[hihgest]” will print as typed, and won’t follow the readings."]
 }
+
+test "a probe's note offers that probe's figures first" {
+  tab = open_at("Probes")
+  tab.type("Note on GP-2", "[high")
+  expect tab.texts(css(".offer"))[0] == "highest at GP-2 4.6%"
+}
