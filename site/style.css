@@ -21,4 +21,14 @@
 
 .hint { color: var(--muted-foreground); font-size: 0.8125rem; }
 
-@page { margin: 18mm; }
+@page {
+  margin: 18mm;
+  @bottom-center { content: counter(page); font: italic 10pt serif; }
+}
+
+/* The stamp is only on the first sheet, and sheets get separated. */
+@page draft {
+  @top-right { content: "Draft"; color: #ad2a1a; font: bold 10pt serif; }
+}
+
+.floating-panel.offers { max-height: 14.5rem; }

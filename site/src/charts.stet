@@ -111,7 +111,15 @@ view Peak(probe: Probe, y: Int, top: Percent) {
   limit_x = bar_start + bar_length(limit, top)
 
   <g class.over={peak is some(level) and level > limit}>
-    <text class="name" x={bar_start - 6} y={y + 4}>{probe.name}</text>
+    <text
+      class="name"
+      x={bar_start - 6}
+      y={y + 4}
+      textLength={squeezed(probe.name)}
+      lengthAdjust="spacingAndGlyphs"
+    >
+      {probe.name}
+    </text>
     if peak is some(level) {
       <rect class="bar" x={bar_start} y={y - 4} width={bar_length(level, top)} height="8"/>
     }
@@ -122,4 +130,9 @@ view Peak(probe: Probe, y: Int, top: Percent) {
 
 fn bar_length(level: Percent, top: Percent) -> F64 {
   bar_room * F64(plot.scaled(level, top)) / F64(full_scale)
+}
+
+// A long name is narrowed, so that it stays clear of the text beside the margin.
+fn squeezed(name: Str) -> Int? {
+  if name.char_count() > 11 { 68 } else { none }
 }

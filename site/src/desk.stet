@@ -23,6 +23,7 @@ pub live survey = @report.survey
 pub live marks = @report.marks()
 pub live unanswered = @report.unanswered()
 pub live is_draft = @report.is_draft()
+pub live is_empty = @survey.cells().is_empty()
 pub live can_undo = @history.can_undo()
 pub live can_redo = @history.can_redo()
 pub live is_save_unreadable = @store.is_unreadable

@@ -1,5 +1,5 @@
 .editor { container: editor / inline-size; display: grid; grid-template: auto minmax(0, 1fr) / minmax(0, 1fr); height: 100%; }
-.editor > :global([role="tablist"]) { margin: 0; padding: 0.25rem 1.25rem 0; }
+.editor > :global([role="tablist"]) { gap: 0 1rem; margin: 0; padding: 0.25rem 1.25rem 0; }
 .panel { position: relative; gap: 1.5rem; margin: 0; overflow-y: auto; padding: 1.25rem 1.25rem 3rem; }
 .panel > :global(*) { flex: none; }
 .panel :global(section.stack) { gap: 0.65rem; }

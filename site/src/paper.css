@@ -72,9 +72,12 @@ figure :global(th) { color: var(--faded-ink); font-style: italic; font-weight: 4
 
 @container paper (width < 30rem) {
   .spread { grid-template-columns: minmax(0, 1fr); }
+  figure :global(table) { font-size: 0.8rem; }
+  figure :global(:is(th, td)) { min-width: 0; padding-inline: 0.25rem; }
 }
 
 @media print {
   .paper { --paper: white; max-width: none; padding: 0 0.5rem; box-shadow: none; font-size: 11pt; }
+  .paper.draft { page: draft; }
   h2 { break-after: avoid; }
 }

@@ -13,12 +13,14 @@ import ./wording
 const visits_per_table = 5
 
 pub view Paper() {
-  <article class="paper light" id="report-top" aria-label="Report">
+  <article class="paper light" class.draft={desk.is_draft} id="report-top" aria-label="Report">
     <Masthead/>
     <Chapter section={:summary}>
       view margin() { <Peaks/> }
     </Chapter>
-    <Chapter section={:visits}><figure><VisitsTable/></figure></Chapter>
+    <Chapter section={:visits}>
+      if not desk.survey.visits.is_empty() { <figure><VisitsTable/></figure> }
+    </Chapter>
     <Chapter section={:probes}>
       <Readings/>
       for probe in desk.survey.probes { <ProbeEntry probe={probe}/> }
@@ -61,7 +63,7 @@ view Chapter(section: Section, margin: view(), children: view()) {
 view Readings() {
   visits = desk.survey.visits
 
-  for start in 0..max(visits.size, 1) by visits_per_table {
+  for start in 0..visits.size by visits_per_table {
     end = min(start + visits_per_table, visits.size)
     <ReadingsFigure visits={visits[start..end]} is_last={end == visits.size}/>
   }

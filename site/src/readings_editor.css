@@ -4,3 +4,4 @@ input.unread { border-style: dashed; background: none; color: var(--muted-foregr
 input.lit { border-color: var(--cited); box-shadow: 0 0 0 1px var(--cited), 0 0 0 4px var(--linked); }
 section :global(:is(th, td)) { height: auto; padding: 0.25rem; }
 section :global(tr) { height: auto; }
+section :global(.readings) { max-height: max(20rem, 55vh); }

@@ -34,7 +34,15 @@ pub view ReadingsEditor() {
         <ReadingField cell={cell} on.paste={catch_sheet(event, cell.spot)}/>
       }
     </ReadingsTable>
-    <p class="hint">"Type over a reading to correct it. Type F for flooded or S for skipped."</p>
+    if desk.is_empty {
+      <p class="hint">
+        "Paste in this quarter’s readings, or add visits and probes and type them here."
+      </p>
+    } else {
+      <p class="hint">
+        "Type over a reading and press Enter. F is for flooded, and S for skipped."
+      </p>
+    }
   </section>
 }
 

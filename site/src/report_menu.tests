@@ -49,6 +49,7 @@ test "a blank report gets its probes and visits from a paste" {
   tab.type("Quarter", "Q2")
   enter(tab, "Name of the site", "Crow Hill")
   expect tab.texts(css("h1, .byline")) == ["Crow Hill", "Second quarter of 2026"]
+  expect tab.texts(css(".standing, .stamp")) == ["No readings yet"]
   paste(tab, "MP-1 4/2 0.3\nMP-2 4/2 7")
   expect tab.texts(css(".peak")) == ["0.3%", "7.0%"] and says_draft(tab)
 }

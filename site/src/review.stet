@@ -13,7 +13,7 @@ pub view Review() {
       <h2>"Before this report is final"</h2>
       <MarkCards marks={desk.marks}/>
       for item in desk.unanswered key item.cell.spot { <HighReadingCard item={item}/> }
-    } else {
+    } else if not desk.is_empty {
       <p class="alert success">
         <Icon name={icons.circle_check}/>"Nothing is left to reread or answer. The report is final."
       </p>

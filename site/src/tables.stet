@@ -89,13 +89,7 @@ pub view VisitsTable() {
   ]
   live table = data_table.table(@rows, row => "{row.id}", @columns, every_row)
 
-  <data_table.Table
-    table={@table}
-    label="Site visits"
-    cards={false}
-    empty="There are no visits yet."
-    class="visits"
-  >
+  <data_table.Table table={@table} label="Site visits" cards={false} class="visits">
     view cell(row, field) {
       match field {
         "read" => "{probes_read(row.id)} of {desk.survey.probes.size}"

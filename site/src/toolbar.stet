@@ -39,6 +39,8 @@ view Status() {
     if desk.is_draft {
       <span class="badge warning">"Draft"</span>
       <span class="hint remaining">{remaining()}</span>
+    } else if desk.is_empty {
+      <span class="badge">"No readings yet"</span>
     } else {
       <span class="badge success">"Final"</span>
     }
