@@ -23,6 +23,10 @@ pub fn plot(readings: [Reading], limit: Percent) -> Plot {
     if reading is :measured(level) and level > top { top = level }
   }
 
+  prove every level: Percent { (scaled(level, top) > scaled(limit, top)) == (level > limit) } by {
+    scaling_keeps_order(level, limit, top)
+  }
+
   Plot {
     heights: readings.map(reading => reading.level().map(level => scaled(level, top))),
     limit_height: scaled(limit, top),
@@ -30,6 +34,10 @@ pub fn plot(readings: [Reading], limit: Percent) -> Plot {
 }
 
 pub fn scaled(level: Percent, top: Percent) -> Int { level.units * full_scale / max(top.units, 1) }
+
+proof fn scaling_keeps_order(level: Percent, limit: Percent, top: Percent) {
+  claim (scaled(level, top) > scaled(limit, top)) == (level > limit)
+}
 
 test "the scale reaches the limit or the highest reading, whichever is greater" {
   expect plot([:measured(0), :unread(:flooded), :measured(1)], 5)

@@ -3,7 +3,7 @@ import json { Json }
 import ./calendar { Quarter }
 import ./follow_up { FollowUp }
 import ./landfill { Letterhead }
-import ./manuscript { Manuscript, Place }
+import ./manuscript { Manuscript, Place, Section }
 import ./sentences { Sentence }
 import ./survey { Cell, Spot, Survey }
 import ./vocabulary
@@ -77,6 +77,10 @@ pub proof fn a_final_report_hides_no_high_reading(report: Report) {
 // The passages that the report prints, in order. The action for a reading that's no longer high is
 // left out, but is kept in case that correction was itself a slip.
 pub fn Report.places(self) -> List<Place> {
+  claim every section: Section { result.has(:section(section)) }
+  claim every probe in @survey.probes { result.has(:probe(probe.id)) }
+  claim every follow_up in @follow_ups() { result.has(:action(follow_up.cell.spot)) }
+
   var places: List<Place> = [:section(:summary), :section(:visits), :section(:probes)]
   places.extend(@survey.probes.map(probe => Place.probe(probe.id)))
   places.push(:section(:follow_up))

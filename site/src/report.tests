@@ -1,6 +1,7 @@
 import ./fixtures { day, small_survey, spot }
 import ./follow_up { Stage }
 import ./survey { Recheck }
+import ./methane
 
 const high = Spot { probe: 1, visit: 2 }
 
@@ -69,4 +70,49 @@ test "a marked sentence makes a draft wherever it's printed" {
   expect not report.is_draft()
   report.survey.record(spot(3, 1), :unread(:flooded))
   expect report.is_draft()
+}
+
+type ProbeId = Int where 1 <= it <= 3
+type Level = Int where 0 <= it <= 3
+type Which = Int where 0 <= it <= 1
+type Step = correct(ProbeId, Level?) | reword(Which) | cut_and_paste | reread(Which)
+
+// The model knows nothing of citations. It keeps the three readings of October 5, and a copy of
+// them from when each sentence was last reread.
+test "marks match a plain model through any session" (steps: List<Step>) {
+  var report = with_high_reading()
+  for probe in 1..=3 { report.survey.record(spot(probe, 1), :measured(1)) }
+  place = Place.section(:summary)
+  var texts: List<Text> = ["It was [GP-1, Oct 5].", "It averaged [average on Oct 5]."]
+  report.write(place, texts.join(" "))
+  var levels: List<Int?> = [1, 1, 1]
+  var seen = [copy levels, copy levels]
+
+  for step in steps {
+    match step {
+      :correct(probe, level) => {
+        levels[probe - 1] = level
+        report.survey.record(
+          spot(probe, 1),
+          if level is some(units) {
+            :measured(methane.Percent.units(units * 100))
+          } else {
+            :unread(:flooded)
+          },
+        )
+      }
+      :reword(which) => texts[which] = "And {texts[which]}"
+      :cut_and_paste => report.write(place, "")
+      :reread(which) => {
+        seen[which] = copy levels
+        report.reread(place, which)
+      }
+    }
+
+    report.write(place, texts.join(" "))
+    marks = report.prose.at(place).map(sentence => sentence.is_marked(report.survey))
+    expect marks == [seen[0][0] != levels[0], seen[1] != levels]
+  }
+
+  expect json.try_decode<Report>(json.encode(report)) == report
 }

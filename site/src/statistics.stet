@@ -53,3 +53,12 @@ pub fn average(cells: [Cell]) -> Percent? {
   if count == 0 { return none }
   Percent.units((2 * total + count) / (2 * count))
 }
+
+// The harm to rule out is a flooded probe that makes the site look safer than it is.
+pub proof fn an_unread_probe_moves_no_figure(cells: [Cell], with_unread: [Cell], unread: Cell) {
+  claim if unread.reading is :unread(_) and with_unread == cells + [unread] {
+    highest(with_unread) == highest(cells)
+      and lowest(with_unread) == lowest(cells)
+      and average(with_unread) == average(cells)
+  }
+}

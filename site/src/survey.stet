@@ -43,6 +43,16 @@ pub type Survey {
   next_probe_id: Int = 1,
 }
   claim every visit in @visits { @quarter.has(visit.date) }
+  // With a repeated id, one reading would show in two cells and be counted twice.
+  // allow(slow-guard): A site has some dozens of probes.
+  claim every i, one in @probes {
+    every j, other in @probes { i == j or one.id != other.id }
+  }
+  // allow(slow-guard): A quarter has at most a visit a day.
+  claim every i, one in @visits {
+    every j, other in @visits { i == j or one.id != other.id }
+  }
+  claim every probe in @probes { probe.id < @next_probe_id }
 
 pub Survey is Json
 
