@@ -32,7 +32,7 @@ fn press(key: KeyEvent) {
 }
 
 view Page() {
-  <div class="app" on.keydown={press(event)}>
+  <div class="app" on.keydown={press(event)} on.focusout={desk.end_typing()}>
     <Toolbar/>
     <main class.report-in-front={attention.is_report_in_front}>
       <Panes panes={layout}>

@@ -48,3 +48,14 @@ test "a printout has the whole report and its stamp, and nothing else" {
   expect not tab.is_visible(css(".editor")) and not tab.is_visible(css(".tools"))
   expect tab.bounding_box(css("main")).height >= tab.bounding_box(css(".paper")).height
 }
+
+test "whatever is clicked or typed, it says Draft exactly while something shows as open" {
+  set_time_limit(3m)
+  tab = open_tab("/")
+  tab.set_reduced_motion(true)  // A smooth scroll takes real time, and so differs from run to run.
+  go_to(tab, each("Readings", "Visits", "Probes", "Follow-up"))
+  for _ in 0..10 {
+    tab.run_random_steps(6)
+    expect (tab.count(css(".stamp")) == 1) == (tab.count(css(".paper mark, .awaiting")) > 0)
+  }
+}

@@ -55,6 +55,8 @@ pub fn change_binder(make_change: fn(edit Binder), typed_in: Text? = none) {
   save(changed, typed_in)
 }
 
+pub fn end_typing() { @last_typed_in = none }
+
 pub fn undo() {
   var restored = copy @binder
   if @history.undo(edit restored) { save(restored, none) }
@@ -72,5 +74,5 @@ fn save(changed: Binder, typed_in: Text?) {
 
 fn forget_history() {
   @history.clear()
-  @last_typed_in = none
+  end_typing()
 }

@@ -4,7 +4,7 @@ import icons { Icon }
 import widgets/toasts
 import ./attention
 import ./desk
-import ./methane
+import ./methane { Reading }
 import ./paste_dialog { PasteDialog }
 import ./pasting
 import ./survey { Cell, Spot }
@@ -39,14 +39,33 @@ pub view ReadingsEditor() {
         "Paste in this quarter’s readings, or add visits and probes and type them here."
       </p>
     } else {
-      <p class="hint">
-        "Type over a reading and press Enter. F is for flooded, and S for skipped."
-      </p>
+      <p class="hint">"Type over a reading to correct it. F is for flooded, and S for skipped."</p>
     }
   </section>
 }
 
+// The report follows every key. If it waited for the field to be left, the cards below would move
+// just as one was being clicked. While the text isn't a reading, the cell has what it had before.
 view ReadingField(cell: Cell, ...input) {
+  var typed: Text? = none
+  var before = cell.reading
+
+  fn follow(text: Str) {
+    if @typed is none { @before = cell.reading }
+    @typed = text
+    record(cell.spot, methane.parse_reading(text) else @before)
+  }
+
+  fn finish() {
+    if @typed.take() is some(text) and methane.parse_reading(text) is none {
+      toasts.show("{cell.label()} wasn’t changed. {methane.complaint(text)}", kind: :warning)
+    }
+  }
+
+  fn cancel() {
+    if @typed.take() is not none { record(cell.spot, @before) }
+  }
+
   <input
     ...
     id="reading-{cell.spot.probe}-{cell.spot.visit}"
@@ -56,11 +75,18 @@ view ReadingField(cell: Cell, ...input) {
     aria-label={cell.label()}
     placeholder="unread"
     autocomplete="off"
-    value={cell.reading.as_typed()}
+    value={@typed else cell.reading.as_typed()}
     on.focus={begin_editing(cell.spot)}
-    on.blur={attention.edit_reading(none)}
-    on.change={correct(cell, value)}
-    on.keydown.enter={move_down(cell.spot)}
+    on.blur={
+      finish()
+      attention.edit_reading(none)
+    }
+    on.input={follow(value)}
+    on.keydown.escape={cancel()}
+    on.keydown.enter={
+      finish()
+      move_down(cell.spot)
+    }
   />
 }
 
@@ -70,12 +96,9 @@ fn begin_editing(spot: Spot) {
   if document.active_element?.as<HTMLInputElement>() is some(field) { field.select() }
 }
 
-fn correct(cell: Cell, typed: Str) {
-  if methane.parse_reading(typed) is some(reading) {
-    desk.change(report => report.survey.record(cell.spot, reading))
-  } else {
-    toasts.show("{cell.label()} wasn’t changed. {methane.complaint(typed)}", kind: :warning)
-  }
+fn record(spot: Spot, reading: Reading) {
+  field = "reading-{spot.probe}-{spot.visit}"
+  desk.change(report => report.survey.record(spot, reading), typed_in: field)
 }
 
 fn move_down(from: Spot) {

@@ -62,3 +62,22 @@ test "a reading lights up what cites it, and a citation lights up its readings" 
   tab.hover(css("h1"))
   expect tab.count(css(".reading.lit")) == 0
 }
+
+test "the report follows each key, and Escape puts the reading back" {
+  tab = open_tab("/")
+  tab.type("GP-3, Nov 12", "12")
+  expect tab.texts(css(".peak"))[2] == "12.0%" and tab.value("GP-3, Nov 12") == "12"
+  tab.press("0")
+  expect tab.texts(css(".peak"))[2] == "6.8%"
+  tab.press("backspace")
+  tab.press("escape")
+  expect tab.value("GP-3, Nov 12") == "6.8" and marked(tab).size == 1
+}
+
+test "two corrections of one reading are undone one at a time" {
+  tab = open_tab("/")
+  enter(tab, "GP-1, Oct 14", "0.3")
+  enter(tab, "GP-1, Oct 14", "0.4")
+  tab.click("Undo")
+  expect tab.value("GP-1, Oct 14") == "0.3"
+}
