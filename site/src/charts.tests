@@ -38,3 +38,10 @@ test "the summary's bars are each probe's highest" {
   expect measure(tab, ".peaks g:nth-of-type(2) .bar", "width") == "70.3"
   expect measure(tab, ".peaks g:nth-of-type(6) .tick", "x1") == "67.1"
 }
+
+test "the line runs from dot to dot, in the order of the visits" {
+  tab = open_tab("/")
+  expect measure(tab, "#report-probe-3 g:first-of-type circle", "cx") == "26.3"
+  expect ["x1", "y1", "x2", "y2"].map(name => measure(tab, "#report-probe-3 text + .stroke", name))
+    == ["26.3", "42.0", "79.0", "18.0"]
+}

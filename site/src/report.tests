@@ -1,3 +1,4 @@
+import time
 import ./fixtures { day, small_survey, spot }
 import ./follow_up { Stage }
 import ./survey { Recheck }
@@ -115,4 +116,16 @@ test "marks match a plain model through any session" (steps: List<Step>) {
   }
 
   expect json.try_decode<Report>(json.encode(report)) == report
+}
+
+test "next quarter keeps the site's limits, but not last quarter's answers" {
+  var report = answered()
+  report.survey.limits.boundary = 2.5
+  var next = report.for_next_quarter() else panic("there's a next quarter")
+  for month in 1..=2 {
+    _ = next.survey.add_visit(time.Date { year: 2027, month, day: 5 })
+  }
+
+  next.survey.record(high, :measured(3))
+  expect stages(next) == [:awaiting_both]
 }

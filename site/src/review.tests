@@ -30,3 +30,13 @@ test "Rewrite opens the sentence, which stays marked until it's confirmed" {
   tab.click("Still true")
   expect tab.count(css("#prose-summary mark")) == 0 and marked(tab).size == 2
 }
+
+test "a double click doesn't clear the card that moves up under the pointer" {
+  tab = open_tab("/")
+  enter(tab, "GP-3, Dec 10", "2.8")
+  button = css(".reread:first-of-type button", text: "Still true")
+  at_first = tab.bounding_box(button)
+  tab.double_click(button)
+  expect marked(tab) == ["It was back to 2.8% by the last visit."]
+  expect tab.bounding_box(button) == at_first
+}

@@ -154,7 +154,8 @@ pub fn Survey.visit_on(self, date: Date) -> Visit? {
   @visits.first_where(visit => visit.date == date)
 }
 
-// A visit takes the lowest free id, so sentences about last quarter's first visit find this one's.
+// A visit takes the lowest free id, so that carried prose finds the visit that was added in its
+// turn.
 pub fn Survey.add_visit(edit self, date: Date) -> Int {
   @check_free(date)
   var id = 1
