@@ -79,12 +79,17 @@ pub fn Citation.fact(self, survey: Survey) -> Fact? {
 }
 
 pub fn cells_in(survey: Survey, scope: Scope) -> List<Cell> {
+  claim every cell in survey.cells() { result.has(cell) == scope.has(cell.spot) }
+
   survey.cells().filter(cell => scope.has(cell.spot))
 }
 
 // The cells that decide this figure. The highest leans on every reading that ties for it.
 pub fn Statistic.basis(self, cells: [Cell]) -> List<Cell> {
   claim every cell in result { cells.has(cell) }
+  claim if self == :average {
+    every cell in cells { result.has(cell) == cell.is_read() }
+  }
 
   match self {
     :highest | :where_highest | :when_highest => at_level(cells, statistics.highest(cells))

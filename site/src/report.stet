@@ -118,15 +118,23 @@ pub fn Report.follow_ups(self) -> List<FollowUp> {
     @survey.cells().filter(cell => cell.reading is :measured(level) and level > cell.limit)
   claim result.map(follow_up => follow_up.cell) == high
 
-  @survey.cells().filter(cell => cell.is_high()).map(cell => FollowUp {
+  @survey.cells().filter(cell => cell.is_high()).map(cell => @follow_up(cell))
+}
+
+fn Report.follow_up(self, cell: Cell) -> FollowUp {
+  claim (result.stage() == :answered) == @answers(cell)
+
+  FollowUp {
     cell,
     has_action: @prose.is_written(:action(cell.spot)),
     recheck: @survey.recheck(cell.spot),
     written_for: @actions_for.get(cell.spot),
-  })
+  }
 }
 
 pub fn Report.unanswered(self) -> List<FollowUp> {
+  claim result.is_empty() == every cell in @survey.cells() { not cell.is_high() or @answers(cell) }
+
   @follow_ups().filter(follow_up => follow_up.stage() != :answered)
 }
 
