@@ -36,21 +36,14 @@ view MarkCard(mark: Mark) {
       <button class="ghost small" on.click={attention.edit_sentence(mark.place, mark.index)}>
         "Rewrite"
       </button>
-      <button
-        class="small"
-        disabled={mark.sentence.has_gap(desk.survey)}
-        on.click={reread(mark, event)}
-      >
+      <button class="small" disabled={mark.sentence.has_gap(desk.survey)} on.click={reread(mark)}>
         <Icon name={icons.check}/>"Still true"
       </button>
     </footer>
   </article>
 }
 
-// The next card moves up under the pointer, and a double click mustn't clear that one too.
-fn reread(mark: Mark, click: PointerEvent) {
-  if click.click_count <= 1 { desk.change(report => report.reread(mark.place, mark.index)) }
-}
+fn reread(mark: Mark) { desk.change(report => report.reread(mark.place, mark.index)) }
 
 view HighReadingCard(item: FollowUp) {
   <article class="task high">
