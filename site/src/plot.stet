@@ -23,6 +23,7 @@ pub fn plot(readings: [Reading], limit: Percent) -> Plot {
     if reading is :measured(level) and level > top { top = level }
   }
 
+  // Scaling rounds down, but never so far that a high reading lands on the limit's line.
   prove every level: Percent { (scaled(level, top) > scaled(limit, top)) == (level > limit) } by {
     scaling_keeps_order(level, limit, top)
   }
