@@ -1,9 +1,9 @@
-// All of the prose. A passage is parsed afresh at every key, and the work here is to carry each
-// sentence's mark across that, so that fixing a typo or moving a sentence doesn't clear it.
+// All of the prose, and the sentences that have been cut from it.
 import json { Json }
 import ./citations { Citation }
 import ./parsing
-import ./sentences { Cite, Sentence }
+import ./revision
+import ./sentences { Sentence }
 import ./survey { Spot, Survey }
 
 pub table Section | title: Str {
@@ -54,25 +54,14 @@ pub fn Manuscript.source(self, place: Place, survey: Survey) -> Text {
 }
 
 pub fn Manuscript.rewrite(edit self, place: Place, text: Str, survey: Survey) {
-  var drafts = parsing.parse(text, survey, @citations())
-  var replaced = @at(place), changed = List<Size>()
-  for at in 0..drafts.size {
-    source = drafts[at].source(survey)
-    match replaced.find_where(other => other.source(survey).trim() == source.trim()) {
-      some(twin) => inherit(edit drafts[at], [replaced.remove(twin)], survey)
-      none => changed.push(at)
-    }
-  }
+  before = @at(place)
+  drafts = parsing.parse(text, survey, @citations())
+  after = revision.revise(before, drafts, @all_sentences(), survey)
 
-  for at in changed {
-    var origins = @take_originals(drafts[at].source(survey), survey)
-    origins.extend(replaced)
-    inherit(edit drafts[at], origins, survey)
-  }
-
-  successors = changed.map(at => drafts[at])
-  @cuttings.extend(replaced.filter(sentence => not lives_on_in(sentence, successors)))
-  @passages[place] = drafts
+  written = revision.surplus(after, before)
+  @cuttings.retain(cutting => not is_pasted_back(cutting, written, survey))
+  @cuttings.extend(revision.surplus(before, after).filter(it => not lives_on_in(it, written)))
+  @passages[place] = after
 }
 
 pub fn Manuscript.reread(edit self, place: Place, index: Size, survey: Survey) {
@@ -108,39 +97,17 @@ fn Manuscript.all_sentences(self) -> List<Sentence> {
 }
 
 fn Manuscript.citations(self) -> List<Citation> {
-  @all_sentences().flat_map(sentence => sentence.cites().map(cite => cite.citation))
+  @all_sentences().flat_map(sentence => sentence.memories().map(cite => cite.citation))
 }
 
-// The sentences that this text repeats, as it would after a paste. A cutting is used only once.
-fn Manuscript.take_originals(edit self, text: Str, survey: Survey) -> List<Sentence> {
-  originals = @all_sentences().filter(sentence => repeats(text, sentence.source(survey)))
-  @cuttings.retain(cutting => not originals.has(cutting))
-  originals
-}
-
-// A whole sentence may have been pasted hard against another, but a fragment has to match exactly.
-fn repeats(text: Str, source: Str) -> Bool {
-  original = source.trim()
-  text.trim() == original or (original.ends_with(".") and text.contains(original))
-}
-
-// Gives a newly parsed sentence the marks of those that it may have come from.
-fn inherit(edit draft: Sentence, origins: [Sentence], survey: Survey) {
-  stale = origins.flat_map(origin => origin.cites()).filter(cite => cite.is_stale(survey))
-  for edit piece in draft.pieces {
-    if piece is :cite(cite)
-        and stale.first_where(it => it.citation == cite.citation) is some(older) {
-      piece = :cite(older)
-    }
-  }
-
-  outline = draft.outline()
-  draft.carried =
-    origins.filter_map(origin => origin.carried).first_where(it => outline.contains(it))
+fn is_pasted_back(cutting: Sentence, written: [Sentence], survey: Survey) -> Bool {
+  source = cutting.source(survey)
+  written.any(sentence => revision.repeats(sentence.source(survey), source))
 }
 
 fn lives_on_in(sentence: Sentence, successors: [Sentence]) -> Bool {
   kept = successors.flat_map(successor => successor.cites().map(cite => cite.citation))
   sentence.cites().all(cite => kept.has(cite.citation))
+    and (sentence.dropped.is_empty() or not successors.is_empty())
     and (sentence.carried is none or successors.any(it => it.carried == sentence.carried))
 }

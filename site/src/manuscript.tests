@@ -93,3 +93,57 @@ test "a carried sentence is marked, but not one that's typed in front of it" {
   expect desk.marks(summary) == [false, true, true]
   expect desk.write(summary, "Oh. It snowed. {peak}") == [false, false, true]
 }
+
+test "a mark survives its citation's being broken while the sentence is edited" {
+  var desk = corrected()
+  expect desk.write(summary, "It rained. It peaked at [highest, well under.") == [false, false]
+  _ = desk.write(summary, "It rained. We saw [highest; far below.")
+  expect desk.write(summary, "It rained. We saw [highest]; far below.") == [false, true]
+  desk.survey.record(spot(1, 2), :measured(4))
+  expect desk.marks(summary) == [false, false]
+}
+
+test "a citation that was broken during a correction is marked when it's mended" {
+  var desk = corrected()
+  _ = desk.write(note, "It fell to [lowest], or [average].")
+  _ = desk.write(note, "It fell to [lowest, or [average].")
+  desk.survey.record(spot(3, 1), :measured(0.1))
+
+  // The lowest isn't printed just now, so this doesn't vouch for it.
+  desk.prose.reread(note, 0, desk.survey)
+  expect desk.write(note, "We saw [lowest and [average].") == [false]
+  expect desk.write(note, "We saw [lowest] and [average].") == [true]
+  desk.prose.reread(note, 0, desk.survey)
+  expect desk.write(note, "We saw [lowest] and [average]!") == [false]
+}
+
+test "a broken citation keeps its mark through a cut and a paste" {
+  var desk = corrected()
+  _ = desk.write(summary, "It rained. We saw [highest.")
+  _ = desk.write(summary, "It rained. ")
+  _ = desk.write(note, "We saw [highest.")
+  expect desk.write(note, "We saw [highest].") == [true]
+}
+
+test "editing a reread sentence doesn't clear another in the same words" {
+  var desk = corrected()
+  _ = desk.write(summary, "{peak} {peak}")
+  desk.prose.reread(summary, 0, desk.survey)
+  expect desk.write(summary, "So {peak} {peak}")[1]
+}
+
+test "sentences that were read with different numbers don't swap them by being joined" {
+  var desk = corrected()
+  expect desk.write(summary, "It rained. {peak} We saw [highest].") == [false, true, false]
+  _ = desk.write(summary, "It rained. {peak}We saw [highest].")
+  _ = desk.write(summary, "It rained. {peak} We saw [highest].")
+  desk.survey.record(spot(1, 2), :measured(4))
+  expect desk.marks(summary)[2]
+}
+
+test "a sentence that was typed in front of a marked one doesn't mark it again" {
+  var desk = corrected()
+  for typed in ["O", "Oh.", "Oh. "] { _ = desk.write(summary, "It rained. {typed}{peak}") }
+  desk.prose.reread(summary, 2, desk.survey)
+  expect desk.write(summary, "It rained. Oh {peak}") == [false, false]
+}

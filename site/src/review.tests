@@ -40,3 +40,12 @@ test "a double click doesn't clear the card that moves up under the pointer" {
   expect marked(tab) == ["It was back to 2.8% by the last visit."]
   expect tab.bounding_box(button) == at_first
 }
+
+test "a sentence keeps its mark when its citation loses a bracket for a few keys" {
+  tab = open_tab("/")
+  tab.click(in_row("Reread in GP-2", "Rewrite"))
+  for _ in ", well under the limit.".chars { tab.press("left") }
+  for key in ["backspace", "delete", ";", "left", "]"] { tab.press(key) }
+  expect marked(tab) == ["It ended the quarter at 4.6%; well under the limit."]
+  expect tab.texts(css(".reread li")) == ["GP-2, Dec 10: 1.6% → 4.6%"]
+}

@@ -11,7 +11,9 @@ pub type Piece = words(Text) | cite(Cite)
 
 // The pieces include any spaces and line breaks that follow the sentence. If it was written for an
 // earlier quarter and hasn't been reread for this one, `carried` is the outline that it came with.
-pub data Sentence { pieces: List<Piece>, carried: Text? = none }
+// `dropped` has the citations that were taken out of it, perhaps just by a lost bracket. They don't
+// mark it, but one that's put back is as stale as if it had stayed.
+pub data Sentence { pieces: List<Piece>, carried: Text? = none, dropped: List<Cite> = [] }
 
 pub fn Cite.is_stale(self, survey: Survey) -> Bool {
   @seen is none or @seen != @citation.fact(survey)
@@ -30,7 +32,10 @@ pub fn Sentence.has_gap(self, survey: Survey) -> Bool {
 pub fn Sentence.reread(self, survey: Survey) -> Sentence {
   claim result.is_marked(survey) == @has_gap(survey)
 
-  Sentence { pieces: @pieces.map(piece => piece.reread(survey)) }
+  Sentence {
+    pieces: @pieces.map(piece => piece.reread(survey)),
+    dropped: @dropped.filter(cite => not @has_citation(cite.citation)),
+  }
 }
 
 fn Piece.reread(self, survey: Survey) -> Piece {
@@ -46,6 +51,25 @@ pub fn Piece.citing(citation: Citation, survey: Survey) -> Piece {
 
 pub fn Sentence.cites(self) -> List<Cite> {
   @pieces.filter_map(piece => if piece is :cite(cite) { some(cite) } else { none })
+}
+
+pub fn Sentence.has_citation(self, citation: Citation) -> Bool {
+  @pieces.any(piece => piece is :cite(cite) and cite.citation == citation)
+}
+
+pub fn Sentence.memories(self) -> List<Cite> { @cites() + @dropped }
+
+// Whether the two have the same words and citations, whatever their marks.
+pub fn Sentence.reads_like(self, other: Sentence) -> Bool {
+  @pieces.size == other.pieces.size
+    and every at, piece in @pieces { piece.reads_like(other.pieces[at]) }
+}
+
+fn Piece.reads_like(self, other: Piece) -> Bool {
+  match self {
+    :words(ours) => other is :words(theirs) and ours.trim() == theirs.trim()
+    :cite(ours) => other is :cite(theirs) and ours.citation == theirs.citation
+  }
 }
 
 // The piece as it's typed in the editor.

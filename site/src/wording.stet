@@ -17,10 +17,10 @@ pub fn listed(names: [Text]) -> Text? {
   if others.is_empty() { last } else { "{others.join(", ")} and {last}" }
 }
 
-pub fn distinct(texts: [Text]) -> List<Text> {
-  var found = List<Text>()
-  for text in texts {
-    if not found.has(text) { found.push(text) }
+pub fn distinct<T: Equal + Copy>(items: [T]) -> List<T> {
+  var found = List<T>()
+  for item in items {
+    if not found.has(item) { found.push(item) }
   }
 
   found
