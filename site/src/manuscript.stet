@@ -101,8 +101,8 @@ fn Manuscript.citations(self) -> List<Citation> {
 }
 
 fn is_pasted_back(cutting: Sentence, written: [Sentence], survey: Survey) -> Bool {
-  source = cutting.source(survey)
-  written.any(sentence => revision.repeats(sentence.source(survey), source))
+  lives_on_in(cutting, written)
+    and written.any(sentence => not revision.originals(sentence, [cutting], survey).is_empty())
 }
 
 fn lives_on_in(sentence: Sentence, successors: [Sentence]) -> Bool {

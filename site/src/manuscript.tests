@@ -147,3 +147,15 @@ test "a sentence that was typed in front of a marked one doesn't mark it again" 
   desk.prose.reread(summary, 2, desk.survey)
   expect desk.write(summary, "It rained. Oh {peak}") == [false, false]
 }
+
+test "a carried sentence is marked after a run of keys that leaves its words as they were" {
+  var desk = corrected()
+  _ = desk.write(note, "It rained. It froze.")
+  desk.prose = desk.prose.carried_over()
+  run = each(
+    ["OIt rained. It froze.", "OIt rined. It froze.", "It rined. It froze."],
+    ["It rained.It froze.", "It rained.xIt froze.", "It rained. xIt froze."],
+  )
+  for text in run { _ = desk.write(note, text) }
+  expect desk.write(note, "It rained. It froze.") == [true, true]
+}

@@ -62,14 +62,18 @@ fn recall(piece: Piece, memories: [Cite]) -> Piece {
   :cite(if is_agreed { first } else { Cite { ..cite, seen: none } })
 }
 
-// The sentences that a draft may have been pasted from.
-fn originals(draft: Sentence, known: [Sentence], survey: Survey) -> List<Sentence> {
-  text = draft.source(survey)
-  known.filter(sentence => repeats(text, sentence.source(survey)))
+// The sentences that a draft may have been pasted from, or typed back into.
+pub fn originals(draft: Sentence, known: [Sentence], survey: Survey) -> List<Sentence> {
+  (text, outline) = (draft.source(survey), draft.outline())
+  known.filter(sentence => {
+    is_back_as_carried =
+      sentence.carried == outline and draft.cites().all(it => sentence.has_citation(it.citation))
+    is_back_as_carried or repeats(text, sentence.source(survey))
+  })
 }
 
 // A whole sentence may have been pasted hard against another, but a fragment has to match exactly.
-pub fn repeats(text: Str, source: Str) -> Bool {
+fn repeats(text: Str, source: Str) -> Bool {
   original = source.trim()
   is_whole = original.size > 1 and original.ends_with(".")
   text.trim() == original or (is_whole and text.contains(original))
