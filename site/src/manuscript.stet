@@ -59,7 +59,8 @@ pub fn Manuscript.rewrite(edit self, place: Place, text: Str, survey: Survey) {
   after = revision.revise(before, drafts, @all_sentences(), survey)
 
   written = revision.surplus(after, before)
-  @cuttings.retain(cutting => not is_pasted_back(cutting, written, survey))
+  pasted_back = written.flat_map(sentence => revision.originals(sentence, @cuttings, survey))
+  @cuttings.retain(cutting => not (pasted_back.has(cutting) and lives_on_in(cutting, written)))
   @cuttings.extend(revision.surplus(before, after).filter(it => not lives_on_in(it, written)))
   @passages[place] = after
 }
@@ -98,11 +99,6 @@ fn Manuscript.all_sentences(self) -> List<Sentence> {
 
 fn Manuscript.citations(self) -> List<Citation> {
   @all_sentences().flat_map(sentence => sentence.memories().map(cite => cite.citation))
-}
-
-fn is_pasted_back(cutting: Sentence, written: [Sentence], survey: Survey) -> Bool {
-  lives_on_in(cutting, written)
-    and written.any(sentence => not revision.originals(sentence, [cutting], survey).is_empty())
 }
 
 fn lives_on_in(sentence: Sentence, successors: [Sentence]) -> Bool {

@@ -159,3 +159,15 @@ test "a carried sentence is marked after a run of keys that leaves its words as 
   for text in run { _ = desk.write(note, text) }
   expect desk.write(note, "It rained. It froze.") == [true, true]
 }
+
+test "a mark goes along with a part of its sentence that's cut or copied" {
+  var desk = corrected()
+  if each(false, true) { _ = desk.write(summary, "It rained. It .") }
+  _ = desk.write(note, "Gas  today.")
+  part = each("[highest], well under the limit", "peaked at [highest]")
+  expect desk.write(note, "Gas {part} today.") == [true]
+  desk.prose.reread(note, 0, desk.survey)
+  expect desk.write(note, "Gas {part} then.") == [false]
+  _ = desk.write(note, "")
+  expect desk.write(note, "Gas {part} then.") == [false]
+}

@@ -5,6 +5,8 @@ import ./sentences { Cite, Piece, Sentence }
 import ./survey { Survey }
 import ./wording
 
+const punctuation = ascii_set(".,;:!?()")
+
 // Gives the newly parsed `drafts` the marks of the sentences that they may have come from. Those
 // were in the passage `before`, or were pasted from among the `known`.
 pub fn revise(
@@ -16,10 +18,12 @@ pub fn revise(
   replaced = surplus(before, drafts)
   written = surplus(drafts, before)
   taken_out = outnumbering(replaced, written)
+  put_in = outnumbering(written, replaced)
   drafts.map(draft => {
     twins = before.filter(sentence => sentence.reads_like(draft))
     if not written.has(draft) { return inherit(draft, twins, []) }
-    inherit(draft, twins + replaced + originals(draft, known, survey), taken_out)
+    pasted = originals(draft, known, survey) + quoted(draft, put_in, known)
+    inherit(draft, twins + replaced + pasted, taken_out)
   })
 }
 
@@ -77,4 +81,32 @@ fn repeats(text: Str, source: Str) -> Bool {
   original = source.trim()
   is_whole = original.size > 1 and original.ends_with(".")
   text.trim() == original or (is_whole and text.contains(original))
+}
+
+// The sentences that a part of the draft may have been pasted from, going by the words beside a
+// citation that has just been put in.
+fn quoted(draft: Sentence, put_in: [Cite], known: [Sentence]) -> List<Sentence> {
+  wanted = phrases(draft).filter(phrase => times_cited(phrase.citation, put_in) > 0)
+  if wanted.is_empty() or copies(draft, known) > 0 { return [] }
+  known.filter(sentence => phrases(sentence).any(phrase => wanted.has(phrase)))
+}
+
+// A citation, and the two words on one side of it.
+data Phrase { citation: Citation, words: List<Text> }
+
+fn phrases(sentence: Sentence) -> List<Phrase> {
+  var found = List<Phrase>()
+  for at, piece in sentence.pieces {
+    :cite(Cite { citation, .. }) = piece else continue
+    found.push(Phrase { citation, words: words_at(at - 1, sentence).last_items(2) })
+    found.push(Phrase { citation, words: words_at(at + 1, sentence).first_items(2) })
+  }
+
+  found.filter(phrase => phrase.words.size == 2)
+}
+
+fn words_at(at: Int, sentence: Sentence) -> List<Text> {
+  some(:words(text)) = sentence.pieces.get(at) else return []
+  words = text.words().list().map(word => "{word.trim_chars(punctuation)}")
+  words.filter(word => not word.is_empty())
 }
