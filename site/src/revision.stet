@@ -23,7 +23,7 @@ pub fn revise(
     twins = before.filter(sentence => sentence.reads_like(draft))
     if not written.has(draft) { return inherit(draft, twins, []) }
     pasted = originals(draft, known, survey) + quoted(draft, put_in, known)
-    inherit(draft, twins + replaced + pasted, taken_out)
+    inherit(draft, twins + copy replaced + pasted, taken_out)
   })
 }
 

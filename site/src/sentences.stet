@@ -34,16 +34,18 @@ pub fn Sentence.reread(self, survey: Survey) -> Sentence {
 
   Sentence {
     pieces: @pieces.map(piece => piece.reread(survey)),
-    dropped: @dropped.filter(cite => not @has_citation(cite.citation)),
+    dropped: @dropped.map(cite => if @has_citation(cite.citation) { cite.reread(survey) } else { cite }),
   }
 }
 
 fn Piece.reread(self, survey: Survey) -> Piece {
   match self {
     :words(_) => self
-    :cite(cite) => Piece.citing(cite.citation, survey)
+    :cite(cite) => :cite(cite.reread(survey))
   }
 }
+
+fn Cite.reread(self, survey: Survey) -> Cite { Cite { ..self, seen: @citation.fact(survey) } }
 
 pub fn Piece.citing(citation: Citation, survey: Survey) -> Piece {
   :cite(Cite { citation, seen: citation.fact(survey) })
