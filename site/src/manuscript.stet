@@ -1,6 +1,7 @@
 // All of the prose, and the sentences that have been cut from it.
 import json { Json }
 import ./citations { Citation }
+import ./keeping
 import ./parsing
 import ./revision
 import ./sentences { Sentence }
@@ -54,6 +55,9 @@ pub fn Manuscript.source(self, place: Place, survey: Survey) -> Text {
 }
 
 pub fn Manuscript.rewrite(edit self, place: Place, text: Str, survey: Survey) {
+  claim keeping.keeps_marks((old self).at(place), @at(place))
+  claim every other: Place { other == place or @at(other) == (old self).at(other) }
+
   before = @at(place)
   drafts = parsing.parse(text, survey, @citations())
   after = revision.revise(before, drafts, @all_sentences(), survey)

@@ -1,6 +1,7 @@
 // A passage is parsed afresh at every key. The work here is to carry each sentence's mark across
 // that, so that fixing a typo or moving a sentence doesn't clear it.
 import ./citations { Citation }
+import ./keeping
 import ./sentences { Cite, Piece, Sentence }
 import ./survey { Survey }
 import ./wording
@@ -15,21 +16,105 @@ pub fn revise(
   known: [Sentence],
   survey: Survey,
 ) -> List<Sentence> {
+  claim keeping.read_alike(result, drafts)
+  claim keeping.keeps_marks(before, result)
+
   replaced = surplus(before, drafts)
   written = surplus(drafts, before)
-  taken_out = outnumbering(replaced, written)
-  put_in = outnumbering(written, replaced)
-  drafts.map(draft => {
-    twins = before.filter(sentence => sentence.reads_like(draft))
-    if not written.has(draft) { return inherit(draft, twins, []) }
-    pasted = originals(draft, known, survey) + quoted(draft, put_in, known)
-    inherit(draft, twins + copy replaced + pasted, taken_out)
-  })
+  change = Change {
+    replaced,
+    written,
+    taken_out: outnumbering(replaced, written),
+    put_in: outnumbering(written, replaced),
+  }
+
+  after = drafts.map(draft => change.revised(draft, before, known, survey))
+  prove keeping.read_alike(after, drafts)
+  prove every was in before {
+    keeping.is_surplus(was, before, after) == change.replaced.has(was)
+  } by {
+    keeping.copies_agree(was, was, after, drafts)
+  }
+
+  prove every at, draft in drafts {
+    keeping.is_surplus(after[at], after, before) == change.written.has(draft)
+  } by {
+    keeping.copies_agree(after[at], draft, after, drafts)
+    keeping.copies_agree(after[at], draft, before, before)
+  }
+
+  prove every at, draft in drafts {
+    every was in before { was.reads_like(after[at]) == was.reads_like(draft) }
+  }
+
+  prove every at, draft in drafts {
+    every citation: Citation {
+      after[at].has_citation(citation) == draft.has_citation(citation)
+    }
+  }
+
+  prove every was in change.replaced {
+    every cite: Cite {
+      if was.pieces.has(:cite(cite)) and keeping.is_cited(cite.citation, change.written) {
+        keeping.has_heir(cite, after)
+      }
+    }
+  } by {
+    prove any draft in drafts {
+      change.written.has(draft) and draft.has_citation(cite.citation)
+    }
+
+    if drafts.find_where(it => change.written.has(it) and it.has_citation(cite.citation))
+        is some(at) {
+      prove after[at].has_citation(cite.citation) and keeping.honors(after[at], cite)
+    }
+  }
+
+  after
+}
+
+// What one edit did to a passage.
+data Change {
+  replaced: List<Sentence>,
+  written: List<Sentence>,
+  taken_out: List<Cite>,
+  put_in: List<Cite>,
+}
+
+fn Change.revised(
+  self,
+  draft: Sentence,
+  before: [Sentence],
+  known: [Sentence],
+  survey: Survey,
+) -> Sentence {
+  claim result.reads_like(draft)
+  claim every was in before {
+    if was.reads_like(draft) { keeping.takes_after(result, was) }
+  }
+
+  claim if @written.has(draft) {
+    every was in @replaced { keeping.takes_after(result, was) }
+  }
+
+  claim if @written.has(draft) {
+    every cite in @taken_out { result.dropped.has(cite) }
+  }
+
+  twins = before.filter(sentence => sentence.reads_like(draft))
+  if not @written.has(draft) { return inherit(draft, twins, []) }
+  pasted = originals(draft, known, survey) + quoted(draft, @put_in, known)
+  inherit(draft, twins + @replaced + pasted, @taken_out)
 }
 
 // The sentences that `these` has more of than `those`. If several read alike, that's all of them,
 // since there's no telling which one was edited.
 pub fn surplus(these: [Sentence], those: [Sentence]) -> List<Sentence> {
+  claim every sentence in result { these.has(sentence) }
+  claim every sentence in these {
+    result.has(sentence) == keeping.is_surplus(sentence, these, those)
+  }
+
   these.filter(sentence => copies(sentence, these) > copies(sentence, those))
 }
 
@@ -39,16 +124,47 @@ fn copies(sentence: Sentence, passage: [Sentence]) -> Int {
 
 // The citations that `these` makes more often than `those`.
 fn outnumbering(these: [Sentence], those: [Sentence]) -> List<Cite> {
-  ours = these.flat_map(sentence => sentence.cites())
-  theirs = those.flat_map(sentence => sentence.cites())
+  claim every sentence in these {
+    every cite: Cite {
+      if sentence.pieces.has(:cite(cite)) {
+        result.has(cite) or keeping.is_cited(cite.citation, those)
+      }
+    }
+  }
+
+  (ours, theirs) = (cites_in(these), cites_in(those))
+  prove every cite in theirs {
+    any other in those { other.pieces.has(:cite(cite)) }
+  }
+
+  prove every cite in theirs { keeping.is_cited(cite.citation, those) }
+  prove every cite in ours { times_cited(cite.citation, ours) > 0 }
+  prove every cite in ours {
+    times_cited(cite.citation, theirs) == 0 or keeping.is_cited(cite.citation, those)
+  }
+
   ours.filter(cite => times_cited(cite.citation, ours) > times_cited(cite.citation, theirs))
 }
 
+fn cites_in(passage: [Sentence]) -> List<Cite> {
+  claim every cite: Cite {
+    result.has(cite) == any sentence in passage { sentence.pieces.has(:cite(cite)) }
+  }
+
+  passage.flat_map(sentence => sentence.cites())
+}
+
 fn times_cited(citation: Citation, cites: [Cite]) -> Int {
+  claim result >= 0 and (result > 0) == any cite in cites { cite.citation == citation }
+
   cites.count(cite => cite.citation == citation)
 }
 
 fn inherit(draft: Sentence, origins: [Sentence], taken_out: [Cite]) -> Sentence {
+  claim result.reads_like(draft)
+  claim every origin in origins { keeping.takes_after(result, origin) }
+  claim every cite in taken_out { result.dropped.has(cite) }
+
   memories = origins.flat_map(origin => origin.memories())
   outline = draft.outline()
   Sentence {

@@ -31,10 +31,18 @@ pub fn Sentence.has_gap(self, survey: Survey) -> Bool {
 // The sentence once its author has said that it's still true.
 pub fn Sentence.reread(self, survey: Survey) -> Sentence {
   claim result.is_marked(survey) == @has_gap(survey)
+  claim result.reads_like(self)
+
+  // She hasn't vouched for a number that wasn't printed.
+  claim every cite in @dropped { @has_citation(cite.citation) or result.dropped.has(cite) }
 
   Sentence {
     pieces: @pieces.map(piece => piece.reread(survey)),
-    dropped: @dropped.map(cite => if @has_citation(cite.citation) { cite.reread(survey) } else { cite }),
+    dropped: @dropped.map(cite => if @has_citation(cite.citation) {
+      cite.reread(survey)
+    } else {
+      cite
+    }),
   }
 }
 
@@ -52,6 +60,8 @@ pub fn Piece.citing(citation: Citation, survey: Survey) -> Piece {
 }
 
 pub fn Sentence.cites(self) -> List<Cite> {
+  claim every cite: Cite { result.has(cite) == @pieces.has(:cite(cite)) }
+
   @pieces.filter_map(piece => if piece is :cite(cite) { some(cite) } else { none })
 }
 
@@ -59,7 +69,15 @@ pub fn Sentence.has_citation(self, citation: Citation) -> Bool {
   @pieces.any(piece => piece is :cite(cite) and cite.citation == citation)
 }
 
-pub fn Sentence.memories(self) -> List<Cite> { @cites() + @dropped }
+pub spec fn Sentence.remembers(self, cite: Cite) -> Bool {
+  @pieces.has(:cite(cite)) or @dropped.has(cite)
+}
+
+pub fn Sentence.memories(self) -> List<Cite> {
+  claim every cite: Cite { result.has(cite) == @remembers(cite) }
+
+  @cites() + @dropped
+}
 
 // Whether the two have the same words and citations, whatever their marks.
 pub fn Sentence.reads_like(self, other: Sentence) -> Bool {

@@ -18,6 +18,9 @@ pub fn listed(names: [Text]) -> Text? {
 }
 
 pub fn distinct<T: Equal + Copy>(items: [T]) -> List<T> {
+  claim every item in items { result.has(item) }
+  claim every item in result { items.has(item) }
+
   var found = List<T>()
   for item in items {
     if not found.has(item) { found.push(item) }

@@ -1,0 +1,81 @@
+// What it means for an edit to keep a passage's marks. Only proofs use this.
+import ./citations { Citation }
+import ./sentences { Cite, Sentence }
+import ./survey { Survey }
+
+// Each edit leaves what the next one needs, so this holds through any run of keys.
+pub spec fn keeps_marks(before: [Sentence], after: [Sentence]) -> Bool {
+  every was in before {
+    every now in after {
+      is_rewritten = is_surplus(was, before, after) and is_surplus(now, after, before)
+      (if was.reads_like(now) or is_rewritten { takes_after(now, was) })
+        and (if is_rewritten { accounts_for(now, was, after) })
+    }
+  }
+}
+
+// Whether `these` has more sentences in these words than `those` has.
+pub spec fn is_surplus(sentence: Sentence, these: [Sentence], those: [Sentence]) -> Bool {
+  copies(sentence, these) > copies(sentence, those)
+}
+
+pub spec fn copies(sentence: Sentence, passage: [Sentence]) -> Int {
+  passage.count(other => other.reads_like(sentence))
+}
+
+// `now` is no fresher than `was` in anything that it cites, and remembers all that `was` dropped.
+pub spec fn takes_after(now: Sentence, was: Sentence) -> Bool {
+  (every memory: Cite {
+    if was.remembers(memory) { honors(now, memory) }
+  })
+    and (every cite in was.dropped { now.dropped.has(cite) })
+    and (if was.carried is some(words) and now.outline().contains(words) {
+      now.carried is not none
+    })
+}
+
+// Each citation in `was` is still in the passage and no fresher, or else `now` remembers it.
+pub spec fn accounts_for(now: Sentence, was: Sentence, after: [Sentence]) -> Bool {
+  every cite: Cite {
+    if was.pieces.has(:cite(cite)) { now.dropped.has(cite) or has_heir(cite, after) }
+  }
+}
+
+pub spec fn has_heir(cite: Cite, passage: [Sentence]) -> Bool {
+  any heir in passage { heir.has_citation(cite.citation) and honors(heir, cite) }
+}
+
+pub spec fn is_cited(citation: Citation, passage: [Sentence]) -> Bool {
+  any sentence in passage { sentence.has_citation(citation) }
+}
+
+// Wherever the sentence makes this citation, it's stale in any survey in which `memory` is.
+pub spec fn honors(sentence: Sentence, memory: Cite) -> Bool {
+  every piece in sentence.pieces {
+    if piece is :cite(cite) and cite.citation == memory.citation {
+      cite == memory or cite.seen is none
+    }
+  }
+}
+
+// The harm to rule out is a changed number that's printed without a mark, whether it changed before
+// the edit or after it.
+pub proof fn an_edit_hides_no_change(now: Sentence, was: Sentence, cite: Cite, survey: Survey) {
+  require takes_after(now, was) and was.remembers(cite) and now.has_citation(cite.citation)
+  claim if cite.seen != cite.citation.fact(survey) { now.is_marked(survey) }
+}
+
+pub spec fn read_alike(these: [Sentence], those: [Sentence]) -> Bool {
+  these.size == those.size and every at, sentence in these { sentence.reads_like(those[at]) }
+}
+
+pub proof fn copies_agree(one: Sentence, other: Sentence, these: [Sentence], those: [Sentence]) {
+  require one.reads_like(other) and read_alike(these, those)
+  claim copies(one, these) == copies(other, those)
+
+  if these.size > 0 {
+    last = these.size - 1
+    copies_agree(one, other, these[..last], those[..last])
+    prove these[last].reads_like(one) == those[last].reads_like(other)
+  }
+}
