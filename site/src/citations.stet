@@ -3,7 +3,7 @@ import ./calendar
 import ./landfill { Zone }
 import ./methane { Percent, percent }
 import ./statistics
-import ./survey { Cell, Spot, Survey }
+import ./survey { Cell, Spot, Survey, has_no_spot_twice }
 import ./wording { counted, listed }
 
 pub type Citation =
@@ -80,6 +80,8 @@ pub fn Citation.fact(self, survey: Survey) -> Fact? {
 
 pub fn cells_in(survey: Survey, scope: Scope) -> List<Cell> {
   claim every cell in survey.cells() { result.has(cell) == scope.has(cell.spot) }
+  claim every cell in result { survey.agrees_with(cell) and scope.has(cell.spot) }
+  claim has_no_spot_twice(result)
 
   survey.cells().filter(cell => scope.has(cell.spot))
 }

@@ -68,7 +68,11 @@ pub proof fn a_final_report_hides_no_high_reading(report: Report) {
       spot = Spot { probe: probe.id, visit: visit.id }
       if report.survey.reading(spot) is :measured(level)
           and level > report.survey.limits.of(probe.zone) {
-        report.prose.is_written(:action(spot)) and report.survey.recheck(spot).level is not none
+        recheck = report.survey.recheck(spot)
+        report.prose.is_written(:action(spot))
+          and recheck.level is not none
+          and recheck.date is some(date)
+          and date >= visit.date
       }
     }
   }

@@ -53,6 +53,25 @@ pub type Survey {
     every j, other in @visits { i == j or one.id != other.id }
   }
   claim every probe in @probes { probe.id < @next_probe_id }
+  // A citation is typed as a name and a date, so with a repeat it could move to another reading.
+  claim every method {
+    if have_distinct_names(old @probes) { have_distinct_names(@probes) }
+  }
+  claim every method {
+    if are_in_order(old @visits) { are_in_order(@visits) }
+  }
+
+spec fn have_distinct_names(probes: [Probe]) -> Bool {
+  every i, one in probes {
+    every j, other in probes { i == j or name_key(one.name) != name_key(other.name) }
+  }
+}
+
+spec fn are_in_order(visits: [Visit]) -> Bool {
+  every j in 0..visits.size {
+    every i in 0..j { visits[i].date < visits[j].date }
+  }
+}
 
 pub Survey is Json
 
@@ -99,12 +118,35 @@ pub fn Survey.cell(self, probe: Probe, visit: Visit) -> Cell {
 }
 
 pub fn Survey.cell_at(self, spot: Spot) -> Cell? {
+  claim (result is not none) == (@has_probe(spot.probe) and @has_visit(spot.visit))
+  claim if result is some(cell) { cell.spot == spot and @agrees_with(cell) }
+
   @cell(try @probe(spot.probe), try @visit(spot.visit))
 }
 
+pub spec fn Survey.has_probe(self, id: Int) -> Bool {
+  any probe in @probes { probe.id == id }
+}
+
+pub spec fn Survey.has_visit(self, id: Int) -> Bool {
+  any visit in @visits { visit.id == id }
+}
+
+// The cell has its own spot's reading, name, limit and date.
 pub spec fn Survey.agrees_with(self, cell: Cell) -> Bool {
-  cell.reading == @reading(cell.spot) and any probe in @probes {
-    probe.id == cell.spot.probe and cell.limit == @limits.of(probe.zone)
+  is_of_its_probe = any probe in @probes {
+    probe.id == cell.spot.probe
+      and cell.probe == probe.name
+      and cell.limit == @limits.of(probe.zone)
+  }
+
+  is_of_its_visit = any visit in @visits { visit.id == cell.spot.visit and cell.date == visit.date }
+  cell.reading == @reading(cell.spot) and is_of_its_probe and is_of_its_visit
+}
+
+pub spec fn has_no_spot_twice(cells: [Cell]) -> Bool {
+  every j in 0..cells.size {
+    every i in 0..j { cells[i].spot != cells[j].spot }
   }
 }
 
@@ -114,6 +156,8 @@ pub fn Survey.cells(self) -> List<Cell> {
   claim every visit in @visits {
     every probe in @probes { result.has(@cell(probe, visit)) }
   }
+
+  claim has_no_spot_twice(result)
 
   @visits.flat_map(visit => @probes.map(probe => @cell(probe, visit)))
 }
@@ -143,6 +187,10 @@ pub fn Survey.update_probe(edit self, changed: Probe) {
 }
 
 pub fn Survey.remove_probe(edit self, id: Int) {
+  claim every spot: Spot {
+    spot.probe == id or @reading(spot) == (old self).reading(spot)
+  }
+
   @probes.retain(probe => probe.id != id)
   @readings.retain((spot, _) => spot.probe != id)
   @rechecks.retain((spot, _) => spot.probe != id)
@@ -173,6 +221,17 @@ pub fn Survey.update_visit(edit self, changed: Visit) {
 }
 
 pub fn Survey.remove_visit(edit self, id: Int) {
+  claim every spot: Spot {
+    spot.visit == id or @reading(spot) == (old self).reading(spot)
+  }
+
+  // The next visit to be added takes this id, and mustn't take these along with it.
+  claim every spot: Spot {
+    if spot.visit == id {
+      @reading(spot) == :unread(:missing) and @recheck(spot) == Recheck {}
+    }
+  }
+
   @visits.retain(visit => visit.id != id)
   @readings.retain((spot, _) => spot.visit != id)
   @rechecks.retain((spot, _) => spot.visit != id)
