@@ -20,3 +20,11 @@ test "a date is read however a field sheet writes it" {
 test "nothing else is taken for a date" {
   expect parse_date(each("", "4.2", "1 2", "GP 4", "Ma 4", "11/31", "13/1", "n/a"), 2026) is none
 }
+
+test "each month and each quarter goes by its own name" {
+  firsts = List.filled_by(12, at => Date { year: 2026, month: at + 1, day: 1 })
+  expect firsts.map(date => long_date(date).replace(" 1", "")).join(" ")
+    == "January February March April May June July August September October November December"
+  expect [1, 2, 3].map(number => Quarter { year: 2026, number }.in_words())
+    == ["first quarter of 2026", "second quarter of 2026", "third quarter of 2026"]
+}

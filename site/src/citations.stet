@@ -51,6 +51,8 @@ pub data Fact { text: Text, basis: List<Cell> = [] }
 
 // Returns none if the survey doesn't have the probe, the visit or the recheck that's cited.
 pub fn Citation.fact(self, survey: Survey) -> Fact? {
+  claim (result is not none) == @is_in(survey)
+  claim if result is some(fact) { @prints(fact.text, survey) }
   claim if result is some(fact) {
     every cell in fact.basis { survey.agrees_with(cell) }
   }
@@ -78,6 +80,34 @@ pub fn Citation.fact(self, survey: Survey) -> Fact? {
   }
 }
 
+spec fn Citation.is_in(self, survey: Survey) -> Bool {
+  match self {
+    :reading(spot) => survey.has_probe(spot.probe) and survey.has_visit(spot.visit)
+    :recheck(spot) => survey.has_probe(spot.probe)
+      and survey.has_visit(spot.visit)
+      and survey.recheck(spot).level is not none
+    :figure(_, :probe(id)) => survey.has_probe(id)
+    :figure(_, :visit(id)) | :visit_date(id) => survey.has_visit(id)
+    else => true
+  }
+}
+
+spec fn Citation.prints(self, text: Str, survey: Survey) -> Bool {
+  match self {
+    :reading(spot) => text == survey.reading(spot).in_words()
+    :recheck(spot) => gives(text, survey.recheck(spot).level)
+    :figure(statistic, scope) => text == statistic.text(cells_in(survey, scope))
+    :limit(:boundary) => gives(text, survey.limits.boundary)
+    :limit(:building) => gives(text, survey.limits.building)
+    :visit_date(id) => any visit in survey.visits {
+      visit.id == id and text == calendar.long_date(visit.date)
+    }
+    :visit_count => text == counted(survey.visits.size, "visit")
+    :probe_count => text == counted(survey.probes.size, "probe")
+    :quarter => text == survey.quarter.in_words()
+  }
+}
+
 pub fn cells_in(survey: Survey, scope: Scope) -> List<Cell> {
   claim every cell in survey.cells() { result.has(cell) == scope.has(cell.spot) }
   claim every cell in result { survey.agrees_with(cell) and scope.has(cell.spot) }
@@ -89,9 +119,7 @@ pub fn cells_in(survey: Survey, scope: Scope) -> List<Cell> {
 // The cells that decide this figure. The highest leans on every reading that ties for it.
 pub fn Statistic.basis(self, cells: [Cell]) -> List<Cell> {
   claim every cell in result { cells.has(cell) }
-  claim if self == :average {
-    every cell in cells { result.has(cell) == cell.is_read() }
-  }
+  claim every cell in cells { result.has(cell) == @leans_on(cell, cells) }
 
   match self {
     :highest | :where_highest | :when_highest => at_level(cells, statistics.highest(cells))
@@ -103,13 +131,48 @@ pub fn Statistic.basis(self, cells: [Cell]) -> List<Cell> {
   }
 }
 
+pub spec fn Statistic.leans_on(self, cell: Cell, cells: [Cell]) -> Bool {
+  match cell.reading {
+    :measured(level) => match self {
+      :highest | :where_highest | :when_highest => statistics.highest(cells) == level
+      :lowest => statistics.lowest(cells) == level
+      :average => true
+      :over_limit => level > cell.limit
+      :missed | :taken => false
+    }
+    :unread(_) => match self {
+      :highest | :where_highest | :when_highest | :lowest => every other in cells {
+        other.reading is :unread(_)
+      }
+      :missed => true
+      :average | :over_limit | :taken => false
+    }
+  }
+}
+
 fn at_level(cells: [Cell], level: Percent?) -> List<Cell> {
   cells.filter(cell => cell.reading.level() == level)
 }
 
 pub fn Statistic.text(self, cells: [Cell]) -> Text {
+  spec top = statistics.highest(cells)
+  spec at_top = cells.filter(cell => cell.reading is :measured(level) and top == level)
+  spec high = cells.count(cell => cell.reading is :measured(level) and level > cell.limit)
+  claim match self {
+    :highest => gives(result, top)
+    :lowest => gives(result, statistics.lowest(cells))
+    :average => gives(result, statistics.average(cells))
+    :where_highest => result == (listed(at_top.map(cell => cell.probe)) else "no probe")
+    :when_highest =>
+      result == (listed(at_top.map(cell => calendar.long_date(cell.date))) else "no date")
+    :over_limit => result == counted(high, "reading")
+    :taken => result == counted(cells.count(cell => cell.reading is :measured(_)), "reading")
+    :missed => result == counted(cells.count(cell => cell.reading is :unread(_)), "reading")
+  }
+
   basis = @basis(cells)
   taken = basis.filter(cell => cell.is_read())
+  prove if self is :where_highest | :when_highest { identical(taken, at_top) }
   match self {
     :highest => level_or_unread(statistics.highest(cells))
     :lowest => level_or_unread(statistics.lowest(cells))
@@ -119,6 +182,10 @@ pub fn Statistic.text(self, cells: [Cell]) -> Text {
     :over_limit | :missed => counted(basis.size, "reading")
     :taken => counted(cells.count(cell => cell.is_read()), "reading")
   }
+}
+
+spec fn gives(text: Str, figure: Percent?) -> Bool {
+  if figure is some(level) { text == methane.spelled(level) + "%" } else { text == "unread" }
 }
 
 fn level_or_unread(level: Percent?) -> Text { percent(level else return "unread") }

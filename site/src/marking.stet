@@ -1,5 +1,5 @@
 // The proofs that a correction marks the sentences that leaned on it.
-import ./citations { Citation, Scope }
+import ./citations { Citation, Scope, Statistic }
 import ./sentences { Cite, Sentence }
 import ./statistics
 import ./survey { Cell, Spot, Survey }
@@ -25,20 +25,20 @@ pub proof fn a_reading_leans_on_itself(spot: Spot, survey: Survey) {
   }
 }
 
-pub proof fn figures_lean_on_their_readings(scope: Scope, cell: Cell, survey: Survey) {
+// "It was back under the limit" depends on the reading that was rechecked, and on its limit.
+pub proof fn a_recheck_leans_on_its_reading(spot: Spot, survey: Survey) {
+  claim if Citation.recheck(spot).fact(survey) is some(fact) {
+    fact.basis.size == 1 and fact.basis[0].spot == spot
+  }
+}
+
+pub proof fn figures_lean_on_their_readings(
+  statistic: Statistic,
+  scope: Scope,
+  cell: Cell,
+  survey: Survey,
+) {
   require survey.cells().has(cell) and scope.has(cell.spot)
-
-  spec cells = citations.cells_in(survey, scope)
-  claim if cell.reading is :measured(_) { leans_on(:figure(:average, scope), cell, survey) }
-  claim if cell.reading.level() == statistics.highest(cells) {
-    leans_on(:figure(:highest, scope), cell, survey)
-  }
-
-  claim if cell.reading.level() == statistics.lowest(cells) {
-    leans_on(:figure(:lowest, scope), cell, survey)
-  }
-
-  claim if cell.reading is :measured(level) and level > cell.limit {
-    leans_on(:figure(:over_limit, scope), cell, survey)
-  }
+  claim leans_on(:figure(statistic, scope), cell, survey)
+    == statistic.leans_on(cell, citations.cells_in(survey, scope))
 }

@@ -26,6 +26,11 @@ pub fn Reading.is_over(self, limit: Percent) -> Bool { self is :measured(level) 
 
 // The reading as a sentence gives it.
 pub fn Reading.in_words(self) -> Text {
+  claim match self {
+    :measured(level) => result == percent(level)
+    :unread(_) => result.starts_with("unread")
+  }
+
   match self {
     :measured(level) => percent(level)
     :unread(reason) => "unread ({reason.label})"
@@ -43,11 +48,24 @@ pub fn Reading.as_typed(self) -> Text {
 
 // Nothing is rounded, or 5.04 would look as if it were within a limit of 5.0.
 pub fn digits(level: Percent) -> Text {
+  claim result == spelled(level)
+
   (whole, part) = (level.units / 100, level.units % 100)
   if part % 10 == 0 { "{whole}.{part / 10}" } else { "{whole}.{part.zero_pad(2)}" }
 }
 
-pub fn percent(level: Percent) -> Text { "{digits(level)}%" }
+pub fn percent(level: Percent) -> Text {
+  claim result == spelled(level) + "%"
+
+  "{digits(level)}%"
+}
+
+// The whole percent, a point, the tenths, and the hundredths if there are any.
+pub spec fn spelled(level: Percent) -> [u8] {
+  (tenths, hundredths) = (level.units / 10 % 10, level.units % 10)
+  start = signed_decimal(level.units / 100) + "." + signed_decimal(tenths)
+  if hundredths == 0 { start } else { start + signed_decimal(hundredths) }
+}
 
 pub fn parse_percent(text: Str) -> Percent? {
   number = (text.trim().strip_suffix("%") else text).trim()

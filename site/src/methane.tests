@@ -23,3 +23,9 @@ test "only a number above the limit is over it" {
   expect not Reading.measured(5).is_over(5)
   expect not Reading.unread(:flooded).is_over(0)
 }
+
+test "every level prints as a number that reads back exactly" {
+  for units in 0..=10_000 {
+    expect Hundredths.read(digits(Percent.units(units)))?.units == units
+  }
+}

@@ -111,6 +111,13 @@ pub fn Sentence.outline(self) -> Text {
 
 // The piece as the report prints it, which is always from the survey and never from what was seen.
 pub fn Sentence.printed_piece(self, index: Size, survey: Survey) -> Text {
+  claim match @pieces[index] {
+    :words(words) => result == words
+    :cite(cite) => if cite.citation.fact(survey) is some(fact) {
+      result == fact.text or (index == 0 and result == wording.capitalized(fact.text))
+    }
+  }
+
   piece = @pieces[index]
   :cite(cite) = piece else return piece.source(survey)
   fact = cite.citation.fact(survey) else return piece.source(survey)
