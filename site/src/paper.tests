@@ -1,5 +1,7 @@
 import test_tabs { css, open_tab }
-import ./steps { rows }
+import ./sample
+import ./steps { enter, rows }
+import ./survey { Spot }
 
 with test_tabs
 
@@ -52,4 +54,13 @@ test "a sixth visit starts a second table, whose figures cover the whole quarter
     == "GP-3 | 5.0% | 3.4% | ▲6.8% | 2.9% | 1.0% | unread (skipped)"
   expect rows(tab, "#report-probes figure:nth-of-type(2)", 5)[3]
     == "GP-3 | 5.0% | 0.9% | 6.8% | 3.0%"
+}
+
+test "the report prints just the passages that the Draft rule looks at" {
+  tab = open_tab("/")
+  var report = sample.report()
+  enter(tab, "GP-3, Nov 12", "5")
+  report.survey.record(Spot { probe: 3, visit: 2 }, :measured(5))
+  expect report.places().size == 11 and tab.count(css(".paper .prose")) == 11
+  for place in report.places() { expect tab.count(css("#prose-{place.key()}")) == 1 }
 }

@@ -2,6 +2,7 @@
 import json { Json }
 import ./calendar { Quarter }
 import ./follow_up { FollowUp }
+import ./keeping
 import ./landfill { Letterhead }
 import ./manuscript { Manuscript, Place, Section }
 import ./sentences { Sentence }
@@ -85,11 +86,29 @@ pub fn Report.places(self) -> List<Place> {
   claim every probe in @survey.probes { result.has(:probe(probe.id)) }
   claim every follow_up in @follow_ups() { result.has(:action(follow_up.cell.spot)) }
 
+  // With any other, a sentence that nobody can see could keep the report a draft.
+  claim every place in result { @prints(place) }
+  claim every j in 0..result.size {
+    every i in 0..j { result[i] != result[j] }
+  }
+
   var places: List<Place> = [:section(:summary), :section(:visits), :section(:probes)]
   places.extend(@survey.probes.map(probe => Place.probe(probe.id)))
   places.push(:section(:follow_up))
   places.extend(@follow_ups().map(follow_up => Place.action(follow_up.cell.spot)))
   places
+}
+
+spec fn Report.prints(self, place: Place) -> Bool {
+  match place {
+    :section(_) => true
+    :probe(id) => @survey.has_probe(id)
+    :action(spot) => @survey.has_visit(spot.visit) and any probe in @survey.probes {
+      probe.id == spot.probe
+        and @survey.reading(spot) is :measured(level)
+        and level > @survey.limits.of(probe.zone)
+    }
+  }
 }
 
 pub fn Report.title_of(self, place: Place) -> Text {
@@ -109,6 +128,13 @@ pub fn Report.marks(self) -> List<Mark> {
 pub fn Report.marks_at(self, place: Place) -> List<Mark> {
   claim result.size == @prose.at(place).count(sentence => sentence.is_marked(@survey))
 
+  // "Still true" goes by the place and the index, so those have to be of the sentence on the card.
+  claim every mark in result {
+    mark.place == place
+      and @prose.at(place).get(mark.index) == mark.sentence
+      and mark.sentence.is_marked(@survey)
+  }
+
   var marks = List<Mark>()
   for index, sentence in @prose.at(place) {
     if sentence.is_marked(@survey) { marks.push(Mark { place, index, sentence }) }
@@ -121,6 +147,10 @@ pub fn Report.follow_ups(self) -> List<FollowUp> {
   spec high =
     @survey.cells().filter(cell => cell.reading is :measured(level) and level > cell.limit)
   claim result.map(follow_up => follow_up.cell) == high
+  claim every follow_up in result {
+    follow_up.recheck == @survey.recheck(follow_up.cell.spot)
+      and follow_up.has_action == @prose.is_written(:action(follow_up.cell.spot))
+  }
 
   @survey.cells().filter(cell => cell.is_high()).map(cell => @follow_up(cell))
 }
@@ -143,6 +173,14 @@ pub fn Report.unanswered(self) -> List<FollowUp> {
 }
 
 pub fn Report.write(edit self, place: Place, text: Str) {
+  claim keeping.keeps_marks((old @prose).at(place), @prose.at(place))
+
+  // Typing doesn't confirm an answer whose reading has changed.
+  claim every spot, cell in old @actions_for { @actions_for.get(spot) == cell }
+  claim if place is :action(spot) and not (old @actions_for).has(spot) {
+    @actions_for.get(spot) == @survey.cell_at(spot)
+  }
+
   @prose.rewrite(place, text, @survey)
   if place is :action(spot) and not @actions_for.has(spot) { @confirm_action(spot) }
 }

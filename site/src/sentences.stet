@@ -127,8 +127,15 @@ pub fn Sentence.printed_piece(self, index: Size, survey: Survey) -> Text {
 
 // The positions of each paragraph's sentences. Any line break starts a new paragraph.
 pub fn paragraphs(passage: [Sentence]) -> List<List<Size>> {
+  // Each sentence that isn't blank is printed once, and in order.
+  claim result.flat_map(paragraph => paragraph).map(index => Int(index))
+    == range_list(0, passage.size).filter(index => not passage[index].outline().is_empty())
+
   var all = List<List<Size>>(), current = List<Size>()
   for index, sentence in passage {
+    invariant (all.flat_map(paragraph => paragraph) + current).map(it => Int(it))
+      == range_list(0, index).filter(it => not passage[it].outline().is_empty())
+
     if not sentence.outline().is_empty() { current.push(index) }
     if sentence.pieces.last() is some(:words(words)) and words.has('\n') {
       all.push(replace(edit current, []))
@@ -136,5 +143,6 @@ pub fn paragraphs(passage: [Sentence]) -> List<List<Size>> {
   }
 
   all.push(current)
+  proof filter_flat_map(all, paragraph => not paragraph.is_empty(), paragraph => paragraph)
   all.filter(paragraph => not paragraph.is_empty())
 }
