@@ -1,4 +1,5 @@
 // The small methane charts in the report's margin.
+import ./bars { Bar }
 import ./calendar
 import ./citations
 import ./desk
@@ -6,7 +7,6 @@ import ./follow_up { FollowUp }
 import ./landfill { Probe }
 import ./methane { Percent, Reading, percent }
 import ./plot { full_scale }
-import ./statistics
 import ./survey { Cell }
 
 data Point { label: Text, reading: Reading }
@@ -89,48 +89,40 @@ pub view RecheckTrend(item: FollowUp) {
 
 // A bar for each probe's highest reading, all on one scale.
 pub view Peaks() {
-  survey = desk.survey
-  top_limit = survey.probes.map(probe => survey.limits.of(probe.zone)).max() else return
-  top = max(top_limit, statistics.highest(survey.cells()) else top_limit)
+  drawn = bars.bars(desk.survey)
+
+  if drawn.is_empty() { return }
 
   <figure class="peaks">
-    <svg
-      viewBox="0 0 192 {survey.probes.size * 17}"
-      role="img"
-      aria-label="Each probe's highest reading"
-    >
-      for row, probe in survey.probes { <Peak probe={probe} y={row * 17 + 8} top={top}/> }
+    <svg viewBox="0 0 192 {drawn.size * 17}" role="img" aria-label="Each probe's highest reading">
+      for row, bar in drawn key row { <Peak bar={bar} y={row * 17 + 8}/> }
     </svg>
     <figcaption>"Each probe’s highest, with a tick at its limit."</figcaption>
   </figure>
 }
 
-view Peak(probe: Probe, y: Int, top: Percent) {
-  peak = statistics.highest(citations.cells_in(desk.survey, :probe(probe.id)))
-  limit = desk.survey.limits.of(probe.zone)
-  limit_x = bar_start + bar_length(limit, top)
+view Peak(bar: Bar, y: Int) {
+  limit_x = bar_start + width_of(bar.tick)
 
-  <g class.over={peak is some(level) and level > limit}>
+  <g class.over={bar.length is some(length) and length > bar.tick}>
     <text
       class="name"
       x={bar_start - 6}
       y={y + 4}
-      textLength={squeezed(probe.name)}
+      textLength={squeezed(bar.name)}
       lengthAdjust="spacingAndGlyphs"
     >
-      {probe.name}
+      {bar.name}
     </text>
-    if peak is some(level) {
-      <rect class="bar" x={bar_start} y={y - 4} width={bar_length(level, top)} height="8"/>
+    if bar.length is some(length) {
+      <rect class="bar" x={bar_start} y={y - 4} width={width_of(length)} height="8"/>
     }
     <line class="tick" x1={limit_x} x2={limit_x} y1={y - 7} y2={y + 7}/>
-    <text class="peak" x="192" y={y + 4}>{peak.map(percent) else "unread"}</text>
+    <text class="peak" x="192" y={y + 4}>{bar.peak.map(percent) else "unread"}</text>
   </g>
 }
 
-fn bar_length(level: Percent, top: Percent) -> F64 {
-  bar_room * F64(plot.scaled(level, top)) / F64(full_scale)
-}
+fn width_of(length: Int) -> F64 { bar_room * F64(length) / F64(full_scale) }
 
 // A long name is narrowed, so that it stays clear of the text beside the margin.
 fn squeezed(name: Str) -> Int? {

@@ -45,3 +45,10 @@ test "the line runs from dot to dot, in the order of the visits" {
   expect ["x1", "y1", "x2", "y2"].map(name => measure(tab, "#report-probe-3 text + .stroke", name))
     == ["26.3", "42.0", "79.0", "18.0"]
 }
+
+test "a recheck's chart draws the reading and then the recheck, against that probe's limit" {
+  tab = open_tab("/")
+  expect measure(tab, "#report-follow_up .over circle", "cy") == "18.0"
+  expect measure(tab, "#report-follow_up g:last-of-type circle", "cy") == "44.1"
+  expect measure(tab, "#report-follow_up .limit", "y1") == "30.7"
+}

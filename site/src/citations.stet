@@ -110,7 +110,10 @@ spec fn Citation.prints(self, text: Str, survey: Survey) -> Bool {
 
 pub fn cells_in(survey: Survey, scope: Scope) -> List<Cell> {
   claim every cell in survey.cells() { result.has(cell) == scope.has(cell.spot) }
-  claim every cell in result { survey.agrees_with(cell) and scope.has(cell.spot) }
+  claim every cell in result {
+    survey.cells().has(cell) and survey.agrees_with(cell) and scope.has(cell.spot)
+  }
+
   claim has_no_spot_twice(result)
 
   survey.cells().filter(cell => scope.has(cell.spot))

@@ -18,14 +18,28 @@ pub fn plot(readings: [Reading], limit: Percent) -> Plot {
     }
   }
 
-  var top = limit
-  for reading in readings {
-    if reading is :measured(level) and level > top { top = level }
+  claim every at, reading in readings {
+    if reading is :measured(level) {
+      result.heights[at] is some(height) and is_to_scale(height, level, top_of(readings, limit))
+    }
   }
 
-  // Scaling rounds down, but never so far that a high reading lands on the limit's line.
-  prove every level: Percent { (scaled(level, top) > scaled(limit, top)) == (level > limit) } by {
-    scaling_keeps_order(level, limit, top)
+  claim is_to_scale(result.limit_height, limit, top_of(readings, limit))
+
+  // The harm to rule out is gas that seems to fall while it rises.
+  claim every i, one in readings {
+    every j, other in readings {
+      if one is :measured(low) and other is :measured(high) and low < high {
+        result.heights[i] is some(lower) and result.heights[j] is some(higher) and lower < higher
+      }
+    }
+  }
+
+  top = top_of(readings, limit)
+  prove every level: Percent {
+    every other: Percent { (scaled(level, top) > scaled(other, top)) == (level > other) }
+  } by {
+    scaling_keeps_order(level, other, top)
   }
 
   Plot {
@@ -34,10 +48,36 @@ pub fn plot(readings: [Reading], limit: Percent) -> Plot {
   }
 }
 
-pub fn scaled(level: Percent, top: Percent) -> Int { level.units * full_scale / max(top.units, 1) }
+fn top_of(readings: [Reading], limit: Percent) -> Percent {
+  claim result >= limit and every reading in readings {
+    if reading is :measured(level) { level <= result }
+  }
 
-proof fn scaling_keeps_order(level: Percent, limit: Percent, top: Percent) {
-  claim (scaled(level, top) > scaled(limit, top)) == (level > limit)
+  claim result == limit or readings.has(:measured(result))
+
+  var top = limit
+  for reading in readings {
+    if reading is :measured(level) and level > top { top = level }
+  }
+
+  top
+}
+
+pub fn scaled(level: Percent, top: Percent) -> Int {
+  claim if level <= top { is_to_scale(result, level, top) }
+
+  level.units * full_scale / max(top.units, 1)
+}
+
+// The height is to `full_scale` as the level is to `top`, rounded down.
+pub spec fn is_to_scale(height: Int, level: Percent, top: Percent) -> Bool {
+  whole = max(top.units, 1)
+  0 <= height <= full_scale and height * whole <= level.units * full_scale < (height + 1) * whole
+}
+
+// Scaling rounds down, but never so far that two levels meet.
+pub proof fn scaling_keeps_order(level: Percent, other: Percent, top: Percent) {
+  claim (scaled(level, top) > scaled(other, top)) == (level > other)
 }
 
 test "the scale reaches the limit or the highest reading, whichever is greater" {
