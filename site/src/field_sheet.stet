@@ -19,6 +19,14 @@ const probe_headings: List<Text> = [
 ]
 
 pub fn read_sheet(text: Str, year: Int) -> Sheet {
+  // No line is passed over in silence.
+  claim every index, line in text.lines() {
+    result.problems.any(problem => problem.line == index + 1)
+      or is_read(line, index + 1, separator_of(text), year, result.entries)
+  }
+
+  claim every entry in result.entries { entry.reading != :unread(:missing) }
+
   separator = separator_of(text)
   var sheet = Sheet {}, layout = Layout.plain
   for index, line in text.lines() {
@@ -38,6 +46,23 @@ pub fn read_sheet(text: Str, year: Int) -> Sheet {
   // A blank cell says nothing, so it mustn't wipe out a reading that's already there.
   sheet.entries.retain(entry => entry.reading != :unread(:missing))
   sheet
+}
+
+// The line is blank, or is a heading, or has each of its readings among the entries.
+spec fn is_read(
+  line: Str,
+  number: Int,
+  separator: csv.Separator?,
+  year: Int,
+  entries: [Entry],
+) -> Bool {
+  split(line, separator) returns cells
+    and (cells.all(cell => cell.is_empty())
+      or heading(cells, year) is not none
+      or any layout: Layout {
+        entries_of(cells, layout, number, year) returns found
+          and every entry in found { entry.reading == :unread(:missing) or entries.has(entry) }
+      })
 }
 
 // The first line decides, so that a stray "4,2" further down is refused and not split in two.
@@ -94,6 +119,10 @@ fn is_methane_by_volume(name: Str) -> Bool {
 }
 
 fn entries_of(cells: [Text], layout: Layout, line: Int, year: Int) -> List<Entry> {
+  claim if succeeds {
+    result.size == if layout is :by_date(_) { cells.size - 1 } else { 1 }
+  }
+
   match layout {
     :plain => {
       if cells.size != 3 {

@@ -1,18 +1,38 @@
 // What a paste would do to the survey. The preview and the paste itself both come from here.
 import extra/data_table/clipboard_text
 import ./field_sheet { Entry, Problem }
-import ./landfill { ProbeName }
+import ./landfill { ProbeName, name_key }
 import ./methane
 import ./survey { Spot, Survey }
 
 pub data Paste { survey: Survey, spots: Set<Spot> = Set(), problems: List<Problem> = [] }
 
 pub fn try_out(text: Str, survey: Survey) -> Paste {
+  spec given = field_sheet.read_sheet(text, survey.quarter.year)
+  claim result.problems.size >= given.problems.size
+  claim if result.problems.is_empty() {
+    every entry in given.entries { holds(result.survey, entry) }
+  }
+
+  claim every spot: Spot {
+    result.spots.has(spot) or result.survey.reading(spot) == survey.reading(spot)
+  }
+
   sheet = field_sheet.read_sheet(text, survey.quarter.year)
   var paste = Paste { survey, problems: sheet.problems }
 
   // Visits are added in order, to line up with the prose that was carried over from last quarter.
-  for entry in sheet.entries.sorted_by(it => it.date) {
+  entries = sheet.entries.sorted_by(it => it.date)
+  for at, entry in entries {
+    invariant paste.problems.size >= given.problems.size
+    invariant if paste.problems.is_empty() {
+      every done in entries[..at] { paste.has_entered(done) }
+    }
+
+    invariant every spot: Spot {
+      paste.spots.has(spot) or paste.survey.reading(spot) == survey.reading(spot)
+    }
+
     paste.add(entry) catch problem { paste.problems.push(problem) }
   }
 
@@ -22,6 +42,14 @@ pub fn try_out(text: Str, survey: Survey) -> Paste {
 
 // All or nothing, since the line that couldn't be read might be the high one.
 pub fn apply(text: Str, edit survey: Survey) {
+  spec given = field_sheet.read_sheet(text, (old survey).quarter.year)
+  spec preview = try_out(text, old survey)
+  claim identical(survey, if preview.problems.is_empty() { preview.survey } else { old survey })
+
+  // The harm to rule out is a paste that seems to have gone in, but has left a reading out.
+  claim identical(survey, old survey)
+    or (given.problems.is_empty() and every entry in given.entries { holds(survey, entry) })
+
   paste = try_out(text, survey)
   if paste.problems.is_empty() { survey = paste.survey }
 }
@@ -44,7 +72,37 @@ pub fn label_block(text: Str, corner: Spot, survey: Survey) -> Text? {
   labeled
 }
 
+spec fn holds(survey: Survey, entry: Entry) -> Bool {
+  any spot: Spot {
+    belongs_at(entry, spot, survey) and survey.reading(spot) == entry.reading
+  }
+}
+
+spec fn belongs_at(entry: Entry, spot: Spot, survey: Survey) -> Bool {
+  (any probe in survey.probes {
+    probe.id == spot.probe and name_key(probe.name) == name_key(entry.probe)
+  }) and (any visit in survey.visits { visit.id == spot.visit and visit.date == entry.date })
+}
+
+spec fn Paste.has_entered(self, entry: Entry) -> Bool {
+  any spot in @spots {
+    belongs_at(entry, spot, @survey) and @survey.reading(spot) == entry.reading
+  }
+}
+
 fn Paste.add(edit self, entry: Entry) {
+  claim @problems == old @problems
+  claim if succeeds { @has_entered(entry) }
+  claim every other: Entry {
+    if (old self).has_entered(other) { @has_entered(other) }
+  }
+
+  claim every spot: Spot {
+    @spots.has(spot) or @survey.reading(spot) == (old @survey).reading(spot)
+  }
+
+  claim every spot in old @spots { @spots.has(spot) }
+
   line = entry.line
   name = ProbeName.of(entry.probe) else fail Problem { line, message: landfill.naming_rule }
   spot = {
