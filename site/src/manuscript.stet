@@ -86,6 +86,17 @@ pub fn Manuscript.retain(edit self, is_kept: fn(Place) -> Bool) {
 
 // The prose for the next quarter, with every sentence marked. Actions stay with their own quarter.
 pub fn Manuscript.carried_over(self) -> Manuscript {
+  claim every place: Place {
+    every sentence in result.at(place) { sentence.carried == sentence.outline() }
+  }
+
+  claim every spot: Spot { result.at(:action(spot)).is_empty() }
+  claim every place: Place {
+    place is :action(_)
+      or result.at(place).map(it => it.pieces)
+        == @at(place).filter(it => not it.outline().is_empty()).map(it => it.pieces)
+  }
+
   var next = Manuscript()
   for place, passage in @passages {
     if place is :action(_) { continue }

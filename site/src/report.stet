@@ -27,6 +27,23 @@ pub fn Report.new(quarter: Quarter) -> Report {
 }
 
 pub fn Report.for_next_quarter(self) -> Report? {
+  // The harm to rule out is last quarter's words or numbers going out as this quarter's.
+  claim if result is some(next) {
+    every place: Place {
+      every sentence in next.prose.at(place) {
+        every survey: Survey { sentence.is_marked(survey) }
+      }
+    }
+  }
+
+  claim if result is some(next) {
+    every spot: Spot {
+      next.survey.reading(spot) == :unread(:missing)
+        and next.survey.recheck(spot).level is none
+        and not next.prose.is_written(:action(spot))
+    }
+  }
+
   Report {
     letterhead: @letterhead,
     survey: try @survey.for_next_quarter(),
