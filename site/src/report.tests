@@ -129,3 +129,9 @@ test "next quarter keeps the site's limits, but not last quarter's answers" {
   next.survey.record(high, :measured(3))
   expect stages(next) == [:awaiting_both]
 }
+
+test "a report that was saved before sentences had dropped citations still opens" {
+  saved = json.encode(answered())
+  older = saved.replace(`,"dropped":[]`, "")
+  expect older != saved and json.try_decode<Report>(older) == answered()
+}
