@@ -2,7 +2,7 @@
 import ./citations
 import ./landfill { Probe }
 import ./methane { Percent }
-import ./plot { is_to_scale, scaled, scaling_keeps_order }
+import ./plot { is_to_scale, scaled }
 import ./statistics
 import ./survey { Survey }
 
@@ -30,12 +30,6 @@ pub fn bars(survey: Survey) -> List<Bar> {
   }
 
   top = top_of(survey)
-  prove every level: Percent {
-    every other: Percent { (scaled(level, top) > scaled(other, top)) == (level > other) }
-  } by {
-    scaling_keeps_order(level, other, top)
-  }
-
   survey.probes.map(probe => bar_of(probe, survey, top))
 }
 

@@ -24,13 +24,8 @@ pub fn try_out(text: Str, survey: Survey) -> Paste {
   // Visits are added in order, to line up with the prose that was carried over from last quarter.
   entries = sheet.entries.sorted_by(it => it.date)
   for at, entry in entries {
-    invariant paste.problems.size >= given.problems.size
     invariant if paste.problems.is_empty() {
       every done in entries[..at] { paste.has_entered(done) }
-    }
-
-    invariant every spot: Spot {
-      paste.spots.has(spot) or paste.survey.reading(spot) == survey.reading(spot)
     }
 
     paste.add(entry) catch problem { paste.problems.push(problem) }

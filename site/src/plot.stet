@@ -36,6 +36,8 @@ pub fn plot(readings: [Reading], limit: Percent) -> Plot {
   }
 
   top = top_of(readings, limit)
+
+  // Scaling rounds down, but never so far that two levels meet.
   prove every level: Percent {
     every other: Percent { (scaled(level, top) > scaled(other, top)) == (level > other) }
   } by {
@@ -75,8 +77,7 @@ pub spec fn is_to_scale(height: Int, level: Percent, top: Percent) -> Bool {
   0 <= height <= full_scale and height * whole <= level.units * full_scale < (height + 1) * whole
 }
 
-// Scaling rounds down, but never so far that two levels meet.
-pub proof fn scaling_keeps_order(level: Percent, other: Percent, top: Percent) {
+proof fn scaling_keeps_order(level: Percent, other: Percent, top: Percent) {
   claim (scaled(level, top) > scaled(other, top)) == (level > other)
 }
 

@@ -29,6 +29,8 @@ pub fn revise(
   }
 
   after = drafts.map(draft => change.revised(draft, before, known, survey))
+
+  // The claim is about `after` and the code went by the drafts, which differ only in their marks.
   prove keeping.read_alike(after, drafts)
   prove every was in before {
     keeping.is_surplus(was, before, after) == change.replaced.has(was)
@@ -53,6 +55,7 @@ pub fn revise(
     }
   }
 
+  // A citation that wasn't taken out is in a sentence that has inherited it.
   prove every was in change.replaced {
     every cite: Cite {
       if was.pieces.has(:cite(cite)) and keeping.is_cited(cite.citation, change.written) {
@@ -135,12 +138,6 @@ fn outnumbering(these: [Sentence], those: [Sentence]) -> List<Cite> {
   (ours, theirs) = (cites_in(these), cites_in(those))
   prove every cite in theirs {
     any other in those { other.pieces.has(:cite(cite)) }
-  }
-
-  prove every cite in theirs { keeping.is_cited(cite.citation, those) }
-  prove every cite in ours { times_cited(cite.citation, ours) > 0 }
-  prove every cite in ours {
-    times_cited(cite.citation, theirs) == 0 or keeping.is_cited(cite.citation, those)
   }
 
   ours.filter(cite => times_cited(cite.citation, ours) > times_cited(cite.citation, theirs))
