@@ -3,7 +3,8 @@ import ./citations { Citation }
 import ./sentences { Cite, Sentence }
 import ./survey { Survey }
 
-// Each edit leaves what the next one needs, so this holds through any run of keys.
+// This is about one edit, and leaves what the next one needs. It says nothing of a sentence that's
+// cut out whole, or pasted in.
 pub spec fn keeps_marks(before: [Sentence], after: [Sentence]) -> Bool {
   every was in before {
     every now in after {

@@ -171,3 +171,22 @@ test "a mark goes along with a part of its sentence that's cut or copied" {
   _ = desk.write(note, "")
   expect desk.write(note, "Gas {part} then.") == [false]
 }
+
+test "a cut sentence keeps its mark while another is written about the same figure" {
+  var desk = corrected()
+  _ = desk.write(summary, "It rained. ")
+  expect desk.write(summary, "It rained. We saw [highest].") == [false, false]
+  expect desk.write(note, peak) == [true]
+}
+
+test "a full stop in common doesn't pass a mark to a new sentence" {
+  var desk = corrected()
+  for rest in ["[highest].", ".", ""] { _ = desk.write(summary, "It rained. {rest}") }
+  expect desk.write(note, "We saw [highest].") == [false]
+}
+
+test "a carried sentence's words don't mark a new one about another figure" {
+  var desk = corrected()
+  desk.prose = desk.prose.carried_over()
+  expect desk.write(note, peak.replace("highest", "lowest")) == [false]
+}

@@ -1,7 +1,6 @@
 // The proofs that a correction marks the sentences that leaned on it.
 import ./citations { Citation, Scope, Statistic }
 import ./sentences { Cite, Sentence }
-import ./statistics
 import ./survey { Cell, Spot, Survey }
 
 spec fn leans_on(citation: Citation, cell: Cell, survey: Survey) -> Bool {
@@ -9,7 +8,7 @@ spec fn leans_on(citation: Citation, cell: Cell, survey: Survey) -> Bool {
 }
 
 // However the survey has changed, a sentence without a mark prints what its author last read, and
-// each reading behind it is what it was then, and has the same limit.
+// each reading behind it is what it was then, and has the same probe, date and limit.
 pub proof fn unmarked_means_unchanged(sentence: Sentence, cite: Cite, survey: Survey) {
   require not sentence.is_marked(survey) and sentence.pieces.has(:cite(cite))
   claim cite.seen is some(seen)

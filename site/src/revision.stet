@@ -185,15 +185,19 @@ pub fn originals(draft: Sentence, known: [Sentence], survey: Survey) -> List<Sen
   known.filter(sentence => {
     is_back_as_carried =
       sentence.carried == outline and draft.cites().all(it => sentence.has_citation(it.citation))
-    is_back_as_carried or repeats(text, sentence.source(survey))
+    is_back_as_carried or repeats(text, sentence, survey)
   })
 }
 
 // A whole sentence may have been pasted hard against another, but a fragment has to match exactly.
-fn repeats(text: Str, source: Str) -> Bool {
+fn repeats(text: Str, sentence: Sentence, survey: Survey) -> Bool {
+  source = sentence.source(survey)
   original = source.trim()
-  is_whole = original.size > 1 and original.ends_with(".")
-  text.trim() == original or (is_whole and text.contains(original))
+  text.trim() == original or (text.contains(original) and is_whole(sentence.outline()))
+}
+
+fn is_whole(outline: Str) -> Bool {
+  outline.ends_with(".") and outline.bytes.any(byte => byte is not '[' | ']' | ' ' | '.')
 }
 
 // The sentences that a part of the draft may have been pasted from, going by the words beside a
