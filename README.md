@@ -22,30 +22,61 @@ Reports are saved in this browser only, and every tab shows the same one. Print 
 
 ## The rules, and what's proved
 
-**A correction marks every sentence that leaned on it.** A citation remembers the readings behind it when it was last read. It's proved that in a sentence with no mark, each figure, each remembered reading and that reading's limit are unchanged. It's also proved that a cited reading leans on itself, an average on every reading in it, a highest or lowest on every reading that ties for it, and the count over the limit on each high reading. Rereading is proved to touch one sentence, and to clear it unless it cites something that's gone. Splitting text into sentences, and keeping a mark through edits, cuts and pastes, are only tested.
+The proofs are about the values that the page draws from. None covers what's drawn, so page tests read back the prose, the tables, the stamp and the charts' coordinates. Nor do they rule out a panic, and a guard that isn't proved is checked at run time.
 
-**An unread probe never counts as zero.** It's proved that the highest, the lowest and the average are those of the readings taken, that there are none if nothing was read, and that an unread probe moves none of them and gets no height in its probe's chart. Choosing the readings for one probe or visit, and the counts, are only tested.
+**A correction marks every sentence that leaned on it.** A citation remembers the readings behind it when it was last read. It's proved that in a sentence with no mark, each figure is as it's remembered, and so is each of those readings, with its probe's name, its date and its limit. What each citation leans on is proved too:
 
-**A reading over its limit opens a passage.** It's proved that there's a follow-up for each such reading, and for no other.
+| Citation | Leans on |
+|-|-|
+| A reading | Itself |
+| A recheck | Its level and the reading that it follows, but not its own date |
+| Highest, where highest, when highest, lowest | Each reading that ties for it, or if nothing was read, each unread one |
+| Average | Each reading taken |
+| Readings over limit, readings missed | Each reading that it counts |
+| Readings taken, and the rest | Just what it prints |
 
-**The report says Draft exactly while a marked sentence or an unanswered high reading remains.** That's proved of the function that decides it, as is that a report which isn't a draft has an action and a recheck for every high reading. That the stamp follows that function is tested.
+Rereading is proved to touch one sentence, and to clear it unless it cites something that's gone. The compiler checks that only **Still true** rereads.
 
-**Prose, tables and charts agree.** Each reading is kept once, and all three are drawn from it. It's proved that a point's height is above the limit's just when its reading is over the limit. No proof covers what's drawn, so page tests read back the prose, the tables and the charts' coordinates.
+**Editing doesn't clear a mark.**
+- Proved, of any one edit to a passage: a sentence that's kept, reworded, split or joined stays marked as long as it makes the stale citation. If the citation is taken out or broken, the sentence remembers it, and is marked when it's put back. A carried sentence stays marked while it has its old words.
+- Only tested: finding the sentences and citations in the text, whole runs of keys (against a model), a mark's going along with what's cut or copied, a carried sentence that's changed and typed back, and that an edit adds no needless mark.
 
-Pasting, saving, Undo and carrying over to the next quarter are only tested.
+**An unread probe never counts as zero.**
+- Proved: the quarter, a probe and a visit each have all their own readings, once each, and no others. The highest, the lowest and the average are those of the readings taken, and print as "unread" if there are none. The counts are right. An unread probe prints as unread and gets no point in its chart, and one that was never read gets no bar.
+- Only tested: reading what's typed in a cell, and the "Probes read" column.
+
+**A reading over its limit opens a passage.** It's proved that there's one follow-up for each such reading, with its own action and recheck, and none for any other. Its wording is only tested.
+
+**The report says Draft exactly while a marked sentence or an unanswered high reading remains.**
+- Proved: that's true of the function that decides it, which looks at the four sections, each probe's note, each high reading's action, and nothing else. A report that isn't a draft has an action for every high reading, and a recheck that's no earlier than its visit.
+- Only tested: that the stamp follows that function, that the report prints those same passages, and that blank text isn't an action.
+
+**Prose, tables and charts agree.** Each reading is kept once, and all three are drawn from it.
+- Proved: a citation's text gives its figure as it is now, digit for digit, and the tables' highest and average come from the same function. Points, bars and limits are to scale. In one chart a higher reading is always higher or longer, and passes its limit's line just when it's over the limit.
+- Only tested: the wording of dates, quarters and lists of names, the capital on a figure that opens a sentence, which readings a view gives to a probe's chart or a table's cell, and turning heights into coordinates.
+
+**One bad line holds back a whole paste.**
+- Proved: each line is blank, a heading, read or reported. A paste with any problem changes nothing. One with none does what its preview says, which puts each reading at its probe and date and changes no reading outside the preview.
+- Only tested: making out the headings, columns, dates and numbers, and so which lines are good.
+
+**Next quarter starts with every sentence marked.** That's proved, as is that every sentence carries over except the actions, and that no reading or recheck does. Finding a report that has already been started is only tested.
+
+It's also proved that no change gives two probes one name or two visits one date, or puts the visits out of order. A saved report or a copy is checked as it's opened for repeated ids and for dates outside its quarter, but not for those three. Saving and Undo are only tested.
 
 ## Where the brief was silent
 
 - **Does a recheck that's still high answer a reading?** Here it does, and the report says "still over the limit", since such a quarter still has to be filed. A recheck needs a number, and a date no earlier than its reading. Rechecks aren't counted in the quarter's figures.
 - The limits start at 5.0% at the boundary and 1.25% in buildings. A reading exactly at its limit isn't over it.
 - Editing a sentence doesn't clear a mark that a citation caused, unless the citation is taken out. Putting the number back as it was does.
+- If it's unclear which sentence an edit came from, the mark is kept. So if two sentences in a passage have the same words and one is marked, an edit there marks both. Sentences that were read with different numbers and then joined stay marked until they're reread.
+- The page can't see the clipboard, so it knows pasted text by its words: a whole sentence, or a citation with two words on one side. A bare citation, or text from another report, counts as newly written.
 - A correction to a reading that neither was nor becomes the highest doesn't mark a sentence about the highest.
 - If an answered reading or its limit changes, the answer has to be confirmed. If it's no longer high, its passage is hidden and kept.
 - A number that's typed by hand is tied to nothing. The editor points out percentages and brackets like that, but they don't make the report a draft.
 
 ## The code
 
-It's all in site/src. The rules have no vars or views: start with survey.stet, and then read citations.stet, sentences.stet, marking.stet, manuscript.stet and report.stet. desk.stet and attention.stet hold the state, and app.stet leads to the views.
+It's all in site/src. The rules have no vars or views: start with survey.stet, and then read citations.stet, sentences.stet, marking.stet, manuscript.stet and report.stet. revision.stet carries marks across an edit, and keeping.stet says what it has to keep. desk.stet and attention.stet hold the state, and app.stet leads to the views.
 
 The page uses Stet's look, data_table, panes, undo, uploads, icons, combobox, dialog, menus, shortcuts, tabs, toasts and tooltips. These parts were left:
 
