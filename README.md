@@ -38,7 +38,7 @@ The proofs are about the values that the page draws from. None covers what's dra
 Rereading is proved to touch one sentence, and to clear it unless it cites something that's gone. The compiler checks that only **Still true** rereads.
 
 **Editing doesn't clear a mark.**
-- Proved, of any one edit to a passage: a sentence that's kept, reworded, split or joined stays marked as long as it makes the stale citation. If the citation is taken out or broken, the sentence remembers it, and is marked when it's put back. A carried sentence stays marked while it has its old words.
+- Proved, of any one edit to a passage: a sentence that's kept, reworded, split or joined stays marked as long as it makes the stale citation. If the citation is taken out or broken, and no edited sentence still makes it, they remember it, and are marked when it's put back. A carried sentence stays marked while it has its old words.
 - Only tested: finding the sentences and citations in the text, whole runs of keys (against a model), a mark's going along with what's cut or copied, a carried sentence that's changed and typed back, and that an edit adds no needless mark.
 
 **An unread probe never counts as zero.**

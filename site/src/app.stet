@@ -8,12 +8,12 @@ import ./attention
 import ./desk
 import ./editor { Editor }
 import ./paper { Paper }
-import ./report { Report }
 import ./review
+import ./sentences { Sentence }
 import ./toolbar { Toolbar }
 
 // Nothing but "Still true" passes a sentence as reread.
-claim never uses Report.reread except [review.reread]
+claim never uses Sentence.reread except [review.reread]
 
 const layout = [
   Pane { label: "Editor", size: 520, least: 380 },

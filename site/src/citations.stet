@@ -38,6 +38,8 @@ pub table Statistic | label: Str {
 pub type Scope = quarter | probe(Int) | visit(Int)
 
 pub fn Scope.has(self, spot: Spot) -> Bool {
+  claim result == (self == :quarter or self == :probe(spot.probe) or self == :visit(spot.visit))
+
   match self {
     :quarter => true
     :probe(id) => spot.probe == id

@@ -10,7 +10,7 @@ pub spec fn keeps_marks(before: [Sentence], after: [Sentence]) -> Bool {
     every now in after {
       is_rewritten = is_surplus(was, before, after) and is_surplus(now, after, before)
       (if was.reads_like(now) or is_rewritten { takes_after(now, was) })
-        and (if is_rewritten { accounts_for(now, was, after) })
+        and (if is_rewritten { accounts_for(now, was, before, after) })
     }
   }
 }
@@ -35,15 +35,22 @@ pub spec fn takes_after(now: Sentence, was: Sentence) -> Bool {
     })
 }
 
-// Each citation in `was` is still in the passage and no fresher, or else `now` remembers it.
-pub spec fn accounts_for(now: Sentence, was: Sentence, after: [Sentence]) -> Bool {
+// Each citation in `was` is no fresher in a sentence that the edit wrote, or `now` remembers it.
+pub spec fn accounts_for(
+  now: Sentence,
+  was: Sentence,
+  before: [Sentence],
+  after: [Sentence],
+) -> Bool {
   every cite: Cite {
-    if was.pieces.has(:cite(cite)) { now.dropped.has(cite) or has_heir(cite, after) }
+    if was.pieces.has(:cite(cite)) { now.dropped.has(cite) or has_heir(cite, before, after) }
   }
 }
 
-pub spec fn has_heir(cite: Cite, passage: [Sentence]) -> Bool {
-  any heir in passage { heir.has_citation(cite.citation) and honors(heir, cite) }
+pub spec fn has_heir(cite: Cite, before: [Sentence], after: [Sentence]) -> Bool {
+  any heir in after {
+    is_surplus(heir, after, before) and heir.has_citation(cite.citation) and honors(heir, cite)
+  }
 }
 
 pub spec fn is_cited(citation: Citation, passage: [Sentence]) -> Bool {

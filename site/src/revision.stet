@@ -59,7 +59,7 @@ pub fn revise(
   prove every was in change.replaced {
     every cite: Cite {
       if was.pieces.has(:cite(cite)) and keeping.is_cited(cite.citation, change.written) {
-        keeping.has_heir(cite, after)
+        keeping.has_heir(cite, before, after)
       }
     }
   } by {
