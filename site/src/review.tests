@@ -1,5 +1,5 @@
 import test_tabs { css, in_row, open_tab }
-import ./steps { enter, marked }
+import ./steps { enter, go_to, marked }
 
 with test_tabs
 
@@ -17,6 +17,19 @@ test "a card says what changed, and Still true clears that sentence alone" {
 test "putting a reading back as it was read takes the mark away" {
   tab = open_tab("/")
   enter(tab, "GP-2, Dec 10", "1.6")
+  expect marked(tab).is_empty()
+}
+
+test "but not if the sentence was reworded for the number in between" {
+  tab = open_tab("/")
+  go_to(tab, "Probes")
+  tab.type("Note on GP-2", tab.value("Note on GP-2").replace("well under", "nearly at"))
+  go_to(tab, "Readings")
+  expect tab.texts(css(".reread li")) == ["GP-2, Dec 10: 1.6% → 4.6%"]
+  enter(tab, "GP-2, Dec 10", "1.6")
+  expect marked(tab) == ["It ended the quarter at 1.6%, nearly at the limit."]
+  expect tab.texts(css(".reread li")) == ["GP-2, Dec 10: now 1.6%"]
+  tab.click("Still true")
   expect marked(tab).is_empty()
 }
 
