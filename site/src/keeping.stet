@@ -24,11 +24,13 @@ pub spec fn copies(sentence: Sentence, passage: [Sentence]) -> Int {
   passage.count(other => other.reads_like(sentence))
 }
 
+pub spec fn is_new(sentence: Sentence, before: [Sentence], known: [Sentence]) -> Bool {
+  copies(sentence, before) == 0 and copies(sentence, known) == 0
+}
+
 // `now` is no fresher than `was` in anything that it cites, and remembers all that `was` dropped.
 pub spec fn takes_after(now: Sentence, was: Sentence) -> Bool {
-  (every memory: Cite {
-    if was.remembers(memory) { honors(now, memory) }
-  })
+  honors_all(now, was)
     and (every cite in was.dropped { now.dropped.has(cite) })
     and (if was.carried is some(words) and now.outline().contains(words) {
       now.carried is not none
@@ -55,6 +57,12 @@ pub spec fn has_heir(cite: Cite, before: [Sentence], after: [Sentence]) -> Bool 
 
 pub spec fn is_cited(citation: Citation, passage: [Sentence]) -> Bool {
   any sentence in passage { sentence.has_citation(citation) }
+}
+
+pub spec fn honors_all(now: Sentence, was: Sentence) -> Bool {
+  every memory: Cite {
+    if was.remembers(memory) { honors(now, memory) }
+  }
 }
 
 // Wherever the sentence makes this citation, it's stale in any survey in which `memory` is.

@@ -79,7 +79,7 @@ type Which = Int where 0 <= it <= 1
 type Step = correct(ProbeId, Level?) | reword(Which) | cut_and_paste | reread(Which)
 
 // The model knows nothing of citations. It keeps the three readings of October 5, and a copy of
-// them from when each sentence was last reread.
+// them from when each sentence was last reread, and from each time that it was reworded since.
 test "marks match a plain model through any session" (steps: List<Step>) {
   var report = with_high_reading()
   for probe in 1..=3 { report.survey.record(spot(probe, 1), :measured(1)) }
@@ -87,7 +87,7 @@ test "marks match a plain model through any session" (steps: List<Step>) {
   var texts: List<Text> = ["It was [GP-1, Oct 5].", "It averaged [average on Oct 5]."]
   report.write(place, texts.join(" "))
   var levels: List<Int?> = [1, 1, 1]
-  var seen = [copy levels, copy levels]
+  var seen: List<List<List<Int?>>> = [[copy levels], [copy levels]]
 
   for step in steps {
     match step {
@@ -102,17 +102,20 @@ test "marks match a plain model through any session" (steps: List<Step>) {
           },
         )
       }
-      :reword(which) => texts[which] = "And {texts[which]}"
+      :reword(which) => {
+        texts[which] = "And {texts[which]}"
+        seen[which].push(copy levels)
+      }
       :cut_and_paste => report.write(place, "")
       :reread(which) => {
-        seen[which] = copy levels
+        seen[which] = [copy levels]
         report.reread(place, which)
       }
     }
 
     report.write(place, texts.join(" "))
     marks = report.prose.at(place).map(sentence => sentence.is_marked(report.survey))
-    expect marks == [seen[0][0] != levels[0], seen[1] != levels]
+    expect marks == [seen[0].any(it => it[0] != levels[0]), seen[1].any(it => it != levels)]
   }
 
   expect json.try_decode<Report>(json.encode(report)) == report

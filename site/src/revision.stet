@@ -19,6 +19,11 @@ pub fn revise(
   claim keeping.read_alike(result, drafts)
   claim keeping.keeps_marks(before, result)
 
+  // New words were written for the numbers as they are now, so a later change has to mark them.
+  claim every at, draft in drafts {
+    if keeping.is_new(draft, before, known) { keeping.honors_all(result[at], draft) }
+  }
+
   replaced = surplus(before, drafts)
   written = surplus(drafts, before)
   change = Change {
@@ -102,6 +107,10 @@ fn Change.revised(
 
   claim if @written.has(draft) {
     every cite in @taken_out { result.dropped.has(cite) }
+  }
+
+  claim if @written.has(draft) and keeping.is_new(draft, before, known) {
+    keeping.honors_all(result, draft)
   }
 
   twins = before.filter(sentence => sentence.reads_like(draft))
