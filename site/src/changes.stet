@@ -21,7 +21,8 @@ pub fn reasons(sentence: Sentence, survey: Survey) -> List<Text> {
 fn reasons_for(cite: Cite, survey: Survey) -> List<Text> {
   name = vocabulary.name_of(cite.citation, survey)
   now = cite.citation.fact(survey) else return ["There’s nothing to print for [{name}]"]
-  seen = cite.seen else return ["{name}: now {now.text}"]
+  seen = cite.seen else now
+  if seen == now { return ["{name}: now {now.text}"] }
   if seen.text != now.text { return [arrow(name, seen.text, now.text)] }
 
   left = seen.basis.filter(cell => not now.basis.has(cell))

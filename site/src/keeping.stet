@@ -25,7 +25,7 @@ pub spec fn copies(sentence: Sentence, passage: [Sentence]) -> Int {
 }
 
 pub spec fn is_new(sentence: Sentence, before: [Sentence], known: [Sentence]) -> Bool {
-  copies(sentence, before) == 0 and copies(sentence, known) == 0
+  not before.any(it => it.reads_like(sentence)) and not known.any(it => it.reads_like(sentence))
 }
 
 // `now` is no fresher than `was` in anything that it cites, and remembers all that `was` dropped.
@@ -69,7 +69,7 @@ pub spec fn honors_all(now: Sentence, was: Sentence) -> Bool {
 pub spec fn honors(sentence: Sentence, memory: Cite) -> Bool {
   every piece in sentence.pieces {
     if piece is :cite(cite) and cite.citation == memory.citation {
-      cite == memory or cite.seen is none
+      cite == memory or cite.is_in_doubt
     }
   }
 }

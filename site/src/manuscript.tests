@@ -100,6 +100,13 @@ test "a mark survives its citation's being broken while the sentence is edited" 
   _ = desk.write(summary, "It rained. We saw [highest; far below.")
   expect desk.write(summary, "It rained. We saw [highest]; far below.") == [false, true]
   desk.survey.record(spot(1, 2), :measured(4))
+  expect desk.marks(summary) == [false, true]
+}
+
+test "mending a citation isn't rewording, so putting its number back still clears the mark" {
+  var desk = corrected()
+  for text in [peak.replace("]", ""), "{peak}"] { _ = desk.write(summary, "It rained. {text}") }
+  desk.survey.record(spot(1, 2), :measured(4))
   expect desk.marks(summary) == [false, false]
 }
 

@@ -96,6 +96,7 @@ fn Change.revised(
   known: [Sentence],
   survey: Survey,
 ) -> Sentence {
+  proved require every was in @replaced { before.has(was) }
   claim result.reads_like(draft)
   claim every was in before {
     if was.reads_like(draft) { keeping.takes_after(result, was) }
@@ -116,7 +117,11 @@ fn Change.revised(
   twins = before.filter(sentence => sentence.reads_like(draft))
   if not @written.has(draft) { return inherit(draft, twins, []) }
   pasted = originals(draft, known, survey) + quoted(draft, @put_in, known)
-  inherit(draft, twins + @replaced + pasted, @taken_out)
+  var origins = twins + @replaced + pasted
+
+  // New words lean on the numbers that are showing, as well as on those that were read.
+  if not origins.any(it => it.reads_like(draft)) { origins.push(draft) }
+  inherit(draft, origins, @taken_out)
 }
 
 // The sentences that `these` has more of than `those`. If several read alike, that's all of them,
@@ -180,16 +185,17 @@ fn inherit(draft: Sentence, origins: [Sentence], taken_out: [Cite]) -> Sentence 
   }
 }
 
-// If the memories of a citation disagree, no number makes them all true, so it has to be reread.
 fn recall(piece: Piece, memories: [Cite]) -> Piece {
   :cite(cite) = piece else return piece
   first = memories.first_where(memory => memory.citation == cite.citation) else return piece
   is_agreed = memories.all(memory => memory.citation != cite.citation or memory == first)
-  :cite(if is_agreed { first } else { Cite { ..cite, seen: none } })
+  :cite(if is_agreed { first } else { Cite { ..first, is_in_doubt: true } })
 }
 
 // The sentences that a draft may have been pasted from, or typed back into.
 pub fn originals(draft: Sentence, known: [Sentence], survey: Survey) -> List<Sentence> {
+  claim every sentence in result { known.has(sentence) }
+
   (text, outline) = (draft.source(survey), draft.outline())
   known.filter(sentence => {
     is_back_as_carried =
@@ -212,6 +218,8 @@ fn is_whole(outline: Str) -> Bool {
 // The sentences that a part of the draft may have been pasted from, going by the words beside a
 // citation that has just been put in.
 fn quoted(draft: Sentence, put_in: [Cite], known: [Sentence]) -> List<Sentence> {
+  claim every sentence in result { known.has(sentence) }
+
   wanted = phrases(draft).filter(phrase => times_cited(phrase.citation, put_in) > 0)
   if wanted.is_empty() or copies(draft, known) > 0 { return [] }
   known.filter(sentence => phrases(sentence).any(phrase => wanted.has(phrase)))

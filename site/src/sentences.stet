@@ -5,7 +5,9 @@ import ./survey { Spot, Survey }
 import ./vocabulary
 import ./wording
 
-pub data Cite { citation: Citation, seen: Fact? }
+// It's in doubt if some of the words around it weren't written for what was `seen`. Then no number
+// makes them all true, so it has to be reread.
+pub data Cite { citation: Citation, seen: Fact?, is_in_doubt: Bool = false }
 
 pub type Piece = words(Text) | cite(Cite)
 
@@ -16,7 +18,7 @@ pub type Piece = words(Text) | cite(Cite)
 pub data Sentence { pieces: List<Piece>, carried: Text? = none, dropped: List<Cite> = [] }
 
 pub fn Cite.is_stale(self, survey: Survey) -> Bool {
-  @seen is none or @seen != @citation.fact(survey)
+  @is_in_doubt or @seen is none or @seen != @citation.fact(survey)
 }
 
 pub fn Sentence.is_marked(self, survey: Survey) -> Bool {
@@ -53,7 +55,9 @@ fn Piece.reread(self, survey: Survey) -> Piece {
   }
 }
 
-fn Cite.reread(self, survey: Survey) -> Cite { Cite { ..self, seen: @citation.fact(survey) } }
+fn Cite.reread(self, survey: Survey) -> Cite {
+  Cite { ..self, seen: @citation.fact(survey), is_in_doubt: false }
+}
 
 pub fn Piece.citing(citation: Citation, survey: Survey) -> Piece {
   :cite(Cite { citation, seen: citation.fact(survey) })
