@@ -197,3 +197,10 @@ test "a carried sentence's words don't mark a new one about another figure" {
   desk.prose = desk.prose.carried_over()
   expect desk.write(note, peak.replace("highest", "lowest")) == [false]
 }
+
+test "brackets that were typed before their reading came don't get its number unmarked" {
+  var desk = corrected()
+  _ = desk.write(note, "It read [GP-1, Dec 7], well under. It rained")
+  desk.survey.record(spot(1, desk.survey.add_visit(day(12, 7))), :measured(4.9))
+  expect desk.write(note, "It read [GP-1, Dec 7], well under. It rained.") == [true, false]
+}
