@@ -1,6 +1,7 @@
 import ./fixtures { day, small_survey, spot }
 import ./landfill { Probe }
-import ./survey { Visit }
+import ./survey { Recheck, Visit }
+import ./vocabulary
 
 const summary = Place.section(:summary)
 const note = Place.probe(1)
@@ -203,4 +204,20 @@ test "brackets that were typed before their reading came don't get its number un
   _ = desk.write(note, "It read [GP-1, Dec 7], well under. It rained")
   desk.survey.record(spot(1, desk.survey.add_visit(day(12, 7))), :measured(4.9))
   expect desk.write(note, "It read [GP-1, Dec 7], well under. It rained.") == [true, false]
+}
+
+test "nor do any that come to name something, whichever edit ties them" {
+  var desk = corrected(), later = copy desk.survey
+  _ = later.add_visit(day(12, 7))
+  later.update_probe(Probe { id: 2, name: "GP-9" })
+  later.record_recheck(spot(1, 2), Recheck { level: 3 })
+  names = vocabulary.catalog(later).map(it => vocabulary.name_of(it, later))
+  at_first = vocabulary.catalog(desk.survey).map(it => vocabulary.name_of(it, desk.survey))
+  text = "We saw [{each(names.filter(name => not at_first.has(name)))}]."
+
+  expect desk.write(note, text) == [false]
+  desk.survey = later
+  expect desk.write(note, each("{text} Oh", "So {text}", "{text} {text}"))[0]
+  desk.prose.reread(note, 0, desk.survey)
+  expect desk.write(note, "Then {text}") == [false]
 }
