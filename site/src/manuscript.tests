@@ -218,6 +218,6 @@ test "nor do any that come to name something, whichever edit ties them" {
   expect desk.write(note, text) == [false]
   desk.survey = later
   expect desk.write(note, each("{text} Oh", "So {text}", "{text} {text}"))[0]
-  desk.prose.reread(note, 0, desk.survey)
+  for index in 0..2 { desk.prose.reread(note, index, desk.survey) }
   expect desk.write(note, "Then {text}") == [false]
 }

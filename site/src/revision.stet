@@ -120,8 +120,22 @@ fn Change.revised(
   var origins = twins + @replaced + pasted
 
   // New words lean on the numbers that are showing, as well as on those that were read.
-  if not origins.any(it => it.reads_like(draft)) { origins.push(draft) }
+  if not origins.any(it => it.reads_like(draft)) {
+    origins += [draft, never_shown(draft, origins, survey)]
+  }
+
   inherit(draft, origins, @taken_out)
+}
+
+// The draft's citations that were only words in an origin, since they were typed before there was
+// anything by that name. Each is in doubt, as the words around it were written with no number.
+fn never_shown(draft: Sentence, origins: [Sentence], survey: Survey) -> Sentence {
+  were_words = draft.cites().filter(cite => {
+    typed = Piece.cite(cite).source(survey)
+    origins.any(origin => origin.outline().contains(typed))
+  })
+
+  Sentence { pieces: were_words.map(cite => Piece.cite(Cite { ..cite, is_in_doubt: true })) }
 }
 
 // The sentences that `these` has more of than `those`. If several read alike, that's all of them,
