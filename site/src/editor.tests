@@ -37,6 +37,15 @@ test "a sentence about a removed visit can't be passed as true" {
   expect tab.is_disabled(in_row("Reread in GP-2", "Still true"))
 }
 
+test "a count for a removed visit stays marked when another visit takes its place" {
+  tab = open_at("Visits")
+  tab.type("About the visits", "October had [readings over limit on Oct 14] over the limit.")
+  tab.click("Remove October 14")
+  tab.click("Remove")
+  enter(tab, "Date of another visit", "2026-12-30")
+  expect marked(tab).has("October had no readings over the limit.")
+}
+
 test "a probe can be added, renamed and removed" {
   tab = open_at("Probes")
   enter(tab, "Name of another probe", "GP-6")

@@ -84,3 +84,13 @@ test "an answer has to be confirmed once its reading is corrected" {
   tab.click("It still applies")
   expect not says_draft(tab)
 }
+
+test "correcting a recheck's date marks a sentence that cites it" {
+  tab = open_final()
+  tab.type(action_field, "By the next morning it was down to [SH-1, Dec 10, recheck].")
+  enter(tab, date_field, "2026-12-21")
+  expect says_draft(tab)
+  expect tab.texts(css(".reread li")) == ["SH-1, Dec 10, recheck: now dated December 21, 2026"]
+  tab.click("Still true")
+  expect not says_draft(tab)
+}
