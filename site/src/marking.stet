@@ -1,4 +1,5 @@
 // The proofs that a correction marks the sentences that leaned on it.
+import time { Date }
 import ./citations { Citation, Scope, Statistic }
 import ./sentences { Cite, Sentence }
 import ./survey { Cell, Spot, Survey }
@@ -40,4 +41,19 @@ pub proof fn figures_lean_on_their_readings(
   require survey.cells().has(cell) and scope.has(cell.spot)
   claim leans_on(:figure(statistic, scope), cell, survey)
     == statistic.leans_on(cell, citations.cells_in(survey, scope))
+}
+
+spec fn day_of(citation: Citation, survey: Survey) -> Date? {
+  match citation {
+    :reading(spot) => survey.visit(spot.visit)?.date
+    :recheck(spot) => survey.recheck(spot).date
+    :figure(_, :visit(id)) => survey.visit(id)?.date
+    else => none
+  }
+}
+
+// The harm to rule out is a number that passes unmarked for another day's, because it prints alike.
+pub proof fn a_number_leans_on_its_day(citation: Citation, then: Survey, now: Survey) {
+  require citation.fact(then) is not none and citation.fact(then) == citation.fact(now)
+  claim day_of(citation, then) == day_of(citation, now)
 }
