@@ -1,4 +1,5 @@
 // Why a sentence is marked.
+import ./calendar
 import ./methane { percent }
 import ./sentences { Cite, Sentence }
 import ./survey { Cell, Survey }
@@ -29,6 +30,10 @@ fn reasons_for(cite: Cite, survey: Survey) -> List<Text> {
   joined = now.basis.filter(cell => seen.basis.all(earlier => earlier.spot != cell.spot))
   var found = wording.distinct(left.map(cell => fate_of(cell, survey)))
   found.extend(joined.map(cell => "{cell.label()}: now {cell.reading.in_words()}"))
+  if seen.date != now.date {
+    found.push("{name}: now {now.date.map(it => "dated {calendar.full_date(it)}") else "undated"}")
+  }
+
   if found.size <= most_per_citation { return found }
   found[..most_per_citation] + ["and {found.size - most_per_citation} more"]
 }

@@ -1,4 +1,5 @@
 // What a sentence can cite, and which readings each citation leans on.
+import time { Date }
 import ./calendar
 import ./landfill { Zone }
 import ./methane { Percent, percent }
@@ -48,8 +49,9 @@ pub fn Scope.has(self, spot: Spot) -> Bool {
 }
 
 // What a citation prints, and the readings behind it. Facts that print alike can still differ, as
-// when the highest moves to another probe, or a limit is lowered under a reading.
-pub data Fact { text: Text, basis: List<Cell> = [] }
+// when the highest moves to another probe, or a limit is lowered under a reading. A recheck has its
+// own `date`, and so does a visit's figure, which may have no readings behind it.
+pub data Fact { text: Text, basis: List<Cell> = [], date: Date? = none }
 
 // Returns none if the survey doesn't have the probe, the visit or the recheck that's cited.
 pub fn Citation.fact(self, survey: Survey) -> Fact? {
@@ -66,13 +68,14 @@ pub fn Citation.fact(self, survey: Survey) -> Fact? {
     }
     :recheck(spot) => {
       cell = try survey.cell_at(spot)
-      Fact { text: percent(try survey.recheck(spot).level), basis: [cell] }
+      recheck = survey.recheck(spot)
+      Fact { text: percent(try recheck.level), basis: [cell], date: recheck.date }
     }
     :figure(statistic, scope) => {
       if scope is :probe(id) and survey.probe(id) is none { return none }
-      if scope is :visit(id) and survey.visit(id) is none { return none }
+      date = if scope is :visit(id) { some((try survey.visit(id)).date) } else { none }
       cells = cells_in(survey, scope)
-      Fact { text: statistic.text(cells), basis: statistic.basis(cells) }
+      Fact { text: statistic.text(cells), basis: statistic.basis(cells), date }
     }
     :limit(zone) => Fact { text: percent(survey.limits.of(zone)) }
     :visit_date(id) => Fact { text: calendar.long_date((try survey.visit(id)).date) }

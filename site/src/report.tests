@@ -138,3 +138,16 @@ test "a report that was saved before sentences had dropped citations still opens
   older = saved.replace(`,"dropped":[]`, "")
   expect older != saved and json.try_decode<Report>(older) == answered()
 }
+
+test "one from before citations had dates opens too, and asks once about a cited recheck" {
+  var report = answered()
+  report.write(:probe(1), "It was [GP-1, Nov 9]. It fell to [GP-1, Nov 9, recheck].")
+  older = json.encode(report)
+    .replace(`,"is_in_doubt":false`, "")
+    .replace(`],"date":null`, "]")
+    .replace(`],"date":"2026-11-09"`, "]")
+  var opened = json.decode<Report>(older)
+  expect opened.marks().map(mark => mark.index) == [1]
+  opened.reread(:probe(1), 1)
+  expect opened == report
+}
