@@ -20,6 +20,10 @@ test "the same readings come out of each layout" {
   expect outcome(text) == ["GP-1, Dec 7: 4.2", "GP-2, Dec 7: flooded"]
 }
 
+test "a column of limits isn't taken for the readings" {
+  expect outcome("Probe,Date,Methane limit,Methane\nGP-1,12/7,5.0,9.9") == ["GP-1, Dec 7: 9.9"]
+}
+
 test "each line that can't be read is named" {
   expect outcome("GP-1 9/30 1\nGP-1 12/32 1\nGP-1 1") == [
     "1: This report covers October to December 2026.",
