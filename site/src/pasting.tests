@@ -24,6 +24,28 @@ test "a column of limits isn't taken for the readings" {
   expect outcome("Probe,Date,Methane limit,Methane\nGP-1,12/7,5.0,9.9") == ["GP-1, Dec 7: 9.9"]
 }
 
+const decoys: List<(Text, Text)> = [
+  ("ID", "17"), ("Well", "EW-7"), ("Date calibrated", "12/1"), ("Date", "12/1"), ("CH4 %", "1"),
+  ("Peak CH4", "12"), ("Methane alarm", "5"), ("CH4 (ppb)", "3"), ("CO2", "8"),
+]
+
+test "another column, wherever it is, either changes nothing or holds the paste back" {
+  var columns: List<(Text, Text)> = [("Probe", "GP-1"), ("Date/Time", "12/7"), ("CH4 (% v/v)", "9")]
+  decoy = each(decoys)
+  columns.insert(each(0..=3), decoy)
+  found = outcome("{columns.map(it => it.0).join(",")}\n{columns.map(it => it.1).join(",")}")
+  if decoy.0 is "Well" | "Date" | "CH4 %" {
+    expect found[0].starts_with("1: ") and found[0].contains("“{decoy.0}”")
+  } else {
+    expect found == ["GP-1, Dec 7: 9.0"]
+  }
+}
+
+test "methane in another unit is refused, and so are its limits" {
+  other = each("CH4 ppm", "CH4 (ppb)", "CH4 %LEL", "Methane (% of explosive limit)", "CH4 limit")
+  expect outcome("Probe,Date,{other}\nGP-1,12/7,5").any(line => line.starts_with("1: "))
+}
+
 test "each line that can't be read is named" {
   expect outcome("GP-1 9/30 1\nGP-1 12/32 1\nGP-1 1") == [
     "1: This report covers October to December 2026.",
