@@ -1,6 +1,7 @@
 // Reads readings that were copied from a spreadsheet, a meter's export or a notebook.
 import csv
 import time { Date }
+import unicode
 import ./calendar
 import ./methane { Reading }
 
@@ -17,6 +18,8 @@ data Complaint { message: Text }
 const probe_headings: List<Text> = [
   "probe", "probe id", "probe name", "well", "well id", "id", "point",
 ]
+
+const plain_words: List<Text> = ["date", "time", "ch4", "methane", "by", "volume", "vol", "v"]
 
 pub fn read_sheet(text: Str, year: Int) -> Sheet {
   // No line is passed over in silence.
@@ -58,7 +61,7 @@ spec fn is_read(
 ) -> Bool {
   split(line, separator) returns cells
     and (cells.all(cell => cell.is_empty())
-      or heading(cells, year) is not none
+      or heading(cells, year) returns some(_)
       or any layout: Layout {
         entries_of(cells, layout, number, year) returns found
           and every entry in found { entry.reading == :unread(:missing) or entries.has(entry) }
@@ -104,18 +107,42 @@ fn heading(cells: [Text], year: Int) -> Layout? {
     return :by_date(dates)
   }
 
+  probes = cells.filter(cell => probe_headings.has(cell.lower_ascii()))
+  days = cells.filter(cell => cell.lower_ascii().starts_with("date"))
+  levels = cells.filter(cell => is_methane_by_volume(cell.lower_ascii()))
+  if probes.is_empty() or days.is_empty() or levels.is_empty() { return none }
   :named(Columns {
-    probe: try names.find_where(name => probe_headings.has(name)),
-    date: try names.find_where(name => name.starts_with("date")),
-    methane: try names.find_where(name => is_methane_by_volume(name)),
+    probe: choose(probes, "probe", cells),
+    date: choose(days, "date", cells),
+    methane: choose(levels, "reading", cells),
     count: cells.size,
   })
+}
+
+// "CH4" wins over "Peak CH4". Without such a reason nothing is guessed, since a wrong column's
+// numbers look just as good in the preview.
+fn choose(candidates: [Text], what: Str, cells: [Text]) -> Size {
+  [chosen] = candidates.filter(it => candidates.size == 1 or is_plain(it)) else {
+    quoted = candidates.map(it => "“{it}”").join(" or ")
+    fail Complaint { message: "The {what} could be under {quoted}. Rename the one that isn’t." }
+  }
+
+  cells.find(chosen) else panic("the candidates are among the cells")
+}
+
+fn is_plain(name: Str) -> Bool {
+  lowered = name.lower_ascii()
+
+  // A bare "ID" may only be the row's number.
+  if probe_headings.has(lowered) { return lowered != "id" }
+  words = unicode.split_where(lowered, char => not unicode.is_word_char(char))
+  words.all(word => word.is_empty() or plain_words.has(word))
 }
 
 // Meters also give methane in ppm, and as a share of its lower explosive limit.
 fn is_methane_by_volume(name: Str) -> Bool {
   (name.contains("ch4") or name.contains("methane"))
-    and not (name.contains("lel") or name.contains("ppm"))
+    and not ["lel", "limit", "ppm", "ppb"].any(word => name.contains(word))
 }
 
 fn entries_of(cells: [Text], layout: Layout, line: Int, year: Int) -> List<Entry> {

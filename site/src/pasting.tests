@@ -31,6 +31,7 @@ const decoys: List<(Text, Text)> = [
 
 test "another column, wherever it is, either changes nothing or holds the paste back" {
   var columns: List<(Text, Text)> = [("Probe", "GP-1"), ("Date/Time", "12/7"), ("CH4 (% v/v)", "9")]
+  columns[0].0 = each("Probe", "Probe ID")
   decoy = each(decoys)
   columns.insert(each(0..=3), decoy)
   found = outcome("{columns.map(it => it.0).join(",")}\n{columns.map(it => it.1).join(",")}")
