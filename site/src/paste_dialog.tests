@@ -43,6 +43,14 @@ test "bare readings that are pasted into a cell fill the cells from there on, if
   expect tab.is_disabled("Enter readings")
 }
 
+test "a pasted column that starts with a blank doesn't move its reading up a probe" {
+  tab = open_tab("/")
+  tab.paste("GP-5, Nov 12", "\n4.8\n")
+  expect tab.value("GP-5, Nov 12") == "0.4"
+  tab.click("Enter readings")
+  expect tab.texts(css("#report-follow_up h3")).has("SH-1, Nov 12")
+}
+
 test "the example can be entered" {
   tab = open_tab("/")
   for button in ["Paste readings", "Try the example", "Enter readings"] { tab.click(button) }
