@@ -51,6 +51,28 @@ test "a pasted column that starts with a blank doesn't move its reading up a pro
   expect tab.texts(css("#report-follow_up h3")).has("SH-1, Nov 12")
 }
 
+test "each cell of a block lands in its own place, and a blank one changes nothing" {
+  set_time_limit(2m)
+  tab = open_tab("/")
+  fields = [["GP-5, Nov 12", "GP-5, Dec 10"], ["SH-1, Nov 12", "SH-1, Dec 10"]]
+  var expected = fields.map(row => row.map(field => tab.value(field))), block = ""
+  (height, width) = (each(1, 2), each(1, 2))
+  for row in 0..height {
+    for column in 0..width {
+      if each(false, true) {
+        expected[row][column] = "{row + 2}.{column}"
+        block += expected[row][column]
+      }
+
+      block += if column + 1 < width { "\t" } else { "\r\n" }
+    }
+  }
+
+  tab.paste(fields[0][0], block)
+  if tab.is_visible("Enter readings") { tab.click("Enter readings") } else { tab.press("enter") }
+  expect fields.map(row => row.map(field => tab.value(field))) == expected
+}
+
 test "the example can be entered" {
   tab = open_tab("/")
   for button in ["Paste readings", "Try the example", "Enter readings"] { tab.click(button) }

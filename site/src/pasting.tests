@@ -73,3 +73,12 @@ test "a paste changes what it names and nothing else" (reading: Reading) {
 }
 
 test "no text makes it panic" (text: Text) { _ = try_out(text, small_survey()) }
+
+test "a block can be pasted at a probe of any name" {
+  var survey = small_survey()
+  id = survey.add_probe(each(`GP-7 2"`, `"Old" gate`, `"7"`, "=7", "A; B", "A\tB", "Nov 9"))
+  var typed = copy survey
+  typed.record(spot(id, 1), :measured(3))
+  apply(label_block("3\t\n", spot(id, 1), survey) else "", edit survey)
+  expect survey == typed
+}
