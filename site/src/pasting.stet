@@ -1,4 +1,5 @@
 // What a paste would do to the survey. The preview and the paste itself both come from here.
+import csv
 import extra/data_table/clipboard_text
 import ./field_sheet { Entry, Problem }
 import ./landfill { ProbeName, name_key }
@@ -49,22 +50,35 @@ pub fn apply(text: Str, edit survey: Survey) {
   if paste.problems.is_empty() { survey = paste.survey }
 }
 
+// Whether the text can go into a field as if it were typed. A blank cell in front of a number
+// means that the number belongs further on.
+pub fn is_one_value(text: Str) -> Bool {
+  if text.is_blank() or text.trim_end().bytes.any(byte => byte is '\t' | '\n' | '\r') {
+    return false
+  }
+
+  text.words().list().size == 1 or methane.parse_reading(text) is not none
+}
+
 // Gives a block of bare readings the probes and dates of the cells that it would cover, from
 // `corner` on. Returns none if the text isn't such a block, or if it doesn't fit.
 pub fn label_block(text: Str, corner: Spot, survey: Survey) -> Text? {
   top = try survey.probes.find_where(probe => probe.id == corner.probe)
   left = try survey.visits.find_where(visit => visit.id == corner.visit)
-  var labeled = ""
+  var labeled = csv.Writer.for_programs('\t', line_ending: :lf)
   for row, cells in clipboard_text.read(text) {
     for column, cell in cells {
+      if cell.is_blank() { continue }
       if methane.parse_reading(cell) is none { return none }
       probe = try survey.probes.get(top + row)
       visit = try survey.visits.get(left + column)
-      labeled += "{probe.name}\t{visit.date}\t{cell}\n"
+
+      // The date goes first, or a probe that's named 1/2 would be taken for it.
+      labeled.write_row(["{visit.date}", probe.name, cell])
     }
   }
 
-  labeled
+  labeled.take_text()
 }
 
 spec fn holds(survey: Survey, entry: Entry) -> Bool {

@@ -15,10 +15,10 @@ pub view ReadingsEditor() {
   var pasted: Text? = none
 
   fn catch_sheet(paste: TextEvent, spot: Spot) {
-    if paste.text.words().list().size > 1 and methane.parse_reading(paste.text) is none {
-      paste.prevent_default()
-      @pasted = pasting.label_block(paste.text, spot, desk.survey) else paste.text
-    }
+    if pasting.is_one_value(paste.text) { return }
+    paste.prevent_default()
+    if paste.text.is_blank() { return }
+    @pasted = pasting.label_block(paste.text, spot, desk.survey) else paste.text
   }
 
   if @pasted is some(text) { <PasteDialog pasted={text} on.close={@pasted = none}/> }
