@@ -82,3 +82,9 @@ test "a block can be pasted at a probe of any name" {
   apply(label_block("3\t\n", spot(id, 1), survey) else "", edit survey)
   expect survey == typed
 }
+
+test "a name that was copied from a typeset page finds its probe, and so its limit" {
+  var survey = small_survey()
+  apply("{each("B-1\u{a0}", "B–1")}\t11/9\t2", edit survey)
+  expect survey.probes.size == 3 and survey.cell_at(spot(3, 2))?.is_high() == true
+}

@@ -37,6 +37,12 @@ test "a high reading needs words, and a whole recheck that doesn't come before i
   expect stages(answered()) == [:answered] and not answered().is_draft()
 }
 
+test "a space isn't an action, whatever its kind" {
+  var report = answered()
+  report.write(:action(high), each("\u{a0}", "\u{3000}\n", " \u{200b}"))
+  expect stages(report) == [:awaiting_action] and report.is_draft()
+}
+
 test "correcting a high reading reopens its answer, even after the action is edited" {
   var report = answered()
   report.survey.record(high, :measured(60))
