@@ -1,4 +1,5 @@
 // The site, its limits and its probes, which carry over from one quarter to the next.
+import unicode
 import ./methane { Percent }
 
 pub table Zone | label: Str {
@@ -48,3 +49,12 @@ pub fn name_key(name: Str) -> Text {
 expect name_key("GP-04") == name_key("gp4")
 expect name_key("GP-1-1") != name_key("GP-11")
 expect name_key("GP-4A") != name_key("GP-4")
+
+test "every kind of space and dash spells the same name" {
+  for code in 0..0xd800 {
+    char = Char(code)
+    if "{char}".is_blank() or unicode.category(char).label == "Pd" {
+      expect name_key("{char}GP{char}4{char}") == name_key("GP-4")
+    }
+  }
+}
