@@ -36,7 +36,7 @@ pub fn name_key(name: Str) -> Text {
   var runs = "", was_digit = false
   for char in name.lower_ascii().chars {
     if char.is_digit() != was_digit { runs.push(' ') }
-    runs.push_char(if char is '-' | '_' | '#' { ' ' } else { char })
+    runs.push_char(if is_separator(char) { ' ' } else { char })
     was_digit = char.is_digit()
   }
 
@@ -44,6 +44,13 @@ pub fn name_key(name: Str) -> Text {
     .list()
     .map(run => if run.to_int() is some(number) { "{number}" } else { "{run}" })
     .join(" ")
+}
+
+fn is_separator(char: Char) -> Bool {
+  char is '_' | '#'
+    or char.is_space()
+    or unicode.is_default_ignorable(char)
+    or unicode.category(char) == :dash_punctuation
 }
 
 expect name_key("GP-04") == name_key("gp4")

@@ -47,7 +47,7 @@ pub fn Manuscript.new() -> Manuscript { Manuscript {} }
 pub fn Manuscript.at(self, place: Place) -> List<Sentence> { @passages.get(place) else [] }
 
 pub fn Manuscript.is_written(self, place: Place) -> Bool {
-  @at(place).any(sentence => not sentence.outline().is_empty())
+  @at(place).any(sentence => not sentence.outline().is_blank())
 }
 
 pub fn Manuscript.source(self, place: Place, survey: Survey) -> Text {
