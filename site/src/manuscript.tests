@@ -168,6 +168,12 @@ test "a carried sentence is marked after a run of keys that leaves its words as 
   expect desk.write(note, "It rained. It froze.") == [true, true]
 }
 
+test "a stray space doesn't pass last quarter's sentence as reworded" {
+  var desk = corrected()
+  desk.prose = desk.prose.carried_over()
+  expect desk.write(summary, "It  rained. {peak}") == [true, true]
+}
+
 test "a mark goes along with a part of its sentence that's cut or copied" {
   var desk = corrected()
   if each(false, true) { _ = desk.write(summary, "It rained. It .") }
