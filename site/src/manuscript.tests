@@ -174,6 +174,18 @@ test "a stray space doesn't pass last quarter's sentence as reworded" {
   expect desk.write(summary, "It  rained. {peak}") == [true, true]
 }
 
+test "nor does any space or line break that's put in or taken out, or a lost full stop" {
+  var desk = corrected()
+  text = "The gate was locked."
+  _ = desk.write(note, text)
+  desk.prose = desk.prose.carried_over()
+  at = each(1..text.size)
+  rest = if text[at] is ' ' | '.' and each(false, true) { text[at + 1..] } else { text[at..] }
+  marks = desk.write(note, "{text[..at]}{each("", " ", "\t", "\u{a0}", "\n")}{rest}")
+  expect not marks.has(false)
+  expect desk.write(note, "The gate was open.") == [false]
+}
+
 test "a mark goes along with a part of its sentence that's cut or copied" {
   var desk = corrected()
   if each(false, true) { _ = desk.write(summary, "It rained. It .") }
