@@ -1,5 +1,6 @@
 // A passage is parsed afresh at every key. The work here is to carry each sentence's mark across
 // that, so that fixing a typo or moving a sentence doesn't clear it.
+import unicode
 import ./citations { Citation }
 import ./keeping
 import ./sentences { Cite, Piece, Sentence }
@@ -194,9 +195,16 @@ fn inherit(draft: Sentence, origins: [Sentence], taken_out: [Cite]) -> Sentence 
   outline = draft.outline()
   Sentence {
     pieces: draft.pieces.map(piece => recall(piece, memories)),
-    carried: origins.filter_map(origin => origin.carried).first_where(it => outline.contains(it)),
+    carried: origins.filter_map(origin => origin.carried).first_where(it => still_says(outline, it)),
     dropped: wording.distinct(origins.flat_map(origin => origin.dropped) + taken_out),
   }
+}
+
+// Whether an outline has all of the old words, or nothing but a run of them, however it's spaced.
+fn still_says(outline: Str, old_words: Str) -> Bool {
+  if outline.contains(old_words) { return true }
+  (now, then) = (unicode.words(outline).join(""), unicode.words(old_words).join(""))
+  now.contains(then) or (not now.is_empty() and then.contains(now))
 }
 
 fn recall(piece: Piece, memories: [Cite]) -> Piece {
