@@ -1,5 +1,5 @@
 import test_tabs { BrowserTab, css, open_tab, role }
-import ./steps { enter, marked, reread_all, says_draft }
+import ./steps { enter, marked, open_at, reread_all, says_draft }
 
 with test_tabs
 
@@ -73,4 +73,16 @@ test "saved reports that can't be read aren't passed over in silence" {
   tab.store(:local, "gas-probe-reports", `{"reports":[]}`)
   tab.reload()
   expect tab.is_visible("The saved reports couldn’t be read, so this is the sample.")
+}
+
+test "a removal that's confirmed after another tab has turned the page removes nothing" {
+  (part, button) = each(("Probes", "Remove GP-3"), ("Visits", "Remove October 14"))
+  (tab, other) = (open_at(part), open_tab("/"))
+  tab.click(button)
+  choose(other, next_quarter)
+  paste(other, "GP-3 1/12 2.1")
+  before = other.texts(css(".paper"))
+  tab.click("Remove")
+  expect other.texts(css(".paper")) == before
+  expect tab.is_visible("Another tab changed the report meanwhile, so nothing was removed.")
 }
