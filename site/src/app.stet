@@ -5,15 +5,22 @@ import widgets/shortcuts { Command }
 import widgets/toasts
 import widgets/tooltips
 import ./attention
+import ./binder { Binder }
 import ./desk
 import ./editor { Editor }
 import ./paper { Paper }
+import ./report { Report }
 import ./review
 import ./sentences { Sentence }
 import ./toolbar { Toolbar }
 
 // Nothing but "Still true" passes a sentence as reread.
 claim never uses Sentence.reread except [review.reread]
+
+// Nothing is removed without a yes that was given for the report that's open.
+claim before Report.remove_probe(_, _) { desk.confirm returned true }
+claim before Report.remove_visit(_, _) { desk.confirm returned true }
+claim before Binder.remove_open(_) { desk.confirm returned true }
 
 const layout = [
   Pane { label: "Editor", size: 520, least: 380 },

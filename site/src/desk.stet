@@ -1,6 +1,7 @@
 // The reports, which are saved in the browser at every change.
 import storage
 import extra/undo { History }
+import widgets/dialog
 import widgets/toasts
 import ./binder { Binder }
 import ./manuscript { Place }
@@ -53,6 +54,15 @@ pub fn change_binder(make_change: fn(edit Binder), typed_in: Text? = none) {
   if changed == @binder { return }
   if typed_in is none or typed_in != @last_typed_in { @history.record(@binder) }
   save(changed, typed_in)
+}
+
+// Asks before something is removed. A yes is only about the report as it was when she was asked.
+pub fn confirm(question: Str, accept: Str, detail: Str = "") -> Bool {
+  asked_about = copy @report
+  if not await dialog.confirm(question, detail, accept, is_destructive: true) { return false }
+  if @report == asked_about { return true }
+  toasts.show("Another tab changed the report meanwhile, so nothing was removed.", kind: :warning)
+  false
 }
 
 pub fn end_typing() { @last_typed_in = none }

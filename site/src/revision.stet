@@ -195,7 +195,9 @@ fn inherit(draft: Sentence, origins: [Sentence], taken_out: [Cite]) -> Sentence 
   outline = draft.outline()
   Sentence {
     pieces: draft.pieces.map(piece => recall(piece, memories)),
-    carried: origins.filter_map(origin => origin.carried).first_where(it => still_says(outline, it)),
+    carried: origins
+      .filter_map(origin => origin.carried)
+      .first_where(it => still_says(outline, it)),
     dropped: wording.distinct(origins.flat_map(origin => origin.dropped) + taken_out),
   }
 }
