@@ -1,5 +1,4 @@
 import icons { Icon }
-import widgets/dialog
 import widgets/toasts
 import ./desk
 import ./landfill { Probe, ProbeName, Zone }
@@ -87,7 +86,7 @@ fn update(probe: Probe, typed_in: Text? = none) {
 
 fn remove(probe: Probe) {
   detail = "Its readings and its note go too, and the sentences that cite it will be marked."
-  if await dialog.confirm("Remove {probe.name}?", detail, accept: "Remove", is_destructive: true) {
+  if await desk.confirm("Remove {probe.name}?", "Remove", detail) {
     desk.change(report => report.remove_probe(probe.id))
   }
 }

@@ -108,10 +108,7 @@ fn download() {
 action delete() {
   skip if running
 
-  asked_about = copy desk.report
-  is_sure =
-    await dialog.confirm("Delete {asked_about.title()}?", accept: "Delete", is_destructive: true)
-
-  // Another tab may have turned to a different report while the question was up.
-  if is_sure and desk.report == asked_about { desk.change_binder(it => it.remove_open()) }
+  if await desk.confirm("Delete {desk.report.title()}?", "Delete") {
+    desk.change_binder(it => it.remove_open())
+  }
 }

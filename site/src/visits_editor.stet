@@ -1,6 +1,5 @@
 import icons { Icon }
 import time { Date }
-import widgets/dialog
 import ./calendar { long_date }
 import ./desk
 import ./prose_editor { ProseField }
@@ -85,7 +84,7 @@ fn update(visit: Visit, typed_in: Text? = none) -> ignorable Bool {
 fn remove(visit: Visit) {
   question = "Remove the visit on {long_date(visit.date)}?"
   detail = "Its readings go too, and the sentences that cite them will be marked."
-  if await dialog.confirm(question, detail, accept: "Remove", is_destructive: true) {
+  if await desk.confirm(question, "Remove", detail) {
     desk.change(report => report.remove_visit(visit.id))
   }
 }
