@@ -94,3 +94,10 @@ test "correcting a recheck's date marks a sentence that cites it" {
   tab.click("Still true")
   expect not says_draft(tab)
 }
+
+test "a recheck that's the last thing typed isn't lost" {
+  tab = open_final()
+  tab.type(level_field, "3.5")
+  tab.reload()
+  expect last_passage(tab)[2] == "A recheck on December 11, 2026 read 3.5%, still over the limit."
+}
