@@ -84,3 +84,23 @@ test "the letterhead follows its fields" {
   tab.type("Prepared by", "Ana")
   expect tab.texts(css("h1, .byline")) == ["Crow Hill", "Fourth quarter of 2026 · Prepared by Ana"]
 }
+
+test "each text field reaches the report and the save without being left" {
+  set_time_limit(2m)
+  (part, field) = each(
+    ("Readings", "GP-1, Oct 14"),
+    ("Summary", "The quarter in brief"),
+    ("Visits", "Conditions on October 14"),
+    ("Probes", "Name of GP-1"),
+    ("Probes", "Location of GP-1"),
+    ("Follow-up", "Recheck methane for GP-3, Nov 12"),
+    ("Site", "Site name"),
+    ("Site", "Permit"),
+    ("Site", "Prepared by"),
+    ("Site", "Boundary limit, %"),
+  )
+  tab = open_at(part)
+  tab.type(field, "7.77")
+  tab.reload()
+  expect tab.has_text(css(".paper"), "7.77")
+}
