@@ -1,8 +1,8 @@
 // Where each high reading gets its action and its recheck.
 import locale
 import time { Date }
-import widgets/toasts
 import ./calendar
+import ./checked_input { CheckedInput }
 import ./desk
 import ./follow_up { FollowUp }
 import ./methane { percent }
@@ -69,11 +69,12 @@ view RecheckFields(item: FollowUp) {
     </label>
     <label>
       "Recheck methane, %"
-      <input
+      <CheckedInput
         inputmode="decimal"
         aria-label="Recheck methane for {cell.label()}"
-        value={item.recheck.level.map(methane.digits) else ""}
-        on.change={set_level(cell.spot, value)}
+        saved={item.recheck.level.map(methane.digits) else ""}
+        complaint={level_complaint}
+        on.store={set_level(cell.spot, value)}
       />
     </label>
   </div>
@@ -93,12 +94,9 @@ fn set_date(spot: Spot, date: Date?) {
 
 fn set_level(spot: Spot, typed: Str) {
   recheck = Recheck { ..desk.survey.recheck(spot), level: methane.parse_percent(typed) }
-  if recheck.level is none and not typed.is_blank() {
-    toasts.show(
-      "A recheck has to be a number from 0 to 100, with up to two decimals.",
-      kind: :warning,
-    )
-  } else {
-    desk.change(report => report.survey.record_recheck(spot, recheck))
-  }
+  desk.change(report => report.survey.record_recheck(spot, recheck), typed_in: "recheck")
+}
+
+fn level_complaint(typed: Str) -> Text? {
+  if typed.is_blank() { none } else { methane.percent_complaint(typed, "A recheck") }
 }

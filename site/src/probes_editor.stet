@@ -1,8 +1,10 @@
 import icons { Icon }
 import widgets/toasts
+import ./checked_input { CheckedInput }
 import ./desk
-import ./landfill { Probe, ProbeName, Zone }
+import ./landfill { Probe, ProbeName, Zone, name_key }
 import ./prose_editor { ProseField }
+import ./survey { Refusal }
 
 pub view ProbesEditor() {
   <ProseField place={:section(:probes)} label="About the probes"/>
@@ -19,10 +21,11 @@ view ProbeFields(probe: Probe) {
   <div class="fields">
     <label>
       "Probe"
-      <input
+      <CheckedInput
         aria-label="Name of {probe.name}"
-        value="{probe.name}"
-        on.change={rename(probe, value)}
+        saved={probe.name}
+        complaint={name_complaint(_, desk.survey.probes.filter(other => other.id != probe.id))}
+        on.store={rename(probe, value)}
       />
     </label>
     <label class="longer">
@@ -76,8 +79,15 @@ fn checked_name(typed: Str) -> ProbeName? {
   name
 }
 
+fn name_complaint(typed: Str, others: List<Probe>) -> Text? {
+  if ProbeName.of(typed.trim()) is none { return landfill.naming_rule }
+  is_taken = others.any(other => name_key(other.name) == name_key(typed))
+  if is_taken { Refusal.name_taken.message() } else { none }
+}
+
 fn rename(probe: Probe, typed: Str) {
-  if checked_name(typed) is some(name) { update(Probe { ..probe, name }) }
+  name = ProbeName.of(typed.trim()) else panic("the field has checked it")
+  update(Probe { ..probe, name }, typed_in: "name-{probe.id}")
 }
 
 fn update(probe: Probe, typed_in: Text? = none) {

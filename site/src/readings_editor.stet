@@ -1,10 +1,10 @@
 // The table in which readings are typed and corrected.
 import browser
 import icons { Icon }
-import widgets/toasts
 import ./attention
+import ./checked_input { CheckedInput }
 import ./desk
-import ./methane { Reading }
+import ./methane
 import ./paste_dialog { PasteDialog }
 import ./pasting
 import ./survey { Cell, Spot }
@@ -44,29 +44,8 @@ pub view ReadingsEditor() {
   </section>
 }
 
-// The report follows every key. If it waited for the field to be left, the cards below would move
-// just as one was being clicked. While the text isn't a reading, the cell has what it had before.
 view ReadingField(cell: Cell, ...input) {
-  var typed: Text? = none
-  var before = cell.reading
-
-  fn follow(text: Str) {
-    if @typed is none { @before = cell.reading }
-    @typed = text
-    record(cell.spot, methane.parse_reading(text) else @before)
-  }
-
-  fn finish() {
-    if @typed.take() is some(text) and methane.parse_reading(text) is none {
-      toasts.show("{cell.label()} wasn’t changed. {methane.complaint(text)}", kind: :warning)
-    }
-  }
-
-  fn cancel() {
-    if @typed.take() is not none { record(cell.spot, @before) }
-  }
-
-  <input
+  <CheckedInput
     ...
     id="reading-{cell.spot.probe}-{cell.spot.visit}"
     class.over={cell.is_high()}
@@ -74,20 +53,18 @@ view ReadingField(cell: Cell, ...input) {
     class.lit={attention.lit_readings.has(cell.spot)}
     aria-label={cell.label()}
     placeholder="unread"
-    autocomplete="off"
-    value={@typed else cell.reading.as_typed()}
+    saved={cell.reading.as_typed()}
+    complaint={reading_complaint(_, cell.label())}
+    on.store={record(cell.spot, value)}
+    on.done={move_down(cell.spot)}
     on.focus={begin_editing(cell.spot)}
-    on.blur={
-      finish()
-      attention.edit_reading(none)
-    }
-    on.input={follow(value)}
-    on.keydown.escape={cancel()}
-    on.keydown.enter={
-      finish()
-      move_down(cell.spot)
-    }
+    on.blur={attention.edit_reading(none)}
   />
+}
+
+fn reading_complaint(typed: Str, label: Text) -> Text? {
+  if methane.parse_reading(typed) is not none { return none }
+  "{label} wasn’t changed. {methane.complaint(typed)}"
 }
 
 // Typing replaces what's in a cell, as it does in a spreadsheet.
@@ -96,7 +73,8 @@ fn begin_editing(spot: Spot) {
   if document.active_element?.as<HTMLInputElement>() is some(field) { field.select() }
 }
 
-fn record(spot: Spot, reading: Reading) {
+fn record(spot: Spot, typed: Str) {
+  reading = methane.parse_reading(typed) else panic("the field has checked it")
   field = "reading-{spot.probe}-{spot.visit}"
   desk.change(report => report.survey.record(spot, reading), typed_in: field)
 }

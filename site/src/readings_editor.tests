@@ -37,6 +37,15 @@ test "a slip of the keys is refused, and the reading stays" {
   expect tab.has_text(css(".toast"), "GP-2, Oct 14 wasn’t changed. “0..8” isn’t a reading.")
 }
 
+test "leaving a cell reports a slip too, and puts out its citations" {
+  tab = open_tab("/")
+  tab.type("GP-4, Oct 14", "0..8")
+  expect tab.count(css(".cite.lit")) == 1
+  tab.focus("Paste readings")
+  expect tab.value("GP-4, Oct 14") == "0.6" and tab.count(css(".toast")) == 1
+  expect tab.count(css(".cite.lit")) == 0
+}
+
 test "Enter moves down the column" {
   tab = open_tab("/")
   enter(tab, "GP-1, Dec 10", "0.1")

@@ -1,4 +1,4 @@
-import widgets/toasts
+import ./checked_input { CheckedInput }
 import ./desk
 import ./landfill { Zone }
 import ./methane
@@ -44,10 +44,11 @@ pub view SiteEditor() {
       for zone in Zone.all {
         <label>
           "{zone.label} limit, %"
-          <input
+          <CheckedInput
             inputmode="decimal"
-            value={methane.digits(desk.survey.limits.of(zone))}
-            on.change={set_limit(zone, value)}
+            saved={methane.digits(desk.survey.limits.of(zone))}
+            complaint={methane.percent_complaint(_, "A limit")}
+            on.store={set_limit(zone, value)}
           />
         </label>
       }
@@ -59,12 +60,6 @@ pub view SiteEditor() {
 }
 
 fn set_limit(zone: Zone, typed: Str) {
-  if methane.parse_percent(typed) is some(limit) {
-    desk.change(report => report.survey.limits.of(zone) = limit)
-  } else {
-    toasts.show(
-      "A limit has to be a number from 0 to 100, with up to two decimals.",
-      kind: :warning,
-    )
-  }
+  limit = methane.parse_percent(typed) else panic("the field has checked it")
+  desk.change(report => report.survey.limits.of(zone) = limit, typed_in: "limit-{zone.name}")
 }
