@@ -68,6 +68,15 @@ test "a downloaded copy opens on another computer with its marks, and other file
   expect other.texts(css(".paper")) == tab.texts(css(".paper")) and marked(other).size == 4
 }
 
+test "a copy that was edited to give two probes one name isn't opened" {
+  tab = open_tab("/")
+  choose(tab, "Download a copy")
+  tab.add_file("copy.json", "application/json", tab.downloads()[0].body.replace("GP-4", "GP-2"))
+  choose(tab, blank)
+  tab.type(css("input[type=file]"), "copy.json")
+  expect tab.is_visible("That file isn’t a copy of a report.")
+}
+
 test "saved reports that can't be read aren't passed over in silence" {
   tab = open_tab("/")
   tab.store(:local, "gas-probe-reports", `{"reports":[]}`)
