@@ -26,6 +26,13 @@ pub fn Report.new(quarter: Quarter) -> Report {
   Report { survey: Survey(quarter), prose: Manuscript() }
 }
 
+// Reads a downloaded copy, which may have been edited by hand.
+pub fn Report.from_copy(text: Str) -> Report? {
+  claim if result is some(report) { report.survey.is_unambiguous() }
+
+  json.try_decode<Report>(text)
+}
+
 pub fn Report.for_next_quarter(self) -> Report? {
   // The harm to rule out is last quarter's words or numbers going out as this quarter's.
   claim if result is some(next) {

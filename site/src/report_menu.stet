@@ -56,7 +56,7 @@ view NewReport(on.close) {
   action open_copy(file: File) {
     skip if running
 
-    if await Files.read_text(file) is some(text) and json.try_decode<Report>(text) is some(report) {
+    if await Files.read_text(file) is some(text) and Report.from_copy(text) is some(report) {
       add(report)
       await on.close()
     } else {

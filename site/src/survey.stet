@@ -77,6 +77,18 @@ pub Survey is Json
 
 pub fn Survey.new(quarter: Quarter) -> Survey { Survey { quarter } }
 
+// Each probe has its own name, and each visit comes after the ones before it.
+pub fn Survey.is_unambiguous(self) -> Bool {
+  claim if have_distinct_names(@probes) and are_in_order(@visits) { result }
+
+  (every i, one in @probes {
+    every j, other in @probes { i == j or one.name != other.name }
+  })
+    and (every j, visit in @visits {
+      every i in 0..j { @visits[i].date < visit.date }
+    })
+}
+
 // The same probes and limits, with no visits yet.
 pub fn Survey.for_next_quarter(self) -> Survey? {
   claim if result is some(next) {
