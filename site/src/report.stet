@@ -30,7 +30,8 @@ pub fn Report.new(quarter: Quarter) -> Report {
 pub fn Report.from_copy(text: Str) -> Report? {
   claim if result is some(report) { report.survey.is_unambiguous() }
 
-  json.try_decode<Report>(text)
+  report = try json.try_decode<Report>(text)
+  if report.survey.is_unambiguous() { report } else { none }
 }
 
 pub fn Report.for_next_quarter(self) -> Report? {
