@@ -8,6 +8,7 @@ import ./attention
 import ./binder { Binder }
 import ./desk
 import ./editor { Editor }
+import ./follow_up_editor
 import ./paper { Paper }
 import ./report { Report }
 import ./review
@@ -16,6 +17,9 @@ import ./toolbar { Toolbar }
 
 // Nothing but "Still true" passes a sentence as reread.
 claim never uses Sentence.reread except [review.reread]
+
+// Nothing but "It still applies" confirms an answer, once its action has been begun.
+claim never uses Report.confirm_action except [Report.write, follow_up_editor.confirm_action]
 
 // Nothing is removed without a yes that was given for the report that's open.
 claim before Report.remove_probe(_, _) { desk.confirm returned true }

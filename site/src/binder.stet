@@ -11,18 +11,26 @@ pub fn Binder.new(take report: Report) -> Binder { Binder { reports: [report] } 
 
 pub fn Binder.open(self) -> read Report { @reports[@open_at] }
 
-pub fn Binder.replace_open(edit self, take report: Report) { @reports[@open_at] = report }
+pub fn Binder.replace_open(edit self, take report: Report) {
+  claim every at, kept in old @reports { at == @open_at or @reports.get(at) == kept }
+
+  @reports[@open_at] = report
+}
 
 pub fn Binder.turn_to(edit self, index: Size) {
   if index < @reports.size { @open_at = index }
 }
 
 pub fn Binder.add(edit self, take report: Report) {
+  claim @reports == old @reports + [report] and @open() == report
+
   @reports.push(report)
   @open_at = @reports.size - 1
 }
 
 pub fn Binder.remove_open(edit self) {
+  claim every at, kept in old @reports { at == old @open_at or @reports.has(kept) }
+
   if @reports.size == 1 { return }
   index = @open_at
   @open_at = max(index - 1, 0)
@@ -31,6 +39,8 @@ pub fn Binder.remove_open(edit self) {
 
 // Opens this site's report for the next quarter, and begins one if there isn't one yet.
 pub fn Binder.turn_to_next_quarter(edit self) {
+  claim every at, kept in old @reports { @reports.get(at) == kept }
+
   next = @open().for_next_quarter() else return
   match @reports.find_where(report => report.title() == next.title()) {
     some(index) => @turn_to(index)

@@ -43,7 +43,7 @@ view Answer(item: FollowUp) {
         </p>
         <button
           class="small end"
-          on.click={desk.change(report => report.confirm_action(cell.spot))}
+          on.click={confirm_action(cell.spot)}
         >
           "It still applies"
         </button>
@@ -86,6 +86,8 @@ view RecheckFields(item: FollowUp) {
     }
   }
 }
+
+fn confirm_action(spot: Spot) { desk.change(report => report.confirm_action(spot)) }
 
 fn set_date(spot: Spot, date: Date?) {
   recheck = Recheck { ..desk.survey.recheck(spot), date }

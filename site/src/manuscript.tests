@@ -86,6 +86,19 @@ test "a citation of a removed probe stays marked until it's taken out" {
   expect desk.write(note, "It was abandoned.") == [false]
 }
 
+test "it's still a citation after it has been broken and mended" {
+  var desk = corrected()
+  _ = desk.write(note, "It read [GP-2, Nov 9].")
+  desk.survey.remove_probe(2)
+  _ = desk.write(note, "It read [removed probe 2, Nov 9] then.")
+  _ = desk.write(note, "It read [removed probe 2, Nov 9 then.")
+
+  // Cuttings don't carry over, so now only the sentence itself knows the name.
+  desk.prose = desk.prose.carried_over()
+  desk.prose.reread(note, 0, desk.survey)
+  expect desk.write(note, "It read [removed probe 2, Nov 9] then.") == [true]
+}
+
 test "a carried sentence is marked, but not one that's typed in front of it" {
   var desk = corrected()
   desk.prose = desk.prose.carried_over()

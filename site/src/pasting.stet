@@ -19,6 +19,9 @@ pub fn try_out(text: Str, survey: Survey) -> Paste {
     result.spots.has(spot) or result.survey.reading(spot) == survey.reading(spot)
   }
 
+  // The preview wouldn't show a lost recheck, or a probe that had been given a looser limit.
+  claim keeps_the_rest(result.survey, survey)
+
   sheet = field_sheet.read_sheet(text, survey.quarter.year)
   var paste = Paste { survey, problems: sheet.problems }
 
@@ -81,6 +84,12 @@ pub fn label_block(text: Str, corner: Spot, survey: Survey) -> Text? {
   labeled.take_text()
 }
 
+spec fn keeps_the_rest(after: Survey, before: Survey) -> Bool {
+  after.limits == before.limits
+    and (every probe in before.probes { after.probes.has(probe) })
+    and (every spot: Spot { after.recheck(spot) == before.recheck(spot) })
+}
+
 spec fn holds(survey: Survey, entry: Entry) -> Bool {
   any spot: Spot {
     belongs_at(entry, spot, survey) and survey.reading(spot) == entry.reading
@@ -111,6 +120,7 @@ fn Paste.add(edit self, entry: Entry) {
   }
 
   claim every spot in old @spots { @spots.has(spot) }
+  claim keeps_the_rest(@survey, old @survey)
 
   line = entry.line
   name = ProbeName.of(entry.probe) else fail Problem { line, message: landfill.naming_rule }

@@ -52,6 +52,15 @@ pub fn Report.for_next_quarter(self) -> Report? {
     }
   }
 
+  // An empty report would satisfy those.
+  claim if result is some(next) {
+    next.survey.probes == @survey.probes and next.survey.limits == @survey.limits
+  }
+
+  claim if result is some(next) {
+    every place: Place { next.prose.at(place) == @prose.carried_over().at(place) }
+  }
+
   Report {
     letterhead: @letterhead,
     survey: try @survey.for_next_quarter(),
@@ -210,19 +219,38 @@ pub fn Report.write(edit self, place: Place, text: Str) {
   if place is :action(spot) and not @actions_for.has(spot) { @confirm_action(spot) }
 }
 
-pub fn Report.reread(edit self, place: Place, index: Size) { @prose.reread(place, index, @survey) }
+pub fn Report.reread(edit self, place: Place, index: Size) {
+  claim every other: Place { other == place or @prose.at(other) == (old @prose).at(other) }
+  claim every at, sentence in (old @prose).at(place) {
+    @prose.at(place).get(at) == if at == index { sentence.reread(@survey) } else { sentence }
+  }
+
+  claim identical(self, Report { ..old self, prose: @prose })
+
+  @prose.reread(place, index, @survey)
+}
 
 pub fn Report.confirm_action(edit self, spot: Spot) {
   @actions_for[spot] = @survey.cell_at(spot) else return
 }
 
 pub fn Report.remove_probe(edit self, id: Int) {
+  claim every place: Place { place.probe_id() == id or @prose.at(place) == (old @prose).at(place) }
+
   @survey.remove_probe(id)
   @prose.retain(place => place != :probe(id))
   @remove_actions(spot => spot.probe == id)
 }
 
 pub fn Report.remove_visit(edit self, id: Int) {
+  claim every place: Place {
+    if place is :action(spot) and spot.visit == id {
+      @prose.at(place).is_empty()
+    } else {
+      @prose.at(place) == (old @prose).at(place)
+    }
+  }
+
   @survey.remove_visit(id)
   @remove_actions(spot => spot.visit == id)
 }
