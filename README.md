@@ -7,18 +7,31 @@ A report editor for landfill technicians. It ties sentences to the readings behi
     stet test           # runs the tests, some of them in Chromium
     stet release        # writes the site to site/dist
 
+## Questions for the owner
+
+The brief doesn't settle these, and each can let a doubtful report go out as final.
+
+1. **Does a recheck that's still high answer a reading?** Here it does, and the report says "still over the limit", since such a quarter still has to be filed. It could open a passage of its own.
+2. **Should rechecks count in the quarter's figures?** Here they don't, so a report can give 6.8% as the highest and print a recheck of 31%.
+3. **Does a recheck that's dated in the future count?** Here it does, with a warning in the editor. It could keep the report a draft.
+4. **Should an answer be confirmed again when its visit's date or its recheck is corrected?** Here only the sentences that cite those are marked, so "We notified the county that day" stands.
+5. **Does a sentence about the highest lean on every reading?** Here it leans only on those that are or become the highest. So "the buildings were fine" isn't marked when one goes over its own, lower limit, though a passage opens.
+6. **Should text that's pasted from another report be marked?** Here it counts as newly written, as a bare citation does. Only **Start next quarter** marks old prose.
+7. **Should any rewording clear a carried sentence?** Here one new letter does, unless a citation is stale. It could always need **Still true**.
+8. **Should a typed number or a broken citation make a draft?** Here the editor only points them out, and they print as typed.
+
 ## Using it
 
 It opens on an invented site, with one sentence to reread and one high reading to answer.
 
 - **Correct a reading** by typing over it. F is flooded, S is skipped, and Escape puts it back.
-- **Paste readings** as lines of probe, date and reading, as a table with dates across the top, or as a meter's export with Probe, Date and CH4 columns. Bare numbers can be pasted into a cell. You see a preview first, and one bad line holds back the whole paste. Dates put the month first, and a blank cell changes nothing.
+- **Paste readings** as lines of probe, date and reading, as a table with dates across the top, or as a meter's export with Probe, Date and CH4 columns. If two columns could be the same thing, the plainly named one is taken ("CH4" over "Peak CH4"), or else you're asked to rename one. Bare numbers can be pasted into a cell. You see a preview first, and one bad line holds back the whole paste. Dates put the month first, and a blank cell changes nothing.
 - **Cite** by typing `[` in any passage, and picking a reading or a figure such as `[highest at GP-3]`. Point at a figure in the report to see its readings, or click a sentence to edit it.
 - **Reread** each highlighted sentence. Its card says what changed, and **Still true** clears it.
 - **Answer** each high reading under Follow-up, with the action taken and a recheck.
 - **Start next quarter** from the menu at the top. The site and the prose carry over, and every sentence is marked until it's reread or reworded. Citations find the new visits in the order in which those are added. The same menu starts a blank report, and downloads or opens a copy.
 
-Reports are saved in this browser only, and every tab shows the same one. Print gives just the report.
+Reports are saved in this browser only, and every tab shows the same one. A field is saved at every key, except a visit's date, which is saved when you leave it. Print gives just the report.
 
 ## The rules, and what's proved
 
@@ -29,17 +42,18 @@ The proofs are about the values that the page draws from. None covers what's dra
 | Citation | Leans on |
 |-|-|
 | A reading | Itself |
-| A recheck | Its level and the reading that it follows, but not its own date |
+| A recheck | Its level, its date and the reading that it follows |
 | Highest, where highest, when highest, lowest | Each reading that ties for it, or if nothing was read, each unread one |
 | Average | Each reading taken |
 | Readings over limit, readings missed | Each reading that it counts |
 | Readings taken, and the rest | Just what it prints |
+| Any figure for one visit | That visit's date as well |
 
-Rereading is proved to touch one sentence, and to clear it unless it cites something that's gone. The compiler checks that only **Still true** rereads.
+Rereading is proved to touch one sentence, and to clear it unless it cites something that's gone. The compiler checks that only **Still true** rereads, and that only **It still applies** confirms an answer again.
 
 **Editing doesn't clear a mark.**
-- Proved, of any one edit to a passage: a sentence that's kept, reworded, split or joined stays marked as long as it makes the stale citation. If the citation is taken out or broken, and no edited sentence still makes it, they remember it, and are marked when it's put back. A carried sentence stays marked while it has its old words.
-- Only tested: finding the sentences and citations in the text, whole runs of keys (against a model), a mark's going along with what's cut or copied, a carried sentence that's changed and typed back, and that an edit adds no needless mark.
+- Proved, of any one edit to a passage: a sentence that's kept, reworded, split or joined stays marked as long as it makes the stale citation. If the citation is taken out or broken, and no edited sentence still makes it, they remember it, and are marked when it's put back. A carried sentence stays marked while it has its old text. A sentence in new words also leans on the numbers that it was parsed with.
+- Only tested: finding the sentences and citations in the text, whole runs of keys (against a model), a mark's going along with what's cut or copied, a carried sentence that's respaced, split, or changed and typed back, brackets that later come to name something, and that an edit adds no needless mark.
 
 **An unread probe never counts as zero.**
 - Proved: the quarter, a probe and a visit each have all their own readings, once each, and no others. The highest, the lowest and the average are those of the readings taken, and print as "unread" if there are none. The counts are right. An unread probe prints as unread and gets no point in its chart, and one that was never read gets no bar.
@@ -56,23 +70,24 @@ Rereading is proved to touch one sentence, and to clear it unless it cites somet
 - Only tested: the wording of dates, quarters and lists of names, the capital on a figure that opens a sentence, which readings a view gives to a probe's chart or a table's cell, and turning heights into coordinates.
 
 **One bad line holds back a whole paste.**
-- Proved: each line is blank, a heading, read or reported. A paste with any problem changes nothing. One with none does what its preview says, which puts each reading at its probe and date and changes no reading outside the preview.
+- Proved: each line is blank, a heading, read or reported. A paste with any problem changes nothing. One with none does what its preview says, which puts each reading at its probe and date and changes no reading outside the preview, and no limit, recheck or existing probe.
 - Only tested: making out the headings, columns, dates and numbers, and so which lines are good.
 
-**Next quarter starts with every sentence marked.** That's proved, as is that every sentence carries over except the actions, and that no reading or recheck does. Finding a report that has already been started is only tested.
+**Next quarter starts with every sentence marked.** That's proved, as is that the probes, the limits and every sentence except the actions carry over, and that no reading or recheck does. Finding a report that has already been started is only tested.
 
-It's also proved that no change gives two probes one name or two visits one date, or puts the visits out of order. A saved report or a copy is checked as it's opened for repeated ids and for dates outside its quarter, but not for those three. Saving and Undo are only tested.
+It's also proved that no change gives two probes one name or two visits one date, or puts the visits out of order. A saved report or a copy is checked as it's opened for repeated ids and for dates outside its quarter. A copy is checked for those three too.
+
+**A removal takes only what was asked about.** It's proved that a probe, a visit or a report is removed only after a yes, and that no other passage or report goes with it. That a yes is void if another tab has changed the report is only tested, as are saving and Undo.
 
 ## Where the brief was silent
 
-- **Does a recheck that's still high answer a reading?** Here it does, and the report says "still over the limit", since such a quarter still has to be filed. A recheck needs a number, and a date no earlier than its reading. Rechecks aren't counted in the quarter's figures.
+- A recheck needs a number, and a date no earlier than its reading.
 - The limits start at 5.0% at the boundary and 1.25% in buildings. A reading exactly at its limit isn't over it.
-- Editing a sentence doesn't clear a mark that a citation caused, unless the citation is taken out. Putting the number back as it was does.
+- Editing a sentence doesn't clear a mark that a citation caused, unless the citation is taken out. Putting the number back as it was does, unless the sentence was reworded in between.
+- Brackets that are typed before their reading exists stay as words until the passage is next edited. Then they become a citation, and are marked.
 - If it's unclear which sentence an edit came from, the mark is kept. So if two sentences in a passage have the same words and one is marked, an edit there marks both. Sentences that were read with different numbers and then joined stay marked until they're reread.
-- The page can't see the clipboard, so it knows pasted text by its words: a whole sentence, or a citation with two words on one side. A bare citation, or text from another report, counts as newly written.
-- A correction to a reading that neither was nor becomes the highest doesn't mark a sentence about the highest.
+- The page can't see the clipboard, so it knows pasted text by its words: a whole sentence, or a citation with two words on one side.
 - If an answered reading or its limit changes, the answer has to be confirmed. If it's no longer high, its passage is hidden and kept.
-- A number that's typed by hand is tied to nothing. The editor points out percentages and brackets like that, but they don't make the report a draft.
 
 ## The code
 
