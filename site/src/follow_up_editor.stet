@@ -41,12 +41,7 @@ view Answer(item: FollowUp) {
         <p class="hint warning">
           "This was written for {then.reading.in_words()} against a limit of {percent(then.limit)}."
         </p>
-        <button
-          class="small end"
-          on.click={confirm_action(cell.spot)}
-        >
-          "It still applies"
-        </button>
+        <button class="small end" on.click={confirm_action(cell.spot)}>"It still applies"</button>
       </div>
     }
   </section>

@@ -235,7 +235,9 @@ pub fn Report.confirm_action(edit self, spot: Spot) {
 }
 
 pub fn Report.remove_probe(edit self, id: Int) {
-  claim every place: Place { place.probe_id() == id or @prose.at(place) == (old @prose).at(place) }
+  claim every place: Place {
+    place.probe_id() == id or @prose.at(place) == (old @prose).at(place)
+  }
 
   @survey.remove_probe(id)
   @prose.retain(place => place != :probe(id))
