@@ -1,9 +1,25 @@
-import test_tabs { css }
-import ./steps { marked, open_at }
+import test_tabs { BrowserTab, css, open_tab }
+import ./steps {
+  choose, enter, go_to, marked, open_at, open_finished_at, paste_readings, says_draft,
+}
 
 with test_tabs
 
 const field = "The quarter in brief"
+const note = "Note on GP-1"
+const quiet = "The gate probe stayed quiet, and never read more than [highest at GP-1]."
+const gate = "It stands by the north gate."
+
+// A blank report in which GP-1 was far from quiet.
+fn open_third_quarter() -> BrowserTab {
+  tab = open_tab("/")
+  choose(tab, "Start a blank report, or open a copy…")
+  tab.type("Quarter", "Q3")
+  enter(tab, "Name of the site", "Crow Hill")
+  paste_readings(tab, "GP-1 7/14 4.9")
+  go_to(tab, "Probes")
+  tab
+}
 
 test "a bracket offers figures with their values, and Enter cites one" {
   tab = open_at("Summary")
@@ -46,4 +62,46 @@ test "a probe's note offers that probe's figures first" {
   tab = open_at("Probes")
   tab.type("Note on GP-2", "[high")
   expect tab.texts(css(".offer"))[0] == "highest at GP-2 4.6%"
+}
+
+test "a sentence that's pasted from another report is marked until it's reread" {
+  tab = open_third_quarter()
+  tab.paste(note, "{quiet} {gate}")
+  expect marked(tab) == ["The gate probe stayed quiet, and never read more than 4.9%."]
+  expect tab.texts(css(".reread li")) == ["Pasted in"] and says_draft(tab)
+
+  for _ in ", and never read more than [highest at GP-1]. {gate}".chars { tab.press("left") }
+  for _ in "quiet".chars { tab.press("backspace") }
+  for letter in "calm".chars { tab.press("{letter}") }
+  tab.reload()
+  expect marked(tab) == ["The gate probe stayed calm, and never read more than 4.9%."]
+  expect tab.texts(css(".reread li")) == ["Pasted in"] and says_draft(tab)
+  tab.click("Still true")
+  expect not says_draft(tab)
+}
+
+test "the same words aren't marked if they're typed, even around a pasted citation" {
+  tab = open_third_quarter()
+  if each(false, true) {
+    tab.type(note, "{quiet} {gate}")
+  } else {
+    tab.type(note, "The gate probe stayed quiet, and never read more than ")
+    tab.paste(note, "[highest at GP-1]")
+    tab.paste(note, ". {gate}")
+  }
+
+  expect tab.value(note) == "{quiet} {gate}"
+  expect marked(tab).is_empty() and not says_draft(tab)
+}
+
+test "a sentence that's moved within its report isn't marked" {
+  tab = open_finished_at("Probes")
+  tab.press_in(note, "ctrl+a")
+  tab.press("ctrl+x")
+  expect tab.value(note) == ""
+  tab.click(css("#prose-summary p:last-child .sentence"))
+  tab.press("space")
+  tab.press("ctrl+v")
+  expect tab.value(field).ends_with("in buildings. {quiet}")
+  expect marked(tab).is_empty() and not says_draft(tab)
 }

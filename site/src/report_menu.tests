@@ -1,28 +1,17 @@
 import test_tabs { BrowserTab, css, open_tab, role }
-import ./steps { enter, marked, open_at, reread_all, says_draft }
+import ./steps { choose, enter, marked, open_at, paste_readings, reread_all, says_draft }
 
 with test_tabs
 
 const next_quarter = "Start next quarter from this one"
 const blank = "Start a blank report, or open a copy…"
 
-fn choose(tab: BrowserTab, item: Str) {
-  tab.click(css("#reports"))
-  tab.click(item)
-}
-
-fn paste(tab: BrowserTab, sheet: Str) {
-  tab.click("Paste readings")
-  tab.paste("Readings to paste", sheet)
-  tab.click("Enter readings")
-}
-
 test "next quarter keeps the prose, marks all of it, and fills it from new readings" {
   tab = open_tab("/")
   choose(tab, next_quarter)
   expect marked(tab) == tab.texts(css(".paper .sentence")) and marked(tab).size == 18
   expect not tab.has_text(css(".paper"), "6.8") and says_draft(tab)
-  paste(tab, "GP-3 3/9 2.3\nGP-3 2/9 2.2\nGP-3 1/12 2.1")
+  paste_readings(tab, "GP-3 3/9 2.3\nGP-3 2/9 2.2\nGP-3 1/12 2.1")
   expect marked(tab).has("Methane rose from 2.1% to 2.2% as the barometer fell.")
   expect marked(tab).has("The highest methane level was 2.3%, at GP-3 on March 9.")
   reread_all(tab)
@@ -32,7 +21,7 @@ test "next quarter keeps the prose, marks all of it, and fills it from new readi
 test "last quarter's report is kept, and next quarter's is begun only once" {
   tab = open_tab("/")
   choose(tab, next_quarter)
-  paste(tab, "GP-3 1/12 2.1")
+  paste_readings(tab, "GP-3 1/12 2.1")
   choose(tab, "Alder Hollow Landfill, Q4 2026")
   expect tab.value("GP-3, Nov 12") == "6.8"
   choose(tab, next_quarter)
@@ -50,7 +39,7 @@ test "a blank report gets its probes and visits from a paste" {
   enter(tab, "Name of the site", "Crow Hill")
   expect tab.texts(css("h1, .byline")) == ["Crow Hill", "Second quarter of 2026"]
   expect tab.texts(css(".standing, .stamp")) == ["No readings yet"]
-  paste(tab, "MP-1 4/2 0.3\nMP-2 4/2 7")
+  paste_readings(tab, "MP-1 4/2 0.3\nMP-2 4/2 7")
   expect tab.texts(css(".peak")) == ["0.3%", "7.0%"] and says_draft(tab)
 }
 
@@ -89,7 +78,7 @@ test "a removal that's confirmed after another tab has turned the page removes n
   (tab, other) = (open_at(part), open_tab("/"))
   tab.click(button)
   choose(other, next_quarter)
-  paste(other, "GP-3 1/12 2.1")
+  paste_readings(other, "GP-3 1/12 2.1")
   before = other.texts(css(".paper"))
   tab.click("Remove")
   expect other.texts(css(".paper")) == before

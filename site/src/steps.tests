@@ -36,3 +36,27 @@ pub fn reread_all(tab: BrowserTab) {
 
   expect marked(tab).is_empty()
 }
+
+pub fn choose(tab: BrowserTab, item: Str) {
+  tab.click(css("#reports"))
+  tab.click(item)
+}
+
+pub fn paste_readings(tab: BrowserTab, sheet: Str) {
+  tab.click("Paste readings")
+  tab.paste("Readings to paste", sheet)
+  tab.click("Enter readings")
+}
+
+// The sample, with its marked sentence reread and its high reading answered.
+pub fn open_finished_at(part: Str) -> BrowserTab {
+  tab = open_tab("/")
+  tab.click("Still true")
+  go_to(tab, "Follow-up")
+  tab.type("Action taken for SH-1, Dec 10", "We vented the building.")
+  enter(tab, "Recheck date for SH-1, Dec 10", "2026-12-11")
+  enter(tab, "Recheck methane for SH-1, Dec 10", "0.3")
+  expect not says_draft(tab)
+  go_to(tab, part)
+  tab
+}
