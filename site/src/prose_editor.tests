@@ -105,3 +105,26 @@ test "a sentence that's moved within its report isn't marked" {
   expect tab.value(field).ends_with("in buildings. {quiet}")
   expect marked(tab).is_empty() and not says_draft(tab)
 }
+
+test "a paste marks just a sentence to which it brings both a citation and a word" {
+  set_time_limit(2m)
+  parts: List<Text> = ["Dry. ", "Zéro ", "[highest]", ", ", "ever", ". ", "Cold."]
+  from = each(0..parts.size)
+  to = each(from + 1..=parts.size)
+  (before, pasted, after) = (parts[..from].join(""), parts[from..to], parts[to..].join(""))
+
+  tab = open_third_quarter()
+  tab.type(note, "It was 58° for [lowest].\n{before}{after}")
+  for _ in after.chars { tab.press("left") }
+  tab.paste(note, pasted.join(""))
+  is_marked = pasted.has("[highest]") and (pasted.has("Zéro ") or pasted.has("ever"))
+  expect marked(tab) == if is_marked { ["Zéro 4.9%, ever."] } else { [] }
+}
+
+test "so does one that replaces a sentence, however much of it they have in common" {
+  tab = open_third_quarter()
+  tab.type(note, each("Loud.", "[highest at GP-1]", quiet.replace("quiet", "loud")))
+  tab.press("ctrl+a")
+  tab.paste(note, quiet)
+  expect marked(tab).size == 1
+}
