@@ -55,6 +55,10 @@ Rereading is proved to touch one sentence, and to clear it unless it cites somet
 - Proved, of any one edit to a passage: a sentence that's kept, reworded, split or joined stays marked as long as it makes the stale citation. If the citation is taken out or broken, and no edited sentence still makes it, they remember it, and are marked when it's put back. A carried sentence stays marked while it has its old text. A sentence in new words also leans on the numbers that it was parsed with.
 - Only tested: finding the sentences and citations in the text, whole runs of keys (against a model), a mark's going along with what's cut or copied, a carried sentence that's respaced, split, or changed and typed back, brackets that later come to name something, and that an edit adds no needless mark.
 
+**Prose that's pasted from elsewhere is marked.** A sentence is marked "Pasted in" when one paste brings it a citation together with other words. Only **Still true**, or taking the citation out, clears that. The page can't see where text was copied, so it goes by one rule: what a paste brings to a sentence is this report's own if it's found, letter for letter, in one of the report's sentences or in one that was cut from it. The limit is that another report's text passes if this one has the same words, and this report's own text is marked if its source was reworded after the copy.
+- Proved: given what a paste brought to a sentence, it's marked if that has a citation and words and isn't found in the report, and gets no such mark if it lacks either. An edit to the sentence keeps the mark as long as it makes the citation, whatever the numbers become.
+- Only tested: finding what a paste brought to each sentence, that the report's own text moves with just the mark that it had, and that a second paste doesn't make text the report's own.
+
 **An unread probe never counts as zero.**
 - Proved: the quarter, a probe and a visit each have all their own readings, once each, and no others. The highest, the lowest and the average are those of the readings taken, and print as "unread" if there are none. The counts are right. An unread probe prints as unread and gets no point in its chart, and one that was never read gets no bar.
 - Only tested: reading what's typed in a cell, and the "Probes read" column.
@@ -86,12 +90,13 @@ It's also proved that no change gives two probes one name or two visits one date
 - Editing a sentence doesn't clear a mark that a citation caused, unless the citation is taken out. Putting the number back as it was does, unless the sentence was reworded in between.
 - Brackets that are typed before their reading exists stay as words until the passage is next edited. Then they become a citation, and are marked.
 - If it's unclear which sentence an edit came from, the mark is kept. So if two sentences in a passage have the same words and one is marked, an edit there marks both. Sentences that were read with different numbers and then joined stay marked until they're reread.
-- The page can't see the clipboard, so it knows pasted text by its words: a whole sentence, or a citation with two words on one side.
+- A mark goes along with text by its words: a whole sentence, or a citation with two words on one side. If a paste of a citation and words would lose its mark, it's marked as pasted in.
+- A pasted citation that's taken out of its sentence and put back is marked again, as a stale one is, even if the whole sentence was typed over.
 - If an answered reading or its limit changes, the answer has to be confirmed. If it's no longer high, its passage is hidden and kept.
 
 ## The code
 
-It's all in site/src. The rules have no vars or views: start with survey.stet, and then read citations.stet, sentences.stet, marking.stet, manuscript.stet and report.stet. revision.stet carries marks across an edit, and keeping.stet says what it has to keep. desk.stet and attention.stet hold the state, and app.stet leads to the views.
+It's all in site/src. The rules have no vars or views: start with survey.stet, and then read citations.stet, sentences.stet, marking.stet, manuscript.stet and report.stet. revision.stet carries marks across an edit, and keeping.stet says what it has to keep. provenance.stet marks what's pasted. desk.stet and attention.stet hold the state, and app.stet leads to the views.
 
 The page uses Stet's look, data_table, panes, undo, uploads, icons, combobox, dialog, menus, shortcuts, tabs, toasts and tooltips. These parts were left:
 

@@ -12,6 +12,7 @@ const most_per_citation = 2
 pub fn reasons(sentence: Sentence, survey: Survey) -> List<Text> {
   var found = List<Text>()
   if sentence.carried is not none { found.push("Carried over from last quarter") }
+  if sentence.is_pasted() { found.push("Pasted in") }
   for cite in sentence.cites().filter(it => it.is_stale(survey)) {
     found.extend(reasons_for(cite, survey))
   }

@@ -8,6 +8,7 @@ import ./manuscript { Place }
 import ./report { Report }
 import ./sample
 import ./survey { Refusal }
+import ./typing { Span }
 
 var history = History<Binder>.new(max_steps: 100)
 
@@ -44,8 +45,8 @@ pub fn change(
   true
 }
 
-pub fn write(place: Place, text: Str) {
-  change(report => report.write(place, text), typed_in: place.key())
+pub fn write(place: Place, text: Str, inserted: Span = Span {}) {
+  change(report => report.write(place, text, inserted), typed_in: place.key())
 }
 
 pub fn change_binder(make_change: fn(edit Binder), typed_in: Text? = none) {

@@ -65,11 +65,11 @@ pub spec fn honors_all(now: Sentence, was: Sentence) -> Bool {
   }
 }
 
-// Wherever the sentence makes this citation, it's stale in any survey in which `memory` is.
+// Wherever the sentence makes this citation, it's marked in any survey in which `memory` is.
 pub spec fn honors(sentence: Sentence, memory: Cite) -> Bool {
   every piece in sentence.pieces {
     if piece is :cite(cite) and cite.citation == memory.citation {
-      cite == memory or cite.is_in_doubt
+      cite == memory or cite.is_in_doubt or cite.is_pasted
     }
   }
 }
@@ -79,6 +79,20 @@ pub spec fn honors(sentence: Sentence, memory: Cite) -> Bool {
 pub proof fn an_edit_hides_no_change(now: Sentence, was: Sentence, cite: Cite, survey: Survey) {
   require takes_after(now, was) and was.remembers(cite) and now.has_citation(cite.citation)
   claim if cite.seen != cite.citation.fact(survey) { now.is_marked(survey) }
+  claim if cite.is_pasted { now.is_marked(survey) }
+}
+
+pub spec fn only_adds_marks(before: [Sentence], after: [Sentence]) -> Bool {
+  read_alike(after, before) and every at, now in after { is_no_fresher(now, before[at]) }
+}
+
+pub spec fn is_no_fresher(now: Sentence, was: Sentence) -> Bool {
+  now.carried == was.carried
+    and now.dropped == was.dropped
+    and now.outline() == was.outline()
+    and every memory: Cite {
+      if honors(was, memory) { honors(now, memory) }
+    }
 }
 
 pub spec fn read_alike(these: [Sentence], those: [Sentence]) -> Bool {
@@ -93,5 +107,37 @@ pub proof fn copies_agree(one: Sentence, other: Sentence, these: [Sentence], tho
     last = these.size - 1
     copies_agree(one, other, these[..last], those[..last])
     prove these[last].reads_like(one) == those[last].reads_like(other)
+  }
+}
+
+pub proof fn adding_marks_keeps_them(before: [Sentence], revised: [Sentence], after: [Sentence]) {
+  require keeps_marks(before, revised) and only_adds_marks(revised, after)
+  claim keeps_marks(before, after)
+
+  prove every was in before {
+    is_surplus(was, before, after) == is_surplus(was, before, revised)
+  } by {
+    copies_agree(was, was, after, revised)
+  }
+
+  prove every at, now in after {
+    is_surplus(now, after, before) == is_surplus(revised[at], revised, before)
+  } by {
+    copies_agree(now, revised[at], after, revised)
+    copies_agree(now, revised[at], before, before)
+  }
+
+  prove every at, now in after {
+    every was in before { was.reads_like(now) == was.reads_like(revised[at]) }
+  }
+
+  prove every at, now in after {
+    every citation: Citation {
+      now.has_citation(citation) == revised[at].has_citation(citation)
+    }
+  }
+
+  prove every cite: Cite {
+    if has_heir(cite, before, revised) { has_heir(cite, before, after) }
   }
 }

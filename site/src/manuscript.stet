@@ -3,9 +3,11 @@ import json { Json }
 import ./citations { Citation }
 import ./keeping
 import ./parsing
+import ./provenance
 import ./revision
 import ./sentences { Sentence }
 import ./survey { Spot, Survey }
+import ./typing { Span }
 
 pub table Section | title: Str {
   summary         | "Summary"
@@ -54,13 +56,25 @@ pub fn Manuscript.source(self, place: Place, survey: Survey) -> Text {
   @at(place).map(sentence => sentence.source(survey)).join("")
 }
 
-pub fn Manuscript.rewrite(edit self, place: Place, text: Str, survey: Survey) {
+// `inserted` is the part of the text that may have been pasted.
+pub fn Manuscript.rewrite(
+  edit self,
+  place: Place,
+  text: Str,
+  survey: Survey,
+  inserted: Span = Span {},
+) {
   claim keeping.keeps_marks((old self).at(place), @at(place))
   claim every other: Place { other == place or @at(other) == (old self).at(other) }
 
   before = @at(place)
   drafts = parsing.parse(text, survey, @citations())
-  after = revision.revise(before, drafts, @all_sentences(), survey)
+  known = @all_sentences()
+
+  // Typing a sentence that's like a pasted one isn't pasting it.
+  revised = revision.revise(before, drafts, known.map(sentence => sentence.as_typed()), survey)
+  after = provenance.mark_pasted(revised, inserted, known, survey)
+  proof keeping.adding_marks_keeps_them(before, revised, after)
 
   written = revision.surplus(after, before)
   pasted_back = written.flat_map(sentence => revision.originals(sentence, @cuttings, survey))

@@ -6,6 +6,7 @@ import ./vocabulary
 const summary = Place.section(:summary)
 const note = Place.probe(1)
 const peak = "It peaked at [highest], well under the limit."
+const foreign = "It never fell below [lowest]."
 
 data Desk { survey: Survey, prose: Manuscript }
 
@@ -19,6 +20,13 @@ fn corrected() -> Desk {
 
 fn Desk.write(edit self, place: Place, text: Str) -> List<Bool> {
   @prose.rewrite(place, text, @survey)
+  @marks(place)
+}
+
+// Pastes after the words that are `kept`, in place of the rest of the passage.
+fn Desk.paste(edit self, place: Place, pasted: Str, kept: Str = "") -> List<Bool> {
+  text = kept + pasted
+  @prose.rewrite(place, text, @survey, Span { from: kept.size, to: text.size })
   @marks(place)
 }
 
@@ -251,4 +259,59 @@ test "nor do any that come to name something, whichever edit ties them" {
   expect desk.write(note, each("{text} Oh", "So {text}", "{text} {text}"))[0]
   for index in 0..2 { desk.prose.reread(note, index, desk.survey) }
   expect desk.write(note, "Then {text}") == [false]
+}
+
+test "a pasted sentence stays marked if any one character is deleted and typed again" {
+  var desk = corrected()
+  _ = desk.paste(note, foreign)
+  at = each(0..foreign.size)
+  _ = desk.write(note, "{foreign[..at]}{foreign[at + 1..]}")
+  expect desk.write(note, foreign) == [true] and desk.prose.at(note)[0].is_pasted()
+}
+
+test "it's cleared by rereading, or by taking its citation out" {
+  var desk = corrected()
+  _ = desk.paste(note, "{foreign} It averaged [average].")
+  expect desk.write(note, "{foreign} It averaged little.") == [true, false]
+  desk.prose.reread(note, 0, desk.survey)
+  expect desk.write(note, "So {foreign} It averaged little.") == [false, false]
+  expect desk.paste(summary, foreign) == [false]
+}
+
+test "pasting it a second time doesn't make it this report's own" {
+  var desk = corrected()
+  _ = desk.paste(note, foreign)
+  if each(false, true) { _ = desk.write(note, "") }
+  expect desk.paste(each(note, :probe(2)), each(foreign, "below [lowest]")) == [true]
+}
+
+test "a sentence that's typed in the words of a pasted one isn't marked" {
+  var desk = corrected()
+  _ = desk.paste(note, foreign)
+  _ = desk.write(note, each("", "So {foreign}"))
+  for end in 1..=foreign.size { expect desk.write(:probe(2), foreign[..end]) == [false] }
+}
+
+test "words in common beside a citation don't make a paste this report's own" {
+  var desk = corrected()
+  _ = desk.write(summary, "It often fell below [lowest].")
+  expect desk.paste(note, foreign) == [true]
+}
+
+test "any part of a sentence can be moved within its report, and is marked just if it was" {
+  var desk = corrected()
+  is_marked = each(false, true)
+  if not is_marked { desk.prose.reread(summary, 1, desk.survey) }
+  _ = desk.write(note, each("Gas ", "Gas hit [highest]"))
+  if each(false, true) { _ = desk.write(summary, "It rained. It ") }
+  part = "{each("", "at ", "peaked at ")}[highest]{each(", well", ", well under the limit.")}"
+  expect desk.paste(note, part, kept: "Gas ") == [is_marked]
+}
+
+test "putting a number back still clears a marked sentence that has been moved" {
+  var desk = corrected()
+  _ = desk.write(summary, "It rained. ")
+  expect desk.paste(note, peak) == [true]
+  desk.survey.record(spot(1, 2), :measured(4))
+  expect desk.marks(note) == [false]
 }

@@ -66,7 +66,7 @@ pub view ProseField(
         aria-controls={@list.id}
         aria-activedescendant={@list.active_id}
         on.input={
-          desk.write(place, value)
+          desk.write(place, value, typing.inserted(@text, value, event.text, event.selection))
           @caret = event.selection?.1 else 0
           @list.start_over()
         }

@@ -7,6 +7,7 @@ import ./landfill { Letterhead }
 import ./manuscript { Manuscript, Place, Section }
 import ./sentences { Sentence }
 import ./survey { Cell, Spot, Survey }
+import ./typing { Span }
 import ./vocabulary
 
 pub type Report {
@@ -206,7 +207,7 @@ pub fn Report.unanswered(self) -> List<FollowUp> {
   @follow_ups().filter(follow_up => follow_up.stage() != :answered)
 }
 
-pub fn Report.write(edit self, place: Place, text: Str) {
+pub fn Report.write(edit self, place: Place, text: Str, inserted: Span = Span {}) {
   claim keeping.keeps_marks((old @prose).at(place), @prose.at(place))
 
   // Typing doesn't confirm an answer whose reading has changed.
@@ -215,7 +216,7 @@ pub fn Report.write(edit self, place: Place, text: Str) {
     @actions_for.get(spot) == @survey.cell_at(spot)
   }
 
-  @prose.rewrite(place, text, @survey)
+  @prose.rewrite(place, text, @survey, inserted)
   if place is :action(spot) and not @actions_for.has(spot) { @confirm_action(spot) }
 }
 

@@ -211,9 +211,13 @@ fn still_says(outline: Str, old_words: Str) -> Bool {
 
 fn recall(piece: Piece, memories: [Cite]) -> Piece {
   :cite(cite) = piece else return piece
-  first = memories.first_where(memory => memory.citation == cite.citation) else return piece
-  is_agreed = memories.all(memory => memory.citation != cite.citation or memory == first)
-  :cite(if is_agreed { first } else { Cite { ..first, is_in_doubt: true } })
+  own = memories.filter(memory => memory.citation == cite.citation)
+  first = own.first() else return piece
+  :cite(Cite {
+    ..first,
+    is_in_doubt: own.any(memory => memory.is_in_doubt or memory.seen != first.seen),
+    is_pasted: own.any(memory => memory.is_pasted),
+  })
 }
 
 // The sentences that a draft may have been pasted from, or typed back into.

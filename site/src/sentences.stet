@@ -6,8 +6,14 @@ import ./vocabulary
 import ./wording
 
 // It's in doubt if some of the words around it weren't written for what was `seen`. Then no number
-// makes them all true, so it has to be reread.
-pub data Cite { citation: Citation, seen: Fact?, is_in_doubt: Bool = false }
+// makes them all true, so it has to be reread. So does one that was pasted in with words from
+// outside the report.
+pub data Cite {
+  citation: Citation,
+  seen: Fact?,
+  is_in_doubt: Bool = false,
+  is_pasted: Bool = false,
+}
 
 pub type Piece = words(Text) | cite(Cite)
 
@@ -22,7 +28,22 @@ pub fn Cite.is_stale(self, survey: Survey) -> Bool {
 }
 
 pub fn Sentence.is_marked(self, survey: Survey) -> Bool {
-  @carried is not none or @pieces.any(piece => piece is :cite(cite) and cite.is_stale(survey))
+  @carried is not none
+    or @is_pasted()
+    or @pieces.any(piece => piece is :cite(cite) and cite.is_stale(survey))
+}
+
+pub fn Sentence.is_pasted(self) -> Bool {
+  @pieces.any(piece => piece is :cite(cite) and cite.is_pasted)
+}
+
+// The sentence as it would be if it had been typed, and not pasted in.
+pub fn Sentence.as_typed(self) -> Sentence {
+  Sentence { ..self, pieces: @pieces.map(piece => piece.as_typed()) }
+}
+
+fn Piece.as_typed(self) -> Piece {
+  if self is :cite(cite) { :cite(Cite { ..cite, is_pasted: false }) } else { self }
 }
 
 // Whether it cites something that the survey doesn't have, which no rereading can make true.
@@ -56,7 +77,7 @@ fn Piece.reread(self, survey: Survey) -> Piece {
 }
 
 fn Cite.reread(self, survey: Survey) -> Cite {
-  Cite { ..self, seen: @citation.fact(survey), is_in_doubt: false }
+  Cite { ..self, seen: @citation.fact(survey), is_in_doubt: false, is_pasted: false }
 }
 
 pub fn Piece.citing(citation: Citation, survey: Survey) -> Piece {
