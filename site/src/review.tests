@@ -1,5 +1,5 @@
 import test_tabs { css, in_row, open_tab }
-import ./steps { enter, go_to, marked }
+import ./steps { enter, go_to, marked, open_finished_at, says_draft }
 
 with test_tabs
 
@@ -61,4 +61,40 @@ test "a sentence keeps its mark when its citation loses a bracket for a few keys
   for key in ["backspace", "delete", ";", "left", "]"] { tab.press(key) }
   expect marked(tab) == ["It ended the quarter at 4.6%; well under the limit."]
   expect tab.texts(css(".reread li")) == ["GP-2, Dec 10: 1.6% → 4.6%"]
+}
+
+test "a sentence about the highest is marked when a building goes over its limit" {
+  tab = open_finished_at("Summary")
+  october = "In October nothing read more than 3.4%, so every probe was within its limit."
+  tab.type("The quarter in brief", october.replace("3.4%", "[highest on Oct 14]"))
+  expect tab.texts(css("#prose-summary p")) == [october]
+  go_to(tab, "Readings")
+  enter(tab, "SH-1, Oct 14", "1.25")
+  expect not marked(tab).has(october)
+  enter(tab, "SH-1, Oct 14", "2.0")
+  expect marked(tab)[0] == october
+  expect tab.texts(css(".reread:first-of-type li"))
+    == ["SH-1, Oct 14: 2.0% is over its limit of 1.25%"]
+  enter(tab, "SH-1, Oct 14", "0.2")
+  expect not says_draft(tab)
+}
+
+test "and when one comes back within it, changes while over it, or gets another limit" {
+  (part, field, typed, reason) = each(
+    ("Readings", "SH-1, Dec 10", "1.0", "SH-1, Dec 10: 1.4% → 1.0%"),
+    ("Readings", "SH-1, Dec 10", "3.0", "SH-1, Dec 10: 1.4% → 3.0%"),
+    ("Site", "Building limit, %", "0.4", "limit for SH-1, Dec 10: 1.25% → 0.4%"),
+  )
+  tab = open_finished_at(part)
+  enter(tab, field, typed)
+  go_to(tab, "Readings")
+  expect marked(tab)[0] == "The highest methane level was 6.8%, at GP-3 on November 12."
+  expect tab.texts(css(".reread:first-of-type li"))[0] == reason
+  expect tab.count(css("#prose-probe-1 mark")) == 0
+}
+
+test "but not when a lower reading changes within its limit" {
+  tab = open_finished_at("Readings")
+  enter(tab, "GP-4, Oct 14", "0.7")
+  expect marked(tab) == ["Its two readings averaged 0.8%."]
 }
