@@ -43,6 +43,23 @@ pub proof fn figures_lean_on_their_readings(
     == statistic.leans_on(cell, citations.cells_in(survey, scope))
 }
 
+// The harm to rule out is "so every probe was within its limit" passing unmarked, when a reading
+// that's far below the highest crosses its own limit. Either survey may be the earlier one.
+pub proof fn the_highest_hides_no_high_reading(
+  citation: Citation,
+  cell: Cell,
+  one: Survey,
+  other: Survey,
+) {
+  require citation is :figure(:highest | :where_highest | :when_highest, scope)
+    and scope.has(cell.spot)
+  require one.cells().has(cell) and cell.reading is :measured(level) and level > cell.limit
+  require citation.fact(one) is not none and citation.fact(one) == citation.fact(other)
+  claim any same in other.cells() {
+    same.spot == cell.spot and same.reading == cell.reading and same.limit == cell.limit
+  }
+}
+
 spec fn day_of(citation: Citation, survey: Survey) -> Date? {
   match citation {
     :reading(spot) => survey.visit(spot.visit)?.date
