@@ -44,6 +44,7 @@ The proofs are about the values that the page draws from. None covers what's dra
 | A reading | Itself |
 | A recheck | Its level, its date and the reading that it follows |
 | Highest, where highest, when highest, lowest | Each reading that ties for it, or if nothing was read, each unread one |
+| Highest, where highest, when highest | The number and the limit of each over-limit reading that it covers, as well. The card names each one that changed |
 | Average | Each reading taken |
 | Readings over limit, readings missed | Each reading that it counts |
 | Readings taken, and the rest | Just what it prints |

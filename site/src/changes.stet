@@ -1,5 +1,6 @@
 // Why a sentence is marked.
 import ./calendar
+import ./citations { Excess, Fact }
 import ./methane { percent }
 import ./sentences { Cite, Sentence }
 import ./survey { Cell, Survey }
@@ -24,7 +25,11 @@ fn reasons_for(cite: Cite, survey: Survey) -> List<Text> {
   name = vocabulary.name_of(cite.citation, survey)
   now = cite.citation.fact(survey) else return ["There’s nothing to print for [{name}]"]
   seen = cite.seen else now
-  if seen == now { return ["{name}: now {now.text}"] }
+  found = figure_changes(name, seen, now, survey) + excess_changes(seen, now, survey)
+  if found.is_empty() { ["{name}: now {now.text}"] } else { found }
+}
+
+fn figure_changes(name: Str, seen: Fact, now: Fact, survey: Survey) -> List<Text> {
   if seen.text != now.text { return [arrow(name, seen.text, now.text)] }
 
   left = seen.basis.filter(cell => not now.basis.has(cell))
@@ -47,6 +52,30 @@ fn fate_of(then: Cell, survey: Survey) -> Text {
     arrow("limit", percent(then.limit), percent(now.limit))
   } else {
     "{then.label()} → {now.label()}"
+  }
+}
+
+// Every one is named, even if the figure has changed too, since the sentence doesn't print them.
+fn excess_changes(seen: Fact, now: Fact, survey: Survey) -> List<Text> {
+  (before, after) = (seen.excesses else [], now.excesses else [])
+  changed = before.filter(excess => not after.has(excess))
+  gone_over = after.filter(excess => before.all(earlier => earlier.spot != excess.spot))
+  changed.map(excess => fate_of_excess(excess, survey))
+    + gone_over.map(excess => new_excess(excess, survey))
+}
+
+fn new_excess(excess: Excess, survey: Survey) -> Text {
+  name = vocabulary.name_of(:reading(excess.spot), survey)
+  "{name}: {excess.reading.in_words()} is over its limit of {percent(excess.limit)}"
+}
+
+fn fate_of_excess(then: Excess, survey: Survey) -> Text {
+  name = vocabulary.name_of(:reading(then.spot), survey)
+  now = survey.cell_at(then.spot) else return "{name}: no longer in the report"
+  if then.reading != now.reading {
+    arrow(name, then.reading.in_words(), now.reading.in_words())
+  } else {
+    arrow("limit for {name}", percent(then.limit), percent(now.limit))
   }
 }
 

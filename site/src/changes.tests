@@ -11,7 +11,24 @@ fn reasons_after(change: fn(edit Survey) fails survey.Refusal) -> List<Text> {
 
 expect reasons_after(it => it.record(spot(1, 2), :measured(4.5))) == ["highest: 4.0% → 4.5%"]
 expect reasons_after(it => it.record(spot(2, 2), :measured(4))) == ["GP-2, Nov 9: now 4.0%"]
-expect reasons_after(it => it.limits.boundary = 3) == ["limit: 5.0% → 3.0%"]
+
+expect reasons_after(it => it.limits.boundary = 3)
+  == ["limit: 5.0% → 3.0%", "GP-1, Nov 9: 4.0% is over its limit of 3.0%"]
 
 expect reasons_after(it => it.update_visit(Visit { id: 2, date: day(11, 10) }))
   == ["GP-1, Nov 9 → GP-1, Nov 10"]
+
+test "a card names every reading that went over its limit, even if the highest changed too" {
+  found = reasons_after(it => {
+    it.record(spot(1, 2), :measured(4.5))
+    it.limits.boundary = 1.5
+    it.limits.building = 0.4
+  })
+
+  expect found == [
+    "highest: 4.0% → 4.5%",
+    "B-1, Oct 5: 0.5% is over its limit of 0.4%",
+    "GP-1, Nov 9: 4.5% is over its limit of 1.5%",
+    "GP-2, Nov 9: 2.0% is over its limit of 1.5%",
+  ]
+}

@@ -2,7 +2,7 @@
 import time { Date }
 import ./calendar
 import ./landfill { Zone }
-import ./methane { Percent, percent }
+import ./methane { Percent, Reading, percent }
 import ./statistics
 import ./survey { Cell, Spot, Survey, has_no_spot_twice }
 import ./wording { counted, listed }
@@ -51,7 +51,16 @@ pub fn Scope.has(self, spot: Spot) -> Bool {
 // What a citation prints, and the readings behind it. Facts that print alike can still differ, as
 // when the highest moves to another probe, or a limit is lowered under a reading. A recheck has its
 // own `date`, and so does a visit's figure, which may have no readings behind it.
-pub data Fact { text: Text, basis: List<Cell> = [], date: Date? = none }
+pub data Fact {
+  text: Text,
+  basis: List<Cell> = [],
+  date: Date? = none,
+  // A figure about the highest also has each over-limit reading that it covers. One that was saved
+  // without these differs from any that has them, even if there are none, and so is read again.
+  excesses: List<Excess>? = none,
+}
+
+pub data Excess { spot: Spot, reading: Reading, limit: Percent }
 
 // Returns none if the survey doesn't have the probe, the visit or the recheck that's cited.
 pub fn Citation.fact(self, survey: Survey) -> Fact? {
@@ -75,7 +84,8 @@ pub fn Citation.fact(self, survey: Survey) -> Fact? {
       if scope is :probe(id) and survey.probe(id) is none { return none }
       date = if scope is :visit(id) { some((try survey.visit(id)).date) } else { none }
       cells = cells_in(survey, scope)
-      Fact { text: statistic.text(cells), basis: statistic.basis(cells), date }
+      excesses = statistic.excesses(cells)
+      Fact { text: statistic.text(cells), basis: statistic.basis(cells), date, excesses }
     }
     :limit(zone) => Fact { text: percent(survey.limits.of(zone)) }
     :visit_date(id) => Fact { text: calendar.long_date((try survey.visit(id)).date) }
@@ -156,6 +166,26 @@ pub spec fn Statistic.leans_on(self, cell: Cell, cells: [Cell]) -> Bool {
       :average | :over_limit | :taken => false
     }
   }
+}
+
+// A building can be over its own limit while it's far below the highest. These go by their ids, so
+// that a corrected date doesn't reorder them.
+pub fn Statistic.excesses(self, cells: [Cell]) -> List<Excess>? {
+  claim (result is not none) == (self is :highest | :where_highest | :when_highest)
+  claim if result is some(found) {
+    every excess: Excess {
+      found.has(excess) == any cell in cells {
+        cell.is_high()
+          and excess == Excess { spot: cell.spot, reading: cell.reading, limit: cell.limit }
+      }
+    }
+  }
+
+  if self is not :highest | :where_highest | :when_highest { return none }
+  cells
+    .filter(cell => cell.is_high())
+    .map(cell => Excess { spot: cell.spot, reading: cell.reading, limit: cell.limit })
+    .sorted_by(excess => (excess.spot.visit, excess.spot.probe))
 }
 
 fn at_level(cells: [Cell], level: Percent?) -> List<Cell> {

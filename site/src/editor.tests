@@ -73,7 +73,8 @@ test "a new limit reaches the prose, the charts and the follow-up" {
   expect tab.texts(css("#report-follow_up h3")) == ["GP-3, Nov 12"]
   expect tab.texts(css(".peaks .over .name")) == ["GP-3"]
   expect tab.texts(css("#report-probe-6 .limit-label")) == ["1.4%"]
-  expect tab.texts(css("#prose-summary .changed")) == ["one reading", "1.4%"]
+  expect tab.texts(css("#prose-summary .changed"))
+    == ["6.8%", "GP-3", "November 12", "one reading", "1.4%"]
   expect tab.count(css("#report-probe-6 mark")) == 1
 }
 

@@ -58,8 +58,8 @@ test "a reading over the limit opens a passage, and one at the limit doesn't" {
   enter(tab, "GP-5, Dec 10", "5.01")
   expect tab.texts(css("#report-follow_up h3")) == ["GP-3, Nov 12", "GP-5, Dec 10", "SH-1, Dec 10"]
   expect last_passage(tab)[1..] == ["Awaiting the action taken.", "Awaiting a recheck."]
-  expect tab.texts(css(".remaining")) == ["Four sentences to reread, two high readings to answer"]
-  expect tab.texts(css(".count")) == ["1", "1", "2", "2"]
+  expect tab.texts(css(".remaining")) == ["Five sentences to reread, two high readings to answer"]
+  expect tab.texts(css(".count")) == ["2", "1", "2", "2"]
   enter(tab, "GP-5, Dec 10", "5")
   expect tab.texts(css("#report-follow_up h3")) == ["GP-3, Nov 12", "SH-1, Dec 10"]
 }

@@ -1,6 +1,6 @@
 // The proofs that a correction marks the sentences that leaned on it.
 import time { Date }
-import ./citations { Citation, Scope, Statistic }
+import ./citations { Citation, Excess, Scope, Statistic }
 import ./sentences { Cite, Sentence }
 import ./survey { Cell, Spot, Survey }
 
@@ -58,6 +58,12 @@ pub proof fn the_highest_hides_no_high_reading(
   claim any same in other.cells() {
     same.spot == cell.spot and same.reading == cell.reading and same.limit == cell.limit
   }
+
+  :figure(statistic, covered) = citation else return
+  (ours, theirs) = (citations.cells_in(one, covered), citations.cells_in(other, covered))
+  excess = Excess { spot: cell.spot, reading: cell.reading, limit: cell.limit }
+  prove statistic.excesses(ours) == statistic.excesses(theirs)
+  prove statistic.excesses(ours) is some(found) and found.has(excess)
 }
 
 spec fn day_of(citation: Citation, survey: Survey) -> Date? {

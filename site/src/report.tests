@@ -157,3 +157,18 @@ test "one from before citations had dates opens too, and asks once about a cited
   opened.reread(:probe(1), 1)
   expect opened == report
 }
+
+test "one from before pastes and excesses keeps its marks, and asks once about the highest" {
+  var report = answered()
+  report.write(:probe(2), "It was [GP-1, Oct 5]. It hit [highest at GP-2]. It fell to [lowest].")
+  report.survey.record(spot(1, 1), :measured(1.1))
+  older = json.encode(report)
+    .replace(`,"is_pasted":false`, "")
+    .replace(`,"excesses":null`, "")
+    .replace(`,"excesses":[]`, "")
+  expect not older.contains("is_pasted") and not older.contains("excesses")
+  var opened = json.decode<Report>(older)
+  expect opened.marks().map(mark => mark.index) == [0, 1]
+  opened.reread(:probe(2), 1)
+  expect opened == report
+}

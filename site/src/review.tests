@@ -36,6 +36,7 @@ test "but not if the sentence was reworded for the number in between" {
 test "Rewrite opens the sentence, which stays marked until it's confirmed" {
   tab = open_tab("/")
   enter(tab, "SH-1, Dec 10", "1.5")
+  tab.click(css(".reread:first-of-type button", text: "Still true"))  // That's about the highest.
   tab.click(in_row("Reread in Summary", "Rewrite"))
   expect tab.is_focused("The quarter in brief")
   for key in ["backspace", "!"] { tab.press(key) }
