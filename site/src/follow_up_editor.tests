@@ -1,5 +1,5 @@
 import test_tabs { BrowserTab, css, open_tab }
-import ./steps { enter, go_to, reread_all, says_draft }
+import ./steps { enter, go_to, open_finished_at, reread_all, says_draft }
 
 with test_tabs
 
@@ -100,4 +100,24 @@ test "a recheck that's the last thing typed isn't lost" {
   tab.type(level_field, "3.5")
   tab.reload()
   expect last_passage(tab)[2] == "A recheck on December 11, 2026 read 3.5%, still over the limit."
+}
+
+test "an answer has to be confirmed once its visit's date is corrected" {
+  tab = open_finished_at("Visits")
+  enter(tab, "Date of November 12", "2026-11-05")
+  go_to(tab, "Readings")
+  reread_all(tab)
+  expect says_draft(tab)
+  go_to(tab, "Follow-up")
+  expect tab.texts(css(".part .badge")) == ["Changed since it was answered", "Answered"]
+  expect tab.is_visible("This was written for November 12.")
+  tab.click("It still applies")
+  expect not says_draft(tab)
+}
+
+test "but not if the date is put straight back" {
+  tab = open_finished_at("Visits")
+  enter(tab, "Date of November 12", "2026-11-05")
+  enter(tab, "Date of November 5", "2026-11-12")
+  expect not says_draft(tab)
 }
