@@ -114,6 +114,13 @@ pub proof fn a_final_report_hides_no_high_reading(report: Report) {
   }
 }
 
+// Nor may it say that something was done about a number, a limit or a day that she never saw.
+pub proof fn a_final_report_has_no_outdated_action(report: Report, cell: Cell) {
+  require not report.is_draft() and report.survey.cells().has(cell) and cell.is_high()
+  claim report.actions_for.get(cell.spot) is some(then)
+    and (then.reading, then.limit, then.date) == (cell.reading, cell.limit, cell.date)
+}
+
 // The passages that the report prints, in order. The action for a reading that's no longer high is
 // left out, but is kept in case that correction was itself a slip.
 pub fn Report.places(self) -> List<Place> {

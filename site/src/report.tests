@@ -1,7 +1,7 @@
 import time
 import ./fixtures { day, small_survey, spot }
 import ./follow_up { Stage }
-import ./survey { Recheck }
+import ./survey { Recheck, Visit }
 import ./methane
 
 const high = Spot { probe: 1, visit: 2 }
@@ -125,6 +125,46 @@ test "marks match a plain model through any session" (steps: List<Step>) {
   }
 
   expect json.try_decode<Report>(json.encode(report)) == report
+}
+
+type AnswerStep = flip_number | flip_limit | flip_date | flip_recheck | reword | confirm
+
+// The model has the number, the limit and the day for which the action was last confirmed, and for
+// each time that it has been reworded since.
+test "an answer stands just while its words were all written for the reading as it is" (
+  steps: List<AnswerStep>,
+) {
+  var report = answered(), number = 6, limit = 5, date = 9, recheck = 0
+  var text = "We opened the well."
+  var written_for: List<(Int, Int, Int)> = [(number, limit, date)]
+
+  for step in steps {
+    match step {
+      :flip_number => number = 13 - number
+      :flip_limit => limit = 9 - limit
+      :flip_date => date = 17 - date
+      :flip_recheck => recheck = 1 - recheck
+      :reword => {
+        text = "And {text}"
+        report.write(:action(high), text)
+        written_for.push((number, limit, date))
+      }
+      :confirm => {
+        report.confirm_action(high)
+        written_for = [(number, limit, date)]
+      }
+    }
+
+    report.survey.record(high, :measured(methane.Percent.units(number * 100)))
+    report.survey.limits.boundary = methane.Percent.units(limit * 100)
+    report.survey.update_visit(Visit { id: 2, date: day(11, date) })
+    report.survey.record_recheck(high, Recheck {
+      date: day(11, 9 + recheck),
+      level: methane.Percent.units(recheck),
+    })
+
+    expect report.is_draft() == written_for.any(it => it != (number, limit, date))
+  }
 }
 
 test "next quarter keeps the site's limits, but not last quarter's answers" {
