@@ -67,7 +67,7 @@ Rereading is proved to touch one sentence, and to clear it unless it cites somet
 **A reading over its limit opens a passage.** It's proved that there's one follow-up for each such reading, with its own action and recheck, and none for any other. Its wording is only tested.
 
 **The report says Draft exactly while a marked sentence or an unanswered high reading remains.**
-- Proved: that's true of the function that decides it, which looks at the four sections, each probe's note, each high reading's action, and nothing else. A report that isn't a draft has an action for every high reading, and a recheck that's no earlier than its visit.
+- Proved: that's true of the function that decides it, which looks at the four sections, each probe's note, each high reading's action, and nothing else. A report that isn't a draft has an action for every high reading, and a recheck that's no earlier than its visit. Each of those actions was written or confirmed for its reading's present number, limit and date, and hasn't been reworded for any other since.
 - Only tested: that the stamp follows that function, that the report prints those same passages, and that blank text isn't an action.
 
 **Prose, tables and charts agree.** Each reading is kept once, and all three are drawn from it.
@@ -93,7 +93,8 @@ It's also proved that no change gives two probes one name or two visits one date
 - If it's unclear which sentence an edit came from, the mark is kept. So if two sentences in a passage have the same words and one is marked, an edit there marks both. Sentences that were read with different numbers and then joined stay marked until they're reread.
 - A mark goes along with text by its words: a whole sentence, or a citation with two words on one side. If a paste of a citation and words would lose its mark, it's marked as pasted in.
 - A pasted citation that's taken out of its sentence and put back is marked again, as a stale one is, even if the whole sentence was typed over.
-- If an answered reading or its limit changes, the answer has to be confirmed. If it's no longer high, its passage is hidden and kept.
+- If an answered reading's number, limit or visit date changes, the answer needs **It still applies**, and the editor says what it was written for. Putting that back removes the need, unless the action was reworded in between. Correcting a recheck needs no confirmation.
+- If a reading is no longer high, its passage is hidden and kept.
 
 ## The code
 

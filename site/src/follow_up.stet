@@ -2,9 +2,11 @@
 import ./calendar
 import ./methane { percent }
 import ./survey { Cell, Recheck }
+import ./wording
 
-// `written_for` is the reading as it stood when the action was first written, or last confirmed.
-pub data FollowUp { cell: Cell, has_action: Bool, recheck: Recheck, written_for: Cell? }
+// `written_for` has the reading as it stood when the action was first written, or last confirmed,
+// and at each rewording since.
+pub data FollowUp { cell: Cell, has_action: Bool, recheck: Recheck, written_for: List<Cell> }
 
 pub table Stage    | label: Str {
   awaiting_both    | "Awaiting the action taken and a recheck"
@@ -30,9 +32,26 @@ pub fn FollowUp.is_rechecked(self) -> Bool {
 
 fn FollowUp.is_still_high(self) -> Bool { @recheck.level is some(level) and level > @cell.limit }
 
-// An action that was enough for 5.1% may not be for 51%, even if its words cite nothing.
+// An action that was enough for 5.1% may not be for 51%, and "that day" may have become another,
+// even if its words cite nothing.
 fn FollowUp.is_outdated(self) -> Bool {
-  @written_for is some(then) and (then.reading != @cell.reading or then.limit != @cell.limit)
+  @written_for.is_empty() or @written_for.any(then => @has_other_numbers(then) or then.date != @cell.date)
+}
+
+fn FollowUp.has_other_numbers(self, then: Cell) -> Bool {
+  then.reading != @cell.reading or then.limit != @cell.limit
+}
+
+pub fn FollowUp.why_outdated(self) -> Text? {
+  var found = List<Text>()
+  for then in @written_for {
+    if then.date != @cell.date { found.push("for {calendar.long_date(then.date)}") }
+    if @has_other_numbers(then) {
+      found.push("for {then.reading.in_words()} against a limit of {percent(then.limit)}")
+    }
+  }
+
+  "This was written {try wording.listed(found)}."
 }
 
 pub fn FollowUp.finding(self) -> Text {

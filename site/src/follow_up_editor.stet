@@ -5,7 +5,7 @@ import ./calendar
 import ./checked_input { CheckedInput }
 import ./desk
 import ./follow_up { FollowUp }
-import ./methane { percent }
+import ./methane
 import ./prose_editor { ProseField }
 import ./survey { Recheck, Spot }
 
@@ -36,11 +36,9 @@ view Answer(item: FollowUp) {
       placeholder="What was done about it?"
     />
     <RecheckFields item={item}/>
-    if item.stage() == :outdated and item.written_for is some(then) {
+    if item.stage() == :outdated {
       <div class="row">
-        <p class="hint warning">
-          "This was written for {then.reading.in_words()} against a limit of {percent(then.limit)}."
-        </p>
+        if item.why_outdated() is some(reason) { <p class="hint warning">{reason}</p> }
         <button class="small end" on.click={confirm_action(cell.spot)}>"It still applies"</button>
       </div>
     }

@@ -121,3 +121,16 @@ test "but not if the date is put straight back" {
   enter(tab, "Date of November 5", "2026-11-12")
   expect not says_draft(tab)
 }
+
+test "an action that was reworded for a mistaken date has to be confirmed when that's put back" {
+  tab = open_finished_at("Visits")
+  enter(tab, "Date of November 12", "2026-11-05")
+  go_to(tab, "Follow-up")
+  tab.type("Action taken for GP-3, Nov 5", "We called a week later.")
+  go_to(tab, "Visits")
+  enter(tab, "Date of November 5", "2026-11-12")
+  go_to(tab, "Follow-up")
+  expect says_draft(tab) and tab.is_visible("This was written for November 5.")
+  expect tab.texts(css(".awaiting"))
+    == ["The reading, its limit or its date has changed since this was answered."]
+}

@@ -14,8 +14,10 @@ pub type Report {
   pub letterhead: Letterhead = Letterhead {},
   pub survey: Survey,
   pub readonly prose: Manuscript,
-  // The reading that each action was written for.
+  // The reading that each action was first written for, or last confirmed for.
   actions_for: Map<Spot, Cell> = Map(),
+  // Any others that it has been reworded for since.
+  rewordings_for: Map<Spot, List<Cell>> = Map(),
 }
 
 pub Report is Json
@@ -87,10 +89,11 @@ pub fn Report.is_draft(self) -> Bool {
 
 spec fn Report.answers(self, cell: Cell) -> Bool {
   recheck = @survey.recheck(cell.spot)
-  then = @actions_for.get(cell.spot) else cell
   @prose.is_written(:action(cell.spot))
-    and then.reading == cell.reading
-    and then.limit == cell.limit
+    and @written_for(cell.spot).size > 0
+    and (every then in @written_for(cell.spot) {
+      then.reading == cell.reading and then.limit == cell.limit and then.date == cell.date
+    })
     and recheck.level is not none
     and recheck.date is some(date)
     and not (date < cell.date)
@@ -119,6 +122,9 @@ pub proof fn a_final_report_has_no_outdated_action(report: Report, cell: Cell) {
   require not report.is_draft() and report.survey.cells().has(cell) and cell.is_high()
   claim report.actions_for.get(cell.spot) is some(then)
     and (then.reading, then.limit, then.date) == (cell.reading, cell.limit, cell.date)
+  claim every then in report.rewordings_for.get(cell.spot) else [] {
+    (then.reading, then.limit, then.date) == (cell.reading, cell.limit, cell.date)
+  }
 }
 
 // The passages that the report prints, in order. The action for a reading that's no longer high is
@@ -204,8 +210,13 @@ fn Report.follow_up(self, cell: Cell) -> FollowUp {
     cell,
     has_action: @prose.is_written(:action(cell.spot)),
     recheck: @survey.recheck(cell.spot),
-    written_for: @actions_for.get(cell.spot),
+    written_for: @written_for(cell.spot),
   }
+}
+
+fn Report.written_for(self, spot: Spot) -> List<Cell> {
+  first = @actions_for.get(spot) else return []
+  (@rewordings_for.get(spot) else []) + [first]
 }
 
 pub fn Report.unanswered(self) -> List<FollowUp> {
@@ -223,8 +234,20 @@ pub fn Report.write(edit self, place: Place, text: Str, inserted: Span = Span {}
     @actions_for.get(spot) == @survey.cell_at(spot)
   }
 
+  // The new words were written for the reading as it is now, and the old ones still count.
+  claim if place is :action(spot) and @survey.cell_at(spot) is some(cell) {
+    @actions_for.get(spot) == cell or (@rewordings_for.get(spot) else []).has(cell)
+  }
+
+  claim every spot: Spot {
+    every cell in (old self).written_for(spot) { @written_for(spot).has(cell) }
+  }
+
   @prose.rewrite(place, text, @survey, inserted)
-  if place is :action(spot) and not @actions_for.has(spot) { @confirm_action(spot) }
+  :action(spot) = place else return
+  cell = @survey.cell_at(spot) else return
+  if not @actions_for.has(spot) { @confirm_action(spot) }
+  if not @written_for(spot).has(cell) { @rewordings_for.get_or_insert(spot, []).push(cell) }
 }
 
 pub fn Report.reread(edit self, place: Place, index: Size) {
@@ -240,6 +263,7 @@ pub fn Report.reread(edit self, place: Place, index: Size) {
 
 pub fn Report.confirm_action(edit self, spot: Spot) {
   @actions_for[spot] = @survey.cell_at(spot) else return
+  @rewordings_for.swap_remove(spot)
 }
 
 pub fn Report.remove_probe(edit self, id: Int) {
@@ -268,4 +292,5 @@ pub fn Report.remove_visit(edit self, id: Int) {
 fn Report.remove_actions(edit self, is_removed: fn(Spot) -> Bool) {
   @prose.retain(place => not (place is :action(spot) and is_removed(spot)))
   @actions_for.retain((spot, _) => not is_removed(spot))
+  @rewordings_for.retain((spot, _) => not is_removed(spot))
 }

@@ -212,3 +212,11 @@ test "one from before pastes and excesses keeps its marks, and asks once about t
   opened.reread(:probe(2), 1)
   expect opened == report
 }
+
+test "an action whose reading wasn't recorded, as in a hand-edited copy, has to be confirmed" {
+  var report = answered()
+  report.actions_for = Map()
+  expect stages(report) == [:outdated]
+  report.confirm_action(high)
+  expect not report.is_draft()
+}
