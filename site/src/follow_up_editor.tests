@@ -1,7 +1,9 @@
+import clock { FakeClock }
 import test_tabs { BrowserTab, css, open_tab }
 import ./steps { enter, go_to, open_finished_at, reread_all, says_draft }
 
-with test_tabs
+// It's 09:00 UTC on January 8, 2027.
+with Clock = FakeClock { ms: 1_799_398_800_000 }, test_tabs
 
 const action_field = "Action taken for SH-1, Dec 10"
 const date_field = "Recheck date for SH-1, Dec 10"
@@ -133,4 +135,19 @@ test "an action that was reworded for a mistaken date has to be confirmed when t
   expect says_draft(tab) and tab.is_visible("This was written for November 5.")
   expect tab.texts(css(".awaiting"))
     == ["The reading, its limit or its date has changed since this was answered."]
+}
+
+test "a recheck that's dated tomorrow doesn't answer a reading, and one that's dated today does" {
+  tab = open_finished_at("Follow-up")
+  enter(tab, date_field, "2027-01-09")
+  if each(false, true) {
+    tab.reload()
+    go_to(tab, "Follow-up")
+  }
+
+  expect tab.is_visible("That date hasn’t come yet.")
+  expect last_passage(tab)[2..] == ["Awaiting a recheck."] and says_draft(tab)
+  enter(tab, date_field, "2027-01-08")
+  expect last_passage(tab)[2..] == ["A recheck on January 8, 2027 read 0.3%, within the limit."]
+  expect not says_draft(tab) and not tab.is_visible("That date hasn’t come yet.")
 }
