@@ -1,6 +1,6 @@
 import clock { FakeClock }
-import test_tabs { BrowserTab, css, open_tab }
-import ./steps { enter, go_to, open_finished_at, reread_all, says_draft }
+import test_tabs { BrowserTab, css, open_tab, wait }
+import ./steps { choose, enter, go_to, open_finished_at, reread_all, says_draft }
 
 // It's 09:00 UTC on January 8, 2027.
 with Clock = FakeClock { ms: 1_799_398_800_000 }, test_tabs
@@ -150,4 +150,39 @@ test "a recheck that's dated tomorrow doesn't answer a reading, and one that's d
   enter(tab, date_field, "2027-01-08")
   expect last_passage(tab)[2..] == ["A recheck on January 8, 2027 read 0.3%, within the limit."]
   expect not says_draft(tab) and not tab.is_visible("That date hasn’t come yet.")
+}
+
+type Way = typed | in_a_copy | from_another_tab | in_an_old_save
+
+fn give_recheck_date(tab: BrowserTab, way: Way, date: Str) {
+  match way {
+    :typed => enter(tab, date_field, date)
+    :in_a_copy => {
+      choose(tab, "Download a copy")
+      tab.add_file(
+        "copy.json",
+        "application/json",
+        tab.downloads()[0].body.replace("2026-12-11", date),
+      )
+      choose(tab, "Start a blank report, or open a copy…")
+      tab.type(css("input[type=file]"), "copy.json")
+    }
+    :from_another_tab | :in_an_old_save => {
+      saved = tab.stored(:local, "gas-probe-reports") else panic("the answer was saved")
+      tab.store(:local, "gas-probe-reports", saved.replace("2026-12-11", date))
+      if way == :in_an_old_save { tab.reload() }
+    }
+  }
+}
+
+test "however a recheck gets its date, it counts just if that has come by her own calendar" {
+  (zone, today) = each(("Pacific/Pago_Pago", 7), ("Pacific/Kiritimati", 9))
+  day = today + each(0, 1)
+  tab = open_finished_at("Follow-up", zone)
+  wait(90m)  // In Kiritimati, midnight passes with the editor open.
+  give_recheck_date(tab, each(Way.all), "2027-01-{day.zero_pad(2)}")
+  expect says_draft(tab) == (day > today)
+  expect tab.has_text(css(".paper"), "January {day}, 2027") == (day <= today)
+  go_to(tab, "Follow-up")
+  expect tab.is_visible("That date hasn’t come yet.") == (day > today)
 }

@@ -1,5 +1,5 @@
 // What the page tests share.
-import test_tabs { BrowserTab, css, open_tab }
+import test_tabs { BrowserTab, css, open_blank_tab, open_tab }
 
 // A table's heading and rows, each as one line.
 pub fn rows(tab: BrowserTab, table: Str, width: Size) -> List<Text> {
@@ -49,8 +49,10 @@ pub fn paste_readings(tab: BrowserTab, sheet: Str) {
 }
 
 // The sample, with its marked sentence reread and its high reading answered.
-pub fn open_finished_at(part: Str) -> BrowserTab {
-  tab = open_tab("/")
+pub fn open_finished_at(part: Str, zone: Str = "UTC") -> BrowserTab {
+  tab = open_blank_tab()
+  tab.set_time_zone(zone)
+  tab.visit("/")
   tab.click("Still true")
   go_to(tab, "Follow-up")
   tab.type("Action taken for SH-1, Dec 10", "We vented the building.")
