@@ -68,7 +68,8 @@ Rereading is proved to touch one sentence, and to clear it unless it cites somet
 
 **The report says Draft exactly while a marked sentence or an unanswered high reading remains.**
 - Proved: that's true of the function that decides it, which looks at the four sections, each probe's note, each high reading's action, and nothing else. A report that isn't a draft has an action for every high reading, and a recheck that's no earlier than its visit. Each of those actions was written or confirmed for its reading's present number, limit and date, and hasn't been reworded for any other since.
-- Only tested: that the stamp follows that function, that the report prints those same passages, and that blank text isn't an action.
+- Proved: the check on rechecks takes away each date that's after the day that it's given, and no other.
+- Only tested: that this check is given her today, and runs at every change and as saved reports are opened, that the stamp follows the Draft function, that the report prints those same passages, and that blank text isn't an action.
 
 **Prose, tables and charts agree.** Each reading is kept once, and all three are drawn from it.
 - Proved: a citation's text gives its figure as it is now, digit for digit, and the tables' highest and average come from the same function. Points, bars and limits are to scale. In one chart a higher reading is always higher or longer, and passes its limit's line just when it's over the limit.
@@ -86,7 +87,7 @@ It's also proved that no change gives two probes one name or two visits one date
 
 ## Where the brief was silent
 
-- A recheck needs a number, and a date no earlier than its reading.
+- A recheck needs a number, and a date that's no earlier than its reading and no later than today, by this computer's clock and time zone. A later date is refused, even in a copy or an old save. The editor says why, and the reading awaits a recheck until a good date is given, even if the refused day has come by then.
 - The limits start at 5.0% at the boundary and 1.25% in buildings. A reading exactly at its limit isn't over it.
 - Editing a sentence doesn't clear a mark that a citation caused, unless the citation is taken out. Putting the number back as it was does, unless the sentence was reworded in between.
 - Brackets that are typed before their reading exists stay as words until the passage is next edited. Then they become a citation, and are marked.

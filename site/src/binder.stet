@@ -1,6 +1,8 @@
 // All of a technician's reports, of which one is open.
 import json { Json }
+import time { Date }
 import ./report { Report }
+import ./survey { Spot }
 
 pub type Binder { pub readonly reports: List<Report>, pub readonly open_at: Size = 0 }
   where open_at < reports.size
@@ -15,6 +17,14 @@ pub fn Binder.replace_open(edit self, take report: Report) {
   claim every at, kept in old @reports { at == @open_at or @reports.get(at) == kept }
 
   @reports[@open_at] = report
+}
+
+pub fn Binder.refuse_future_rechecks(edit self, today: Date) {
+  claim every spot: Spot {
+    if @open().survey.recheck(spot).date is some(date) { date <= today }
+  }
+
+  @reports[@open_at].survey.refuse_future_rechecks(today)
 }
 
 pub fn Binder.turn_to(edit self, index: Size) {

@@ -1,5 +1,7 @@
 // The reports, which are saved in the browser at every change.
+import locale
 import storage
+import time { Date }
 import extra/undo { History }
 import widgets/dialog
 import widgets/toasts
@@ -15,9 +17,8 @@ var history = History<Binder>.new(max_steps: 100)
 // The field that made the last change, if that was a keystroke. A run of those is undone as one.
 var last_typed_in: Text? = none
 
-// Undo would erase another tab's work, so that ends the history.
 live store =
-  storage.slot("gas-probe-reports", Binder(sample.report()), on.outside_change: forget_history())
+  storage.slot("gas-probe-reports", Binder(sample.report()), on.outside_change: take_up_saved())
 
 pub live binder = @store.value
 pub live report = @binder.open()
@@ -78,12 +79,27 @@ pub fn redo() {
   if @history.redo(edit restored) { save(restored, none) }
 }
 
-fn save(changed: Binder, typed_in: Text?) {
+pub fn today() -> Date {
+  now = Clock.now()
+  locale.local_date(now) else time.date(now)  // A browser that knows no zone goes by UTC.
+}
+
+// Every change comes through here, so a recheck that's dated ahead is refused however it got in.
+fn save(take changed: Binder, typed_in: Text?) {
+  changed.refuse_future_rechecks(today())
   @last_typed_in = typed_in
   @store.set(changed)
 }
 
-fn forget_history() {
+task start { take_up_saved() }
+
+// Undo would erase another tab's work, so that ends the history. What's saved may also be from an
+// older version of the page, which took any date for a recheck.
+fn take_up_saved() {
   @history.clear()
   end_typing()
+
+  var checked = copy @binder
+  checked.refuse_future_rechecks(today())
+  if checked != @binder { save(checked, none) }
 }

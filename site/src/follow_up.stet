@@ -35,7 +35,8 @@ fn FollowUp.is_still_high(self) -> Bool { @recheck.level is some(level) and leve
 // An action that was enough for 5.1% may not be for 51%, and "that day" may have become another,
 // even if its words cite nothing.
 fn FollowUp.is_outdated(self) -> Bool {
-  @written_for.is_empty() or @written_for.any(then => @has_other_numbers(then) or then.date != @cell.date)
+  @written_for.is_empty()
+    or @written_for.any(then => @has_other_numbers(then) or then.date != @cell.date)
 }
 
 fn FollowUp.has_other_numbers(self, then: Cell) -> Bool {

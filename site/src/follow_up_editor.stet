@@ -1,5 +1,4 @@
 // Where each high reading gets its action and its recheck.
-import locale
 import time { Date }
 import ./calendar
 import ./checked_input { CheckedInput }
@@ -46,9 +45,12 @@ view Answer(item: FollowUp) {
 }
 
 view RecheckFields(item: FollowUp) {
-  var today = locale.local_date(Clock.now())
+  var today = desk.today()
 
   cell = item.cell
+
+  // A refused date stays in the field to be corrected, and leaves it once it can be given again.
+  is_ahead = item.recheck.refused_date is some(refused) and refused > @today
 
   <div class="fields">
     <label>
@@ -56,7 +58,8 @@ view RecheckFields(item: FollowUp) {
       <input
         type="date"
         aria-label="Recheck date for {cell.label()}"
-        value={item.recheck.date}
+        value={if is_ahead { item.recheck.refused_date } else { item.recheck.date }}
+        on.focus={@today = desk.today()}
         on.change={set_date(cell.spot, value)}
       />
     </label>
@@ -71,19 +74,21 @@ view RecheckFields(item: FollowUp) {
       />
     </label>
   </div>
-  if item.recheck.date is some(date) {
-    if date < cell.date {
-      <p class="hint danger">"A recheck can’t come before {calendar.full_date(cell.date)}."</p>
-    } else if @today is some(now) and date > now {
-      <p class="hint warning">"That date hasn’t come yet."</p>
-    }
+  if item.recheck.date is some(date) and date < cell.date {
+    <p class="hint danger">"A recheck can’t come before {calendar.full_date(cell.date)}."</p>
+  } else if is_ahead {
+    <p class="hint danger">"That date hasn’t come yet."</p>
+  } else if item.recheck.refused_date is some(date) {
+    <p class="hint danger">
+      "{calendar.full_date(date)} hadn’t come when it was given. Give the date again."
+    </p>
   }
 }
 
 fn confirm_action(spot: Spot) { desk.change(report => report.confirm_action(spot)) }
 
 fn set_date(spot: Spot, date: Date?) {
-  recheck = Recheck { ..desk.survey.recheck(spot), date }
+  recheck = Recheck { ..desk.survey.recheck(spot), date, refused_date: none }
   desk.change(report => report.survey.record_recheck(spot, recheck))
 }
 

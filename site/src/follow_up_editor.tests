@@ -186,3 +186,15 @@ test "however a recheck gets its date, it counts just if that has come by her ow
   go_to(tab, "Follow-up")
   expect tab.is_visible("That date hasn’t come yet.") == (day > today)
 }
+
+test "a refused date doesn't count when its day comes, until it's given again" {
+  tab = open_finished_at("Follow-up")
+  enter(tab, date_field, "2027-01-09")
+  enter(tab, level_field, "0.4")
+  wait(24h)
+  tab.focus(date_field)
+  expect says_draft(tab) and tab.value(date_field) == ""
+  expect tab.is_visible("January 9, 2027 hadn’t come when it was given. Give the date again.")
+  enter(tab, date_field, "2027-01-09")
+  expect not says_draft(tab) and tab.count(css(".hint.danger")) == 0
+}

@@ -130,7 +130,9 @@ view FollowUpEntry(item: FollowUp) {
         <p class="awaiting">"Awaiting a recheck."</p>
       }
       if item.stage() == :outdated {
-        <p class="awaiting">"The reading, its limit or its date has changed since this was answered."</p>
+        <p class="awaiting">
+          "The reading, its limit or its date has changed since this was answered."
+        </p>
       }
     </div>
     <RecheckTrend item={item}/>

@@ -20,8 +20,9 @@ pub fn Cell.is_read(self) -> Bool { @reading is :measured(_) }
 
 pub fn Cell.label(self) -> Text { "{@probe}, {calendar.short_date(@date)}" }
 
-// A second reading after a high one. Its two halves are entered one at a time.
-pub data Recheck { date: Date? = none, level: Percent? = none }
+// A second reading after a high one. Its two halves are entered one at a time. A date that hadn't
+// come when it was given is kept as `refused_date`, only so that the editor can show it.
+pub data Recheck { date: Date? = none, level: Percent? = none, refused_date: Date? = none }
 
 pub type Refusal = outside_quarter(Quarter) | date_taken | name_taken
 
@@ -117,6 +118,25 @@ pub fn Survey.record(edit self, spot: Spot, reading: Reading) {
 pub fn Survey.recheck(self, spot: Spot) -> Recheck { @rechecks.get(spot) else Recheck {} }
 
 pub fn Survey.record_recheck(edit self, spot: Spot, recheck: Recheck) { @rechecks[spot] = recheck }
+
+pub fn Survey.refuse_future_rechecks(edit self, today: Date) {
+  claim every spot: Spot {
+    if @recheck(spot).date is some(date) { date <= today }
+  }
+
+  claim every spot: Spot {
+    was = (old self).recheck(spot)
+    if was.date is some(date) and date > today {
+      @recheck(spot).date is none and @recheck(spot).level == was.level
+    } else {
+      @recheck(spot) == was
+    }
+  }
+
+  for _, edit recheck in @rechecks {
+    if recheck.date is some(date) and date > today { recheck.refused_date = recheck.date.take() }
+  }
+}
 
 pub fn Survey.cell(self, probe: Probe, visit: Visit) -> Cell {
   spot = Spot { probe: probe.id, visit: visit.id }
