@@ -7,18 +7,18 @@ A report editor for landfill technicians. It ties sentences to the readings behi
     stet test           # runs the tests, some of them in Chromium
     stet release        # writes the site to site/dist
 
-## Questions for the owner
+## The owner's rules
 
-The brief doesn't settle these, and each can let a doubtful report go out as final.
+1. **Prose that's pasted from elsewhere is marked.** When one paste brings a sentence a citation together with other words, its card says "Pasted in", and only **Still true**, or taking the citation out, clears it. Typing, picking a citation, and pasting just a citation or just words add no such mark. Nor does this report's own text, which is any that's found, letter for letter, in one of its sentences or in one that was cut from it. The limit of that rule is that another report's text passes if this one has the same words, and this report's is marked if its source was reworded after the copy.
+2. **Highest, where highest and when highest lean on each over-limit reading that they cover.** The sentence is marked when such a reading goes over its limit or comes back within it, or its number or limit changes while it's over. The card names the reading. Its probe's name and its visit's date count only if it's the highest itself.
+3. **An answer needs It still applies when its reading's number, limit or visit date changes.** The editor says what it was written for. Putting that back removes the need, unless the action was reworded in between. Correcting a recheck needs no confirmation.
+4. **A recheck can't be dated later than today,** by this computer's clock and time zone. Such a date is refused even in a copy or an old save. The editor says why, and the reading awaits a recheck until a good date is given, even if the refused day has come by then.
+5. A recheck that's still high answers its reading, and the report says "still over the limit".
+6. Rechecks stay out of the quarter's figures.
+7. Any rewording clears a carried sentence that has no stale citation, and none that's still marked as pasted.
+8. A typed number or a broken citation is pointed out, and doesn't make a draft.
 
-1. **Does a recheck that's still high answer a reading?** Here it does, and the report says "still over the limit", since such a quarter still has to be filed. It could open a passage of its own.
-2. **Should rechecks count in the quarter's figures?** Here they don't, so a report can give 6.8% as the highest and print a recheck of 31%.
-3. **Does a recheck that's dated in the future count?** Here it does, with a warning in the editor. It could keep the report a draft.
-4. **Should an answer be confirmed again when its visit's date or its recheck is corrected?** Here only the sentences that cite those are marked, so "We notified the county that day" stands.
-5. **Does a sentence about the highest lean on every reading?** Here it leans only on those that are or become the highest. So "the buildings were fine" isn't marked when one goes over its own, lower limit, though a passage opens.
-6. **Should text that's pasted from another report be marked?** Here it counts as newly written, as a bare citation does. Only **Start next quarter** marks old prose.
-7. **Should any rewording clear a carried sentence?** Here one new letter does, unless a citation is stale. It could always need **Still true**.
-8. **Should a typed number or a broken citation make a draft?** Here the editor only points them out, and they print as typed.
+A report that was saved before these rules keeps its marks, and asks once about each sentence that cites a highest.
 
 ## Using it
 
@@ -44,7 +44,7 @@ The proofs are about the values that the page draws from. None covers what's dra
 | A reading | Itself |
 | A recheck | Its level, its date and the reading that it follows |
 | Highest, where highest, when highest, lowest | Each reading that ties for it, or if nothing was read, each unread one |
-| Highest, where highest, when highest | The number and the limit of each over-limit reading that it covers, as well. The card names each one that changed |
+| Highest, where highest, when highest | Each over-limit reading that it covers as well, but only its number and its limit |
 | Average | Each reading taken |
 | Readings over limit, readings missed | Each reading that it counts |
 | Readings taken, and the rest | Just what it prints |
@@ -56,7 +56,7 @@ Rereading is proved to touch one sentence, and to clear it unless it cites somet
 - Proved, of any one edit to a passage: a sentence that's kept, reworded, split or joined stays marked as long as it makes the stale citation. If the citation is taken out or broken, and no edited sentence still makes it, they remember it, and are marked when it's put back. A carried sentence stays marked while it has its old text. A sentence in new words also leans on the numbers that it was parsed with.
 - Only tested: finding the sentences and citations in the text, whole runs of keys (against a model), a mark's going along with what's cut or copied, a carried sentence that's respaced, split, or changed and typed back, brackets that later come to name something, and that an edit adds no needless mark.
 
-**Prose that's pasted from elsewhere is marked.** A sentence is marked "Pasted in" when one paste brings it a citation together with other words. Only **Still true**, or taking the citation out, clears that. The page can't see where text was copied, so it goes by one rule: what a paste brings to a sentence is this report's own if it's found, letter for letter, in one of the report's sentences or in one that was cut from it. The limit is that another report's text passes if this one has the same words, and this report's own text is marked if its source was reworded after the copy.
+**Prose that's pasted from elsewhere is marked.**
 - Proved: given what a paste brought to a sentence, it's marked if that has a citation and words and isn't found in the report, and gets no such mark if it lacks either. An edit to the sentence keeps the mark as long as it makes the citation, whatever the numbers become.
 - Only tested: finding what a paste brought to each sentence, that the report's own text moves with just the mark that it had, and that a second paste doesn't make text the report's own.
 
@@ -68,8 +68,8 @@ Rereading is proved to touch one sentence, and to clear it unless it cites somet
 
 **The report says Draft exactly while a marked sentence or an unanswered high reading remains.**
 - Proved: that's true of the function that decides it, which looks at the four sections, each probe's note, each high reading's action, and nothing else. A report that isn't a draft has an action for every high reading, and a recheck that's no earlier than its visit. Each of those actions was written or confirmed for its reading's present number, limit and date, and hasn't been reworded for any other since.
-- Proved: the check on rechecks takes away each date that's after the day that it's given, and no other.
-- Only tested: that this check is given her today, and runs at every change and as saved reports are opened, that the stamp follows the Draft function, that the report prints those same passages, and that blank text isn't an action.
+- Proved: given today's date, the check on rechecks takes away each later date, and no other.
+- Only tested: that the page finds her today, and runs that check on whatever it saves or opens. Also that the stamp follows the Draft function, that the report prints those same passages, and that blank text isn't an action.
 
 **Prose, tables and charts agree.** Each reading is kept once, and all three are drawn from it.
 - Proved: a citation's text gives its figure as it is now, digit for digit, and the tables' highest and average come from the same function. Points, bars and limits are to scale. In one chart a higher reading is always higher or longer, and passes its limit's line just when it's over the limit.
@@ -87,14 +87,13 @@ It's also proved that no change gives two probes one name or two visits one date
 
 ## Where the brief was silent
 
-- A recheck needs a number, and a date that's no earlier than its reading and no later than today, by this computer's clock and time zone. A later date is refused, even in a copy or an old save. The editor says why, and the reading awaits a recheck until a good date is given, even if the refused day has come by then.
+- A recheck needs a number, and a date no earlier than its reading.
 - The limits start at 5.0% at the boundary and 1.25% in buildings. A reading exactly at its limit isn't over it.
 - Editing a sentence doesn't clear a mark that a citation caused, unless the citation is taken out. Putting the number back as it was does, unless the sentence was reworded in between.
 - Brackets that are typed before their reading exists stay as words until the passage is next edited. Then they become a citation, and are marked.
 - If it's unclear which sentence an edit came from, the mark is kept. So if two sentences in a passage have the same words and one is marked, an edit there marks both. Sentences that were read with different numbers and then joined stay marked until they're reread.
 - A mark goes along with text by its words: a whole sentence, or a citation with two words on one side. If a paste of a citation and words would lose its mark, it's marked as pasted in.
 - A pasted citation that's taken out of its sentence and put back is marked again, as a stale one is, even if the whole sentence was typed over.
-- If an answered reading's number, limit or visit date changes, the answer needs **It still applies**, and the editor says what it was written for. Putting that back removes the need, unless the action was reworded in between. Correcting a recheck needs no confirmation.
 - If a reading is no longer high, its passage is hidden and kept.
 
 ## The code
