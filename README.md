@@ -15,7 +15,7 @@ A report editor for landfill technicians. It ties sentences to the readings behi
 4. **A recheck can't be dated later than today,** by this computer's clock and time zone. Such a date is refused even in a copy or an old save. The editor says why, and the reading awaits a recheck until a good date is given, even if the refused day has come by then.
 5. A recheck that's still high answers its reading, and the report says "still over the limit".
 6. Rechecks stay out of the quarter's figures.
-7. Any rewording clears a carried sentence that has no stale citation, and none that's still marked as pasted.
+7. Any rewording clears a carried sentence that has no stale citation.
 8. A typed number or a broken citation is pointed out, and doesn't make a draft.
 
 A report that was saved before these rules keeps its marks, and asks once about each sentence that cites a highest.
