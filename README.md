@@ -13,10 +13,19 @@ A report editor for landfill technicians. It ties sentences to the readings behi
 2. **Highest, where highest and when highest lean on each over-limit reading that they cover.** The sentence is marked when such a reading goes over its limit or comes back within it, or its number or limit changes while it's over. The card names the reading. Its probe's name and its visit's date count only if it's the highest itself.
 3. **An answer needs It still applies when its reading's number, limit or visit date changes.** The editor says what it was written for. Putting that back removes the need, unless the action was reworded in between. Correcting a recheck needs no confirmation.
 4. **A recheck can't be dated later than today,** by this computer's clock and time zone. Such a date is refused even in a copy or an old save. The editor says why, and the reading awaits a recheck until a good date is given, even if the refused day has come by then.
-5. A recheck that's still high answers its reading, and the report says "still over the limit".
-6. Rechecks stay out of the quarter's figures.
+5. **A high reading is answered when it has its action, and is closed or carried forward.** It's closed when its latest recheck with a number is within the limit, and a later visit doesn't close it. If that recheck is over, the editor says "Still over the limit" and offers **Carry forward**, which can be turned off again.
+6. **A recheck that's dated within the quarter counts toward highest, where highest and when highest,** for the quarter and for its probe, and they lean on it as on a reading. The probes' table and the summary's chart follow. Figures for one visit, the average, the lowest and the counts leave rechecks out. A hidden passage's rechecks are kept, and count nowhere.
 7. Any rewording clears a carried sentence that has no stale citation.
 8. A typed number or a broken citation is pointed out, and doesn't make a draft.
+9. **A high reading takes any number of rechecks, at most one for each date.** Each is a number, flooded or skipped, and counts only once it has that and a good date. Each can be cited, and `[GP-3, Nov 12, recheck]` gives the latest that has a number.
+10. **Start next quarter brings along every high reading that isn't closed,** with its rechecks. There it needs a new action, and must be closed or carried again, by the new report's limits. The old reading can't be edited there, makes no visit, and counts in no figure. A report that was already started gains only the passages that it lacks. The limit of that rule is that they're copies: a change in one report never alters the other, so a reading that's corrected or closed in the old report afterward stays as it was in the new one.
+11. **A pasted line that ends with "recheck"** goes to that probe's latest high reading on or before its date, counting carried ones, as the readings will stand after the paste. It replaces that reading's recheck of the same date, and never adds a visit or a probe. It may fall after the quarter, but a date with no year is in the report's year. If there's no such reading, or the date hasn't come, it's a bad line.
+
+These must always hold:
+
+- No high reading is dropped. In a Final report each is closed or says that it's carried forward, and Start next quarter brings along each that isn't closed.
+- No reading or recheck that the report prints for a day in its quarter is above its highest.
+- A flooded or skipped recheck never counts as zero, and never closes a reading.
 
 A report that was saved before these rules keeps its marks, and asks once about each sentence that cites a highest.
 
