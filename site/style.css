@@ -20,6 +20,8 @@
 }
 
 .hint { color: var(--muted-foreground); font-size: 0.8125rem; }
+.hint.warning { color: var(--warning); }
+.hint.danger { color: var(--over); }
 
 @page {
   margin: 18mm;
