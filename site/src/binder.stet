@@ -2,12 +2,11 @@
 import json { Json }
 import time { Date }
 import ./report { Report }
-import ./survey { Spot }
 
 pub type Binder { pub readonly reports: List<Report>, pub readonly open_at: Size = 0 }
   where open_at < reports.size
 
-pub Binder is Json
+pub Binder is Json { is_saved = true }
 
 pub fn Binder.new(take report: Report) -> Binder { Binder { reports: [report] } }
 
@@ -20,9 +19,7 @@ pub fn Binder.replace_open(edit self, take report: Report) {
 }
 
 pub fn Binder.refuse_future_rechecks(edit self, today: Date) {
-  claim every spot: Spot {
-    if @open().survey.recheck(spot).date is some(date) { date <= today }
-  }
+  claim @open().survey.has_no_recheck_after(today)
 
   @reports[@open_at].survey.refuse_future_rechecks(today)
 }

@@ -81,10 +81,11 @@ pub view ProbeTrend(probe: Probe) {
 }
 
 pub view RecheckTrend(item: FollowUp) {
-  if item.is_rechecked() and item.recheck.level is some(level) {
-    recheck = Point { label: "recheck", reading: :measured(level) }
-    <Trend title={item.cell.probe} points={[point(item.cell), recheck]} limit={item.cell.limit}/>
-  }
+  if item.rechecks.is_empty() { return }
+
+  points = ([item.cell] + item.rechecks).map(point)
+
+  <Trend title={item.cell.probe} points={points} limit={item.cell.limit}/>
 }
 
 // A bar for each probe's highest reading, all on one scale.

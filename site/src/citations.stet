@@ -77,8 +77,8 @@ pub fn Citation.fact(self, survey: Survey) -> Fact? {
     }
     :recheck(spot) => {
       cell = try survey.cell_at(spot)
-      recheck = survey.recheck(spot)
-      Fact { text: percent(try recheck.level), basis: [cell], date: recheck.date }
+      latest = try survey.latest_recheck(cell)
+      Fact { text: latest.reading.in_words(), basis: [cell], date: latest.date }
     }
     :figure(statistic, scope) => {
       if scope is :probe(id) and survey.probe(id) is none { return none }
@@ -95,12 +95,14 @@ pub fn Citation.fact(self, survey: Survey) -> Fact? {
   }
 }
 
+pub spec fn latest_at(spot: Spot, survey: Survey) -> Cell? {
+  survey.latest_recheck(try survey.cell_at(spot))
+}
+
 spec fn Citation.is_in(self, survey: Survey) -> Bool {
   match self {
     :reading(spot) => survey.has_probe(spot.probe) and survey.has_visit(spot.visit)
-    :recheck(spot) => survey.has_probe(spot.probe)
-      and survey.has_visit(spot.visit)
-      and survey.recheck(spot).level is not none
+    :recheck(spot) => latest_at(spot, survey) is not none
     :figure(_, :probe(id)) => survey.has_probe(id)
     :figure(_, :visit(id)) | :visit_date(id) => survey.has_visit(id)
     else => true
@@ -110,7 +112,7 @@ spec fn Citation.is_in(self, survey: Survey) -> Bool {
 spec fn Citation.prints(self, text: Str, survey: Survey) -> Bool {
   match self {
     :reading(spot) => text == survey.reading(spot).in_words()
-    :recheck(spot) => gives(text, survey.recheck(spot).level)
+    :recheck(spot) => latest_at(spot, survey) is some(latest) and gives(text, latest.reading.level())
     :figure(statistic, scope) => text == statistic.text(cells_in(survey, scope))
     :limit(:boundary) => gives(text, survey.limits.boundary)
     :limit(:building) => gives(text, survey.limits.building)

@@ -2,6 +2,8 @@
 import time { Date }
 import ./calendar { Quarter }
 import ./landfill { Probe }
+import ./methane { Percent }
+import ./rechecks { Recheck }
 import ./survey { Spot, Survey }
 
 pub fn day(month: Int, day_of_month: Int) -> Date {
@@ -9,6 +11,10 @@ pub fn day(month: Int, day_of_month: Int) -> Date {
 }
 
 pub fn spot(probe: Int, visit: Int) -> Spot { Spot { probe, visit } }
+
+pub fn recheck(id: Int, date: Date?, level: Percent) -> Recheck {
+  Recheck { id, date, reading: :measured(level) }
+}
 
 //          limit   Oct 5     Nov 9
 //   GP-1   5.0     1.0       4.0

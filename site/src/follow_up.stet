@@ -1,12 +1,12 @@
 // A high reading, and how far it has been answered.
 import ./calendar
 import ./methane { percent }
-import ./survey { Cell, Recheck }
+import ./survey { Cell }
 import ./wording
 
 // `written_for` has the reading as it stood when the action was first written, or last confirmed,
-// and at each rewording since.
-pub data FollowUp { cell: Cell, has_action: Bool, recheck: Recheck, written_for: List<Cell> }
+// and at each rewording since. `rechecks` has those that count, in date order.
+pub data FollowUp { cell: Cell, has_action: Bool, rechecks: List<Cell>, written_for: List<Cell> }
 
 pub table Stage    | label: Str {
   awaiting_both    | "Awaiting the action taken and a recheck"
@@ -26,11 +26,7 @@ table stage_of(has_action: Bool, is_rechecked: Bool, is_outdated: Bool) -> Stage
   true  | true  | false => :answered
 }
 
-pub fn FollowUp.is_rechecked(self) -> Bool {
-  @recheck.level is not none and @recheck.date is some(date) and date >= @cell.date
-}
-
-fn FollowUp.is_still_high(self) -> Bool { @recheck.level is some(level) and level > @cell.limit }
+pub fn FollowUp.is_rechecked(self) -> Bool { @rechecks.any(recheck => recheck.is_read()) }
 
 // An action that was enough for 5.1% may not be for 51%, and "that day" may have become another,
 // even if its words cite nothing.
@@ -60,9 +56,10 @@ pub fn FollowUp.finding(self) -> Text {
   "{@cell.probe} read {@cell.reading.in_words()} on {when}, over its limit of {percent(@cell.limit)}."
 }
 
-// What the recheck found, once there has been one.
-pub fn FollowUp.outcome(self) -> Text? {
-  if not @is_rechecked() { return none }
-  verdict = if @is_still_high() { "still over the limit" } else { "within the limit" }
-  "A recheck on {calendar.full_date(try @recheck.date)} read {percent(try @recheck.level)}, {verdict}."
+// What a recheck found.
+pub fn outcome(recheck: Cell) -> Text {
+  (when, found) = (calendar.full_date(recheck.date), recheck.reading.in_words())
+  if not recheck.is_read() { return "A recheck on {when} was {found}." }
+  verdict = if recheck.is_high() { "still over the limit" } else { "within the limit" }
+  "A recheck on {when} read {found}, {verdict}."
 }

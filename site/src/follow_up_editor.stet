@@ -6,7 +6,8 @@ import ./desk
 import ./follow_up { FollowUp }
 import ./methane
 import ./prose_editor { ProseField }
-import ./survey { Recheck, Spot }
+import ./rechecks { Recheck }
+import ./survey { Cell, Spot }
 
 pub view FollowUpEditor() {
   live follow_ups = desk.report.follow_ups()
@@ -34,7 +35,7 @@ view Answer(item: FollowUp) {
       label="Action taken for {cell.label()}"
       placeholder="What was done about it?"
     />
-    <RecheckFields item={item}/>
+    <RecheckFields cell={cell} recheck={desk.survey.rechecks_of(cell.spot).get(1)}/>
     if item.stage() == :outdated {
       <div class="row">
         if item.why_outdated() is some(reason) { <p class="hint warning">{reason}</p> }
@@ -44,13 +45,11 @@ view Answer(item: FollowUp) {
   </section>
 }
 
-view RecheckFields(item: FollowUp) {
+view RecheckFields(cell: Cell, recheck: Recheck) {
   var today = desk.today()
 
-  cell = item.cell
-
   // A refused date stays in the field to be corrected, and leaves it once it can be given again.
-  is_ahead = item.recheck.refused_date is some(refused) and refused > @today
+  is_ahead = recheck.refused_date is some(refused) and refused > @today
 
   <div class="fields">
     <label>
@@ -58,27 +57,26 @@ view RecheckFields(item: FollowUp) {
       <input
         type="date"
         aria-label="Recheck date for {cell.label()}"
-        value={if is_ahead { item.recheck.refused_date } else { item.recheck.date }}
+        value={if is_ahead { recheck.refused_date } else { recheck.date }}
         on.focus={@today = desk.today()}
-        on.change={set_date(cell.spot, value)}
+        on.change={set_date(cell.spot, recheck.id, value)}
       />
     </label>
     <label>
       "Recheck methane, %"
       <CheckedInput
-        inputmode="decimal"
         aria-label="Recheck methane for {cell.label()}"
-        saved={item.recheck.level.map(methane.digits) else ""}
-        complaint={level_complaint}
-        on.store={set_level(cell.spot, value)}
+        saved={recheck.reading.as_typed()}
+        complaint={reading_complaint}
+        on.store={set_reading(cell.spot, recheck.id, value)}
       />
     </label>
   </div>
-  if item.recheck.date is some(date) and date < cell.date {
+  if recheck.date is some(date) and date < cell.date {
     <p class="hint danger">"A recheck can’t come before {calendar.full_date(cell.date)}."</p>
   } else if is_ahead {
     <p class="hint danger">"That date hasn’t come yet."</p>
-  } else if item.recheck.refused_date is some(date) {
+  } else if recheck.refused_date is some(date) {
     <p class="hint danger">
       "{calendar.full_date(date)} hadn’t come when it was given. Give the date again."
     </p>
@@ -87,16 +85,17 @@ view RecheckFields(item: FollowUp) {
 
 fn confirm_action(spot: Spot) { desk.change(report => report.confirm_action(spot)) }
 
-fn set_date(spot: Spot, date: Date?) {
-  recheck = Recheck { ..desk.survey.recheck(spot), date, refused_date: none }
+fn set_date(spot: Spot, id: Int, date: Date?) {
+  recheck = Recheck { ..desk.survey.rechecks_of(spot).get(id), date, refused_date: none }
   desk.change(report => report.survey.record_recheck(spot, recheck))
 }
 
-fn set_level(spot: Spot, typed: Str) {
-  recheck = Recheck { ..desk.survey.recheck(spot), level: methane.parse_percent(typed) }
+fn set_reading(spot: Spot, id: Int, typed: Str) {
+  reading = methane.parse_reading(typed) else panic("the field has checked it")
+  recheck = Recheck { ..desk.survey.rechecks_of(spot).get(id), reading }
   desk.change(report => report.survey.record_recheck(spot, recheck), typed_in: "recheck")
 }
 
-fn level_complaint(typed: Str) -> Text? {
-  if typed.is_blank() { none } else { methane.percent_complaint(typed, "A recheck") }
+fn reading_complaint(typed: Str) -> Text? {
+  if methane.parse_reading(typed) is none { methane.complaint(typed) } else { none }
 }

@@ -44,15 +44,24 @@ test "taking away any part of an answer makes the report a draft again" {
   expect says_draft(tab) and tab.texts(css(".remaining")) == ["One high reading to answer"]
 }
 
-test "a recheck can't be flooded or come first, and one in the future is pointed out" {
+test "a recheck can't be just any word or come first, and one in the future is pointed out" {
   tab = open_final()
-  enter(tab, level_field, "flooded")
+  enter(tab, level_field, "high")
   expect tab.value(level_field) == "1.25"
   enter(tab, date_field, "2026-12-09")
   expect says_draft(tab) and last_passage(tab)[2] == "Awaiting a recheck."
   expect tab.is_visible("A recheck can’t come before December 10, 2026.")
   enter(tab, date_field, "2062-12-11")
   expect tab.is_visible("That date hasn’t come yet.")
+}
+
+test "a flooded or skipped recheck is printed as unread, and answers nothing" {
+  tab = open_final()
+  reason = each("flooded", "skipped")
+  enter(tab, level_field, reason)
+  expect last_passage(tab)[2..]
+    == ["A recheck on December 11, 2026 was unread ({reason}).", "Awaiting a recheck."]
+  expect tab.texts(css("#report-follow_up .value")) == ["6.8", "3.1", "1.4"] and says_draft(tab)
 }
 
 test "a reading over the limit opens a passage, and one at the limit doesn't" {

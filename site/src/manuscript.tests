@@ -1,6 +1,6 @@
 import ./fixtures { day, small_survey, spot }
 import ./landfill { Probe }
-import ./survey { Recheck, Visit }
+import ./survey { Visit }
 import ./vocabulary
 
 const summary = Place.section(:summary)
@@ -249,7 +249,8 @@ test "nor do any that come to name something, whichever edit ties them" {
   var desk = corrected(), later = copy desk.survey
   _ = later.add_visit(day(12, 7))
   later.update_probe(Probe { id: 2, name: "GP-9" })
-  later.record_recheck(spot(1, 2), Recheck { level: 3 })
+  later.record(spot(1, 2), :measured(6))
+  later.record_recheck(spot(1, 2), fixtures.recheck(1, day(11, 10), 3))
   names = vocabulary.catalog(later).map(it => vocabulary.name_of(it, later))
   at_first = vocabulary.catalog(desk.survey).map(it => vocabulary.name_of(it, desk.survey))
   text = "We saw [{each(names.filter(name => not at_first.has(name)))}]."

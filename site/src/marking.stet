@@ -69,7 +69,7 @@ pub proof fn the_highest_hides_no_high_reading(
 spec fn day_of(citation: Citation, survey: Survey) -> Date? {
   match citation {
     :reading(spot) => survey.visit(spot.visit)?.date
-    :recheck(spot) => survey.recheck(spot).date
+    :recheck(spot) => citations.latest_at(spot, survey)?.date
     :figure(_, :visit(id)) => survey.visit(id)?.date
     else => none
   }

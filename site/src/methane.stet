@@ -90,8 +90,7 @@ pub fn complaint(typed: Str) -> Text {
   "“{typed.trim()}” isn’t a reading. Give 0 to 100 with up to two decimals, or flooded or skipped."
 }
 
-// `subject` is what the number is for, as in "A limit".
-pub fn percent_complaint(typed: Str, subject: Text) -> Text? {
+pub fn limit_complaint(typed: Str) -> Text? {
   if parse_percent(typed) is not none { return none }
-  "{subject} has to be a number from 0 to 100, with up to two decimals."
+  "A limit has to be a number from 0 to 100, with up to two decimals."
 }

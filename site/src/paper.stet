@@ -124,11 +124,8 @@ view FollowUpEntry(item: FollowUp) {
       <p class="finding">{item.finding()}</p>
       <Prose place={:action(item.cell.spot)}/>
       if not item.has_action { <p class="awaiting">"Awaiting the action taken."</p> }
-      if item.outcome() is some(outcome) {
-        <p class="outcome">{outcome}</p>
-      } else {
-        <p class="awaiting">"Awaiting a recheck."</p>
-      }
+      for recheck in item.rechecks { <p class="outcome">{follow_up.outcome(recheck)}</p> }
+      if not item.is_rechecked() { <p class="awaiting">"Awaiting a recheck."</p> }
       if item.stage() == :outdated {
         <p class="awaiting">
           "The reading, its limit or its date has changed since this was answered."

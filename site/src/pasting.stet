@@ -87,7 +87,7 @@ pub fn label_block(text: Str, corner: Spot, survey: Survey) -> Text? {
 spec fn keeps_the_rest(after: Survey, before: Survey) -> Bool {
   after.limits == before.limits
     and (every probe in before.probes { after.probes.has(probe) })
-    and (every spot: Spot { after.recheck(spot) == before.recheck(spot) })
+    and (every spot: Spot { after.rechecks_of(spot) == before.rechecks_of(spot) })
 }
 
 spec fn holds(survey: Survey, entry: Entry) -> Bool {

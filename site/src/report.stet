@@ -20,7 +20,8 @@ pub type Report {
   rewordings_for: Map<Spot, List<Cell>> = Map(),
 }
 
-pub Report is Json
+// A downloaded copy is kept for years, so it has to be upgraded as a save is.
+pub Report is Json { is_saved = true }
 
 // A sentence that needs rereading, and where it is.
 pub data Mark { place: Place, index: Size, sentence: Sentence }
@@ -50,7 +51,7 @@ pub fn Report.for_next_quarter(self) -> Report? {
   claim if result is some(next) {
     every spot: Spot {
       next.survey.reading(spot) == :unread(:missing)
-        and next.survey.recheck(spot).level is none
+        and next.survey.rechecks_of(spot).all.is_empty()
         and not next.prose.is_written(:action(spot))
     }
   }
@@ -88,15 +89,12 @@ pub fn Report.is_draft(self) -> Bool {
 }
 
 spec fn Report.answers(self, cell: Cell) -> Bool {
-  recheck = @survey.recheck(cell.spot)
   @prose.is_written(:action(cell.spot))
     and @written_for(cell.spot).size > 0
     and (every then in @written_for(cell.spot) {
       then.reading == cell.reading and then.limit == cell.limit and then.date == cell.date
     })
-    and recheck.level is not none
-    and recheck.date is some(date)
-    and not (date < cell.date)
+    and @survey.latest_recheck(cell) is not none
 }
 
 // The harm to rule out is a final report that passes over a dangerous reading.
@@ -107,11 +105,10 @@ pub proof fn a_final_report_hides_no_high_reading(report: Report) {
       spot = Spot { probe: probe.id, visit: visit.id }
       if report.survey.reading(spot) is :measured(level)
           and level > report.survey.limits.of(probe.zone) {
-        recheck = report.survey.recheck(spot)
         report.prose.is_written(:action(spot))
-          and recheck.level is not none
-          and recheck.date is some(date)
-          and date >= visit.date
+          and any recheck in report.survey.rechecks_of(spot).all {
+            recheck.reading is :measured(_) and recheck.date is some(date) and date >= visit.date
+          }
       }
     }
   }
@@ -196,7 +193,7 @@ pub fn Report.follow_ups(self) -> List<FollowUp> {
     @survey.cells().filter(cell => cell.reading is :measured(level) and level > cell.limit)
   claim result.map(follow_up => follow_up.cell) == high
   claim every follow_up in result {
-    follow_up.recheck == @survey.recheck(follow_up.cell.spot)
+    follow_up.rechecks == @survey.recheck_cells(follow_up.cell)
       and follow_up.has_action == @prose.is_written(:action(follow_up.cell.spot))
   }
 
@@ -209,7 +206,7 @@ fn Report.follow_up(self, cell: Cell) -> FollowUp {
   FollowUp {
     cell,
     has_action: @prose.is_written(:action(cell.spot)),
-    recheck: @survey.recheck(cell.spot),
+    rechecks: @survey.recheck_cells(cell),
     written_for: @written_for(cell.spot),
   }
 }

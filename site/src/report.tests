@@ -1,7 +1,8 @@
 import time
-import ./fixtures { day, small_survey, spot }
+import ./fixtures { day, recheck, small_survey, spot }
 import ./follow_up { Stage }
-import ./survey { Recheck, Visit }
+import ./rechecks { Recheck }
+import ./survey { Visit }
 import ./methane
 
 const high = Spot { probe: 1, visit: 2 }
@@ -16,7 +17,7 @@ fn with_high_reading() -> Report {
 fn answered() -> Report {
   var report = with_high_reading()
   report.write(:action(high), "We opened the well.")
-  report.survey.record_recheck(high, Recheck { date: day(11, 9), level: 0 })
+  report.survey.record_recheck(high, recheck(1, day(11, 9), 0))
   report
 }
 
@@ -28,9 +29,9 @@ test "a high reading needs words, and a whole recheck that doesn't come before i
   expect stages(report) == [:awaiting_both]
   report.write(:action(high), "We opened the well.")
   partial = each(
-    Recheck { date: day(11, 12) },
-    Recheck { level: 2 },
-    Recheck { date: day(11, 8), level: 2 },
+    Recheck { id: 1, date: day(11, 12), reading: :unread(each(methane.Reason.all)) },
+    recheck(1, none, 2),
+    recheck(1, day(11, 8), 2),
   )
   report.survey.record_recheck(high, partial)
   expect stages(report) == [:awaiting_recheck] and report.is_draft()
@@ -59,7 +60,7 @@ test "an action that's no longer printed doesn't keep the report a draft, and is
   expect stages(report).is_empty() and not report.is_draft()
   report.survey.record(high, :measured(6))
   expect stages(report) == [:answered] and not report.is_draft()
-  report.survey.record_recheck(high, Recheck { date: day(11, 9), level: 4 })
+  report.survey.record_recheck(high, recheck(1, day(11, 9), 4))
   expect report.marks().size == 1
 }
 
@@ -134,7 +135,7 @@ type AnswerStep = flip_number | flip_limit | flip_date | flip_recheck | reword |
 test "an answer stands just while its words were all written for the reading as it is" (
   steps: List<AnswerStep>,
 ) {
-  var report = answered(), number = 6, limit = 5, date = 9, recheck = 0
+  var report = answered(), number = 6, limit = 5, date = 9, delay = 0
   var text = "We opened the well."
   var written_for: List<(Int, Int, Int)> = [(number, limit, date)]
 
@@ -143,7 +144,7 @@ test "an answer stands just while its words were all written for the reading as 
       :flip_number => number = 13 - number
       :flip_limit => limit = 9 - limit
       :flip_date => date = 17 - date
-      :flip_recheck => recheck = 1 - recheck
+      :flip_recheck => delay = 1 - delay
       :reword => {
         text = "And {text}"
         report.write(:action(high), text)
@@ -158,10 +159,7 @@ test "an answer stands just while its words were all written for the reading as 
     report.survey.record(high, :measured(methane.Percent.units(number * 100)))
     report.survey.limits.boundary = methane.Percent.units(limit * 100)
     report.survey.update_visit(Visit { id: 2, date: day(11, date) })
-    report.survey.record_recheck(high, Recheck {
-      date: day(11, 9 + recheck),
-      level: methane.Percent.units(recheck),
-    })
+    report.survey.record_recheck(high, recheck(1, day(11, 9 + delay), methane.Percent.units(delay)))
 
     expect report.is_draft() == written_for.any(it => it != (number, limit, date))
   }

@@ -4,8 +4,9 @@ import time { Date }
 import ./calendar { Quarter }
 import ./landfill { Letterhead, Probe, Zone }
 import ./methane
+import ./rechecks { Recheck }
 import ./report { Report }
-import ./survey { Recheck, Spot, Survey, Visit }
+import ./survey { Spot, Survey, Visit }
 
 data SampleProbe { name: Text, location: Text, readings: Text, zone: Zone = :boundary }
 
@@ -55,7 +56,7 @@ fn build() -> Report {
   write_prose(edit made)
 
   answered = Spot { probe: 3, visit: 2 }
-  made.survey.record_recheck(answered, Recheck { date: day(11, 19), level: 3.1 })
+  made.survey.record_recheck(answered, Recheck { id: 1, date: day(11, 19), reading: :measured(3.1) })
   made.write(
     :action(answered),
     "We notified the county that day, and raised the vacuum on extraction wells 7 and 8.",

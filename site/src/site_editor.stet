@@ -47,7 +47,7 @@ pub view SiteEditor() {
           <CheckedInput
             inputmode="decimal"
             saved={methane.digits(desk.survey.limits.of(zone))}
-            complaint={methane.percent_complaint(_, "A limit")}
+            complaint={methane.limit_complaint}
             on.store={set_limit(zone, value)}
           />
         </label>

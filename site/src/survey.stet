@@ -5,11 +5,13 @@ import time { Date }
 import ./calendar { Quarter }
 import ./landfill { Limits, Probe, ProbeName, name_key }
 import ./methane { Percent, Reading }
+import ./rechecks { Recheck, Rechecks }
 
 pub data Visit { key id: Int, date: Date, conditions: Text = "" }
 
-// Where a reading belongs, by the ids of its probe and its visit.
-pub data Spot { probe: Int, visit: Int }
+// Where a reading belongs, by the ids of its probe and its visit. A recheck has the spot of the
+// reading that it follows, and its own id.
+pub data Spot { probe: Int, visit: Int, recheck: Int? = none }
 
 // A reading, with all that a sentence about it might rely on.
 pub data Cell { key spot: Spot, probe: Text, date: Date, reading: Reading, limit: Percent }
@@ -20,17 +22,21 @@ pub fn Cell.is_read(self) -> Bool { @reading is :measured(_) }
 
 pub fn Cell.label(self) -> Text { "{@probe}, {calendar.short_date(@date)}" }
 
-// A second reading after a high one. Its two halves are entered one at a time. A date that hadn't
-// come when it was given is kept as `refused_date`, only so that the editor can show it.
-pub data Recheck { date: Date? = none, level: Percent? = none, refused_date: Date? = none }
+// The cell of one of this reading's rechecks, if that counts.
+fn Cell.rechecked(self, recheck: Recheck) -> Cell? {
+  date = try recheck.date
+  if not @is_high() or date < @date or recheck.reading == :unread(:missing) { return none }
+  Cell { ..self, spot: Spot { ..@spot, recheck: recheck.id }, date, reading: recheck.reading }
+}
 
-pub type Refusal = outside_quarter(Quarter) | date_taken | name_taken
+pub type Refusal = outside_quarter(Quarter) | date_taken | name_taken | recheck_date_taken
 
 pub fn Refusal.message(self) -> Text {
   match self {
     :outside_quarter(quarter) => "This report covers {quarter.span()}."
     :date_taken => "There is already a visit on that date."
     :name_taken => "Another probe has that name."
+    :recheck_date_taken => "There is already a recheck on that date."
   }
 }
 
@@ -40,7 +46,7 @@ pub type Survey {
   pub readonly probes: List<Probe> = [],
   pub readonly visits: List<Visit> = [],
   readings: Map<Spot, Reading> = Map(),
-  rechecks: Map<Spot, Recheck> = Map(),
+  rechecks: Map<Spot, Rechecks> = Map(),
   next_probe_id: Int = 1,
 }
   claim every visit in @visits { @quarter.has(visit.date) }
@@ -115,27 +121,65 @@ pub fn Survey.record(edit self, spot: Spot, reading: Reading) {
   if reading == :unread(:missing) { @readings.swap_remove(spot) } else { @readings[spot] = reading }
 }
 
-pub fn Survey.recheck(self, spot: Spot) -> Recheck { @rechecks.get(spot) else Recheck {} }
+pub fn Survey.rechecks_of(self, spot: Spot) -> Rechecks { @rechecks.get(spot) else Rechecks() }
 
-pub fn Survey.record_recheck(edit self, spot: Spot, recheck: Recheck) { @rechecks[spot] = recheck }
+pub fn Survey.record_recheck(edit self, spot: Spot, recheck: Recheck) {
+  var changed = @rechecks_of(spot)
+  if not changed.put(recheck) { fail Refusal.recheck_date_taken }
+  @rechecks[spot] = changed
+}
 
 pub fn Survey.refuse_future_rechecks(edit self, today: Date) {
+  claim @has_no_recheck_after(today)
   claim every spot: Spot {
-    if @recheck(spot).date is some(date) { date <= today }
+    @rechecks_of(spot).are_checked((old self).rechecks_of(spot), today)
   }
 
-  claim every spot: Spot {
-    was = (old self).recheck(spot)
-    if was.date is some(date) and date > today {
-      @recheck(spot).date is none and @recheck(spot).level == was.level
-    } else {
-      @recheck(spot) == was
+  for _, edit entered in @rechecks { entered.refuse_dates_after(today) }
+}
+
+pub spec fn Survey.has_no_recheck_after(self, today: Date) -> Bool {
+  every spot: Spot {
+    every recheck in @rechecks_of(spot).all {
+      if recheck.date is some(date) { date <= today }
     }
   }
+}
 
-  for _, edit recheck in @rechecks {
-    if recheck.date is some(date) and date > today { recheck.refused_date = recheck.date.take() }
+// A reading's rechecks that count, in date order.
+pub fn Survey.recheck_cells(self, cell: Cell) -> List<Cell> {
+  claim every found: Cell { result.has(found) == @is_recheck_of(found, cell) }
+  claim every j in 0..result.size {
+    every i in 0..j { result[i].date < result[j].date }
   }
+
+  @rechecks_of(cell.spot).all.filter_map(it => cell.rechecked(it)).sorted_by(it => it.date)
+}
+
+// A recheck counts while its reading is high, once it has been filled in and is no earlier.
+pub spec fn Survey.is_recheck_of(self, found: Cell, cell: Cell) -> Bool {
+  was_entered = any recheck in @rechecks_of(cell.spot).all {
+    found.spot == Spot { ..cell.spot, recheck: recheck.id }
+      and recheck.date == found.date
+      and recheck.reading == found.reading
+  }
+
+  was_entered
+    and cell.is_high()
+    and found.reading != :unread(:missing)
+    and found.date >= cell.date
+    and found.probe == cell.probe
+    and found.limit == cell.limit
+}
+
+// The latest of them that has a number.
+pub fn Survey.latest_recheck(self, cell: Cell) -> Cell? {
+  claim if result is some(latest) { @is_recheck_of(latest, cell) and latest.is_read() }
+  claim every other in @recheck_cells(cell) {
+    if other.is_read() { result is some(latest) and other.date <= latest.date }
+  }
+
+  @recheck_cells(cell).last_where(recheck => recheck.is_read())
 }
 
 pub fn Survey.cell(self, probe: Probe, visit: Visit) -> Cell {
@@ -260,7 +304,7 @@ pub fn Survey.remove_visit(edit self, id: Int) {
   // The next visit to be added takes this id, and mustn't take these along with it.
   claim every spot: Spot {
     if spot.visit == id {
-      @reading(spot) == :unread(:missing) and @recheck(spot) == Recheck {}
+      @reading(spot) == :unread(:missing) and @rechecks_of(spot).all.is_empty()
     }
   }
 

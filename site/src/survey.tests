@@ -1,4 +1,4 @@
-import ./fixtures { day, small_survey, spot }
+import ./fixtures { day, recheck, small_survey, spot }
 
 test "every probe has a cell at every visit" {
   expect small_survey().cells().map(cell => "{cell.label()}: {cell.reading.in_words()}") == [
@@ -35,4 +35,23 @@ test "a new visit doesn't inherit the readings of one that was removed" {
   survey.remove_visit(1)
   expect survey.add_visit(day(12, 1)) == 1
   expect survey.reading(spot(1, 1)) == :unread(:missing)
+}
+
+test "a high reading's rechecks go by date, one to a day, and count only while it's high" {
+  var survey = small_survey()
+  survey.record(spot(1, 2), :measured(6))
+  survey.record_recheck(spot(1, 2), recheck(1, day(11, 20), 2))
+  survey.record_recheck(spot(1, 2), Recheck { id: 2, date: day(12, 1), reading: :unread(:flooded) })
+  survey.record_recheck(spot(1, 2), recheck(3, day(11, 9), 7))
+  survey.record_recheck(spot(1, 2), recheck(4, day(11, 8), 9))
+  expect survey.record_recheck(
+    spot(1, 2),
+    recheck(each(3, 5), day(11, 20), 1),
+  ) fails :recheck_date_taken
+
+  high = survey.cells()[3]
+  expect survey.recheck_cells(high).map(it => it.reading.as_typed()) == ["7.0", "2.0", "flooded"]
+  expect survey.latest_recheck(high)?.date == day(11, 20)
+  survey.limits.boundary = 6
+  expect survey.recheck_cells(survey.cells()[3]).is_empty()
 }

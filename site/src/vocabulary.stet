@@ -36,7 +36,7 @@ pub fn catalog(survey: Survey) -> List<Citation> {
   for visit in survey.visits { all.push(:visit_date(visit.id)) }
   for cell in survey.cells() {
     all.push(:reading(cell.spot))
-    if survey.recheck(cell.spot).level is not none { all.push(:recheck(cell.spot)) }
+    if survey.latest_recheck(cell) is not none { all.push(:recheck(cell.spot)) }
   }
 
   for statistic in Statistic.all {
