@@ -1,6 +1,6 @@
 import clock { FakeClock }
 import test_tabs { BrowserTab, css, open_tab, wait }
-import ./steps { choose, enter, go_to, open_finished_at, reread_all, says_draft }
+import ./steps { choose, enter, go_to, last_passage, open_finished_at, reread_all, says_draft }
 
 // It's 09:00 UTC on January 8, 2027.
 with Clock = FakeClock { ms: 1_799_398_800_000 }, test_tabs
@@ -8,10 +8,6 @@ with Clock = FakeClock { ms: 1_799_398_800_000 }, test_tabs
 const action_field = "Action taken for SH-1, Dec 10"
 const date_field = "Recheck date for SH-1, Dec 10"
 const level_field = "Recheck methane for SH-1, Dec 10"
-
-fn last_passage(tab: BrowserTab) -> List<Text> {
-  tab.texts(css("#report-follow_up .entry:last-child p"))
-}
 
 fn open_final() -> BrowserTab {
   tab = open_tab("/")

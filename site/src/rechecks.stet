@@ -12,6 +12,8 @@ pub data Recheck {
   refused_date: Date? = none,
 }
 
+pub fn Recheck.is_blank(self) -> Bool { self == Recheck { id: @id } }
+
 // An id is never used again, or a citation of a removed recheck would move to the next one.
 pub type Rechecks { pub readonly all: List<Recheck> = [], pub readonly next_id: Int = 1 }
   claim every recheck in @all { recheck.id < @next_id }
@@ -37,11 +39,6 @@ pub OnlyRecheck is Json
 
 pub fn Rechecks.new() -> Rechecks { Rechecks {} }
 
-// The recheck with this id, which is blank until it has been put in.
-pub fn Rechecks.get(self, id: Int) -> Recheck {
-  @all.first_where(recheck => recheck.id == id) else Recheck { id }
-}
-
 // Whether another recheck has this one's date.
 pub fn Rechecks.clash_with(self, recheck: Recheck) -> Bool {
   recheck.date is not none
@@ -62,6 +59,12 @@ pub fn Rechecks.put(edit self, recheck: Recheck) -> Bool {
   }
 
   true
+}
+
+pub fn Rechecks.remove(edit self, id: Int) {
+  claim every other: Recheck { @all.has(other) == ((old @all).has(other) and other.id != id) }
+
+  @all.retain(recheck => recheck.id != id)
 }
 
 pub fn Rechecks.refuse_dates_after(edit self, today: Date) {

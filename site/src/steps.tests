@@ -62,3 +62,15 @@ pub fn open_finished_at(part: Str, zone: Str = "UTC") -> BrowserTab {
   go_to(tab, part)
   tab
 }
+
+pub fn last_passage(tab: BrowserTab) -> List<Text> {
+  tab.texts(css("#report-follow_up .entry:last-child p"))
+}
+
+// `row` is where it comes among that reading's rechecks, from 2 on.
+pub fn add_recheck(tab: BrowserTab, high: Str, row: Int, date: Str, reading: Str) {
+  tab.click("Add a recheck for {high}")
+  expect tab.is_focused("Recheck {row} date for {high}")
+  enter(tab, "Recheck {row} date for {high}", date)
+  enter(tab, "Recheck {row} methane for {high}", reading)
+}

@@ -129,6 +129,10 @@ pub fn Survey.record_recheck(edit self, spot: Spot, recheck: Recheck) {
   @rechecks[spot] = changed
 }
 
+pub fn Survey.remove_recheck(edit self, spot: Spot, id: Int) {
+  if edit @rechecks.get(spot) is some(entered) { entered.remove(id) }
+}
+
 pub fn Survey.refuse_future_rechecks(edit self, today: Date) {
   claim @has_no_recheck_after(today)
   claim every spot: Spot {

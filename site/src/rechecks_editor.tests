@@ -1,0 +1,68 @@
+import clock { FakeClock }
+import test_tabs { BrowserTab, css }
+import ./steps { add_recheck, enter, last_passage, open_finished_at, says_draft }
+
+// It's 09:00 UTC on January 8, 2027.
+with Clock = FakeClock { ms: 1_799_398_800_000 }, test_tabs
+
+const high = "SH-1, Dec 10"
+
+fn open_with_three() -> BrowserTab {
+  tab = open_finished_at("Follow-up")
+  enter(tab, "Recheck methane for {high}", "2.0")
+  add_recheck(tab, high, 2, "2026-12-18", "0.4")
+  add_recheck(tab, high, 3, "2026-12-14", "f")
+  tab
+}
+
+const three: List<Text> = [
+  "A recheck on December 11, 2026 read 2.0%, still over the limit.",
+  "A recheck on December 14, 2026 was unread (flooded).",
+  "A recheck on December 18, 2026 read 0.4%, within the limit.",
+]
+
+test "several rechecks are printed and charted in date order" {
+  tab = open_with_three()
+  expect last_passage(tab)[2..] == three
+  chart = "#report-follow_up .entry:last-child"
+  expect tab.texts(css("{chart} g text"))
+    == ["1.4", "Dec 10", "2.0", "Dec 11", "unread", "Dec 14", "0.4", "Dec 18"]
+  expect tab.count(css("{chart} circle")) == 3
+}
+
+test "a second recheck on one date is refused, and the editor says why" {
+  tab = open_with_three()
+  add_recheck(tab, high, 4, "2026-12-18", "0.1")
+  expect tab.is_visible("There is already a recheck on December 18, 2026.")
+  expect last_passage(tab)[2..] == three and tab.value("Recheck 4 date for {high}") == ""
+  enter(tab, "Recheck 4 date for {high}", "2026-12-19")
+  expect last_passage(tab).size == 6 and tab.count(css(".hint.danger")) == 0
+}
+
+test "a date can be typed through a taken one, and goes back as it was if it's left there" {
+  tab = open_with_three()
+  field = "Recheck 3 date for {high}"
+  for date in ["2026-12-01", "2026-12-18"] { enter(tab, field, date) }
+  expect tab.value(field) == "2026-12-18" and last_passage(tab)[2..] == three
+  tab.focus("Recheck 3 methane for {high}")
+  expect tab.value(field) == "2026-12-14"
+}
+
+test "removing a recheck takes just that one, and leaves a blank row after the last" {
+  tab = open_with_three()
+  tab.click("Remove recheck for {high}")
+  expect last_passage(tab)[2..] == three[1..]
+  expect tab.value("Recheck methane for {high}") == "0.4"
+  tab.click("Remove recheck 2 for {high}")
+  tab.click("Remove recheck for {high}")
+  expect last_passage(tab)[2..] == ["Awaiting a recheck."] and says_draft(tab)
+  expect tab.value("Recheck date for {high}") == "" and tab.is_disabled("Add a recheck for {high}")
+}
+
+test "half a recheck isn't printed, and the editor says so" {
+  tab = open_finished_at("Follow-up")
+  (date, reading) = each(("2026-12-18", ""), ("", "30"))
+  add_recheck(tab, high, 2, date, reading)
+  expect tab.is_visible("This recheck won’t count until it has a date and a reading.")
+  expect last_passage(tab).size == 3 and not says_draft(tab)
+}
