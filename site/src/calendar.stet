@@ -32,6 +32,8 @@ pub fn Quarter.span(self) -> Text {
 
 pub fn short_date(date: Date) -> Text { "{months[date.month - 1].first_bytes(3)} {date.day}" }
 
+pub fn short_date_with_year(date: Date) -> Text { "{short_date(date)}, {date.year}" }
+
 pub fn long_date(date: Date) -> Text { "{months[date.month - 1]} {date.day}" }
 
 pub fn full_date(date: Date) -> Text { "{long_date(date)}, {date.year}" }

@@ -76,9 +76,9 @@ pub fn Citation.fact(self, survey: Survey) -> Fact? {
       Fact { text: cell.reading.in_words(), basis: [cell] }
     }
     :recheck(spot) => {
-      cell = try survey.cell_at(spot)
-      latest = try survey.latest_recheck(cell)
-      Fact { text: latest.reading.in_words(), basis: [cell], date: latest.date }
+      cell = try survey.cell_at(spot.followed())
+      recheck = try survey.recheck_at(spot)
+      Fact { text: recheck.reading.in_words(), basis: [cell], date: recheck.date }
     }
     :figure(statistic, scope) => {
       if scope is :probe(id) and survey.probe(id) is none { return none }
@@ -95,14 +95,10 @@ pub fn Citation.fact(self, survey: Survey) -> Fact? {
   }
 }
 
-pub spec fn latest_at(spot: Spot, survey: Survey) -> Cell? {
-  survey.latest_recheck(try survey.cell_at(spot))
-}
-
 spec fn Citation.is_in(self, survey: Survey) -> Bool {
   match self {
-    :reading(spot) => survey.has_probe(spot.probe) and survey.has_visit(spot.visit)
-    :recheck(spot) => latest_at(spot, survey) is not none
+    :reading(spot) => survey.has_reading_at(spot)
+    :recheck(spot) => survey.recheck_at(spot) is not none
     :figure(_, :probe(id)) => survey.has_probe(id)
     :figure(_, :visit(id)) | :visit_date(id) => survey.has_visit(id)
     else => true
@@ -112,7 +108,7 @@ spec fn Citation.is_in(self, survey: Survey) -> Bool {
 spec fn Citation.prints(self, text: Str, survey: Survey) -> Bool {
   match self {
     :reading(spot) => text == survey.reading(spot).in_words()
-    :recheck(spot) => latest_at(spot, survey) is some(latest) and gives(text, latest.reading.level())
+    :recheck(spot) => survey.recheck_at(spot) is some(it) and text == it.reading.in_words()
     :figure(statistic, scope) => text == statistic.text(cells_in(survey, scope))
     :limit(:boundary) => gives(text, survey.limits.boundary)
     :limit(:building) => gives(text, survey.limits.building)

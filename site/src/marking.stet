@@ -28,7 +28,7 @@ pub proof fn a_reading_leans_on_itself(spot: Spot, survey: Survey) {
 // "It was back under the limit" depends on the reading that was rechecked, and on its limit.
 pub proof fn a_recheck_leans_on_its_reading(spot: Spot, survey: Survey) {
   claim if Citation.recheck(spot).fact(survey) is some(fact) {
-    fact.basis.size == 1 and fact.basis[0].spot == spot
+    fact.basis.size == 1 and fact.basis[0].spot == Spot { ..spot, recheck: none }
   }
 }
 
@@ -69,7 +69,7 @@ pub proof fn the_highest_hides_no_high_reading(
 spec fn day_of(citation: Citation, survey: Survey) -> Date? {
   match citation {
     :reading(spot) => survey.visit(spot.visit)?.date
-    :recheck(spot) => citations.latest_at(spot, survey)?.date
+    :recheck(spot) => survey.recheck_at(spot)?.date
     :figure(_, :visit(id)) => survey.visit(id)?.date
     else => none
   }

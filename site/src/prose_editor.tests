@@ -24,7 +24,8 @@ fn open_third_quarter() -> BrowserTab {
 test "a bracket offers figures with their values, and Enter cites one" {
   tab = open_at("Summary")
   tab.type(field, "Café: [gp3 nov")
-  expect tab.texts(css(".offer")) == ["GP-3, Nov 12 6.8%", "GP-3, Nov 12, recheck 3.1%"]
+  expect tab.texts(css(".offer"))
+    == ["GP-3, Nov 12 6.8%", "GP-3, Nov 12, recheck 3.1%", "GP-3, Nov 12, recheck on Nov 19 3.1%"]
   tab.press("enter")
   tab.press(".")
   expect tab.value(field) == "Café: [GP-3, Nov 12]."

@@ -1,6 +1,6 @@
 import clock { FakeClock }
 import test_tabs { BrowserTab, css }
-import ./steps { add_recheck, enter, last_passage, open_finished_at, says_draft }
+import ./steps { add_recheck, enter, go_to, last_passage, marked, open_finished_at, says_draft }
 
 // It's 09:00 UTC on January 8, 2027.
 with Clock = FakeClock { ms: 1_799_398_800_000 }, test_tabs
@@ -65,4 +65,40 @@ test "half a recheck isn't printed, and the editor says so" {
   add_recheck(tab, high, 2, date, reading)
   expect tab.is_visible("This recheck won’t count until it has a date and a reading.")
   expect last_passage(tab).size == 3 and not says_draft(tab)
+}
+
+fn cited_in_action(tab: BrowserTab) -> List<Text> { tab.texts(css("#prose-action-6-3 .cite")) }
+
+test "each recheck can be cited, and a citation stays with its own" {
+  tab = open_finished_at("Follow-up")
+  add_recheck(tab, high, 2, "2027-01-04", "s")
+  field = "Action taken for {high}"
+  tab.type(field, "It fell to [{high}, recheck on Dec 11]. Then [{high}, recheck on Jan 4, 2027].")
+  expect cited_in_action(tab) == ["0.3%", "unread (skipped)"] and not says_draft(tab)
+  enter(tab, "Recheck 2 date for {high}", "2026-12-20")
+  expect marked(tab) == ["Then unread (skipped)."] and tab.value(field).ends_with("on Dec 20].")
+  tab.click("Remove recheck 2 for {high}")
+  add_recheck(tab, high, 2, "2026-12-21", "0.1")
+  expect cited_in_action(tab) == ["0.3%", "[{high}, recheck 2]"] and tab.is_disabled("Still true")
+}
+
+test "the plain citation gives the latest recheck that has a number" {
+  tab = open_finished_at("Probes")
+  tab.type("Note on GP-3", "{tab.value("Note on GP-3")} The recheck found [GP-3, Nov 12, recheck].")
+  expect tab.texts(css("#prose-probe-3 .sentence")).last() == "The recheck found 3.1%."
+  go_to(tab, "Follow-up")
+  add_recheck(tab, "GP-3, Nov 12", 2, "2026-11-25", "s")
+  expect not says_draft(tab)
+  add_recheck(tab, "GP-3, Nov 12", 3, "2026-12-01", "2.2")
+  expect marked(tab) == ["The recheck found 2.2%."]
+}
+
+test "a hidden passage's recheck isn't printed by a citation, and comes back with the passage" {
+  tab = open_finished_at("Summary")
+  tab.type("The quarter in brief", "It fell to [{high}, recheck].")
+  go_to(tab, "Readings")
+  enter(tab, high, "1.0")
+  expect marked(tab)[0] == "It fell to [{high}, recheck]."
+  enter(tab, high, "1.4")
+  expect tab.texts(css("#prose-summary p")) == ["It fell to 0.3%."] and not says_draft(tab)
 }

@@ -13,6 +13,9 @@ pub data Visit { key id: Int, date: Date, conditions: Text = "" }
 // reading that it follows, and its own id.
 pub data Spot { probe: Int, visit: Int, recheck: Int? = none }
 
+// The spot of the reading that a recheck follows.
+pub fn Spot.followed(self) -> Spot { Spot { ..self, recheck: none } }
+
 // A reading, with all that a sentence about it might rely on.
 pub data Cell { key spot: Spot, probe: Text, date: Date, reading: Reading, limit: Percent }
 
@@ -186,6 +189,19 @@ pub fn Survey.latest_recheck(self, cell: Cell) -> Cell? {
   @recheck_cells(cell).last_where(recheck => recheck.is_read())
 }
 
+// The recheck at this spot if it counts, or for a reading's spot, its latest that has a number.
+pub fn Survey.recheck_at(self, spot: Spot) -> Cell? {
+  claim match @cell_at(spot.followed()) {
+    none => result is none
+    some(cell) if spot.recheck is none => result == @latest_recheck(cell)
+    some(cell) => every found: Cell { (result == found) == (@is_recheck_of(found, cell) and found.spot == spot) }
+  }
+
+  cell = try @cell_at(spot.followed())
+  if spot.recheck is none { return @latest_recheck(cell) }
+  @recheck_cells(cell).first_where(recheck => recheck.spot == spot)
+}
+
 pub fn Survey.cell(self, probe: Probe, visit: Visit) -> Cell {
   spot = Spot { probe: probe.id, visit: visit.id }
   Cell {
@@ -198,10 +214,15 @@ pub fn Survey.cell(self, probe: Probe, visit: Visit) -> Cell {
 }
 
 pub fn Survey.cell_at(self, spot: Spot) -> Cell? {
-  claim (result is not none) == (@has_probe(spot.probe) and @has_visit(spot.visit))
+  claim (result is not none) == @has_reading_at(spot)
   claim if result is some(cell) { cell.spot == spot and @agrees_with(cell) }
 
+  if spot.recheck is not none { return none }
   @cell(try @probe(spot.probe), try @visit(spot.visit))
+}
+
+pub spec fn Survey.has_reading_at(self, spot: Spot) -> Bool {
+  spot.recheck is none and @has_probe(spot.probe) and @has_visit(spot.visit)
 }
 
 pub spec fn Survey.has_probe(self, id: Int) -> Bool {

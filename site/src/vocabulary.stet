@@ -3,12 +3,12 @@
 import ./calendar
 import ./citations { Citation, Statistic }
 import ./landfill { Zone }
-import ./survey { Survey }
+import ./survey { Spot, Survey }
 
 pub fn name_of(citation: Citation, survey: Survey) -> Text {
   match citation {
     :reading(spot) => "{probe_name(spot.probe, survey)}, {visit_name(spot.visit, survey)}"
-    :recheck(spot) => "{name_of(:reading(spot), survey)}, recheck"
+    :recheck(spot) => "{name_of(:reading(spot), survey)}, {recheck_name(spot, survey)}"
     :figure(statistic, :quarter) => statistic.label
     :figure(statistic, :probe(id)) => "{statistic.label} at {probe_name(id, survey)}"
     :figure(statistic, :visit(id)) => "{statistic.label} on {visit_name(id, survey)}"
@@ -28,6 +28,14 @@ fn visit_name(id: Int, survey: Survey) -> Text {
   calendar.short_date((survey.visit(id) else return "visit {id}").date)
 }
 
+fn recheck_name(spot: Spot, survey: Survey) -> Text {
+  id = spot.recheck else return "recheck"
+  entered = survey.rechecks_of(spot.followed())
+  date = entered.all.first_where(recheck => recheck.id == id)?.date else return "recheck {id}"
+  if date.year == survey.quarter.year { return "recheck on {calendar.short_date(date)}" }
+  "recheck on {calendar.short_date_with_year(date)}"
+}
+
 // All that can be cited, with the likeliest first.
 pub fn catalog(survey: Survey) -> List<Citation> {
   var all = Statistic.all.map(statistic => Citation.figure(statistic, :quarter))
@@ -37,6 +45,7 @@ pub fn catalog(survey: Survey) -> List<Citation> {
   for cell in survey.cells() {
     all.push(:reading(cell.spot))
     if survey.latest_recheck(cell) is not none { all.push(:recheck(cell.spot)) }
+    for recheck in survey.recheck_cells(cell) { all.push(:recheck(recheck.spot)) }
   }
 
   for statistic in Statistic.all {

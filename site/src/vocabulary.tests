@@ -1,4 +1,4 @@
-import ./fixtures { day, small_survey }
+import ./fixtures { day, recheck, small_survey, spot }
 
 fn found(typed: Str, survey: Survey) -> List<Text> {
   search(typed, survey).map(citation => name_of(citation, survey))
@@ -7,6 +7,11 @@ fn found(typed: Str, survey: Survey) -> List<Text> {
 test "no two citations share a name, even if a probe is named like a figure" {
   var survey = small_survey()
   for name in ["highest", "Oct 5", "quarter"] { _ = survey.add_probe(name) }
+  survey.record(spot(1, 1), :measured(6))
+  for id, months in [0, 12] {
+    survey.record_recheck(spot(1, 1), recheck(id, day(10, 5).plus_months(months), 2))
+  }
+
   expect Set.of(found("", survey)).size == catalog(survey).size
 }
 
