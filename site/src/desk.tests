@@ -1,6 +1,6 @@
 import clock { FakeClock }
 import test_tabs { BrowserTab, css, open_tab }
-import ./steps { choose, go_to, marked }
+import ./steps { choose, go_to, marked, says_draft }
 
 // It's 09:00 UTC on January 8, 2027.
 with Clock = FakeClock { ms: 1_799_398_800_000 }, test_tabs
@@ -31,12 +31,13 @@ fn open_older(source: Source, text: Str) -> BrowserTab {
   tab
 }
 
-test "an older report opens with both of its rechecks" {
+test "an older report opens with both of its rechecks, and one that's still over makes a draft" {
   tab = open_older(each(Source.all), older_report)
   expect tab.texts(css(".outcome")) == [
     "A recheck on November 19, 2026 read 3.1%, within the limit.",
     "A recheck on December 11, 2026 read 2.0%, still over the limit.",
   ]
+  expect tab.texts(css(".part .badge")) == ["Answered", "Still over the limit"] and says_draft(tab)
 }
 
 test "it keeps a recheck that's half entered or was refused, and its marks" {

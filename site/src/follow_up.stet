@@ -1,32 +1,37 @@
 // A high reading, and how far it has been answered.
 import ./calendar
 import ./methane { percent }
-import ./survey { Cell }
+import ./survey { Cell, Standing }
 import ./wording
 
 // `written_for` has the reading as it stood when the action was first written, or last confirmed,
-// and at each rewording since. `rechecks` has those that count, in date order.
-pub data FollowUp { cell: Cell, has_action: Bool, rechecks: List<Cell>, written_for: List<Cell> }
+// and at each rewording since. `rechecks` has those that count, in date order. `is_to_carry`
+// is her choice, which only matters while the reading is still over.
+pub data FollowUp { cell: Cell, has_action: Bool, rechecks: List<Cell>, standing: Standing, is_to_carry: Bool, written_for: List<Cell> }
 
 pub table Stage    | label: Str {
   awaiting_both    | "Awaiting the action taken and a recheck"
   awaiting_action  | "Awaiting the action taken"
   awaiting_recheck | "Awaiting a recheck"
+  still_over       | "Still over the limit"
   outdated         | "Changed since it was answered"
   answered         | "Answered"
 }
 
-pub fn FollowUp.stage(self) -> Stage { stage_of(@has_action, @is_rechecked(), @is_outdated()) }
+pub fn FollowUp.stage(self) -> Stage { stage_of(@standing, @is_to_carry, @has_action, @is_outdated()) }
 
-table stage_of(has_action: Bool, is_rechecked: Bool, is_outdated: Bool) -> Stage {
-  false | false | _     => :awaiting_both
-  false | true  | _     => :awaiting_action
-  true  | false | _     => :awaiting_recheck
-  true  | true  | true  => :outdated
-  true  | true  | false => :answered
+table stage_of(standing: Standing, is_to_carry: Bool, has_action: Bool, is_outdated: Bool) -> Stage {
+  :unchecked  | _     | false | _     => :awaiting_both
+  :unchecked  | _     | true  | _     => :awaiting_recheck
+  :still_over | false | _     | _     => :still_over
+  _           | _     | false | _     => :awaiting_action
+  _           | _     | true  | true  => :outdated
+  _           | _     | true  | false => :answered
 }
 
-pub fn FollowUp.is_rechecked(self) -> Bool { @rechecks.any(recheck => recheck.is_read()) }
+pub fn FollowUp.needs_confirming(self) -> Bool {
+  @has_action and @standing != :unchecked and @is_outdated()
+}
 
 // An action that was enough for 5.1% may not be for 51%, and "that day" may have become another,
 // even if its words cite nothing.

@@ -32,13 +32,35 @@ view Answer(item: FollowUp) {
       placeholder="What was done about it?"
     />
     <RechecksEditor cell={cell}/>
-    if item.stage() == :outdated {
+    if item.standing == :still_over { <CarryForward item={item}/> }
+    if item.needs_confirming() {
       <div class="row">
         if item.why_outdated() is some(reason) { <p class="hint warning">{reason}</p> }
         <button class="small end" on.click={confirm_action(cell.spot)}>"It still applies"</button>
       </div>
     }
   </section>
+}
+
+view CarryForward(item: FollowUp) {
+  <div class="row">
+    <p class="hint warning">
+      if item.is_to_carry {
+        "Still over the limit"
+      } else {
+        "Recheck it again, or carry it forward."
+      }
+    </p>
+    <label class="end">
+      <input
+        type="checkbox"
+        aria-label="Carry forward {item.cell.label()}"
+        checked={item.is_to_carry}
+        on.change={desk.change(report => report.carry_forward(item.cell.spot, checked))}
+      />
+      "Carry forward"
+    </label>
+  </div>
 }
 
 fn confirm_action(spot: Spot) { desk.change(report => report.confirm_action(spot)) }

@@ -203,3 +203,18 @@ test "a refused date doesn't count when its day comes, until it's given again" {
   enter(tab, date_field, "2027-01-09")
   expect not says_draft(tab) and tab.count(css(".hint.danger")) == 0
 }
+
+const carry_box = "Carry forward SH-1, Dec 10"
+
+test "a reading that's still over is answered only while it's carried forward" {
+  tab = open_finished_at("Follow-up")
+  expect not tab.is_visible(carry_box)
+  enter(tab, level_field, "30")
+  reread_all(tab)
+  expect says_draft(tab) and tab.texts(css(".part .badge")) == ["Answered", "Still over the limit"]
+  tab.click(carry_box)
+  expect last_passage(tab)[3..] == ["This is carried forward to the next quarter."]
+  expect not says_draft(tab) and tab.is_visible("Still over the limit")
+  tab.click(carry_box)
+  expect last_passage(tab)[3..] == ["Awaiting another recheck."] and says_draft(tab)
+}

@@ -125,11 +125,16 @@ view FollowUpEntry(item: FollowUp) {
       <Prose place={:action(item.cell.spot)}/>
       if not item.has_action { <p class="awaiting">"Awaiting the action taken."</p> }
       for recheck in item.rechecks { <p class="outcome">{follow_up.outcome(recheck)}</p> }
-      if not item.is_rechecked() { <p class="awaiting">"Awaiting a recheck."</p> }
-      if item.stage() == :outdated {
+      if item.needs_confirming() {
         <p class="awaiting">
           "The reading, its limit or its date has changed since this was answered."
         </p>
+      }
+      match item.standing {
+        :unchecked => <p class="awaiting">"Awaiting a recheck."</p>
+        :still_over if item.is_to_carry => <p>"This is carried forward to the next quarter."</p>
+        :still_over => <p class="awaiting">"Awaiting another recheck."</p>
+        :closed => {}
       }
     </div>
     <RecheckTrend item={item}/>

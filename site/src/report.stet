@@ -18,6 +18,8 @@ pub type Report {
   actions_for: Map<Spot, Cell> = Map(),
   // Any others that it has been reworded for since.
   rewordings_for: Map<Spot, List<Cell>> = Map(),
+  // The readings that have Carry forward on.
+  to_carry: Set<Spot> = Set(),
 }
 
 // A downloaded copy is kept for years, so it has to be upgraded as a save is.
@@ -94,7 +96,12 @@ spec fn Report.answers(self, cell: Cell) -> Bool {
     and (every then in @written_for(cell.spot) {
       then.reading == cell.reading and then.limit == cell.limit and then.date == cell.date
     })
-    and @survey.latest_recheck(cell) is not none
+    and @closes_or_carries(cell)
+}
+
+spec fn Report.closes_or_carries(self, cell: Cell) -> Bool {
+  @survey.is_last_rechecked(cell, is_over: false)
+    or (@survey.is_last_rechecked(cell, is_over: true) and @to_carry.has(cell.spot))
 }
 
 // The harm to rule out is a final report that passes over a dangerous reading.
@@ -107,7 +114,10 @@ pub proof fn a_final_report_hides_no_high_reading(report: Report) {
           and level > report.survey.limits.of(probe.zone) {
         report.prose.is_written(:action(spot))
           and any recheck in report.survey.rechecks_of(spot).all {
-            recheck.reading is :measured(_) and recheck.date is some(date) and date >= visit.date
+            recheck.reading is :measured(found)
+              and recheck.date is some(date)
+              and date >= visit.date
+              and (found <= report.survey.limits.of(probe.zone) or report.to_carry.has(spot))
           }
       }
     }
@@ -194,6 +204,8 @@ pub fn Report.follow_ups(self) -> List<FollowUp> {
   claim result.map(follow_up => follow_up.cell) == high
   claim every follow_up in result {
     follow_up.rechecks == @survey.recheck_cells(follow_up.cell)
+      and follow_up.standing == @survey.standing(follow_up.cell)
+      and follow_up.is_to_carry == @to_carry.has(follow_up.cell.spot)
       and follow_up.has_action == @prose.is_written(:action(follow_up.cell.spot))
   }
 
@@ -207,6 +219,8 @@ fn Report.follow_up(self, cell: Cell) -> FollowUp {
     cell,
     has_action: @prose.is_written(:action(cell.spot)),
     rechecks: @survey.recheck_cells(cell),
+    standing: @survey.standing(cell),
+    is_to_carry: @to_carry.has(cell.spot),
     written_for: @written_for(cell.spot),
   }
 }
@@ -263,6 +277,10 @@ pub fn Report.confirm_action(edit self, spot: Spot) {
   @rewordings_for.swap_remove(spot)
 }
 
+pub fn Report.carry_forward(edit self, spot: Spot, is_on: Bool) {
+  if is_on { @to_carry.add(spot) } else { @to_carry.swap_remove(spot) }
+}
+
 pub fn Report.remove_probe(edit self, id: Int) {
   claim every place: Place {
     place.probe_id() == id or @prose.at(place) == (old @prose).at(place)
@@ -290,4 +308,5 @@ fn Report.remove_actions(edit self, is_removed: fn(Spot) -> Bool) {
   @prose.retain(place => not (place is :action(spot) and is_removed(spot)))
   @actions_for.retain((spot, _) => not is_removed(spot))
   @rewordings_for.retain((spot, _) => not is_removed(spot))
+  @to_carry.retain(spot => not is_removed(spot))
 }

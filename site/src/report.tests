@@ -38,6 +38,31 @@ test "a high reading needs words, and a whole recheck that doesn't come before i
   expect stages(answered()) == [:answered] and not answered().is_draft()
 }
 
+test "the latest recheck with a number decides, and neither an unread one nor a visit closes" {
+  var report = answered()
+  report.survey.record_recheck(high, recheck(2, day(11, 10), 5.01))
+  unread = Recheck { id: 3, date: day(11, 11), reading: :unread(each(methane.Reason.all)) }
+  report.survey.record_recheck(high, unread)
+  report.survey.record(spot(1, report.survey.add_visit(day(12, 7))), :measured(0))
+  expect stages(report) == [:still_over] and report.is_draft()
+  report.survey.record_recheck(high, recheck(2, day(11, 10), 5))
+  expect stages(report) == [:answered]
+}
+
+test "carrying forward stands in for neither a recheck nor a confirmed action" {
+  var report = with_high_reading()
+  report.survey.record_recheck(high, recheck(1, day(11, 10), 7))
+  report.carry_forward(high, true)
+  expect stages(report) == [:awaiting_action]
+  report.write(:action(high), "We opened the well.")
+  report.survey.record(high, :measured(60))
+  expect stages(report) == [:outdated]
+  report.confirm_action(high)
+  expect stages(report) == [:answered]
+  report.survey.remove_recheck(high, 1)
+  expect stages(report) == [:awaiting_recheck]
+}
+
 test "a space isn't an action, whatever its kind" {
   var report = answered()
   report.write(:action(high), each("\u{a0}", "\u{3000}\n", " \u{200b}"))
@@ -66,9 +91,10 @@ test "an action that's no longer printed doesn't keep the report a draft, and is
 
 test "a new visit doesn't inherit the answer of one that was removed" {
   var report = answered()
+  report.carry_forward(high, true)
   report.remove_visit(2)
   report.survey.record(spot(1, report.survey.add_visit(day(11, 2))), :measured(6))
-  expect stages(report) == [:awaiting_both]
+  expect stages(report) == [:awaiting_both] and not report.follow_ups()[0].is_to_carry
 }
 
 test "a marked sentence makes a draft wherever it's printed" {

@@ -32,6 +32,9 @@ fn Cell.rechecked(self, recheck: Recheck) -> Cell? {
   Cell { ..self, spot: Spot { ..@spot, recheck: recheck.id }, date, reading: recheck.reading }
 }
 
+// What a high reading's latest recheck with a number says of it.
+pub type Standing = unchecked | still_over | closed
+
 pub type Refusal = outside_quarter(Quarter) | date_taken | name_taken | recheck_date_taken
 
 pub fn Refusal.message(self) -> Text {
@@ -187,6 +190,29 @@ pub fn Survey.latest_recheck(self, cell: Cell) -> Cell? {
   }
 
   @recheck_cells(cell).last_where(recheck => recheck.is_read())
+}
+
+pub fn Survey.standing(self, cell: Cell) -> Standing {
+  claim (result == :closed) == @is_last_rechecked(cell, is_over: false)
+  claim (result == :still_over) == @is_last_rechecked(cell, is_over: true)
+
+  latest = @latest_recheck(cell) else return :unchecked
+  if latest.is_high() { :still_over } else { :closed }
+}
+
+// A recheck on or after the reading's day has a number on that side of the limit, and no later one
+// has a number.
+pub spec fn Survey.is_last_rechecked(self, cell: Cell, is_over: Bool) -> Bool {
+  entered = @rechecks_of(cell.spot).all
+  cell.is_high() and any last in entered {
+    last.reading is :measured(level)
+      and (level > cell.limit) == is_over
+      and last.date is some(date)
+      and date >= cell.date
+      and every other in entered {
+        if other.reading is :measured(_) and other.date is some(day) { day <= date }
+      }
+  }
 }
 
 // The recheck at this spot if it counts, or for a reading's spot, its latest that has a number.
