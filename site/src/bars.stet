@@ -1,5 +1,5 @@
-// The summary's chart, which has a bar for each probe's highest reading and a tick at its limit.
-import ./citations
+// The summary's chart, which has a bar for each probe's highest and a tick at its limit.
+import ./citations { Statistic }
 import ./landfill { Probe }
 import ./methane { Percent }
 import ./plot { is_to_scale, scaled }
@@ -40,7 +40,7 @@ spec fn shows(bar: Bar, probe: Probe, survey: Survey, top: Percent) -> Bool {
   }
 
   bar.name == probe.name
-    and bar.peak == statistics.highest(citations.cells_in(survey, :probe(probe.id)))
+    and bar.peak == statistics.highest(Statistic.highest.cells(survey, :probe(probe.id)))
     and bar.limit == survey.limits.of(probe.zone)
     and is_drawn
     and is_to_scale(bar.tick, bar.limit, top)
@@ -50,7 +50,7 @@ fn bar_of(probe: Probe, survey: Survey, top: Percent) -> Bar {
   proved require survey.limits.of(probe.zone) <= top and is_at_least_every_reading(top, survey)
   claim shows(result, probe, survey, top)
 
-  peak = statistics.highest(citations.cells_in(survey, :probe(probe.id)))
+  peak = statistics.highest(Statistic.highest.cells(survey, :probe(probe.id)))
   limit = survey.limits.of(probe.zone)
   Bar {
     name: probe.name,
@@ -62,7 +62,7 @@ fn bar_of(probe: Probe, survey: Survey, top: Percent) -> Bar {
 }
 
 spec fn is_at_least_every_reading(top: Percent, survey: Survey) -> Bool {
-  every cell in survey.cells() {
+  every cell in Statistic.highest.cells(survey, :quarter) {
     if cell.reading is :measured(level) { level <= top }
   }
 }
@@ -70,10 +70,10 @@ spec fn is_at_least_every_reading(top: Percent, survey: Survey) -> Bool {
 fn top_of(survey: Survey) -> Percent {
   claim is_at_least_every_reading(result, survey)
   claim every probe in survey.probes { survey.limits.of(probe.zone) <= result }
-  claim result == (statistics.highest(survey.cells()) else 0)
+  claim result == (statistics.highest(Statistic.highest.cells(survey, :quarter)) else 0)
     or any probe in survey.probes { survey.limits.of(probe.zone) == result }
 
-  var top: Percent = statistics.highest(survey.cells()) else 0
+  var top: Percent = statistics.highest(Statistic.highest.cells(survey, :quarter)) else 0
   for probe in survey.probes { top = max(top, survey.limits.of(probe.zone)) }
 
   top

@@ -3,7 +3,7 @@ import ./calendar
 import ./citations { Excess, Fact }
 import ./methane { percent }
 import ./sentences { Cite, Sentence }
-import ./survey { Cell, Survey }
+import ./survey { Cell, Spot, Survey }
 import ./vocabulary
 import ./wording
 
@@ -45,7 +45,7 @@ fn figure_changes(name: Str, seen: Fact, now: Fact, survey: Survey) -> List<Text
 }
 
 fn fate_of(then: Cell, survey: Survey) -> Text {
-  now = survey.cell_at(then.spot) else return "{then.label()}: no longer in the report"
+  now = found_at(then.spot, survey) else return "{then.label()}: no longer in the report"
   if then.reading != now.reading {
     arrow(now.label(), then.reading.in_words(), now.reading.in_words())
   } else if then.limit != now.limit {
@@ -65,18 +65,28 @@ fn excess_changes(seen: Fact, now: Fact, survey: Survey) -> List<Text> {
 }
 
 fn new_excess(excess: Excess, survey: Survey) -> Text {
-  name = vocabulary.name_of(:reading(excess.spot), survey)
+  name = name_at(excess.spot, survey)
   "{name}: {excess.reading.in_words()} is over its limit of {percent(excess.limit)}"
 }
 
 fn fate_of_excess(then: Excess, survey: Survey) -> Text {
-  name = vocabulary.name_of(:reading(then.spot), survey)
-  now = survey.cell_at(then.spot) else return "{name}: no longer in the report"
+  name = name_at(then.spot, survey)
+  now = found_at(then.spot, survey) else return "{name}: no longer in the report"
   if then.reading != now.reading {
     arrow(name, then.reading.in_words(), now.reading.in_words())
+  } else if not survey.quarter.has(now.date) {
+    "{name}: now outside the quarter"
   } else {
     arrow("limit for {name}", percent(then.limit), percent(now.limit))
   }
+}
+
+fn found_at(spot: Spot, survey: Survey) -> Cell? {
+  if spot.recheck is none { survey.cell_at(spot) } else { survey.recheck_at(spot) }
+}
+
+fn name_at(spot: Spot, survey: Survey) -> Text {
+  vocabulary.name_of(if spot.recheck is none { :reading(spot) } else { :recheck(spot) }, survey)
 }
 
 fn arrow(subject: Str, before: Str, after: Str) -> Text { "{subject}: {before} → {after}" }

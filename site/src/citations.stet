@@ -83,7 +83,7 @@ pub fn Citation.fact(self, survey: Survey) -> Fact? {
     :figure(statistic, scope) => {
       if scope is :probe(id) and survey.probe(id) is none { return none }
       date = if scope is :visit(id) { some((try survey.visit(id)).date) } else { none }
-      cells = cells_in(survey, scope)
+      cells = statistic.cells(survey, scope)
       excesses = statistic.excesses(cells)
       Fact { text: statistic.text(cells), basis: statistic.basis(cells), date, excesses }
     }
@@ -109,7 +109,7 @@ spec fn Citation.prints(self, text: Str, survey: Survey) -> Bool {
   match self {
     :reading(spot) => text == survey.reading(spot).in_words()
     :recheck(spot) => survey.recheck_at(spot) is some(it) and text == it.reading.in_words()
-    :figure(statistic, scope) => text == statistic.text(cells_in(survey, scope))
+    :figure(statistic, scope) => text == statistic.text(statistic.cells(survey, scope))
     :limit(:boundary) => gives(text, survey.limits.boundary)
     :limit(:building) => gives(text, survey.limits.building)
     :visit_date(id) => any visit in survey.visits {
@@ -130,6 +130,42 @@ pub fn cells_in(survey: Survey, scope: Scope) -> List<Cell> {
   claim has_no_spot_twice(result)
 
   survey.cells().filter(cell => scope.has(cell.spot))
+}
+
+// What a figure is worked out from, by date. Only the quarter's or a probe's highest has rechecks.
+pub fn Statistic.cells(self, survey: Survey, scope: Scope) -> List<Cell> {
+  claim if self is :highest | :where_highest | :when_highest and scope is :quarter | :probe(_) {
+    every cell: Cell {
+      result.has(cell)
+        == (scope.has(cell.spot)
+          and (survey.cells().has(cell) or survey.rechecks_in_quarter().has(cell)))
+    }
+  } else {
+    identical(result, cells_in(survey, scope))
+  }
+
+  readings = cells_in(survey, scope)
+  if self is not :highest | :where_highest | :when_highest or scope is :visit(_) { return readings }
+  rechecks = survey.rechecks_in_quarter().filter(recheck => scope.has(recheck.spot))
+  (readings + rechecks).sorted_by(cell => cell.date)
+}
+
+// A figure as a table gives it, which says so if no reading in that table reached it.
+pub fn Statistic.text_in_table(self, survey: Survey, scope: Scope) -> Text {
+  spec plain = @text(@cells(survey, scope))
+  spec is_raised =
+    statistics.highest(@cells(survey, scope)) != statistics.highest(cells_in(survey, scope))
+  claim if self == :highest and is_raised {
+    result == plain + " (recheck)"
+  } else {
+    result == plain
+  }
+
+  cells = @cells(survey, scope)
+  if self != :highest { return @text(cells) }
+  top = statistics.highest(cells) else return @text(cells)
+  is_reached = cells.any(cell => not cell.is_recheck() and cell.reading == :measured(top))
+  if is_reached { @text(cells) } else { "{@text(cells)} (recheck)" }
 }
 
 // The cells that decide this figure. The highest leans on every reading that ties for it.
@@ -183,7 +219,7 @@ pub fn Statistic.excesses(self, cells: [Cell]) -> List<Excess>? {
   cells
     .filter(cell => cell.is_high())
     .map(cell => Excess { spot: cell.spot, reading: cell.reading, limit: cell.limit })
-    .sorted_by(excess => (excess.spot.visit, excess.spot.probe))
+    .sorted_by(excess => (excess.spot.visit, excess.spot.probe, excess.spot.recheck else 0))
 }
 
 fn at_level(cells: [Cell], level: Percent?) -> List<Cell> {

@@ -210,7 +210,9 @@ test "a reading that's still over is answered only while it's carried forward" {
   tab = open_finished_at("Follow-up")
   expect not tab.is_visible(carry_box)
   enter(tab, level_field, "30")
+  go_to(tab, "Readings")
   reread_all(tab)
+  go_to(tab, "Follow-up")
   expect says_draft(tab) and tab.texts(css(".part .badge")) == ["Answered", "Still over the limit"]
   tab.click(carry_box)
   expect last_passage(tab)[3..] == ["This is carried forward to the next quarter."]

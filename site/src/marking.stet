@@ -38,9 +38,13 @@ pub proof fn figures_lean_on_their_readings(
   cell: Cell,
   survey: Survey,
 ) {
-  require survey.cells().has(cell) and scope.has(cell.spot)
+  require statistic.cells(survey, scope).has(cell)
   claim leans_on(:figure(statistic, scope), cell, survey)
-    == statistic.leans_on(cell, citations.cells_in(survey, scope))
+    == statistic.leans_on(cell, statistic.cells(survey, scope))
+}
+
+spec fn covers(highest: Citation, cell: Cell, survey: Survey) -> Bool {
+  survey.cells().has(cell) or (highest is not :figure(_, :visit(_)) and survey.rechecks_in_quarter().has(cell))
 }
 
 // The harm to rule out is "so every probe was within its limit" passing unmarked, when a reading
@@ -53,14 +57,14 @@ pub proof fn the_highest_hides_no_high_reading(
 ) {
   require citation is :figure(:highest | :where_highest | :when_highest, scope)
     and scope.has(cell.spot)
-  require one.cells().has(cell) and cell.reading is :measured(level) and level > cell.limit
+  require covers(citation, cell, one) and cell.reading is :measured(level) and level > cell.limit
   require citation.fact(one) is not none and citation.fact(one) == citation.fact(other)
-  claim any same in other.cells() {
-    same.spot == cell.spot and same.reading == cell.reading and same.limit == cell.limit
+  claim any same: Cell {
+    covers(citation, same, other) and same.spot == cell.spot and same.reading == cell.reading and same.limit == cell.limit
   }
 
   :figure(statistic, covered) = citation else return
-  (ours, theirs) = (citations.cells_in(one, covered), citations.cells_in(other, covered))
+  (ours, theirs) = (statistic.cells(one, covered), statistic.cells(other, covered))
   excess = Excess { spot: cell.spot, reading: cell.reading, limit: cell.limit }
   prove statistic.excesses(ours) == statistic.excesses(theirs)
   prove statistic.excesses(ours) is some(found) and found.has(excess)

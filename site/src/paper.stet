@@ -92,7 +92,8 @@ view ReadingsFigure(visits: List<Visit>, is_last: Bool) {
     </ReadingsTable>
     if is_last {
       <figcaption>
-        "Methane by volume. ▲ is over the limit. The highest and average cover the quarter, and leave out what’s unread."
+        "Methane by volume. ▲ is over the limit. The highest and average cover the quarter, and leave out what’s unread. "
+        "Only the highest includes rechecks."
       </figcaption>
     }
   </figure>

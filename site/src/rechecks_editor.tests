@@ -1,6 +1,8 @@
 import clock { FakeClock }
 import test_tabs { BrowserTab, css }
-import ./steps { add_recheck, enter, go_to, last_passage, marked, open_finished_at, says_draft }
+import ./steps {
+  add_recheck, enter, go_to, last_passage, marked, open_finished_at, reread_all, rows, says_draft,
+}
 
 // It's 09:00 UTC on January 8, 2027.
 with Clock = FakeClock { ms: 1_799_398_800_000 }, test_tabs
@@ -91,6 +93,13 @@ test "the plain citation gives the latest recheck that has a number" {
   expect not says_draft(tab)
   add_recheck(tab, "GP-3, Nov 12", 3, "2026-12-01", "2.2")
   expect marked(tab) == ["The recheck found 2.2%."]
+
+  // A recheck that ties with a reading shares the highest with it.
+  enter(tab, "Recheck 3 methane for GP-3, Nov 12", "6.8")
+  expect marked(tab)[0]
+    == "The highest methane level was 6.8%, at GP-3 on November 12 and December 1."
+  expect rows(tab, ".paper .readings", 7)[3] == "GP-3 | 5.0% | 3.4% | ▲6.8% | 2.9% | 6.8% | 4.37%"
+  expect tab.texts(css(".part .badge")) == ["Still over the limit", "Answered"]
 }
 
 test "a hidden passage's recheck isn't printed by a citation, and comes back with the passage" {
@@ -101,4 +110,54 @@ test "a hidden passage's recheck isn't printed by a citation, and comes back wit
   expect marked(tab)[0] == "It fell to [{high}, recheck]."
   enter(tab, high, "1.4")
   expect tab.texts(css("#prose-summary p")) == ["It fell to 0.3%."] and not says_draft(tab)
+}
+
+const usual_highest = "The highest methane level was 6.8%, at GP-3 on November 12."
+
+test "a recheck that's over its limit marks the highest, and a later one closes the reading" {
+  tab = open_with_three()
+  go_to(tab, "Readings")
+  expect marked(tab) == [usual_highest]
+  expect tab.texts(css(".reread li"))
+    == ["{high}, recheck on Dec 11: 2.0% is over its limit of 1.25%"]
+  tab.click("Still true")
+  expect not says_draft(tab)
+  go_to(tab, "Follow-up")
+  tab.click("Remove recheck 2 for {high}")
+  expect last_passage(tab).last() == "Awaiting another recheck." and says_draft(tab)
+}
+
+test "a recheck can be the highest, in the prose, the table and the chart, and moves nothing else" {
+  tab = open_finished_at("Follow-up")
+  enter(tab, "Recheck methane for {high}", "30")
+  expect marked(tab) == ["The highest methane level was 30.0%, at SH-1 on December 11."]
+  expect rows(tab, ".paper .readings", 7)[6]
+    == "SH-1 | 1.25% | 0.2% | 0.5% | ▲1.4% | 30.0% (recheck) | 0.7%"
+  expect tab.has_text(css("#report-probes figcaption"), "Only the highest includes rechecks.")
+  expect tab.texts(css(".peak")) == ["0.1%", "4.6%", "6.8%", "0.9%", "0.4%", "30.0%"]
+  expect rows(tab, ".paper .visits", 4)[3].ends_with("| 5 of 6 | 4.6%")
+  expect tab.texts(css("#report-visits .cite")) == ["16 readings", "two readings"]
+  expect tab.has_text(css("#prose-summary"), "we found two readings over")
+  go_to(tab, "Readings")
+  reread_all(tab)
+  expect says_draft(tab) and tab.texts(css(".task.high p")) == ["Still over the limit"]
+}
+
+test "one that's dated after the quarter is printed, and isn't the highest" {
+  tab = steps.open_carried_at("Follow-up")
+  enter(tab, "Recheck date for {high}", "2027-01-04")
+  expect last_passage(tab)[2] == "A recheck on January 4, 2027 read 30.0%, still over the limit."
+  expect marked(tab) == [usual_highest]
+  go_to(tab, "Readings")
+  expect tab.is_visible("{high}, recheck on Jan 4, 2027: now outside the quarter")
+}
+
+test "nor is one whose passage is hidden" {
+  tab = steps.open_carried_at("Readings")
+  enter(tab, high, "1.0")
+  expect tab.texts(css("#report-follow_up h3")) == ["GP-3, Nov 12"]
+    and marked(tab)[0] == usual_highest
+  expect rows(tab, ".paper .readings", 7)[6] == "SH-1 | 1.25% | 0.2% | 0.5% | 1.0% | 1.0% | 0.57%"
+  enter(tab, high, "1.4")
+  expect tab.texts(css(".peak"))[5] == "30.0%" and not says_draft(tab)
 }

@@ -63,6 +63,18 @@ pub fn open_finished_at(part: Str, zone: Str = "UTC") -> BrowserTab {
   tab
 }
 
+// The same, but with SH-1's recheck at 30%, and that reading carried forward.
+pub fn open_carried_at(part: Str) -> BrowserTab {
+  tab = open_finished_at("Follow-up")
+  enter(tab, "Recheck methane for SH-1, Dec 10", "30")
+  tab.click("Carry forward SH-1, Dec 10")
+  go_to(tab, "Readings")
+  tab.click("Still true")
+  expect not says_draft(tab)
+  go_to(tab, part)
+  tab
+}
+
 pub fn last_passage(tab: BrowserTab) -> List<Text> {
   tab.texts(css("#report-follow_up .entry:last-child p"))
 }

@@ -23,7 +23,12 @@ pub fn Cell.is_high(self) -> Bool { @reading.is_over(@limit) }
 
 pub fn Cell.is_read(self) -> Bool { @reading is :measured(_) }
 
-pub fn Cell.label(self) -> Text { "{@probe}, {calendar.short_date(@date)}" }
+pub fn Cell.is_recheck(self) -> Bool { @spot.recheck is not none }
+
+pub fn Cell.label(self) -> Text {
+  if @is_recheck() { return "{@probe}, recheck on {calendar.short_date_with_year(@date)}" }
+  "{@probe}, {calendar.short_date(@date)}"
+}
 
 // The cell of one of this reading's rechecks, if that counts.
 fn Cell.rechecked(self, recheck: Recheck) -> Cell? {
@@ -182,7 +187,17 @@ pub spec fn Survey.is_recheck_of(self, found: Cell, cell: Cell) -> Bool {
     and found.limit == cell.limit
 }
 
-// The latest of them that has a number.
+// The rechecks that count, of every reading, that are dated within the quarter.
+pub fn Survey.rechecks_in_quarter(self) -> List<Cell> {
+  claim every found: Cell {
+    result.has(found) == (@quarter.has(found.date) and @cell_at(found.spot.followed()) is some(cell) and @is_recheck_of(found, cell))
+  }
+
+  rechecked = @rechecks.keys().filter_map(spot => @cell_at(spot))
+  rechecked.flat_map(cell => @recheck_cells(cell)).filter(recheck => @quarter.has(recheck.date))
+}
+
+// A reading's latest recheck that has a number.
 pub fn Survey.latest_recheck(self, cell: Cell) -> Cell? {
   claim if result is some(latest) { @is_recheck_of(latest, cell) and latest.is_read() }
   claim every other in @recheck_cells(cell) {

@@ -20,7 +20,7 @@ fn number_column(field: Str, label: Str) -> Column {
 }
 
 fn figure(statistic: Statistic, scope: Scope) -> Text {
-  statistic.text(citations.cells_in(desk.survey, scope))
+  statistic.text_in_table(desk.survey, scope)
 }
 
 // A row for each probe, with a column for each visit and then one for each of `figures`.
