@@ -17,6 +17,10 @@ pub fn Quarter.has(self, date: Date) -> Bool {
   date.year == @year and (date.month + 2) / 3 == @number
 }
 
+pub fn Quarter.starts_after(self, date: Date) -> Bool {
+  date.year < @year or (date.year == @year and (date.month + 2) / 3 < @number)
+}
+
 pub fn Quarter.next(self) -> Quarter? {
   if @number < 4 { return Quarter { year: @year, number: @number + 1 } }
   Quarter { year: try Year.of(@year + 1), number: 1 }

@@ -147,7 +147,7 @@ pub fn Statistic.cells(self, survey: Survey, scope: Scope) -> List<Cell> {
   readings = cells_in(survey, scope)
   if self is not :highest | :where_highest | :when_highest or scope is :visit(_) { return readings }
   rechecks = survey.rechecks_in_quarter().filter(recheck => scope.has(recheck.spot))
-  (readings + rechecks).sorted_by(cell => cell.date)
+  (readings + rechecks).sorted_by(cell => (cell.date, cell.spot.probe))
 }
 
 // A figure as a table gives it, which says so if no reading in that table reached it.
@@ -219,7 +219,11 @@ pub fn Statistic.excesses(self, cells: [Cell]) -> List<Excess>? {
   cells
     .filter(cell => cell.is_high())
     .map(cell => Excess { spot: cell.spot, reading: cell.reading, limit: cell.limit })
-    .sorted_by(excess => (excess.spot.visit, excess.spot.probe, excess.spot.recheck else 0))
+    .sorted_by(excess => rank(excess.spot))
+}
+
+fn rank(spot: Spot) -> (Int, Int, Int, Text) {
+  (spot.visit, spot.probe, spot.recheck else 0, spot.carried.map(date => "{date}") else "")
 }
 
 fn at_level(cells: [Cell], level: Percent?) -> List<Cell> {

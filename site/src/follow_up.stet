@@ -1,13 +1,23 @@
 // A high reading, and how far it has been answered.
 import ./calendar
-import ./methane { percent }
+import ./methane { Percent, percent }
 import ./survey { Cell, Standing }
 import ./wording
 
-// `written_for` has the reading as it stood when the action was first written, or last confirmed,
-// and at each rewording since. `rechecks` has those that count, in date order. `is_to_carry`
-// is her choice, which only matters while the reading is still over.
-pub data FollowUp { cell: Cell, has_action: Bool, rechecks: List<Cell>, standing: Standing, is_to_carry: Bool, written_for: List<Cell> }
+pub data FollowUp {
+  cell: Cell,
+  // The limit that the reading was over in its own quarter.
+  first_limit: Percent,
+  has_action: Bool,
+  // The reading as it stood when the action was first written, or last confirmed, and at each
+  // rewording since.
+  written_for: List<Cell>,
+  // The rechecks that count, in date order.
+  rechecks: List<Cell>,
+  standing: Standing,
+  // Whether Carry forward is on, which only matters while the reading is still over.
+  is_to_carry: Bool,
+}
 
 pub table Stage    | label: Str {
   awaiting_both    | "Awaiting the action taken and a recheck"
@@ -57,8 +67,9 @@ pub fn FollowUp.why_outdated(self) -> Text? {
 }
 
 pub fn FollowUp.finding(self) -> Text {
-  when = calendar.long_date(@cell.date)
-  "{@cell.probe} read {@cell.reading.in_words()} on {when}, over its limit of {percent(@cell.limit)}."
+  when = if @cell.spot.carried is none { calendar.long_date(@cell.date) } else { calendar.full_date(@cell.date) }
+  found = "{@cell.probe} read {@cell.reading.in_words()} on {when}, over its limit of {percent(@first_limit)}."
+  if @cell.limit == @first_limit { found } else { "{found} The limit is now {percent(@cell.limit)}." }
 }
 
 // What a recheck found.

@@ -24,7 +24,7 @@ pub fn Place.key(self) -> Text {
   match self {
     :section(section) => section.name
     :probe(id) => "probe-{id}"
-    :action(spot) => "action-{spot.probe}-{spot.visit}"
+    :action(spot) => "action-{spot.probe}-{spot.carried.map(date => "{date}") else "{spot.visit}"}"
   }
 }
 

@@ -95,6 +95,11 @@ fn update(probe: Probe, typed_in: Text? = none) {
 }
 
 fn remove(probe: Probe) {
+  desk.survey.check_removable(probe.id) catch refusal {
+    toasts.show(refusal.message(), kind: :warning)
+    return
+  }
+
   detail = "Its readings and its note go too, and the sentences that cite it will be marked."
   if await desk.confirm("Remove {probe.name}?", "Remove", detail) {
     desk.change(report => report.remove_probe(probe.id))

@@ -81,9 +81,7 @@ pub fn Report.is_draft(self) -> Bool {
     any sentence in @prose.at(place) { sentence.is_marked(@survey) }
   }
 
-  spec has_unanswered_reading = any cell in @survey.cells() {
-    cell.reading is :measured(level) and level > cell.limit and not @answers(cell)
-  }
+  spec has_unanswered_reading = any cell in @survey.high_cells() { not @answers(cell) }
 
   claim result == (has_marked_sentence or has_unanswered_reading)
 
@@ -126,7 +124,7 @@ pub proof fn a_final_report_hides_no_high_reading(report: Report) {
 
 // Nor may it say that something was done about a number, a limit or a day that she never saw.
 pub proof fn a_final_report_has_no_outdated_action(report: Report, cell: Cell) {
-  require not report.is_draft() and report.survey.cells().has(cell) and cell.is_high()
+  require not report.is_draft() and report.survey.high_cells().has(cell)
   claim report.actions_for.get(cell.spot) is some(then)
     and (then.reading, then.limit, then.date) == (cell.reading, cell.limit, cell.date)
   claim every then in report.rewordings_for.get(cell.spot) else [] {
@@ -158,6 +156,7 @@ spec fn Report.prints(self, place: Place) -> Bool {
   match place {
     :section(_) => true
     :probe(id) => @survey.has_probe(id)
+    :action(spot) if spot.carried is not none => @survey.has_reading_at(spot)
     :action(spot) => @survey.has_visit(spot.visit) and any probe in @survey.probes {
       probe.id == spot.probe
         and @survey.reading(spot) is :measured(level)
@@ -199,9 +198,7 @@ pub fn Report.marks_at(self, place: Place) -> List<Mark> {
 }
 
 pub fn Report.follow_ups(self) -> List<FollowUp> {
-  spec high =
-    @survey.cells().filter(cell => cell.reading is :measured(level) and level > cell.limit)
-  claim result.map(follow_up => follow_up.cell) == high
+  claim result.map(follow_up => follow_up.cell) == @survey.high_cells()
   claim every follow_up in result {
     follow_up.rechecks == @survey.recheck_cells(follow_up.cell)
       and follow_up.standing == @survey.standing(follow_up.cell)
@@ -209,7 +206,7 @@ pub fn Report.follow_ups(self) -> List<FollowUp> {
       and follow_up.has_action == @prose.is_written(:action(follow_up.cell.spot))
   }
 
-  @survey.cells().filter(cell => cell.is_high()).map(cell => @follow_up(cell))
+  @survey.high_cells().map(cell => @follow_up(cell))
 }
 
 fn Report.follow_up(self, cell: Cell) -> FollowUp {
@@ -217,6 +214,7 @@ fn Report.follow_up(self, cell: Cell) -> FollowUp {
 
   FollowUp {
     cell,
+    first_limit: @survey.carried_at(cell.spot)?.limit else cell.limit,
     has_action: @prose.is_written(:action(cell.spot)),
     rechecks: @survey.recheck_cells(cell),
     standing: @survey.standing(cell),
@@ -231,7 +229,7 @@ fn Report.written_for(self, spot: Spot) -> List<Cell> {
 }
 
 pub fn Report.unanswered(self) -> List<FollowUp> {
-  claim result.is_empty() == every cell in @survey.cells() { not cell.is_high() or @answers(cell) }
+  claim result.is_empty() == every cell in @survey.high_cells() { @answers(cell) }
 
   @follow_ups().filter(follow_up => follow_up.stage() != :answered)
 }
@@ -293,7 +291,7 @@ pub fn Report.remove_probe(edit self, id: Int) {
 
 pub fn Report.remove_visit(edit self, id: Int) {
   claim every place: Place {
-    if place is :action(spot) and spot.visit == id {
+    if place is :action(spot) and spot.is_at_visit(id) {
       @prose.at(place).is_empty()
     } else {
       @prose.at(place) == (old @prose).at(place)
@@ -301,7 +299,7 @@ pub fn Report.remove_visit(edit self, id: Int) {
   }
 
   @survey.remove_visit(id)
-  @remove_actions(spot => spot.visit == id)
+  @remove_actions(spot => spot.is_at_visit(id))
 }
 
 fn Report.remove_actions(edit self, is_removed: fn(Spot) -> Bool) {

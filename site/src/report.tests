@@ -1,8 +1,8 @@
 import time
 import ./fixtures { day, recheck, small_survey, spot }
 import ./follow_up { Stage }
-import ./rechecks { Recheck }
-import ./survey { Visit }
+import ./rechecks { Recheck, Rechecks }
+import ./survey { Carried, Visit }
 import ./methane
 
 const high = Spot { probe: 1, visit: 2 }
@@ -243,4 +243,42 @@ test "an action whose reading wasn't recorded, as in a hand-edited copy, has to 
   expect stages(report) == [:outdated]
   report.confirm_action(high)
   expect not report.is_draft()
+}
+
+// Its visit had the id that November's has here.
+const carried = Carried { probe: 1, visit: 2, date: day(9, 20), level: 9, limit: 5 }
+
+fn with_carried_reading() -> Report {
+  var report = answered()
+  report.survey.add_carried(carried, Rechecks())
+  report.survey.record_recheck(carried.spot(), recheck(1, day(9, 25), 8))
+  report.write(:action(carried.spot()), "We drilled a well for that [GP-1, Sep 20, 2026].")
+  report
+}
+
+test "a carried reading comes first, and is closed by this report's limit" {
+  var report = with_carried_reading()
+  expect stages(report) == [:still_over, :answered]
+  report.survey.limits.boundary = each(8, 9)
+  expect stages(report) == [:outdated] and report.marks().size == 1
+}
+
+test "raising the limit above a carried reading doesn't drop it" {
+  var report = with_carried_reading()
+  report.survey.record_recheck(carried.spot(), recheck(1, day(9, 25), 30))
+  report.survey.limits.boundary = 10
+  expect stages(report) == [:still_over]
+  expect report.follow_ups()[0].finding()
+    == "GP-1 read 9.0% on September 20, 2026, over its limit of 5.0%. The limit is now 10.0%."
+}
+
+test "nor does removing a visit, and its probe can't be removed until it's closed" {
+  var report = with_carried_reading()
+  report.carry_forward(carried.spot(), true)
+  report.remove_visit(2)
+  expect report.remove_probe(1) fails :still_followed
+  expect stages(report) == [:answered]
+  report.survey.record_recheck(carried.spot(), recheck(2, day(10, 1), 1))
+  report.remove_probe(1)
+  expect stages(report).is_empty()
 }

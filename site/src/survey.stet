@@ -10,8 +10,11 @@ import ./rechecks { Recheck, Rechecks }
 pub data Visit { key id: Int, date: Date, conditions: Text = "" }
 
 // Where a reading belongs, by the ids of its probe and its visit. A recheck has the spot of the
-// reading that it follows, and its own id.
-pub data Spot { probe: Int, visit: Int, recheck: Int? = none }
+// reading that it follows, and its own id. A reading that was `carried` from an earlier quarter has
+// its date there, and its visit isn't one of this survey's.
+pub data Spot { probe: Int, visit: Int, carried: Date? = none, recheck: Int? = none }
+
+pub fn Spot.is_at_visit(self, id: Int) -> Bool { @visit == id and @carried is none }
 
 // The spot of the reading that a recheck follows.
 pub fn Spot.followed(self) -> Spot { Spot { ..self, recheck: none } }
@@ -21,26 +24,43 @@ pub data Cell { key spot: Spot, probe: Text, date: Date, reading: Reading, limit
 
 pub fn Cell.is_high(self) -> Bool { @reading.is_over(@limit) }
 
+// A carried reading has to be closed even if its limit has since been raised above it.
+pub fn Cell.needs_follow_up(self) -> Bool { @is_high() or @spot.carried is not none }
+
 pub fn Cell.is_read(self) -> Bool { @reading is :measured(_) }
 
 pub fn Cell.is_recheck(self) -> Bool { @spot.recheck is not none }
 
 pub fn Cell.label(self) -> Text {
-  if @is_recheck() { return "{@probe}, recheck on {calendar.short_date_with_year(@date)}" }
+  if @is_recheck() {
+    return "{@probe}, recheck on {calendar.short_date_with_year(@date)}"
+  }
+
+  if @spot.carried is not none { return "{@probe}, {calendar.short_date_with_year(@date)}" }
   "{@probe}, {calendar.short_date(@date)}"
 }
 
 // The cell of one of this reading's rechecks, if that counts.
 fn Cell.rechecked(self, recheck: Recheck) -> Cell? {
   date = try recheck.date
-  if not @is_high() or date < @date or recheck.reading == :unread(:missing) { return none }
+  if not @needs_follow_up() or date < @date or recheck.reading == :unread(:missing) { return none }
   Cell { ..self, spot: Spot { ..@spot, recheck: recheck.id }, date, reading: recheck.reading }
 }
+
+// A copy of a high reading that an earlier quarter left open, with the limit that it was over.
+pub data Carried { probe: Int, visit: Int, date: Date, level: Percent, limit: Percent }
+
+pub fn Carried.spot(self) -> Spot { Spot { probe: @probe, visit: @visit, carried: @date } }
 
 // What a high reading's latest recheck with a number says of it.
 pub type Standing = unchecked | still_over | closed
 
-pub type Refusal = outside_quarter(Quarter) | date_taken | name_taken | recheck_date_taken
+pub type Refusal =
+  | outside_quarter(Quarter)
+  | date_taken
+  | name_taken
+  | recheck_date_taken
+  | still_followed
 
 pub fn Refusal.message(self) -> Text {
   match self {
@@ -48,6 +68,8 @@ pub fn Refusal.message(self) -> Text {
     :date_taken => "There is already a visit on that date."
     :name_taken => "Another probe has that name."
     :recheck_date_taken => "There is already a recheck on that date."
+    :still_followed =>
+      "This probe can’t be removed until its reading from an earlier quarter is closed."
   }
 }
 
@@ -56,6 +78,7 @@ pub type Survey {
   pub limits: Limits = Limits {},
   pub readonly probes: List<Probe> = [],
   pub readonly visits: List<Visit> = [],
+  pub readonly carried: List<Carried> = [],
   readings: Map<Spot, Reading> = Map(),
   rechecks: Map<Spot, Rechecks> = Map(),
   next_probe_id: Int = 1,
@@ -71,6 +94,14 @@ pub type Survey {
     every j, other in @visits { i == j or one.id != other.id }
   }
   claim every probe in @probes { probe.id < @next_probe_id }
+  // allow(slow-guard): Few readings are carried.
+  claim every one in @carried {
+    @quarter.starts_after(one.date) and any probe in @probes { probe.id == one.probe }
+  }
+  // allow(slow-guard): Few readings are carried.
+  claim every i, one in @carried {
+    every j, other in @carried { i == j or one.probe != other.probe or one.date != other.date }
+  }
   // A citation is typed as a name and a date, so with a repeat it could move to another reading.
   claim every method {
     if have_distinct_names(old @probes) { have_distinct_names(@probes) }
@@ -171,7 +202,7 @@ pub fn Survey.recheck_cells(self, cell: Cell) -> List<Cell> {
   @rechecks_of(cell.spot).all.filter_map(it => cell.rechecked(it)).sorted_by(it => it.date)
 }
 
-// A recheck counts while its reading is high, once it has been filled in and is no earlier.
+// A recheck counts while its reading has a passage, once it has been filled in and is no earlier.
 pub spec fn Survey.is_recheck_of(self, found: Cell, cell: Cell) -> Bool {
   was_entered = any recheck in @rechecks_of(cell.spot).all {
     found.spot == Spot { ..cell.spot, recheck: recheck.id }
@@ -180,7 +211,7 @@ pub spec fn Survey.is_recheck_of(self, found: Cell, cell: Cell) -> Bool {
   }
 
   was_entered
-    and cell.is_high()
+    and cell.needs_follow_up()
     and found.reading != :unread(:missing)
     and found.date >= cell.date
     and found.probe == cell.probe
@@ -190,7 +221,10 @@ pub spec fn Survey.is_recheck_of(self, found: Cell, cell: Cell) -> Bool {
 // The rechecks that count, of every reading, that are dated within the quarter.
 pub fn Survey.rechecks_in_quarter(self) -> List<Cell> {
   claim every found: Cell {
-    result.has(found) == (@quarter.has(found.date) and @cell_at(found.spot.followed()) is some(cell) and @is_recheck_of(found, cell))
+    result.has(found)
+      == (@quarter.has(found.date)
+        and @cell_at(found.spot.followed()) is some(cell)
+        and @is_recheck_of(found, cell))
   }
 
   rechecked = @rechecks.keys().filter_map(spot => @cell_at(spot))
@@ -219,7 +253,7 @@ pub fn Survey.standing(self, cell: Cell) -> Standing {
 // has a number.
 pub spec fn Survey.is_last_rechecked(self, cell: Cell, is_over: Bool) -> Bool {
   entered = @rechecks_of(cell.spot).all
-  cell.is_high() and any last in entered {
+  cell.needs_follow_up() and any last in entered {
     last.reading is :measured(level)
       and (level > cell.limit) == is_over
       and last.date is some(date)
@@ -235,7 +269,9 @@ pub fn Survey.recheck_at(self, spot: Spot) -> Cell? {
   claim match @cell_at(spot.followed()) {
     none => result is none
     some(cell) if spot.recheck is none => result == @latest_recheck(cell)
-    some(cell) => every found: Cell { (result == found) == (@is_recheck_of(found, cell) and found.spot == spot) }
+    some(cell) => every found: Cell {
+      (result == found) == (@is_recheck_of(found, cell) and found.spot == spot)
+    }
   }
 
   cell = try @cell_at(spot.followed())
@@ -259,10 +295,45 @@ pub fn Survey.cell_at(self, spot: Spot) -> Cell? {
   claim if result is some(cell) { cell.spot == spot and @agrees_with(cell) }
 
   if spot.recheck is not none { return none }
+  if spot.carried is not none { return @carried_cell(try @carried_at(spot)) }
   @cell(try @probe(spot.probe), try @visit(spot.visit))
 }
 
+pub fn Survey.carried_at(self, spot: Spot) -> Carried? {
+  @carried.first_where(it => it.spot() == spot)
+}
+
+pub fn Survey.carried_cells(self) -> List<Cell> { @carried.map(it => @carried_cell(it)) }
+
+// It goes by this survey's name and limit for the probe.
+fn Survey.carried_cell(self, carried: Carried) -> Cell {
+  probe = @probe(carried.probe) else panic("a carried reading's probe is in the survey")
+  Cell {
+    spot: carried.spot(),
+    probe: probe.name,
+    date: carried.date,
+    reading: :measured(carried.level),
+    limit: @limits.of(probe.zone),
+  }
+}
+
+pub fn Survey.add_carried(edit self, carried: Carried, take entered: Rechecks) {
+  require @quarter.starts_after(carried.date) and @probe(carried.probe) is not none
+  require @carried.all(other => other.probe != carried.probe or other.date != carried.date)
+  claim every other: Carried {
+    @carried.has(other) == (other == carried or (old @carried).has(other))
+  }
+
+  @rechecks[carried.spot()] = entered
+  @carried.push(carried)
+  @carried.sort_by(it => it.date)
+}
+
 pub spec fn Survey.has_reading_at(self, spot: Spot) -> Bool {
+  if spot.carried is not none {
+    return any one in @carried { one.spot() == spot }
+  }
+
   spot.recheck is none and @has_probe(spot.probe) and @has_visit(spot.visit)
 }
 
@@ -282,6 +353,12 @@ pub spec fn Survey.agrees_with(self, cell: Cell) -> Bool {
       and cell.limit == @limits.of(probe.zone)
   }
 
+  if cell.spot.carried is not none {
+    return is_of_its_probe and any one in @carried {
+      one.spot() == cell.spot and one.date == cell.date and cell.reading == :measured(one.level)
+    }
+  }
+
   is_of_its_visit = any visit in @visits { visit.id == cell.spot.visit and cell.date == visit.date }
   cell.reading == @reading(cell.spot) and is_of_its_probe and is_of_its_visit
 }
@@ -294,7 +371,10 @@ pub spec fn has_no_spot_twice(cells: [Cell]) -> Bool {
 
 // Every probe at every visit, whether or not it was read, from the first visit to the last.
 pub fn Survey.cells(self) -> List<Cell> {
-  claim every cell in result { @agrees_with(cell) }
+  claim every cell in result {
+    @agrees_with(cell) and cell.spot.carried is none and not cell.is_recheck()
+  }
+
   claim every visit in @visits {
     every probe in @probes { result.has(@cell(probe, visit)) }
   }
@@ -302,6 +382,19 @@ pub fn Survey.cells(self) -> List<Cell> {
   claim has_no_spot_twice(result)
 
   @visits.flat_map(visit => @probes.map(probe => @cell(probe, visit)))
+}
+
+// The readings that have a passage, with the carried ones first.
+pub fn Survey.high_cells(self) -> List<Cell> {
+  claim every cell in @cells() {
+    result.has(cell) == (cell.reading is :measured(level) and level > cell.limit)
+  }
+
+  claim every at, one in @carried { result.get(at) is some(cell) and cell.spot == one.spot() }
+  claim every cell in result { @cell_at(cell.spot) == cell and cell.needs_follow_up() }
+  claim has_no_spot_twice(result)
+
+  @carried_cells() + @cells().filter(cell => cell.is_high())
 }
 
 pub fn Survey.probe(self, id: Int) -> Probe? { @probes.first_where(probe => probe.id == id) }
@@ -328,11 +421,24 @@ pub fn Survey.update_probe(edit self, changed: Probe) {
   @probes[at] = changed
 }
 
+pub fn Survey.check_removable(self, probe: Int) {
+  if @carried.any(it => it.probe == probe and @standing(@carried_cell(it)) != :closed) {
+    fail Refusal.still_followed
+  }
+}
+
 pub fn Survey.remove_probe(edit self, id: Int) {
+  claim every one in old @carried {
+    @carried.has(one)
+      or (one.probe == id and (old self).standing((old self).carried_cell(one)) == :closed)
+  }
+
   claim every spot: Spot {
     spot.probe == id or @reading(spot) == (old self).reading(spot)
   }
 
+  @check_removable(id)
+  @carried.retain(it => it.probe != id)
   @probes.retain(probe => probe.id != id)
   @readings.retain((spot, _) => spot.probe != id)
   @rechecks.retain((spot, _) => spot.probe != id)
@@ -369,14 +475,16 @@ pub fn Survey.remove_visit(edit self, id: Int) {
 
   // The next visit to be added takes this id, and mustn't take these along with it.
   claim every spot: Spot {
-    if spot.visit == id {
+    if spot.is_at_visit(id) {
       @reading(spot) == :unread(:missing) and @rechecks_of(spot).all.is_empty()
+    } else {
+      @rechecks_of(spot) == (old self).rechecks_of(spot)
     }
   }
 
   @visits.retain(visit => visit.id != id)
   @readings.retain((spot, _) => spot.visit != id)
-  @rechecks.retain((spot, _) => spot.visit != id)
+  @rechecks.retain((spot, _) => not spot.is_at_visit(id))
 }
 
 fn Survey.check_free(self, date: Date) {

@@ -7,7 +7,7 @@ import ./survey { Spot, Survey }
 
 pub fn name_of(citation: Citation, survey: Survey) -> Text {
   match citation {
-    :reading(spot) => "{probe_name(spot.probe, survey)}, {visit_name(spot.visit, survey)}"
+    :reading(spot) => "{probe_name(spot.probe, survey)}, {day_name(spot, survey)}"
     :recheck(spot) => "{name_of(:reading(spot), survey)}, {recheck_name(spot, survey)}"
     :figure(statistic, :quarter) => statistic.label
     :figure(statistic, :probe(id)) => "{statistic.label} at {probe_name(id, survey)}"
@@ -28,6 +28,10 @@ fn visit_name(id: Int, survey: Survey) -> Text {
   calendar.short_date((survey.visit(id) else return "visit {id}").date)
 }
 
+fn day_name(spot: Spot, survey: Survey) -> Text {
+  calendar.short_date_with_year(spot.carried else return visit_name(spot.visit, survey))
+}
+
 fn recheck_name(spot: Spot, survey: Survey) -> Text {
   id = spot.recheck else return "recheck"
   entered = survey.rechecks_of(spot.followed())
@@ -42,7 +46,7 @@ pub fn catalog(survey: Survey) -> List<Citation> {
   for zone in Zone.all { all.push(:limit(zone)) }
   all.extend([:quarter, :visit_count, :probe_count])
   for visit in survey.visits { all.push(:visit_date(visit.id)) }
-  for cell in survey.cells() {
+  for cell in survey.carried_cells() + survey.cells() {
     all.push(:reading(cell.spot))
     if survey.latest_recheck(cell) is not none { all.push(:recheck(cell.spot)) }
     for recheck in survey.recheck_cells(cell) { all.push(:recheck(recheck.spot)) }
