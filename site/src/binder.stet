@@ -1,6 +1,7 @@
 // All of a technician's reports, of which one is open.
 import json { Json }
 import time { Date }
+import ./carrying
 import ./report { Report }
 
 pub type Binder { pub readonly reports: List<Report>, pub readonly open_at: Size = 0 }
@@ -46,11 +47,15 @@ pub fn Binder.remove_open(edit self) {
 
 // Opens this site's report for the next quarter, and begins one if there isn't one yet.
 pub fn Binder.turn_to_next_quarter(edit self) {
-  claim every at, kept in old @reports { @reports.get(at) == kept }
+  claim every at, kept in old @reports { at == @open_at or @reports.get(at) == kept }
 
+  last = copy @open().survey
   next = @open().for_next_quarter() else return
-  match @reports.find_where(report => report.title() == next.title()) {
-    some(index) => @turn_to(index)
+  match @reports.find_where(report => report.has_title_of(next)) {
+    some(index) => {
+      carrying.bring_along(last, edit @reports[index].survey)
+      @turn_to(index)
+    }
     none => @add(next)
   }
 }

@@ -1,6 +1,7 @@
 // A quarter's whole report, and the rule for when it's a draft.
 import json { Json }
 import ./calendar { Quarter }
+import ./carrying
 import ./follow_up { FollowUp }
 import ./keeping
 import ./landfill { Letterhead }
@@ -53,7 +54,8 @@ pub fn Report.for_next_quarter(self) -> Report? {
   claim if result is some(next) {
     every spot: Spot {
       next.survey.reading(spot) == :unread(:missing)
-        and next.survey.rechecks_of(spot).all.is_empty()
+        and (spot.carried is not none or next.survey.rechecks_of(spot).all.is_empty())
+        and not next.to_carry.has(spot)
         and not next.prose.is_written(:action(spot))
     }
   }
@@ -67,14 +69,17 @@ pub fn Report.for_next_quarter(self) -> Report? {
     every place: Place { next.prose.at(place) == @prose.carried_over().at(place) }
   }
 
-  Report {
-    letterhead: @letterhead,
-    survey: try @survey.for_next_quarter(),
-    prose: @prose.carried_over(),
-  }
+  var survey = try @survey.for_next_quarter()
+  carrying.bring_along(@survey, edit survey)
+  Report { letterhead: @letterhead, survey, prose: @prose.carried_over() }
 }
 
 pub fn Report.title(self) -> Text { "{@letterhead.site_name()}, {@survey.quarter.label()}" }
+
+pub fn Report.has_title_of(self, other: Report) -> Bool {
+  @letterhead.site_name() == other.letterhead.site_name()
+    and @survey.quarter == other.survey.quarter
+}
 
 pub fn Report.is_draft(self) -> Bool {
   spec has_marked_sentence = any place in @places() {

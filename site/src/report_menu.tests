@@ -1,13 +1,19 @@
+import clock { FakeClock }
 import test_tabs { BrowserTab, css, open_tab, role }
-import ./steps { choose, enter, marked, open_at, paste_readings, reread_all, says_draft }
+import ./steps {
+  choose, enter, go_to, last_passage, marked, open_at, open_carried_at, paste_readings, reread_all,
+  says_draft,
+}
 
-with test_tabs
+// It's 09:00 UTC on January 8, 2027.
+with Clock = FakeClock { ms: 1_799_398_800_000 }, test_tabs
 
 const next_quarter = "Start next quarter from this one"
+const carried = "SH-1, Dec 10, 2026"
 const blank = "Start a blank report, or open a copy…"
 
 test "next quarter keeps the prose, marks all of it, and fills it from new readings" {
-  tab = open_tab("/")
+  tab = steps.open_finished_at("Readings")
   choose(tab, next_quarter)
   expect marked(tab) == tab.texts(css(".paper .sentence")) and marked(tab).size == 18
   expect not tab.has_text(css(".paper"), "6.8") and says_draft(tab)
@@ -30,6 +36,50 @@ test "last quarter's report is kept, and next quarter's is begun only once" {
   tab.click("Delete")
   tab.click(css("#reports"))
   expect tab.texts(role(:menuitemradio)) == ["Alder Hollow Landfill, Q4 2026"]
+}
+
+test "a reading that isn't closed comes along to the next quarter, to be answered afresh" {
+  tab = open_carried_at("Readings")
+  fourth_quarter = tab.texts(css(".paper"))
+  choose(tab, next_quarter)
+  expect marked(tab)[..2] == [
+    "We monitored six probes on no visits in the first quarter of 2027.",
+    "The highest methane level was unread, at no probe on no date.",
+  ]
+  expect tab.texts(css("#report-follow_up h3")) == [carried]
+  expect last_passage(tab) == [
+    "SH-1 read 1.4% on December 10, 2026, over its limit of 1.25%.",
+    "Awaiting the action taken.",
+    "A recheck on December 11, 2026 read 30.0%, still over the limit.",
+    "Awaiting another recheck.",
+  ]
+  tab.click("Answer {carried}")
+  expect not tab.is_checked("Carry forward {carried}")
+  tab.type("Action taken for {carried}", "We sealed the floor.")
+  steps.add_recheck(tab, carried, 2, "2027-01-05", "0.2")
+  expect tab.texts(css(".part .badge")) == ["Answered"]
+  expect marked(tab)[..3] == [
+    "We monitored six probes on no visits in the first quarter of 2027.",
+    "The highest methane level was 0.2%, at SH-1 on January 5.",
+    "In all we found no readings over the site's limits.",
+  ]
+
+  first_quarter = tab.texts(css(".paper"))
+  choose(tab, "Alder Hollow Landfill, Q4 2026")
+  expect tab.texts(css(".paper")) == fourth_quarter and not says_draft(tab)
+  choose(tab, next_quarter)
+  tab.reload()
+  expect tab.texts(css(".paper")) == first_quarter
+}
+
+test "a report that was already started gains just the passage that it lacks, ahead of its own" {
+  tab = open_tab("/")
+  choose(tab, next_quarter)
+  paste_readings(tab, "GP-1 1/4 7")
+  choose(tab, "Alder Hollow Landfill, Q4 2026")
+  enter(tab, "GP-5, Oct 14", "9")
+  choose(tab, next_quarter)
+  expect tab.texts(css("#report-follow_up h3")) == ["GP-5, Oct 14, 2026", carried, "GP-1, Jan 4"]
 }
 
 test "a blank report gets its probes and visits from a paste" {

@@ -48,7 +48,8 @@ fn Cell.rechecked(self, recheck: Recheck) -> Cell? {
 }
 
 // A copy of a high reading that an earlier quarter left open, with the limit that it was over.
-pub data Carried { probe: Int, visit: Int, date: Date, level: Percent, limit: Percent }
+// `visit` and `times_reused` say which visit it came from.
+pub data Carried { probe: Int, visit: Int, times_reused: Int = 0, date: Date, level: Percent, limit: Percent }
 
 pub fn Carried.spot(self) -> Spot { Spot { probe: @probe, visit: @visit, carried: @date } }
 
@@ -82,6 +83,9 @@ pub type Survey {
   readings: Map<Spot, Reading> = Map(),
   rechecks: Map<Spot, Rechecks> = Map(),
   next_probe_id: Int = 1,
+  // The id here of each probe that came from last quarter, by its id there.
+  inherited_probes: Map<Int, Int> = Map(),
+  removed_visits: List<Int> = [],
 }
   claim every visit in @visits { @quarter.has(visit.date) }
   // With a repeated id, one reading would show in two cells and be counted twice.
@@ -149,6 +153,7 @@ pub fn Survey.for_next_quarter(self) -> Survey? {
     limits: @limits,
     probes: @probes,
     next_probe_id: @next_probe_id,
+    inherited_probes: Map.of(@probes, probe => (probe.id, probe.id)),
   }
 }
 
@@ -412,6 +417,25 @@ pub fn Survey.add_probe(edit self, name: ProbeName) -> Int {
   id
 }
 
+// The id here of one of last quarter's probes, which either report may have renamed. If this one
+// lacks the probe, it's added.
+pub fn Survey.take_in_probe(edit self, last_id: Int, last: Survey) -> Int {
+  wanted = last.probe(last_id) else panic("last quarter has that probe")
+  id = @probe_named(wanted.name)?.id else @renamed_probe(last_id, last) else {
+    @probes.push(Probe { ..wanted, id: @next_probe_id })
+    @next_probe_id += 1
+    @next_probe_id - 1
+  }
+
+  @inherited_probes[last_id] = id
+  id
+}
+
+fn Survey.renamed_probe(self, last_id: Int, last: Survey) -> Int? {
+  heir = try @probe(try @inherited_probes.get(last_id))
+  if last.probe_named(heir.name) is none { heir.id } else { none }
+}
+
 pub fn Survey.update_probe(edit self, changed: Probe) {
   if @probe_named(changed.name) is some(other) and other.id != changed.id {
     fail Refusal.name_taken
@@ -461,6 +485,9 @@ pub fn Survey.add_visit(edit self, date: Date) -> Int {
   id
 }
 
+// This tells a visit from the removed ones that had its id.
+pub fn Survey.times_reused(self, visit: Int) -> Int { @removed_visits.count(id => id == visit) }
+
 pub fn Survey.update_visit(edit self, changed: Visit) {
   at = @visits.find_where(visit => visit.id == changed.id) else return
   if changed.date != @visits[at].date { @check_free(changed.date) }
@@ -483,6 +510,7 @@ pub fn Survey.remove_visit(edit self, id: Int) {
   }
 
   @visits.retain(visit => visit.id != id)
+  @removed_visits.push(id)
   @readings.retain((spot, _) => spot.visit != id)
   @rechecks.retain((spot, _) => not spot.is_at_visit(id))
 }
