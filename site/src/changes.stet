@@ -65,12 +65,12 @@ fn excess_changes(seen: Fact, now: Fact, survey: Survey) -> List<Text> {
 }
 
 fn new_excess(excess: Excess, survey: Survey) -> Text {
-  name = name_at(excess.spot, survey)
+  name = vocabulary.name_at(excess.spot, survey)
   "{name}: {excess.reading.in_words()} is over its limit of {percent(excess.limit)}"
 }
 
 fn fate_of_excess(then: Excess, survey: Survey) -> Text {
-  name = name_at(then.spot, survey)
+  name = vocabulary.name_at(then.spot, survey)
   now = found_at(then.spot, survey) else return "{name}: no longer in the report"
   if then.reading != now.reading {
     arrow(name, then.reading.in_words(), now.reading.in_words())
@@ -83,10 +83,6 @@ fn fate_of_excess(then: Excess, survey: Survey) -> Text {
 
 fn found_at(spot: Spot, survey: Survey) -> Cell? {
   if spot.recheck is none { survey.cell_at(spot) } else { survey.recheck_at(spot) }
-}
-
-fn name_at(spot: Spot, survey: Survey) -> Text {
-  vocabulary.name_of(if spot.recheck is none { :reading(spot) } else { :recheck(spot) }, survey)
 }
 
 fn arrow(subject: Str, before: Str, after: Str) -> Text { "{subject}: {before} → {after}" }

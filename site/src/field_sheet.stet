@@ -5,7 +5,7 @@ import unicode
 import ./calendar
 import ./methane { Reading }
 
-pub data Entry { line: Int, probe: Text, date: Date, reading: Reading }
+pub data Entry { line: Int, probe: Text, date: Date, reading: Reading, is_recheck: Bool = false }
 pub data Problem { line: Int, message: Text }
 pub data Sheet { entries: List<Entry> = [], problems: List<Problem> = [] }
 
@@ -152,12 +152,14 @@ fn entries_of(cells: [Text], layout: Layout, line: Int, year: Int) -> List<Entry
 
   match layout {
     :plain => {
-      if cells.size != 3 {
+      (given, is_recheck) = strip_recheck(cells)
+      if given.size != 3 {
         fail Complaint { message: "Give a probe, a date and a reading." }
       }
 
-      (probe, date) = if date_of(cells[0], year) is none { (0, 1) } else { (1, 0) }
-      [entry_of(cells, Columns { probe, date, methane: 2, count: 3 }, line, year)]
+      (probe, date) = if date_of(given[0], year) is none { (0, 1) } else { (1, 0) }
+      entry = entry_of(given, Columns { probe, date, methane: 2, count: 3 }, line, year)
+      [Entry { ..entry, is_recheck }]
     }
     :named(columns) => [entry_of(cells, columns, line, year)]
     :by_date(dates) => {
@@ -170,6 +172,21 @@ fn entries_of(cells: [Text], layout: Layout, line: Int, year: Int) -> List<Entry
       })
     }
   }
+}
+
+// The word may share the reading's cell, or have a column that the other lines leave blank.
+fn strip_recheck(cells: [Text]) -> (List<Text>, Bool) {
+  if cells.size == 4 and cells[3].lower_ascii() is "recheck" | "" {
+    return (cells[..3], not cells[3].is_empty())
+  }
+
+  if cells is [first, second, third]
+      and third.cut_last(' ') is (reading, some(word))
+      and word.lower_ascii() == "recheck" {
+    return ([first, second, reading], true)
+  }
+
+  (cells, false)
 }
 
 fn entry_of(cells: [Text], columns: Columns, line: Int, year: Int) -> Entry {

@@ -6,8 +6,9 @@ import widgets/toasts
 import ./calendar
 import ./desk
 import ./pasting { Paste }
-import ./survey { Cell }
+import ./survey { Cell, Survey }
 import ./tables
+import ./vocabulary
 import ./wording { counted, listed }
 
 pub data Change { label: Text, reading: Text, effect: Text, is_high: Bool }
@@ -15,13 +16,14 @@ pub Change is fields.Fields
 
 pub view PasteDialog(pasted: Str, on.close) {
   var text: Text = pasted
-  live paste = pasting.try_out(@text, desk.survey)
+  var today = desk.today()
+  live paste = pasting.try_out(@text, desk.survey, @today)
   live is_ready = @paste.problems.is_empty() and @paste.spots.size > 0
 
   fn accept() {
-    toasts.show("Entered {counted(@paste.spots.size, "reading")}.", kind: :success)
-    sheet = copy @text
-    desk.change(report => pasting.apply(sheet, edit report.survey))
+    toasts.show("Entered {tally(@paste.cells())}.", kind: :success)
+    (sheet, day) = (copy @text, @today)
+    desk.change(report => pasting.apply(sheet, edit report.survey, day))
     on.close()
   }
 
@@ -35,11 +37,13 @@ pub view PasteDialog(pasted: Str, on.close) {
           spellcheck="false"
           placeholder={example()}
           value={edit @text}
+          on.input={@today = desk.today()}
         ></textarea>
       </label>
       <p class="hint">
         "Give a probe, a date and a reading on each line, or paste a table with dates across the top. "
-        "A meter’s export works too, if its columns include Probe, Date and CH4."
+        "A meter’s export works too, if its columns include Probe, Date and CH4. "
+        "For a recheck of a high reading, end its line with “recheck”."
       </p>
       if not @paste.problems.is_empty() {
         <ul class="problems" role="alert">
@@ -62,14 +66,21 @@ pub view PasteDialog(pasted: Str, on.close) {
   </dialog.AlertDialog>
 }
 
+fn tally(cells: [Cell]) -> Text {
+  rechecks = cells.count(cell => cell.is_recheck())
+  readings = counted(cells.size - rechecks, "reading")
+  if rechecks == 0 { return readings }
+  if rechecks == cells.size { return counted(rechecks, "recheck") }
+  "{readings} and {counted(rechecks, "recheck")}"
+}
+
 fn example() -> Text {
   date = "{desk.survey.quarter.number * 3}/21"
   "GP-1  {date}  0.2\nGP-2  {date}  5.4\nGP-3  {date}  flooded"
 }
 
 view Preview(paste: Paste) {
-  live changes =
-    paste.survey.cells().filter(cell => paste.spots.has(cell.spot)).map(cell => change_of(cell))
+  live changes = paste.cells().map(cell => change_of(cell, paste.survey))
   live columns = [
     data_table.column("label", "Reading", sortable: false),
     data_table.column("reading", "Methane", sortable: false),
@@ -102,13 +113,14 @@ view Additions(paste: Paste) {
   }
 }
 
-fn change_of(cell: Cell) -> Change {
-  before = desk.survey.reading(cell.spot)
+fn change_of(cell: Cell, after: Survey) -> Change {
+  before = desk.survey.entered_at(cell.spot)?.reading else desk.survey.reading(cell.spot)
   effect = match before {
     :unread(:missing) => "new"
     _ if before == cell.reading => "none"
     else => "was {before.in_words()}"
   }
 
-  Change { label: cell.label(), reading: cell.reading.in_words(), effect, is_high: cell.is_high() }
+  label = vocabulary.name_at(cell.spot, after)
+  Change { label, reading: cell.reading.in_words(), effect, is_high: cell.is_high() }
 }

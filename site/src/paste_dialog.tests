@@ -1,7 +1,9 @@
+import clock { FakeClock }
 import test_tabs { css, open_tab }
-import ./steps { marked, rows }
+import ./steps { last_passage, marked, open_finished_at, rows }
 
-with test_tabs
+// It's 09:00 UTC on January 8, 2027.
+with Clock = FakeClock { ms: 1_799_398_800_000 }, test_tabs
 
 test "the preview says what a paste will do, and then it does that" {
   tab = open_tab("/")
@@ -77,4 +79,54 @@ test "the example can be entered" {
   tab = open_tab("/")
   for button in ["Paste readings", "Try the example", "Enter readings"] { tab.click(button) }
   expect tab.value("GP-2, Dec 21") == "5.4"
+}
+
+test "the preview calls a recheck a recheck, and it goes in with the reading that it follows" {
+  tab = open_finished_at("Readings")
+  tab.click("Paste readings")
+  tab.paste(
+    "Readings to paste",
+    "GP-2 12/15 4.0 recheck\nGP-2 12/10 5.6\nGP-2 12/10 5.2 recheck\nSH-1 12/11 0.5 recheck",
+  )
+  expect rows(tab, ".preview", 3)[1..] == [
+    "GP-2, Dec 10 | 5.6% over limit | was 4.6%",
+    "GP-2, Dec 10, recheck on Dec 10 | 5.2% over limit | new",
+    "GP-2, Dec 10, recheck on Dec 15 | 4.0% | new",
+    "SH-1, Dec 10, recheck on Dec 11 | 0.5% | was 0.3%",
+  ]
+  expect tab.count(css(".addition")) == 0
+  tab.click("Enter readings")
+  expect tab.is_visible("Entered one reading and three rechecks.")
+  expect tab.texts(css(".outcome"))[1..] == [
+    "A recheck on December 10, 2026 read 5.2%, still over the limit.",
+    "A recheck on December 15, 2026 read 4.0%, within the limit.",
+    "A recheck on December 11, 2026 read 0.5%, within the limit.",
+  ]
+  expect tab.texts(css(".task.high p")) == ["Awaiting the action taken"]
+}
+
+test "a recheck with no high reading, or whose day hasn't come, holds the paste back" {
+  tab = open_finished_at("Readings")
+  tab.click("Paste readings")
+  for (line, problem) in [
+    ("GP-1 12/11 0.1 recheck", "GP-1 has no high reading on or before December 11, 2026."),
+    ("SH-1 12/9 0.3 recheck", "SH-1 has no high reading on or before December 9, 2026."),
+    ("SH-1 1/8 0.3 recheck", "SH-1 has no high reading on or before January 8, 2026."),
+    ("SH-1 1/9/2027 0.3 recheck", "January 9, 2027 hasn’t come yet."),
+  ] {
+    tab.type("Readings to paste", "GP-4 12/10 1.0\n{line}")
+    expect tab.texts(css(".problems li")) == ["Line 2: {problem}"]
+    expect tab.is_disabled("Enter readings")
+  }
+
+  tab.type("Readings to paste", "GP-4 12/10 1.0\nSH-1 1/8/2027 0.3 recheck")
+  tab.click("Enter readings")
+  expect last_passage(tab)[3..] == ["A recheck on January 8, 2027 read 0.3%, within the limit."]
+}
+
+test "the preview shows that it replaces a recheck of a passage that it brings back" {
+  tab = open_finished_at("Readings")
+  steps.enter(tab, "SH-1, Dec 10", "1.0")
+  tab.paste("GP-1, Oct 14", "SH-1 12/11 0.5 recheck\nSH-1 12/10 1.5")
+  expect rows(tab, ".preview", 3)[2] == "SH-1, Dec 10, recheck on Dec 11 | 0.5% | was 0.3%"
 }

@@ -1,10 +1,13 @@
 import ./fixtures { small_survey, spot }
 import ./methane { Reading }
+import ./vocabulary
+
+const today = Date { year: 2027, month: 1, day: 8 }
 
 fn outcome(text: Str) -> List<Text> {
-  paste = try_out(text, small_survey())
-  cells = paste.survey.cells().filter(cell => paste.spots.has(cell.spot))
-  cells.map(cell => "{cell.label()}: {cell.reading.as_typed()}")
+  paste = try_out(text, small_survey(), today)
+  cells = paste.cells()
+  cells.map(cell => "{vocabulary.name_at(cell.spot, paste.survey)}: {cell.reading.as_typed()}")
     + paste.problems.map(problem => "{problem.line}: {problem.message}")
 }
 
@@ -61,30 +64,61 @@ test "each line that can't be read is named" {
 
 test "one bad line keeps the whole paste out" {
   var survey = small_survey()
-  apply("GP-7 12/7 1\nGP-1 12/7 6,8", edit survey)
+  apply("GP-7 12/7 1\nGP-1 12/7 6,8", edit survey, today)
   expect survey == small_survey()
 }
 
 test "a paste changes what it names and nothing else" (reading: Reading) {
   var pasted = small_survey(), typed = small_survey()
-  apply("GP-2\t11/9\t{reading.as_typed()}", edit pasted)
+  apply("GP-2\t11/9\t{reading.as_typed()}", edit pasted, today)
   if reading != :unread(:missing) { typed.record(spot(2, 2), reading) }
   expect pasted == typed
 }
 
-test "no text makes it panic" (text: Text) { _ = try_out(text, small_survey()) }
+test "no text makes it panic" (text: Text) { _ = try_out(text, small_survey(), today) }
 
 test "a block can be pasted at a probe of any name" {
   var survey = small_survey()
   id = survey.add_probe(each(`GP-7 2"`, `"Old" gate`, `"7"`, "=7", "A; B", "A\tB", "Nov 9"))
   var typed = copy survey
   typed.record(spot(id, 1), :measured(3))
-  apply(label_block("3\t\n", spot(id, 1), survey) else "", edit survey)
+  apply(label_block("3\t\n", spot(id, 1), survey) else "", edit survey, today)
   expect survey == typed
 }
 
 test "a name that was copied from a typeset page finds its probe, and so its limit" {
   var survey = small_survey()
-  apply("{each("B-1\u{a0}", "B–1")}\t11/9\t2", edit survey)
+  apply("{each("B-1\u{a0}", "B–1")}\t11/9\t2", edit survey, today)
   expect survey.probes.size == 3 and survey.cell_at(spot(3, 2))?.is_high() == true
+}
+
+test "a line may end with recheck, however its cells are separated" {
+  text = each(
+    "gp1 Dec 7 f Recheck\nGP-1 11/9 6",
+    "GP-1\t12/7\tflooded\trecheck\r\nGP-1\t11/9\t6\t\r\n",
+    "12/7/26, GP-1, watered in recheck\n11/9, GP-1, 6",
+  )
+  expect outcome(text) == ["GP-1, Nov 9: 6.0", "GP-1, Nov 9, recheck on Dec 7: flooded"]
+}
+
+test "a recheck goes to the latest high reading that isn't after it, once the paste is in" {
+  expect outcome("GP-1 11/8 1 recheck\nGP-1 11/9 2 recheck\nGP-1 10/5 6\nGP-1 11/9 7")[2..]
+    == ["GP-1, Oct 5, recheck on Nov 8: 1.0", "GP-1, Nov 9, recheck on Nov 9: 2.0"]
+
+  var survey = small_survey()
+  apply("GP-1 10/5 6\nGP-1 11/9 7", edit survey, today)
+  apply("GP-1 12/1 2 recheck\nGP-1 11/9 0.7", edit survey, today)
+  expect [1, 2].map(visit => survey.rechecks_of(spot(1, visit)).all.size) == [1, 0]
+}
+
+test "a recheck adds no probe, and can't disagree with another in the paste" {
+  expect outcome("GP-9 12/7 1 recheck")
+    == ["1: GP-9 has no high reading on or before December 7, 2026."]
+  expect outcome(
+    "GP-1 11/9 6\nGP-1 12/7 1 recheck\nGP-1 12/7 1.0 recheck\nGP-1 12/7 9 recheck"
+  )[2..] == ["4: GP-1 has two different rechecks for that date."]
+}
+
+test "the word means nothing in a meter's export" {
+  expect outcome("Probe,Date,CH4,Note\nGP-1,12/7,6,recheck") == ["GP-1, Dec 7: 6.0"]
 }

@@ -39,6 +39,11 @@ pub OnlyRecheck is Json
 
 pub fn Rechecks.new() -> Rechecks { Rechecks {} }
 
+// The id of the recheck on that date, or else a new one.
+pub fn Rechecks.id_for(self, date: Date) -> Int {
+  @all.first_where(recheck => recheck.date == date)?.id else @next_id
+}
+
 // Whether another recheck has this one's date.
 pub fn Rechecks.clash_with(self, recheck: Recheck) -> Bool {
   recheck.date is not none

@@ -56,7 +56,14 @@ test "a reading that isn't closed comes along to the next quarter, to be answere
   tab.click("Answer {carried}")
   expect not tab.is_checked("Carry forward {carried}")
   tab.type("Action taken for {carried}", "We sealed the floor.")
-  steps.add_recheck(tab, carried, 2, "2027-01-05", "0.2")
+  if each(false, true) {
+    steps.add_recheck(tab, carried, 2, "2027-01-05", "0.2")
+  } else {
+    go_to(tab, "Readings")
+    paste_readings(tab, "SH-1 1/5 0.2 recheck")
+    go_to(tab, "Follow-up")
+  }
+
   expect tab.texts(css(".part .badge")) == ["Answered"]
   expect marked(tab)[..3] == [
     "We monitored six probes on no visits in the first quarter of 2027.",

@@ -170,10 +170,24 @@ pub fn Survey.record(edit self, spot: Spot, reading: Reading) {
 
 pub fn Survey.rechecks_of(self, spot: Spot) -> Rechecks { @rechecks.get(spot) else Rechecks() }
 
+// What has been entered for the recheck at this spot, whether or not it counts.
+pub fn Survey.entered_at(self, spot: Spot) -> Recheck? {
+  @rechecks_of(spot.followed()).all.first_where(recheck => recheck.id == spot.recheck)
+}
+
 pub fn Survey.record_recheck(edit self, spot: Spot, recheck: Recheck) {
   var changed = @rechecks_of(spot)
   if not changed.put(recheck) { fail Refusal.recheck_date_taken }
   @rechecks[spot] = changed
+}
+
+pub spec fn Survey.differs_only_in_rechecks(self, other: Survey) -> Bool {
+  @quarter == other.quarter
+    and @limits == other.limits
+    and identical(@probes, other.probes)
+    and identical(@visits, other.visits)
+    and identical(@carried, other.carried)
+    and identical(@readings, other.readings)
 }
 
 pub fn Survey.remove_recheck(edit self, spot: Spot, id: Int) {

@@ -20,6 +20,10 @@ pub fn name_of(citation: Citation, survey: Survey) -> Text {
   }
 }
 
+pub fn name_at(spot: Spot, survey: Survey) -> Text {
+  name_of(if spot.recheck is none { :reading(spot) } else { :recheck(spot) }, survey)
+}
+
 pub fn probe_name(id: Int, survey: Survey) -> Text {
   (survey.probe(id) else return "removed probe {id}").name
 }
@@ -34,8 +38,7 @@ fn day_name(spot: Spot, survey: Survey) -> Text {
 
 fn recheck_name(spot: Spot, survey: Survey) -> Text {
   id = spot.recheck else return "recheck"
-  entered = survey.rechecks_of(spot.followed())
-  date = entered.all.first_where(recheck => recheck.id == id)?.date else return "recheck {id}"
+  date = survey.entered_at(spot)?.date else return "recheck {id}"
   if date.year == survey.quarter.year { return "recheck on {calendar.short_date(date)}" }
   "recheck on {calendar.short_date_with_year(date)}"
 }
