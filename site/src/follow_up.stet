@@ -28,9 +28,16 @@ pub table Stage    | label: Str {
   answered         | "Answered"
 }
 
-pub fn FollowUp.stage(self) -> Stage { stage_of(@standing, @is_to_carry, @has_action, @is_outdated()) }
+pub fn FollowUp.stage(self) -> Stage {
+  stage_of(@standing, @is_to_carry, @has_action, @is_outdated())
+}
 
-table stage_of(standing: Standing, is_to_carry: Bool, has_action: Bool, is_outdated: Bool) -> Stage {
+table stage_of(
+  standing: Standing,
+  is_to_carry: Bool,
+  has_action: Bool,
+  is_outdated: Bool,
+) -> Stage {
   :unchecked  | _     | false | _     => :awaiting_both
   :unchecked  | _     | true  | _     => :awaiting_recheck
   :still_over | false | _     | _     => :still_over
@@ -67,9 +74,18 @@ pub fn FollowUp.why_outdated(self) -> Text? {
 }
 
 pub fn FollowUp.finding(self) -> Text {
-  when = if @cell.spot.carried is none { calendar.long_date(@cell.date) } else { calendar.full_date(@cell.date) }
+  when = if @cell.spot.carried is none {
+    calendar.long_date(@cell.date)
+  } else {
+    calendar.full_date(@cell.date)
+  }
+
   found = "{@cell.probe} read {@cell.reading.in_words()} on {when}, over its limit of {percent(@first_limit)}."
-  if @cell.limit == @first_limit { found } else { "{found} The limit is now {percent(@cell.limit)}." }
+  if @cell.limit == @first_limit {
+    found
+  } else {
+    "{found} The limit is now {percent(@cell.limit)}."
+  }
 }
 
 // What a recheck found.
