@@ -138,7 +138,7 @@ pub fn Statistic.cells(self, survey: Survey, scope: Scope) -> List<Cell> {
     every cell: Cell {
       result.has(cell)
         == (scope.has(cell.spot)
-          and (survey.cells().has(cell) or survey.rechecks_in_quarter().has(cell)))
+          and (survey.cells().has(cell) or survey.has_recheck_in_quarter(cell)))
     }
   } else {
     identical(result, cells_in(survey, scope))
@@ -146,7 +146,7 @@ pub fn Statistic.cells(self, survey: Survey, scope: Scope) -> List<Cell> {
 
   readings = cells_in(survey, scope)
   if self is not :highest | :where_highest | :when_highest or scope is :visit(_) { return readings }
-  rechecks = survey.rechecks_in_quarter().filter(recheck => scope.has(recheck.spot))
+  rechecks = survey.rechecks_in_quarter(if scope is :probe(id) { id } else { none })
   (readings + rechecks).sorted_by(cell => (cell.date, cell.spot.probe))
 }
 

@@ -44,7 +44,7 @@ pub proof fn figures_lean_on_their_readings(
 }
 
 spec fn covers(highest: Citation, cell: Cell, survey: Survey) -> Bool {
-  survey.cells().has(cell) or (highest is not :figure(_, :visit(_)) and survey.rechecks_in_quarter().has(cell))
+  survey.cells().has(cell) or (highest is not :figure(_, :visit(_)) and survey.has_recheck_in_quarter(cell))
 }
 
 // The harm to rule out is "so every probe was within its limit" passing unmarked, when a reading

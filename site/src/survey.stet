@@ -237,17 +237,19 @@ pub spec fn Survey.is_recheck_of(self, found: Cell, cell: Cell) -> Bool {
     and found.limit == cell.limit
 }
 
-// The rechecks that count, of every reading, that are dated within the quarter.
-pub fn Survey.rechecks_in_quarter(self) -> List<Cell> {
+// The rechecks that count and are dated within the quarter, of one probe or of them all.
+pub fn Survey.rechecks_in_quarter(self, probe: Int? = none) -> List<Cell> {
   claim every found: Cell {
-    result.has(found)
-      == (@quarter.has(found.date)
-        and @cell_at(found.spot.followed()) is some(cell)
-        and @is_recheck_of(found, cell))
+    result.has(found) == (@has_recheck_in_quarter(found) and (probe is none or probe == found.spot.probe))
   }
 
-  rechecked = @rechecks.keys().filter_map(spot => @cell_at(spot))
+  spots = @rechecks.keys().filter(spot => probe is none or probe == spot.probe)
+  rechecked = spots.filter_map(spot => @cell_at(spot))
   rechecked.flat_map(cell => @recheck_cells(cell)).filter(recheck => @quarter.has(recheck.date))
+}
+
+pub spec fn Survey.has_recheck_in_quarter(self, found: Cell) -> Bool {
+  @quarter.has(found.date) and @cell_at(found.spot.followed()) is some(cell) and @is_recheck_of(found, cell)
 }
 
 // A reading's latest recheck that has a number.

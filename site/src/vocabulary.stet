@@ -51,6 +51,7 @@ pub fn catalog(survey: Survey) -> List<Citation> {
   for visit in survey.visits { all.push(:visit_date(visit.id)) }
   for cell in survey.carried_cells() + survey.cells() {
     all.push(:reading(cell.spot))
+    if not cell.needs_follow_up() { continue }
     if survey.latest_recheck(cell) is not none { all.push(:recheck(cell.spot)) }
     for recheck in survey.recheck_cells(cell) { all.push(:recheck(recheck.spot)) }
   }
