@@ -1,10 +1,9 @@
 // The summary's chart, which has a bar for each probe's highest and a tick at its limit.
-import ./citations { Statistic }
+import ./citations { highest_in }
 import ./landfill { Probe }
 import ./methane { Percent }
 import ./plot { is_to_scale, scaled }
-import ./statistics
-import ./survey { Survey }
+import ./survey { Cell, Survey }
 
 // `length` and `tick` run from 0 to `plot.full_scale`. A probe that was never read has no bar.
 pub data Bar { name: Text, peak: Percent?, limit: Percent, length: Int?, tick: Int }
@@ -40,7 +39,7 @@ spec fn shows(bar: Bar, probe: Probe, survey: Survey, top: Percent) -> Bool {
   }
 
   bar.name == probe.name
-    and bar.peak == statistics.highest(Statistic.highest.cells(survey, :probe(probe.id)))
+    and bar.peak == highest_in(survey, :probe(probe.id))
     and bar.limit == survey.limits.of(probe.zone)
     and is_drawn
     and is_to_scale(bar.tick, bar.limit, top)
@@ -50,7 +49,7 @@ fn bar_of(probe: Probe, survey: Survey, top: Percent) -> Bar {
   proved require survey.limits.of(probe.zone) <= top and is_at_least_every_reading(top, survey)
   claim shows(result, probe, survey, top)
 
-  peak = statistics.highest(Statistic.highest.cells(survey, :probe(probe.id)))
+  peak = highest_in(survey, :probe(probe.id))
   limit = survey.limits.of(probe.zone)
   Bar {
     name: probe.name,
@@ -62,18 +61,19 @@ fn bar_of(probe: Probe, survey: Survey, top: Percent) -> Bar {
 }
 
 spec fn is_at_least_every_reading(top: Percent, survey: Survey) -> Bool {
-  every cell in Statistic.highest.cells(survey, :quarter) {
-    if cell.reading is :measured(level) { level <= top }
+  every cell: Cell {
+    is_covered = survey.cells().has(cell) or survey.has_recheck_in_quarter(cell)
+    if is_covered and cell.reading is :measured(level) { level <= top }
   }
 }
 
 fn top_of(survey: Survey) -> Percent {
   claim is_at_least_every_reading(result, survey)
   claim every probe in survey.probes { survey.limits.of(probe.zone) <= result }
-  claim result == (statistics.highest(Statistic.highest.cells(survey, :quarter)) else 0)
+  claim result == (highest_in(survey, :quarter) else 0)
     or any probe in survey.probes { survey.limits.of(probe.zone) == result }
 
-  var top: Percent = statistics.highest(Statistic.highest.cells(survey, :quarter)) else 0
+  var top: Percent = highest_in(survey, :quarter) else 0
   for probe in survey.probes { top = max(top, survey.limits.of(probe.zone)) }
 
   top

@@ -48,6 +48,13 @@ pub fn Binder.remove_open(edit self) {
 // Opens this site's report for the next quarter, and begins one if there isn't one yet.
 pub fn Binder.turn_to_next_quarter(edit self) {
   claim every at, kept in old @reports { at == @open_at or @reports.get(at) == kept }
+  claim if (old @reports).get(@open_at) is some(was) {
+    @open().prose == was.prose and @open().survey.keeps_all_of(was.survey)
+  }
+
+  claim if (old self).open().survey.quarter.next() is not none {
+    carrying.drops_nothing((old self).open().survey, @open().survey)
+  }
 
   last = copy @open().survey
   next = @open().for_next_quarter() else return

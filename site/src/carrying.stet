@@ -4,14 +4,69 @@ import ./survey { Carried, Cell, Survey }
 
 pub fn bring_along(last: Survey, edit next: Survey) {
   require last.quarter.next() == next.quarter
+  claim drops_nothing(last, next)
+
+  // It gains nothing but copies of those, with their rechecks, and the probes that they need.
+  claim next.keeps_all_of(old next)
+  claim every kept in next.carried {
+    (old next.carried).has(kept) or any cell in last.high_cells() {
+      not last.is_last_rechecked(cell, is_over: false) and is_new_copy(kept, cell, last, next)
+    }
+  }
+
+  claim if old next.probes == last.probes { next.probes == last.probes }
 
   open = last.high_cells().filter(cell => last.standing(cell) != :closed)
   for cell in open {
-    probe = next.take_in_probe(cell.spot.probe, last)
-    if not next.carried.any(kept => kept.probe == probe and is_copy_of(kept, cell, open, last)) {
-      next.add_carried(copy_of(cell, probe, last), last.rechecks_of(cell.spot))
-    }
+    invariant next.keeps_all_of(old next) and identical(next.carried, old next.carried)
+
+    next.take_in_probe(cell.spot.probe, last)
   }
+
+  for at, cell in open {
+    invariant every done in open[..at] { has_copy(done, last, next) }
+    invariant next.keeps_all_of(old next)
+    invariant every kept in next.carried {
+      (old next.carried).has(kept) or any done in open { is_new_copy(kept, done, last, next) }
+    }
+
+    bring_one(cell, open, last, edit next)
+  }
+}
+
+fn bring_one(cell: Cell, open: [Cell], last: Survey, edit next: Survey) {
+  proved require last.agrees_with(cell)
+  claim has_copy(cell, last, next) and next.keeps_all_of(old next)
+  claim next.probes == old next.probes
+    and every id: Int { next.heir_of(id) == (old next).heir_of(id) }
+  claim every kept in next.carried {
+    (old next.carried).has(kept) or is_new_copy(kept, cell, last, next)
+  }
+
+  probe = next.heir_of(cell.spot.probe) else panic("its probe has been taken in")
+  if not next.carried.any(kept => kept.probe == probe and is_copy_of(kept, cell, open, last)) {
+    next.add_carried(copy_of(cell, probe, last), last.rechecks_of(cell.spot))
+  }
+}
+
+pub spec fn drops_nothing(last: Survey, next: Survey) -> Bool {
+  every cell in last.high_cells() {
+    last.is_last_rechecked(cell, is_over: false) or has_copy(cell, last, next)
+  }
+}
+
+spec fn has_copy(cell: Cell, last: Survey, next: Survey) -> Bool {
+  any kept in next.carried {
+    is_from_its_visit = last.quarter.has(kept.date) and cell.spot.is_at_visit(kept.visit)
+    next.heir_of(cell.spot.probe) == kept.probe and (kept.date == cell.date or is_from_its_visit)
+  }
+}
+
+spec fn is_new_copy(kept: Carried, cell: Cell, last: Survey, next: Survey) -> Bool {
+  next.heir_of(cell.spot.probe) == kept.probe
+    and kept.date == cell.date
+    and cell.reading == :measured(kept.level)
+    and next.rechecks_of(kept.spot()) == last.rechecks_of(cell.spot)
 }
 
 // A copy has its reading's date, unless that visit has been redated since. Even then it can't stand

@@ -67,7 +67,7 @@ pub fn Citation.fact(self, survey: Survey) -> Fact? {
   claim (result is not none) == @is_in(survey)
   claim if result is some(fact) { @prints(fact.text, survey) }
   claim if result is some(fact) {
-    every cell in fact.basis { survey.agrees_with(cell) }
+    every cell in fact.basis { survey.is_current(cell) }
   }
 
   match self {
@@ -107,6 +107,9 @@ spec fn Citation.is_in(self, survey: Survey) -> Bool {
 
 spec fn Citation.prints(self, text: Str, survey: Survey) -> Bool {
   match self {
+    :reading(spot) if spot.carried is not none => any one in survey.carried {
+      one.spot() == spot and gives(text, one.level)
+    }
     :reading(spot) => text == survey.reading(spot).in_words()
     :recheck(spot) => survey.recheck_at(spot) is some(it) and text == it.reading.in_words()
     :figure(statistic, scope) => text == statistic.text(statistic.cells(survey, scope))
@@ -148,6 +151,10 @@ pub fn Statistic.cells(self, survey: Survey, scope: Scope) -> List<Cell> {
   if self is not :highest | :where_highest | :when_highest or scope is :visit(_) { return readings }
   rechecks = survey.rechecks_in_quarter(if scope is :probe(id) { id } else { none })
   (readings + rechecks).sorted_by(cell => (cell.date, cell.spot.probe))
+}
+
+pub fn highest_in(survey: Survey, scope: Scope) -> Percent? {
+  statistics.highest(Statistic.highest.cells(survey, scope))
 }
 
 // A figure as a table gives it, which says so if no reading in that table reached it.

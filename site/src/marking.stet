@@ -15,13 +15,15 @@ pub proof fn unmarked_means_unchanged(sentence: Sentence, cite: Cite, survey: Su
   claim cite.seen is some(seen)
     and cite.citation.fact(survey) is some(now)
     and now.text == seen.text
-  claim cite.seen is some(seen) and every cell in seen.basis { survey.agrees_with(cell) }
+  claim cite.seen is some(seen) and every cell in seen.basis { survey.is_current(cell) }
 }
 
 // That would say nothing if a basis were empty, so these say what has to be in one.
 pub proof fn a_reading_leans_on_itself(spot: Spot, survey: Survey) {
   claim if Citation.reading(spot).fact(survey) is some(fact) {
-    fact.text == survey.reading(spot).in_words() and any cell in fact.basis { cell.spot == spot }
+    any cell in fact.basis {
+      cell.spot == spot and survey.agrees_with(cell) and fact.text == cell.reading.in_words()
+    }
   }
 }
 
@@ -44,7 +46,8 @@ pub proof fn figures_lean_on_their_readings(
 }
 
 spec fn covers(highest: Citation, cell: Cell, survey: Survey) -> Bool {
-  survey.cells().has(cell) or (highest is not :figure(_, :visit(_)) and survey.has_recheck_in_quarter(cell))
+  survey.cells().has(cell)
+    or (highest is not :figure(_, :visit(_)) and survey.has_recheck_in_quarter(cell))
 }
 
 // The harm to rule out is "so every probe was within its limit" passing unmarked, when a reading
@@ -59,8 +62,11 @@ pub proof fn the_highest_hides_no_high_reading(
     and scope.has(cell.spot)
   require covers(citation, cell, one) and cell.reading is :measured(level) and level > cell.limit
   require citation.fact(one) is not none and citation.fact(one) == citation.fact(other)
-  claim any same: Cell {
-    covers(citation, same, other) and same.spot == cell.spot and same.reading == cell.reading and same.limit == cell.limit
+  claim citation is :figure(figure, within) and any same in figure.cells(other, within) {
+    other.is_current(same)
+      and same.spot == cell.spot
+      and same.reading == cell.reading
+      and same.limit == cell.limit
   }
 
   :figure(statistic, covered) = citation else return
@@ -72,6 +78,7 @@ pub proof fn the_highest_hides_no_high_reading(
 
 spec fn day_of(citation: Citation, survey: Survey) -> Date? {
   match citation {
+    :reading(spot) if spot.carried is not none => spot.carried
     :reading(spot) => survey.visit(spot.visit)?.date
     :recheck(spot) => survey.recheck_at(spot)?.date
     :figure(_, :visit(id)) => survey.visit(id)?.date

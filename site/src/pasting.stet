@@ -37,17 +37,16 @@ pub fn try_out(text: Str, survey: Survey, today: Date) -> Paste {
       every done in readings[..at] { paste.has_entered(done) }
     }
 
+    invariant every spot: Spot { paste.survey.rechecks_of(spot) == survey.rechecks_of(spot) }
+
     paste.add(entry) catch problem { paste.problems.push(problem) }
   }
 
   // Rechecks go by the readings as they now stand.
-  (rechecks, high_cells) = (entries.filter(it => it.is_recheck), paste.survey.high_cells())
-  for at, entry in rechecks {
-    invariant if paste.problems.is_empty() {
-      every done in rechecks[..at] { paste.has_rechecked(done, high_cells) }
-    }
-
-    paste.add_recheck(entry, high_cells, today) catch problem { paste.problems.push(problem) }
+  spec entered = paste
+  paste.add_rechecks(entries.filter(it => it.is_recheck), today)
+  prove every entry in readings {
+    if entered.has_entered(entry) { holds(paste.survey, entry) }
   }
 
   paste.problems.sort_by(problem => problem.line)
@@ -189,6 +188,28 @@ fn Paste.add(edit self, entry: Entry) {
 
   @survey.record(spot, entry.reading)
   @spots.add(spot)
+}
+
+fn Paste.add_rechecks(edit self, entries: [Entry], today: Date) {
+  proved require every entry in entries { entry.is_recheck }
+  claim @problems.size >= old @problems.size
+  claim if @problems.is_empty() {
+    every entry in entries { holds(@survey, entry) and entry.date <= today }
+  }
+
+  claim @survey.differs_only_in_rechecks(old @survey) and @keeps_other_rechecks(old @survey)
+  claim every spot in old @spots { @spots.has(spot) }
+
+  high_cells = @survey.high_cells()
+  for at, entry in entries {
+    invariant if @problems.is_empty() {
+      every done in entries[..at] { @has_rechecked(done, high_cells) and done.date <= today }
+    }
+
+    @add_recheck(entry, high_cells, today) catch problem { @problems.push(problem) }
+  }
+
+  prove identical(@survey.high_cells(), high_cells)
 }
 
 fn Paste.add_recheck(edit self, entry: Entry, high_cells: [Cell], today: Date) {

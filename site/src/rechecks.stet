@@ -54,7 +54,9 @@ pub fn Rechecks.clash_with(self, recheck: Recheck) -> Bool {
 pub fn Rechecks.put(edit self, recheck: Recheck) -> Bool {
   claim result == not (old self).clash_with(recheck)
   claim if result { @all.has(recheck) } else { identical(self, old self) }
-  claim every other: Recheck { other.id == recheck.id or @all.has(other) == (old @all).has(other) }
+  claim every other: Recheck {
+    other.id == recheck.id or @all.has(other) == (old @all).has(other)
+  }
 
   if @clash_with(recheck) { return false }
   @next_id = max(@next_id, recheck.id + 1)
@@ -67,7 +69,9 @@ pub fn Rechecks.put(edit self, recheck: Recheck) -> Bool {
 }
 
 pub fn Rechecks.remove(edit self, id: Int) {
-  claim every other: Recheck { @all.has(other) == ((old @all).has(other) and other.id != id) }
+  claim every other: Recheck {
+    @all.has(other) == ((old @all).has(other) and other.id != id)
+  }
 
   @all.retain(recheck => recheck.id != id)
 }

@@ -2,6 +2,7 @@
 import json { Json }
 import ./calendar { Quarter }
 import ./carrying
+import ./citations { Scope, Statistic }
 import ./follow_up { FollowUp }
 import ./keeping
 import ./landfill { Letterhead }
@@ -61,6 +62,7 @@ pub fn Report.for_next_quarter(self) -> Report? {
   }
 
   // An empty report would satisfy those.
+  claim if result is some(next) { carrying.drops_nothing(@survey, next.survey) }
   claim if result is some(next) {
     next.survey.probes == @survey.probes and next.survey.limits == @survey.limits
   }
@@ -125,6 +127,24 @@ pub proof fn a_final_report_hides_no_high_reading(report: Report) {
       }
     }
   }
+
+  prove every visit in report.survey.visits {
+    every probe in report.survey.probes {
+      cell = report.survey.cell(probe, visit)
+      not cell.is_high() or report.answers(cell)
+    }
+  }
+}
+
+// Nor may it fall silent about one that's still over, whichever quarter that came from.
+pub proof fn a_final_report_closes_or_carries_each(report: Report, spot: Spot, cell: Cell) {
+  require not report.is_draft() and report.survey.cell_at(spot) == cell
+  require cell.is_high() or spot.carried is not none
+  claim any item in report.follow_ups() {
+    item.cell == cell
+      and (report.survey.is_last_rechecked(cell, is_over: false)
+        or (item.standing == :still_over and item.is_to_carry))
+  }
 }
 
 // Nor may it say that something was done about a number, a limit or a day that she never saw.
@@ -135,6 +155,29 @@ pub proof fn a_final_report_has_no_outdated_action(report: Report, cell: Cell) {
   claim every then in report.rewordings_for.get(cell.spot) else [] {
     (then.reading, then.limit, then.date) == (cell.reading, cell.limit, cell.date)
   }
+}
+
+// The harm to rule out is a highest of 6.8% in a report that prints 30% further down.
+pub proof fn nothing_printed_is_above_the_highest(report: Report, cell: Cell, scope: Scope) {
+  require report.survey.cells() returns _ and report.follow_ups() returns _
+  require Statistic.highest.cells(report.survey, scope) returns _
+  require report.may_print(cell) and report.survey.quarter.has(cell.date)
+  require scope == :quarter or scope == :probe(cell.spot.probe)
+  claim if cell.reading is :measured(level) {
+    citations.highest_in(report.survey, scope) is some(top) and level <= top
+  }
+
+  prove report.survey.is_current(cell)
+  prove report.survey.cells().has(cell) or report.survey.has_recheck_in_quarter(cell)
+}
+
+// It's in a table or a passage, or can be cited.
+spec fn Report.may_print(self, cell: Cell) -> Bool {
+  @survey.cells().has(cell)
+    or (any item in @follow_ups() { item.cell == cell or item.rechecks.has(cell) })
+    or (any spot: Spot {
+      @survey.cell_at(spot) == cell or @survey.recheck_at(spot) == cell
+    })
 }
 
 // The passages that the report prints, in order. The action for a reading that's no longer high is

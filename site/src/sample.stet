@@ -56,7 +56,12 @@ fn build() -> Report {
   write_prose(edit made)
 
   answered = Spot { probe: 3, visit: 2 }
-  made.survey.record_recheck(answered, Recheck { id: 1, date: day(11, 19), reading: :measured(3.1) })
+  made.survey.record_recheck(answered, Recheck {
+    id: 1,
+    date: day(11, 19),
+    reading: :measured(3.1),
+  })
+
   made.write(
     :action(answered),
     "We notified the county that day, and raised the vacuum on extraction wells 7 and 8.",

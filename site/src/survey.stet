@@ -49,7 +49,14 @@ fn Cell.rechecked(self, recheck: Recheck) -> Cell? {
 
 // A copy of a high reading that an earlier quarter left open, with the limit that it was over.
 // `visit` and `times_reused` say which visit it came from.
-pub data Carried { probe: Int, visit: Int, times_reused: Int = 0, date: Date, level: Percent, limit: Percent }
+pub data Carried {
+  probe: Int,
+  visit: Int,
+  times_reused: Int = 0,
+  date: Date,
+  level: Percent,
+  limit: Percent,
+}
 
 pub fn Carried.spot(self) -> Spot { Spot { probe: @probe, visit: @visit, carried: @date } }
 
@@ -218,7 +225,12 @@ pub fn Survey.recheck_cells(self, cell: Cell) -> List<Cell> {
     every i in 0..j { result[i].date < result[j].date }
   }
 
-  @rechecks_of(cell.spot).all.filter_map(it => cell.rechecked(it)).sorted_by(it => it.date)
+  counted = @rechecks_of(cell.spot).all.filter_map(it => cell.rechecked(it))
+  prove every j in 0..counted.size {
+    every i in 0..j { counted[i].date != counted[j].date }
+  }
+
+  counted.sorted_by(it => it.date)
 }
 
 // A recheck counts while its reading has a passage, once it has been filled in and is no earlier.
@@ -240,16 +252,34 @@ pub spec fn Survey.is_recheck_of(self, found: Cell, cell: Cell) -> Bool {
 // The rechecks that count and are dated within the quarter, of one probe or of them all.
 pub fn Survey.rechecks_in_quarter(self, probe: Int? = none) -> List<Cell> {
   claim every found: Cell {
-    result.has(found) == (@has_recheck_in_quarter(found) and (probe is none or probe == found.spot.probe))
+    result.has(found)
+      == (@has_recheck_in_quarter(found) and (probe is none or probe == found.spot.probe))
   }
 
   spots = @rechecks.keys().filter(spot => probe is none or probe == spot.probe)
   rechecked = spots.filter_map(spot => @cell_at(spot))
-  rechecked.flat_map(cell => @recheck_cells(cell)).filter(recheck => @quarter.has(recheck.date))
+  prove every cell in rechecked {
+    @cell_at(cell.spot) == cell
+      and not cell.is_recheck()
+      and (probe is none or probe == cell.spot.probe)
+  }
+
+  prove every spot in spots {
+    if @cell_at(spot) is some(cell) { rechecked.has(cell) }
+  }
+
+  counted = rechecked.flat_map(cell => @recheck_cells(cell))
+  prove every found: Cell {
+    counted.has(found) == any cell in rechecked { @is_recheck_of(found, cell) }
+  }
+
+  counted.filter(recheck => @quarter.has(recheck.date))
 }
 
 pub spec fn Survey.has_recheck_in_quarter(self, found: Cell) -> Bool {
-  @quarter.has(found.date) and @cell_at(found.spot.followed()) is some(cell) and @is_recheck_of(found, cell)
+  @quarter.has(found.date)
+    and @cell_at(found.spot.followed()) is some(cell)
+    and @is_recheck_of(found, cell)
 }
 
 // A reading's latest recheck that has a number.
@@ -345,6 +375,8 @@ pub fn Survey.add_carried(edit self, carried: Carried, take entered: Rechecks) {
     @carried.has(other) == (other == carried or (old @carried).has(other))
   }
 
+  claim @keeps_all_of(old self) and @rechecks_of(carried.spot()) == entered
+
   @rechecks[carried.spot()] = entered
   @carried.push(carried)
   @carried.sort_by(it => it.date)
@@ -381,7 +413,15 @@ pub spec fn Survey.agrees_with(self, cell: Cell) -> Bool {
   }
 
   is_of_its_visit = any visit in @visits { visit.id == cell.spot.visit and cell.date == visit.date }
-  cell.reading == @reading(cell.spot) and is_of_its_probe and is_of_its_visit
+  not cell.is_recheck()
+    and cell.reading == @reading(cell.spot)
+    and is_of_its_probe
+    and is_of_its_visit
+}
+
+// The cell is one of this survey's readings, or a recheck that counts in its quarter, as it is now.
+pub spec fn Survey.is_current(self, cell: Cell) -> Bool {
+  @agrees_with(cell) or @has_recheck_in_quarter(cell)
 }
 
 pub spec fn has_no_spot_twice(cells: [Cell]) -> Bool {
@@ -392,9 +432,7 @@ pub spec fn has_no_spot_twice(cells: [Cell]) -> Bool {
 
 // Every probe at every visit, whether or not it was read, from the first visit to the last.
 pub fn Survey.cells(self) -> List<Cell> {
-  claim every cell in result {
-    @agrees_with(cell) and cell.spot.carried is none and not cell.is_recheck()
-  }
+  claim every cell in result { @agrees_with(cell) and cell.spot.carried is none }
 
   claim every visit in @visits {
     every probe in @probes { result.has(@cell(probe, visit)) }
@@ -407,12 +445,14 @@ pub fn Survey.cells(self) -> List<Cell> {
 
 // The readings that have a passage, with the carried ones first.
 pub fn Survey.high_cells(self) -> List<Cell> {
-  claim every cell in @cells() {
-    result.has(cell) == (cell.reading is :measured(level) and level > cell.limit)
-  }
-
+  spec own = @cells().filter(cell => cell.reading is :measured(level) and level > cell.limit)
+  claim result[@carried.size..] == own
   claim every at, one in @carried { result.get(at) is some(cell) and cell.spot == one.spot() }
   claim every cell in result { @cell_at(cell.spot) == cell and cell.needs_follow_up() }
+  claim every spot: Spot {
+    if @cell_at(spot) is some(cell) and cell.needs_follow_up() { result.has(cell) }
+  }
+
   claim has_no_spot_twice(result)
 
   @carried_cells() + @cells().filter(cell => cell.is_high())
@@ -433,9 +473,23 @@ pub fn Survey.add_probe(edit self, name: ProbeName) -> Int {
   id
 }
 
-// The id here of one of last quarter's probes, which either report may have renamed. If this one
+// Finds the heir of one of last quarter's probes, which either report may have renamed. If this one
 // lacks the probe, it's added.
-pub fn Survey.take_in_probe(edit self, last_id: Int, last: Survey) -> Int {
+pub fn Survey.take_in_probe(edit self, last_id: Int, last: Survey) {
+  claim @keeps_all_of(old self)
+    and identical(@carried, old @carried)
+    and identical(@rechecks, old @rechecks)
+  claim every other: Int {
+    other == last_id or @heir_of(other) == (old self).heir_of(other)
+  }
+
+  claim last.probe(last_id) is some(was) and any heir in @probes {
+    @heir_of(last_id) == heir.id
+      and (name_key(heir.name) == name_key(was.name) or (old self).heir_of(last_id) == heir.id)
+  }
+
+  claim if old @probes == last.probes { @probes == last.probes }
+
   wanted = last.probe(last_id) else panic("last quarter has that probe")
   id = @probe_named(wanted.name)?.id else @renamed_probe(last_id, last) else {
     @probes.push(Probe { ..wanted, id: @next_probe_id })
@@ -444,7 +498,23 @@ pub fn Survey.take_in_probe(edit self, last_id: Int, last: Survey) -> Int {
   }
 
   @inherited_probes[last_id] = id
-  id
+}
+
+pub fn Survey.heir_of(self, last_id: Int) -> Int? { @inherited_probes.get(last_id) }
+
+// All that it may have gained is probes and carried readings.
+pub spec fn Survey.keeps_all_of(self, before: Survey) -> Bool {
+  @quarter == before.quarter
+    and @limits == before.limits
+    and identical(@visits, before.visits)
+    and identical(@readings, before.readings)
+    and (every probe in before.probes { @probes.has(probe) })
+    and (every one in before.carried { @carried.has(one) })
+    and every spot: Spot {
+      if spot.carried is none or before.has_reading_at(spot) {
+        @rechecks_of(spot) == before.rechecks_of(spot)
+      }
+    }
 }
 
 fn Survey.renamed_probe(self, last_id: Int, last: Survey) -> Int? {
