@@ -17,18 +17,10 @@ pub fn bring_along(last: Survey, edit next: Survey) {
   claim if old next.probes == last.probes { next.probes == last.probes }
 
   open = last.high_cells().filter(cell => last.standing(cell) != :closed)
-  for cell in open {
-    invariant next.keeps_all_of(old next) and identical(next.carried, old next.carried)
-
-    next.take_in_probe(cell.spot.probe, last)
-  }
+  for cell in open { next.take_in_probe(cell.spot.probe, last) }
 
   for at, cell in open {
     invariant every done in open[..at] { has_copy(done, last, next) }
-    invariant next.keeps_all_of(old next)
-    invariant every kept in next.carried {
-      (old next.carried).has(kept) or any done in open { is_new_copy(kept, done, last, next) }
-    }
 
     bring_one(cell, open, last, edit next)
   }

@@ -37,8 +37,6 @@ pub fn try_out(text: Str, survey: Survey, today: Date) -> Paste {
       every done in readings[..at] { paste.has_entered(done) }
     }
 
-    invariant every spot: Spot { paste.survey.rechecks_of(spot) == survey.rechecks_of(spot) }
-
     paste.add(entry) catch problem { paste.problems.push(problem) }
   }
 

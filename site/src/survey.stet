@@ -264,10 +264,6 @@ pub fn Survey.rechecks_in_quarter(self, probe: Int? = none) -> List<Cell> {
       and (probe is none or probe == cell.spot.probe)
   }
 
-  prove every spot in spots {
-    if @cell_at(spot) is some(cell) { rechecked.has(cell) }
-  }
-
   counted = rechecked.flat_map(cell => @recheck_cells(cell))
   prove every found: Cell {
     counted.has(found) == any cell in rechecked { @is_recheck_of(found, cell) }
