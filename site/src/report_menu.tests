@@ -89,6 +89,19 @@ test "a report that was already started gains just the passage that it lacks, ah
   expect tab.texts(css("#report-follow_up h3")) == ["GP-5, Oct 14, 2026", carried, "GP-1, Jan 4"]
 }
 
+test "a probe whose carried reading is open can't be removed, and the editor says why" {
+  tab = open_tab("/")
+  choose(tab, next_quarter)
+  go_to(tab, "Probes")
+  tab.click("Remove SH-1")
+  expect tab.is_visible(
+    "This probe can’t be removed until its reading from an earlier quarter is closed."
+  )
+  tab.click("Remove GP-3")
+  tab.click("Remove")
+  expect tab.count(css(".peak")) == 5 and tab.texts(css("#report-follow_up h3")) == [carried]
+}
+
 test "a blank report gets its probes and visits from a paste" {
   tab = open_tab("/")
   choose(tab, blank)
