@@ -27,18 +27,18 @@ These must always hold:
 - No reading or recheck that the report prints for a day in its quarter is above its highest.
 - A flooded or skipped recheck never counts as zero, and never closes a reading.
 
-A report that was saved before these rules keeps its marks, and asks once about each sentence that cites a highest.
+An older save or copy keeps its rechecks and its marks. One from before rule 2 asks once about each sentence that cites a highest, and one whose recheck is still over its limit is a draft again.
 
 ## Using it
 
 It opens on an invented site, with one sentence to reread and one high reading to answer.
 
 - **Correct a reading** by typing over it. F is flooded, S is skipped, and Escape puts it back.
-- **Paste readings** as lines of probe, date and reading, as a table with dates across the top, or as a meter's export with Probe, Date and CH4 columns. If two columns could be the same thing, the plainly named one is taken ("CH4" over "Peak CH4"), or else you're asked to rename one. Bare numbers can be pasted into a cell. You see a preview first, and one bad line holds back the whole paste. Dates put the month first, and a blank cell changes nothing.
-- **Cite** by typing `[` in any passage, and picking a reading or a figure such as `[highest at GP-3]`. Point at a figure in the report to see its readings, or click a sentence to edit it.
+- **Paste readings** as lines of probe, date and reading, as a table with dates across the top, or as a meter's export with Probe, Date and CH4 columns. If two columns could be the same thing, the plainly named one is taken ("CH4" over "Peak CH4"), or else you're asked to rename one. Bare numbers can be pasted into a cell, and a line that ends with "recheck" is a recheck. You see a preview first, and one bad line holds back the whole paste. Dates put the month first, and a blank cell changes nothing.
+- **Cite** by typing `[` in any passage, and picking a reading or a figure such as `[highest at GP-3]` or `[GP-3, Nov 12, recheck on Nov 19]`. Point at a figure in the report to see its readings, or click a sentence to edit it.
 - **Reread** each highlighted sentence. Its card says what changed, and **Still true** clears it.
-- **Answer** each high reading under Follow-up, with the action taken and a recheck.
-- **Start next quarter** from the menu at the top. The site and the prose carry over, and every sentence is marked until it's reread or reworded. Citations find the new visits in the order in which those are added. The same menu starts a blank report, and downloads or opens a copy.
+- **Answer** each high reading under Follow-up, with the action taken and its rechecks. Add rechecks until one is within the limit, or turn on **Carry forward**.
+- **Start next quarter** from the menu at the top. The site, the prose and each high reading that isn't closed carry over, and every sentence is marked until it's reread or reworded. Citations find the new visits in the order in which those are added. The same menu starts a blank report, and downloads or opens a copy.
 
 Reports are saved in this browser only, and every tab shows the same one. A field is saved at every key, except a visit's date, which is saved when you leave it. Print gives just the report.
 
@@ -54,6 +54,7 @@ The proofs are about the values that the page draws from. None covers what's dra
 | A recheck | Its level, its date and the reading that it follows |
 | Highest, where highest, when highest, lowest | Each reading that ties for it, or if nothing was read, each unread one |
 | Highest, where highest, when highest | Each over-limit reading that it covers as well, but only its number and its limit |
+| The same three, for the quarter or a probe | Each recheck in the quarter, as if it were a reading |
 | Average | Each reading taken |
 | Readings over limit, readings missed | Each reading that it counts |
 | Readings taken, and the rest | Just what it prints |
@@ -70,25 +71,31 @@ Rereading is proved to touch one sentence, and to clear it unless it cites somet
 - Only tested: finding what a paste brought to each sentence, that the report's own text moves with just the mark that it had, and that a second paste doesn't make text the report's own.
 
 **An unread probe never counts as zero.**
-- Proved: the quarter, a probe and a visit each have all their own readings, once each, and no others. The highest, the lowest and the average are those of the readings taken, and print as "unread" if there are none. The counts are right. An unread probe prints as unread and gets no point in its chart, and one that was never read gets no bar.
+- Proved: the quarter, a probe and a visit each have all their own readings, once each, and no others. The highest, the lowest and the average are those of the readings taken, and print as "unread" if there are none. Only the quarter's and a probe's highest include rechecks, and no figure includes a carried reading. A flooded or skipped recheck has no part in whether a reading is closed. The counts are right. An unread probe prints as unread and gets no point in its chart, and one that was never read gets no bar.
 - Only tested: reading what's typed in a cell, and the "Probes read" column.
 
-**A reading over its limit opens a passage.** It's proved that there's one follow-up for each such reading, with its own action and recheck, and none for any other. Its wording is only tested.
+**A reading over its limit opens a passage.** It's proved that there's one follow-up for each carried reading, then one for each of the quarter's that's over its limit, and none for any other. Each has its own action, and just its own rechecks that count, in date order and one to a date. Its wording is only tested.
+
+**Nothing that's printed for the quarter is above its highest.** That's proved of the quarter's highest and each probe's, for every reading and recheck that's in the table, in a passage or can be cited. So is when a table adds "(recheck)". That the page prints no other reading is only tested, and a number that's typed as words isn't covered.
 
 **The report says Draft exactly while a marked sentence or an unanswered high reading remains.**
-- Proved: that's true of the function that decides it, which looks at the four sections, each probe's note, each high reading's action, and nothing else. A report that isn't a draft has an action for every high reading, and a recheck that's no earlier than its visit. Each of those actions was written or confirmed for its reading's present number, limit and date, and hasn't been reworded for any other since.
+- Proved: that's true of the function that decides it, which looks at the four sections, each probe's note, each high reading's action, and nothing else. A report that isn't a draft has an action for every high reading, carried ones included, and a recheck with a number that's no earlier than the reading. The latest of those is within the limit, or else Carry forward is on. Each of those actions was written or confirmed for its reading's present number, limit and date, and hasn't been reworded for any other since.
 - Proved: given today's date, the check on rechecks takes away each later date, and no other.
-- Only tested: that the page finds her today, and runs that check on whatever it saves or opens. Also that the stamp follows the Draft function, that the report prints those same passages, and that blank text isn't an action.
+- Only tested: that the page finds her today, and runs that check on whatever it saves or opens. Also that the stamp follows the Draft function, that the report prints those same passages and says which are carried forward, and that blank text isn't an action.
 
 **Prose, tables and charts agree.** Each reading is kept once, and all three are drawn from it.
 - Proved: a citation's text gives its figure as it is now, digit for digit, and the tables' highest and average come from the same function. Points, bars and limits are to scale. In one chart a higher reading is always higher or longer, and passes its limit's line just when it's over the limit.
 - Only tested: the wording of dates, quarters and lists of names, the capital on a figure that opens a sentence, which readings a view gives to a probe's chart or a table's cell, and turning heights into coordinates.
 
 **One bad line holds back a whole paste.**
-- Proved: each line is blank, a heading, read or reported. A paste with any problem changes nothing. One with none does what its preview says, which puts each reading at its probe and date and changes no reading outside the preview, and no limit, recheck or existing probe.
-- Only tested: making out the headings, columns, dates and numbers, and so which lines are good.
+- Proved: each line is blank, a heading, read or reported. A paste with any problem changes nothing. One with none does what its preview says, which puts each reading at its probe and date, and each recheck with its probe's latest high reading on or before its date. It changes no reading or recheck that it doesn't list for the preview, and no limit, carried reading or existing probe.
+- Only tested: making out the headings, columns, dates and numbers, and so which lines are good. Also that the preview shows all that's listed.
 
-**Next quarter starts with every sentence marked.** That's proved, as is that the probes, the limits and every sentence except the actions carry over, and that no reading or recheck does. Finding a report that has already been started is only tested.
+**Next quarter starts with every sentence marked.** That's proved, as is that the probes, the limits and every sentence except the actions carry over, and that the table of readings starts empty.
+
+**Next quarter drops no high reading.**
+- Proved: for each reading that isn't closed, the next report has a passage for its probe with its date, or from its visit. Each passage that it gains is a copy of such a reading, with its rechecks. In a new report none has an action or Carry forward. One that was already started keeps its prose, limits, probes, visits, readings and rechecks, and no other report changes. Removing a probe takes no carried reading that isn't closed.
+- Only tested: finding a report that has already been started, finding the probe there, and telling a redated reading from a new one, so that none is copied twice and no two share a passage.
 
 It's also proved that no change gives two probes one name or two visits one date, or puts the visits out of order. A saved report or a copy is checked as it's opened for repeated ids and for dates outside its quarter. A copy is checked for those three too.
 
@@ -96,7 +103,11 @@ It's also proved that no change gives two probes one name or two visits one date
 
 ## Where the brief was silent
 
-- A recheck needs a number, and a date no earlier than its reading.
+- A recheck's date can't be earlier than its reading's. One that doesn't count is pointed out in the editor, and doesn't make a draft by itself. A citation of it, or of a hidden passage's recheck, has nothing to print.
+- Carry forward is only offered once a recheck has a number. It stays on if a later recheck closes the reading and is then removed.
+- A carried reading keeps its passage even if the new limit is above it. The passage gives the limit that it was over, and adds "The limit is now…" if that has changed. Its probe can't be removed until it's closed.
+- In a report that was already started, a carried reading finds its probe by name, or else as the same probe renamed. If there's none, the probe is added. A report that was started before readings were carried goes by name alone.
+- Two different rechecks of one reading for one date hold back a paste. If "recheck" has a column of its own, other lines may leave that blank.
 - The limits start at 5.0% at the boundary and 1.25% in buildings. A reading exactly at its limit isn't over it.
 - Editing a sentence doesn't clear a mark that a citation caused, unless the citation is taken out. Putting the number back as it was does, unless the sentence was reworded in between.
 - Brackets that are typed before their reading exists stay as words until the passage is next edited. Then they become a citation, and are marked.
@@ -107,10 +118,10 @@ It's also proved that no change gives two probes one name or two visits one date
 
 ## The code
 
-It's all in site/src. The rules have no vars or views: start with survey.stet, and then read citations.stet, sentences.stet, marking.stet, manuscript.stet and report.stet. revision.stet carries marks across an edit, and keeping.stet says what it has to keep. provenance.stet marks what's pasted. desk.stet and attention.stet hold the state, and app.stet leads to the views.
+It's all in site/src. The rules have no vars or views: start with survey.stet, and then read citations.stet, sentences.stet, marking.stet, manuscript.stet and report.stet. revision.stet carries marks across an edit, and keeping.stet says what it has to keep. provenance.stet marks what's pasted. rechecks.stet has a reading's rechecks as they're entered, and carrying.stet brings open readings into the next quarter. desk.stet and attention.stet hold the state, and app.stet leads to the views.
 
 The page uses Stet's look, data_table, panes, undo, uploads, icons, combobox, dialog, menus, shortcuts, tabs, toasts and tooltips. These parts were left:
 
-- data_table's grid edits a record's fields, and the columns here are visits, which come and go. So the table of readings has a field in each cell.
+- data_table's grid edits a record's fields, and the columns here are visits, which come and go. So the table of readings has a field in each cell. Rechecks are rows of fields, as visits are, since each may have a warning under it.
 - diff_view compares words, and a sentence can be marked with none changed, as when a limit moves.
 - sortable isn't used, since visits go by date and probes stay in the order that they were added.
