@@ -68,6 +68,7 @@ figure > :global(div) { margin: 0; padding: 0; border: 0; border-block: 1.5px so
 figure :global(table) { color: inherit; font: inherit; font-size: 0.95rem; font-variant-numeric: lining-nums tabular-nums; }
 figure :global(:is(tr, th, td)) { height: auto; border-color: var(--rule); background: var(--paper); color: inherit; font-size: inherit; }
 figure :global(:is(th, td)) { padding: 0.35rem 0.5rem; }
+figure :global(.figure) { white-space: normal; }
 figure :global(th) { color: var(--faded-ink); font-style: italic; font-weight: 400; }
 
 @container paper (width < 30rem) {

@@ -161,3 +161,13 @@ test "nor is one whose passage is hidden" {
   enter(tab, high, "1.4")
   expect tab.texts(css(".peak"))[5] == "30.0%" and not says_draft(tab)
 }
+
+test "a full table still fits a printed sheet when its highest is a recheck" {
+  set_time_limit(2m)
+  tab = steps.open_carried_at("Readings")
+  steps.paste_readings(tab, "Probe 10/14 11/12 12/10 12/14 12/18\nGP-1 {"12.45 ".repeat(5)}")
+  tab.resize(680, 900)
+  tab.set_printing(true)
+  expect tab.bounding_box(css("#report-probes table")).width
+    <= tab.bounding_box(css("#report-probes")).width
+}

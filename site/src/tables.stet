@@ -50,7 +50,7 @@ pub view ReadingsTable(
       if field.to_int() is some(visit) {
         if desk.survey.cell_at(Spot { probe: row.id, visit }) is some(found) { reading(found) }
       } else if Statistic.from_name(field) is some(statistic) {
-        {figure(statistic, :probe(row.id))}
+        <span class="figure">{figure(statistic, :probe(row.id))}</span>
       } else {
         {@table.cell_text(row, field)}
       }
