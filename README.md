@@ -7,6 +7,10 @@ A report editor for landfill technicians. It ties sentences to the readings behi
     stet test           # runs the tests, some of them in Chromium
     stet release        # writes the site to site/dist
 
+## A question for the owner
+
+**May a carried passage be removed while its reading is still open in last quarter's report?** Rule 12 gives every carried passage a Remove button, but no high reading may be dropped, and both reports could then be Final with a reading that nobody closed. So for now the button refuses, and says to correct, close or remove the reading in last quarter's report first. If that report isn't in this browser under the same site name, nothing shows that the passage was a mistake, so it can only be removed once it's closed.
+
 ## The owner's rules
 
 1. **Prose that's pasted from elsewhere is marked.** When one paste brings a sentence a citation together with other words, its card says "Pasted in", and only **Still true**, or taking the citation out, clears it. Typing, picking a citation, and pasting just a citation or just words add no such mark. Nor does this report's own text, which is any that's found, letter for letter, in one of its sentences or in one that was cut from it. The limit of that rule is that another report's text passes if this one has the same words, and this report's is marked if its source was reworded after the copy.
@@ -20,12 +24,16 @@ A report editor for landfill technicians. It ties sentences to the readings behi
 9. **A high reading takes any number of rechecks, at most one for each date.** Each is a number, flooded or skipped, and counts only once it has that and a good date. Each can be cited, and `[GP-3, Nov 12, recheck]` gives the latest that has a number.
 10. **Start next quarter brings along every high reading that isn't closed,** with its rechecks. There it needs a new action, and must be closed or carried again, by the new report's limits. The old reading can't be edited there, makes no visit, and counts in no figure. A report that was already started gains only the passages that it lacks. The limit of that rule is that they're copies: a change in one report never alters the other, so a reading that's corrected or closed in the old report afterward stays as it was in the new one.
 11. **A pasted line that ends with "recheck"** goes to that probe's latest high reading on or before its date, counting carried ones, as the readings will stand after the paste. It replaces that reading's recheck of the same date, and never adds a visit or a probe. It may fall after the quarter, but a date with no year is in the report's year. If there's no such reading, or the date hasn't come, it's a bad line.
+12. **A passage that was carried in by mistake can be removed** in the Follow-up editor, which asks first and names the reading. Its action, its rechecks and its Carry forward go with it, and Undo brings them back. Its probe and this quarter's readings stay. The highest is worked out again, and a sentence that cites the reading or one of its rechecks has nothing to print, and is marked. A passage for one of this quarter's own readings has no such button.
+13. **A margin chart draws every point, and leaves out a number that has no room.** Its highest point keeps its number.
 
 These must always hold:
 
 - No high reading is dropped. In a Final report each is closed or says that it's carried forward, and Start next quarter brings along each that isn't closed.
 - No reading or recheck that the report prints for a day in its quarter is above its highest.
 - A flooded or skipped recheck never counts as zero, and never closes a reading.
+- A passage is removed only after a yes.
+- Removing one changes no other passage's action or rechecks, and nothing in any other report.
 
 An older save or copy keeps its rechecks and its marks. One from before rule 2 asks once about each sentence that cites a highest, and one whose recheck is still over its limit is a draft again.
 
