@@ -24,6 +24,7 @@ claim never uses Report.confirm_action except [Report.write, follow_up_editor.co
 // Nothing is removed without a yes that was given for the report that's open.
 claim before Report.remove_probe(_, _) { desk.confirm returned true }
 claim before Report.remove_visit(_, _) { desk.confirm returned true }
+claim before Report.remove_carried(_, _) { desk.confirm returned true }
 claim before Binder.remove_open(_) { desk.confirm returned true }
 
 const layout = [

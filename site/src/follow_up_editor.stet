@@ -1,9 +1,11 @@
 // Where each high reading gets its action and its rechecks.
+import icons { Icon }
+import ./calendar { full_date }
 import ./desk
 import ./follow_up { FollowUp }
 import ./prose_editor { ProseField }
 import ./rechecks_editor { RechecksEditor }
-import ./survey { Spot }
+import ./survey { Cell, Spot }
 
 pub view FollowUpEditor() {
   live follow_ups = desk.report.follow_ups()
@@ -25,6 +27,11 @@ view Answer(item: FollowUp) {
       <span class="badge end" class.success={is_answered} class.danger={not is_answered}>
         {item.stage().label}
       </span>
+      if cell.spot.carried is not none {
+        <button class="small" aria-label="Remove {cell.label()}" on.click={await remove(cell)}>
+          <Icon name={icons.trash_2}/>"Remove"
+        </button>
+      }
     </header>
     <ProseField
       place={:action(cell.spot)}
@@ -64,3 +71,11 @@ view CarryForward(item: FollowUp) {
 }
 
 fn confirm_action(spot: Spot) { desk.change(report => report.confirm_action(spot)) }
+
+fn remove(cell: Cell) {
+  reading = "{cell.probe}’s {cell.reading.in_words()} on {full_date(cell.date)}"
+  detail = "Its action and its rechecks go too, and the sentences that cite it will be marked."
+  if await desk.confirm("Remove the passage for {reading}?", "Remove", detail) {
+    desk.change(report => report.remove_carried(cell.spot))
+  }
+}

@@ -1,6 +1,9 @@
 import clock { FakeClock }
 import test_tabs { BrowserTab, css, open_tab, wait }
-import ./steps { choose, enter, go_to, last_passage, open_finished_at, reread_all, says_draft }
+import ./steps {
+  choose, enter, go_to, last_passage, marked, open_finished_at, paste_readings, reread_all, rows,
+  says_draft,
+}
 
 // It's 09:00 UTC on January 8, 2027.
 with Clock = FakeClock { ms: 1_799_398_800_000 }, test_tabs
@@ -219,4 +222,125 @@ test "a reading that's still over is answered only while it's carried forward" {
   expect not says_draft(tab) and tab.is_visible("Still over the limit")
   tab.click(carry_box)
   expect last_passage(tab)[3..] == ["Awaiting another recheck."] and says_draft(tab)
+}
+
+const next_quarter = "Start next quarter from this one"
+const fourth_quarter = "Alder Hollow Landfill, Q4 2026"
+const first_quarter = "Alder Hollow Landfill, Q1 2027"
+const carried = "SH-1, Dec 10, 2026"
+
+fn early_start() -> BrowserTab {
+  tab = open_tab("/")
+  choose(tab, next_quarter)
+  tab
+}
+
+// Changes one of the fourth quarter's readings, and turns back to the first quarter's report.
+fn correct(tab: BrowserTab, field: Str, reading: Str) {
+  choose(tab, fourth_quarter)
+  go_to(tab, "Readings")
+  enter(tab, field, reading)
+  choose(tab, first_quarter)
+}
+
+fn corrected_start() -> BrowserTab {
+  tab = early_start()
+  correct(tab, "SH-1, Dec 10", "0.4")
+  tab
+}
+
+fn remove_passage(tab: BrowserTab, label: Str) {
+  go_to(tab, "Follow-up")
+  tab.click("Remove {label}")
+  tab.click(css("dialog button", text: "Remove"))
+}
+
+fn passages(tab: BrowserTab) -> List<Text> { tab.texts(css("#report-follow_up h3")) }
+
+fn printed(tab: BrowserTab) -> List<Text> { tab.texts(css(".paper")) }
+
+test "a passage that was carried in by mistake is removed after a yes, and stays away" {
+  tab = corrected_start()
+  choose(tab, fourth_quarter)
+  old_report = printed(tab)
+  choose(tab, first_quarter)
+  before = printed(tab)
+  go_to(tab, "Follow-up")
+  tab.click("Remove {carried}")
+  expect tab.is_visible("Remove the passage for SH-1’s 1.4% on December 10, 2026?")
+  tab.click("Cancel")
+  expect printed(tab) == before and passages(tab) == [carried]
+
+  remove_passage(tab, carried)
+  expect tab.is_visible("No reading over a limit has been recorded.")
+  expect tab.texts(css(".remaining")) == ["18 sentences to reread"] and tab.count(css(".peak")) == 6
+  after = printed(tab)
+  tab.reload()
+  expect printed(tab) == after
+  choose(tab, fourth_quarter)
+  expect printed(tab) == old_report
+  choose(tab, next_quarter)
+  expect printed(tab) == after
+}
+
+test "one Undo brings a removed passage back, with its action and its recheck" {
+  tab = early_start()
+  choose(tab, fourth_quarter)
+  go_to(tab, "Follow-up")
+  tab.type(action_field, "We vented the building.")
+  enter(tab, date_field, "2026-12-11")
+  enter(tab, level_field, "0.3")
+  choose(tab, first_quarter)
+  tab.type("Action taken for {carried}", "We sealed the floor.")
+  go_to(tab, "Readings")
+  paste_readings(tab, "SH-1 1/5 0.2 recheck")
+  remove_passage(tab, carried)
+  expect passages(tab).is_empty()
+  if each(false, true) { tab.press("ctrl+z") } else { tab.click("Undo") }
+  expect last_passage(tab)[1..]
+    == ["We sealed the floor.", "A recheck on January 5, 2027 read 0.2%, within the limit."]
+  expect tab.texts(css(".part .badge")) == ["Answered"]
+}
+
+test "the highest is worked out again without a removed passage's rechecks" {
+  tab = corrected_start()
+  paste_readings(tab, "SH-1 1/5 0.9 recheck\nSH-1 1/7 0.2")
+  expect marked(tab)[1] == "The highest methane level was 0.9%, at SH-1 on January 5."
+  tab.click(css(".reread:nth-of-type(2) button", text: "Still true"))
+  expect not marked(tab)[1].starts_with("The highest")
+  remove_passage(tab, carried)
+  expect marked(tab)[1] == "The highest methane level was 0.2%, at SH-1 on January 7."
+  expect rows(tab, ".paper .readings", 5)[6] == "SH-1 | 1.25% | 0.2% | 0.2% | 0.2%"
+  expect tab.texts(css(".peak"))[5] == "0.2%"
+}
+
+test "a citation of a removed reading, or of its recheck, has nothing to print" {
+  (cited, figure, gap) = each(
+    (carried, "1.4%", carried),
+    ("{carried}, recheck", "0.9%", "{carried}, recheck"),
+    ("{carried}, recheck on Jan 5", "0.9%", "{carried}, recheck 1"),
+  )
+  tab = corrected_start()
+  if cited != carried { paste_readings(tab, "SH-1 1/5 0.9 recheck") }
+  go_to(tab, "Summary")
+  tab.type("The quarter in brief", "It had read [{cited}].")
+  expect tab.texts(css("#prose-summary span.sentence")) == ["It had read {figure}."]
+  remove_passage(tab, carried)
+  go_to(tab, "Summary")
+  expect marked(tab)[0] == "It had read [{gap}]."
+  expect tab.is_disabled(css(".reread button", text: "Still true"))
+}
+
+test "only a carried passage can be removed, and the others stay as they were" {
+  tab = open_tab("/")
+  enter(tab, "GP-5, Oct 14", "9")
+  choose(tab, next_quarter)
+  correct(tab, "GP-5, Oct 14", "0.3")
+  paste_readings(tab, "GP-1 1/4 7")
+  go_to(tab, "Follow-up")
+  tab.type("Action taken for {carried}", "We sealed the floor.")
+  expect tab.count(css(".part header button")) == 2 and not tab.is_visible("Remove GP-1, Jan 4")
+  remove_passage(tab, "GP-5, Oct 14, 2026")
+  expect passages(tab) == [carried, "GP-1, Jan 4"]
+  expect tab.texts(css("#report-follow_up .entry .sentence")) == ["We sealed the floor."]
 }

@@ -350,6 +350,11 @@ pub fn Report.remove_visit(edit self, id: Int) {
   @remove_actions(spot => spot.is_at_visit(id))
 }
 
+pub fn Report.remove_carried(edit self, spot: Spot) {
+  @survey.remove_carried(spot)
+  @remove_actions(other => other == spot)
+}
+
 fn Report.remove_actions(edit self, is_removed: fn(Spot) -> Bool) {
   @prose.retain(place => not (place is :action(spot) and is_removed(spot)))
   @actions_for.retain((spot, _) => not is_removed(spot))

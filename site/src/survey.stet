@@ -378,6 +378,13 @@ pub fn Survey.add_carried(edit self, carried: Carried, take entered: Rechecks) {
   @carried.sort_by(it => it.date)
 }
 
+pub fn Survey.remove_carried(edit self, spot: Spot) {
+  require spot.carried is not none
+
+  @carried.retain(it => it.spot() != spot)
+  @rechecks.swap_remove(spot)
+}
+
 pub spec fn Survey.has_reading_at(self, spot: Spot) -> Bool {
   if spot.carried is not none {
     return any one in @carried { one.spot() == spot }
