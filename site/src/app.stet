@@ -13,6 +13,7 @@ import ./paper { Paper }
 import ./report { Report }
 import ./review
 import ./sentences { Sentence }
+import ./survey { Survey }
 import ./toolbar { Toolbar }
 
 // Nothing but "Still true" passes a sentence as reread.
@@ -26,6 +27,9 @@ claim before Report.remove_probe(_, _) { desk.confirm returned true }
 claim before Report.remove_visit(_, _) { desk.confirm returned true }
 claim before Report.remove_carried(_, _) { desk.confirm returned true }
 claim before Binder.remove_open(_) { desk.confirm returned true }
+
+// A carried passage goes only by way of the check that no high reading is dropped.
+claim never uses Survey.remove_carried except [Binder.remove_carried]
 
 const layout = [
   Pane { label: "Editor", size: 520, least: 380 },

@@ -3,6 +3,7 @@ import json { Json }
 import time { Date }
 import ./carrying
 import ./report { Report }
+import ./survey { Refusal, Spot }
 
 pub type Binder { pub readonly reports: List<Report>, pub readonly open_at: Size = 0 }
   where open_at < reports.size
@@ -65,4 +66,23 @@ pub fn Binder.turn_to_next_quarter(edit self) {
     }
     none => @add(next)
   }
+}
+
+// No high reading may be dropped, and only last quarter's report can show that one was a mistake.
+pub fn Binder.check_removable(self, spot: Spot) {
+  next = @open().survey
+  kept = next.carried_at(spot) else return
+  earlier = @reports.filter(report => report.precedes(@open()))
+  if earlier.first_where(it => carrying.is_still_open(kept, it.survey, next)) is some(last) {
+    fail Refusal.open_in(last.title())
+  }
+
+  if earlier.is_empty() and next.cell_at(spot) is some(cell) and next.standing(cell) != :closed {
+    fail Refusal.no_earlier_report
+  }
+}
+
+pub fn Binder.remove_carried(edit self, spot: Spot) {
+  @check_removable(spot)
+  @reports[@open_at].remove_carried(spot)
 }

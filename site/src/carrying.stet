@@ -1,5 +1,6 @@
 // Bringing the high readings that aren't closed into the next quarter, whose report may have been
 // started and changed already.
+import ./landfill { name_key }
 import ./survey { Carried, Cell, Survey }
 
 pub fn bring_along(last: Survey, edit next: Survey) {
@@ -16,7 +17,7 @@ pub fn bring_along(last: Survey, edit next: Survey) {
 
   claim if old next.probes == last.probes { next.probes == last.probes }
 
-  open = last.high_cells().filter(cell => last.standing(cell) != :closed)
+  open = open_cells(last)
   for cell in open { next.take_in_probe(cell.spot.probe, last) }
 
   for at, cell in open {
@@ -24,6 +25,22 @@ pub fn bring_along(last: Survey, edit next: Survey) {
 
     bring_one(cell, open, last, edit next)
   }
+}
+
+fn open_cells(last: Survey) -> List<Cell> {
+  last.high_cells().filter(cell => last.standing(cell) != :closed)
+}
+
+// Whether one of the next quarter's carried readings stands for one that's high and isn't closed in
+// the last. Its probe may have been renamed in either, or removed from the last and added again.
+pub fn is_still_open(kept: Carried, last: Survey, next: Survey) -> Bool {
+  open = open_cells(last)
+  probe = next.probe(kept.probe) else panic("a carried reading's probe is in the survey")
+  open.any(
+    cell => is_copy_of(kept, cell, open, last)
+      and (next.heir_of(cell.spot.probe) == probe.id
+        or name_key(cell.probe) == name_key(probe.name))
+  )
 }
 
 fn bring_one(cell: Cell, open: [Cell], last: Survey, edit next: Survey) {

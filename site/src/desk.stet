@@ -31,31 +31,36 @@ pub live can_undo = @history.can_undo()
 pub live can_redo = @history.can_redo()
 pub live is_save_unreadable = @store.is_unreadable
 
-// If the survey refuses any part of a change, none of it is kept, and a toast says why.
 pub fn change(
   make_change: fn(edit Report) fails Refusal,
   typed_in: Text? = none,
 ) -> ignorable Bool {
-  var changed = copy @report
-  make_change(edit changed) catch refusal {
-    toasts.show(refusal.message(), kind: :warning)
-    return false
-  }
-
-  change_binder(it => it.replace_open(copy changed), typed_in)
-  true
+  change_binder(it => {
+    var changed = copy it.open()
+    make_change(edit changed)
+    it.replace_open(changed)
+  }, typed_in)
 }
 
 pub fn write(place: Place, text: Str, inserted: Span = Span {}) {
   change(report => report.write(place, text, inserted), typed_in: place.key())
 }
 
-pub fn change_binder(make_change: fn(edit Binder), typed_in: Text? = none) {
+// If any part of a change is refused, none of it is kept, and a toast says why.
+pub fn change_binder(
+  make_change: fn(edit Binder) fails Refusal,
+  typed_in: Text? = none,
+) -> ignorable Bool {
   var changed = copy @binder
-  make_change(edit changed)
-  if changed == @binder { return }
+  make_change(edit changed) catch refusal {
+    toasts.show(refusal.message(), kind: :warning)
+    return false
+  }
+
+  if changed == @binder { return true }
   if typed_in is none or typed_in != @last_typed_in { @history.record(@binder) }
   save(changed, typed_in)
+  true
 }
 
 // Asks before something is removed. A yes is only about the report as it was when she was asked.

@@ -1,5 +1,6 @@
 // Where each high reading gets its action and its rechecks.
 import icons { Icon }
+import widgets/toasts
 import ./calendar { full_date }
 import ./desk
 import ./follow_up { FollowUp }
@@ -73,9 +74,14 @@ view CarryForward(item: FollowUp) {
 fn confirm_action(spot: Spot) { desk.change(report => report.confirm_action(spot)) }
 
 fn remove(cell: Cell) {
+  desk.binder.check_removable(cell.spot) catch refusal {
+    toasts.show(refusal.message(), kind: :warning)
+    return
+  }
+
   reading = "{cell.probe}’s {cell.reading.in_words()} on {full_date(cell.date)}"
   detail = "Its action and its rechecks go too, and the sentences that cite it will be marked."
   if await desk.confirm("Remove the passage for {reading}?", "Remove", detail) {
-    desk.change(report => report.remove_carried(cell.spot))
+    desk.change_binder(it => it.remove_carried(cell.spot))
   }
 }

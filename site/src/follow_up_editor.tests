@@ -344,3 +344,31 @@ test "only a carried passage can be removed, and the others stay as they were" {
   expect passages(tab) == [carried, "GP-1, Jan 4"]
   expect tab.texts(css("#report-follow_up .entry .sentence")) == ["We sealed the floor."]
 }
+
+const still_open =
+  "This reading is still open in {fourth_quarter}. Correct, close or remove it there first."
+
+test "a passage can't be removed while its reading is still open in last quarter's report" {
+  tab = early_start()
+  if each(false, true) { paste_readings(tab, "SH-1 1/5 0.2 recheck") }
+  go_to(tab, "Follow-up")
+  tab.click("Remove {carried}")
+  expect tab.is_visible(still_open) and not tab.is_visible("Cancel")
+  expect passages(tab) == [carried]
+}
+
+test "a yes removes nothing if another tab has changed either report meanwhile" {
+  (tab, other) = (corrected_start(), open_tab("/"))
+  go_to(tab, "Follow-up")
+  tab.click("Remove {carried}")
+  why = if each(false, true) {
+    correct(other, "SH-1, Dec 10", "1.4")
+    still_open
+  } else {
+    paste_readings(other, "SH-1 1/5 0.2 recheck")
+    "Another tab changed the report meanwhile, so nothing was removed."
+  }
+
+  tab.click(css("dialog button", text: "Remove"))
+  expect tab.is_visible(why) and passages(tab) == [carried]
+}

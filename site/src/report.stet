@@ -83,6 +83,12 @@ pub fn Report.has_title_of(self, other: Report) -> Bool {
     and @survey.quarter == other.survey.quarter
 }
 
+// Whether this is the same site's report for the quarter before the other's.
+pub fn Report.precedes(self, other: Report) -> Bool {
+  @letterhead.site_name() == other.letterhead.site_name()
+    and @survey.quarter.next() == other.survey.quarter
+}
+
 pub fn Report.is_draft(self) -> Bool {
   spec has_marked_sentence = any place in @places() {
     any sentence in @prose.at(place) { sentence.is_marked(@survey) }

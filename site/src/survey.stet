@@ -69,6 +69,8 @@ pub type Refusal =
   | name_taken
   | recheck_date_taken
   | still_followed
+  | open_in(report_title: Text)
+  | no_earlier_report
 
 pub fn Refusal.message(self) -> Text {
   match self {
@@ -78,6 +80,10 @@ pub fn Refusal.message(self) -> Text {
     :recheck_date_taken => "There is already a recheck on that date."
     :still_followed =>
       "This probe can’t be removed until its reading from an earlier quarter is closed."
+    :open_in(title) =>
+      "This reading is still open in {title}. Correct, close or remove it there first."
+    :no_earlier_report =>
+      "Last quarter’s report isn’t here under this site’s name, so this reading may still be open. Open a copy of that report, or close the reading here first."
   }
 }
 
