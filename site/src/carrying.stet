@@ -11,7 +11,8 @@ pub fn bring_along(last: Survey, edit next: Survey) {
   claim next.keeps_all_of(old next)
   claim every kept in next.carried {
     (old next.carried).has(kept) or any cell in last.high_cells() {
-      not last.is_last_rechecked(cell, is_over: false) and is_new_copy(kept, cell, last, next)
+      not last.is_last_rechecked(cell, is_over: false)
+        and is_new_copy(kept, cell, last, old next, next)
     }
   }
 
@@ -49,12 +50,14 @@ fn bring_one(cell: Cell, open: [Cell], last: Survey, edit next: Survey) {
   claim next.probes == old next.probes
     and every id: Int { next.heir_of(id) == (old next).heir_of(id) }
   claim every kept in next.carried {
-    (old next.carried).has(kept) or is_new_copy(kept, cell, last, next)
+    (old next.carried).has(kept) or is_new_copy(kept, cell, last, old next, next)
   }
 
   probe = next.heir_of(cell.spot.probe) else panic("its probe has been taken in")
   if not next.carried.any(kept => kept.probe == probe and is_copy_of(kept, cell, open, last)) {
-    next.add_carried(copy_of(cell, probe, last), last.rechecks_of(cell.spot))
+    carried = copy_of(cell, probe, last)
+    entered = last.rechecks_of(cell.spot).numbered_after(next.rechecks_of(carried.spot()))
+    next.add_carried(carried, entered)
   }
 }
 
@@ -71,11 +74,12 @@ spec fn has_copy(cell: Cell, last: Survey, next: Survey) -> Bool {
   }
 }
 
-spec fn is_new_copy(kept: Carried, cell: Cell, last: Survey, next: Survey) -> Bool {
+spec fn is_new_copy(kept: Carried, cell: Cell, last: Survey, before: Survey, next: Survey) -> Bool {
   next.heir_of(cell.spot.probe) == kept.probe
     and kept.date == cell.date
     and cell.reading == :measured(kept.level)
-    and next.rechecks_of(kept.spot()) == last.rechecks_of(cell.spot)
+    and next.rechecks_of(kept.spot())
+      == last.rechecks_of(cell.spot).numbered_after(before.rechecks_of(kept.spot()))
 }
 
 // A copy has its reading's date, unless that visit has been redated since. Even then it can't stand

@@ -372,3 +372,23 @@ test "a yes removes nothing if another tab has changed either report meanwhile" 
   tab.click(css("dialog button", text: "Remove"))
   expect tab.is_visible(why) and passages(tab) == [carried]
 }
+
+test "a removed reading that's high again comes back afresh, and no citation moves to its recheck" {
+  tab = corrected_start()
+  paste_readings(tab, "SH-1 1/5 2 recheck")
+  go_to(tab, "Follow-up")
+  tab.type("Action taken for {carried}", "We sealed the floor.")
+  tab.click("Carry forward {carried}")
+  tab.type("About the follow-up", "It went from [{carried}] to [{carried}, recheck on Jan 5].")
+  remove_passage(tab, carried)
+  correct(tab, "SH-1, Dec 10", "1.4")
+  choose(tab, fourth_quarter)
+  paste_readings(tab, "SH-1 12/11 3 recheck")
+  choose(tab, next_quarter)
+  expect last_passage(tab)[1..] == [
+    "Awaiting the action taken.",
+    "A recheck on December 11, 2026 read 3.0%, still over the limit.",
+    "Awaiting another recheck.",
+  ]
+  expect marked(tab).last() == "It went from 1.4% to [{carried}, recheck 1]."
+}

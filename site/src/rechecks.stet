@@ -76,6 +76,21 @@ pub fn Rechecks.remove(edit self, id: Int) {
   @all.retain(recheck => recheck.id != id)
 }
 
+pub fn Rechecks.clear(edit self) { @all.clear() }
+
+// The same rechecks, under ids that `earlier` has never given out.
+pub fn Rechecks.numbered_after(self, earlier: Rechecks) -> Rechecks {
+  claim result.all.size == @all.size and every at, was in @all {
+    result.all[at] == Recheck { ..was, id: result.all[at].id }
+      and (was.id < 1 or result.all[at].id >= earlier.next_id)
+  }
+
+  claim if earlier == Rechecks() { result == self }
+
+  used = earlier.next_id - 1
+  Rechecks { all: @all.map(it => Recheck { ..it, id: it.id + used }), next_id: @next_id + used }
+}
+
 pub fn Rechecks.refuse_dates_after(edit self, today: Date) {
   claim @are_checked(old self, today)
 

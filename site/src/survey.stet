@@ -388,7 +388,9 @@ pub fn Survey.remove_carried(edit self, spot: Spot) {
   require spot.carried is not none
 
   @carried.retain(it => it.spot() != spot)
-  @rechecks.swap_remove(spot)
+
+  // The reading may be carried in again, and its rechecks mustn't then take these ones' citations.
+  if edit @rechecks.get(spot) is some(entered) { entered.clear() }
 }
 
 pub spec fn Survey.has_reading_at(self, spot: Spot) -> Bool {
