@@ -13,7 +13,7 @@ circle, .bar, .value, .peak { fill: currentcolor; }
 .value, .date, .unread { text-anchor: middle; }
 .gap { fill: var(--rule); opacity: 0.6; }
 .unread { font-style: italic; writing-mode: vertical-rl; }
-.crowded .inner .date, .crowded g:not(.over) .value { display: none; }
+.crowded .inner .date { display: none; }
 .crowded .value { font-size: 9px; }
 
 .peaks { margin: 0.6rem 0 0; }

@@ -4,6 +4,7 @@ import ./calendar
 import ./citations
 import ./desk
 import ./follow_up { FollowUp }
+import ./labels { Area, Label }
 import ./landfill { Probe }
 import ./methane { Percent, Reading, percent }
 import ./plot { full_scale }
@@ -25,12 +26,43 @@ const bar_room = 104.0
 // With more points than this, their labels would run together.
 const most_labeled = 4
 
+// The room for a crowded chart's number, with some to spare for a wide font. Its decimal point
+// takes half a digit's.
+const digit_width = 6.0
+const number_height = 12.0
+
 fn x_of(index: Int, count: Int) -> F64 { (F64(index) + 0.5) * plot_width / F64(count) }
 
 fn y_of(height: Int) -> F64 { baseline - plot_height * F64(height) / F64(full_scale) }
 
+// A number goes above its point, and stays to the left of the limit's.
+fn label_for(index: Size, level: Percent, x: F64, y: F64, is_wanted: Bool) -> Label {
+  width = digit_width * (F64(methane.digits(level).size) - 0.5)
+  right = min(x + width / 2, plot_width + 3)
+  Label {
+    index,
+    level,
+    area: Area { left: right - width, right, top: y - 4 - number_height, bottom: y - 4 },
+    dot: Area { left: x, right: x, top: y, bottom: y },
+    is_wanted,
+  }
+}
+
+fn numbers_for(points: [Point], heights: [Int?], limit: Percent) -> List<Label> {
+  var all = List<Label>()
+  for index, shown in points {
+    :measured(level) = shown.reading else continue
+    height = heights[index] else panic("a reading with a number has a height")
+    is_wanted = points.size <= most_labeled or level > limit
+    all.push(label_for(index, level, x_of(index, points.size), y_of(height), is_wanted))
+  }
+
+  labels.to_print(all)
+}
+
 view Trend(title: Str, points: List<Point>, limit: Percent) {
   drawn = plot.plot(points.map(it => it.reading), limit)
+  numbers = numbers_for(points, drawn.heights, limit)
   count = points.size
   limit_y = y_of(drawn.limit_height)
   said = points.map(it => "{it.label}, {it.reading.in_words()}").join("; ")
@@ -61,7 +93,11 @@ view Trend(title: Str, points: List<Point>, limit: Percent) {
       <g class.over={shown.reading.is_over(limit)} class.inner={0 < index < count - 1}>
         if drawn.heights[index] is some(height) {
           <circle cx={x} cy={y_of(height)} r="3"/>
-          <text class="value" x={x} y={y_of(height) - 7}>{shown.reading.as_typed()}</text>
+          if numbers.first_where(it => it.index == index) is some(number) {
+            <text class="value" x={(number.area.left + number.area.right) / 2} y={y_of(height) - 7}>
+              {shown.reading.as_typed()}
+            </text>
+          }
         } else {
           <rect class="gap" x={x - 6} y={baseline - plot_height} width="12" height={plot_height}/>
           <text class="unread" x={x} y={baseline - plot_height / 2}>"unread"</text>

@@ -1,6 +1,9 @@
+import clock { FakeClock }
 import test_tabs { BrowserTab, css, open_tab }
+import ./steps { paste_readings }
 
-with test_tabs
+// It's 09:00 UTC on January 8, 2027.
+with Clock = FakeClock { ms: 1_799_398_800_000 }, test_tabs
 
 fn measure(tab: BrowserTab, selector: Str, name: Str) -> Text {
   text = tab.attribute(css(selector), name) else panic("it has no such attribute")
@@ -51,4 +54,54 @@ test "a recheck's chart draws the reading and then the recheck, against that pro
   expect measure(tab, "#report-follow_up .over circle", "cy") == "18.0"
   expect measure(tab, "#report-follow_up g:last-of-type circle", "cy") == "44.1"
   expect measure(tab, "#report-follow_up .limit", "y1") == "30.7"
+}
+
+const last_chart = "#report-follow_up .entry:last-child svg"
+
+// SH-1 is rechecked on each day from December 11.
+fn open_with_rechecks(levels: Str) -> BrowserTab {
+  var sheet = ""
+  for index, level in levels.words().list() { sheet += "SH-1 12/{11 + index} {level} recheck\n" }
+  tab = open_tab("/")
+  paste_readings(tab, sheet)
+  tab
+}
+
+fn expect_no_overlap(tab: BrowserTab) {
+  boxes = tab.bounding_boxes(css("{last_chart} :is(.value, .limit-label)"))
+  for at, one in boxes {
+    for other in boxes[..at] {
+      expect one.x + one.width <= other.x
+        or other.x + other.width <= one.x
+        or one.y + one.height <= other.y
+        or other.y + other.height <= one.y
+    }
+  }
+}
+
+test "a crowded chart draws every point, and the numbers that have room" {
+  tab = open_with_rechecks("3.25 3 2.75 2.5 2.25 2 1.75 1.5 1.25 1 0.75 0.5 0.25")
+  expect tab.count(css("{last_chart} circle")) == 14
+  expect tab.texts(css("{last_chart} .value")) == ["1.4", "3.25", "2.75", "2.25", "1.75"]
+  expect_no_overlap(tab)
+  expect tab.count(css("#report-follow_up .entry:last-child .outcome")) == 13
+  expect tab.texts(css("#report-follow_up .entry:not(:last-child) .value")) == ["6.8", "3.1"]
+}
+
+test "the highest keeps its number, at the end of the line, in a tie or among wide numbers" {
+  (levels, highest) = each(
+    ("1.3 ".repeat(20) + "1.41", "1.41"),
+    ("1.4 ".repeat(21), "1.4"),
+    ("99.98 99.97 100 99.99 88.88 70.05 99.96 20.25", "100.0"),
+  )
+  tab = open_with_rechecks(levels)
+  expect tab.texts(css("{last_chart} .value")).has(highest)
+  expect_no_overlap(tab)
+}
+
+test "a probe's crowded chart gives its highest even if that's within the limit" {
+  tab = open_tab("/")
+  paste_readings(tab, "Probe 12/15 12/22\nGP-1 0.3 f\nGP-3 6.7 6.8")
+  expect tab.texts(css("#report-probe-1 .value")) == ["0.3"]
+  expect tab.texts(css("#report-probe-3 .value")) == ["6.8", "6.7", "6.8"]
 }
