@@ -28,12 +28,15 @@ view Answer(item: FollowUp) {
       <span class="badge end" class.success={is_answered} class.danger={not is_answered}>
         {item.stage().label}
       </span>
-      if cell.spot.carried is not none {
-        <button class="small" aria-label="Remove {cell.label()}" on.click={await remove(cell)}>
+    </header>
+    if cell.spot.carried is not none {
+      <div class="row">
+        <p class="hint">"Carried in from an earlier quarter"</p>
+        <button class="small end" aria-label="Remove {cell.label()}" on.click={await remove(cell)}>
           <Icon name={icons.trash_2}/>"Remove"
         </button>
-      }
-    </header>
+      </div>
+    }
     <ProseField
       place={:action(cell.spot)}
       label="Action taken for {cell.label()}"
@@ -79,9 +82,9 @@ fn remove(cell: Cell) {
     return
   }
 
-  reading = "{cell.probe}’s {cell.reading.in_words()} on {full_date(cell.date)}"
-  detail = "Its action and its rechecks go too, and the sentences that cite it will be marked."
-  if await desk.confirm("Remove the passage for {reading}?", "Remove", detail) {
+  question = "Remove {cell.probe}’s passage for {full_date(cell.date)}?"
+  detail = "Its reading of {cell.reading.in_words()}, its action and its rechecks go from this report, and the sentences that cite them will be marked."
+  if await desk.confirm(question, "Remove", detail) {
     desk.change_binder(it => it.remove_carried(cell.spot))
   }
 }

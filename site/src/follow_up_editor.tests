@@ -267,7 +267,7 @@ test "a passage that was carried in by mistake is removed after a yes, and stays
   before = printed(tab)
   go_to(tab, "Follow-up")
   tab.click("Remove {carried}")
-  expect tab.is_visible("Remove the passage for SH-1’s 1.4% on December 10, 2026?")
+  expect tab.is_visible("Remove SH-1’s passage for December 10, 2026?")
   tab.click("Cancel")
   expect printed(tab) == before and passages(tab) == [carried]
 
@@ -339,7 +339,8 @@ test "only a carried passage can be removed, and the others stay as they were" {
   paste_readings(tab, "GP-1 1/4 7")
   go_to(tab, "Follow-up")
   tab.type("Action taken for {carried}", "We sealed the floor.")
-  expect tab.count(css(".part header button")) == 2 and not tab.is_visible("Remove GP-1, Jan 4")
+  expect tab.count(css(".part button", text: "Remove")) == 2
+    and not tab.is_visible("Remove GP-1, Jan 4")
   remove_passage(tab, "GP-5, Oct 14, 2026")
   expect passages(tab) == [carried, "GP-1, Jan 4"]
   expect tab.texts(css("#report-follow_up .entry .sentence")) == ["We sealed the floor."]
