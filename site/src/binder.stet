@@ -83,6 +83,33 @@ pub fn Binder.check_removable(self, spot: Spot) {
 }
 
 pub fn Binder.remove_carried(edit self, spot: Spot) {
+  require spot.carried is not none
+  spec was = (old self).open()
+  claim if fails { identical(self, old self) } else { @open().lacks_only(spot, was) }
+  claim @open_at == old @open_at and @reports.size == (old @reports).size
+  claim every at, kept in old @reports { at == @open_at or @reports.get(at) == kept }
+
+  // The harm to rule out is losing a reading that last quarter left open, or may have.
+  claim every last in old @reports {
+    every kept in was.survey.carried {
+      if last.precedes(was) and carrying.has_open_original(kept, last.survey, was.survey) {
+        @open().survey.carried.has(kept)
+      }
+    }
+  }
+
+  claim if succeeds and was.survey.cell_at(spot) is some(cell) {
+    was.survey.is_last_rechecked(cell, is_over: false)
+      or any last in old @reports { last.precedes(was) }
+  }
+
+  // Refusing every time would satisfy those.
+  claim if fails and any last in old @reports { last.precedes(was) } {
+    was.survey.carried_at(spot) is some(kept) and any last in old @reports {
+      last.precedes(was) and carrying.is_still_open(kept, last.survey, was.survey)
+    }
+  }
+
   @check_removable(spot)
   @reports[@open_at].remove_carried(spot)
 }

@@ -1,7 +1,7 @@
 // Bringing the high readings that aren't closed into the next quarter, whose report may have been
 // started and changed already.
 import ./landfill { name_key }
-import ./survey { Carried, Cell, Survey }
+import ./survey { Carried, Cell, Spot, Survey }
 
 pub fn bring_along(last: Survey, edit next: Survey) {
   require last.quarter.next() == next.quarter
@@ -19,10 +19,15 @@ pub fn bring_along(last: Survey, edit next: Survey) {
   claim if old next.probes == last.probes { next.probes == last.probes }
 
   open = open_cells(last)
-  for cell in open { next.take_in_probe(cell.spot.probe, last) }
+  for cell in open {
+    invariant keeps_spent_ids(old next, next)
+
+    next.take_in_probe(cell.spot.probe, last)
+  }
 
   for at, cell in open {
     invariant every done in open[..at] { has_copy(done, last, next) }
+    invariant keeps_spent_ids(old next, next)
 
     bring_one(cell, open, last, edit next)
   }
@@ -35,6 +40,16 @@ fn open_cells(last: Survey) -> List<Cell> {
 // Whether one of the next quarter's carried readings stands for one that's high and isn't closed in
 // the last. Its probe may have been renamed in either, or removed from the last and added again.
 pub fn is_still_open(kept: Carried, last: Survey, next: Survey) -> Bool {
+  claim if has_open_original(kept, last, next) { result }
+  claim if result {
+    any cell in last.high_cells() {
+      not last.is_last_rechecked(cell, is_over: false)
+        and (cell.date == kept.date or cell.spot.is_at_visit(kept.visit))
+        and (next.heir_of(cell.spot.probe) == kept.probe
+          or (next.probe(kept.probe) is some(heir) and name_key(heir.name) == name_key(cell.probe)))
+    }
+  }
+
   open = open_cells(last)
   probe = next.probe(kept.probe) else panic("a carried reading's probe is in the survey")
   open.any(
@@ -44,9 +59,19 @@ pub fn is_still_open(kept: Carried, last: Survey, next: Survey) -> Bool {
   )
 }
 
+// The last quarter has a high reading for that probe and date, and hasn't closed it.
+pub spec fn has_open_original(kept: Carried, last: Survey, next: Survey) -> Bool {
+  any cell in last.high_cells() {
+    next.heir_of(cell.spot.probe) == kept.probe
+      and cell.date == kept.date
+      and not last.is_last_rechecked(cell, is_over: false)
+  }
+}
+
 fn bring_one(cell: Cell, open: [Cell], last: Survey, edit next: Survey) {
   proved require last.agrees_with(cell)
   claim has_copy(cell, last, next) and next.keeps_all_of(old next)
+  claim keeps_spent_ids(old next, next)
   claim next.probes == old next.probes
     and every id: Int { next.heir_of(id) == (old next).heir_of(id) }
   claim every kept in next.carried {
@@ -71,6 +96,14 @@ spec fn has_copy(cell: Cell, last: Survey, next: Survey) -> Bool {
   any kept in next.carried {
     is_from_its_visit = last.quarter.has(kept.date) and cell.spot.is_at_visit(kept.visit)
     next.heir_of(cell.spot.probe) == kept.probe and (kept.date == cell.date or is_from_its_visit)
+  }
+}
+
+// What a removed passage left behind is untouched until its reading is carried in again.
+spec fn keeps_spent_ids(before: Survey, next: Survey) -> Bool {
+  every spot: Spot {
+    next.rechecks_of(spot) == before.rechecks_of(spot)
+      or any kept in next.carried { kept.spot() == spot }
   }
 }
 

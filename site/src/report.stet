@@ -2,7 +2,7 @@
 import json { Json }
 import ./calendar { Quarter }
 import ./carrying
-import ./citations { Scope, Statistic }
+import ./citations { Citation, Scope, Statistic }
 import ./follow_up { FollowUp }
 import ./keeping
 import ./landfill { Letterhead }
@@ -357,8 +357,35 @@ pub fn Report.remove_visit(edit self, id: Int) {
 }
 
 pub fn Report.remove_carried(edit self, spot: Spot) {
+  require spot.carried is not none
+  claim @lacks_only(spot, old self)
+
   @survey.remove_carried(spot)
   @remove_actions(other => other == spot)
+}
+
+// It has lost that passage, and every other has its words, its rechecks and its Carry forward.
+pub spec fn Report.lacks_only(self, spot: Spot, before: Report) -> Bool {
+  @survey.lacks_only(spot, before.survey)
+    and @prose.at(:action(spot)).is_empty()
+    and @written_for(spot).is_empty()
+    and not @to_carry.has(spot)
+    and (every place: Place {
+      place == :action(spot) or @prose.at(place) == before.prose.at(place)
+    })
+    and every other: Spot {
+      other == spot
+        or (@written_for(other) == before.written_for(other)
+          and @to_carry.has(other) == before.to_carry.has(other))
+    }
+}
+
+// The harm to rule out is a removed number that lingers in a sentence, or as the highest.
+pub proof fn a_removed_passage_prints_nothing(survey: Survey, before: Survey, cited: Spot) {
+  require cited.carried is not none and survey.lacks_only(cited.followed(), before)
+  claim Citation.reading(cited).fact(survey) is none
+    and Citation.recheck(cited).fact(survey) is none
+  claim every cell: Cell { cell.spot != cited or not survey.is_current(cell) }
 }
 
 fn Report.remove_actions(edit self, is_removed: fn(Spot) -> Bool) {

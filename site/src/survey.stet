@@ -82,8 +82,7 @@ pub fn Refusal.message(self) -> Text {
       "This probe can’t be removed until its reading from an earlier quarter is closed."
     :open_in(title) =>
       "This reading is still open in {title}. Correct, close or remove it there first."
-    :no_earlier_report =>
-      "Last quarter’s report isn’t here under this site’s name, so this reading may still be open. Open a copy of that report, or close the reading here first."
+    :no_earlier_report => "Last quarter’s report isn’t here under this site’s name, so this reading may still be open. Open a copy of that report, or close the reading here first."
   }
 }
 
@@ -386,11 +385,23 @@ pub fn Survey.add_carried(edit self, carried: Carried, take entered: Rechecks) {
 
 pub fn Survey.remove_carried(edit self, spot: Spot) {
   require spot.carried is not none
+  claim @lacks_only(spot, old self)
 
   @carried.retain(it => it.spot() != spot)
 
   // The reading may be carried in again, and its rechecks mustn't then take these ones' citations.
   if edit @rechecks.get(spot) is some(entered) { entered.clear() }
+}
+
+// It has lost that carried reading and its rechecks, and nothing else has changed.
+pub spec fn Survey.lacks_only(self, spot: Spot, before: Survey) -> Bool {
+  identical(self, Survey { ..before, carried: @carried, rechecks: @rechecks })
+    and @carried == before.carried.filter(one => one.spot() != spot)
+    and @rechecks_of(spot).all.is_empty()
+    and @rechecks_of(spot).next_id == before.rechecks_of(spot).next_id
+    and every other: Spot {
+      other == spot or @rechecks_of(other) == before.rechecks_of(other)
+    }
 }
 
 pub spec fn Survey.has_reading_at(self, spot: Spot) -> Bool {
