@@ -22,7 +22,7 @@ A report editor for landfill technicians. It ties sentences to the readings behi
 7. Any rewording clears a carried sentence that has no stale citation.
 8. A typed number or a broken citation is pointed out, and doesn't make a draft.
 9. **A high reading takes any number of rechecks, at most one for each date.** Each is a number, flooded or skipped, and counts only once it has that and a good date. Each can be cited, and `[GP-3, Nov 12, recheck]` gives the latest that has a number.
-10. **Start next quarter brings along every high reading that isn't closed,** with its rechecks. There it needs a new action, and must be closed or carried again, by the new report's limits. The old reading can't be edited there, makes no visit, and counts in no figure. A report that was already started gains only the passages that it lacks. The limit of that rule is that they're copies: a change in one report never alters the other, so a reading that's corrected or closed in the old report afterward stays as it was in the new one.
+10. **Start next quarter brings along every high reading that isn't closed,** with its rechecks. There it needs a new action, and must be closed or carried again, by the new report's limits. The old reading can't be edited there, makes no visit, and counts in no figure. A report that was already started gains only the passages that it lacks. The limit of that rule is that they're copies: a change in one report never alters the other, so a reading that's corrected or closed in the old report afterward stays as it was in the new one, until its passage is removed there.
 11. **A pasted line that ends with "recheck"** goes to that probe's latest high reading on or before its date, counting carried ones, as the readings will stand after the paste. It replaces that reading's recheck of the same date, and never adds a visit or a probe. It may fall after the quarter, but a date with no year is in the report's year. If there's no such reading, or the date hasn't come, it's a bad line.
 12. **A passage that was carried in by mistake can be removed** in the Follow-up editor, which asks first and names the reading. Its action, its rechecks and its Carry forward go with it, and Undo brings them back. Its probe and this quarter's readings stay. The highest is worked out again, and a sentence that cites the reading or one of its rechecks has nothing to print, and is marked. A passage for one of this quarter's own readings has no such button.
 13. **A margin chart draws every point, and leaves out a number that has no room.** Its highest point keeps its number.
@@ -46,6 +46,7 @@ It opens on an invented site, with one sentence to reread and one high reading t
 - **Cite** by typing `[` in any passage, and picking a reading or a figure such as `[highest at GP-3]` or `[GP-3, Nov 12, recheck on Nov 19]`. Point at a figure in the report to see its readings, or click a sentence to edit it.
 - **Reread** each highlighted sentence. Its card says what changed, and **Still true** clears it.
 - **Answer** each high reading under Follow-up, with the action taken and its rechecks. Add rechecks until one is within the limit, or turn on **Carry forward**.
+- **Remove** a passage that was carried in by mistake, once its reading is corrected or closed in last quarter's report.
 - **Start next quarter** from the menu at the top. The site, the prose and each high reading that isn't closed carry over, and every sentence is marked until it's reread or reworded. Citations find the new visits in the order in which those are added. The same menu starts a blank report, and downloads or opens a copy.
 
 Reports are saved in this browser only, and every tab shows the same one. A field is saved at every key, except a visit's date, which is saved when you leave it. Print gives just the report.
@@ -93,7 +94,8 @@ Rereading is proved to touch one sentence, and to clear it unless it cites somet
 
 **Prose, tables and charts agree.** Each reading is kept once, and all three are drawn from it.
 - Proved: a citation's text gives its figure as it is now, digit for digit, and the tables' highest and average come from the same function. Points, bars and limits are to scale. In one chart a higher reading is always higher or longer, and passes its limit's line just when it's over the limit.
-- Only tested: the wording of dates, quarters and lists of names, the capital on a figure that opens a sentence, which readings a view gives to a probe's chart or a table's cell, and turning heights into coordinates.
+- Proved, of the room that's set aside for a margin chart's numbers: no two overlap, the highest has its number, and one that's wanted is left out only if it would cover another number or the middle of a point.
+- Only tested: that a number fits its room and clears the limit's, in Chromium with one font. Also the wording of dates, quarters and lists of names, the capital on a figure that opens a sentence, which readings a view gives to a probe's chart or a table's cell, and turning heights into coordinates.
 
 **One bad line holds back a whole paste.**
 - Proved: each line is blank, a heading, read or reported. A paste with any problem changes nothing. One with none does what its preview says, which puts each reading at its probe and date, and each recheck with its probe's latest high reading on or before its date. It changes no reading or recheck that it doesn't list for the preview, and no limit, carried reading or existing probe.
@@ -102,18 +104,26 @@ Rereading is proved to touch one sentence, and to clear it unless it cites somet
 **Next quarter starts with every sentence marked.** That's proved, as is that the probes, the limits and every sentence except the actions carry over, and that the table of readings starts empty.
 
 **Next quarter drops no high reading.**
-- Proved: for each reading that isn't closed, the next report has a passage for its probe with its date, or from its visit. Each passage that it gains is a copy of such a reading, with its rechecks. In a new report none has an action or Carry forward. One that was already started keeps its prose, limits, probes, visits, readings and rechecks, and no other report changes. Removing a probe takes no carried reading that isn't closed.
+- Proved: for each reading that isn't closed, the next report has a passage for its probe with its date, or from its visit. Each passage that it gains is a copy of such a reading, with its rechecks, which are renumbered if that passage was removed before. In a new report none has an action or Carry forward. One that was already started keeps its prose, limits, probes, visits, readings and rechecks, and no other report changes. Removing a probe takes no carried reading that isn't closed.
 - Only tested: finding a report that has already been started, finding the probe there, and telling a redated reading from a new one, so that none is copied twice and no two share a passage.
 
 It's also proved that no change gives two probes one name or two visits one date, or puts the visits out of order. A saved report or a copy is checked as it's opened for repeated ids and for dates outside its quarter. A copy is checked for those three too.
 
-**A removal takes only what was asked about.** It's proved that a probe, a visit or a report is removed only after a yes, and that no other passage or report goes with it. That a yes is void if another tab has changed the report is only tested, as are saving and Undo.
+**A removal takes only what was asked about.** It's proved that a probe, a visit, a carried passage or a report is removed only after a yes, and that no other passage or report goes with it. That a yes is void if another tab has changed the report is only tested, as are saving and Undo.
+
+**Removing a carried passage changes nothing else.**
+- Proved: it takes that reading, its action, its rechecks and its Carry forward. Every other passage keeps its own, and the probes, visits, readings, limits and other reports are as they were. A citation of the reading or of one of its rechecks has nothing to print. A refused removal changes nothing.
+- Proved: a passage stays while last quarter's report has an open high reading for that probe and date. Without that report, it stays unless it's closed. With it, a removal is refused only for an open reading there that has the passage's probe, and its date or its visit.
+- Only tested: finding last quarter's report and the probe in it, following a reading whose visit was redated, and which passages have the button.
 
 ## Where the brief was silent
 
 - A recheck's date can't be earlier than its reading's. One that doesn't count is pointed out in the editor, and doesn't make a draft by itself. A citation of it, or of a hidden passage's recheck, has nothing to print.
 - Carry forward is only offered once a recheck has a number. It stays on if a later recheck closes the reading and is then removed.
 - A carried reading keeps its passage even if the new limit is above it. The passage gives the limit that it was over, and adds "The limit is now…" if that has changed. Its probe can't be removed until it's closed.
+- A passage that's closed in this report still can't be removed while it's open in last quarter's, since the recheck that closed it would go too. A mistake that was carried twice is removed from the earlier report first.
+- If a removed passage's reading is high and open again in last quarter's report, Start next quarter brings it back afresh. A citation of the reading prints again, and one of a removed recheck by its date doesn't.
+- A chart with more than four points gives numbers only for its highest and those over the limit. A higher one gets its room first, and the earlier in a tie.
 - In a report that was already started, a carried reading finds its probe by name, or else as the same probe renamed. If there's none, the probe is added. A report that was started before readings were carried goes by name alone.
 - Two different rechecks of one reading for one date hold back a paste. If "recheck" has a column of its own, other lines may leave that blank.
 - The limits start at 5.0% at the boundary and 1.25% in buildings. A reading exactly at its limit isn't over it.
@@ -126,7 +136,7 @@ It's also proved that no change gives two probes one name or two visits one date
 
 ## The code
 
-It's all in site/src. The rules have no vars or views: start with survey.stet, and then read citations.stet, sentences.stet, marking.stet, manuscript.stet and report.stet. revision.stet carries marks across an edit, and keeping.stet says what it has to keep. provenance.stet marks what's pasted. rechecks.stet has a reading's rechecks as they're entered, and carrying.stet brings open readings into the next quarter. desk.stet and attention.stet hold the state, and app.stet leads to the views.
+It's all in site/src. The rules have no vars or views: start with survey.stet, and then read citations.stet, sentences.stet, marking.stet, manuscript.stet and report.stet. revision.stet carries marks across an edit, and keeping.stet says what it has to keep. provenance.stet marks what's pasted. rechecks.stet has a reading's rechecks as they're entered, and carrying.stet brings open readings into the next quarter. labels.stet chooses a chart's numbers. desk.stet and attention.stet hold the state, and app.stet leads to the views.
 
 The page uses Stet's look, data_table, panes, undo, uploads, icons, combobox, dialog, menus, shortcuts, tabs, toasts and tooltips. These parts were left:
 
