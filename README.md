@@ -23,7 +23,7 @@ A report editor for landfill technicians. It ties sentences to the readings behi
 8. A typed number or a broken citation is pointed out, and doesn't make a draft.
 9. **A high reading takes any number of rechecks, at most one for each date.** Each is a number, flooded or skipped, and counts only once it has that and a good date. Each can be cited, and `[GP-3, Nov 12, recheck]` gives the latest that has a number.
 10. **Start next quarter brings along every high reading that isn't closed,** with its rechecks. There it needs a new action, and must be closed or carried again, by the new report's limits. The old reading can't be edited there, makes no visit, and counts in no figure. A report that was already started gains only the passages that it lacks. The limit of that rule is that they're copies: a change in one report never alters the other, so a reading that's corrected or closed in the old report afterward stays as it was in the new one, until its passage is removed there.
-11. **A pasted line that ends with "recheck"** goes to that probe's latest high reading on or before its date, counting carried ones, as the readings will stand after the paste. It replaces that reading's recheck of the same date, and never adds a visit or a probe. It may fall after the quarter, but a date with no year is in the report's year. If there's no such reading, or the date hasn't come, it's a bad line.
+11. **A pasted line that ends with "recheck"** goes to that probe's latest high reading on or before its date, counting carried ones, as the readings will stand after the paste. It replaces that reading's recheck of the same date, and never adds a visit or a probe. It may fall after the quarter, but a date with no year is in the report's year. If there's no such reading, or the date hasn't come, it's a bad line. This is only for a plain line of probe, date and reading. In a meter's export, a column that says "recheck" is ignored, and the line is an ordinary reading.
 12. **A passage that was carried in by mistake can be removed** in the Follow-up editor, which asks first and names the reading. Its action, its rechecks and its Carry forward go with it, and Undo brings them back. Its probe and this quarter's readings stay. The highest is worked out again, and a sentence that cites the reading or one of its rechecks has nothing to print, and is marked. A passage for one of this quarter's own readings has no such button.
 13. **A margin chart draws every point, and leaves out a number that has no room.** Its highest point keeps its number.
 
@@ -42,18 +42,18 @@ An older save or copy keeps its rechecks and its marks. One from before rule 2 a
 It opens on an invented site, with one sentence to reread and one high reading to answer.
 
 - **Correct a reading** by typing over it. F is flooded, S is skipped, and Escape puts it back.
-- **Paste readings** as lines of probe, date and reading, as a table with dates across the top, or as a meter's export with Probe, Date and CH4 columns. If two columns could be the same thing, the plainly named one is taken ("CH4" over "Peak CH4"), or else you're asked to rename one. Bare numbers can be pasted into a cell, and a line that ends with "recheck" is a recheck. You see a preview first, and one bad line holds back the whole paste. Dates put the month first, and a blank cell changes nothing.
+- **Paste readings** as lines of probe, date and reading, as a table with dates across the top, or as a meter's export with Probe, Date and CH4 columns. If two columns could be the same thing, the plainly named one is taken ("CH4" over "Peak CH4"), or else you're asked to rename one. Bare numbers can be pasted into a cell, and a line with no headings above it is a recheck if it ends with "recheck". You see a preview first, and one bad line holds back the whole paste. Dates put the month first, and a blank cell changes nothing.
 - **Cite** by typing `[` in any passage, and picking a reading or a figure such as `[highest at GP-3]` or `[GP-3, Nov 12, recheck on Nov 19]`. Point at a figure in the report to see its readings, or click a sentence to edit it.
 - **Reread** each highlighted sentence. Its card says what changed, and **Still true** clears it.
 - **Answer** each high reading under Follow-up, with the action taken and its rechecks. Add rechecks until one is within the limit, or turn on **Carry forward**.
 - **Remove** a passage that was carried in by mistake, once its reading is corrected or closed in last quarter's report.
-- **Start next quarter** from the menu at the top. The site, the prose and each high reading that isn't closed carry over, and every sentence is marked until it's reread or reworded. Citations find the new visits in the order in which those are added. The same menu starts a blank report, and downloads or opens a copy.
+- **Start next quarter** from the menu at the top. The site, the prose and each high reading that isn't closed carry over, and every sentence is marked until it's reread or reworded. Citations find the new visits in the order in which those are added. If you find a high reading in the old report afterward, choose it again to bring that along. The same menu starts a blank report, and downloads or opens a copy.
 
 Reports are saved in this browser only, and every tab shows the same one. A field is saved at every key, except a visit's date, which is saved when you leave it. Print gives just the report.
 
 ## The rules, and what's proved
 
-The proofs are about the values that the page draws from. None covers what's drawn, so page tests read back the prose, the tables, the stamp and the charts' coordinates. Nor do they rule out a panic, and a guard that isn't proved is checked at run time.
+The proofs are about the values that the page draws from. None covers what's drawn, so page tests read back the prose, the tables, the stamp and the charts' coordinates. Nor do they rule out a panic, and a guard that isn't proved is checked at run time. A recheck without a good date and a reading doesn't count in any rule below, however high its number. REVIEWS.md lists the known bugs.
 
 **A correction marks every sentence that leaned on it.** A citation remembers the readings behind it when it was last read. It's proved that in a sentence with no mark, each figure is as it's remembered, and so is each of those readings, with its probe's name, its date and its limit. What each citation leans on is proved too:
 
@@ -72,7 +72,7 @@ The proofs are about the values that the page draws from. None covers what's dra
 Rereading is proved to touch one sentence, and to clear it unless it cites something that's gone. The compiler checks that only **Still true** rereads, and that only **It still applies** confirms an answer again.
 
 **Editing doesn't clear a mark.**
-- Proved, of any one edit to a passage: a sentence that's kept, reworded, split or joined stays marked as long as it makes the stale citation. If the citation is taken out or broken, and no edited sentence still makes it, they remember it, and are marked when it's put back. A carried sentence stays marked while it has its old text. A sentence in new words also leans on the numbers that it was parsed with.
+- Proved, of any one edit to a passage: a sentence that's kept, reworded, split or joined stays marked as long as it cites the figure that changed. If the edit takes that citation out or breaks it, putting it back brings the mark back. A carried sentence stays marked while it has its old text. A reworded sentence is also marked if a number changes from what it was at the rewording.
 - Only tested: finding the sentences and citations in the text, whole runs of keys (against a model), a mark's going along with what's cut or copied, a carried sentence that's respaced, split, or changed and typed back, brackets that later come to name something, and that an edit adds no needless mark.
 
 **Prose that's pasted from elsewhere is marked.**
@@ -93,28 +93,30 @@ Rereading is proved to touch one sentence, and to clear it unless it cites somet
 - Only tested: that the page finds her today, and runs that check on whatever it saves or opens. Also that the stamp follows the Draft function, that the report prints those same passages and says which are carried forward, and that blank text isn't an action.
 
 **Prose, tables and charts agree.** Each reading is kept once, and all three are drawn from it.
-- Proved: a citation's text gives its figure as it is now, digit for digit, and the tables' highest and average come from the same function. Points, bars and limits are to scale. In one chart a higher reading is always higher or longer, and passes its limit's line just when it's over the limit.
-- Proved, of the room that's set aside for a margin chart's numbers: no two overlap, the highest has its number, and one that's wanted is left out only if it would cover another number or the middle of a point.
-- Only tested: that a number fits its room and clears the limit's, in Chromium with one font. Also the wording of dates, quarters and lists of names, the capital on a figure that opens a sentence, which readings a view gives to a probe's chart or a table's cell, and turning heights into coordinates.
+- Proved: a citation's text gives its figure as it is now, digit for digit, and the tables' highest and average come from the same function. The heights of points and limits, and the lengths of bars, are to scale. In one chart a higher reading is always higher or longer, and passes its limit's line just when it's over the limit.
+- Proved: a margin chart's highest point has its number, and the spaces for two numbers never overlap. Any other number that's due is left out only if it would cover a number or the middle of a point. Nothing keeps a number clear of the word "unread" (bug 3 in REVIEWS.md).
+- Only tested: which points are due a number, and that each fits its space and clears the limit's label, in Chromium with one font. Also the wording of dates, quarters and lists of names, the capital on a figure that opens a sentence, which readings a view gives to a probe's chart or a table's cell, and turning heights into coordinates.
 
 **One bad line holds back a whole paste.**
 - Proved: each line is blank, a heading, read or reported. A paste with any problem changes nothing. One with none does what its preview says, which puts each reading at its probe and date, and each recheck with its probe's latest high reading on or before its date. It changes no reading or recheck that it doesn't list for the preview, and no limit, carried reading or existing probe.
 - Only tested: making out the headings, columns, dates and numbers, and so which lines are good. Also that the preview shows all that's listed.
 
-**Next quarter starts with every sentence marked.** That's proved, as is that the probes, the limits and every sentence except the actions carry over, and that the table of readings starts empty.
+**Next quarter starts with every sentence marked.** That's proved of a new report, as is that the probes, the limits and every sentence except the actions carry over, and that the table of readings starts empty.
 
-**Next quarter drops no high reading.**
-- Proved: for each reading that isn't closed, the next report has a passage for its probe with its date, or from its visit. Each passage that it gains is a copy of such a reading, with its rechecks, which are renumbered if that passage was removed before. In a new report none has an action or Carry forward. One that was already started keeps its prose, limits, probes, visits, readings and rechecks, and no other report changes. Removing a probe takes no carried reading that isn't closed.
-- Only tested: finding a report that has already been started, finding the probe there, and telling a redated reading from a new one, so that none is copied twice and no two share a passage.
+**Start next quarter drops no high reading.** This covers just the moment when it's chosen. A reading that's found later isn't brought along until it's chosen again, and both reports can be Final meanwhile.
+- Proved: the next report has a passage for each reading that isn't closed. Each passage that it gains has that reading's number, date and rechecks. One that it already had keeps its old number. In a new report no passage has an action or Carry forward. A report that was already started keeps its prose, limits, probes, visits, readings and rechecks, and no other report changes.
+- Only tested: the old limit that a passage gives, finding a report that has already been started, finding the probe there, and telling a redated reading from a new one. A reading can be copied twice if another probe has taken its probe's name (bug 2 in REVIEWS.md).
 
 It's also proved that no change gives two probes one name or two visits one date, or puts the visits out of order. A saved report or a copy is checked as it's opened for repeated ids and for dates outside its quarter. A copy is checked for those three too.
 
-**A removal takes only what was asked about.** It's proved that a probe, a visit, a carried passage or a report is removed only after a yes, and that no other passage or report goes with it. That a yes is void if another tab has changed the report is only tested, as are saving and Undo.
+**A removal takes only what was asked about.** A probe or a visit takes its own follow-up passages with it, though the question doesn't say so.
+- Proved: Remove and Delete act only after a yes. They take no words from any other passage, and no other report. Removing a probe takes no carried reading that's still open in this report.
+- Only tested: that a yes is void if another tab has changed the report, and also saving and Undo. No proof covers what the question says.
 
 **Removing a carried passage changes nothing else.**
 - Proved: it takes that reading, its action, its rechecks and its Carry forward. Every other passage keeps its own, and the probes, visits, readings, limits and other reports are as they were. A citation of the reading or of one of its rechecks has nothing to print. A refused removal changes nothing.
-- Proved: a passage stays while last quarter's report has an open high reading for that probe and date. Without that report, it stays unless it's closed. With it, a removal is refused only for an open reading there that has the passage's probe, and its date or its visit.
-- Only tested: finding last quarter's report and the probe in it, following a reading whose visit was redated, and which passages have the button.
+- Proved: the passage's Remove button refuses while last quarter's report has that reading high and not closed, and doesn't refuse for any other reading there. Without that report, it removes only a closed passage. Removing the probe isn't held to this check (bug 1 in REVIEWS.md).
+- Only tested: finding last quarter's report, which is any with that site name and quarter, finding the probe in it, following a reading whose visit was redated, and which passages have the button.
 
 ## Where the brief was silent
 
