@@ -154,3 +154,18 @@ test "a removal that's confirmed after another tab has turned the page removes n
   expect other.texts(css(".paper")) == before
   expect tab.is_visible("Another tab changed the report meanwhile, so nothing was removed.")
 }
+
+test "a reading isn't copied again when a new probe has taken its probe's name" {
+  tab = steps.open_closed_start()
+  go_to(tab, "Probes")
+  enter(tab, "Name of SH-1", "SH-1 old")
+  enter(tab, "Name of another probe", "SH-1")
+  choose(tab, "Alder Hollow Landfill, Q4 2026")
+  choose(tab, next_quarter)
+  if each(false, true) { tab.reload() }
+  expect tab.texts(css("#report-follow_up .entry p")) == [
+    "SH-1 old read 1.4% on December 10, 2026, over its limit of 1.25%.",
+    "We sealed the floor.",
+    "A recheck on January 5, 2027 read 0.2%, within the limit.",
+  ]
+}

@@ -75,6 +75,16 @@ pub fn open_carried_at(part: Str) -> BrowserTab {
   tab
 }
 
+// The sample's next quarter, in which SH-1's carried reading has been answered and closed.
+pub fn open_closed_start() -> BrowserTab {
+  tab = open_at("Readings")
+  choose(tab, "Start next quarter from this one")
+  paste_readings(tab, "SH-1 1/5 0.2 recheck")
+  go_to(tab, "Follow-up")
+  tab.type("Action taken for SH-1, Dec 10, 2026", "We sealed the floor.")
+  tab
+}
+
 pub fn last_passage(tab: BrowserTab) -> List<Text> {
   tab.texts(css("#report-follow_up .entry:last-child p"))
 }
