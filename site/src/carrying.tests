@@ -74,3 +74,58 @@ test "a report that lacks the probe gains it, with its own limit, whoever has it
   bring_along(last_quarter(), edit next)
   expect passages(next) == ["gp2, Nov 9, 2026: unchecked", both[1]] and next.probes.size == 4
 }
+
+const names: List<Text> = ["GP-1", "GP-2", "B-1", "Old", "New"]
+
+type Side = there | here
+type Pick = Int where 0 <= it <= 4
+
+type Step =
+  | rename(Side, probe: Pick, name: Pick)
+  | trade_names(Side, Pick, Pick)
+  | add_probe(Side, name: Pick)
+  | add_visit(date: Pick)
+  | redate(visit: Pick, date: Pick)
+  | find_high(probe: Pick, visit: Pick)
+
+fn picked<T: Copy>(items: [T], pick: Pick) -> T { items[pick % items.size] }
+
+// It fails where the page would refuse the step.
+fn take_step(step: Step, edit last: Survey, edit next: Survey) {
+  is_here = step is :rename(:here, _, _) | :trade_names(:here, _, _) | :add_probe(:here, _)
+  edit survey = if is_here { next } else { last }
+  match step {
+    :rename(_, probe, name) =>
+      survey.update_probe(Probe { ..picked(survey.probes, probe), name: names[name] })
+    :trade_names(_, first, second) => {
+      (one, other) = (picked(survey.probes, first), picked(survey.probes, second))
+      survey.update_probe(Probe { ..one, name: "Spare" })
+      survey.update_probe(Probe { ..other, name: one.name })
+      survey.update_probe(Probe { ..one, name: other.name })
+    }
+    :add_probe(_, name) => _ = survey.add_probe(names[name])
+    :add_visit(date) => _ = survey.add_visit(day(11, 5 + date))
+    :redate(visit, date) =>
+      survey.update_visit(Visit { ..picked(survey.visits, visit), date: day(11, 5 + date) })
+    :find_high(probe, visit) => survey.record(
+      spot(picked(survey.probes, probe).id, picked(survey.visits, visit).id),
+      :measured(7),
+    )
+  }
+}
+
+test "each open reading has one passage, however names and dates are passed around" (
+  steps: List<(Step, Bool)>,
+) {
+  var last = last_quarter(), next = started_from(last)
+  for (step, is_brought_along) in steps {
+    take_step(step, edit last, edit next) catch _ {}
+    if not is_brought_along { continue }
+    had = next.carried.map(kept => kept.spot())
+    bring_along(last, edit next)
+
+    // GP-1's first reading is the only one that's closed.
+    expect next.carried.size == last.high_cells().count(cell => cell.spot != spot(1, 2))
+    expect had.all(it => next.carried_at(it) is not none)
+  }
+}
