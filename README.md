@@ -22,7 +22,7 @@ A report editor for landfill technicians. It ties sentences to the readings behi
 7. Any rewording clears a carried sentence that has no stale citation.
 8. A typed number or a broken citation is pointed out, and doesn't make a draft.
 9. **A high reading takes any number of rechecks, at most one for each date.** Each is a number, flooded or skipped, and counts only once it has that and a good date. Each can be cited, and `[GP-3, Nov 12, recheck]` gives the latest that has a number.
-10. **Start next quarter brings along every high reading that isn't closed,** with its rechecks. There it needs a new action, and must be closed or carried again, by the new report's limits. The old reading can't be edited there, makes no visit, and counts in no figure. A report that was already started gains only the passages that it lacks. The limit of that rule is that they're copies: a change in one report never alters the other, so a reading that's corrected or closed in the old report afterward stays as it was in the new one, until its passage is removed there.
+10. **Start next quarter brings along every high reading that isn't closed,** with its rechecks. There it needs a new action, and must be closed or carried again, by the new report's limits. The old reading can't be edited there, makes no visit, and counts in no figure. A report that was already started gains only the passages that it lacks, so a reading that has its passage gets no other, whichever probe now has the name. The limit of that rule is that they're copies: a change in one report never alters the other, so a reading that's corrected or closed in the old report afterward stays as it was in the new one, until its passage is removed there.
 11. **A pasted line that ends with "recheck"** goes to that probe's latest high reading on or before its date, counting carried ones, as the readings will stand after the paste. It replaces that reading's recheck of the same date, and never adds a visit or a probe. It may fall after the quarter, but a date with no year is in the report's year. If there's no such reading, or the date hasn't come, it's a bad line. This is only for a plain line of probe, date and reading. In a meter's export, a column that says "recheck" is ignored, and the line is an ordinary reading.
 12. **A passage that was carried in by mistake can be removed** in the Follow-up editor, which asks first and names the reading. Its action, its rechecks and its Carry forward go with it, and Undo brings them back. Its probe and this quarter's readings stay. The highest is worked out again, and a sentence that cites the reading or one of its rechecks has nothing to print, and is marked. A passage for one of this quarter's own readings has no such button.
 13. **A margin chart draws every point, and leaves out a number that has no room.** Its highest point keeps its number.
@@ -105,7 +105,7 @@ Rereading is proved to touch one sentence, and to clear it unless it cites somet
 
 **Start next quarter drops no high reading.** This covers just the moment when it's chosen. A reading that's found later isn't brought along until it's chosen again, and both reports can be Final meanwhile.
 - Proved: the next report has a passage for each reading that isn't closed. Each passage that it gains has that reading's number, date and rechecks. One that it already had keeps its old number. In a new report no passage has an action or Carry forward. A report that was already started keeps its prose, limits, probes, visits, readings and rechecks, and no other report changes.
-- Only tested: the old limit that a passage gives, finding a report that has already been started, finding the probe there, and telling a redated reading from a new one. A reading can be copied twice if another probe has taken its probe's name (bug 2 in REVIEWS.md).
+- Only tested: the old limit that a passage gives, finding a report that has already been started, finding the probe there, and telling a redated reading from a new one.
 
 It's also proved that no change gives two probes one name or two visits one date, or puts the visits out of order. A saved report or a copy is checked as it's opened for repeated ids and for dates outside its quarter. A copy is checked for those three too.
 
@@ -126,7 +126,8 @@ It's also proved that no change gives two probes one name or two visits one date
 - A passage that's closed in this report still can't be removed while it's open in last quarter's, since the recheck that closed it would go too. A mistake that was carried twice is removed from the earlier report first.
 - If a removed passage's reading is high and open again in last quarter's report, Start next quarter brings it back afresh. A citation of the reading prints again, and one of a removed recheck by its date doesn't.
 - A chart with more than four points gives numbers only for its highest and those over the limit. A higher one gets its room first, and the earlier in a tie.
-- In a report that was already started, a carried reading finds its probe by name, or else as the same probe renamed. If there's none, the probe is added. A report that was started before readings were carried goes by name alone.
+- In a report that was already started, a reading with no passage yet finds its probe by name, or else as the same probe renamed. If there's none, the probe is added. It's added as "SH-1 (2)" if SH-1's passage for that date is another reading's.
+- A passage keeps its date when its visit is redated. If its probe then has a new high reading for that date, the passage goes to that one, and the redated reading gets its own.
 - Two different rechecks of one reading for one date hold back a paste. If "recheck" has a column of its own, other lines may leave that blank.
 - The limits start at 5.0% at the boundary and 1.25% in buildings. A reading exactly at its limit isn't over it.
 - Editing a sentence doesn't clear a mark that a citation caused, unless the citation is taken out. Putting the number back as it was does, unless the sentence was reworded in between.

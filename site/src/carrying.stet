@@ -1,40 +1,119 @@
 // Bringing the high readings that aren't closed into the next quarter, whose report may have been
 // started and changed already.
-import ./landfill { name_key }
+import ./landfill { Probe, name_key }
 import ./survey { Carried, Cell, Spot, Survey }
+
+// The same probes and limits, with a passage for each reading that isn't closed.
+pub fn next_quarter(last: Survey) -> Survey? {
+  claim (result is none) == (last.quarter.next() is none)
+  claim if result is some(next) { drops_nothing(last, next) and next.probes == last.probes }
+  claim if result is some(next) and last.for_next_quarter() is some(blank) {
+    only_gains_copies(last, blank, next)
+  }
+
+  var next = try last.for_next_quarter()
+  for cell in open_cells(last) { _ = bring_one(cell, cell.spot.probe, last, edit next) }
+  next
+}
 
 pub fn bring_along(last: Survey, edit next: Survey) {
   require last.quarter.next() == next.quarter
-  claim drops_nothing(last, next)
-
-  // It gains nothing but copies of those, with their rechecks, and the probes that they need.
-  claim next.keeps_all_of(old next)
-  claim every kept in next.carried {
-    (old next.carried).has(kept) or any cell in last.high_cells() {
-      not last.is_last_rechecked(cell, is_over: false)
-        and is_new_copy(kept, cell, last, old next, next)
-    }
-  }
-
-  claim if old next.probes == last.probes { next.probes == last.probes }
+  claim drops_nothing(last, next) and only_gains_copies(last, old next, next)
 
   open = open_cells(last)
+  var passages = pair_up(open, last, next)
   for cell in open {
     invariant keeps_spent_ids(old next, next)
 
-    next.take_in_probe(cell.spot.probe, last)
-  }
-
-  for at, cell in open {
-    invariant every done in open[..at] { has_copy(done, last, next) }
-    invariant keeps_spent_ids(old next, next)
-
-    bring_one(cell, open, last, edit next)
+    if passages.get(cell.spot) is some(spot) {
+      next.tie(last.origin_of(cell), spot)
+    } else {
+      probe = probe_for(cell, passages.values(), last, edit next)
+      passages[cell.spot] = bring_one(cell, probe, last, edit next)
+    }
   }
 }
 
 fn open_cells(last: Survey) -> List<Cell> {
   last.high_cells().filter(cell => last.standing(cell) != :closed)
+}
+
+// The ways in which a passage can be a reading's own, in the order that they're tried. Names can be
+// passed from probe to probe, so neither goes by those. A passage keeps its date when its visit is
+// redated, so it's given up if the probe has a new reading for that date.
+type Likeness = same_day | same_visit
+
+// The passage that each reading already has, by their spots. One can't stand for two readings, or
+// one of them would be dropped.
+fn pair_up(open: [Cell], last: Survey, next: Survey) -> Map<Spot, Spot> {
+  var passages = Map<Spot, Spot>()
+  for likeness in Likeness.all {
+    for cell in open {
+      if passages.has(cell.spot) { continue }
+      free = next.carried.filter(kept => not passages.values().has(kept.spot()))
+      own = free.first_where(kept => likeness.holds(kept, cell, last, next)) else continue
+      passages[cell.spot] = own.spot()
+    }
+  }
+
+  passages
+}
+
+fn Likeness.holds(self, kept: Carried, cell: Cell, last: Survey, next: Survey) -> Bool {
+  origins = next.origins_of(kept.spot())
+  if origins.is_empty() { return @holds_in_older_save(kept, cell, last, next) }
+  origin = last.origin_of(cell)
+  match self {
+    :same_day => kept.date == cell.date
+      and origins.any(it => it.has_probe_of(origin))
+      and next.copy_of(origin) is none
+    :same_visit => origins.has(origin)
+  }
+}
+
+// A passage that was saved without its origin has only ids to go by.
+fn Likeness.holds_in_older_save(
+  self,
+  kept: Carried,
+  cell: Cell,
+  last: Survey,
+  next: Survey,
+) -> Bool {
+  next.older_heir_of(cell.spot.probe)?.id == kept.probe and match self {
+    :same_day => kept.date == cell.date
+    :same_visit => last.quarter.has(kept.date)
+      and cell.spot.is_at_visit(kept.visit)
+      and last.times_reused(kept.visit) == kept.times_reused
+  }
+}
+
+// The probe for a reading that has no passage yet. One is added if there's no heir, or if the
+// heir's passage for that date is `taken` by another reading.
+fn probe_for(cell: Cell, taken: [Spot], last: Survey, edit next: Survey) -> Int {
+  wanted = last.probe(cell.spot.probe) else panic("a reading's probe is in its survey")
+  if heir_of(wanted, last, next) is some(heir)
+      and not taken.any(spot => spot.probe == heir.id and spot.carried == cell.date) {
+    return heir.id
+  }
+
+  next.take_in_probe(wanted, last)
+}
+
+// The probe of that name, or else the same one, which either report may have renamed.
+fn heir_of(wanted: Probe, last: Survey, next: Survey) -> Probe? {
+  if next.probe_named(wanted.name) is some(named) { return named }
+  names = [name_key(wanted.name), name_key(last.first_name(wanted))]
+  renamed = next.probes.filter(probe => last.probe_named(probe.name) is none)
+  renamed.first_where(probe => names.has(name_key(next.first_name(probe))))
+    else renamed.first_where(
+      probe => next.older_heir_of(wanted.id) == probe and has_same_ids(last, next)
+    )
+}
+
+// An older save doesn't say which report it took its probes from, and another may have other ids.
+fn has_same_ids(last: Survey, next: Survey) -> Bool {
+  2 * last.probes.count(probe => next.older_heir_of(probe.id)?.name == probe.name)
+    >= last.probes.size
 }
 
 // Whether one of the next quarter's carried readings stands for one that's high and isn't closed in
@@ -44,58 +123,59 @@ pub fn is_still_open(kept: Carried, last: Survey, next: Survey) -> Bool {
   claim if result {
     any cell in last.high_cells() {
       not last.is_last_rechecked(cell, is_over: false)
-        and (cell.date == kept.date or cell.spot.is_at_visit(kept.visit))
-        and (next.heir_of(cell.spot.probe) == kept.probe
-          or (next.probe(kept.probe) is some(heir) and name_key(heir.name) == name_key(cell.probe)))
+        and (next.copy_of(last.origin_of(cell)) == kept
+          or cell.date == kept.date
+          or cell.spot.is_at_visit(kept.visit))
+        and may_share_probe(kept, cell, last, next)
     }
   }
 
-  open = open_cells(last)
   probe = next.probe(kept.probe) else panic("a carried reading's probe is in the survey")
-  open.any(
-    cell => is_copy_of(kept, cell, open, last)
-      and (next.heir_of(cell.spot.probe) == probe.id
-        or name_key(cell.probe) == name_key(probe.name))
+  open_cells(last).any(
+    cell => Likeness.all.any(likeness => likeness.holds(kept, cell, last, next))
+      or (cell.date == kept.date and name_key(cell.probe) == name_key(probe.name))
   )
 }
 
-// The last quarter has a high reading for that probe and date, and hasn't closed it.
+spec fn may_share_probe(kept: Carried, cell: Cell, last: Survey, next: Survey) -> Bool {
+  next.origins_of(kept.spot()).any(it => it.has_probe_of(last.origin_of(cell)))
+    or next.older_heir_of(cell.spot.probe)?.id == kept.probe
+    or (next.probe(kept.probe) is some(heir) and name_key(heir.name) == name_key(cell.probe))
+}
+
+// It stands for a high reading that the last quarter hasn't closed.
 pub spec fn has_open_original(kept: Carried, last: Survey, next: Survey) -> Bool {
   any cell in last.high_cells() {
-    next.heir_of(cell.spot.probe) == kept.probe
-      and cell.date == kept.date
-      and not last.is_last_rechecked(cell, is_over: false)
+    next.copy_of(last.origin_of(cell)) == kept and not last.is_last_rechecked(cell, is_over: false)
   }
 }
 
-fn bring_one(cell: Cell, open: [Cell], last: Survey, edit next: Survey) {
-  proved require last.agrees_with(cell)
-  claim has_copy(cell, last, next) and next.keeps_all_of(old next)
-  claim keeps_spent_ids(old next, next)
-  claim next.probes == old next.probes
-    and every id: Int { next.heir_of(id) == (old next).heir_of(id) }
-  claim every kept in next.carried {
-    (old next.carried).has(kept) or is_new_copy(kept, cell, last, old next, next)
-  }
-
-  probe = next.heir_of(cell.spot.probe) else panic("its probe has been taken in")
-  if not next.carried.any(kept => kept.probe == probe and is_copy_of(kept, cell, open, last)) {
-    carried = copy_of(cell, probe, last)
+// Ties a reading to the probe's passage for its date, which is made if there's none.
+fn bring_one(cell: Cell, probe: Int, last: Survey, edit next: Survey) -> Spot {
+  kept = next.carried.first_where(it => it.probe == probe and it.date == cell.date) else {
+    carried = Carried { ..as_carried(cell, last), probe }
     entered = last.rechecks_of(cell.spot).numbered_after(next.rechecks_of(carried.spot()))
     next.add_carried(carried, entered)
+    carried
   }
+
+  next.tie(last.origin_of(cell), kept.spot())
+  kept.spot()
 }
 
 pub spec fn drops_nothing(last: Survey, next: Survey) -> Bool {
   every cell in last.high_cells() {
-    last.is_last_rechecked(cell, is_over: false) or has_copy(cell, last, next)
+    last.is_last_rechecked(cell, is_over: false) or next.copy_of(last.origin_of(cell)) is not none
   }
 }
 
-spec fn has_copy(cell: Cell, last: Survey, next: Survey) -> Bool {
-  any kept in next.carried {
-    is_from_its_visit = last.quarter.has(kept.date) and cell.spot.is_at_visit(kept.visit)
-    next.heir_of(cell.spot.probe) == kept.probe and (kept.date == cell.date or is_from_its_visit)
+// It gains nothing but copies of open readings, with their rechecks, and the probes that they need.
+spec fn only_gains_copies(last: Survey, before: Survey, next: Survey) -> Bool {
+  next.keeps_all_of(before) and every kept in next.carried {
+    before.carried.has(kept) or any cell in last.high_cells() {
+      not last.is_last_rechecked(cell, is_over: false)
+        and is_new_copy(kept, cell, last, before, next)
+    }
   }
 }
 
@@ -108,27 +188,15 @@ spec fn keeps_spent_ids(before: Survey, next: Survey) -> Bool {
 }
 
 spec fn is_new_copy(kept: Carried, cell: Cell, last: Survey, before: Survey, next: Survey) -> Bool {
-  next.heir_of(cell.spot.probe) == kept.probe
-    and kept.date == cell.date
+  kept.date == cell.date
     and cell.reading == :measured(kept.level)
     and next.rechecks_of(kept.spot())
       == last.rechecks_of(cell.spot).numbered_after(before.rechecks_of(kept.spot()))
 }
 
-// A copy has its reading's date, unless that visit has been redated since. Even then it can't stand
-// for two readings, or one of them would be dropped.
-fn is_copy_of(kept: Carried, cell: Cell, open: [Cell], last: Survey) -> Bool {
-  if kept.date == cell.date { return true }
-  last.quarter.has(kept.date)
-    and cell.spot.is_at_visit(kept.visit)
-    and last.times_reused(kept.visit) == kept.times_reused
-    and not open.any(other => other.spot.probe == cell.spot.probe and other.date == kept.date)
-}
-
-fn copy_of(cell: Cell, probe: Int, last: Survey) -> Carried {
-  if last.carried_at(cell.spot) is some(earlier) { return Carried { ..earlier, probe } }
-  Carried {
-    probe,
+fn as_carried(cell: Cell, last: Survey) -> Carried {
+  last.carried_at(cell.spot) else Carried {
+    probe: cell.spot.probe,
     visit: cell.spot.visit,
     times_reused: last.times_reused(cell.spot.visit),
     date: cell.date,

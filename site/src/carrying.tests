@@ -1,3 +1,4 @@
+import json
 import time { Date }
 import ./calendar { Quarter }
 import ./fixtures { day, recheck, small_survey, spot }
@@ -13,11 +14,7 @@ fn last_quarter() -> Survey {
   last
 }
 
-fn started_from(last: Survey) -> Survey {
-  var next = last.for_next_quarter() else panic("there's a next quarter")
-  bring_along(last, edit next)
-  next
-}
+fn started_from(last: Survey) -> Survey { next_quarter(last) else panic("there's a next quarter") }
 
 fn passages(survey: Survey) -> List<Text> {
   survey.high_cells().map(cell => "{cell.label()}: {survey.standing(cell).name}")
@@ -73,6 +70,62 @@ test "a report that lacks the probe gains it, with its own limit, whoever has it
   for name in ["gp2", "GP-7", "GP-8"] { _ = next.add_probe(name) }
   bring_along(last_quarter(), edit next)
   expect passages(next) == ["gp2, Nov 9, 2026: unchecked", both[1]] and next.probes.size == 4
+}
+
+test "a reading gets a probe of its own if its name's passage for that date is another's" {
+  var last = last_quarter(), next = started_from(last)
+  last.update_probe(Probe { id: 2, name: "Old" })
+  last.record(spot(last.add_probe("GP-2"), 2), :measured(7))
+  bring_along(last, edit next)
+  expect passages(next) == both + ["GP-2 (2), Nov 9, 2026: unchecked"]
+  expect next.carried.map(kept => kept.level) == [6, 6, 7]
+}
+
+test "a reading that's found later goes to its probe, whichever report has renamed that" {
+  var last = last_quarter(), next = started_from(last)
+  if each(false, true) { last.update_probe(Probe { id: 1, name: "Old" }) }
+  next.update_probe(Probe { id: 1, name: "New" })
+  last.record(spot(1, 1), :measured(7))
+  bring_along(last, edit next)
+  expect passages(next) == ["New, Oct 5, 2026: unchecked"] + both
+}
+
+test "another report's reading isn't mistaken for one that has its ids" {
+  var next = started_from(last_quarter()), other = Survey(last_quarter().quarter)
+  (name, date) = each(("GP-9", 9), ("GP-2", 16))
+  for it in ["GP-8", name] { _ = other.add_probe(it) }
+  for it in [2, date] { _ = other.add_visit(day(11, it)) }
+  other.record(spot(2, 2), :measured(7))
+  bring_along(other, edit next)
+  expect passages(next) == both + ["{name}, Nov {date}, 2026: unchecked"]
+}
+
+// The page wrote this before passages had origins. It was started from `last_quarter`, and then
+// GP-2 was renamed "Old", and a new GP-2 was added.
+const older_survey: Str = embed "older_survey.json"
+
+test "an older save's passages are known for their readings too" {
+  var last = last_quarter(), next = json.decode<Survey>(older_survey)
+  if each(false, true) { last.update_visit(Visit { id: 2, date: day(11, 2) }) }
+  bring_along(last, edit next)
+  expect passages(next) == ["Old, Nov 9, 2026: unchecked", both[1]]
+}
+
+test "and so is a probe that it had renamed" {
+  var last = last_quarter(), next = json.decode<Survey>(older_survey.replace("GP-2", "GP-7"))
+  last.record(spot(2, 1), :measured(7))
+  bring_along(last, edit next)
+  expect passages(next)[0] == "Old, Oct 5, 2026: unchecked"
+}
+
+test "a reading keeps its own passage when its visit takes the date of another's" {
+  var last = last_quarter()
+  last.record(spot(2, 1), :measured(7))
+  var next = started_from(last)
+  last.update_visit(Visit { id: 2, date: day(11, 5) })
+  last.update_visit(Visit { id: 1, date: day(11, 9) })
+  bring_along(last, edit next)
+  expect passages(next) == ["GP-2, Oct 5, 2026: unchecked"] + both
 }
 
 const names: List<Text> = ["GP-1", "GP-2", "B-1", "Old", "New"]

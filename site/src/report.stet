@@ -71,8 +71,7 @@ pub fn Report.for_next_quarter(self) -> Report? {
     every place: Place { next.prose.at(place) == @prose.carried_over().at(place) }
   }
 
-  var survey = try @survey.for_next_quarter()
-  carrying.bring_along(@survey, edit survey)
+  survey = try carrying.next_quarter(@survey)
   Report { letterhead: @letterhead, survey, prose: @prose.carried_over() }
 }
 

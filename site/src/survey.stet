@@ -60,6 +60,14 @@ pub data Carried {
 
 pub fn Carried.spot(self) -> Spot { Spot { probe: @probe, visit: @visit, carried: @date } }
 
+// Tells a reading from any other, whatever its probe and its visit are called later. Its ids alone
+// wouldn't, since two reports for one quarter may have given those to different probes and visits.
+pub data Origin { spot: Spot, first_name: Text, first_date: Date }
+
+pub fn Origin.has_probe_of(self, other: Origin) -> Bool {
+  @spot.probe == other.spot.probe and @first_name == other.first_name
+}
+
 // What a high reading's latest recheck with a number says of it.
 pub type Standing = unchecked | still_over | closed
 
@@ -95,9 +103,14 @@ pub type Survey {
   readings: Map<Spot, Reading> = Map(),
   rechecks: Map<Spot, Rechecks> = Map(),
   next_probe_id: Int = 1,
-  // The id here of each probe that came from last quarter, by its id there.
+  // Only in older saves: the id here of each probe that came from last quarter, by its id there.
   inherited_probes: Map<Int, Int> = Map(),
   removed_visits: List<Int> = [],
+  // What each renamed probe and each redated visit had at first, by its id.
+  first_names: Map<Int, Text> = Map(),
+  first_dates: Map<Int, Date> = Map(),
+  // The spot here of each reading that was carried from last quarter.
+  copies: Map<Origin, Spot> = Map(),
 }
   claim every visit in @visits { @quarter.has(visit.date) }
   // With a repeated id, one reading would show in two cells and be counted twice.
@@ -165,7 +178,7 @@ pub fn Survey.for_next_quarter(self) -> Survey? {
     limits: @limits,
     probes: @probes,
     next_probe_id: @next_probe_id,
-    inherited_probes: Map.of(@probes, probe => (probe.id, probe.id)),
+    first_names: @first_names,
   }
 }
 
@@ -383,11 +396,31 @@ pub fn Survey.add_carried(edit self, carried: Carried, take entered: Rechecks) {
   @carried.sort_by(it => it.date)
 }
 
+pub fn Survey.origin_of(self, cell: Cell) -> Origin {
+  redated_from = if cell.spot.carried is none { @first_dates.get(cell.spot.visit) } else { none }
+  Origin {
+    spot: cell.spot,
+    first_name: @first_names.get(cell.spot.probe) else cell.probe,
+    first_date: redated_from else cell.date,
+  }
+}
+
+// Records that one of last quarter's readings has its passage at this spot.
+pub fn Survey.tie(edit self, origin: Origin, spot: Spot) { @copies[origin] = spot }
+
+pub fn Survey.copy_of(self, origin: Origin) -> Carried? { @carried_at(try @copies.get(origin)) }
+
+// A passage has more than one origin if two reports for last quarter have its reading.
+pub fn Survey.origins_of(self, spot: Spot) -> List<Origin> {
+  @copies.keys().filter(origin => @copies.get(origin) == spot)
+}
+
 pub fn Survey.remove_carried(edit self, spot: Spot) {
   require spot.carried is not none
   claim @lacks_only(spot, old self)
 
   @carried.retain(it => it.spot() != spot)
+  @copies.retain((_, tied) => tied != spot)
 
   // The reading may be carried in again, and its rechecks mustn't then take these ones' citations.
   if edit @rechecks.get(spot) is some(entered) { entered.clear() }
@@ -395,8 +428,9 @@ pub fn Survey.remove_carried(edit self, spot: Spot) {
 
 // It has lost that carried reading and its rechecks, and nothing else has changed.
 pub spec fn Survey.lacks_only(self, spot: Spot, before: Survey) -> Bool {
-  identical(self, Survey { ..before, carried: @carried, rechecks: @rechecks })
+  identical(self, Survey { ..before, carried: @carried, rechecks: @rechecks, copies: @copies })
     and @carried == before.carried.filter(one => one.spot() != spot)
+    and (every origin, tied in before.copies { tied == spot or @copies.get(origin) == tied })
     and @rechecks_of(spot).all.is_empty()
     and @rechecks_of(spot).next_id == before.rechecks_of(spot).next_id
     and every other: Spot {
@@ -495,34 +529,31 @@ pub fn Survey.add_probe(edit self, name: ProbeName) -> Int {
   id
 }
 
-// Finds the heir of one of last quarter's probes, which either report may have renamed. If this one
-// lacks the probe, it's added.
-pub fn Survey.take_in_probe(edit self, last_id: Int, last: Survey) {
+// Adds one of last quarter's probes, with a number after its name if that's taken.
+pub fn Survey.take_in_probe(edit self, wanted: Probe, last: Survey) -> Int {
   claim @keeps_all_of(old self)
     and identical(@carried, old @carried)
     and identical(@rechecks, old @rechecks)
-  claim every other: Int {
-    other == last_id or @heir_of(other) == (old self).heir_of(other)
+    and identical(@copies, old @copies)
+
+  var name = wanted.name, number = 1
+  while @probe_named(name) is not none {
+    number += 1
+    name = "{wanted.name} ({number})"
   }
 
-  claim last.probe(last_id) is some(was) and any heir in @probes {
-    @heir_of(last_id) == heir.id
-      and (name_key(heir.name) == name_key(was.name) or (old self).heir_of(last_id) == heir.id)
-  }
-
-  claim if old @probes == last.probes { @probes == last.probes }
-
-  wanted = last.probe(last_id) else panic("last quarter has that probe")
-  id = @probe_named(wanted.name)?.id else @renamed_probe(last_id, last) else {
-    @probes.push(Probe { ..wanted, id: @next_probe_id })
-    @next_probe_id += 1
-    @next_probe_id - 1
-  }
-
-  @inherited_probes[last_id] = id
+  id = @next_probe_id
+  @probes.push(Probe { ..wanted, id, name })
+  @first_names[id] = last.first_name(wanted)
+  @next_probe_id += 1
+  id
 }
 
-pub fn Survey.heir_of(self, last_id: Int) -> Int? { @inherited_probes.get(last_id) }
+pub fn Survey.first_name(self, probe: Probe) -> Text { @first_names.get(probe.id) else probe.name }
+
+pub fn Survey.older_heir_of(self, last_id: Int) -> Probe? {
+  @probe(try @inherited_probes.get(last_id))
+}
 
 // All that it may have gained is probes and carried readings.
 pub spec fn Survey.keeps_all_of(self, before: Survey) -> Bool {
@@ -539,17 +570,13 @@ pub spec fn Survey.keeps_all_of(self, before: Survey) -> Bool {
     }
 }
 
-fn Survey.renamed_probe(self, last_id: Int, last: Survey) -> Int? {
-  heir = try @probe(try @inherited_probes.get(last_id))
-  if last.probe_named(heir.name) is none { heir.id } else { none }
-}
-
 pub fn Survey.update_probe(edit self, changed: Probe) {
   if @probe_named(changed.name) is some(other) and other.id != changed.id {
     fail Refusal.name_taken
   }
 
   at = @probes.find_where(probe => probe.id == changed.id) else return
+  if changed.name != @probes[at].name { @first_names[changed.id] = @first_name(@probes[at]) }
   @probes[at] = changed
 }
 
@@ -571,6 +598,7 @@ pub fn Survey.remove_probe(edit self, id: Int) {
 
   @check_removable(id)
   @carried.retain(it => it.probe != id)
+  @copies.retain((_, tied) => tied.probe != id)
   @probes.retain(probe => probe.id != id)
   @readings.retain((spot, _) => spot.probe != id)
   @rechecks.retain((spot, _) => spot.probe != id)
@@ -598,7 +626,11 @@ pub fn Survey.times_reused(self, visit: Int) -> Int { @removed_visits.count(id =
 
 pub fn Survey.update_visit(edit self, changed: Visit) {
   at = @visits.find_where(visit => visit.id == changed.id) else return
-  if changed.date != @visits[at].date { @check_free(changed.date) }
+  if changed.date != @visits[at].date {
+    @check_free(changed.date)
+    _ = @first_dates.get_or_insert(changed.id, @visits[at].date)
+  }
+
   @visits[at] = changed
   @visits.sort_by(visit => visit.date)
 }
@@ -619,6 +651,7 @@ pub fn Survey.remove_visit(edit self, id: Int) {
 
   @visits.retain(visit => visit.id != id)
   @removed_visits.push(id)
+  @first_dates.swap_remove(id)
   @readings.retain((spot, _) => spot.visit != id)
   @rechecks.retain((spot, _) => not spot.is_at_visit(id))
 }
