@@ -1,6 +1,6 @@
 import clock { FakeClock }
 import test_tabs { BrowserTab, css, open_tab }
-import ./steps { choose, go_to, marked, says_draft }
+import ./steps { choose, enter, go_to, last_passage, marked, says_draft }
 
 // It's 09:00 UTC on January 8, 2027.
 with Clock = FakeClock { ms: 1_799_398_800_000 }, test_tabs
@@ -52,4 +52,56 @@ test "it keeps a recheck that's half entered or was refused, and its marks" {
   expect tab.value("Recheck methane for SH-1, Dec 10") == level
   expect tab.texts(css(".awaiting")) == ["Awaiting a recheck."]
   expect marked(tab) == ["It ended the quarter at 4.6%, well under the limit."]
+}
+
+const next_quarter = "Start next quarter from this one"
+const fourth_quarter = "Alder Hollow Landfill, Q4 2026"
+const first_quarter = "Alder Hollow Landfill, Q1 2027"
+const missed = "GP-2 read 46.0% on December 10, 2026, over its limit of 5.0%."
+
+fn correct_fourth_quarter(tab: BrowserTab, field: Str, reading: Str) {
+  choose(tab, fourth_quarter)
+  go_to(tab, "Readings")
+  enter(tab, field, reading)
+}
+
+fn findings(tab: BrowserTab) -> List<Text> { tab.texts(css(".finding")) }
+
+test "a high reading that's found in the old report reaches the new one, once" {
+  tab = steps.open_finished_at("Readings")
+  choose(tab, next_quarter)
+  correct_fourth_quarter(tab, "GP-2, Dec 10", "46")
+  choose(tab, first_quarter)
+  expect findings(tab) == [missed]
+  expect tab.texts(css(".remaining")) == ["18 sentences to reread, one high reading to answer"]
+  tab.reload()
+  choose(tab, fourth_quarter)
+  choose(tab, first_quarter)
+  expect findings(tab) == [missed]
+}
+
+test "it reaches the quarter after that too, though the one between wasn't turned to" {
+  tab = steps.open_finished_at("Readings")
+  for _ in 0..2 { choose(tab, next_quarter) }
+  correct_fourth_quarter(tab, "GP-2, Dec 10", "46")
+  choose(tab, "Alder Hollow Landfill, Q2 2027")
+  expect findings(tab) == [missed]
+}
+
+test "a carried passage takes its reading's new number as a correction" {
+  tab = steps.open_closed_start()
+  tab.type("About the follow-up", "It was only [SH-1, Dec 10, 2026].")
+  expect tab.count(css("#prose-follow_up mark")) == 0
+  correct_fourth_quarter(tab, "SH-1, Dec 10", "14")
+  choose(tab, first_quarter)
+  expect last_passage(tab)[..3] == [
+    "SH-1 read 14.0% on December 10, 2026, over its limit of 1.25%.",
+    "We sealed the floor.",
+    "A recheck on January 5, 2027 read 0.2%, within the limit.",
+  ]
+  expect marked(tab).last() == "It was only 14.0%."
+  go_to(tab, "Follow-up")
+  expect tab.texts(css(".part .badge")) == ["Changed since it was answered"]
+  tab.click("It still applies")
+  expect tab.texts(css(".part .badge")) == ["Answered"]
 }
