@@ -105,3 +105,58 @@ test "a carried passage takes its reading's new number as a correction" {
   tab.click("It still applies")
   expect tab.texts(css(".part .badge")) == ["Answered"]
 }
+
+type Route = menu | deleting | copy_of_it | blank_report | renaming | loading | other_tab | redoing
+
+const blank = "Start a blank report, or open a copy…"
+
+fn start_blank(tab: BrowserTab, site: Str) {
+  choose(tab, blank)
+  tab.type("Quarter", "Q1")
+  tab.type("Year", "2027")
+  enter(tab, "Name of the site", site)
+}
+
+test "however she comes to a report, it has each reading that last quarter's has open" {
+  set_time_limit(2m)
+  tab = open_tab("/")
+  enter(tab, "SH-1, Dec 10", "0.4")
+  start_blank(tab, "Alder Hollow Landfill")
+  steps.paste_readings(tab, "GP-2 1/6 0.1")
+  expect not says_draft(tab)
+  choose(tab, "Download a copy")
+  correct_fourth_quarter(tab, "GP-2, Dec 10", "46")
+
+  route = each(Route.all)
+  match route {
+    :menu => choose(tab, first_quarter)
+    :deleting => {
+      start_blank(tab, "Crow Hill")
+      choose(tab, "Delete this report…")
+      tab.click("Delete")
+    }
+    :copy_of_it => {
+      tab.add_file("copy.json", "application/json", tab.downloads()[0].body)
+      choose(tab, blank)
+      tab.type(css("input[type=file]"), "copy.json")
+    }
+    :blank_report => start_blank(tab, "Alder Hollow Landfill")
+    :renaming => {
+      start_blank(tab, "Crow Hill")
+      go_to(tab, "Site")
+      tab.type("Site name", "Alder Hollow Landfill")
+    }
+    :loading | :other_tab => {
+      saved = tab.stored(:local, "gas-probe-reports") else panic("the correction was saved")
+      tab.store(:local, "gas-probe-reports", saved.replace(`"open_at":0`, `"open_at":1`))
+      if route == :loading { tab.reload() }
+    }
+    :redoing => {
+      choose(tab, first_quarter)
+      tab.click("Undo")
+      tab.click("Redo")
+    }
+  }
+
+  expect findings(tab) == [missed] and says_draft(tab)
+}
