@@ -22,14 +22,17 @@ A report editor for landfill technicians. It ties sentences to the readings behi
 7. Any rewording clears a carried sentence that has no stale citation.
 8. A typed number or a broken citation is pointed out, and doesn't make a draft.
 9. **A high reading takes any number of rechecks, at most one for each date.** Each is a number, flooded or skipped, and counts only once it has that and a good date. Each can be cited, and `[GP-3, Nov 12, recheck]` gives the latest that has a number.
-10. **Start next quarter brings along every high reading that isn't closed,** with its rechecks. There it needs a new action, and must be closed or carried again, by the new report's limits. The old reading can't be edited there, makes no visit, and counts in no figure. A report that was already started gains only the passages that it lacks, so a reading that has its passage gets no other, whichever probe now has the name. The limit of that rule is that they're copies: a change in one report never alters the other, so a reading that's corrected or closed in the old report afterward stays as it was in the new one, until its passage is removed there.
+10. **Start next quarter brings along every high reading that isn't closed,** with its rechecks. There it needs a new action, and must be closed or carried again, by the new report's limits. The old reading can't be edited there, makes no visit, and counts in no figure. A report that was already started gains only the passages that it lacks, so a reading that has its passage gets no other, whichever probe now has the name. A change in the new report never alters the old one.
 11. **A pasted line that ends with "recheck"** goes to that probe's latest high reading on or before its date, counting carried ones, as the readings will stand after the paste. It replaces that reading's recheck of the same date, and never adds a visit or a probe. It may fall after the quarter, but a date with no year is in the report's year. If there's no such reading, or the date hasn't come, it's a bad line. This is only for a plain line of probe, date and reading. In a meter's export, a column that says "recheck" is ignored, and the line is an ordinary reading.
 12. **A passage that was carried in by mistake can be removed** in the Follow-up editor, which asks first and names the reading. Its action, its rechecks and its Carry forward go with it, and Undo brings them back. Its probe and this quarter's readings stay. The highest is worked out again, and a sentence that cites the reading or one of its rechecks has nothing to print, and is marked. A passage for one of this quarter's own readings has no such button.
 13. **A margin chart draws every point, and leaves out a number that has no room.** Its highest point keeps its number.
+14. **A report catches up with last quarter's whenever it's turned to or loaded,** as if Start next quarter had been chosen again. Earlier quarters catch up first. A passage whose reading is still open there also takes its present number, as a correction: its action needs **It still applies**, and the sentences that cite it are marked. Its date and its rechecks stay. If two reports could be last quarter's, it takes from both, and the higher number wins. Catching up removes nothing, so a passage whose reading is no longer open there stays as it was, until it's removed.
 
 These must always hold:
 
 - No high reading is dropped. In a Final report each is closed or says that it's carried forward, and Start next quarter brings along each that isn't closed.
+- No report shows as Final while last quarter's, in this browser, has an open high reading that it lacks.
+- Catching up changes no words, readings or rechecks that were entered in that report.
 - No reading or recheck that the report prints for a day in its quarter is above its highest.
 - A flooded or skipped recheck never counts as zero, and never closes a reading.
 - A passage is removed only after a yes.
@@ -47,7 +50,7 @@ It opens on an invented site, with one sentence to reread and one high reading t
 - **Reread** each highlighted sentence. Its card says what changed, and **Still true** clears it.
 - **Answer** each high reading under Follow-up, with the action taken and its rechecks. Add rechecks until one is within the limit, or turn on **Carry forward**.
 - **Remove** a passage that was carried in by mistake, once its reading is corrected or closed in last quarter's report.
-- **Start next quarter** from the menu at the top. The site, the prose and each high reading that isn't closed carry over, and every sentence is marked until it's reread or reworded. Citations find the new visits in the order in which those are added. If you find a high reading in the old report afterward, choose it again to bring that along. The same menu starts a blank report, and downloads or opens a copy.
+- **Start next quarter** from the menu at the top. The site, the prose and each high reading that isn't closed carry over, and every sentence is marked until it's reread or reworded. Citations find the new visits in the order in which those are added. If you find a high reading in the old report afterward, it comes along when you turn to the new one. The same menu starts a blank report, and downloads or opens a copy.
 
 Reports are saved in this browser only, and every tab shows the same one. A field is saved at every key, except a visit's date, which is saved when you leave it. Print gives just the report.
 
@@ -124,7 +127,9 @@ It's also proved that no change gives two probes one name or two visits one date
 - Carry forward is only offered once a recheck has a number. It stays on if a later recheck closes the reading and is then removed.
 - A carried reading keeps its passage even if the new limit is above it. The passage gives the limit that it was over, and adds "The limit is now…" if that has changed. Its probe can't be removed until it's closed.
 - A passage that's closed in this report still can't be removed while it's open in last quarter's, since the recheck that closed it would go too. A mistake that was carried twice is removed from the earlier report first.
-- If a removed passage's reading is high and open again in last quarter's report, Start next quarter brings it back afresh. A citation of the reading prints again, and one of a removed recheck by its date doesn't.
+- Last quarter's report is any with the same site name and that quarter. So a report also catches up when it's started blank, opened from a copy, or given that site's name. What a name brings goes again if more of the name is typed before the field is left.
+- A passage that takes a new number also takes the limit that this is over. If two reports have a reading that has no passage yet, its rechecks come from the one that it's started from, or else the first in the menu.
+- If a removed passage's reading is high and open again in last quarter's report, catching up brings it back afresh. A citation of the reading prints again, and one of a removed recheck by its date doesn't.
 - A chart with more than four points gives numbers only for its highest and those over the limit. A higher one gets its room first, and the earlier in a tie.
 - In a report that was already started, a reading with no passage yet finds its probe by name, or else as the same probe renamed. If there's none, the probe is added. It's added as "SH-1 (2)" if SH-1's passage for that date is another reading's.
 - A passage keeps its date when its visit is redated. If its probe then has a new high reading for that date, the passage goes to that one, and the redated reading gets its own.

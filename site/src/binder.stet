@@ -26,6 +26,8 @@ pub fn Binder.refuse_future_rechecks(edit self, today: Date) {
   @reports[@open_at].survey.refuse_future_rechecks(today)
 }
 
+pub fn Binder.name_site(edit self, name: Str) { @reports[@open_at].letterhead.site = name }
+
 pub fn Binder.turn_to(edit self, index: Size) {
   if index < @reports.size { @open_at = index }
 }
@@ -66,6 +68,39 @@ pub fn Binder.turn_to_next_quarter(edit self) {
     }
     none => @add(next)
   }
+}
+
+// The open report takes what's open in last quarter's, once the earlier ones have done the same.
+pub fn Binder.catch_up(edit self) {
+  claim @keeps_entries_of(old self)
+
+  // The harm to rule out is a report that lacks one of last quarter's open readings, or has it low.
+  claim every last in @reports {
+    if last.precedes(@open()) { carrying.is_caught_up(last.survey, @open().survey) }
+  }
+
+  var earlier = List<Size>()
+  for index, report in @reports {
+    is_earlier = report.survey.quarter < @open().survey.quarter
+    if is_earlier and report.has_site_of(@open()) { earlier.push(index) }
+  }
+
+  for index in earlier.sorted_by(it => @reports[it].survey.quarter) { @catch_up_one(index) }
+  @catch_up_one(@open_at)
+}
+
+fn Binder.catch_up_one(edit self, index: Size) {
+  lasts = @reports.filter(it => it.precedes(@reports[index])).map(it => it.survey)
+  carrying.catch_up(lasts, edit @reports[index].survey)
+}
+
+// Each report has its words, its answers, its readings and its rechecks, and has lost nothing.
+spec fn Binder.keeps_entries_of(self, before: Binder) -> Bool {
+  @open_at == before.open_at
+    and @reports.size == before.reports.size
+    and every at, was in before.reports {
+      @reports[at].differs_only_in_survey(was) and @reports[at].survey.keeps_entries_of(was.survey)
+    }
 }
 
 // No high reading may be dropped, and only last quarter's report can show that one was a mistake.

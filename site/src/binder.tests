@@ -1,6 +1,7 @@
 import time { Date }
 import ./fixtures { day, recheck, small_survey, spot }
 import ./landfill { Probe }
+import ./methane { Percent }
 import ./rechecks { Recheck }
 import ./survey { Visit }
 
@@ -99,4 +100,94 @@ test "without this site's last report, only a closed passage can be removed" {
   next.survey.record_recheck(carried, recheck(1, Date.of(2027, 1, 5), 1))
   binder.remove_carried(carried)
   expect passages(binder) == ["GP-2, Nov 9, 2026"]
+}
+
+fn findings(binder: Binder) -> List<Text> { binder.open().follow_ups().map(it => it.finding()) }
+
+test "a passage takes the highest number that's open in any of last quarter's reports" {
+  var binder = early_start(), other = Report(small_survey().quarter)
+
+  // Its ids are the other way round, and its GP-2 is higher but closed.
+  _ = other.survey.add_visit(day(11, 9))
+  for name in ["GP-2", "GP-1", "GP-9"] {
+    other.survey.record(spot(other.survey.add_probe(name), 1), :measured(8))
+  }
+
+  other.survey.record_recheck(spot(1, 1), recheck(1, day(11, 10), 0))
+  if each(false, true) {
+    binder.reports.push(other)
+  } else {
+    binder.reports.insert(0, other)
+    binder.turn_to(2)
+  }
+
+  binder.catch_up()
+  expect binder.open().survey.carried_cells().map(it => "{it.probe} {it.reading.in_words()}")
+    == ["GP-1 8.0%", "GP-2 6.0%", "GP-9 8.0%"]
+}
+
+test "a number can go down too, with the limit that it's over, and its date and rechecks stay" {
+  var binder = early_start()
+  edit last = binder.reports[0].survey
+  last.limits.boundary = 2
+  last.record(high, :measured(3))
+  last.record(spot(2, 2), :measured(1))
+  last.update_visit(Visit { id: 2, date: day(11, 2) })
+  last.record_recheck(high, recheck(1, day(11, 10), 9))
+  binder.catch_up()
+  expect findings(binder) == [
+    "GP-1 read 3.0% on November 9, 2026, over its limit of 2.0%. The limit is now 5.0%.",
+    "GP-2 read 6.0% on November 9, 2026, over its limit of 5.0%.",
+  ]
+  expect binder.open().survey.rechecks_of(carried).all.is_empty()
+}
+
+type Few = Int where 0 <= it <= 3
+type Edit = read(visit: Few, level: Few) | close(visit: Few) | rename(Few) | turn_to
+
+// There are two reports for the fourth quarter, with the later quarters between them. The model
+// has each one's open levels, by probe and visit.
+test "after any edits, the open report has each open reading once, at its highest" (
+  edits: List<(Edit, Few, Few)>,
+) {
+  var binder = early_start()
+  binder.turn_to_next_quarter()
+  binder.reports.push(copy binder.reports[0])
+  var open = Map<(Int, Spot), Int>()
+  for at in [0, 3] {
+    for probe in 1..=2 { open[(at, spot(probe, 2))] = 6 }
+  }
+
+  for (change, at, which) in edits {
+    (probe, old_at) = (1 + which % 2, if at < 2 { 0 } else { 3 })
+    edit last = binder.reports[old_at].survey
+    match change {
+      :read(visit, level) => {
+        last.record(spot(probe, 1 + visit % 2), :measured(Percent.units((5 + level) * 100)))
+        last.remove_recheck(spot(probe, 1 + visit % 2), 1)
+        open[(old_at, spot(probe, 1 + visit % 2))] = 5 + level
+      }
+      :close(visit) => {
+        last.record_recheck(spot(probe, 1 + visit % 2), recheck(1, day(12, 1), 0))
+        open[(old_at, spot(probe, 1 + visit % 2))] = 0
+      }
+      :rename(name) =>
+        binder.reports[at].survey.update_probe(Probe { id: probe, name: "P-{probe}-{name}" })
+      :turn_to => {
+        binder.turn_to(1 + at % 2)
+        binder.catch_up()
+        for (_, found), level in open {
+          top = max(open.get((0, found)) else 0, open.get((3, found)) else 0)
+          copies = binder.open().survey.carried
+            .filter(it => (it.probe, it.visit) == (found.probe, found.visit))
+          if level > 5 { expect copies.map(it => it.level.units) == [top * 100] }
+        }
+
+        // Two tabs would otherwise go on saving over each other.
+        before = copy binder
+        binder.catch_up()
+        expect binder == before and binder.open().survey.probes.size == 3
+      }
+    }
+  }
 }

@@ -12,6 +12,7 @@ pub type Year = Int where 1 <= it <= 9999
 pub type QuarterNumber = Int where 1 <= it <= 4
 
 pub data Quarter { year: Year, number: QuarterNumber }
+pub Quarter is Ordered
 
 pub fn Quarter.has(self, date: Date) -> Bool {
   date.year == @year and (date.month + 2) / 3 == @number

@@ -34,6 +34,53 @@ pub fn bring_along(last: Survey, edit next: Survey) {
   }
 }
 
+// Brings along what's open in each of last quarter's surveys, and corrects the passages' numbers.
+pub fn catch_up(lasts: [Survey], edit next: Survey) {
+  require every last in lasts { last.quarter.next() == next.quarter }
+  claim next.keeps_entries_of(old next)
+  claim every last in lasts { is_caught_up(last, next) }
+
+  // A number that's merely high enough would satisfy that.
+  claim every last in lasts {
+    every cell in last.high_cells() {
+      if not last.is_last_rechecked(cell, is_over: false)
+          and next.copy_of(last.origin_of(cell)) is some(kept) {
+        any source in lasts { gives_number(source, kept, next) }
+      }
+    }
+  }
+
+  for last in lasts { bring_along(last, edit next) }
+  originals = lasts.flat_map(last => open_originals(last, next))
+  next.correct_carried(originals)
+}
+
+// Each open reading as it is now, at the spot of its passage.
+fn open_originals(last: Survey, next: Survey) -> List<Carried> {
+  open_cells(last).filter_map(cell => {
+    (kept, now) = (try next.copy_of(last.origin_of(cell)), as_carried(cell, last))
+    Carried { ..kept, level: now.level, limit: now.limit }
+  })
+}
+
+// Each reading that isn't closed has a passage, whose number is no lower.
+pub spec fn is_caught_up(last: Survey, next: Survey) -> Bool {
+  every cell in last.high_cells() {
+    last.is_last_rechecked(cell, is_over: false)
+      or (next.copy_of(last.origin_of(cell)) is some(kept)
+        and cell.reading is :measured(level)
+        and kept.level >= level)
+  }
+}
+
+spec fn gives_number(last: Survey, kept: Carried, next: Survey) -> Bool {
+  any cell in last.high_cells() {
+    not last.is_last_rechecked(cell, is_over: false)
+      and next.copy_of(last.origin_of(cell)) == kept
+      and cell.reading == :measured(kept.level)
+  }
+}
+
 fn open_cells(last: Survey) -> List<Cell> {
   last.high_cells().filter(cell => last.standing(cell) != :closed)
 }

@@ -17,6 +17,9 @@ var history = History<Binder>.new(max_steps: 100)
 // The field that made the last change, if that was a keystroke. A run of those is undone as one.
 var last_typed_in: Text? = none
 
+// The reports as they were before the run of keys that's naming the site.
+var before_naming: Binder? = none
+
 live store =
   storage.slot("gas-probe-reports", Binder(sample.report()), on.outside_change: take_up_saved())
 
@@ -44,6 +47,15 @@ pub fn change(
 
 pub fn write(place: Place, text: Str, inserted: Span = Span {}) {
   change(report => report.write(place, text, inserted), typed_in: place.key())
+}
+
+// A name may be another site's on its way to being typed. Each key starts from the reports as they
+// were, so that nothing stays that was caught up from there.
+pub fn name_site(name: Str) {
+  if @last_typed_in != "site" { @before_naming = @binder }
+  var named = copy (@before_naming else panic("the run's first key kept them"))
+  named.name_site(name)
+  change_binder(it => it = copy named, typed_in: "site")
 }
 
 // If any part of a change is refused, none of it is kept, and a toast says why.
@@ -89,9 +101,14 @@ pub fn today() -> Date {
   locale.local_date(now) else time.date(now)  // A browser that knows no zone goes by UTC.
 }
 
-// Every change comes through here, so a recheck that's dated ahead is refused however it got in.
+// Every change comes through here, so these hold however a report came to be open.
+fn settle(edit reports: Binder) {
+  reports.catch_up()
+  reports.refuse_future_rechecks(today())
+}
+
 fn save(take changed: Binder, typed_in: Text?) {
-  changed.refuse_future_rechecks(today())
+  settle(edit changed)
   @last_typed_in = typed_in
   @store.set(changed)
 }
@@ -99,12 +116,12 @@ fn save(take changed: Binder, typed_in: Text?) {
 task start { take_up_saved() }
 
 // Undo would erase another tab's work, so that ends the history. What's saved may also be from an
-// older version of the page, which took any date for a recheck.
+// older version of the page, which took any date for a recheck and didn't catch up.
 fn take_up_saved() {
   @history.clear()
   end_typing()
 
   var checked = copy @binder
-  checked.refuse_future_rechecks(today())
+  settle(edit checked)
   if checked != @binder { save(checked, none) }
 }

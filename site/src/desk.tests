@@ -160,3 +160,15 @@ test "however she comes to a report, it has each reading that last quarter's has
 
   expect findings(tab) == [missed] and says_draft(tab)
 }
+
+test "a site's name that's only passed on the way to another brings nothing with it" {
+  tab = open_tab("/")
+  start_blank(tab, "Crow Hill")
+  go_to(tab, "Site")
+  tab.type("Site name", "Alder Hollow Landfill")
+  expect findings(tab).size == 1
+  for key in ["space", "2"] { tab.press(key) }
+  tab.reload()
+  expect tab.texts(css("h1")) == ["Alder Hollow Landfill 2"]
+  expect findings(tab).is_empty() and tab.count(css(".peak")) == 0
+}

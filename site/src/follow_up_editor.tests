@@ -382,9 +382,9 @@ test "a removed reading that's high again comes back afresh, and no citation mov
   tab.click("Carry forward {carried}")
   tab.type("About the follow-up", "It went from [{carried}] to [{carried}, recheck on Jan 5].")
   remove_passage(tab, carried)
-  correct(tab, "SH-1, Dec 10", "1.4")
   choose(tab, fourth_quarter)
-  paste_readings(tab, "SH-1 12/11 3 recheck")
+  go_to(tab, "Readings")
+  paste_readings(tab, "SH-1 12/10 1.4\nSH-1 12/11 3 recheck")
   choose(tab, next_quarter)
   expect last_passage(tab)[1..] == [
     "Awaiting the action taken.",

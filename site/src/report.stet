@@ -77,15 +77,21 @@ pub fn Report.for_next_quarter(self) -> Report? {
 
 pub fn Report.title(self) -> Text { "{@letterhead.site_name()}, {@survey.quarter.label()}" }
 
-pub fn Report.has_title_of(self, other: Report) -> Bool {
+pub fn Report.has_site_of(self, other: Report) -> Bool {
   @letterhead.site_name() == other.letterhead.site_name()
-    and @survey.quarter == other.survey.quarter
+}
+
+pub fn Report.has_title_of(self, other: Report) -> Bool {
+  @has_site_of(other) and @survey.quarter == other.survey.quarter
 }
 
 // Whether this is the same site's report for the quarter before the other's.
 pub fn Report.precedes(self, other: Report) -> Bool {
-  @letterhead.site_name() == other.letterhead.site_name()
-    and @survey.quarter.next() == other.survey.quarter
+  @has_site_of(other) and @survey.quarter.next() == other.survey.quarter
+}
+
+pub spec fn Report.differs_only_in_survey(self, other: Report) -> Bool {
+  identical(self, Report { ..other, survey: @survey })
 }
 
 pub fn Report.is_draft(self) -> Bool {

@@ -12,7 +12,7 @@ pub view SiteEditor() {
       "Site name"
       <input
         value={letterhead.site}
-        on.input={desk.change(report => report.letterhead.site = copy value, typed_in: "site")}
+        on.input={desk.name_site(value)}
       />
     </label>
     <div class="fields">

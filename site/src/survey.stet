@@ -60,6 +60,12 @@ pub data Carried {
 
 pub fn Carried.spot(self) -> Spot { Spot { probe: @probe, visit: @visit, carried: @date } }
 
+// A new number brings its own limit, or the passage could say that 0.4% was over 1.25%.
+fn Carried.corrected(self, given: [Carried]) -> Carried {
+  top = given.filter(it => it.spot() == @spot()).max_by(it => it.level) else return self
+  if top.level == @level { self } else { Carried { ..self, level: top.level, limit: top.limit } }
+}
+
 // Tells a reading from any other, whatever its probe and its visit are called later. Its ids alone
 // wouldn't, since two reports for one quarter may have given those to different probes and visits.
 pub data Origin { spot: Spot, first_name: Text, first_date: Date }
@@ -396,6 +402,14 @@ pub fn Survey.add_carried(edit self, carried: Carried, take entered: Rechecks) {
   @carried.sort_by(it => it.date)
 }
 
+// Each carried reading takes the highest number that's given for its spot, if any is.
+pub fn Survey.correct_carried(edit self, given: [Carried]) {
+  claim identical(self, Survey { ..old self, carried: @carried })
+  claim @carried == (old @carried).map(kept => kept.corrected(given))
+
+  @carried = @carried.map(kept => kept.corrected(given))
+}
+
 pub fn Survey.origin_of(self, cell: Cell) -> Origin {
   redated_from = if cell.spot.carried is none { @first_dates.get(cell.spot.visit) } else { none }
   Origin {
@@ -557,12 +571,17 @@ pub fn Survey.older_heir_of(self, last_id: Int) -> Probe? {
 
 // All that it may have gained is probes and carried readings.
 pub spec fn Survey.keeps_all_of(self, before: Survey) -> Bool {
+  @keeps_entries_of(before) and every one in before.carried { @carried.has(one) }
+}
+
+// The same, except that a carried reading may have been corrected.
+pub spec fn Survey.keeps_entries_of(self, before: Survey) -> Bool {
   @quarter == before.quarter
     and @limits == before.limits
     and identical(@visits, before.visits)
     and identical(@readings, before.readings)
     and (every probe in before.probes { @probes.has(probe) })
-    and (every one in before.carried { @carried.has(one) })
+    and (every one in before.carried { @has_reading_at(one.spot()) })
     and every spot: Spot {
       if spot.carried is none or before.has_reading_at(spot) {
         @rechecks_of(spot) == before.rechecks_of(spot)
