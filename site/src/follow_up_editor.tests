@@ -393,3 +393,36 @@ test "a removed reading that's high again comes back afresh, and no citation mov
   ]
   expect marked(tab).last() == "It went from 1.4% to [{carried}, recheck 1]."
 }
+
+test "nor can its probe be removed meanwhile, and afterward the question names the passage" {
+  tab = steps.open_closed_start()
+  go_to(tab, "Probes")
+  tab.click("Remove SH-1")
+  expect tab.has_text(css(".toast"), fourth_quarter) and not tab.is_visible("Cancel")
+  expect passages(tab) == [carried]
+
+  correct(tab, "SH-1, Dec 10", "0.4")
+  go_to(tab, "Probes")
+  tab.click("Remove SH-1")
+  expect tab.has_text(css("dialog"), "its passage for December 10, 2026")
+  tab.click(css("dialog button", text: "Remove"))
+  expect passages(tab).is_empty() and tab.count(css(".peak")) == 5
+}
+
+test "a passage can't be removed while it has a high recheck in this quarter" {
+  tab = early_start()
+  paste_readings(tab, "SH-1 1/5 30 recheck")
+  correct(tab, "SH-1, Dec 10", "0.4")
+  (part, button) = each(("Follow-up", "Remove {carried}"), ("Probes", "Remove SH-1"))
+  go_to(tab, part)
+  tab.click(button)
+  expect tab.has_text(css(".toast"), "30.0% on January 5, 2027") and not tab.is_visible("Cancel")
+  expect passages(tab) == [carried]
+
+  go_to(tab, "Follow-up")
+  enter(tab, "Recheck methane for {carried}", "0.3")
+  go_to(tab, part)
+  tab.click(button)
+  tab.click(css("dialog button", text: "Remove"))
+  expect passages(tab).is_empty()
+}
