@@ -3,7 +3,7 @@ import json { Json }
 import time { Date }
 import ./carrying
 import ./report { Report }
-import ./survey { Refusal, Spot }
+import ./survey { Carried, Cell, Refusal, Spot, Survey }
 
 pub type Binder { pub readonly reports: List<Report>, pub readonly open_at: Size = 0 }
   where open_at < reports.size
@@ -16,6 +16,7 @@ pub fn Binder.open(self) -> read Report { @reports[@open_at] }
 
 pub fn Binder.replace_open(edit self, take report: Report) {
   claim every at, kept in old @reports { at == @open_at or @reports.get(at) == kept }
+  claim @loses_no_high_reading(old self)
 
   @reports[@open_at] = report
 }
@@ -103,6 +104,34 @@ spec fn Binder.keeps_entries_of(self, before: Binder) -> Bool {
     }
 }
 
+// The harm to rule out is losing a passage that holds the only record of something high.
+spec fn Binder.loses_no_high_reading(self, before: Binder) -> Bool {
+  every kept in before.open().survey.carried {
+    @open().survey.has_reading_at(kept.spot()) or not before.needs(kept)
+  }
+}
+
+// Last quarter left its reading open, or may have, or it has a high recheck since then.
+spec fn Binder.needs(self, kept: Carried) -> Bool {
+  next = @open().survey
+  cell = next.cell_at(kept.spot()) else return false
+  (any last in @reports {
+    last.precedes(@open()) and carrying.has_open_original(kept, last.survey, next)
+  })
+    or not (next.is_last_rechecked(cell, is_over: false)
+      or any last in @reports { last.precedes(@open()) })
+    or has_new_high_recheck(cell, next)
+}
+
+spec fn has_new_high_recheck(cell: Cell, next: Survey) -> Bool {
+  any recheck in next.rechecks_of(cell.spot).all {
+    recheck.reading is :measured(level)
+      and level > cell.limit
+      and recheck.date is some(date)
+      and not next.quarter.starts_after(date)
+  }
+}
+
 // No high reading may be dropped, and only last quarter's report can show that one was a mistake.
 pub fn Binder.check_removable(self, spot: Spot) {
   next = @open().survey
@@ -124,19 +153,7 @@ pub fn Binder.remove_carried(edit self, spot: Spot) {
   claim @open_at == old @open_at and @reports.size == (old @reports).size
   claim every at, kept in old @reports { at == @open_at or @reports.get(at) == kept }
 
-  // The harm to rule out is losing a reading that last quarter left open, or may have.
-  claim every last in old @reports {
-    every kept in was.survey.carried {
-      if last.precedes(was) and carrying.has_open_original(kept, last.survey, was.survey) {
-        @open().survey.carried.has(kept)
-      }
-    }
-  }
-
-  claim if succeeds and was.survey.cell_at(spot) is some(cell) {
-    was.survey.is_last_rechecked(cell, is_over: false)
-      or any last in old @reports { last.precedes(was) }
-  }
+  claim @loses_no_high_reading(old self)
 
   // Refusing every time would satisfy those.
   claim if fails and any last in old @reports { last.precedes(was) } {

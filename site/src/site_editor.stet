@@ -10,10 +10,7 @@ pub view SiteEditor() {
     <h2>"Letterhead"</h2>
     <label>
       "Site name"
-      <input
-        value={letterhead.site}
-        on.input={desk.name_site(value)}
-      />
+      <input value={letterhead.site} on.input={desk.name_site(value)}/>
     </label>
     <div class="fields">
       <label>
