@@ -7,10 +7,6 @@ A report editor for landfill technicians. It ties sentences to the readings behi
     stet test           # runs the tests, some of them in Chromium
     stet release        # writes the site to site/dist
 
-## A question for the owner
-
-**May a carried passage be removed while its reading is still open in last quarter's report?** Rule 12 gives every carried passage a Remove button, but no high reading may be dropped, and both reports could then be Final with a reading that nobody closed. So for now the button refuses, and says to correct, close or remove the reading in last quarter's report first. If that report isn't in this browser under the same site name, nothing shows that the passage was a mistake, so it can only be removed once it's closed.
-
 ## The owner's rules
 
 1. **Prose that's pasted from elsewhere is marked.** When one paste brings a sentence a citation together with other words, its card says "Pasted in", and only **Still true**, or taking the citation out, clears it. Typing, picking a citation, and pasting just a citation or just words add no such mark. Nor does this report's own text, which is any that's found, letter for letter, in one of its sentences or in one that was cut from it. The limit of that rule is that another report's text passes if this one has the same words, and this report's is marked if its source was reworded after the copy.
@@ -24,7 +20,7 @@ A report editor for landfill technicians. It ties sentences to the readings behi
 9. **A high reading takes any number of rechecks, at most one for each date.** Each is a number, flooded or skipped, and counts only once it has that and a good date. Each can be cited, and `[GP-3, Nov 12, recheck]` gives the latest that has a number.
 10. **Start next quarter brings along every high reading that isn't closed,** with its rechecks. There it needs a new action, and must be closed or carried again, by the new report's limits. The old reading can't be edited there, makes no visit, and counts in no figure. A report that was already started gains only the passages that it lacks, so a reading that has its passage gets no other, whichever probe now has the name. A change in the new report never alters the old one.
 11. **A pasted line that ends with "recheck"** goes to that probe's latest high reading on or before its date, counting carried ones, as the readings will stand after the paste. It replaces that reading's recheck of the same date, and never adds a visit or a probe. It may fall after the quarter, but a date with no year is in the report's year. If there's no such reading, or the date hasn't come, it's a bad line. This is only for a plain line of probe, date and reading. In a meter's export, a column that says "recheck" is ignored, and the line is an ordinary reading.
-12. **A passage that was carried in by mistake can be removed** in the Follow-up editor, which asks first and names the reading. Its action, its rechecks and its Carry forward go with it, and Undo brings them back. Its probe and this quarter's readings stay. The highest is worked out again, and a sentence that cites the reading or one of its rechecks has nothing to print, and is marked. A passage for one of this quarter's own readings has no such button.
+12. **A passage that was carried in by mistake can be removed** in the Follow-up editor, which asks first and names the reading. Its action, its rechecks and its Carry forward go with it, and Undo brings them back. Its probe and this quarter's readings stay. The highest is worked out again, and a sentence that cites the reading or one of its rechecks has nothing to print, and is marked. A passage for one of this quarter's own readings has no such button. Remove refuses while the reading is still open in last quarter's report, and says to correct, close or remove it there first. If that report isn't in this browser under the same site name, only a closed passage can be removed. It also refuses while the passage has an over-limit recheck that's dated in this quarter or later, and names that recheck. **Removing a probe** is refused whenever Remove would be for one of its carried passages. Otherwise its question names each one that goes.
 13. **A margin chart draws every point, and leaves out a number that has no room.** Its highest point keeps its number.
 14. **A report catches up with last quarter's whenever it's turned to or loaded,** as if Start next quarter had been chosen again. Earlier quarters catch up first. A passage whose reading is still open there also takes its present number, as a correction: its action needs **It still applies**, and the sentences that cite it are marked. Its date and its rechecks stay. If two reports could be last quarter's, it takes from both, and the higher number wins. Catching up removes nothing, so a passage whose reading is no longer open there stays as it was, until it's removed.
 
@@ -125,7 +121,7 @@ It's also proved that no change gives two probes one name or two visits one date
 
 - A recheck's date can't be earlier than its reading's. One that doesn't count is pointed out in the editor, and doesn't make a draft by itself. A citation of it, or of a hidden passage's recheck, has nothing to print.
 - Carry forward is only offered once a recheck has a number. It stays on if a later recheck closes the reading and is then removed.
-- A carried reading keeps its passage even if the new limit is above it. The passage gives the limit that it was over, and adds "The limit is now…" if that has changed. Its probe can't be removed until it's closed.
+- A carried reading keeps its passage even if the new limit is above it. The passage gives the limit that it was over, and adds "The limit is now…" if that has changed.
 - A passage that's closed in this report still can't be removed while it's open in last quarter's, since the recheck that closed it would go too. A mistake that was carried twice is removed from the earlier report first.
 - Last quarter's report is any with the same site name and that quarter. So a report also catches up when it's started blank, opened from a copy, or given that site's name. What a name brings goes again if more of the name is typed before the field is left.
 - A passage that takes a new number also takes the limit that this is over. If two reports have a reading that has no passage yet, its rechecks come from the one that it's started from, or else the first in the menu.

@@ -17,6 +17,18 @@ pub fn Binder.open(self) -> read Report { @reports[@open_at] }
 pub fn Binder.replace_open(edit self, take report: Report) {
   claim every at, kept in old @reports { at == @open_at or @reports.get(at) == kept }
   claim @loses_no_high_reading(old self)
+  claim if fails { identical(self, old self) } else { @open() == report }
+
+  // Refusing every time would satisfy those.
+  claim if fails {
+    any kept in (old self).open().survey.carried {
+      not report.survey.has_reading_at(kept.spot()) and (old self).may_need(kept)
+    }
+  }
+
+  for kept in @open().survey.carried {
+    if report.survey.carried_at(kept.spot()) is none { @check_removable(kept.spot()) }
+  }
 
   @reports[@open_at] = report
 }
@@ -123,6 +135,13 @@ spec fn Binder.needs(self, kept: Carried) -> Bool {
     or has_new_high_recheck(cell, next)
 }
 
+// The same, except that a reading which is merely like its own counts too.
+spec fn Binder.may_need(self, kept: Carried) -> Bool {
+  @needs(kept) or any last in @reports {
+    last.precedes(@open()) and carrying.is_still_open(kept, last.survey, @open().survey)
+  }
+}
+
 spec fn has_new_high_recheck(cell: Cell, next: Survey) -> Bool {
   any recheck in next.rechecks_of(cell.spot).all {
     recheck.reading is :measured(level)
@@ -134,15 +153,24 @@ spec fn has_new_high_recheck(cell: Cell, next: Survey) -> Bool {
 
 // No high reading may be dropped, and only last quarter's report can show that one was a mistake.
 pub fn Binder.check_removable(self, spot: Spot) {
+  claim if @open().survey.carried_at(spot) is some(kept) {
+    fails == @may_need(kept)
+  } else {
+    succeeds
+  }
+
   next = @open().survey
-  kept = next.carried_at(spot) else return
+  (some(kept), some(cell)) = (next.carried_at(spot), next.cell_at(spot)) else return
   earlier = @reports.filter(report => report.precedes(@open()))
   if earlier.first_where(it => carrying.is_still_open(kept, it.survey, next)) is some(last) {
     fail Refusal.open_in(last.title())
   }
 
-  if earlier.is_empty() and next.cell_at(spot) is some(cell) and next.standing(cell) != :closed {
-    fail Refusal.no_earlier_report
+  if earlier.is_empty() and next.standing(cell) != :closed { fail Refusal.no_earlier_report }
+
+  high = next.recheck_cells(cell).filter(recheck => recheck.is_high())
+  if high.first_where(recheck => not next.quarter.starts_after(recheck.date)) is some(recheck) {
+    fail Refusal.high_recheck(recheck)
   }
 }
 
@@ -152,15 +180,10 @@ pub fn Binder.remove_carried(edit self, spot: Spot) {
   claim if fails { identical(self, old self) } else { @open().lacks_only(spot, was) }
   claim @open_at == old @open_at and @reports.size == (old @reports).size
   claim every at, kept in old @reports { at == @open_at or @reports.get(at) == kept }
-
   claim @loses_no_high_reading(old self)
 
   // Refusing every time would satisfy those.
-  claim if fails and any last in old @reports { last.precedes(was) } {
-    was.survey.carried_at(spot) is some(kept) and any last in old @reports {
-      last.precedes(was) and carrying.is_still_open(kept, last.survey, was.survey)
-    }
-  }
+  claim fails == (was.survey.carried_at(spot) is some(kept) and (old self).may_need(kept))
 
   @check_removable(spot)
   @reports[@open_at].remove_carried(spot)

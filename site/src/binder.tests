@@ -191,3 +191,40 @@ test "after any edits, the open report has each open reading once, at its highes
     }
   }
 }
+
+type Removal = passage | probe
+
+fn remove(edit binder: Binder, removal: Removal) {
+  if removal == :passage { return binder.remove_carried(carried) }
+  var report = copy binder.open()
+  report.remove_probe(1)
+  binder.replace_open(report)
+}
+
+test "either removal is refused just for a recheck that's over the limit, in this quarter or later" {
+  var binder = early_start()
+  binder.reports[0].survey.record(high, :measured(1))
+  (year, month, day_of_month) = each((2026, 12, 31), (2027, 1, 1), (2027, 4, 1))
+  level: Percent = if each(false, true) { 5.01 } else { 5 }
+  edit next = binder.reports[1].survey
+  next.record_recheck(carried, recheck(1, Date.of(year, month, day_of_month), level))
+  if each(false, true) {
+    next.record_recheck(carried, recheck(2, Date.of(2027, 4, 2), 0))
+  }
+
+  if year == 2027 and level > 5 {
+    expect remove(edit binder, each(Removal.all)) fails :high_recheck(_)
+    expect passages(binder).size == 2
+  } else {
+    remove(edit binder, each(Removal.all))
+    expect passages(binder) == ["GP-2, Nov 9, 2026"]
+  }
+}
+
+test "a probe whose passage isn't closed stays while last quarter's report is open or missing" {
+  var binder = early_start()
+  expect remove(edit binder, :probe) fails :open_in(last_title)
+  binder.reports[0].letterhead.site = "Crow Hill"
+  expect remove(edit binder, :probe) fails :no_earlier_report
+  expect passages(binder).size == 2
+}

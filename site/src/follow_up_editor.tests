@@ -380,6 +380,7 @@ test "a removed reading that's high again comes back afresh, and no citation mov
   go_to(tab, "Follow-up")
   tab.type("Action taken for {carried}", "We sealed the floor.")
   tab.click("Carry forward {carried}")
+  enter(tab, "Recheck methane for {carried}", "0.2")
   tab.type("About the follow-up", "It went from [{carried}] to [{carried}, recheck on Jan 5].")
   remove_passage(tab, carried)
   choose(tab, fourth_quarter)
@@ -425,4 +426,18 @@ test "a passage can't be removed while it has a high recheck in this quarter" {
   tab.click(button)
   tab.click(css("dialog button", text: "Remove"))
   expect passages(tab).is_empty()
+}
+
+test "a probe's question names each of its carried passages" {
+  tab = open_tab("/")
+  enter(tab, "SH-1, Nov 12", "2")
+  choose(tab, next_quarter)
+  correct(tab, "SH-1, Nov 12", "0.2")
+  correct(tab, "SH-1, Dec 10", "0.4")
+  go_to(tab, "Probes")
+  tab.click("Remove SH-1")
+  expect tab.has_text(
+    css("dialog"),
+    "It also takes its passage for November 12, 2026 (2.0%) and its passage for December 10, 2026 (1.4%), with any action and rechecks.",
+  )
 }

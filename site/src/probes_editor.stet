@@ -1,10 +1,12 @@
 import icons { Icon }
 import widgets/toasts
+import ./calendar { full_date }
 import ./checked_input { CheckedInput }
 import ./desk
 import ./landfill { Probe, ProbeName, Zone, name_key }
 import ./prose_editor { ProseField }
-import ./survey { Refusal }
+import ./survey { Cell, Refusal }
+import ./wording
 
 pub view ProbesEditor() {
   <ProseField place={:section(:probes)} label="About the probes"/>
@@ -95,13 +97,27 @@ fn update(probe: Probe, typed_in: Text? = none) {
 }
 
 fn remove(probe: Probe) {
-  desk.survey.check_removable(probe.id) catch refusal {
-    toasts.show(refusal.message(), kind: :warning)
-    return
+  passages = desk.survey.carried_cells().filter(cell => cell.spot.probe == probe.id)
+  for cell in passages {
+    desk.binder.check_removable(cell.spot) catch refusal {
+      toasts.show(why_kept(refusal), kind: :warning)
+      return
+    }
   }
 
-  detail = "Its readings and its note go too, and the sentences that cite it will be marked."
-  if await desk.confirm("Remove {probe.name}?", "Remove", detail) {
+  if await desk.confirm("Remove {probe.name}?", "Remove", what_goes(passages)) {
     desk.change(report => report.remove_probe(probe.id))
   }
+}
+
+fn why_kept(refusal: Refusal) -> Text {
+  if refusal is :high_recheck(_) { return refusal.message() }
+  "This probe can’t be removed until its reading from an earlier quarter is closed. {refusal.message()}"
+}
+
+fn what_goes(passages: [Cell]) -> Text {
+  own = "Its readings and its note go too, and the sentences that cite it will be marked."
+  named = passages.map(cell => "its passage for {full_date(cell.date)} ({cell.reading.in_words()})")
+  listed = wording.listed(named) else return own
+  "{own} It also takes {listed}, with any action and rechecks."
 }

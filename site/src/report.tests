@@ -272,13 +272,11 @@ test "raising the limit above a carried reading doesn't drop it" {
     == "GP-1 read 9.0% on September 20, 2026, over its limit of 5.0%. The limit is now 10.0%."
 }
 
-test "nor does removing a visit, and its probe can't be removed until it's closed" {
+test "nor does removing a visit, though removing its probe does" {
   var report = with_carried_reading()
   report.carry_forward(carried.spot(), true)
   report.remove_visit(2)
-  expect report.remove_probe(1) fails :still_followed
   expect stages(report) == [:answered]
-  report.survey.record_recheck(carried.spot(), recheck(2, day(10, 1), 1))
   report.remove_probe(1)
   expect stages(report).is_empty()
 }

@@ -95,7 +95,7 @@ test "a probe whose carried reading is open can't be removed, and the editor say
   go_to(tab, "Probes")
   tab.click("Remove SH-1")
   expect tab.is_visible(
-    "This probe can’t be removed until its reading from an earlier quarter is closed."
+    "This probe can’t be removed until its reading from an earlier quarter is closed. This reading is still open in Alder Hollow Landfill, Q4 2026. Correct, close or remove it there first."
   )
   tab.click("Remove GP-3")
   tab.click("Remove")

@@ -82,9 +82,9 @@ pub type Refusal =
   | date_taken
   | name_taken
   | recheck_date_taken
-  | still_followed
   | open_in(report_title: Text)
   | no_earlier_report
+  | high_recheck(Cell)
 
 pub fn Refusal.message(self) -> Text {
   match self {
@@ -92,11 +92,10 @@ pub fn Refusal.message(self) -> Text {
     :date_taken => "There is already a visit on that date."
     :name_taken => "Another probe has that name."
     :recheck_date_taken => "There is already a recheck on that date."
-    :still_followed =>
-      "This probe can’t be removed until its reading from an earlier quarter is closed."
     :open_in(title) =>
       "This reading is still open in {title}. Correct, close or remove it there first."
     :no_earlier_report => "Last quarter’s report isn’t here under this site’s name, so this reading may still be open. Open a copy of that report, or close the reading here first."
+    :high_recheck(recheck) => "{recheck.probe}’s carried passage has a recheck of {recheck.reading.in_words()} on {calendar.full_date(recheck.date)}, over the limit, which would be lost. If that’s a mistake, correct it first."
   }
 }
 
@@ -599,23 +598,12 @@ pub fn Survey.update_probe(edit self, changed: Probe) {
   @probes[at] = changed
 }
 
-pub fn Survey.check_removable(self, probe: Int) {
-  if @carried.any(it => it.probe == probe and @standing(@carried_cell(it)) != :closed) {
-    fail Refusal.still_followed
-  }
-}
-
 pub fn Survey.remove_probe(edit self, id: Int) {
-  claim every one in old @carried {
-    @carried.has(one)
-      or (one.probe == id and (old self).standing((old self).carried_cell(one)) == :closed)
-  }
-
+  claim every one in old @carried { @carried.has(one) or one.probe == id }
   claim every spot: Spot {
     spot.probe == id or @reading(spot) == (old self).reading(spot)
   }
 
-  @check_removable(id)
   @carried.retain(it => it.probe != id)
   @copies.retain((_, tied) => tied.probe != id)
   @probes.retain(probe => probe.id != id)
