@@ -99,3 +99,29 @@ test "but not when a lower reading changes within its limit" {
   enter(tab, "GP-4, Oct 14", "0.7")
   expect marked(tab) == ["Its two readings averaged 0.8%."]
 }
+
+test "a sentence with a.m. and U.S. in it is marked whole, on one card" {
+  tab = open_finished_at("Probes")
+  sentence = "It read [GP-2, Dec 10] at 9 a.m. Thursday, well under the U.S. EPA limit."
+  tab.type("Note on GP-2", "{sentence} All was calm.")
+  go_to(tab, "Readings")
+  enter(tab, "GP-2, Dec 10", "4.9")
+  expect marked(tab) == [sentence.replace("[GP-2, Dec 10]", "4.9%")]
+  expect tab.texts(css(".reread blockquote")) == marked(tab)
+  tab.click("Still true")
+  expect not says_draft(tab)
+}
+
+test "rewording carried words clears none that follow a curly quote or a doubtful stop" {
+  tab = steps.open_at("Visits")
+  field = "About the visits"
+  tab.type(field, "The sign read “Closed.” We left at 3 p.m. No odor was noticed.")
+  steps.choose(tab, "Start next quarter from this one")
+  go_to(tab, "Visits")
+  tab.type(field, tab.value(field).replace("Closed", "Open"))
+  expect tab.texts(css("#prose-visits mark")) == ["We left at 3 p.m. No odor was noticed."]
+  tab.type(field, tab.value(field).replace("3", "4"))
+  expect tab.texts(css("#prose-visits mark")) == ["We left at 4 p.m. No odor was noticed."]
+  tab.click(css(".reread button", text: "Still true"))
+  expect tab.count(css("#prose-visits mark")) == 0
+}
