@@ -316,3 +316,79 @@ test "putting a number back still clears a marked sentence that has been moved" 
   desk.survey.record(spot(1, 2), :measured(4))
   expect desk.marks(note) == [false]
 }
+
+const plain_words: List<Text> = ["noon", "3rd", "didn't", "didn’t", "GP-4A", "Coe", "decay"]
+
+const doubtful_words: List<Text> = [
+  "a.m", "U.S", "J", "É", "(e.g", "Jan", "May", "Jun", "Jul", "Sept", "mid-Dec", "Rd", "Ave", "Hwy",
+  "Co", "Inc", "“Dr", "No", "approx", "at\u{a0}St",
+]
+
+const closers: List<Text> = ["", "", ")", "\"", "”", "’", "’”"]
+const gaps: List<Text> = [" ", "  ", "\u{a0}", "\u{202f}", " \u{a0}"]
+
+// Some words, up to a full stop and the gap after it.
+data Clause { is_doubtful: Bool, starts_small: Bool, cites: Bool, word: u8, closer: u8, gap: u8 }
+type Clauses = List<Clause> where it.size <= 6
+
+fn Clause.text(self, number: Int, verb: Str = "seen") -> Text {
+  words = if @is_doubtful { doubtful_words } else { plain_words }
+  start = if @starts_small { "item" } else { "Item" }
+  cited = if @cites { "[GP-1, Oct 5] " } else { "" }
+  ending = "{words[@word % words.size]}.{closers[@closer % closers.size]}{gaps[@gap % gaps.size]}"
+  "{start} {number} was {verb} {cited}by {ending}"
+}
+
+// The clauses' numbers, by sentence and then by side, as the owner's rule groups them.
+fn grouped(clauses: [Clause]) -> List<List<List<Int>>> {
+  var all = List<List<List<Int>>>()
+  for number, clause in clauses {
+    if number == 0 or not (clause.starts_small or clauses[number - 1].is_doubtful) { all.push([]) }
+    edit sides = all[all.size - 1]
+    if number == 0 or not clause.starts_small { sides.push([]) }
+    sides[sides.size - 1].push(number)
+  }
+
+  all
+}
+
+fn Desk.marked_text(self, place: Place) -> List<Text> {
+  @prose.at(place).filter(it => it.is_marked(@survey)).map(it => it.source(@survey))
+}
+
+fn texts_of(sentences: [List<List<Int>>], texts: [Text]) -> List<Text> {
+  sentences.map(sides => sides.flat_map(side => side).map(number => texts[number]).join(""))
+}
+
+test "a correction marks all the words that may be in its sentence, and no others" (
+  clauses: Clauses,
+) {
+  var desk = Desk { survey: small_survey(), prose: Manuscript() }
+  texts = List.filled_by(clauses.size, number => clauses[number].text(number))
+  _ = desk.write(note, texts.join(""))
+  desk.survey.record(spot(1, 1), :measured(2))
+  citing = grouped(clauses).filter(sides => sides.any(side => side.any(it => clauses[it].cites)))
+  expect desk.marked_text(note) == texts_of(citing, texts)
+}
+
+test "carried words are marked just while any side of their sentence is as it came" (
+  clauses: Clauses,
+  edits: List<u8>,
+) {
+  var desk = Desk { survey: small_survey(), prose: Manuscript() }
+  at_first = List.filled_by(clauses.size, number => clauses[number].text(number))
+  var texts = copy at_first
+  _ = desk.write(note, texts.join(""))
+  desk.prose = desk.prose.carried_over()
+  for choice in edits {
+    if clauses.is_empty() { break }
+
+    // This rewords a clause, or puts it back.
+    at = choice % clauses.size
+    texts[at] = clauses[at].text(at, if texts[at] == at_first[at] { "lost" } else { "seen" })
+    _ = desk.write(note, texts.join(""))
+    unread =
+      grouped(clauses).filter(sides => sides.any(side => side.all(it => texts[it] == at_first[it])))
+    expect desk.marked_text(note) == texts_of(unread, texts)
+  }
+}
