@@ -15,7 +15,7 @@ A report editor for landfill technicians. It ties sentences to the readings behi
 4. **A recheck can't be dated later than today,** by this computer's clock and time zone. Such a date is refused even in a copy or an old save. The editor says why, and the reading awaits a recheck until a good date is given, even if the refused day has come by then.
 5. **A high reading is answered when it has its action, and is closed or carried forward.** It's closed when its latest recheck with a number is within the limit, and a later visit doesn't close it. If that recheck is over, the editor says "Still over the limit" and offers **Carry forward**, which can be turned off again.
 6. **A recheck that's dated within the quarter counts toward highest, where highest and when highest,** for the quarter and for its probe, and they lean on it as on a reading. The probes' table and the summary's chart follow. Figures for one visit, the average, the lowest and the counts leave rechecks out. A hidden passage's rechecks are kept, and count nowhere.
-7. Any rewording clears a carried sentence that has no stale citation.
+7. Any rewording clears a carried sentence that has no stale citation, except as rule 15 says.
 8. A typed number or a broken citation is pointed out, and doesn't make a draft.
 9. **A high reading takes any number of rechecks, at most one for each date.** Each is a number, flooded or skipped, and counts only once it has that and a good date. Each can be cited, and `[GP-3, Nov 12, recheck]` gives the latest that has a number.
 10. **Start next quarter brings along every high reading that isn't closed,** with its rechecks. There it needs a new action, and must be closed or carried again, by the new report's limits. The old reading can't be edited there, makes no visit, and counts in no figure. A report that was already started gains only the passages that it lacks, so a reading that has its passage gets no other, whichever probe now has the name. A change in the new report never alters the old one.
@@ -23,6 +23,7 @@ A report editor for landfill technicians. It ties sentences to the readings behi
 12. **A passage that was carried in by mistake can be removed** in the Follow-up editor, which asks first and names the reading. Its action, its rechecks and its Carry forward go with it, and Undo brings them back. Its probe and this quarter's readings stay. The highest is worked out again, and a sentence that cites the reading or one of its rechecks has nothing to print, and is marked. A passage for one of this quarter's own readings has no such button. Remove refuses while the reading is still open in last quarter's report, and says to correct, close or remove it there first. If that report isn't in this browser under the same site name, only a closed passage can be removed. It also refuses while the passage has an over-limit recheck that's dated in this quarter or later, and names that recheck. **Removing a probe** is refused whenever Remove would be for one of its carried passages. Otherwise its question names each one that goes.
 13. **A margin chart draws every point, and leaves out a number that has no room.** Its highest point keeps its number.
 14. **A report catches up with last quarter's whenever it's turned to or loaded,** as if Start next quarter had been chosen again. Earlier quarters catch up first. A passage whose reading is still open there also takes its present number, as a correction: its action needs **It still applies**, and the sentences that cite it are marked. Its date and its rechecks stay. If two reports could be last quarter's, it takes from both, and the higher number wins. Catching up removes nothing, so a passage whose reading is no longer open there stays as it was, until it's removed.
+15. **The words on both sides of a doubtful full stop are marked together, on one card.** Unless a small letter follows the stop, carried words stay marked until they're reread or each side is reworded. Curly closing quotes and no-break spaces count as plain ones. Saved reports and copies are divided by the same rule as they're opened. A stop is doubtful after a single letter, as in "a.m." or "U.S.", and after these, in capitals or not: Jan, Feb, Mar, Apr, May, Jun, Jul, Aug, Sep, Sept, Oct, Nov, Dec, Rd, Ave, Hwy, Co, Inc, approx, Bldg, Dr, Fig, Mr, Mrs, Ms, No, St and vs. The limit of that rule is the list: after any other abbreviation, such as "Blvd.", a stop ends the sentence unless a small letter follows.
 
 These must always hold:
 
@@ -31,6 +32,7 @@ These must always hold:
 - Catching up changes no words, readings or rechecks that were entered in that report.
 - No reading or recheck that the report prints for a day in its quarter is above its highest.
 - A flooded or skipped recheck never counts as zero, and never closes a reading.
+- Saved reports and copies still open, and lose no mark.
 - A passage is removed only after a yes.
 - Removing one changes no other passage's action or rechecks, and nothing in any other report.
 

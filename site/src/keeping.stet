@@ -1,6 +1,7 @@
 // What it means for an edit to keep a passage's marks. Only proofs use this.
 import ./citations { Citation }
 import ./sentences { Cite, Sentence }
+import ./stops
 import ./survey { Survey }
 
 // This is about one edit, and leaves what the next one needs. It says nothing of a sentence that's
@@ -32,9 +33,14 @@ pub spec fn is_new(sentence: Sentence, before: [Sentence], known: [Sentence]) ->
 pub spec fn takes_after(now: Sentence, was: Sentence) -> Bool {
   honors_all(now, was)
     and (every cite in was.dropped { now.dropped.has(cite) })
-    and (if was.carried is some(words) and now.outline().contains(words) {
+    and (if was.carried is some(words) and keeps_a_side(now.outline(), words) {
       now.carried is not none
     })
+}
+
+// It has all of the old words, or all that were on one side of a doubtful stop.
+pub spec fn keeps_a_side(outline: Str, old_words: Str) -> Bool {
+  outline.contains(old_words) or any side in stops.sides(old_words) { outline.contains(side) }
 }
 
 // Each citation in `was` is no fresher in a sentence that the edit wrote, or `now` remembers it.

@@ -44,6 +44,19 @@ pub type Manuscript {
 
 pub Manuscript is Json
 
+// What's written in a save or a copy.
+pub data Saved { passages: Map<Place, List<Sentence>> = Map(), cuttings: List<Sentence> = [] }
+
+pub Manuscript is StandIn {
+  fn stand_in(self) -> Saved { Saved { passages: @passages, cuttings: @cuttings } }
+
+  fn from_stand_in(take saved: Saved) -> Manuscript? {
+    var prose = Manuscript { cuttings: saved.cuttings.flat_map(it => parsing.redivided([it])) }
+    for place, passage in saved.passages { prose.passages[place] = parsing.redivided(passage) }
+    prose
+  }
+}
+
 pub fn Manuscript.new() -> Manuscript { Manuscript {} }
 
 pub fn Manuscript.at(self, place: Place) -> List<Sentence> { @passages.get(place) else [] }

@@ -1,3 +1,4 @@
+import json
 import ./fixtures { day, small_survey, spot }
 import ./landfill { Probe }
 import ./survey { Visit }
@@ -391,4 +392,65 @@ test "carried words are marked just while any side of their sentence is as it ca
       grouped(clauses).filter(sides => sides.any(side => side.all(it => texts[it] == at_first[it])))
     expect desk.marked_text(note) == texts_of(unread, texts)
   }
+}
+
+test "a carried side keeps its mark when it's moved, and an initial doesn't pass one on" {
+  var desk = corrected()
+  _ = desk.write(note, "Dr. Oh left at 3 p.m. No odor was noticed.")
+  desk.prose = desk.prose.carried_over()
+  if each(false, true) { _ = desk.write(note, "Dr. Oh left at 3 p.m.") }
+  expect desk.paste(:probe(2), "No odor was noticed.") == [true]
+  expect desk.write(:probe(3), "Dr. Li came.") == [false]
+}
+
+test "carried sentences that come to share a doubtful stop each keep their mark" {
+  var desk = corrected()
+  _ = desk.write(note, "We left at 3 p.m.\nThe sign read “Closed.”")
+  desk.prose = desk.prose.carried_over()
+  _ = desk.write(note, "We left at 3 p.m. The sign read “Closed.”")
+  expect desk.write(note, "We left at 4 p.m. The sign read \"Closed.\"") == [true]
+  expect desk.write(note, "We left at 4 p.m. The sign read \"Open.\"") == [false]
+}
+
+// The page wrote this while "a.m." ended a sentence and a curly quote didn't.
+const older_prose: Str = embed "older_prose.json"
+
+test "an older save is divided by today's rule, and loses no mark" {
+  var desk = Desk { survey: small_survey(), prose: json.decode<Manuscript>(older_prose) }
+  expect desk.marked_text(summary) == ["We left at 3 p.m. No odor was noticed."]
+  expect desk.marks(:section(:visits)) == [true, true]
+  expect desk.write(:section(:visits), "The gate read “Open.” It rained.") == [false, true]
+
+  desk.survey.limits.boundary = 4
+  expect desk.marked_text(note)
+    == ["It read [GP-1, Oct 5] at 9 a.m. Thursday, well under the limit. "]
+  desk.prose.reread(note, 0, desk.survey)
+  expect desk.write(note, "It read [GP-1, Oct 5], under the [boundary limit].") == [true]
+}
+
+test "wherever a save had cut its sentences, they open as they'd be typed, with all of their marks" (
+  clauses: Clauses,
+  choices: [(Bool, Bool); 6],
+) {
+  survey = small_survey()
+  texts = List.filled_by(clauses.size, number => clauses[number].text(number))
+  var saved = List<Sentence>(), carried = List<Text>()
+  for number, text in texts {
+    (is_cut, is_carried) = choices[number]
+    var sentence = parsing.parse(text, survey)[0]
+    if is_carried {
+      sentence.carried = sentence.outline()
+      carried.push(text)
+    }
+
+    saved.push(if is_cut { sentence } else { saved.pop()?.followed_by(sentence) else sentence })
+  }
+
+  opened = parsing.redivided(saved)
+  expect opened.map(it => it.pieces) == parsing.parse(texts.join(""), survey).map(it => it.pieces)
+  for text in carried {
+    expect opened.any(it => it.is_marked(survey) and it.source(survey).contains(text))
+  }
+
+  expect parsing.redivided(opened) == opened
 }

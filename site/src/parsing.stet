@@ -1,16 +1,9 @@
 // Turns what's typed into sentences and citations, and keeps every character of it.
 import ./citations { Citation }
 import ./sentences { Piece, Sentence }
+import ./stops
 import ./survey { Survey }
 import ./vocabulary
-
-const abbreviations: List<Text> = [
-  "approx", "dr", "mr", "mrs", "ms", "no", "st", "vs", "e.g", "i.e", "fig", "bldg", "jan", "feb",
-  "mar", "apr", "aug", "sep", "sept", "oct", "nov", "dec",
-]
-
-const spaces = ascii_set(" \t\r\n")
-const closers = ascii_set(")\"'")
 
 // Every citation in the result has just been seen. `also_known` has any that may be named though
 // they've left the catalog, such as a removed probe's.
@@ -20,15 +13,19 @@ pub fn parse(text: Str, survey: Survey, also_known: [Citation] = []) -> List<Sen
     names[vocabulary.name_of(citation, survey)] = citation
   }
 
+  divide(find_citations(text, names, survey))
+}
+
+fn divide(all: [Piece]) -> List<Sentence> {
   var sentences = List<Sentence>(), pieces = List<Piece>()
-  for piece in find_citations(text, names, survey) {
+  for piece in all {
     :words(words) = piece else {
       pieces.push(piece)
       continue
     }
 
     var rest = words[..]
-    while sentence_end(rest) is some(end) {
+    while stops.sentence_end(rest) is some(end) {
       pieces.push(:words(rest[..end]))
       sentences.push(Sentence { pieces: replace(edit pieces, []) })
       rest = rest[end..]
@@ -38,6 +35,23 @@ pub fn parse(text: Str, survey: Survey, also_known: [Citation] = []) -> List<Sen
   }
 
   if not pieces.is_empty() { sentences.push(Sentence { pieces }) }
+  sentences
+}
+
+// A saved passage may have been divided by an older rule. This divides it as `parse` would, and
+// each sentence has the marks of those that its words were in.
+pub fn redivided(passage: [Sentence]) -> List<Sentence> {
+  parts =
+    passage.flat_map(was => divide(was.pieces).map(it => Sentence { ..was, pieces: it.pieces }))
+  var sentences = List<Sentence>()
+  for part in parts {
+    if sentences.last() is some(last) and divide(last.followed_by(part).pieces).size == 1 {
+      sentences[sentences.size - 1] = last.followed_by(part)
+    } else {
+      sentences.push(part)
+    }
+  }
+
   sentences
 }
 
@@ -56,23 +70,4 @@ fn find_citations(text: Str, names: Map<Text, Citation>, survey: Survey) -> List
 
   pieces.push(:words(words))
   pieces
-}
-
-// Where the next sentence starts, if one ends in these words.
-fn sentence_end(words: Str) -> Size? {
-  for at, byte in words.bytes {
-    if byte == '\n' { return words.bytes.skip(at, spaces) }
-    if byte is not '.' | '!' | '?' or ends_in_abbreviation(words[..at]) { continue }
-
-    closed = words.bytes.skip(at + 1, closers)
-    next = words.bytes.skip(closed, spaces)
-    if next > closed and words.bytes.get(next) is not some('a'..='z') { return next }
-  }
-
-  none
-}
-
-fn ends_in_abbreviation(words: Str) -> Bool {
-  last = words.cut_last(' ').1 else words
-  abbreviations.has((last.strip_prefix("(") else last).lower_ascii())
 }

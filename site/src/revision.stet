@@ -3,7 +3,8 @@
 import unicode
 import ./citations { Citation }
 import ./keeping
-import ./sentences { Cite, Piece, Sentence }
+import ./sentences { Cite, Piece, Sentence, carried_by }
+import ./stops
 import ./survey { Survey }
 import ./wording
 
@@ -195,18 +196,27 @@ fn inherit(draft: Sentence, origins: [Sentence], taken_out: [Cite]) -> Sentence 
   outline = draft.outline()
   Sentence {
     pieces: draft.pieces.map(piece => recall(piece, memories)),
-    carried: origins
-      .filter_map(origin => origin.carried)
-      .first_where(it => still_says(outline, it)),
+    carried: carried_by(
+      origins.filter(it => it.carried is some(words) and still_says(outline, words))
+    ),
     dropped: wording.distinct(origins.flat_map(origin => origin.dropped) + taken_out),
   }
 }
 
-// Whether an outline has all of the old words, or nothing but a run of them, however it's spaced.
+// Whether an outline has a whole side of the old words, or a side that's nothing but a run of them.
 fn still_says(outline: Str, old_words: Str) -> Bool {
+  claim if keeping.keeps_a_side(outline, old_words) { result }
+
   if outline.contains(old_words) { return true }
-  (now, then) = (unicode.words(outline).join(""), unicode.words(old_words).join(""))
-  now.contains(then) or (not now.is_empty() and then.contains(now))
+  (now, then) = (plain(outline), plain(old_words))
+  stops.sides(old_words).any(side => outline.contains(side) or now.contains(plain(side)))
+    or stops.sides(outline).any(side => then.contains(plain(side)))
+}
+
+// Respacing words, or curling their quotes, isn't rewording them.
+fn plain(words: Str) -> Text {
+  unspaced = unicode.words(words).join("")
+  unspaced.replace("“", "\"").replace("”", "\"").replace("‘", "'").replace("’", "'")
 }
 
 fn recall(piece: Piece, memories: [Cite]) -> Piece {
@@ -225,18 +235,25 @@ pub fn originals(draft: Sentence, known: [Sentence], survey: Survey) -> List<Sen
   claim every sentence in result { known.has(sentence) }
 
   (text, outline) = (draft.source(survey), draft.outline())
-  known.filter(sentence => {
-    is_back_as_carried =
-      sentence.carried == outline and draft.cites().all(it => sentence.has_citation(it.citation))
-    is_back_as_carried or repeats(text, sentence, survey)
-  })
+
+  // A side such as "Dr." could be in any sentence.
+  parts = stops.sides(outline).filter(side => side.has(' ')) + [outline]
+  known.filter(it => is_back_as_carried(draft, parts, it) or repeats(text, it, survey))
+}
+
+// Whether one of the draft's `parts` came over in that sentence, with citations that it makes.
+fn is_back_as_carried(draft: Sentence, parts: [Text], sentence: Sentence) -> Bool {
+  carried = sentence.carried else return false
+  came = stops.sides(carried) + [carried]
+  in_common = draft.cites().count(cite => sentence.has_citation(cite.citation))
+  parts.any(part => came.has(part) and part.split_text("[]").list().size - 1 <= in_common)
 }
 
 // A whole sentence may have been pasted hard against another, but a fragment has to match exactly.
 fn repeats(text: Str, sentence: Sentence, survey: Survey) -> Bool {
   source = sentence.source(survey)
-  original = source.trim()
-  text.trim() == original or (text.contains(original) and is_whole(sentence.outline()))
+  original = unicode.trim(source)
+  unicode.trim(text) == original or (text.contains(original) and is_whole(sentence.outline()))
 }
 
 fn is_whole(outline: Str) -> Bool {

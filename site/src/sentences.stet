@@ -1,5 +1,6 @@
 // A sentence remembers what each of its citations said when it was last read. Its mark isn't
 // stored, but found by comparing that with the survey, so no way of changing a number can skip it.
+import unicode
 import ./citations { Citation, Fact }
 import ./survey { Spot, Survey }
 import ./vocabulary
@@ -18,7 +19,8 @@ pub data Cite {
 pub type Piece = words(Text) | cite(Cite)
 
 // The pieces include any spaces and line breaks that follow the sentence. If it was written for an
-// earlier quarter and hasn't been reread for this one, `carried` is the outline that it came with.
+// earlier quarter and hasn't been reread for this one, `carried` is the outline that it came with,
+// or a line for each if several were joined.
 // `dropped` has the citations that were taken out of it, perhaps just by a lost bracket. They don't
 // mark it, but one that's put back is as stale as if it had stayed.
 pub data Sentence { pieces: List<Piece>, carried: Text? = none, dropped: List<Cite> = [] }
@@ -104,6 +106,29 @@ pub fn Sentence.memories(self) -> List<Cite> {
   @cites() + @dropped
 }
 
+// The two as one sentence, with the marks of both.
+pub fn Sentence.followed_by(self, next: Sentence) -> Sentence {
+  pieces = if @pieces is [.., :words(end)] and next.pieces is [:words(start), ..] {
+    @pieces[..@pieces.size - 1] + [Piece.words(end + start)] + next.pieces[1..]
+  } else {
+    @pieces + next.pieces
+  }
+
+  Sentence {
+    pieces,
+    carried: carried_by([self, next]),
+    dropped: wording.distinct(@dropped + next.dropped),
+  }
+}
+
+pub fn carried_by(sentences: [Sentence]) -> Text? {
+  claim (result is none) == sentences.all(sentence => sentence.carried is none)
+
+  outlines = sentences.filter_map(sentence => sentence.carried)
+  if outlines.is_empty() { return none }
+  wording.distinct(outlines.join("\n").lines()).join("\n")
+}
+
 // Whether the two have the same words and citations, whatever their marks.
 pub fn Sentence.reads_like(self, other: Sentence) -> Bool {
   @pieces.size == other.pieces.size
@@ -131,7 +156,7 @@ pub fn Sentence.source(self, survey: Survey) -> Text {
 
 // The words alone, which stay the same when a citation's name changes.
 pub fn Sentence.outline(self) -> Text {
-  @pieces.map(piece => if piece is :words(words) { words } else { "[]" }).join("").trim()
+  unicode.trim(@pieces.map(piece => if piece is :words(words) { words } else { "[]" }).join(""))
 }
 
 // The piece as the report prints it, which is always from the survey and never from what was seen.
