@@ -1,5 +1,8 @@
 import clock { FakeClock }
-import test_tabs { BrowserTab, css, open_tab }
+import json
+import test_tabs { BrowserTab, css, open_tab, role }
+import ./calendar { Quarter }
+import ./fixtures
 import ./steps { choose, enter, go_to, last_passage, marked, says_draft }
 
 // It's 09:00 UTC on January 8, 2027.
@@ -171,4 +174,50 @@ test "a site's name that's only passed on the way to another brings nothing with
   tab.reload()
   expect tab.texts(css("h1")) == ["Alder Hollow Landfill 2"]
   expect findings(tab).is_empty() and tab.count(css(".peak")) == 0
+}
+
+fn stored_size(tab: BrowserTab) -> Int { (tab.stored(:local, "gas-probe-reports") else "").size }
+
+test "five large quarters, each with a summary pasted over the last, fit in the store" {
+  set_time_limit(5m)
+  tab = open_tab("/")
+  choose(tab, blank)
+  tab.type("Quarter", "Q1")
+  tab.type("Year", "2025")
+  enter(tab, "Name of the site", "Crow Hill")
+  quarters = [(2025, 1), (2025, 2), (2025, 3), (2025, 4), (2026, 1)]
+  for at, (year, number) in quarters {
+    before = stored_size(tab)
+    if at > 0 { choose(tab, next_quarter) }
+    steps.paste_readings(tab, fixtures.large_sheet(Quarter { year, number }))
+    go_to(tab, "Summary")
+    tab.press_in("The quarter in brief", "ctrl+a")
+    tab.paste("The quarter in brief", fixtures.ten_sentences(at))
+    for char in " The average was [average].".chars {
+      tab.press(if char == ' ' { "space" } else { "{char}" })
+    }
+
+    expect stored_size(tab) - before < 200_000
+  }
+
+  tab.reload()
+  for at, (year, number) in quarters {
+    choose(tab, "Crow Hill, Q{number} {year}")
+    expect tab.texts(css("#prose-summary p"))
+      == ["{fixtures.ten_sentences(at)} The average was 0.5%."]
+  }
+}
+
+test "when a save fails, it says what to do, until one succeeds" {
+  advice = "Your changes couldn’t be saved in this browser. Download a copy, and delete an old report to make room."
+  tab = open_tab("/")
+  tab.set_storage_full(true)
+  enter(tab, "GP-1, Oct 14", "0.3")
+  expect tab.texts(role(:alert)).filter(it => not it.is_blank()) == [advice]
+  choose(tab, "Download a copy")
+  expect json.decode<Report>(tab.downloads()[0].body).survey.reading(fixtures.spot(1, 1))
+    == :measured(0.3)
+  tab.set_storage_full(false)
+  enter(tab, "GP-1, Oct 14", "0.4")
+  expect not tab.is_visible(advice)
 }

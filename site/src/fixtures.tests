@@ -35,3 +35,19 @@ pub fn small_survey() -> Survey {
   made.record(spot(3, 1), :measured(0.5))
   made
 }
+
+// Readings to paste for 30 probes at 12 weekly visits, which average 0.5%.
+pub fn large_sheet(quarter: Quarter) -> Text {
+  first = Date.of(quarter.year, quarter.number * 3 - 2, 3) else panic("that's a date")
+  var sheet = ""
+  for week in 0..12 {
+    date = first.plus_days(7 * week) else panic("that's a date")
+    for probe in 1..=30 { sheet += "GP-{probe} {date} 0.{4 + (probe + week) % 3}\n" }
+  }
+
+  sheet
+}
+
+pub fn ten_sentences(version: Int) -> Text {
+  List.filled_by(10, number => "Point {number} of draft {version} was quiet.").join(" ")
+}
