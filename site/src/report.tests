@@ -4,6 +4,8 @@ import ./follow_up { Stage }
 import ./rechecks { Recheck, Rechecks }
 import ./survey { Carried, Visit }
 import ./methane
+import ./pasting
+import ./wording
 
 const high = Spot { probe: 1, visit: 2 }
 
@@ -279,4 +281,39 @@ test "nor does removing a visit, though removing its probe does" {
   expect stages(report) == [:answered]
   report.remove_probe(1)
   expect stages(report).is_empty()
+}
+
+type Chore = paste_over | cite_average | cite_in_a_note | cut | reread_all
+type Routine = List<Chore> where it.size <= 6
+
+fn do_chore(chore: Chore, version: Int, edit report: Report) {
+  summary = Place.section(:summary)
+  text = report.prose.source(summary, report.survey)
+  match chore {
+    :paste_over => report.write(summary, fixtures.ten_sentences(version))
+    :cite_average => report.write(summary, "{text} The average was [average].")
+    :cite_in_a_note => report.write(:probe(1 + version % 6), "It beat [average] in the [quarter].")
+    :cut => report.write(summary, "")
+    :reread_all => for mark in report.marks() { report.reread(mark.place, mark.index) }
+  }
+}
+
+test "whatever is done to the prose each quarter, a large report's save stays small" (
+  routine: Routine,
+) {
+  set_time_limit(2m)
+  var report = Report(Quarter { year: 2025, number: 1 })
+  for quarter in 0..6 {
+    pasting.apply(fixtures.large_sheet(report.survey.quarter), edit report.survey, day(12, 31))
+
+    // A sentence that has gone unread for longer than a quarter still has its own average's
+    // readings.
+    came = report.marks().flat_map(mark => mark.sentence.cites()).filter_map(cite => cite.seen)
+    averages = wording.distinct(came.filter(fact => not fact.basis.is_empty())).size
+    for at, chore in routine { do_chore(chore, quarter * 6 + at, edit report) }
+    saved = json.encode(report)
+    expect saved.size < 200_000 + 50_000 * max(averages - 1, 0)
+    expect json.try_decode<Report>(saved) == report
+    report = report.for_next_quarter() else panic("there's a next quarter")
+  }
 }
