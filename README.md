@@ -24,6 +24,7 @@ A report editor for landfill technicians. It ties sentences to the readings behi
 13. **A margin chart draws every point, and leaves out a number that has no room.** Its highest point keeps its number.
 14. **A report catches up with last quarter's whenever it's turned to or loaded,** as if Start next quarter had been chosen again. Earlier quarters catch up first. A passage whose reading is still open there also takes its present number, as a correction: its action needs **It still applies**, and the sentences that cite it are marked. Its date and its rechecks stay. If two reports could be last quarter's, it takes from both, and the higher number wins. Catching up removes nothing, so a passage whose reading is no longer open there stays as it was, until it's removed.
 15. **The words on both sides of a doubtful full stop are marked together, on one card.** Unless a small letter follows the stop, carried words stay marked until they're reread or each side is reworded. Curly closing quotes and no-break spaces count as plain ones. Saved reports and copies are divided by the same rule as they're opened. A stop is doubtful after a single letter, as in "a.m." or "U.S.", and after these, in capitals or not: Jan, Feb, Mar, Apr, May, Jun, Jul, Aug, Sep, Sept, Oct, Nov, Dec, Rd, Ave, Hwy, Co, Inc, approx, Bldg, Dr, Fig, Mr, Mrs, Ms, No, St and vs. The limit of that rule is the list: after any other abbreviation, such as "Blvd.", a stop ends the sentence unless a small letter follows.
+16. **A quarter of 30 probes at 12 visits, with a new summary pasted over the old, adds under 200,000 characters to the save,** however many came before. If a save does fail, the page says to download a copy and delete an old report. The limit of that rule is that each different average that a report remembers takes about 45,000 characters at that size, as when a sentence goes unread for several quarters.
 
 These must always hold:
 
@@ -138,6 +139,7 @@ It's also proved that no change gives two probes one name or two visits one date
 - If it's unclear which sentence an edit came from, the mark is kept. So if two sentences in a passage have the same words and one is marked, an edit there marks both. Sentences that were read with different numbers and then joined stay marked until they're reread.
 - A mark goes along with text by its words: a whole sentence, or a citation with two words on one side. If a paste of a citation and words would lose its mark, it's marked as pasted in.
 - A pasted citation that's taken out of its sentence and put back is marked again, as a stale one is, even if the whole sentence was typed over.
+- A citation that was taken out of a sentence in an earlier quarter is marked if it's put back, even if its figure is the same, unless that quarter's prose still had it.
 - If a reading is no longer high, its passage is hidden and kept.
 
 ## The code

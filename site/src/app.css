@@ -9,6 +9,7 @@
 }
 
 .flip { display: none; }
+.unsaved { margin: 0; border-radius: 0; }
 
 @media screen and (width < 50rem) {
   .flip { display: flex; height: 3rem; border-radius: 0; }
@@ -20,6 +21,7 @@
 }
 
 @media print {
+  .unsaved { display: none; }
   main :global(:is(.panes, .pane)) { display: block; height: auto; overflow: visible; }
   main :global(:is(.pane:first-child, .panes-divider)) { display: none; }
 }

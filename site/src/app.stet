@@ -54,7 +54,14 @@ fn press(key: KeyEvent) {
 
 view Page() {
   <div class="app" on.keydown={press(event)} on.focusout={desk.end_typing()}>
-    <Toolbar/>
+    <div>
+      <Toolbar/>
+      if desk.has_save_failed {
+        <p class="alert danger unsaved" role="alert">
+          "Your changes couldn’t be saved in this browser. Download a copy, and delete an old report to make room."
+        </p>
+      }
+    </div>
     <main class.report-in-front={attention.is_report_in_front}>
       <Panes panes={layout}>
         view pane(index) {

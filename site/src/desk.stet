@@ -20,8 +20,12 @@ var last_typed_in: Text? = none
 // The reports as they were before the run of keys that's naming the site.
 var before_naming: Binder? = none
 
-live store =
-  storage.slot("gas-probe-reports", Binder(sample.report()), on.outside_change: take_up_saved())
+live store = storage.slot(
+  "gas-probe-reports",
+  Binder(sample.report()),
+  shows_notice: false,
+  on.outside_change: take_up_saved(),
+)
 
 pub live binder = @store.value
 pub live report = @binder.open()
@@ -33,6 +37,7 @@ pub live is_empty = @survey.cells().is_empty()
 pub live can_undo = @history.can_undo()
 pub live can_redo = @history.can_redo()
 pub live is_save_unreadable = @store.is_unreadable
+pub live has_save_failed = @store.has_failed
 
 pub fn change(
   make_change: fn(edit Report) fails Refusal,

@@ -1,13 +1,15 @@
 // All of the prose, and the sentences that have been cut from it.
 import json { Json }
-import ./citations { Citation }
+import ./citations { Citation, Fact }
 import ./keeping
+import ./packing { PackedSentence }
 import ./parsing
 import ./provenance
 import ./revision
-import ./sentences { Sentence }
+import ./sentences { Cite, Sentence }
 import ./survey { Spot, Survey }
 import ./typing { Span }
+import ./wording
 
 pub table Section | title: Str {
   summary         | "Summary"
@@ -45,14 +47,27 @@ pub type Manuscript {
 pub Manuscript is Json
 
 // What's written in a save or a copy.
-pub data Saved { passages: Map<Place, List<Sentence>> = Map(), cuttings: List<Sentence> = [] }
+pub data Saved {
+  passages: Map<Place, List<PackedSentence>> = Map(),
+  cuttings: List<PackedSentence> = [],
+  facts: List<Fact> = [],
+}
 
 pub Manuscript is StandIn {
-  fn stand_in(self) -> Saved { Saved { passages: @passages, cuttings: @cuttings } }
+  fn stand_in(self) -> Saved {
+    var saved = Saved {}, facts = List<Fact>()
+    for place, passage in @passages { saved.passages[place] = packing.pack(passage, edit facts) }
+    saved.cuttings = packing.pack(@cuttings, edit facts)
+    Saved { ..saved, facts }
+  }
 
   fn from_stand_in(take saved: Saved) -> Manuscript? {
-    var prose = Manuscript { cuttings: saved.cuttings.flat_map(it => parsing.redivided([it])) }
-    for place, passage in saved.passages { prose.passages[place] = parsing.redivided(passage) }
+    cuttings = packing.unpack(saved.cuttings, saved.facts)
+    var prose = Manuscript { cuttings: cuttings.flat_map(it => parsing.redivided([it])) }
+    for place, passage in saved.passages {
+      prose.passages[place] = parsing.redivided(packing.unpack(passage, saved.facts))
+    }
+
     prose
   }
 }
@@ -124,15 +139,33 @@ pub fn Manuscript.carried_over(self) -> Manuscript {
         == @at(place).filter(it => not it.outline().is_empty()).map(it => it.pieces)
   }
 
+  cited = @passages.values().flat_map(passage => passage.flat_map(sentence => sentence.cites()))
   var next = Manuscript()
   for place, passage in @passages {
     if place is :action(_) { continue }
     written = passage.filter(sentence => not sentence.outline().is_empty())
-    next.passages[place] =
-      written.map(sentence => Sentence { ..sentence, carried: sentence.outline() })
+    next.passages[place] = written.map(sentence => Sentence {
+      ..sentence,
+      carried: sentence.outline(),
+      dropped: still_dropped(sentence, cited),
+    })
   }
 
   next
+}
+
+// What a dropped citation said is forgotten, unless the prose still says it, or each quarter would
+// keep the readings of all the earlier ones. If it's put back, it's then marked whatever it says.
+fn still_dropped(sentence: Sentence, cited: [Cite]) -> List<Cite> {
+  claim every cite in sentence.dropped {
+    result.has(cite) or result.has(Cite { ..cite, seen: none })
+  }
+
+  wording.distinct(sentence.dropped.map(cite => if cited.has(cite) {
+    cite
+  } else {
+    Cite { ..cite, seen: none }
+  }))
 }
 
 fn Manuscript.all_sentences(self) -> List<Sentence> {

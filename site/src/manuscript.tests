@@ -454,3 +454,21 @@ test "wherever a save had cut its sentences, they open as they'd be typed, with 
 
   expect parsing.redivided(opened) == opened
 }
+
+test "a citation that was taken out last quarter is marked if it's put back" {
+  var desk = corrected()
+  for text in ["It fell to [lowest].", "It fell."] { _ = desk.write(note, text) }
+  desk.prose = desk.prose.carried_over()
+  expect desk.write(note, "It sank.") == [false]
+  expect desk.write(note, "It sank to [lowest].") == [true]
+}
+
+test "but one that was put back last quarter doesn't keep its sentence marked" {
+  var desk = corrected()
+  for text in ["It's [boundary limit].", "It's.", "It's [boundary limit]."] {
+    _ = desk.write(note, text)
+  }
+
+  desk.prose = desk.prose.carried_over()
+  expect desk.write(note, "We allow [boundary limit].") == [false]
+}
