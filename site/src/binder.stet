@@ -14,6 +14,13 @@ pub fn Binder.new(take report: Report) -> Binder { Binder { reports: [report] } 
 
 pub fn Binder.open(self) -> read Report { @reports[@open_at] }
 
+// Whether it has the same report open under the same title, as it does after an ordinary edit.
+pub fn Binder.is_open_as(self, other: Binder) -> Bool {
+  @open_at == other.open_at
+    and @reports.size == other.reports.size
+    and @open().has_title_of(other.open())
+}
+
 pub fn Binder.replace_open(edit self, take report: Report) {
   claim every at, kept in old @reports { at == @open_at or @reports.get(at) == kept }
   claim @loses_no_high_reading(old self)
@@ -39,7 +46,10 @@ pub fn Binder.refuse_future_rechecks(edit self, today: Date) {
   @reports[@open_at].survey.refuse_future_rechecks(today)
 }
 
-pub fn Binder.name_site(edit self, name: Str) { @reports[@open_at].letterhead.site = name }
+pub fn Binder.name_site(edit self, name: Str) {
+  @reports[@open_at].letterhead.site = name
+  @catch_up()
+}
 
 pub fn Binder.turn_to(edit self, index: Size) {
   if index < @reports.size { @open_at = index }

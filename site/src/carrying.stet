@@ -97,8 +97,9 @@ fn pair_up(open: [Cell], last: Survey, next: Survey) -> Map<Spot, Spot> {
   for likeness in Likeness.all {
     for cell in open {
       if passages.has(cell.spot) { continue }
-      free = next.carried.filter(kept => not passages.values().has(kept.spot()))
-      own = free.first_where(kept => likeness.holds(kept, cell, last, next)) else continue
+      own = next.carried.first_where(
+        kept => likeness.holds(kept, cell, last, next) and not passages.values().has(kept.spot())
+      ) else continue
       passages[cell.spot] = own.spot()
     }
   }
@@ -107,31 +108,19 @@ fn pair_up(open: [Cell], last: Survey, next: Survey) -> Map<Spot, Spot> {
 }
 
 fn Likeness.holds(self, kept: Carried, cell: Cell, last: Survey, next: Survey) -> Bool {
-  origins = next.origins_of(kept.spot())
-  if origins.is_empty() { return @holds_in_older_save(kept, cell, last, next) }
+  if self == :same_day and kept.date != cell.date { return false }
   origin = last.origin_of(cell)
-  match self {
-    :same_day => kept.date == cell.date
-      and origins.any(it => it.has_probe_of(origin))
-      and next.copy_of(origin) is none
-    :same_visit => origins.has(origin)
+  if next.spot_of(origin) is some(own) { return self == :same_visit and own == kept.spot() }
+  origins = next.origins_of(kept.spot())
+  if not origins.is_empty() {
+    return self == :same_day and origins.any(it => it.has_probe_of(origin))
   }
-}
 
-// A passage that was saved without its origin has only ids to go by.
-fn Likeness.holds_in_older_save(
-  self,
-  kept: Carried,
-  cell: Cell,
-  last: Survey,
-  next: Survey,
-) -> Bool {
-  next.older_heir_of(cell.spot.probe)?.id == kept.probe and match self {
-    :same_day => kept.date == cell.date
-    :same_visit => last.quarter.has(kept.date)
-      and cell.spot.is_at_visit(kept.visit)
-      and last.times_reused(kept.visit) == kept.times_reused
-  }
+  // An older save has no origins, and so only ids to go by.
+  is_same_visit = last.quarter.has(kept.date)
+    and cell.spot.is_at_visit(kept.visit)
+    and last.times_reused(kept.visit) == kept.times_reused
+  next.older_heir_of(cell.spot.probe)?.id == kept.probe and (self == :same_day or is_same_visit)
 }
 
 // The probe for a reading that has no passage yet. One is added if there's no heir, or if the

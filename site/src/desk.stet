@@ -106,14 +106,11 @@ pub fn today() -> Date {
   locale.local_date(now) else time.date(now)  // A browser that knows no zone goes by UTC.
 }
 
-// Every change comes through here, so these hold however a report came to be open.
-fn settle(edit reports: Binder) {
-  reports.catch_up()
-  reports.refuse_future_rechecks(today())
-}
-
+// Every change comes through here, so a recheck that's dated ahead is refused however it got in,
+// and a report catches up however it came to be open. That's too slow to do at every key.
 fn save(take changed: Binder, typed_in: Text?) {
-  settle(edit changed)
+  if not changed.is_open_as(@binder) { changed.catch_up() }
+  changed.refuse_future_rechecks(today())
   @last_typed_in = typed_in
   @store.set(changed)
 }
@@ -127,6 +124,7 @@ fn take_up_saved() {
   end_typing()
 
   var checked = copy @binder
-  settle(edit checked)
+  checked.catch_up()
+  checked.refuse_future_rechecks(today())
   if checked != @binder { save(checked, none) }
 }

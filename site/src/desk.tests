@@ -169,6 +169,8 @@ test "a site's name that's only passed on the way to another brings nothing with
   start_blank(tab, "Crow Hill")
   go_to(tab, "Site")
   tab.type("Site name", "Alder Hollow Landfill")
+  tab.press("ctrl+a")
+  tab.paste("Site name", "Alder Hollow Landfill")
   expect findings(tab).size == 1
   for key in ["space", "2"] { tab.press(key) }
   tab.reload()

@@ -421,11 +421,13 @@ pub fn Survey.origin_of(self, cell: Cell) -> Origin {
 // Records that one of last quarter's readings has its passage at this spot.
 pub fn Survey.tie(edit self, origin: Origin, spot: Spot) { @copies[origin] = spot }
 
-pub fn Survey.copy_of(self, origin: Origin) -> Carried? { @carried_at(try @copies.get(origin)) }
+pub fn Survey.spot_of(self, origin: Origin) -> Spot? { @copies.get(origin) }
+
+pub fn Survey.copy_of(self, origin: Origin) -> Carried? { @carried_at(try @spot_of(origin)) }
 
 // A passage has more than one origin if two reports for last quarter have its reading.
 pub fn Survey.origins_of(self, spot: Spot) -> List<Origin> {
-  @copies.keys().filter(origin => @copies.get(origin) == spot)
+  @copies.filter((_, tied) => tied == spot).keys()
 }
 
 pub fn Survey.remove_carried(edit self, spot: Spot) {
