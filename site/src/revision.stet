@@ -193,14 +193,19 @@ fn inherit(draft: Sentence, origins: [Sentence], taken_out: [Cite]) -> Sentence 
   claim every cite in taken_out { result.dropped.has(cite) }
 
   memories = origins.flat_map(origin => origin.memories())
-  outline = draft.outline()
   Sentence {
     pieces: draft.pieces.map(piece => recall(piece, memories)),
-    carried: carried_by(
-      origins.filter(it => it.carried is some(words) and still_says(outline, words))
-    ),
+    carried: still_carried(draft.outline(), origins),
     dropped: wording.distinct(origins.flat_map(origin => origin.dropped) + taken_out),
   }
+}
+
+fn still_carried(outline: Str, origins: [Sentence]) -> Text? {
+  claim every origin in origins {
+    if origin.carried is some(words) and keeping.keeps_a_side(outline, words) { result is not none }
+  }
+
+  carried_by(origins.filter(it => it.carried is some(words) and still_says(outline, words)))
 }
 
 // Whether an outline has a whole side of the old words, or a side that's nothing but a run of them.

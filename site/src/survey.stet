@@ -62,8 +62,16 @@ pub fn Carried.spot(self) -> Spot { Spot { probe: @probe, visit: @visit, carried
 
 // A new number brings its own limit, or the passage could say that 0.4% was over 1.25%.
 fn Carried.corrected(self, given: [Carried]) -> Carried {
+  claim result.spot() == @spot() and result.is_corrected(self, given)
+
   top = given.filter(it => it.spot() == @spot()).max_by(it => it.level) else return self
   if top.level == @level { self } else { Carried { ..self, level: top.level, limit: top.limit } }
+}
+
+pub spec fn Carried.is_corrected(self, was: Carried, given: [Carried]) -> Bool {
+  if every one in given { one.spot() != was.spot() } { return self == was }
+  (any one in given { one.spot() == was.spot() and one.level == @level })
+    and every one in given { one.spot() != was.spot() or one.level <= @level }
 }
 
 // Tells a reading from any other, whatever its probe and its visit are called later. Its ids alone
@@ -388,8 +396,8 @@ fn Survey.carried_cell(self, carried: Carried) -> Cell {
 }
 
 pub fn Survey.add_carried(edit self, carried: Carried, take entered: Rechecks) {
-  require @quarter.starts_after(carried.date) and @probe(carried.probe) is not none
-  require @carried.all(other => other.probe != carried.probe or other.date != carried.date)
+  proved require @quarter.starts_after(carried.date) and @has_probe(carried.probe)
+  proved require @carried.all(other => other.probe != carried.probe or other.date != carried.date)
   claim every other: Carried {
     @carried.has(other) == (other == carried or (old @carried).has(other))
   }
@@ -404,7 +412,20 @@ pub fn Survey.add_carried(edit self, carried: Carried, take entered: Rechecks) {
 // Each carried reading takes the highest number that's given for its spot, if any is.
 pub fn Survey.correct_carried(edit self, given: [Carried]) {
   claim identical(self, Survey { ..old self, carried: @carried })
-  claim @carried == (old @carried).map(kept => kept.corrected(given))
+  claim @carried.map(kept => kept.spot()) == (old @carried).map(kept => kept.spot())
+  claim every one in given {
+    if any kept in old @carried { kept.spot() == one.spot() } {
+      any now in @carried {
+        now.spot() == one.spot()
+          and now.level >= one.level
+          and any top in given { top.spot() == now.spot() and top.level == now.level }
+      }
+    }
+  }
+
+  claim every kept in old @carried {
+    @carried.has(kept) or any one in given { one.spot() == kept.spot() }
+  }
 
   @carried = @carried.map(kept => kept.corrected(given))
 }
@@ -420,6 +441,10 @@ pub fn Survey.origin_of(self, cell: Cell) -> Origin {
 
 // Records that one of last quarter's readings has its passage at this spot.
 pub fn Survey.tie(edit self, origin: Origin, spot: Spot) { @copies[origin] = spot }
+
+pub spec fn Survey.differs_only_in_ties(self, other: Survey) -> Bool {
+  identical(self, Survey { ..other, copies: @copies })
+}
 
 pub fn Survey.spot_of(self, origin: Origin) -> Spot? { @copies.get(origin) }
 
@@ -550,6 +575,7 @@ pub fn Survey.take_in_probe(edit self, wanted: Probe, last: Survey) -> Int {
     and identical(@carried, old @carried)
     and identical(@rechecks, old @rechecks)
     and identical(@copies, old @copies)
+  claim @has_probe(result) and not (old self).has_probe(result)
 
   var name = wanted.name, number = 1
   while @probe_named(name) is not none {
