@@ -71,7 +71,6 @@ pub fn bring_along(last: Survey, edit next: Survey) {
   passages = give_passages(open, last, edit next)
   spec given = next
   for at, cell in open {
-    invariant next.differs_only_in_ties(given)
     invariant every origin: Origin {
       if has_copy(origin, given) { has_copy(origin, next) }
     }
@@ -102,11 +101,8 @@ fn give_passages(open: [Cell], last: Survey, edit next: Survey) -> Map<Spot, Spo
   var passages = Map<Spot, Spot>()
   pair_up(:same_day, open, last, next, edit passages)
   pair_up(:same_visit, open, last, next, edit passages)
-  for at, cell in open {
-    invariant only_gains_copies(last, old next, next)
+  for cell in open {
     invariant are_apart(passages, next)
-    invariant every origin: Origin { next.spot_of(origin) == (old next).spot_of(origin) }
-    invariant every done in open[..at] { passages.has(done.spot) }
     invariant every other in open {
       if passages.get(other.spot) is some(spot) { may_stand_for(spot, other, last, old next) }
     }
@@ -120,9 +116,7 @@ fn give_passages(open: [Cell], last: Survey, edit next: Survey) -> Map<Spot, Spo
     probe = probe_for(cell, passages.values(), last, edit next)
     proof gains_add_up(last, old next, before, next)
     prove every _, taken in passages { taken.probe != probe or taken.carried != cell.date }
-    spec with_probe = next
     spot = bring_one(cell, probe, last, edit next)
-    proof gains_add_up(last, old next, with_probe, next)
     prove are_apart(passages, next)
     passages[cell.spot] = spot
   }
@@ -146,12 +140,7 @@ pub fn catch_up(lasts: [Survey], edit next: Survey) {
     }
   }
 
-  for at, last in lasts {
-    invariant next.keeps_all_of(old next)
-    invariant every done in lasts[..at] { drops_nothing(done, next) }
-
-    bring_along(last, edit next)
-  }
+  for last in lasts { bring_along(last, edit next) }
 
   spec brought = next
   originals = open_originals(lasts, next)

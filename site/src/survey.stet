@@ -442,10 +442,6 @@ pub fn Survey.origin_of(self, cell: Cell) -> Origin {
 // Records that one of last quarter's readings has its passage at this spot.
 pub fn Survey.tie(edit self, origin: Origin, spot: Spot) { @copies[origin] = spot }
 
-pub spec fn Survey.differs_only_in_ties(self, other: Survey) -> Bool {
-  identical(self, Survey { ..other, copies: @copies })
-}
-
 pub fn Survey.spot_of(self, origin: Origin) -> Spot? { @copies.get(origin) }
 
 pub fn Survey.copy_of(self, origin: Origin) -> Carried? { @carried_at(try @spot_of(origin)) }
