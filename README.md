@@ -144,7 +144,7 @@ It's also proved that no change gives two probes one name or two visits one date
 
 ## The code
 
-It's all in site/src. The rules have no vars or views: start with survey.stet, and then read citations.stet, sentences.stet, marking.stet, manuscript.stet and report.stet. revision.stet carries marks across an edit, and keeping.stet says what it has to keep. provenance.stet marks what's pasted. rechecks.stet has a reading's rechecks as they're entered, and carrying.stet brings open readings into the next quarter. labels.stet chooses a chart's numbers. desk.stet and attention.stet hold the state, and app.stet leads to the views.
+It's all in site/src. The rules have no vars or views: start with survey.stet, and then read citations.stet, sentences.stet, marking.stet, manuscript.stet and report.stet. revision.stet carries marks across an edit, and keeping.stet says what it has to keep. provenance.stet marks what's pasted. rechecks.stet has a reading's rechecks as they're entered, and carrying.stet brings open readings into the next quarter. pairing.stet finds the passage that a reading already has there, and catching_up.stet keeps its number up to date. stops.stet says where a sentence ends, and packing.stet how sentences are saved. labels.stet chooses a chart's numbers. desk.stet and attention.stet hold the state, and app.stet leads to the views.
 
 The page uses Stet's look, data_table, panes, undo, uploads, icons, combobox, dialog, menus, shortcuts, tabs, toasts and tooltips. These parts were left:
 

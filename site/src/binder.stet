@@ -2,6 +2,8 @@
 import json { Json }
 import time { Date }
 import ./carrying
+import ./catching_up
+import ./pairing
 import ./report { Report }
 import ./survey { Carried, Cell, Refusal, Spot, Survey }
 
@@ -99,7 +101,7 @@ pub fn Binder.catch_up(edit self) {
 
   // The harm to rule out is a report that lacks one of last quarter's open readings, or has it low.
   claim every last in @reports {
-    if last.precedes(@open()) { carrying.is_caught_up(last.survey, @open().survey) }
+    if last.precedes(@open()) { catching_up.is_caught_up(last.survey, @open().survey) }
   }
 
   var earlier = List<Size>()
@@ -114,7 +116,7 @@ pub fn Binder.catch_up(edit self) {
 
 fn Binder.catch_up_one(edit self, index: Size) {
   lasts = @reports.filter(it => it.precedes(@reports[index])).map(it => it.survey)
-  carrying.catch_up(lasts, edit @reports[index].survey)
+  catching_up.catch_up(lasts, edit @reports[index].survey)
 }
 
 // Each report has its words, its answers, its readings and its rechecks, and has lost nothing.
@@ -138,7 +140,7 @@ spec fn Binder.needs(self, kept: Carried) -> Bool {
   next = @open().survey
   cell = next.cell_at(kept.spot()) else return false
   (any last in @reports {
-    last.precedes(@open()) and carrying.has_open_original(kept, last.survey, next)
+    last.precedes(@open()) and pairing.has_open_original(kept, last.survey, next)
   })
     or not (next.is_last_rechecked(cell, is_over: false)
       or any last in @reports { last.precedes(@open()) })
@@ -148,7 +150,7 @@ spec fn Binder.needs(self, kept: Carried) -> Bool {
 // The same, except that a reading which is merely like its own counts too.
 spec fn Binder.may_need(self, kept: Carried) -> Bool {
   @needs(kept) or any last in @reports {
-    last.precedes(@open()) and carrying.is_still_open(kept, last.survey, @open().survey)
+    last.precedes(@open()) and pairing.is_still_open(kept, last.survey, @open().survey)
   }
 }
 
@@ -172,7 +174,7 @@ pub fn Binder.check_removable(self, spot: Spot) {
   next = @open().survey
   (some(kept), some(cell)) = (next.carried_at(spot), next.cell_at(spot)) else return
   earlier = @reports.filter(report => report.precedes(@open()))
-  if earlier.first_where(it => carrying.is_still_open(kept, it.survey, next)) is some(last) {
+  if earlier.first_where(it => pairing.is_still_open(kept, it.survey, next)) is some(last) {
     fail Refusal.open_in(last.title())
   }
 

@@ -1,7 +1,7 @@
 // Bringing the high readings that aren't closed into the next quarter, whose report may have been
 // started and changed already.
 import ./landfill { Probe, name_key }
-import ./methane { Percent }
+import ./pairing { are_apart, each_has_its_own, has_copy, has_passage, is_open, may_stand_for, open_cells, pair_up }
 import ./survey { Carried, Cell, Origin, Spot, Survey }
 
 // The same probes and limits, with a passage for each reading that isn't closed.
@@ -124,183 +124,6 @@ fn give_passages(open: [Cell], last: Survey, edit next: Survey) -> Map<Spot, Spo
   passages
 }
 
-// Brings along what's open in each of last quarter's surveys, and corrects the passages' numbers.
-pub fn catch_up(lasts: [Survey], edit next: Survey) {
-  require every last in lasts { last.quarter.next() == next.quarter }
-  claim next.keeps_entries_of(old next)
-  claim every last in lasts { is_caught_up(last, next) }
-
-  // A number that's merely high enough would satisfy that.
-  claim every last in lasts {
-    every cell in open_cells(last) {
-      any kept in next.carried {
-        next.spot_of(last.origin_of(cell)) == kept.spot()
-          and any source in lasts { gives_number(source, kept.spot(), kept.level, next) }
-      }
-    }
-  }
-
-  for last in lasts { bring_along(last, edit next) }
-
-  spec brought = next
-  originals = open_originals(lasts, next)
-  next.correct_carried(originals)
-  prove every last in lasts {
-    every cell in open_cells(last) {
-      any one in originals {
-        next.spot_of(last.origin_of(cell)) == one.spot()
-          and cell.reading == :measured(one.level)
-          and has_passage(one.spot(), brought)
-      }
-    }
-  }
-
-  prove every one in originals {
-    any source in lasts { gives_number(source, one.spot(), one.level, next) }
-  }
-}
-
-// Each open reading as it is now, at the spot of its passage.
-fn open_originals(lasts: [Survey], next: Survey) -> List<Carried> {
-  proved require every last in lasts { drops_nothing(last, next) }
-  claim every one in result {
-    has_passage(one.spot(), next)
-      and any last in lasts { gives_number(last, one.spot(), one.level, next) }
-  }
-
-  claim every last in lasts {
-    every cell in open_cells(last) {
-      any one in result {
-        next.spot_of(last.origin_of(cell)) == one.spot() and cell.reading == :measured(one.level)
-      }
-    }
-  }
-
-  lasts.flat_map(last => open_cells(last).map(cell => original(cell, last, next)))
-}
-
-fn original(cell: Cell, last: Survey, next: Survey) -> Carried {
-  claim next.spot_of(last.origin_of(cell)) == result.spot() and has_passage(result.spot(), next)
-  claim if last.agrees_with(cell) { cell.reading == :measured(result.level) }
-
-  kept = next.copy_of(last.origin_of(cell)) else panic("it has been brought along")
-  now = as_carried(cell, last)
-  Carried { ..kept, level: now.level, limit: now.limit }
-}
-
-// Each reading that isn't closed has a passage, whose number is no lower.
-pub spec fn is_caught_up(last: Survey, next: Survey) -> Bool {
-  every cell in last.high_cells() {
-    last.is_last_rechecked(cell, is_over: false) or any kept in next.carried {
-      next.spot_of(last.origin_of(cell)) == kept.spot()
-        and cell.reading is :measured(level)
-        and kept.level >= level
-    }
-  }
-}
-
-spec fn gives_number(last: Survey, spot: Spot, level: Percent, next: Survey) -> Bool {
-  any cell in open_cells(last) {
-    next.spot_of(last.origin_of(cell)) == spot and cell.reading == :measured(level)
-  }
-}
-
-fn open_cells(last: Survey) -> List<Cell> {
-  claim every cell: Cell { result.has(cell) == is_open(cell, last) }
-  claim every cell in result { last.cell_at(cell.spot) == cell and last.agrees_with(cell) }
-
-  last.high_cells().filter(cell => last.standing(cell) != :closed)
-}
-
-// The ways in which a passage can be a reading's own, in the order that they're tried. Names can be
-// passed from probe to probe, so neither goes by those. A passage keeps its date when its visit is
-// redated, so it's given up if the probe has a new reading for that date.
-type Likeness = same_day | same_visit
-
-// Gives each reading that lacks one a passage that's like it. One can't stand for two readings, or
-// one of them would be dropped.
-fn pair_up(
-  likeness: Likeness,
-  open: [Cell],
-  last: Survey,
-  next: Survey,
-  edit passages: Map<Spot, Spot>,
-) {
-  proved require every cell in open { last.cell_at(cell.spot) == cell }
-  proved require are_paired(passages, open, last, next)
-  claim are_paired(passages, open, last, next)
-  claim if likeness == :same_visit and each_has_its_own(open, last, next) {
-    every cell in open { passages.has(cell.spot) }
-  }
-
-  for at, cell in open {
-    invariant are_paired(passages, open, last, next)
-    invariant if likeness == :same_visit and each_has_its_own(open, last, next) {
-      every done in open[..at] { passages.has(done.spot) }
-    }
-
-    if passages.has(cell.spot) { continue }
-    prove if each_has_its_own(open, last, next) {
-      every _, taken in passages { next.spot_of(last.origin_of(cell)) != taken }
-    }
-
-    prove if likeness == :same_visit and each_has_its_own(open, last, next) {
-      any kept in next.carried {
-        likeness.holds(kept, cell, last, next) and not passages.values().has(kept.spot())
-      }
-    }
-
-    own = next.carried.first_where(
-      kept => likeness.holds(kept, cell, last, next) and not passages.values().has(kept.spot())
-    ) else continue
-    passages[cell.spot] = own.spot()
-  }
-}
-
-spec fn are_paired(passages: Map<Spot, Spot>, open: [Cell], last: Survey, next: Survey) -> Bool {
-  are_apart(passages, next)
-    and (every reading, _ in passages {
-      any cell in open { cell.spot == reading }
-    })
-    and every cell in open {
-      if passages.get(cell.spot) is some(spot) {
-        may_stand_for(spot, cell, last, next)
-          and (if next.spot_of(last.origin_of(cell)) is some(own) { own == spot })
-      }
-    }
-}
-
-spec fn are_apart(passages: Map<Spot, Spot>, next: Survey) -> Bool {
-  every one, spot in passages {
-    has_passage(spot, next)
-      and every other, its_spot in passages { one == other or spot != its_spot }
-  }
-}
-
-fn Likeness.holds(self, kept: Carried, cell: Cell, last: Survey, next: Survey) -> Bool {
-  claim if next.spot_of(last.origin_of(cell)) is some(own) {
-    result == (self == :same_visit and own == kept.spot())
-  } else {
-    not result
-      or ((kept.date == cell.date or cell.spot.is_at_visit(kept.visit))
-        and may_share_probe(kept, cell, last, next))
-  }
-
-  if self == :same_day and kept.date != cell.date { return false }
-  origin = last.origin_of(cell)
-  if next.spot_of(origin) is some(own) { return self == :same_visit and own == kept.spot() }
-  origins = next.origins_of(kept.spot())
-  if not origins.is_empty() {
-    return self == :same_day and origins.any(it => it.has_probe_of(origin))
-  }
-
-  // An older save has no origins, and so only ids to go by.
-  is_same_visit = last.quarter.has(kept.date)
-    and cell.spot.is_at_visit(kept.visit)
-    and last.times_reused(kept.visit) == kept.times_reused
-  next.older_heir_of(cell.spot.probe)?.id == kept.probe and (self == :same_day or is_same_visit)
-}
-
 // The probe for a reading that has no passage yet. One is added if there's no heir, or if the
 // heir's passage for that date is `taken` by another reading.
 fn probe_for(cell: Cell, taken: [Spot], last: Survey, edit next: Survey) -> Int {
@@ -339,39 +162,6 @@ fn has_same_ids(last: Survey, next: Survey) -> Bool {
     >= last.probes.size
 }
 
-// Whether one of the next quarter's carried readings stands for one that's high and isn't closed in
-// the last. Its probe may have been renamed in either, or removed from the last and added again.
-pub fn is_still_open(kept: Carried, last: Survey, next: Survey) -> Bool {
-  claim if has_open_original(kept, last, next) { result }
-  claim if result {
-    any cell in last.high_cells() {
-      not last.is_last_rechecked(cell, is_over: false)
-        and (next.spot_of(last.origin_of(cell)) == kept.spot()
-          or ((cell.date == kept.date or cell.spot.is_at_visit(kept.visit))
-            and may_share_probe(kept, cell, last, next)))
-    }
-  }
-
-  probe = next.probe(kept.probe) else panic("a carried reading's probe is in the survey")
-  open_cells(last).any(
-    cell => Likeness.all.any(likeness => likeness.holds(kept, cell, last, next))
-      or (cell.date == kept.date and name_key(cell.probe) == name_key(probe.name))
-  )
-}
-
-spec fn may_share_probe(kept: Carried, cell: Cell, last: Survey, next: Survey) -> Bool {
-  next.origins_of(kept.spot()).any(it => it.has_probe_of(last.origin_of(cell)))
-    or next.older_heir_of(cell.spot.probe)?.id == kept.probe
-    or (next.probe(kept.probe) is some(heir) and name_key(heir.name) == name_key(cell.probe))
-}
-
-// It stands for a high reading that the last quarter hasn't closed.
-pub spec fn has_open_original(kept: Carried, last: Survey, next: Survey) -> Bool {
-  any cell in last.high_cells() {
-    next.copy_of(last.origin_of(cell)) == kept and not last.is_last_rechecked(cell, is_over: false)
-  }
-}
-
 // The probe's passage for the reading's date, which is made if there's none.
 fn bring_one(cell: Cell, probe: Int, last: Survey, edit next: Survey) -> Spot {
   proved require last.quarter.next() == next.quarter and next.has_probe(probe)
@@ -391,38 +181,10 @@ fn bring_one(cell: Cell, probe: Int, last: Survey, edit next: Survey) -> Spot {
   carried.spot()
 }
 
-spec fn is_open(cell: Cell, last: Survey) -> Bool {
-  last.high_cells().has(cell) and not last.is_last_rechecked(cell, is_over: false)
-}
-
-spec fn has_passage(spot: Spot, next: Survey) -> Bool {
-  any kept in next.carried { kept.spot() == spot }
-}
-
-spec fn has_copy(origin: Origin, next: Survey) -> Bool {
-  next.spot_of(origin) is some(spot) and has_passage(spot, next)
-}
-
 pub spec fn drops_nothing(last: Survey, next: Survey) -> Bool {
   every cell in last.high_cells() {
     last.is_last_rechecked(cell, is_over: false) or has_copy(last.origin_of(cell), next)
   }
-}
-
-spec fn each_has_its_own(open: [Cell], last: Survey, next: Survey) -> Bool {
-  every cell in open {
-    has_copy(last.origin_of(cell), next) and every other in open {
-      other.spot == cell.spot
-        or next.spot_of(last.origin_of(other)) != next.spot_of(last.origin_of(cell))
-    }
-  }
-}
-
-// The passage was the reading's already, or has its date or its visit.
-spec fn may_stand_for(spot: Spot, cell: Cell, last: Survey, before: Survey) -> Bool {
-  before.spot_of(last.origin_of(cell)) == spot
-    or spot.carried == cell.date
-    or cell.spot.is_at_visit(spot.visit)
 }
 
 // It gains nothing but copies of open readings, with their rechecks, and the probes that they need.
@@ -453,7 +215,7 @@ proof fn gains_add_up(last: Survey, first: Survey, middle: Survey, next: Survey)
 spec fn keeps_spent_ids(before: Survey, next: Survey) -> Bool {
   every spot: Spot {
     next.rechecks_of(spot) == before.rechecks_of(spot)
-      or any kept in next.carried { kept.spot() == spot }
+      or has_passage(spot, next)
   }
 }
 
@@ -464,7 +226,7 @@ spec fn is_new_copy(kept: Carried, cell: Cell, last: Survey, before: Survey, nex
       == last.rechecks_of(cell.spot).numbered_after(before.rechecks_of(kept.spot()))
 }
 
-fn as_carried(cell: Cell, last: Survey) -> Carried {
+pub fn as_carried(cell: Cell, last: Survey) -> Carried {
   claim if last.agrees_with(cell) {
     result.date == cell.date and cell.reading == :measured(result.level)
   }
