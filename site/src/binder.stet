@@ -180,10 +180,15 @@ pub fn Binder.check_removable(self, spot: Spot) {
 
   if earlier.is_empty() and next.standing(cell) != :closed { fail Refusal.no_earlier_report }
 
-  high = next.recheck_cells(cell).filter(recheck => recheck.is_high())
-  if high.first_where(recheck => not next.quarter.starts_after(recheck.date)) is some(recheck) {
-    fail Refusal.high_recheck(recheck)
-  }
+  if new_high_recheck(cell, next) is some(recheck) { fail Refusal.high_recheck(recheck) }
+}
+
+fn new_high_recheck(cell: Cell, next: Survey) -> Cell? {
+  proved require cell.spot.carried is not none and next.quarter.starts_after(cell.date)
+  claim (result is not none) == has_new_high_recheck(cell, next)
+
+  next.recheck_cells(cell)
+    .first_where(it => it.is_high() and not next.quarter.starts_after(it.date))
 }
 
 pub fn Binder.remove_carried(edit self, spot: Spot) {

@@ -1,7 +1,9 @@
 // Bringing the high readings that aren't closed into the next quarter, whose report may have been
 // started and changed already.
 import ./landfill { Probe, name_key }
-import ./pairing { are_apart, each_has_its_own, has_copy, has_passage, is_open, may_stand_for, open_cells, pair_up }
+import ./pairing {
+  are_apart, each_has_its_own, has_copy, has_passage, is_open, may_stand_for, open_cells, pair_up,
+}
 import ./survey { Carried, Cell, Origin, Spot, Survey }
 
 // The same probes and limits, with a passage for each reading that isn't closed.
@@ -101,6 +103,7 @@ fn give_passages(open: [Cell], last: Survey, edit next: Survey) -> Map<Spot, Spo
   var passages = Map<Spot, Spot>()
   pair_up(:same_day, open, last, next, edit passages)
   pair_up(:same_visit, open, last, next, edit passages)
+  pair_up(:same_first_name, open, last, next, edit passages)
   for cell in open {
     invariant are_apart(passages, next)
     invariant every other in open {
@@ -214,8 +217,7 @@ proof fn gains_add_up(last: Survey, first: Survey, middle: Survey, next: Survey)
 // What a removed passage left behind is untouched until its reading is carried in again.
 spec fn keeps_spent_ids(before: Survey, next: Survey) -> Bool {
   every spot: Spot {
-    next.rechecks_of(spot) == before.rechecks_of(spot)
-      or has_passage(spot, next)
+    next.rechecks_of(spot) == before.rechecks_of(spot) or has_passage(spot, next)
   }
 }
 

@@ -100,6 +100,15 @@ test "another report's reading isn't mistaken for one that has its ids" {
   expect passages(next) == both + ["{name}, Nov {date}, 2026: unchecked"]
 }
 
+test "nor does its copy of a reading get a second passage, whichever probe now has the name" {
+  var next = started_from(last_quarter()), other = Survey(last_quarter().quarter)
+  next.update_probe(Probe { id: 2, name: "Old" })
+  _ = next.add_probe("GP-2")
+  other.record(spot(other.add_probe("gp2"), other.add_visit(day(11, 9))), :measured(7))
+  bring_along(other, edit next)
+  expect passages(next) == ["Old, Nov 9, 2026: unchecked", both[1]]
+}
+
 // The page wrote this before passages had origins. It was started from `last_quarter`, and then
 // GP-2 was renamed "Old", and a new GP-2 was added.
 const older_survey: Str = embed "older_survey.json"

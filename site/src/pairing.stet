@@ -9,10 +9,10 @@ pub fn open_cells(last: Survey) -> List<Cell> {
   last.high_cells().filter(cell => last.standing(cell) != :closed)
 }
 
-// The ways in which a passage can be a reading's own, in the order that they're tried. Names can be
-// passed from probe to probe, so neither goes by those. A passage keeps its date when its visit is
-// redated, so it's given up if the probe has a new reading for that date.
-pub type Likeness = same_day | same_visit
+// The ways in which a passage can be a reading's own, in the order that they're tried. None goes by
+// its probe's present name, which may have been passed on. A passage keeps its date when its visit
+// is redated, so it's given up if the probe has a new reading for that date.
+pub type Likeness = same_day | same_visit | same_first_name
 
 // Gives each reading that lacks one a passage that's like it. One can't stand for two readings, or
 // one of them would be dropped.
@@ -26,6 +26,7 @@ pub fn pair_up(
   proved require every cell in open { last.cell_at(cell.spot) == cell }
   proved require are_paired(passages, open, last, next)
   claim are_paired(passages, open, last, next)
+  claim every reading, _ in old passages { passages.has(reading) }
   claim if likeness == :same_visit and each_has_its_own(open, last, next) {
     every cell in open { passages.has(cell.spot) }
   }
@@ -78,17 +79,19 @@ fn Likeness.holds(self, kept: Carried, cell: Cell, last: Survey, next: Survey) -
   claim if next.spot_of(last.origin_of(cell)) is some(own) {
     result == (self == :same_visit and own == kept.spot())
   } else {
-    not result
-      or ((kept.date == cell.date or cell.spot.is_at_visit(kept.visit))
-        and may_share_probe(kept, cell, last, next))
+    not result or resembles(kept, cell, last, next)
   }
 
-  if self == :same_day and kept.date != cell.date { return false }
+  if self != :same_visit and kept.date != cell.date { return false }
   origin = last.origin_of(cell)
   if next.spot_of(origin) is some(own) { return self == :same_visit and own == kept.spot() }
   origins = next.origins_of(kept.spot())
   if not origins.is_empty() {
-    return self == :same_day and origins.any(it => it.has_probe_of(origin))
+    return match self {
+      :same_day => origins.any(it => it.has_probe_of(origin))
+      :same_visit => false
+      :same_first_name => origins.any(it => it.has_name_of(origin))
+    }
   }
 
   // An older save has no origins, and so only ids to go by.
@@ -103,23 +106,29 @@ fn Likeness.holds(self, kept: Carried, cell: Cell, last: Survey, next: Survey) -
 pub fn is_still_open(kept: Carried, last: Survey, next: Survey) -> Bool {
   claim if has_open_original(kept, last, next) { result }
   claim if result {
-    any cell in last.high_cells() {
-      not last.is_last_rechecked(cell, is_over: false)
-        and (next.spot_of(last.origin_of(cell)) == kept.spot()
-          or ((cell.date == kept.date or cell.spot.is_at_visit(kept.visit))
-            and may_share_probe(kept, cell, last, next)))
-    }
+    any cell in open_cells(last) { resembles(kept, cell, last, next) }
   }
 
+  open_cells(last).any(cell => could_be(kept, cell, last, next))
+}
+
+fn could_be(kept: Carried, cell: Cell, last: Survey, next: Survey) -> Bool {
+  claim if next.spot_of(last.origin_of(cell)) == kept.spot() { result }
+  claim if result { resembles(kept, cell, last, next) }
+
   probe = next.probe(kept.probe) else panic("a carried reading's probe is in the survey")
-  open_cells(last).any(
-    cell => Likeness.all.any(likeness => likeness.holds(kept, cell, last, next))
-      or (cell.date == kept.date and name_key(cell.probe) == name_key(probe.name))
-  )
+  Likeness.all.any(likeness => likeness.holds(kept, cell, last, next))
+    or (cell.date == kept.date and name_key(cell.probe) == name_key(probe.name))
+}
+
+spec fn resembles(kept: Carried, cell: Cell, last: Survey, next: Survey) -> Bool {
+  next.spot_of(last.origin_of(cell)) == kept.spot()
+    or ((cell.date == kept.date or cell.spot.is_at_visit(kept.visit))
+      and may_share_probe(kept, cell, last, next))
 }
 
 spec fn may_share_probe(kept: Carried, cell: Cell, last: Survey, next: Survey) -> Bool {
-  next.origins_of(kept.spot()).any(it => it.has_probe_of(last.origin_of(cell)))
+  next.origins_of(kept.spot()).any(it => it.has_name_of(last.origin_of(cell)))
     or next.older_heir_of(cell.spot.probe)?.id == kept.probe
     or (next.probe(kept.probe) is some(heir) and name_key(heir.name) == name_key(cell.probe))
 }

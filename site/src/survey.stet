@@ -79,7 +79,11 @@ pub spec fn Carried.is_corrected(self, was: Carried, given: [Carried]) -> Bool {
 pub data Origin { spot: Spot, first_name: Text, first_date: Date }
 
 pub fn Origin.has_probe_of(self, other: Origin) -> Bool {
-  @spot.probe == other.spot.probe and @first_name == other.first_name
+  @spot.probe == other.spot.probe and @has_name_of(other)
+}
+
+pub fn Origin.has_name_of(self, other: Origin) -> Bool {
+  name_key(@first_name) == name_key(other.first_name)
 }
 
 // What a high reading's latest recheck with a number says of it.
