@@ -48,7 +48,7 @@ It opens on an invented site, with one sentence to reread and one high reading t
 - **Cite** by typing `[` in any passage, and picking a reading or a figure such as `[highest at GP-3]` or `[GP-3, Nov 12, recheck on Nov 19]`. Point at a figure in the report to see its readings, or click a sentence to edit it.
 - **Reread** each highlighted sentence. Its card says what changed, and **Still true** clears it.
 - **Answer** each high reading under Follow-up, with the action taken and its rechecks. Add rechecks until one is within the limit, or turn on **Carry forward**.
-- **Remove** a passage that was carried in by mistake, once its reading is corrected or closed in last quarter's report.
+- **Remove** a passage that was carried in by mistake, once its reading is corrected or closed in last quarter's report, and it has no high recheck since.
 - **Start next quarter** from the menu at the top. The site, the prose and each high reading that isn't closed carry over, and every sentence is marked until it's reread or reworded. Citations find the new visits in the order in which those are added. If you find a high reading in the old report afterward, it comes along when you turn to the new one. The same menu starts a blank report, and downloads or opens a copy.
 
 Reports are saved in this browser only, and every tab shows the same one. A field is saved at every key, except a visit's date, which is saved when you leave it. Print gives just the report.
@@ -74,8 +74,8 @@ The proofs are about the values that the page draws from. None covers what's dra
 Rereading is proved to touch one sentence, and to clear it unless it cites something that's gone. The compiler checks that only **Still true** rereads, and that only **It still applies** confirms an answer again.
 
 **Editing doesn't clear a mark.**
-- Proved, of any one edit to a passage: a sentence that's kept, reworded, split or joined stays marked as long as it cites the figure that changed. If the edit takes that citation out or breaks it, putting it back brings the mark back. A carried sentence stays marked while it has its old text. A reworded sentence is also marked if a number changes from what it was at the rewording.
-- Only tested: finding the sentences and citations in the text, whole runs of keys (against a model), a mark's going along with what's cut or copied, a carried sentence that's respaced, split, or changed and typed back, brackets that later come to name something, and that an edit adds no needless mark.
+- Proved, of any one edit to a passage: a sentence that's kept, reworded, split or joined stays marked as long as it cites the figure that changed. If the edit takes that citation out or breaks it, putting it back brings the mark back. A carried sentence stays marked while it has its old text, or all of one side of a doubtful stop. A reworded sentence is also marked if a number changes from what it was at the rewording.
+- Only tested: finding the sentences, their sides and the citations in the text, whole runs of keys (against a model), a mark's going along with what's cut or copied, a carried sentence that's respaced, split, joined, or changed and typed back, brackets that later come to name something, and that an edit adds no needless mark.
 
 **Prose that's pasted from elsewhere is marked.**
 - Proved: given what a paste brought to a sentence, it's marked if that has a citation and words and isn't found in the report, and gets no such mark if it lacks either. An edit to the sentence keeps the mark as long as it makes the citation, whatever the numbers become.
@@ -105,26 +105,34 @@ Rereading is proved to touch one sentence, and to clear it unless it cites somet
 
 **Next quarter starts with every sentence marked.** That's proved of a new report, as is that the probes, the limits and every sentence except the actions carry over, and that the table of readings starts empty.
 
-**Start next quarter drops no high reading.** This covers just the moment when it's chosen. A reading that's found later isn't brought along until it's chosen again, and both reports can be Final meanwhile.
-- Proved: the next report has a passage for each reading that isn't closed. Each passage that it gains has that reading's number, date and rechecks. One that it already had keeps its old number. In a new report no passage has an action or Carry forward. A report that was already started keeps its prose, limits, probes, visits, readings and rechecks, and no other report changes.
-- Only tested: the old limit that a passage gives, finding a report that has already been started, finding the probe there, and telling a redated reading from a new one.
+**Start next quarter drops no high reading, and copies none twice.**
+- Proved: the next report has a passage for each reading that isn't closed. Each passage that it gains has such a reading's number, date and rechecks. In a new report each is on its reading's own probe, and none has an action or Carry forward. A report that was already started keeps its prose, limits, probes, visits, readings and rechecks.
+- Proved, of bringing one report's readings into one that was already started: no two of them share a passage, and if each already has its own, none is added, whatever the new report's probes are called.
+- Only tested: that a reading is still known after the old report renames its probe or redates its visit, or when it's in two reports or an older save. Also the old limit that a passage gives, finding a report that has already been started, and finding the probe there.
+
+**A report catches up with last quarter's.**
+- Proved: afterward the open report has a passage for each reading that's open in any of last quarter's, with the highest of the numbers that are open for that passage. Every report keeps its words, answers, limits, probes, visits, readings and rechecks, and each passage with its date.
+- Only tested: that the page catches up however a report comes to be open, that earlier quarters go first, that doing it again changes nothing, and the limit that comes with a new number.
+
+**A save stays small, and an older one loses no mark.** That's only tested, as is the advice when a save fails.
 
 It's also proved that no change gives two probes one name or two visits one date, or puts the visits out of order. A saved report or a copy is checked as it's opened for repeated ids and for dates outside its quarter. A copy is checked for those three too.
 
-**A removal takes only what was asked about.** A probe or a visit takes its own follow-up passages with it, though the question doesn't say so.
-- Proved: Remove and Delete act only after a yes. They take no words from any other passage, and no other report. Removing a probe takes no carried reading that's still open in this report.
+**A removal takes only what was asked about.** A probe or a visit takes this quarter's own follow-up passages with it, though the question names only carried ones.
+- Proved: Remove and Delete act only after a yes. They take no words from any other passage, and no other report.
 - Only tested: that a yes is void if another tab has changed the report, and also saving and Undo. No proof covers what the question says.
 
 **Removing a carried passage changes nothing else.**
 - Proved: it takes that reading, its action, its rechecks and its Carry forward. Every other passage keeps its own, and the probes, visits, readings, limits and other reports are as they were. A citation of the reading or of one of its rechecks has nothing to print. A refused removal changes nothing.
-- Proved: the passage's Remove button refuses while last quarter's report has that reading high and not closed, and doesn't refuse for any other reading there. Without that report, it removes only a closed passage. Removing the probe isn't held to this check (bug 1 in REVIEWS.md).
-- Only tested: finding last quarter's report, which is any with that site name and quarter, finding the probe in it, following a reading whose visit was redated, and which passages have the button.
+- Proved: neither Remove nor any other edit, such as removing a probe, takes a passage whose reading is high and not closed in last quarter's report, or that has an over-limit recheck in this quarter or later. Without that report, they take only a closed passage. They refuse for nothing else, except an open reading there that looks like the passage's own by its probe and its day or visit.
+- Only tested: finding last quarter's report, which is any with that site name and quarter, telling which reading there is the passage's, what a refusal says, and which passages have the button.
 
 ## Where the brief was silent
 
 - A recheck's date can't be earlier than its reading's. One that doesn't count is pointed out in the editor, and doesn't make a draft by itself. A citation of it, or of a hidden passage's recheck, has nothing to print.
 - Carry forward is only offered once a recheck has a number. It stays on if a later recheck closes the reading and is then removed.
 - A carried reading keeps its passage even if the new limit is above it. The passage gives the limit that it was over, and adds "The limit is now…" if that has changed.
+- A probe can be removed with a carried passage that isn't closed, if Remove would take that passage.
 - A passage that's closed in this report still can't be removed while it's open in last quarter's, since the recheck that closed it would go too. A mistake that was carried twice is removed from the earlier report first.
 - Last quarter's report is any with the same site name and that quarter. So a report also catches up when it's started blank, opened from a copy, or given that site's name. What a name brings goes again if more of the name is typed before the field is left.
 - A passage that takes a new number also takes the limit that this is over. If two reports have a reading that has no passage yet, its rechecks come from the one that it's started from, or else the first in the menu.

@@ -1,5 +1,7 @@
 # Reviews
 
+Bugs 3 and 7 are still open, and the others have been fixed. The owner has since decided gaps 1, 2 and 4, in README.md's rules 12 and 14.
+
 ## January 8, 2027, at 233fea1
 
 I tried the page in page tests, and the built site in Chromium with real keys and the clipboard: removing passages and probes, Undo and Redo, starting a quarter twice, correcting the old report afterward, typing recheck dates, cutting, pasting and dropping prose, downloading and opening a copy, a full store, a save that was cut short, crowded charts, and printing. No marked sentence lost its mark. A paste of 200 probes at 13 visits took about 5 s, and a key in a cell took 0.3 s at 30 probes and 92 visits.
