@@ -137,6 +137,9 @@ fn probe_for(cell: Cell, taken: [Spot], last: Survey, edit next: Survey) -> Int 
     if has_passage(spot, next) { spot.probe != result or spot.carried != cell.date }
   }
 
+  claim last.probe(cell.spot.probe) is some(was)
+    and any probe in next.probes { probe.id == result and is_heir(probe, was, last, next) }
+
   wanted = last.probe(cell.spot.probe) else panic("a reading's probe is in its survey")
   if heir_of(wanted, last, next) is some(heir)
       and not taken.any(spot => spot.probe == heir.id and spot.carried == cell.date) {
@@ -148,7 +151,7 @@ fn probe_for(cell: Cell, taken: [Spot], last: Survey, edit next: Survey) -> Int 
 
 // The probe of that name, or else the same one, which either report may have renamed.
 fn heir_of(wanted: Probe, last: Survey, next: Survey) -> Probe? {
-  claim if result is some(heir) { next.probes.has(heir) }
+  claim if result is some(heir) { next.probes.has(heir) and is_heir(heir, wanted, last, next) }
 
   if next.probe_named(wanted.name) is some(named) { return named }
   names = [name_key(wanted.name), name_key(last.first_name(wanted))]
@@ -157,6 +160,13 @@ fn heir_of(wanted: Probe, last: Survey, next: Survey) -> Probe? {
     else renamed.first_where(
       probe => next.older_heir_of(wanted.id) == probe and has_same_ids(last, next)
     )
+}
+
+spec fn is_heir(probe: Probe, was: Probe, last: Survey, next: Survey) -> Bool {
+  name_key(probe.name) == name_key(was.name)
+    or name_key(next.first_name(probe)) == name_key(was.name)
+    or name_key(next.first_name(probe)) == name_key(last.first_name(was))
+    or next.older_heir_of(was.id) == probe
 }
 
 // An older save doesn't say which report it took its probes from, and another may have other ids.

@@ -575,7 +575,9 @@ pub fn Survey.take_in_probe(edit self, wanted: Probe, last: Survey) -> Int {
     and identical(@carried, old @carried)
     and identical(@rechecks, old @rechecks)
     and identical(@copies, old @copies)
-  claim @has_probe(result) and not (old self).has_probe(result)
+  claim not (old self).has_probe(result) and any probe in @probes {
+    probe.id == result and identical(@first_name(probe), last.first_name(wanted))
+  }
 
   var name = wanted.name, number = 1
   while @probe_named(name) is not none {
