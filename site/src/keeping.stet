@@ -40,6 +40,8 @@ pub spec fn takes_after(now: Sentence, was: Sentence) -> Bool {
 
 // It has all of the old words, or all that were on one side of a doubtful stop.
 pub spec fn keeps_a_side(outline: Str, old_words: Str) -> Bool {
+  opaque
+
   outline.contains(old_words) or any side in stops.sides(old_words) { outline.contains(side) }
 }
 

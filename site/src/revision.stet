@@ -193,11 +193,16 @@ fn inherit(draft: Sentence, origins: [Sentence], taken_out: [Cite]) -> Sentence 
   claim every cite in taken_out { result.dropped.has(cite) }
 
   memories = origins.flat_map(origin => origin.memories())
-  Sentence {
+  heir = Sentence {
     pieces: draft.pieces.map(piece => recall(piece, memories)),
     carried: still_carried(draft.outline(), origins),
     dropped: wording.distinct(origins.flat_map(origin => origin.dropped) + taken_out),
   }
+
+  prove every memory in memories { keeping.honors(heir, memory) }
+  prove every origin in origins { keeping.honors_all(heir, origin) }
+  prove heir.outline() == draft.outline()
+  heir
 }
 
 fn still_carried(outline: Str, origins: [Sentence]) -> Text? {
