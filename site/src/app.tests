@@ -1,11 +1,11 @@
 import test_tabs { css, open_tab }
-import ./steps { enter, go_to, marked }
+import ./steps { enter, go_to, marked, printed }
 
 with test_tabs
 
 test "Undo takes back a run of typing, a rereading and a correction, one at a time" {
   tab = open_tab("/")
-  at_first = tab.texts(css(".paper"))
+  at_first = printed(tab)
   enter(tab, "GP-2, Dec 10", "4.7")
   tab.click("Still true")
   go_to(tab, "Summary")
@@ -15,7 +15,7 @@ test "Undo takes back a run of typing, a rereading and a correction, one at a ti
   tab.press("ctrl+z")
   expect marked(tab) == ["It ended the quarter at 4.7%, well under the limit."]
   tab.click("Undo")
-  expect tab.texts(css(".paper")) == at_first and tab.is_disabled("Undo")
+  expect printed(tab) == at_first and tab.is_disabled("Undo")
   tab.click("Redo")
   expect marked(tab) == ["It ended the quarter at 4.7%, well under the limit."]
 }

@@ -1,9 +1,7 @@
-import clock { FakeClock }
 import test_tabs { BrowserTab, css, open_tab }
-import ./steps { paste_readings }
+import ./steps { january_8, paste_readings }
 
-// It's 09:00 UTC on January 8, 2027.
-with Clock = FakeClock { ms: 1_799_398_800_000 }, test_tabs
+with Clock = january_8(), test_tabs
 
 fn measure(tab: BrowserTab, selector: Str, name: Str) -> Text {
   text = tab.attribute(css(selector), name) else panic("it has no such attribute")

@@ -1,12 +1,15 @@
-import clock { FakeClock }
 import json
 import test_tabs { BrowserTab, css, open_tab, role }
 import ./calendar { Quarter }
 import ./fixtures
-import ./steps { choose, enter, go_to, last_passage, marked, says_draft }
+import ./steps {
+  choose, correct_fourth_quarter, date_field, download_copy, enter, findings, first_quarter,
+  fourth_quarter, go_to, january_8, last_passage, level_field, marked, next_quarter,
+  open_closed_start, open_copy, open_finished_at, paste_readings, says_draft, start_blank,
+  store_key,
+}
 
-// It's 09:00 UTC on January 8, 2027.
-with Clock = FakeClock { ms: 1_799_398_800_000 }, test_tabs
+with Clock = january_8(), test_tabs
 
 // The page wrote this while a reading had only one recheck. It's the finished sample, with SH-1's
 // recheck at 2.0.
@@ -20,14 +23,10 @@ fn open_older(source: Source, text: Str) -> BrowserTab {
   tab = open_tab("/")
   match source {
     :save => {
-      tab.store(:local, "gas-probe-reports", `{"reports":[` + text + `],"open_at":0}`)
+      tab.store(:local, store_key, `{"reports":[` + text + `],"open_at":0}`)
       tab.reload()
     }
-    :downloaded_copy => {
-      tab.add_file("copy.json", "application/json", text.bytes)
-      choose(tab, "Start a blank report, or open a copy…")
-      tab.type(css("input[type=file]"), "copy.json")
-    }
+    :downloaded_copy => open_copy(tab, text.bytes)
   }
 
   go_to(tab, "Follow-up")
@@ -51,30 +50,18 @@ test "it keeps a recheck that's half entered or was refused, and its marks" {
   )
   altered = older_report.replace(older_recheck, recheck).replace(`"text":"4.6%"`, `"text":"1.6%"`)
   tab = open_older(each(Source.all), altered)
-  expect tab.value("Recheck date for SH-1, Dec 10") == date
-  expect tab.value("Recheck methane for SH-1, Dec 10") == level
+  expect tab.value(date_field) == date
+  expect tab.value(level_field) == level
   expect tab.texts(css(".awaiting")) == ["Awaiting a recheck."]
   expect marked(tab) == ["It ended the quarter at 4.6%, well under the limit."]
 }
 
-const next_quarter = "Start next quarter from this one"
-const fourth_quarter = "Alder Hollow Landfill, Q4 2026"
-const first_quarter = "Alder Hollow Landfill, Q1 2027"
 const missed = "GP-2 read 46.0% on December 10, 2026, over its limit of 5.0%."
 
-fn correct_fourth_quarter(tab: BrowserTab, field: Str, reading: Str) {
-  choose(tab, fourth_quarter)
-  go_to(tab, "Readings")
-  enter(tab, field, reading)
-}
-
-fn findings(tab: BrowserTab) -> List<Text> { tab.texts(css(".finding")) }
-
 test "a high reading that's found in the old report reaches the new one, once" {
-  tab = steps.open_finished_at("Readings")
+  tab = open_finished_at("Readings")
   choose(tab, next_quarter)
   correct_fourth_quarter(tab, "GP-2, Dec 10", "46")
-  choose(tab, first_quarter)
   expect findings(tab) == [missed]
   expect tab.texts(css(".remaining")) == ["18 sentences to reread, one high reading to answer"]
   tab.reload()
@@ -84,19 +71,17 @@ test "a high reading that's found in the old report reaches the new one, once" {
 }
 
 test "it reaches the quarter after that too, though the one between wasn't turned to" {
-  tab = steps.open_finished_at("Readings")
+  tab = open_finished_at("Readings")
   for _ in 0..2 { choose(tab, next_quarter) }
-  correct_fourth_quarter(tab, "GP-2, Dec 10", "46")
-  choose(tab, "Alder Hollow Landfill, Q2 2027")
+  correct_fourth_quarter(tab, "GP-2, Dec 10", "46", then_turn_to: "Alder Hollow Landfill, Q2 2027")
   expect findings(tab) == [missed]
 }
 
 test "a carried passage takes its reading's new number as a correction" {
-  tab = steps.open_closed_start()
+  tab = open_closed_start()
   tab.type("About the follow-up", "It was only [SH-1, Dec 10, 2026].")
   expect tab.count(css("#prose-follow_up mark")) == 0
   correct_fourth_quarter(tab, "SH-1, Dec 10", "14")
-  choose(tab, first_quarter)
   expect last_passage(tab)[..3] == [
     "SH-1 read 14.0% on December 10, 2026, over its limit of 1.25%.",
     "We sealed the floor.",
@@ -111,24 +96,15 @@ test "a carried passage takes its reading's new number as a correction" {
 
 type Route = menu | deleting | copy_of_it | blank_report | renaming | loading | other_tab | redoing
 
-const blank = "Start a blank report, or open a copy…"
-
-fn start_blank(tab: BrowserTab, site: Str) {
-  choose(tab, blank)
-  tab.type("Quarter", "Q1")
-  tab.type("Year", "2027")
-  enter(tab, "Name of the site", site)
-}
-
 test "however she comes to a report, it has each reading that last quarter's has open" {
   set_time_limit(2m)
   tab = open_tab("/")
   enter(tab, "SH-1, Dec 10", "0.4")
   start_blank(tab, "Alder Hollow Landfill")
-  steps.paste_readings(tab, "GP-2 1/6 0.1")
+  paste_readings(tab, "GP-2 1/6 0.1")
   expect not says_draft(tab)
-  choose(tab, "Download a copy")
-  correct_fourth_quarter(tab, "GP-2, Dec 10", "46")
+  downloaded = download_copy(tab)
+  correct_fourth_quarter(tab, "GP-2, Dec 10", "46", then_turn_to: fourth_quarter)
 
   route = each(Route.all)
   match route {
@@ -138,11 +114,7 @@ test "however she comes to a report, it has each reading that last quarter's has
       choose(tab, "Delete this report…")
       tab.click("Delete")
     }
-    :copy_of_it => {
-      tab.add_file("copy.json", "application/json", tab.downloads()[0].body)
-      choose(tab, blank)
-      tab.type(css("input[type=file]"), "copy.json")
-    }
+    :copy_of_it => open_copy(tab, downloaded)
     :blank_report => start_blank(tab, "Alder Hollow Landfill")
     :renaming => {
       start_blank(tab, "Crow Hill")
@@ -150,8 +122,8 @@ test "however she comes to a report, it has each reading that last quarter's has
       tab.type("Site name", "Alder Hollow Landfill")
     }
     :loading | :other_tab => {
-      saved = tab.stored(:local, "gas-probe-reports") else panic("the correction was saved")
-      tab.store(:local, "gas-probe-reports", saved.replace(`"open_at":0`, `"open_at":1`))
+      saved = tab.stored(:local, store_key) else panic("the correction was saved")
+      tab.store(:local, store_key, saved.replace(`"open_at":0`, `"open_at":1`))
       if route == :loading { tab.reload() }
     }
     :redoing => {
@@ -178,20 +150,17 @@ test "a site's name that's only passed on the way to another brings nothing with
   expect findings(tab).is_empty() and tab.count(css(".peak")) == 0
 }
 
-fn stored_size(tab: BrowserTab) -> Int { (tab.stored(:local, "gas-probe-reports") else "").size }
+fn stored_size(tab: BrowserTab) -> Int { (tab.stored(:local, store_key) else "").size }
 
 test "five large quarters, each with a summary pasted over the last, fit in the store" {
   set_time_limit(5m)
   tab = open_tab("/")
-  choose(tab, blank)
-  tab.type("Quarter", "Q1")
-  tab.type("Year", "2025")
-  enter(tab, "Name of the site", "Crow Hill")
+  start_blank(tab, "Crow Hill", year: "2025")
   quarters = [(2025, 1), (2025, 2), (2025, 3), (2025, 4), (2026, 1)]
   for at, (year, number) in quarters {
     before = stored_size(tab)
     if at > 0 { choose(tab, next_quarter) }
-    steps.paste_readings(tab, fixtures.large_sheet(Quarter { year, number }))
+    paste_readings(tab, fixtures.large_sheet(Quarter { year, number }))
     go_to(tab, "Summary")
     tab.press_in("The quarter in brief", "ctrl+a")
     tab.paste("The quarter in brief", fixtures.ten_sentences(at))
@@ -216,8 +185,7 @@ test "when a save fails, it says what to do, until one succeeds" {
   tab.set_storage_full(true)
   enter(tab, "GP-1, Oct 14", "0.3")
   expect tab.texts(role(:alert)).filter(it => not it.is_blank()) == [advice]
-  choose(tab, "Download a copy")
-  expect json.decode<Report>(tab.downloads()[0].body).survey.reading(fixtures.spot(1, 1))
+  expect json.decode<Report>(download_copy(tab)).survey.reading(fixtures.spot(1, 1))
     == :measured(0.3)
   tab.set_storage_full(false)
   enter(tab, "GP-1, Oct 14", "0.4")

@@ -1,5 +1,5 @@
 import test_tabs { css, in_row }
-import ./steps { enter, go_to, marked, open_at, rows }
+import ./steps { enter, findings, go_to, marked, open_at, passage_headings, rows }
 
 with test_tabs
 
@@ -62,7 +62,7 @@ test "a probe can be added, renamed and removed" {
 test "holding a probe to the building limit opens a passage" {
   tab = open_at("Probes")
   tab.type("Limit for GP-2", "Building")
-  expect tab.texts(css(".finding"))[1] == "GP-2 read 4.6% on December 10, over its limit of 1.25%."
+  expect findings(tab)[1] == "GP-2 read 4.6% on December 10, over its limit of 1.25%."
 }
 
 test "a new limit reaches the prose, the charts and the follow-up" {
@@ -70,7 +70,7 @@ test "a new limit reaches the prose, the charts and the follow-up" {
   enter(tab, "Building limit, %", "")
   expect tab.value("Building limit, %") == "1.25"
   enter(tab, "Building limit, %", "1.4")
-  expect tab.texts(css("#report-follow_up h3")) == ["GP-3, Nov 12"]
+  expect passage_headings(tab) == ["GP-3, Nov 12"]
   expect tab.texts(css(".peaks .over .name")) == ["GP-3"]
   expect tab.texts(css("#report-probe-6 .limit-label")) == ["1.4%"]
   expect tab.texts(css("#prose-summary .changed"))

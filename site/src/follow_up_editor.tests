@@ -1,18 +1,14 @@
-import clock { FakeClock }
 import test_tabs { BrowserTab, css, open_tab, wait }
 import ./steps {
-  choose, enter, go_to, last_passage, marked, open_finished_at, paste_readings, reread_all, rows,
-  says_draft,
+  action_field, carried, choose, correct_fourth_quarter, date_field, download_copy, enter,
+  first_quarter, fourth_quarter, go_to, january_8, last_passage, level_field, marked, next_quarter,
+  open_closed_start, open_copy, open_early_start, open_finished_at, passage_headings,
+  paste_readings, printed, reread_all, rows, says_draft, store_key,
 }
 
-// It's 09:00 UTC on January 8, 2027.
-with Clock = FakeClock { ms: 1_799_398_800_000 }, test_tabs
+with Clock = january_8(), test_tabs
 
-const action_field = "Action taken for SH-1, Dec 10"
-const date_field = "Recheck date for SH-1, Dec 10"
-const level_field = "Recheck methane for SH-1, Dec 10"
-
-fn open_final() -> BrowserTab {
+test "an answered reading is printed with its action and its recheck" {
   tab = open_tab("/")
   tab.click("Still true")
   tab.click("Answer SH-1, Dec 10")
@@ -22,11 +18,6 @@ fn open_final() -> BrowserTab {
   expect says_draft(tab)
   enter(tab, level_field, "1.25")
   expect not says_draft(tab)
-  tab
-}
-
-test "an answered reading is printed with its action and its recheck" {
-  tab = open_final()
   expect last_passage(tab) == [
     "SH-1 read 1.4% on December 10, over its limit of 1.25%.",
     "We ran the fan.",
@@ -38,15 +29,15 @@ test "an answered reading is printed with its action and its recheck" {
 }
 
 test "taking away any part of an answer makes the report a draft again" {
-  tab = open_final()
+  tab = open_finished_at("Follow-up")
   enter(tab, each(action_field, date_field, level_field), "")
   expect says_draft(tab) and tab.texts(css(".remaining")) == ["One high reading to answer"]
 }
 
 test "a recheck can't be just any word or come first, and one in the future is pointed out" {
-  tab = open_final()
+  tab = open_finished_at("Follow-up")
   enter(tab, level_field, "high")
-  expect tab.value(level_field) == "1.25"
+  expect tab.value(level_field) == "0.3"
   enter(tab, date_field, "2026-12-09")
   expect says_draft(tab) and last_passage(tab)[2] == "Awaiting a recheck."
   expect tab.is_visible("A recheck can’t come before December 10, 2026.")
@@ -55,7 +46,7 @@ test "a recheck can't be just any word or come first, and one in the future is p
 }
 
 test "a flooded or skipped recheck is printed as unread, and answers nothing" {
-  tab = open_final()
+  tab = open_finished_at("Follow-up")
   reason = each("flooded", "skipped")
   enter(tab, level_field, reason)
   expect last_passage(tab)[2..]
@@ -66,17 +57,16 @@ test "a flooded or skipped recheck is printed as unread, and answers nothing" {
 test "a reading over the limit opens a passage, and one at the limit doesn't" {
   tab = open_tab("/")
   enter(tab, "GP-5, Dec 10", "5.01")
-  expect tab.texts(css("#report-follow_up h3")) == ["GP-3, Nov 12", "GP-5, Dec 10", "SH-1, Dec 10"]
+  expect passage_headings(tab) == ["GP-3, Nov 12", "GP-5, Dec 10", "SH-1, Dec 10"]
   expect last_passage(tab)[1..] == ["Awaiting the action taken.", "Awaiting a recheck."]
   expect tab.texts(css(".remaining")) == ["Five sentences to reread, two high readings to answer"]
   expect tab.texts(css(".count")) == ["2", "1", "2", "2"]
   enter(tab, "GP-5, Dec 10", "5")
-  expect tab.texts(css("#report-follow_up h3")) == ["GP-3, Nov 12", "SH-1, Dec 10"]
+  expect passage_headings(tab) == ["GP-3, Nov 12", "SH-1, Dec 10"]
 }
 
 test "a marked sentence alone makes a final report a draft" {
-  tab = open_final()
-  go_to(tab, "Readings")
+  tab = open_finished_at("Readings")
   enter(tab, "GP-3, Oct 14", "3.5")
   expect says_draft(tab)
   tab.click("Still true")
@@ -84,8 +74,7 @@ test "a marked sentence alone makes a final report a draft" {
 }
 
 test "an answer has to be confirmed once its reading is corrected" {
-  tab = open_final()
-  go_to(tab, "Readings")
+  tab = open_finished_at("Readings")
   enter(tab, "SH-1, Dec 10", "14")
   reread_all(tab)
   expect says_draft(tab)
@@ -96,7 +85,7 @@ test "an answer has to be confirmed once its reading is corrected" {
 }
 
 test "correcting a recheck's date marks a sentence that cites it" {
-  tab = open_final()
+  tab = open_finished_at("Follow-up")
   tab.type(action_field, "By the next morning it was down to [SH-1, Dec 10, recheck].")
   enter(tab, date_field, "2026-12-21")
   expect says_draft(tab)
@@ -106,7 +95,7 @@ test "correcting a recheck's date marks a sentence that cites it" {
 }
 
 test "a recheck that's the last thing typed isn't lost" {
-  tab = open_final()
+  tab = open_finished_at("Follow-up")
   tab.type(level_field, "3.5")
   tab.reload()
   expect last_passage(tab)[2] == "A recheck on December 11, 2026 read 3.5%, still over the limit."
@@ -165,19 +154,10 @@ type Way = typed | in_a_copy | from_another_tab | in_an_old_save
 fn give_recheck_date(tab: BrowserTab, way: Way, date: Str) {
   match way {
     :typed => enter(tab, date_field, date)
-    :in_a_copy => {
-      choose(tab, "Download a copy")
-      tab.add_file(
-        "copy.json",
-        "application/json",
-        tab.downloads()[0].body.replace("2026-12-11", date),
-      )
-      choose(tab, "Start a blank report, or open a copy…")
-      tab.type(css("input[type=file]"), "copy.json")
-    }
+    :in_a_copy => open_copy(tab, download_copy(tab).replace("2026-12-11", date))
     :from_another_tab | :in_an_old_save => {
-      saved = tab.stored(:local, "gas-probe-reports") else panic("the answer was saved")
-      tab.store(:local, "gas-probe-reports", saved.replace("2026-12-11", date))
+      saved = tab.stored(:local, store_key) else panic("the answer was saved")
+      tab.store(:local, store_key, saved.replace("2026-12-11", date))
       if way == :in_an_old_save { tab.reload() }
     }
   }
@@ -224,28 +204,9 @@ test "a reading that's still over is answered only while it's carried forward" {
   expect last_passage(tab)[3..] == ["Awaiting another recheck."] and says_draft(tab)
 }
 
-const next_quarter = "Start next quarter from this one"
-const fourth_quarter = "Alder Hollow Landfill, Q4 2026"
-const first_quarter = "Alder Hollow Landfill, Q1 2027"
-const carried = "SH-1, Dec 10, 2026"
-
-fn early_start() -> BrowserTab {
-  tab = open_tab("/")
-  choose(tab, next_quarter)
-  tab
-}
-
-// Changes one of the fourth quarter's readings, and turns back to the first quarter's report.
-fn correct(tab: BrowserTab, field: Str, reading: Str) {
-  choose(tab, fourth_quarter)
-  go_to(tab, "Readings")
-  enter(tab, field, reading)
-  choose(tab, first_quarter)
-}
-
-fn corrected_start() -> BrowserTab {
-  tab = early_start()
-  correct(tab, "SH-1, Dec 10", "0.4")
+fn open_corrected_start() -> BrowserTab {
+  tab = open_early_start()
+  correct_fourth_quarter(tab, "SH-1, Dec 10", "0.4")
   tab
 }
 
@@ -255,12 +216,8 @@ fn remove_passage(tab: BrowserTab, label: Str) {
   tab.click(css("dialog button", text: "Remove"))
 }
 
-fn passages(tab: BrowserTab) -> List<Text> { tab.texts(css("#report-follow_up h3")) }
-
-fn printed(tab: BrowserTab) -> List<Text> { tab.texts(css(".paper")) }
-
 test "a passage that was carried in by mistake is removed after a yes, and stays away" {
-  tab = corrected_start()
+  tab = open_corrected_start()
   choose(tab, fourth_quarter)
   old_report = printed(tab)
   choose(tab, first_quarter)
@@ -269,7 +226,7 @@ test "a passage that was carried in by mistake is removed after a yes, and stays
   tab.click("Remove {carried}")
   expect tab.is_visible("Remove SH-1’s passage for December 10, 2026?")
   tab.click("Cancel")
-  expect printed(tab) == before and passages(tab) == [carried]
+  expect printed(tab) == before and passage_headings(tab) == [carried]
 
   remove_passage(tab, carried)
   expect tab.is_visible("No reading over a limit has been recorded.")
@@ -284,7 +241,7 @@ test "a passage that was carried in by mistake is removed after a yes, and stays
 }
 
 test "one Undo brings a removed passage back, with its action and its recheck" {
-  tab = early_start()
+  tab = open_early_start()
   choose(tab, fourth_quarter)
   go_to(tab, "Follow-up")
   tab.type(action_field, "We vented the building.")
@@ -295,7 +252,7 @@ test "one Undo brings a removed passage back, with its action and its recheck" {
   go_to(tab, "Readings")
   paste_readings(tab, "SH-1 1/5 0.2 recheck")
   remove_passage(tab, carried)
-  expect passages(tab).is_empty()
+  expect passage_headings(tab).is_empty()
   if each(false, true) { tab.press("ctrl+z") } else { tab.click("Undo") }
   expect last_passage(tab)[1..]
     == ["We sealed the floor.", "A recheck on January 5, 2027 read 0.2%, within the limit."]
@@ -303,7 +260,7 @@ test "one Undo brings a removed passage back, with its action and its recheck" {
 }
 
 test "the highest is worked out again without a removed passage's rechecks" {
-  tab = corrected_start()
+  tab = open_corrected_start()
   paste_readings(tab, "SH-1 1/5 0.9 recheck\nSH-1 1/7 0.2")
   expect marked(tab)[1] == "The highest methane level was 0.9%, at SH-1 on January 5."
   tab.click(css(".reread:nth-of-type(2) button", text: "Still true"))
@@ -320,7 +277,7 @@ test "a citation of a removed reading, or of its recheck, has nothing to print" 
     ("{carried}, recheck", "0.9%", "{carried}, recheck"),
     ("{carried}, recheck on Jan 5", "0.9%", "{carried}, recheck 1"),
   )
-  tab = corrected_start()
+  tab = open_corrected_start()
   if cited != carried { paste_readings(tab, "SH-1 1/5 0.9 recheck") }
   go_to(tab, "Summary")
   tab.type("The quarter in brief", "It had read [{cited}].")
@@ -335,14 +292,14 @@ test "only a carried passage can be removed, and the others stay as they were" {
   tab = open_tab("/")
   enter(tab, "GP-5, Oct 14", "9")
   choose(tab, next_quarter)
-  correct(tab, "GP-5, Oct 14", "0.3")
+  correct_fourth_quarter(tab, "GP-5, Oct 14", "0.3")
   paste_readings(tab, "GP-1 1/4 7")
   go_to(tab, "Follow-up")
   tab.type("Action taken for {carried}", "We sealed the floor.")
   expect tab.count(css(".part button", text: "Remove")) == 2
     and not tab.is_visible("Remove GP-1, Jan 4")
   remove_passage(tab, "GP-5, Oct 14, 2026")
-  expect passages(tab) == [carried, "GP-1, Jan 4"]
+  expect passage_headings(tab) == [carried, "GP-1, Jan 4"]
   expect tab.texts(css("#report-follow_up .entry .sentence")) == ["We sealed the floor."]
 }
 
@@ -350,20 +307,20 @@ const still_open =
   "This reading is still open in {fourth_quarter}. Correct, close or remove it there first."
 
 test "a passage can't be removed while its reading is still open in last quarter's report" {
-  tab = early_start()
+  tab = open_early_start()
   if each(false, true) { paste_readings(tab, "SH-1 1/5 0.2 recheck") }
   go_to(tab, "Follow-up")
   tab.click("Remove {carried}")
   expect tab.is_visible(still_open) and not tab.is_visible("Cancel")
-  expect passages(tab) == [carried]
+  expect passage_headings(tab) == [carried]
 }
 
 test "a yes removes nothing if another tab has changed either report meanwhile" {
-  (tab, other) = (corrected_start(), open_tab("/"))
+  (tab, other) = (open_corrected_start(), open_tab("/"))
   go_to(tab, "Follow-up")
   tab.click("Remove {carried}")
   why = if each(false, true) {
-    correct(other, "SH-1, Dec 10", "1.4")
+    correct_fourth_quarter(other, "SH-1, Dec 10", "1.4")
     still_open
   } else {
     paste_readings(other, "SH-1 1/5 0.2 recheck")
@@ -371,11 +328,11 @@ test "a yes removes nothing if another tab has changed either report meanwhile" 
   }
 
   tab.click(css("dialog button", text: "Remove"))
-  expect tab.is_visible(why) and passages(tab) == [carried]
+  expect tab.is_visible(why) and passage_headings(tab) == [carried]
 }
 
 test "a removed reading that's high again comes back afresh, and no citation moves to its recheck" {
-  tab = corrected_start()
+  tab = open_corrected_start()
   paste_readings(tab, "SH-1 1/5 2 recheck")
   go_to(tab, "Follow-up")
   tab.type("Action taken for {carried}", "We sealed the floor.")
@@ -396,44 +353,44 @@ test "a removed reading that's high again comes back afresh, and no citation mov
 }
 
 test "nor can its probe be removed meanwhile, and afterward the question names the passage" {
-  tab = steps.open_closed_start()
+  tab = open_closed_start()
   go_to(tab, "Probes")
   tab.click("Remove SH-1")
   expect tab.has_text(css(".toast"), fourth_quarter) and not tab.is_visible("Cancel")
-  expect passages(tab) == [carried]
+  expect passage_headings(tab) == [carried]
 
-  correct(tab, "SH-1, Dec 10", "0.4")
+  correct_fourth_quarter(tab, "SH-1, Dec 10", "0.4")
   go_to(tab, "Probes")
   tab.click("Remove SH-1")
   expect tab.has_text(css("dialog"), "its passage for December 10, 2026")
   tab.click(css("dialog button", text: "Remove"))
-  expect passages(tab).is_empty() and tab.count(css(".peak")) == 5
+  expect passage_headings(tab).is_empty() and tab.count(css(".peak")) == 5
 }
 
 test "a passage can't be removed while it has a high recheck in this quarter" {
-  tab = early_start()
+  tab = open_early_start()
   paste_readings(tab, "SH-1 1/5 30 recheck")
-  correct(tab, "SH-1, Dec 10", "0.4")
+  correct_fourth_quarter(tab, "SH-1, Dec 10", "0.4")
   (part, button) = each(("Follow-up", "Remove {carried}"), ("Probes", "Remove SH-1"))
   go_to(tab, part)
   tab.click(button)
   expect tab.has_text(css(".toast"), "30.0% on January 5, 2027") and not tab.is_visible("Cancel")
-  expect passages(tab) == [carried]
+  expect passage_headings(tab) == [carried]
 
   go_to(tab, "Follow-up")
   enter(tab, "Recheck methane for {carried}", "0.3")
   go_to(tab, part)
   tab.click(button)
   tab.click(css("dialog button", text: "Remove"))
-  expect passages(tab).is_empty()
+  expect passage_headings(tab).is_empty()
 }
 
 test "a probe's question names each of its carried passages" {
   tab = open_tab("/")
   enter(tab, "SH-1, Nov 12", "2")
   choose(tab, next_quarter)
-  correct(tab, "SH-1, Nov 12", "0.2")
-  correct(tab, "SH-1, Dec 10", "0.4")
+  correct_fourth_quarter(tab, "SH-1, Nov 12", "0.2")
+  correct_fourth_quarter(tab, "SH-1, Dec 10", "0.4")
   go_to(tab, "Probes")
   tab.click("Remove SH-1")
   expect tab.has_text(

@@ -1,9 +1,7 @@
-import clock { FakeClock }
 import test_tabs { css, open_tab }
-import ./steps { last_passage, marked, open_finished_at, rows }
+import ./steps { enter, january_8, last_passage, marked, open_finished_at, passage_headings, rows }
 
-// It's 09:00 UTC on January 8, 2027.
-with Clock = FakeClock { ms: 1_799_398_800_000 }, test_tabs
+with Clock = january_8(), test_tabs
 
 test "the preview says what a paste will do, and then it does that" {
   tab = open_tab("/")
@@ -21,7 +19,7 @@ test "the preview says what a paste will do, and then it does that" {
   tab.click("Enter readings")
   expect tab.value("GP-3, Dec 21") == "5.5" and tab.value("GP-1, Dec 21") == ""
   expect marked(tab).has("It was back to 2.5% by the last visit.")
-  expect tab.texts(css("#report-follow_up h3")).has("GP-3, Dec 21")
+  expect passage_headings(tab).has("GP-3, Dec 21")
 }
 
 test "a bad line holds the paste back, and Cancel changes nothing" {
@@ -50,7 +48,7 @@ test "a pasted column that starts with a blank doesn't move its reading up a pro
   tab.paste("GP-5, Nov 12", "\n4.8\n")
   expect tab.value("GP-5, Nov 12") == "0.4"
   tab.click("Enter readings")
-  expect tab.texts(css("#report-follow_up h3")).has("SH-1, Nov 12")
+  expect passage_headings(tab).has("SH-1, Nov 12")
 }
 
 test "each cell of a block lands in its own place, and a blank one changes nothing" {
@@ -126,7 +124,7 @@ test "a recheck with no high reading, or whose day hasn't come, holds the paste 
 
 test "the preview shows that it replaces a recheck of a passage that it brings back" {
   tab = open_finished_at("Readings")
-  steps.enter(tab, "SH-1, Dec 10", "1.0")
+  enter(tab, "SH-1, Dec 10", "1.0")
   tab.paste("GP-1, Oct 14", "SH-1 12/11 0.5 recheck\nSH-1 12/10 1.5")
   expect rows(tab, ".preview", 3)[2] == "SH-1, Dec 10, recheck on Dec 11 | 0.5% | was 0.3%"
 }

@@ -1,7 +1,5 @@
 import test_tabs { BrowserTab, css, open_tab }
-import ./steps {
-  choose, enter, go_to, marked, open_at, open_finished_at, paste_readings, says_draft,
-}
+import ./steps { go_to, marked, open_at, open_finished_at, paste_readings, says_draft, start_blank }
 
 with test_tabs
 
@@ -13,9 +11,7 @@ const gate = "It stands by the north gate."
 // A blank report in which GP-1 was far from quiet.
 fn open_third_quarter() -> BrowserTab {
   tab = open_tab("/")
-  choose(tab, "Start a blank report, or open a copy…")
-  tab.type("Quarter", "Q3")
-  enter(tab, "Name of the site", "Crow Hill")
+  start_blank(tab, "Crow Hill", quarter: "Q3", year: "2026")
   paste_readings(tab, "GP-1 7/14 4.9")
   go_to(tab, "Probes")
   tab

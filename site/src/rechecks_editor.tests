@@ -1,17 +1,16 @@
-import clock { FakeClock }
 import test_tabs { BrowserTab, css }
 import ./steps {
-  add_recheck, enter, go_to, last_passage, marked, open_finished_at, reread_all, rows, says_draft,
+  add_recheck, date_field, enter, go_to, january_8, last_passage, level_field, marked,
+  open_carried_at, open_finished_at, passage_headings, paste_readings, reread_all, rows, says_draft,
 }
 
-// It's 09:00 UTC on January 8, 2027.
-with Clock = FakeClock { ms: 1_799_398_800_000 }, test_tabs
+with Clock = january_8(), test_tabs
 
 const high = "SH-1, Dec 10"
 
 fn open_with_three() -> BrowserTab {
   tab = open_finished_at("Follow-up")
-  enter(tab, "Recheck methane for {high}", "2.0")
+  enter(tab, level_field, "2.0")
   add_recheck(tab, high, 2, "2026-12-18", "0.4")
   add_recheck(tab, high, 3, "2026-12-14", "f")
   tab
@@ -54,11 +53,11 @@ test "removing a recheck takes just that one, and leaves a blank row after the l
   tab = open_with_three()
   tab.click("Remove recheck for {high}")
   expect last_passage(tab)[2..] == three[1..]
-  expect tab.value("Recheck methane for {high}") == "0.4"
+  expect tab.value(level_field) == "0.4"
   tab.click("Remove recheck 2 for {high}")
   tab.click("Remove recheck for {high}")
   expect last_passage(tab)[2..] == ["Awaiting a recheck."] and says_draft(tab)
-  expect tab.value("Recheck date for {high}") == "" and tab.is_disabled("Add a recheck for {high}")
+  expect tab.value(date_field) == "" and tab.is_disabled("Add a recheck for {high}")
 }
 
 test "half a recheck isn't printed, and the editor says so" {
@@ -129,7 +128,7 @@ test "a recheck that's over its limit marks the highest, and a later one closes 
 
 test "a recheck can be the highest, in the prose, the table and the chart, and moves nothing else" {
   tab = open_finished_at("Follow-up")
-  enter(tab, "Recheck methane for {high}", "30")
+  enter(tab, level_field, "30")
   expect marked(tab) == ["The highest methane level was 30.0%, at SH-1 on December 11."]
   expect rows(tab, ".paper .readings", 7)[6]
     == "SH-1 | 1.25% | 0.2% | 0.5% | ▲1.4% | 30.0% (recheck) | 0.7%"
@@ -144,8 +143,8 @@ test "a recheck can be the highest, in the prose, the table and the chart, and m
 }
 
 test "one that's dated after the quarter is printed, and isn't the highest" {
-  tab = steps.open_carried_at("Follow-up")
-  enter(tab, "Recheck date for {high}", "2027-01-04")
+  tab = open_carried_at("Follow-up")
+  enter(tab, date_field, "2027-01-04")
   expect last_passage(tab)[2] == "A recheck on January 4, 2027 read 30.0%, still over the limit."
   expect marked(tab) == [usual_highest]
   go_to(tab, "Readings")
@@ -153,10 +152,9 @@ test "one that's dated after the quarter is printed, and isn't the highest" {
 }
 
 test "nor is one whose passage is hidden" {
-  tab = steps.open_carried_at("Readings")
+  tab = open_carried_at("Readings")
   enter(tab, high, "1.0")
-  expect tab.texts(css("#report-follow_up h3")) == ["GP-3, Nov 12"]
-    and marked(tab)[0] == usual_highest
+  expect passage_headings(tab) == ["GP-3, Nov 12"] and marked(tab)[0] == usual_highest
   expect rows(tab, ".paper .readings", 7)[6] == "SH-1 | 1.25% | 0.2% | 0.5% | 1.0% | 1.0% | 0.57%"
   enter(tab, high, "1.4")
   expect tab.texts(css(".peak"))[5] == "30.0%" and not says_draft(tab)
@@ -164,8 +162,8 @@ test "nor is one whose passage is hidden" {
 
 test "a full table still fits a printed sheet when its highest is a recheck" {
   set_time_limit(2m)
-  tab = steps.open_carried_at("Readings")
-  steps.paste_readings(tab, "Probe 10/14 11/12 12/10 12/14 12/18\nGP-1 {"12.45 ".repeat(5)}")
+  tab = open_carried_at("Readings")
+  paste_readings(tab, "Probe 10/14 11/12 12/10 12/14 12/18\nGP-1 {"12.45 ".repeat(5)}")
   tab.resize(680, 900)
   tab.set_printing(true)
   expect tab.bounding_box(css("#report-probes table")).width

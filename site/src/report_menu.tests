@@ -1,19 +1,15 @@
-import clock { FakeClock }
 import test_tabs { BrowserTab, css, open_tab, role }
 import ./steps {
-  choose, enter, go_to, last_passage, marked, open_at, open_carried_at, paste_readings, reread_all,
-  says_draft,
+  add_recheck, blank_or_copy, carried, choose, download_copy, enter, fourth_quarter, go_to,
+  january_8, last_passage, marked, next_quarter, open_at, open_carried_at, open_closed_start,
+  open_copy, open_early_start, open_finished_at, passage_headings, paste_readings, printed,
+  reread_all, says_draft, store_key,
 }
 
-// It's 09:00 UTC on January 8, 2027.
-with Clock = FakeClock { ms: 1_799_398_800_000 }, test_tabs
-
-const next_quarter = "Start next quarter from this one"
-const carried = "SH-1, Dec 10, 2026"
-const blank = "Start a blank report, or open a copy…"
+with Clock = january_8(), test_tabs
 
 test "next quarter keeps the prose, marks all of it, and fills it from new readings" {
-  tab = steps.open_finished_at("Readings")
+  tab = open_finished_at("Readings")
   choose(tab, next_quarter)
   expect marked(tab) == tab.texts(css(".paper .sentence")) and marked(tab).size == 18
   expect not tab.has_text(css(".paper"), "6.8") and says_draft(tab)
@@ -25,28 +21,27 @@ test "next quarter keeps the prose, marks all of it, and fills it from new readi
 }
 
 test "last quarter's report is kept, and next quarter's is begun only once" {
-  tab = open_tab("/")
-  choose(tab, next_quarter)
+  tab = open_early_start()
   paste_readings(tab, "GP-3 1/12 2.1")
-  choose(tab, "Alder Hollow Landfill, Q4 2026")
+  choose(tab, fourth_quarter)
   expect tab.value("GP-3, Nov 12") == "6.8"
   choose(tab, next_quarter)
   expect tab.value("GP-3, Jan 12") == "2.1"
   choose(tab, "Delete this report…")
   tab.click("Delete")
   tab.click(css("#reports"))
-  expect tab.texts(role(:menuitemradio)) == ["Alder Hollow Landfill, Q4 2026"]
+  expect tab.texts(role(:menuitemradio)) == [fourth_quarter]
 }
 
 test "a reading that isn't closed comes along to the next quarter, to be answered afresh" {
   tab = open_carried_at("Readings")
-  fourth_quarter = tab.texts(css(".paper"))
+  old_report = printed(tab)
   choose(tab, next_quarter)
   expect marked(tab)[..2] == [
     "We monitored six probes on no visits in the first quarter of 2027.",
     "The highest methane level was unread, at no probe on no date.",
   ]
-  expect tab.texts(css("#report-follow_up h3")) == [carried]
+  expect passage_headings(tab) == [carried]
   expect last_passage(tab) == [
     "SH-1 read 1.4% on December 10, 2026, over its limit of 1.25%.",
     "Awaiting the action taken.",
@@ -57,7 +52,7 @@ test "a reading that isn't closed comes along to the next quarter, to be answere
   expect not tab.is_checked("Carry forward {carried}")
   tab.type("Action taken for {carried}", "We sealed the floor.")
   if each(false, true) {
-    steps.add_recheck(tab, carried, 2, "2027-01-05", "0.2")
+    add_recheck(tab, carried, 2, "2027-01-05", "0.2")
   } else {
     go_to(tab, "Readings")
     paste_readings(tab, "SH-1 1/5 0.2 recheck")
@@ -71,40 +66,38 @@ test "a reading that isn't closed comes along to the next quarter, to be answere
     "In all we found no readings over the site's limits.",
   ]
 
-  first_quarter = tab.texts(css(".paper"))
-  choose(tab, "Alder Hollow Landfill, Q4 2026")
-  expect tab.texts(css(".paper")) == fourth_quarter and not says_draft(tab)
+  new_report = printed(tab)
+  choose(tab, fourth_quarter)
+  expect printed(tab) == old_report and not says_draft(tab)
   choose(tab, next_quarter)
   tab.reload()
-  expect tab.texts(css(".paper")) == first_quarter
+  expect printed(tab) == new_report
 }
 
 test "a report that was already started gains just the passage that it lacks, ahead of its own" {
-  tab = open_tab("/")
-  choose(tab, next_quarter)
+  tab = open_early_start()
   paste_readings(tab, "GP-1 1/4 7")
-  choose(tab, "Alder Hollow Landfill, Q4 2026")
+  choose(tab, fourth_quarter)
   enter(tab, "GP-5, Oct 14", "9")
   choose(tab, next_quarter)
-  expect tab.texts(css("#report-follow_up h3")) == ["GP-5, Oct 14, 2026", carried, "GP-1, Jan 4"]
+  expect passage_headings(tab) == ["GP-5, Oct 14, 2026", carried, "GP-1, Jan 4"]
 }
 
 test "a probe whose carried reading is open can't be removed, and the editor says why" {
-  tab = open_tab("/")
-  choose(tab, next_quarter)
+  tab = open_early_start()
   go_to(tab, "Probes")
   tab.click("Remove SH-1")
   expect tab.is_visible(
-    "This probe can’t be removed until its reading from an earlier quarter is closed. This reading is still open in Alder Hollow Landfill, Q4 2026. Correct, close or remove it there first."
+    "This probe can’t be removed until its reading from an earlier quarter is closed. This reading is still open in {fourth_quarter}. Correct, close or remove it there first."
   )
   tab.click("Remove GP-3")
   tab.click("Remove")
-  expect tab.count(css(".peak")) == 5 and tab.texts(css("#report-follow_up h3")) == [carried]
+  expect tab.count(css(".peak")) == 5 and passage_headings(tab) == [carried]
 }
 
 test "a blank report gets its probes and visits from a paste" {
   tab = open_tab("/")
-  choose(tab, blank)
+  choose(tab, blank_or_copy)
   tab.type("Quarter", "Q2")
   enter(tab, "Name of the site", "Crow Hill")
   expect tab.texts(css("h1, .byline")) == ["Crow Hill", "Second quarter of 2026"]
@@ -116,29 +109,25 @@ test "a blank report gets its probes and visits from a paste" {
 test "a downloaded copy opens on another computer with its marks, and other files don't" {
   tab = open_tab("/")
   enter(tab, "GP-3, Nov 12", "8.6")
-  choose(tab, "Download a copy")
   other = open_tab("/", browser: "office")
-  other.add_file("copy.json", "application/json", tab.downloads()[0].body)
+  other.add_file("copy.json", "application/json", download_copy(tab))
   other.add_file("other.json", "application/json", "\{}".bytes)
-  choose(other, blank)
+  choose(other, blank_or_copy)
   other.type(css("input[type=file]"), "other.json")
   expect other.is_visible("That file isn’t a copy of a report.")
   other.type(css("input[type=file]"), "copy.json")
-  expect other.texts(css(".paper")) == tab.texts(css(".paper")) and marked(other).size == 4
+  expect printed(other) == printed(tab) and marked(other).size == 4
 }
 
 test "a copy that was edited to give two probes one name isn't opened" {
   tab = open_tab("/")
-  choose(tab, "Download a copy")
-  tab.add_file("copy.json", "application/json", tab.downloads()[0].body.replace("GP-4", "GP-2"))
-  choose(tab, blank)
-  tab.type(css("input[type=file]"), "copy.json")
+  open_copy(tab, download_copy(tab).replace("GP-4", "GP-2"))
   expect tab.is_visible("That file isn’t a copy of a report.")
 }
 
 test "saved reports that can't be read aren't passed over in silence" {
   tab = open_tab("/")
-  tab.store(:local, "gas-probe-reports", `{"reports":[]}`)
+  tab.store(:local, store_key, `{"reports":[]}`)
   tab.reload()
   expect tab.is_visible("The saved reports couldn’t be read, so this is the sample.")
 }
@@ -149,18 +138,18 @@ test "a removal that's confirmed after another tab has turned the page removes n
   tab.click(button)
   choose(other, next_quarter)
   paste_readings(other, "GP-3 1/12 2.1")
-  before = other.texts(css(".paper"))
+  before = printed(other)
   tab.click("Remove")
-  expect other.texts(css(".paper")) == before
+  expect printed(other) == before
   expect tab.is_visible("Another tab changed the report meanwhile, so nothing was removed.")
 }
 
 test "a reading isn't copied again when a new probe has taken its probe's name" {
-  tab = steps.open_closed_start()
+  tab = open_closed_start()
   go_to(tab, "Probes")
   enter(tab, "Name of SH-1", "SH-1 old")
   enter(tab, "Name of another probe", "SH-1")
-  choose(tab, "Alder Hollow Landfill, Q4 2026")
+  choose(tab, fourth_quarter)
   choose(tab, next_quarter)
   if each(false, true) { tab.reload() }
   expect tab.texts(css("#report-follow_up .entry p")) == [

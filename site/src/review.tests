@@ -1,5 +1,5 @@
 import test_tabs { css, in_row, open_tab }
-import ./steps { enter, go_to, marked, open_finished_at, says_draft }
+import ./steps { choose, enter, go_to, marked, next_quarter, open_at, open_finished_at, says_draft }
 
 with test_tabs
 
@@ -113,10 +113,10 @@ test "a sentence with a.m. and U.S. in it is marked whole, on one card" {
 }
 
 test "rewording carried words clears none that follow a curly quote or a doubtful stop" {
-  tab = steps.open_at("Visits")
+  tab = open_at("Visits")
   field = "About the visits"
   tab.type(field, "The sign read “Closed.” We left at 3 p.m. No odor was noticed.")
-  steps.choose(tab, "Start next quarter from this one")
+  choose(tab, next_quarter)
   go_to(tab, "Visits")
   tab.type(field, tab.value(field).replace("Closed", "Open"))
   expect tab.texts(css("#prose-visits mark")) == ["We left at 3 p.m. No odor was noticed."]

@@ -1,5 +1,23 @@
 // What the page tests share.
+import clock { FakeClock }
 import test_tabs { BrowserTab, css, open_blank_tab, open_tab }
+
+// The menu's items.
+pub const next_quarter = "Start next quarter from this one"
+pub const blank_or_copy = "Start a blank report, or open a copy…"
+pub const fourth_quarter = "Alder Hollow Landfill, Q4 2026"
+pub const first_quarter = "Alder Hollow Landfill, Q1 2027"
+
+// The fields that answer the sample's open reading, and its label once it has been carried.
+pub const action_field = "Action taken for SH-1, Dec 10"
+pub const date_field = "Recheck date for SH-1, Dec 10"
+pub const level_field = "Recheck methane for SH-1, Dec 10"
+pub const carried = "SH-1, Dec 10, 2026"
+
+pub const store_key = "gas-probe-reports"
+
+// It's 09:00 UTC on January 8, 2027.
+pub fn january_8() -> FakeClock { FakeClock { ms: 1_799_398_800_000 } }
 
 // A table's heading and rows, each as one line.
 pub fn rows(tab: BrowserTab, table: Str, width: Size) -> List<Text> {
@@ -42,6 +60,36 @@ pub fn choose(tab: BrowserTab, item: Str) {
   tab.click(item)
 }
 
+pub fn start_blank(tab: BrowserTab, site: Str, quarter: Str = "Q1", year: Str = "2027") {
+  choose(tab, blank_or_copy)
+  tab.type("Quarter", quarter)
+  tab.type("Year", year)
+  enter(tab, "Name of the site", site)
+}
+
+pub fn download_copy(tab: BrowserTab) -> List<u8> {
+  choose(tab, "Download a copy")
+  (tab.downloads().last() else panic("nothing was downloaded")).body
+}
+
+pub fn open_copy(tab: BrowserTab, body: [u8]) {
+  tab.add_file("copy.json", "application/json", body)
+  choose(tab, blank_or_copy)
+  tab.type(css("input[type=file]"), "copy.json")
+}
+
+pub fn correct_fourth_quarter(
+  tab: BrowserTab,
+  field: Str,
+  reading: Str,
+  then_turn_to: Str = first_quarter,
+) {
+  choose(tab, fourth_quarter)
+  go_to(tab, "Readings")
+  enter(tab, field, reading)
+  choose(tab, then_turn_to)
+}
+
 pub fn paste_readings(tab: BrowserTab, sheet: Str) {
   tab.click("Paste readings")
   tab.paste("Readings to paste", sheet)
@@ -55,9 +103,9 @@ pub fn open_finished_at(part: Str, zone: Str = "UTC") -> BrowserTab {
   tab.visit("/")
   tab.click("Still true")
   go_to(tab, "Follow-up")
-  tab.type("Action taken for SH-1, Dec 10", "We vented the building.")
-  enter(tab, "Recheck date for SH-1, Dec 10", "2026-12-11")
-  enter(tab, "Recheck methane for SH-1, Dec 10", "0.3")
+  tab.type(action_field, "We vented the building.")
+  enter(tab, date_field, "2026-12-11")
+  enter(tab, level_field, "0.3")
   expect not says_draft(tab)
   go_to(tab, part)
   tab
@@ -66,7 +114,7 @@ pub fn open_finished_at(part: Str, zone: Str = "UTC") -> BrowserTab {
 // The same, but with SH-1's recheck at 30%, and that reading carried forward.
 pub fn open_carried_at(part: Str) -> BrowserTab {
   tab = open_finished_at("Follow-up")
-  enter(tab, "Recheck methane for SH-1, Dec 10", "30")
+  enter(tab, level_field, "30")
   tab.click("Carry forward SH-1, Dec 10")
   go_to(tab, "Readings")
   tab.click("Still true")
@@ -75,15 +123,27 @@ pub fn open_carried_at(part: Str) -> BrowserTab {
   tab
 }
 
-// The sample's next quarter, in which SH-1's carried reading has been answered and closed.
-pub fn open_closed_start() -> BrowserTab {
-  tab = open_at("Readings")
-  choose(tab, "Start next quarter from this one")
-  paste_readings(tab, "SH-1 1/5 0.2 recheck")
-  go_to(tab, "Follow-up")
-  tab.type("Action taken for SH-1, Dec 10, 2026", "We sealed the floor.")
+// The sample's next quarter, which was started while SH-1's reading was still open.
+pub fn open_early_start() -> BrowserTab {
+  tab = open_tab("/")
+  choose(tab, next_quarter)
   tab
 }
+
+// The same, but SH-1's carried reading has been answered and closed.
+pub fn open_closed_start() -> BrowserTab {
+  tab = open_early_start()
+  paste_readings(tab, "SH-1 1/5 0.2 recheck")
+  go_to(tab, "Follow-up")
+  tab.type("Action taken for {carried}", "We sealed the floor.")
+  tab
+}
+
+pub fn printed(tab: BrowserTab) -> List<Text> { tab.texts(css(".paper")) }
+
+pub fn passage_headings(tab: BrowserTab) -> List<Text> { tab.texts(css("#report-follow_up h3")) }
+
+pub fn findings(tab: BrowserTab) -> List<Text> { tab.texts(css(".finding")) }
 
 pub fn last_passage(tab: BrowserTab) -> List<Text> {
   tab.texts(css("#report-follow_up .entry:last-child p"))
