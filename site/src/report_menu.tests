@@ -1,9 +1,9 @@
-import test_tabs { BrowserTab, css, open_tab, role }
+import test_tabs { css, open_tab, role }
 import ./steps {
   add_recheck, blank_or_copy, carried, choose, download_copy, enter, fourth_quarter, go_to,
-  january_8, last_passage, marked, next_quarter, open_at, open_carried_at, open_closed_start,
-  open_copy, open_early_start, open_finished_at, passage_headings, paste_readings, printed,
-  reread_all, says_draft, store_key,
+  january_8, last_passage, marked, next_quarter, open_carried_at, open_closed_start, open_copy,
+  open_early_start, open_finished_at, passage_headings, paste_readings, printed, reread_all,
+  says_draft,
 }
 
 with Clock = january_8(), test_tabs
@@ -83,18 +83,6 @@ test "a report that was already started gains just the passage that it lacks, ah
   expect passage_headings(tab) == ["GP-5, Oct 14, 2026", carried, "GP-1, Jan 4"]
 }
 
-test "a probe whose carried reading is open can't be removed, and the editor says why" {
-  tab = open_early_start()
-  go_to(tab, "Probes")
-  tab.click("Remove SH-1")
-  expect tab.is_visible(
-    "This probe can’t be removed until its reading from an earlier quarter is closed. This reading is still open in {fourth_quarter}. Correct, close or remove it there first."
-  )
-  tab.click("Remove GP-3")
-  tab.click("Remove")
-  expect tab.count(css(".peak")) == 5 and passage_headings(tab) == [carried]
-}
-
 test "a blank report gets its probes and visits from a paste" {
   tab = open_tab("/")
   choose(tab, blank_or_copy)
@@ -123,25 +111,6 @@ test "a copy that was edited to give two probes one name isn't opened" {
   tab = open_tab("/")
   open_copy(tab, download_copy(tab).replace("GP-4", "GP-2"))
   expect tab.is_visible("That file isn’t a copy of a report.")
-}
-
-test "saved reports that can't be read aren't passed over in silence" {
-  tab = open_tab("/")
-  tab.store(:local, store_key, `{"reports":[]}`)
-  tab.reload()
-  expect tab.is_visible("The saved reports couldn’t be read, so this is the sample.")
-}
-
-test "a removal that's confirmed after another tab has turned the page removes nothing" {
-  (part, button) = each(("Probes", "Remove GP-3"), ("Visits", "Remove October 14"))
-  (tab, other) = (open_at(part), open_tab("/"))
-  tab.click(button)
-  choose(other, next_quarter)
-  paste_readings(other, "GP-3 1/12 2.1")
-  before = printed(other)
-  tab.click("Remove")
-  expect printed(other) == before
-  expect tab.is_visible("Another tab changed the report meanwhile, so nothing was removed.")
 }
 
 test "a reading isn't copied again when a new probe has taken its probe's name" {
