@@ -10,7 +10,7 @@ const carried = Spot { probe: 1, visit: 2, carried: day(11, 9) }
 const last_title = "Unnamed site, Q4 2026"
 
 // GP-1's and GP-2's readings on November 9 are carried into the first quarter, which is open.
-fn early_start() -> Binder {
+fn with_two_carried() -> Binder {
   var report = Report(small_survey().quarter)
   report.survey = small_survey()
   for probe in 1..=2 { report.survey.record(spot(probe, 2), :measured(6)) }
@@ -19,12 +19,14 @@ fn early_start() -> Binder {
   binder
 }
 
-fn passages(binder: Binder) -> List<Text> { binder.open().follow_ups().map(it => it.cell.label()) }
+fn passage_labels(binder: Binder) -> List<Text> {
+  binder.open().follow_ups().map(it => it.cell.label())
+}
 
 type Mend = number | unread | limit | closed | probe_removed | visit_removed | visit_replaced
 
 test "a passage can be removed however its reading stopped being open" {
-  var binder = early_start()
+  var binder = with_two_carried()
   edit last = binder.reports[0]
   match each(Mend.all) {
     :number => last.survey.record(high, :measured(5))
@@ -40,13 +42,13 @@ test "a passage can be removed however its reading stopped being open" {
   }
 
   binder.remove_carried(carried)
-  expect passages(binder) == ["GP-2, Nov 9, 2026"]
+  expect passage_labels(binder) == ["GP-2, Nov 9, 2026"]
 }
 
 type Disguise = number | date | flooded_recheck | name_there | name_here | added_again | second_copy
 
 test "but not while it's open, whatever else has changed" {
-  var binder = early_start()
+  var binder = with_two_carried()
   edit last = binder.reports[0]
   match each(Disguise.all) {
     :number => last.survey.record(high, :measured(5.01))
@@ -70,23 +72,23 @@ test "but not while it's open, whatever else has changed" {
   }
 
   expect binder.remove_carried(carried) fails :open_in(last_title)
-  expect passages(binder).size == 2
+  expect passage_labels(binder).size == 2
 }
 
 test "a mistake that was carried twice is removed a quarter at a time" {
-  var binder = early_start()
+  var binder = with_two_carried()
   binder.turn_to_next_quarter()
   binder.reports[0].survey.record(high, :measured(1))
   expect binder.remove_carried(carried) fails :open_in("Unnamed site, Q1 2027")
   for index in 1..=2 {
     binder.turn_to(index)
     binder.remove_carried(carried)
-    expect passages(binder) == ["GP-2, Nov 9, 2026"]
+    expect passage_labels(binder) == ["GP-2, Nov 9, 2026"]
   }
 }
 
 test "without this site's last report, only a closed passage can be removed" {
-  var binder = early_start()
+  var binder = with_two_carried()
   binder.reports[0].survey.record(high, :measured(1))
   if each(false, true) {
     binder.reports[0].letterhead.site = "Crow Hill"
@@ -99,13 +101,13 @@ test "without this site's last report, only a closed passage can be removed" {
   edit next = binder.reports[binder.open_at]
   next.survey.record_recheck(carried, recheck(1, Date.of(2027, 1, 5), 1))
   binder.remove_carried(carried)
-  expect passages(binder) == ["GP-2, Nov 9, 2026"]
+  expect passage_labels(binder) == ["GP-2, Nov 9, 2026"]
 }
 
 fn findings(binder: Binder) -> List<Text> { binder.open().follow_ups().map(it => it.finding()) }
 
 test "a passage takes the highest number that's open in any of last quarter's reports" {
-  var binder = early_start(), other = Report(small_survey().quarter)
+  var binder = with_two_carried(), other = Report(small_survey().quarter)
 
   // Its ids are the other way round, and its GP-2 is higher but closed.
   _ = other.survey.add_visit(day(11, 9))
@@ -127,7 +129,7 @@ test "a passage takes the highest number that's open in any of last quarter's re
 }
 
 test "a number can go down too, with the limit that it's over, and its date and rechecks stay" {
-  var binder = early_start()
+  var binder = with_two_carried()
   edit last = binder.reports[0].survey
   last.limits.boundary = 2
   last.record(high, :measured(3))
@@ -150,7 +152,7 @@ type Edit = read(visit: Few, level: Few) | close(visit: Few) | rename(Few) | tur
 test "after any edits, the open report has each open reading once, at its highest" (
   edits: List<(Edit, Few, Few)>,
 ) {
-  var binder = early_start()
+  var binder = with_two_carried()
   binder.turn_to_next_quarter()
   binder.reports.push(copy binder.reports[0])
   var open = Map<(Int, Spot), Int>()
@@ -202,7 +204,7 @@ fn remove(edit binder: Binder, removal: Removal) {
 }
 
 test "either removal is refused just for a recheck that's over the limit, in this quarter or later" {
-  var binder = early_start()
+  var binder = with_two_carried()
   binder.reports[0].survey.record(high, :measured(1))
   (year, month, day_of_month) = each((2026, 12, 31), (2027, 1, 1), (2027, 4, 1))
   level: Percent = if each(false, true) { 5.01 } else { 5 }
@@ -214,17 +216,17 @@ test "either removal is refused just for a recheck that's over the limit, in thi
 
   if year == 2027 and level > 5 {
     expect remove(edit binder, each(Removal.all)) fails :high_recheck(_)
-    expect passages(binder).size == 2
+    expect passage_labels(binder).size == 2
   } else {
     remove(edit binder, each(Removal.all))
-    expect passages(binder) == ["GP-2, Nov 9, 2026"]
+    expect passage_labels(binder) == ["GP-2, Nov 9, 2026"]
   }
 }
 
 test "a probe whose passage isn't closed stays while last quarter's report is open or missing" {
-  var binder = early_start()
+  var binder = with_two_carried()
   expect remove(edit binder, :probe) fails :open_in(last_title)
   binder.reports[0].letterhead.site = "Crow Hill"
   expect remove(edit binder, :probe) fails :no_earlier_report
-  expect passages(binder).size == 2
+  expect passage_labels(binder).size == 2
 }

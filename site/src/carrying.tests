@@ -16,7 +16,7 @@ fn last_quarter() -> Survey {
 
 fn started_from(last: Survey) -> Survey { next_quarter(last) else panic("there's a next quarter") }
 
-fn passages(survey: Survey) -> List<Text> {
+fn standings(survey: Survey) -> List<Text> {
   survey.high_cells().map(cell => "{cell.label()}: {survey.standing(cell).name}")
 }
 
@@ -26,11 +26,11 @@ test "each reading that isn't closed comes along, for as many quarters as that t
   var survey = last_quarter()
   for _ in 0..5 {
     survey = started_from(survey)
-    expect passages(survey) == both and survey.visits.is_empty()
+    expect standings(survey) == both and survey.visits.is_empty()
   }
 
   survey.record_recheck(survey.carried[0].spot(), recheck(1, Date.of(2028, 1, 5), 0))
-  expect passages(started_from(survey)) == both[1..]
+  expect standings(started_from(survey)) == both[1..]
 }
 
 type Correction = number | date | name_there | name_here
@@ -62,14 +62,14 @@ test "a reading isn't mistaken for an earlier one whose visit had its id or its 
   }
 
   bring_along(last, edit next)
-  expect passages(next) == ["GP-2, Nov 2, 2026: unchecked"] + both
+  expect standings(next) == ["GP-2, Nov 2, 2026: unchecked"] + both
 }
 
 test "a report that lacks the probe gains it, with its own limit, whoever has its id" {
   var next = Survey(Quarter { year: 2027, number: 1 })
   for name in ["gp2", "GP-7", "GP-8"] { _ = next.add_probe(name) }
   bring_along(last_quarter(), edit next)
-  expect passages(next) == ["gp2, Nov 9, 2026: unchecked", both[1]] and next.probes.size == 4
+  expect standings(next) == ["gp2, Nov 9, 2026: unchecked", both[1]] and next.probes.size == 4
 }
 
 test "a reading gets a probe of its own if its name's passage for that date is another's" {
@@ -77,7 +77,7 @@ test "a reading gets a probe of its own if its name's passage for that date is a
   last.update_probe(Probe { id: 2, name: "Old" })
   last.record(spot(last.add_probe("GP-2"), 2), :measured(7))
   bring_along(last, edit next)
-  expect passages(next) == both + ["GP-2 (2), Nov 9, 2026: unchecked"]
+  expect standings(next) == both + ["GP-2 (2), Nov 9, 2026: unchecked"]
   expect next.carried.map(kept => kept.level) == [6, 6, 7]
 }
 
@@ -87,7 +87,7 @@ test "a reading that's found later goes to its probe, whichever report has renam
   next.update_probe(Probe { id: 1, name: "New" })
   last.record(spot(1, 1), :measured(7))
   bring_along(last, edit next)
-  expect passages(next) == ["New, Oct 5, 2026: unchecked"] + both
+  expect standings(next) == ["New, Oct 5, 2026: unchecked"] + both
 }
 
 test "another report's reading isn't mistaken for one that has its ids" {
@@ -97,7 +97,7 @@ test "another report's reading isn't mistaken for one that has its ids" {
   for it in [2, date] { _ = other.add_visit(day(11, it)) }
   other.record(spot(2, 2), :measured(7))
   bring_along(other, edit next)
-  expect passages(next) == both + ["{name}, Nov {date}, 2026: unchecked"]
+  expect standings(next) == both + ["{name}, Nov {date}, 2026: unchecked"]
 }
 
 test "nor does its copy of a reading get a second passage, whichever probe now has the name" {
@@ -106,7 +106,7 @@ test "nor does its copy of a reading get a second passage, whichever probe now h
   _ = next.add_probe("GP-2")
   other.record(spot(other.add_probe("gp2"), other.add_visit(day(11, 9))), :measured(7))
   bring_along(other, edit next)
-  expect passages(next) == ["Old, Nov 9, 2026: unchecked", both[1]]
+  expect standings(next) == ["Old, Nov 9, 2026: unchecked", both[1]]
 }
 
 // The page wrote this before passages had origins. It was started from `last_quarter`, and then
@@ -117,14 +117,14 @@ test "an older save's passages are known for their readings too" {
   var last = last_quarter(), next = json.decode<Survey>(older_survey)
   if each(false, true) { last.update_visit(Visit { id: 2, date: day(11, 2) }) }
   bring_along(last, edit next)
-  expect passages(next) == ["Old, Nov 9, 2026: unchecked", both[1]]
+  expect standings(next) == ["Old, Nov 9, 2026: unchecked", both[1]]
 }
 
 test "and so is a probe that it had renamed" {
   var last = last_quarter(), next = json.decode<Survey>(older_survey.replace("GP-2", "GP-7"))
   last.record(spot(2, 1), :measured(7))
   bring_along(last, edit next)
-  expect passages(next)[0] == "Old, Oct 5, 2026: unchecked"
+  expect standings(next)[0] == "Old, Oct 5, 2026: unchecked"
 }
 
 test "a reading keeps its own passage when its visit takes the date of another's" {
@@ -134,7 +134,7 @@ test "a reading keeps its own passage when its visit takes the date of another's
   last.update_visit(Visit { id: 2, date: day(11, 5) })
   last.update_visit(Visit { id: 1, date: day(11, 9) })
   bring_along(last, edit next)
-  expect passages(next) == ["GP-2, Oct 5, 2026: unchecked"] + both
+  expect standings(next) == ["GP-2, Oct 5, 2026: unchecked"] + both
 }
 
 const names: List<Text> = ["GP-1", "GP-2", "B-1", "Old", "New"]
