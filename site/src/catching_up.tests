@@ -1,8 +1,8 @@
 import test_tabs { css, open_tab }
 import ./steps {
-  choose, correct_fourth_quarter, download_copy, enter, findings, first_quarter, fourth_quarter,
-  go_to, january_8, last_passage, marked, next_quarter, open_closed_start, open_copy,
-  open_finished_at, paste_readings, says_draft, start_blank, store_key,
+  choose, closed_answer, correct_fourth_quarter, download_copy, enter, findings, first_quarter,
+  fourth_quarter, go_to, january_8, last_passage, marked, next_quarter, open_closed_start,
+  open_copy, open_finished_at, paste_readings, says_draft, start_blank, store_key,
 }
 
 with Clock = january_8(), test_tabs
@@ -43,6 +43,29 @@ test "a carried passage takes its reading's new number as a correction" {
   expect tab.texts(css(".part .badge")) == ["Changed since it was answered"]
   tab.click("It still applies")
   expect tab.texts(css(".part .badge")) == ["Answered"]
+}
+
+test "a reading that a lower limit makes high comes along, with the limit that it's over" {
+  tab = open_finished_at("Site")
+  for item in [next_quarter, fourth_quarter] { choose(tab, item) }
+  go_to(tab, "Site")
+  enter(tab, "Building limit, %", "0.4")
+  choose(tab, first_quarter)
+  expect findings(tab)
+    == ["SH-1 read 0.5% on November 12, 2026, over its limit of 0.4%. The limit is now 1.25%."]
+  expect tab.texts(css(".remaining")) == ["18 sentences to reread, one high reading to answer"]
+}
+
+test "a copy that's opened in another browser catches up with the old report there" {
+  tab = open_closed_start()
+  go_to(tab, "Probes")
+  enter(tab, "Name of SH-1", "SH-1 old")
+  enter(tab, "Name of another probe", "SH-1")
+  other = open_tab("/", browser: "office")
+  enter(other, "SH-1, Dec 10", "3")
+  open_copy(other, download_copy(tab))
+  expect findings(other) == ["SH-1 old read 3.0% on December 10, 2026, over its limit of 1.25%."]
+  expect last_passage(other)[1..3] == closed_answer
 }
 
 type Route = menu | deleting | copy_of_it | blank_report | renaming | loading | other_tab | redoing

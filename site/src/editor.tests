@@ -59,6 +59,17 @@ test "a probe can be added, renamed and removed" {
   expect marked(tab)[0] == "The highest methane level was 4.6%, at GP-2 on December 10."
 }
 
+test "a new probe's name is refused if it's unfit or taken, and stays in the field" {
+  (name, why) = each(
+    ("GP,6", "A probe needs a name, with no commas or square brackets."),
+    ("gp 02", "Another probe has that name."),
+  )
+  tab = open_at("Probes")
+  enter(tab, "Name of another probe", name)
+  expect tab.is_visible(why) and tab.value("Name of another probe") == name
+  expect tab.count(css(".peak")) == 6
+}
+
 test "holding a probe to the building limit opens a passage" {
   tab = open_at("Probes")
   tab.type("Limit for GP-2", "Building")

@@ -1,7 +1,7 @@
 import test_tabs { css, open_tab }
 import ./steps {
-  action_field, date_field, enter, go_to, january_8, last_passage, level_field, open_finished_at,
-  passage_headings, reread_all, says_draft,
+  action_field, add_recheck, date_field, enter, go_to, january_8, last_passage, level_field,
+  open_finished_at, passage_headings, reread_all, says_draft,
 }
 
 with Clock = january_8(), test_tabs
@@ -147,4 +147,16 @@ test "a reading that's still over is answered only while it's carried forward" {
   expect not says_draft(tab) and tab.is_visible("Still over the limit")
   tab.click(carry_box)
   expect last_passage(tab)[3..] == ["Awaiting another recheck."] and says_draft(tab)
+}
+
+test "Carry forward lapses while a later recheck closes the reading, and returns if that's removed" {
+  forward = "This is carried forward to the next quarter."
+  tab = open_finished_at("Follow-up")
+  enter(tab, level_field, "2")
+  tab.click(carry_box)
+  add_recheck(tab, "SH-1, Dec 10", 2, "2026-12-18", "0.4")
+  expect not last_passage(tab).has(forward)
+  tab.click("Remove recheck 2 for SH-1, Dec 10")
+  expect last_passage(tab).last() == forward
+  expect tab.texts(css(".part .badge")) == ["Answered", "Answered"]
 }

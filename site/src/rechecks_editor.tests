@@ -1,6 +1,6 @@
 import test_tabs { BrowserTab, css }
 import ./steps {
-  add_recheck, date_field, enter, go_to, january_8, last_passage, level_field, marked,
+  add_recheck, date_field, enter, go_to, january_8, last_passage, level_field, marked, open_at,
   open_carried_at, open_finished_at, passage_headings, paste_readings, reread_all, rows, says_draft,
 }
 
@@ -66,6 +66,14 @@ test "half a recheck isn't printed, and the editor says so" {
   add_recheck(tab, high, 2, date, reading)
   expect tab.is_visible("This recheck won’t count until it has a date and a reading.")
   expect last_passage(tab).size == 3 and not says_draft(tab)
+}
+
+test "a word that isn't a reading is refused, and the editor says what to give" {
+  tab = open_at("Follow-up")
+  enter(tab, "Recheck methane for GP-3, Nov 12", "high")
+  expect tab.is_visible(
+    "“high” isn’t a reading. Give 0 to 100 with up to two decimals, or flooded or skipped."
+  )
 }
 
 fn cited_in_action(tab: BrowserTab) -> List<Text> { tab.texts(css("#prose-action-6-3 .cite")) }
@@ -142,7 +150,20 @@ test "a recheck can be the highest, in the prose, the table and the chart, and m
   expect says_draft(tab) and tab.texts(css(".task.high p")) == ["Still over the limit"]
 }
 
-test "one that's dated after the quarter is printed, and isn't the highest" {
+test "a recheck counts toward its probe's highest, and not toward a visit's or the lowest" {
+  tab = open_finished_at("Summary")
+  tab.type(
+    "The quarter in brief",
+    "It was [where highest on Dec 10]. It was on [when highest at SH-1]. It fell to [lowest at SH-1].",
+  )
+  go_to(tab, "Follow-up")
+  enter(tab, level_field, "30")
+  expect tab.texts(css("#prose-summary p"))
+    == ["It was GP-2. It was on December 11. It fell to 0.2%."]
+  expect marked(tab) == ["It was on December 11."]
+}
+
+test "a recheck that's dated after the quarter is printed, and isn't the highest" {
   tab = open_carried_at("Follow-up")
   enter(tab, date_field, "2027-01-04")
   expect last_passage(tab)[2] == "A recheck on January 4, 2027 read 30.0%, still over the limit."

@@ -1,8 +1,8 @@
 import test_tabs { BrowserTab, css, open_tab }
 import ./steps {
-  action_field, carried, choose, correct_fourth_quarter, date_field, enter, first_quarter,
-  fourth_quarter, go_to, january_8, last_passage, level_field, marked, next_quarter, open_at,
-  open_closed_start, open_early_start, passage_headings, paste_readings, printed, rows,
+  action_field, carried, choose, closed_answer, correct_fourth_quarter, date_field, enter, findings,
+  first_quarter, fourth_quarter, go_to, january_8, last_passage, level_field, marked, next_quarter,
+  open_at, open_closed_start, open_early_start, passage_headings, paste_readings, printed, rows,
 }
 
 with Clock = january_8(), test_tabs
@@ -58,8 +58,7 @@ test "one Undo brings a removed passage back, with its action and its recheck" {
   remove_passage(tab, carried)
   expect passage_headings(tab).is_empty()
   if each(false, true) { tab.press("ctrl+z") } else { tab.click("Undo") }
-  expect last_passage(tab)[1..]
-    == ["We sealed the floor.", "A recheck on January 5, 2027 read 0.2%, within the limit."]
+  expect last_passage(tab)[1..] == closed_answer
   expect tab.texts(css(".part .badge")) == ["Answered"]
 }
 
@@ -117,6 +116,28 @@ test "a passage can't be removed while its reading is still open in last quarter
   tab.click("Remove {carried}")
   expect tab.is_visible(still_open) and not tab.is_visible("Cancel")
   expect passage_headings(tab) == [carried]
+}
+
+test "without last quarter's report, a passage and its probe stay until it's closed" {
+  why = "Last quarter’s report isn’t here under this site’s name, so this reading may still be open. Open a copy of that report, or close the reading here first."
+  tab = open_early_start()
+  choose(tab, fourth_quarter)
+  choose(tab, "Delete this report…")
+  tab.click("Delete")
+  go_to(tab, "Follow-up")
+  tab.click("Remove {carried}")
+  expect tab.is_visible(why) and not tab.is_visible("Cancel")
+  go_to(tab, "Probes")
+  tab.click("Remove SH-1")
+  expect tab.is_visible(
+    "This probe can’t be removed until its reading from an earlier quarter is closed. {why}"
+  )
+  expect passage_headings(tab) == [carried] and not tab.is_visible("Cancel")
+
+  go_to(tab, "Readings")
+  paste_readings(tab, "SH-1 1/5 0.2 recheck")
+  remove_passage(tab, carried)
+  expect passage_headings(tab).is_empty()
 }
 
 test "a yes removes nothing if another tab has changed either report meanwhile" {
@@ -199,6 +220,24 @@ test "a probe stays while last quarter has its reading open, and then its questi
   expect tab.has_text(css("dialog"), "its passage for December 10, 2026")
   tab.click(css("dialog button", text: "Remove"))
   expect passage_headings(tab).is_empty() and tab.count(css(".peak")) == 5
+}
+
+test "Undo brings back a removed probe's passage, which still follows its reading" {
+  tab = open_closed_start()
+  correct_fourth_quarter(tab, "SH-1, Dec 10", "0.4")
+  go_to(tab, "Probes")
+  tab.click("Remove SH-1")
+  tab.click(css("dialog button", text: "Remove"))
+  expect passage_headings(tab).is_empty()
+  tab.click("Undo")
+  expect last_passage(tab)[1..] == closed_answer
+
+  enter(tab, "Name of SH-1", "Scale house")
+  correct_fourth_quarter(tab, "SH-1, Dec 10", "2")
+  expect findings(tab) == ["Scale house read 2.0% on December 10, 2026, over its limit of 1.25%."]
+  expect last_passage(tab)[1..3] == closed_answer
+  go_to(tab, "Follow-up")
+  expect tab.texts(css(".part .badge")) == ["Changed since it was answered"]
 }
 
 test "a probe's question names each of its carried passages" {

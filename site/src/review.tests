@@ -112,6 +112,16 @@ test "a sentence with a.m. and U.S. in it is marked whole, on one card" {
   expect not says_draft(tab)
 }
 
+test "a stop after an abbreviation that isn't listed ends its sentence, unless a small letter follows" {
+  tab = open_finished_at("Probes")
+  start = "It read [GP-2, Dec 10] by Orchard Blvd."
+  tab.type("Note on GP-2", "{start} Thursday was calm. {start} near the gate.")
+  go_to(tab, "Readings")
+  enter(tab, "GP-2, Dec 10", "4.9")
+  expect marked(tab)
+    == ["It read 4.9% by Orchard Blvd.", "It read 4.9% by Orchard Blvd. near the gate."]
+}
+
 test "rewording carried words clears none that follow a curly quote or a doubtful stop" {
   tab = open_at("Visits")
   field = "About the visits"

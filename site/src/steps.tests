@@ -139,6 +139,12 @@ pub fn open_closed_start() -> BrowserTab {
   tab
 }
 
+// The action and the recheck that it prints.
+pub const closed_answer: List<Text> = [
+  "We sealed the floor.",
+  "A recheck on January 5, 2027 read 0.2%, within the limit.",
+]
+
 pub fn printed(tab: BrowserTab) -> List<Text> { tab.texts(css(".paper")) }
 
 pub fn passage_headings(tab: BrowserTab) -> List<Text> { tab.texts(css("#report-follow_up h3")) }
