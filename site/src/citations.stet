@@ -36,6 +36,20 @@ pub table Statistic | label: Str {
   missed            | "readings missed"
 }
 
+// Which readings decide a figure. The `peak` figures also count rechecks, and lean on excesses.
+type Ground = peak | trough | all_read | all_high | all_unread | nothing
+
+fn Statistic.ground(self) -> Ground {
+  match self {
+    :highest | :where_highest | :when_highest => :peak
+    :lowest => :trough
+    :average => :all_read
+    :over_limit => :all_high
+    :missed => :all_unread
+    :taken => :nothing
+  }
+}
+
 pub type Scope = quarter | probe(Int) | visit(Int)
 
 pub fn Scope.has(self, spot: Spot) -> Bool {
@@ -148,7 +162,7 @@ pub fn Statistic.cells(self, survey: Survey, scope: Scope) -> List<Cell> {
   }
 
   readings = cells_in(survey, scope)
-  if self is not :highest | :where_highest | :when_highest or scope is :visit(_) { return readings }
+  if @ground() != :peak or scope is :visit(_) { return readings }
   rechecks = survey.rechecks_in_quarter(if scope is :probe(id) { id } else { none })
   (readings + rechecks).sorted_by(cell => (cell.date, cell.spot.probe))
 }
@@ -180,13 +194,13 @@ pub fn Statistic.basis(self, cells: [Cell]) -> List<Cell> {
   claim every cell in result { cells.has(cell) }
   claim every cell in cells { result.has(cell) == @leans_on(cell, cells) }
 
-  match self {
-    :highest | :where_highest | :when_highest => at_level(cells, statistics.highest(cells))
-    :lowest => at_level(cells, statistics.lowest(cells))
-    :average => cells.filter(cell => cell.is_read())
-    :over_limit => cells.filter(cell => cell.is_high())
-    :missed => cells.filter(cell => not cell.is_read())
-    :taken => []
+  match @ground() {
+    :peak => at_level(cells, statistics.highest(cells))
+    :trough => at_level(cells, statistics.lowest(cells))
+    :all_read => cells.filter(cell => cell.is_read())
+    :all_high => cells.filter(cell => cell.is_high())
+    :all_unread => cells.filter(cell => not cell.is_read())
+    :nothing => []
   }
 }
 
@@ -222,7 +236,7 @@ pub fn Statistic.excesses(self, cells: [Cell]) -> List<Excess>? {
     }
   }
 
-  if self is not :highest | :where_highest | :when_highest { return none }
+  if @ground() != :peak { return none }
   cells
     .filter(cell => cell.is_high())
     .map(cell => Excess { spot: cell.spot, reading: cell.reading, limit: cell.limit })

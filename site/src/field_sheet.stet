@@ -203,7 +203,7 @@ fn check_count(cells: [Text], count: Int) {
 }
 
 fn reading_of(cell: Str) -> Reading {
-  methane.parse_reading(cell) else fail Complaint { message: methane.complaint(cell) }
+  methane.parse_reading(cell) else fail Complaint { message: methane.not_a_reading(cell) }
 }
 
 // A meter puts the time of day after the date.

@@ -86,8 +86,12 @@ pub fn parse_reading(text: Str) -> Reading? {
   }
 }
 
-pub fn complaint(typed: Str) -> Text {
+pub fn not_a_reading(typed: Str) -> Text {
   "“{typed.trim()}” isn’t a reading. Give 0 to 100 with up to two decimals, or flooded or skipped."
+}
+
+pub fn reading_complaint(typed: Str) -> Text? {
+  if parse_reading(typed) is none { not_a_reading(typed) } else { none }
 }
 
 pub fn limit_complaint(typed: Str) -> Text? {

@@ -26,7 +26,7 @@ view ProbeFields(probe: Probe) {
       <CheckedInput
         aria-label="Name of {probe.name}"
         saved={probe.name}
-        complaint={name_complaint(_, desk.survey.probes.filter(other => other.id != probe.id))}
+        complaint={name_complaint(_, others_than(probe))}
         on.store={rename(probe, value)}
       />
     </label>
@@ -63,8 +63,9 @@ view NewProbe() {
   var typed = ""
 
   fn add() {
-    name = checked_name(@typed) else return
-    if desk.change(report => _ = report.survey.add_probe(name)) { @typed = "" }
+    if desk.change(it => _ = it.survey.add_probe(checked_name(@typed, it.survey.probes))) {
+      @typed = ""
+    }
   }
 
   <form class="part" on.submit={add()}>
@@ -75,21 +76,28 @@ view NewProbe() {
   </form>
 }
 
-fn checked_name(typed: Str) -> ProbeName? {
-  name = ProbeName.of(typed.trim())
-  if name is none { toasts.show(landfill.naming_rule, kind: :warning) }
+// The name that was typed, if a probe can have it beside these others.
+fn checked_name(typed: Str, others: [Probe]) -> ProbeName {
+  name = ProbeName.of(typed.trim()) else fail Refusal.unfit_name
+  if others.any(other => name_key(other.name) == name_key(name)) { fail Refusal.name_taken }
   name
 }
 
 fn name_complaint(typed: Str, others: List<Probe>) -> Text? {
-  if ProbeName.of(typed.trim()) is none { return landfill.naming_rule }
-  is_taken = others.any(other => name_key(other.name) == name_key(typed))
-  if is_taken { Refusal.name_taken.message() } else { none }
+  _ = checked_name(typed, others) catch refusal { return refusal.message() }
+  none
+}
+
+fn others_than(probe: Probe) -> List<Probe> {
+  desk.survey.probes.filter(other => other.id != probe.id)
 }
 
 fn rename(probe: Probe, typed: Str) {
-  name = ProbeName.of(typed.trim()) else panic("the field has checked it")
-  update(Probe { ..probe, name }, typed_in: "name-{probe.id}")
+  others = others_than(probe)
+  desk.change(
+    report => report.survey.update_probe(Probe { ..probe, name: checked_name(typed, others) }),
+    typed_in: "name-{probe.id}",
+  )
 }
 
 fn update(probe: Probe, typed_in: Text? = none) {

@@ -54,7 +54,7 @@ view ReadingField(cell: Cell, ...input) {
     aria-label={cell.label()}
     placeholder="unread"
     saved={cell.reading.as_typed()}
-    complaint={reading_complaint(_, cell.label())}
+    complaint={why_unchanged(_, cell.label())}
     on.store={record(cell.spot, value)}
     on.done={move_down(cell.spot)}
     on.focus={begin_editing(cell.spot)}
@@ -62,9 +62,8 @@ view ReadingField(cell: Cell, ...input) {
   />
 }
 
-fn reading_complaint(typed: Str, label: Text) -> Text? {
-  if methane.parse_reading(typed) is not none { return none }
-  "{label} wasn’t changed. {methane.complaint(typed)}"
+fn why_unchanged(typed: Str, label: Text) -> Text? {
+  "{label} wasn’t changed. {try methane.reading_complaint(typed)}"
 }
 
 // Typing replaces what's in a cell, as it does in a spreadsheet.

@@ -78,7 +78,7 @@ view RecheckFields(cell: Cell, recheck: Recheck, name: Str) {
         aria-label="{name} methane for {cell.label()}"
         placeholder="or F, or S"
         saved={recheck.reading.as_typed()}
-        complaint={reading_complaint}
+        complaint={methane.reading_complaint}
         on.store={set_reading(value)}
       />
     </label>
@@ -115,8 +115,4 @@ fn add(spot: Spot, blank: Recheck) {
 
 fn record(spot: Spot, recheck: Recheck, typed_in: Text? = none) {
   desk.change(report => report.survey.record_recheck(spot, recheck), typed_in)
-}
-
-fn reading_complaint(typed: Str) -> Text? {
-  if methane.parse_reading(typed) is none { methane.complaint(typed) } else { none }
 }

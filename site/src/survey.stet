@@ -92,6 +92,7 @@ pub type Standing = unchecked | still_over | closed
 pub type Refusal =
   | outside_quarter(Quarter)
   | date_taken
+  | unfit_name
   | name_taken
   | recheck_date_taken
   | open_in(report_title: Text)
@@ -102,6 +103,7 @@ pub fn Refusal.message(self) -> Text {
   match self {
     :outside_quarter(quarter) => "This report covers {quarter.span()}."
     :date_taken => "There is already a visit on that date."
+    :unfit_name => landfill.naming_rule
     :name_taken => "Another probe has that name."
     :recheck_date_taken => "There is already a recheck on that date."
     :open_in(title) =>
