@@ -2,14 +2,15 @@
 import json { Json }
 import ./citations { Citation, Fact }
 import ./keeping
-import ./packing { PackedSentence }
 import ./parsing
 import ./provenance
 import ./revision
-import ./sentences { Cite, Sentence }
+import ./sentences { Cite, Piece, Sentence }
 import ./survey { Spot, Survey }
 import ./typing { Span }
 import ./wording
+
+part packing
 
 pub table Section | title: Str {
   summary         | "Summary"
@@ -42,34 +43,6 @@ pub type Manuscript {
   passages: Map<Place, List<Sentence>> = Map(),
   // Sentences that have been cut, in case they're pasted back.
   cuttings: List<Sentence> = [],
-}
-
-pub Manuscript is Json
-
-// What's written in a save or a copy.
-pub data Saved {
-  passages: Map<Place, List<PackedSentence>> = Map(),
-  cuttings: List<PackedSentence> = [],
-  facts: List<Fact> = [],
-}
-
-pub Manuscript is StandIn {
-  fn stand_in(self) -> Saved {
-    var saved = Saved {}, facts = List<Fact>()
-    for place, passage in @passages { saved.passages[place] = packing.pack(passage, edit facts) }
-    saved.cuttings = packing.pack(@cuttings, edit facts)
-    Saved { ..saved, facts }
-  }
-
-  fn from_stand_in(take saved: Saved) -> Manuscript? {
-    cuttings = packing.unpack(saved.cuttings, saved.facts)
-    var prose = Manuscript { cuttings: cuttings.flat_map(it => parsing.redivided([it])) }
-    for place, passage in saved.passages {
-      prose.passages[place] = parsing.redivided(packing.unpack(passage, saved.facts))
-    }
-
-    prose
-  }
 }
 
 pub fn Manuscript.new() -> Manuscript { Manuscript {} }

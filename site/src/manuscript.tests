@@ -447,13 +447,13 @@ test "wherever a save had cut its sentences, they open as they'd be typed, with 
     saved.push(if is_cut { sentence } else { saved.pop()?.followed_by(sentence) else sentence })
   }
 
-  opened = parsing.redivided(saved)
+  opened = redivided(saved)
   expect opened.map(it => it.pieces) == parsing.parse(texts.join(""), survey).map(it => it.pieces)
   for text in carried {
     expect opened.any(it => it.is_marked(survey) and it.source(survey).contains(text))
   }
 
-  expect parsing.redivided(opened) == opened
+  expect redivided(opened) == opened
 }
 
 test "a citation that was taken out last quarter is marked if it's put back" {

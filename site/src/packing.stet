@@ -1,7 +1,15 @@
-// Sentences as they're saved. A fact can have hundreds of readings behind it, and many sentences
-// may remember the same one, so each is written once, in a list that their citations point into.
-import ./citations { Citation, Fact }
-import ./sentences { Cite, Piece, Sentence }
+// Prose as it's saved. A fact can have hundreds of readings behind it, and many sentences may
+// remember the same one, so each is written once, in a list that their citations point into.
+part of manuscript
+
+pub Manuscript is Json
+
+// What's written in a save or a copy.
+pub data Saved {
+  passages: Map<Place, List<PackedSentence>> = Map(),
+  cuttings: List<PackedSentence> = [],
+  facts: List<Fact> = [],
+}
 
 pub data PackedSentence {
   pieces: List<PackedPiece>,
@@ -19,8 +27,27 @@ pub data PackedCite {
   is_pasted: Bool = false,
 }
 
+pub Manuscript is StandIn {
+  fn stand_in(self) -> Saved {
+    var saved = Saved {}, facts = List<Fact>()
+    for place, passage in @passages { saved.passages[place] = pack(passage, edit facts) }
+    saved.cuttings = pack(@cuttings, edit facts)
+    Saved { ..saved, facts }
+  }
+
+  fn from_stand_in(take saved: Saved) -> Manuscript? {
+    cuttings = unpack(saved.cuttings, saved.facts)
+    var prose = Manuscript { cuttings: cuttings.flat_map(it => redivided([it])) }
+    for place, passage in saved.passages {
+      prose.passages[place] = redivided(unpack(passage, saved.facts))
+    }
+
+    prose
+  }
+}
+
 // Adds to `facts` any that the passage remembers and it lacks.
-pub fn pack(passage: [Sentence], edit facts: List<Fact>) -> List<PackedSentence> {
+fn pack(passage: [Sentence], edit facts: List<Fact>) -> List<PackedSentence> {
   passage.map(sentence => PackedSentence {
     pieces: sentence.pieces.map(piece => match piece {
       :words(words) => PackedPiece.words(words)
@@ -45,7 +72,7 @@ fn pack_cite(cite: Cite, edit facts: List<Fact>) -> PackedCite {
   }
 }
 
-pub fn unpack(passage: [PackedSentence], facts: [Fact]) -> List<Sentence> {
+fn unpack(passage: [PackedSentence], facts: [Fact]) -> List<Sentence> {
   passage.map(sentence => Sentence {
     pieces: sentence.pieces.map(piece => match piece {
       :words(words) => Piece.words(words)
@@ -60,6 +87,23 @@ pub fn unpack(passage: [PackedSentence], facts: [Fact]) -> List<Sentence> {
 fn PackedCite.unpack(self, facts: [Fact]) -> Cite {
   seen = if @seen_at is some(at) { facts.get(at) } else { @seen }
   Cite { citation: @citation, seen, is_in_doubt: @is_in_doubt, is_pasted: @is_pasted }
+}
+
+// A saved passage may have been divided by an older rule. This divides it as `parsing.parse` would,
+// and each sentence has the marks of those that its words were in.
+fn redivided(passage: [Sentence]) -> List<Sentence> {
+  parts = passage.flat_map(was => parsing.divide(was.pieces)
+    .map(it => Sentence { ..was, pieces: it.pieces }))
+  var sentences = List<Sentence>()
+  for part in parts {
+    if sentences.last() is some(last) and parsing.divide(last.followed_by(part).pieces).size == 1 {
+      sentences[sentences.size - 1] = last.followed_by(part)
+    } else {
+      sentences.push(part)
+    }
+  }
+
+  sentences
 }
 
 test "any passage is unpacked as it was, though others share its facts" (

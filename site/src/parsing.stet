@@ -16,7 +16,7 @@ pub fn parse(text: Str, survey: Survey, also_known: [Citation] = []) -> List<Sen
   divide(find_citations(text, names, survey))
 }
 
-fn divide(all: [Piece]) -> List<Sentence> {
+pub fn divide(all: [Piece]) -> List<Sentence> {
   var sentences = List<Sentence>(), pieces = List<Piece>()
   for piece in all {
     :words(words) = piece else {
@@ -35,23 +35,6 @@ fn divide(all: [Piece]) -> List<Sentence> {
   }
 
   if not pieces.is_empty() { sentences.push(Sentence { pieces }) }
-  sentences
-}
-
-// A saved passage may have been divided by an older rule. This divides it as `parse` would, and
-// each sentence has the marks of those that its words were in.
-pub fn redivided(passage: [Sentence]) -> List<Sentence> {
-  parts =
-    passage.flat_map(was => divide(was.pieces).map(it => Sentence { ..was, pieces: it.pieces }))
-  var sentences = List<Sentence>()
-  for part in parts {
-    if sentences.last() is some(last) and divide(last.followed_by(part).pieces).size == 1 {
-      sentences[sentences.size - 1] = last.followed_by(part)
-    } else {
-      sentences.push(part)
-    }
-  }
-
   sentences
 }
 
