@@ -2,7 +2,7 @@
 import ./citations { Citation }
 import ./desk
 import ./manuscript { Place }
-import ./survey { Spot }
+import ./spots { Spot }
 
 pub table Tab | title: Str  | shows: Str {
   readings    | "Readings"  | "report-top"

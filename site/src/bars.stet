@@ -1,9 +1,10 @@
 // The summary's chart, which has a bar for each probe's highest and a tick at its limit.
+import ./cells { Cell }
 import ./citations { highest_in }
 import ./landfill { Probe }
 import ./methane { Percent }
 import ./plot { is_to_scale, scaled }
-import ./survey { Cell, Survey }
+import ./survey { Survey }
 
 // `length` and `tick` run from 0 to `plot.full_scale`. A probe that was never read has no bar.
 pub data Bar { name: Text, peak: Percent?, limit: Percent, length: Int?, tick: Int }

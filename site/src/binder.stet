@@ -3,9 +3,11 @@ import json { Json }
 import time { Date }
 import ./carrying
 import ./catching_up
+import ./cells { Cell }
 import ./pairing
 import ./report { Report }
-import ./survey { Carried, Cell, Refusal, Spot, Survey }
+import ./spots { Spot }
+import ./survey { Carried, Refusal, Survey }
 
 pub type Binder { pub readonly reports: List<Report>, pub readonly open_at: Size = 0 }
   where open_at < reports.size
@@ -184,7 +186,7 @@ pub fn Binder.check_removable(self, spot: Spot) {
 }
 
 fn new_high_recheck(cell: Cell, next: Survey) -> Cell? {
-  proved require cell.spot.carried is not none and next.quarter.starts_after(cell.date)
+  proved require cell.spot.is_carried() and next.quarter.starts_after(cell.date)
   claim (result is not none) == has_new_high_recheck(cell, next)
 
   next.recheck_cells(cell)
@@ -192,7 +194,7 @@ fn new_high_recheck(cell: Cell, next: Survey) -> Cell? {
 }
 
 pub fn Binder.remove_carried(edit self, spot: Spot) {
-  require spot.carried is not none
+  require spot.is_carried()
   spec was = (old self).open()
   claim if fails { identical(self, old self) } else { @open().lacks_only(spot, was) }
   claim @open_at == old @open_at and @reports.size == (old @reports).size

@@ -5,8 +5,8 @@ import ./methane { Percent }
 import ./rechecks { Recheck }
 import ./survey { Visit }
 
-const high = Spot { probe: 1, visit: 2 }
-const carried = Spot { probe: 1, visit: 2, carried: day(11, 9) }
+const high = Spot(1, 2)
+const carried = Spot.carried_from(1, 2, day(11, 9))
 const last_title = "Unnamed site, Q4 2026"
 
 // GP-1's and GP-2's readings on November 9 are carried into the first quarter, which is open.

@@ -1,10 +1,12 @@
 // Bringing the high readings that aren't closed into the next quarter, whose report may have been
 // started and changed already.
+import ./cells { Cell }
 import ./landfill { Probe, name_key }
 import ./pairing {
   are_apart, each_has_its_own, has_copy, has_passage, is_open, may_stand_for, open_cells, pair_up,
 }
-import ./survey { Carried, Cell, Origin, Spot, Survey }
+import ./spots { Spot }
+import ./survey { Carried, Origin, Survey }
 
 // The same probes and limits, with a passage for each reading that isn't closed.
 pub fn next_quarter(last: Survey) -> Survey? {
@@ -18,7 +20,7 @@ pub fn next_quarter(last: Survey) -> Survey? {
     every cell in open_cells(last) {
       next.spot_of(last.origin_of(cell)) is some(spot)
         and spot.probe == cell.spot.probe
-        and spot.carried == cell.date
+        and spot.kind() == :carried(cell.date)
     }
   }
 
@@ -32,7 +34,7 @@ pub fn next_quarter(last: Survey) -> Survey? {
       next.spot_of(last.origin_of(done)) is some(spot)
         and has_passage(spot, next)
         and spot.probe == done.spot.probe
-        and spot.carried == done.date
+        and spot.kind() == :carried(done.date)
     }
 
     spec before = next
@@ -118,7 +120,7 @@ fn give_passages(open: [Cell], last: Survey, edit next: Survey) -> Map<Spot, Spo
     spec before = next
     probe = probe_for(cell, passages.values(), last, edit next)
     proof gains_add_up(last, old next, before, next)
-    prove every _, taken in passages { taken.probe != probe or taken.carried != cell.date }
+    prove every _, taken in passages { taken.probe != probe or taken.kind() != :carried(cell.date) }
     spot = bring_one(cell, probe, last, edit next)
     prove are_apart(passages, next)
     passages[cell.spot] = spot
@@ -134,7 +136,7 @@ fn probe_for(cell: Cell, taken: [Spot], last: Survey, edit next: Survey) -> Int 
   claim every spot: Spot { next.rechecks_of(spot) == (old next).rechecks_of(spot) }
   claim every origin: Origin { next.spot_of(origin) == (old next).spot_of(origin) }
   claim every spot in taken {
-    if has_passage(spot, next) { spot.probe != result or spot.carried != cell.date }
+    if has_passage(spot, next) { spot.probe != result or spot.kind() != :carried(cell.date) }
   }
 
   claim last.probe(cell.spot.probe) is some(was)
@@ -142,7 +144,7 @@ fn probe_for(cell: Cell, taken: [Spot], last: Survey, edit next: Survey) -> Int 
 
   wanted = last.probe(cell.spot.probe) else panic("a reading's probe is in its survey")
   if heir_of(wanted, last, next) is some(heir)
-      and not taken.any(spot => spot.probe == heir.id and spot.carried == cell.date) {
+      and not taken.any(spot => spot.probe == heir.id and spot.kind() == :carried(cell.date)) {
     return heir.id
   }
 
@@ -179,7 +181,7 @@ fn has_same_ids(last: Survey, next: Survey) -> Bool {
 fn bring_one(cell: Cell, probe: Int, last: Survey, edit next: Survey) -> Spot {
   proved require last.quarter.next() == next.quarter and next.has_probe(probe)
   proved require is_open(cell, last) and last.agrees_with(cell)
-  claim has_passage(result, next) and result.probe == probe and result.carried == cell.date
+  claim has_passage(result, next) and result.probe == probe and result.kind() == :carried(cell.date)
   claim only_gains_copies(last, old next, next) and next.probes == old next.probes
   claim every origin: Origin { next.spot_of(origin) == (old next).spot_of(origin) }
 

@@ -1,8 +1,10 @@
 // Keeping a survey's carried readings up to date with the quarter that they came from.
 import ./carrying { as_carried, bring_along, drops_nothing }
+import ./cells { Cell }
 import ./methane { Percent }
 import ./pairing { has_passage, open_cells }
-import ./survey { Carried, Cell, Spot, Survey }
+import ./spots { Spot }
+import ./survey { Carried, Survey }
 
 // Brings along what's open in each of last quarter's surveys, and corrects the passages' numbers.
 pub fn catch_up(lasts: [Survey], edit next: Survey) {

@@ -1,9 +1,11 @@
 // Why a sentence is marked.
 import ./calendar
+import ./cells { Cell }
 import ./citations { Excess, Fact }
 import ./methane { percent }
 import ./sentences { Cite, Sentence }
-import ./survey { Cell, Spot, Survey }
+import ./spots { Spot }
+import ./survey { Survey }
 import ./vocabulary
 import ./wording
 
@@ -82,7 +84,7 @@ fn fate_of_excess(then: Excess, survey: Survey) -> Text {
 }
 
 fn found_at(spot: Spot, survey: Survey) -> Cell? {
-  if spot.recheck is none { survey.cell_at(spot) } else { survey.recheck_at(spot) }
+  if spot.is_recheck() { survey.recheck_at(spot) } else { survey.cell_at(spot) }
 }
 
 fn arrow(subject: Str, before: Str, after: Str) -> Text { "{subject}: {before} → {after}" }

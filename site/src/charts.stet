@@ -1,6 +1,7 @@
 // The small methane charts in the report's margin.
 import ./bars { Bar }
 import ./calendar
+import ./cells { Cell }
 import ./citations
 import ./desk
 import ./follow_up { FollowUp }
@@ -8,7 +9,6 @@ import ./labels { Area, Label }
 import ./landfill { Probe }
 import ./methane { Percent, Reading, percent }
 import ./plot { full_scale }
-import ./survey { Cell }
 
 data Point { label: Text, reading: Reading }
 

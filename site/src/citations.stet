@@ -1,10 +1,12 @@
 // What a sentence can cite, and which readings each citation leans on.
 import time { Date }
 import ./calendar
+import ./cells { Cell }
 import ./landfill { Zone }
 import ./methane { Percent, Reading, percent }
+import ./spots { Spot }
 import ./statistics
-import ./survey { Cell, Spot, Survey, has_no_spot_twice }
+import ./survey { Survey, has_no_spot_twice }
 import ./wording { counted, listed }
 
 pub type Citation =
@@ -121,7 +123,7 @@ spec fn Citation.is_in(self, survey: Survey) -> Bool {
 
 spec fn Citation.prints(self, text: Str, survey: Survey) -> Bool {
   match self {
-    :reading(spot) if spot.carried is not none => any one in survey.carried {
+    :reading(spot) if spot.is_carried() => any one in survey.carried {
       one.spot() == spot and gives(text, one.level)
     }
     :reading(spot) => text == survey.reading(spot).in_words()
@@ -240,11 +242,7 @@ pub fn Statistic.excesses(self, cells: [Cell]) -> List<Excess>? {
   cells
     .filter(cell => cell.is_high())
     .map(cell => Excess { spot: cell.spot, reading: cell.reading, limit: cell.limit })
-    .sorted_by(excess => rank(excess.spot))
-}
-
-fn rank(spot: Spot) -> (Int, Int, Int, Text) {
-  (spot.visit, spot.probe, spot.recheck else 0, spot.carried.map(date => "{date}") else "")
+    .sorted_by(excess => excess.spot.rank())
 }
 
 fn at_level(cells: [Cell], level: Percent?) -> List<Cell> {

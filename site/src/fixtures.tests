@@ -4,13 +4,14 @@ import ./calendar { Quarter }
 import ./landfill { Probe }
 import ./methane { Percent }
 import ./rechecks { Recheck }
-import ./survey { Spot, Survey }
+import ./spots { Spot }
+import ./survey { Survey }
 
 pub fn day(month: Int, day_of_month: Int) -> Date {
   Date.of(2026, month, day_of_month) else panic("that isn't a date")
 }
 
-pub fn spot(probe: Int, visit: Int) -> Spot { Spot { probe, visit } }
+pub fn spot(probe: Int, visit: Int) -> Spot { Spot(probe, visit) }
 
 pub fn recheck(id: Int, date: Date?, level: Percent) -> Recheck {
   Recheck { id, date, reading: :measured(level) }

@@ -1,7 +1,8 @@
 // A high reading, and how far it has been answered.
 import ./calendar
+import ./cells { Cell }
 import ./methane { Percent, percent }
-import ./survey { Cell, Standing }
+import ./survey { Standing }
 import ./wording
 
 pub data FollowUp {
@@ -74,10 +75,10 @@ pub fn FollowUp.why_outdated(self) -> Text? {
 }
 
 pub fn FollowUp.finding(self) -> Text {
-  when = if @cell.spot.carried is none {
-    calendar.long_date(@cell.date)
-  } else {
+  when = if @cell.spot.is_carried() {
     calendar.full_date(@cell.date)
+  } else {
+    calendar.long_date(@cell.date)
   }
 
   found = "{@cell.probe} read {@cell.reading.in_words()} on {when}, over its limit of {percent(@first_limit)}."

@@ -2,11 +2,12 @@
 import icons { Icon }
 import widgets/toasts
 import ./calendar { full_date }
+import ./cells { Cell }
 import ./desk
 import ./follow_up { FollowUp }
 import ./prose_editor { ProseField }
 import ./rechecks_editor { RechecksEditor }
-import ./survey { Cell, Spot }
+import ./spots { Spot }
 
 pub view FollowUpEditor() {
   live follow_ups = desk.report.follow_ups()
@@ -29,7 +30,7 @@ view Answer(item: FollowUp) {
         {item.stage().label}
       </span>
     </header>
-    if cell.spot.carried is not none {
+    if cell.spot.is_carried() {
       <div class="row">
         <p class="hint">"Carried in from an earlier quarter"</p>
         <button class="small end" aria-label="Remove {cell.label()}" on.click={await remove(cell)}>

@@ -6,7 +6,8 @@ import ./parsing
 import ./provenance
 import ./revision
 import ./sentences { Cite, Piece, Sentence }
-import ./survey { Spot, Survey }
+import ./spots { Spot }
+import ./survey { Survey }
 import ./typing { Span }
 import ./wording
 
@@ -27,7 +28,8 @@ pub fn Place.key(self) -> Text {
   match self {
     :section(section) => section.name
     :probe(id) => "probe-{id}"
-    :action(spot) => "action-{spot.probe}-{spot.carried.map(date => "{date}") else "{spot.visit}"}"
+    :action(spot) if spot.kind() is :carried(date) => "action-{spot.probe}-{date}"
+    :action(spot) => "action-{spot.probe}-{spot.visit}"
   }
 }
 

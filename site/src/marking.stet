@@ -1,8 +1,10 @@
 // The proofs that a correction marks the sentences that leaned on it.
 import time { Date }
+import ./cells { Cell }
 import ./citations { Citation, Excess, Scope, Statistic }
 import ./sentences { Cite, Sentence }
-import ./survey { Cell, Spot, Survey }
+import ./spots { Spot }
+import ./survey { Survey }
 
 spec fn leans_on(citation: Citation, cell: Cell, survey: Survey) -> Bool {
   citation.fact(survey) is some(fact) and fact.basis.has(cell)
@@ -30,7 +32,7 @@ pub proof fn a_reading_leans_on_itself(spot: Spot, survey: Survey) {
 // "It was back under the limit" depends on the reading that was rechecked, and on its limit.
 pub proof fn a_recheck_leans_on_its_reading(spot: Spot, survey: Survey) {
   claim if Citation.recheck(spot).fact(survey) is some(fact) {
-    fact.basis.size == 1 and fact.basis[0].spot == Spot { ..spot, recheck: none }
+    fact.basis.size == 1 and fact.basis[0].spot == spot.followed()
   }
 }
 
@@ -78,7 +80,7 @@ pub proof fn the_highest_hides_no_high_reading(
 
 spec fn day_of(citation: Citation, survey: Survey) -> Date? {
   match citation {
-    :reading(spot) if spot.carried is not none => spot.carried
+    :reading(spot) if spot.kind() is :carried(date) => date
     :reading(spot) => survey.visit(spot.visit)?.date
     :recheck(spot) => survey.recheck_at(spot)?.date
     :figure(_, :visit(id)) => survey.visit(id)?.date

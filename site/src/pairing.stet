@@ -1,6 +1,8 @@
 // Which of the next quarter's passages stands for which of the last one's open readings.
+import ./cells { Cell }
 import ./landfill { name_key }
-import ./survey { Carried, Cell, Origin, Spot, Survey }
+import ./spots { Spot }
+import ./survey { Carried, Origin, Survey }
 
 pub fn open_cells(last: Survey) -> List<Cell> {
   claim every cell: Cell { result.has(cell) == is_open(cell, last) }
@@ -164,6 +166,6 @@ pub spec fn each_has_its_own(open: [Cell], last: Survey, next: Survey) -> Bool {
 // The passage was the reading's already, or has its date or its visit.
 pub spec fn may_stand_for(spot: Spot, cell: Cell, last: Survey, before: Survey) -> Bool {
   before.spot_of(last.origin_of(cell)) == spot
-    or spot.carried == cell.date
+    or spot.kind() == :carried(cell.date)
     or cell.spot.is_at_visit(spot.visit)
 }

@@ -1,7 +1,7 @@
 import test_tabs { css, open_tab }
 import ./sample
+import ./spots { Spot }
 import ./steps { enter, rows }
-import ./survey { Spot }
 
 with test_tabs
 
@@ -60,7 +60,7 @@ test "the report prints just the passages that the Draft rule looks at" {
   tab = open_tab("/")
   var report = sample.report()
   enter(tab, "GP-3, Nov 12", "5")
-  report.survey.record(Spot { probe: 3, visit: 2 }, :measured(5))
+  report.survey.record(Spot(3, 2), :measured(5))
   expect report.places().size == 11 and tab.count(css(".paper .prose")) == 11
   for place in report.places() { expect tab.count(css("#prose-{place.key()}")) == 1 }
 }

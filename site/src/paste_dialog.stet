@@ -4,9 +4,10 @@ import extra/data_table
 import widgets/dialog
 import widgets/toasts
 import ./calendar
+import ./cells { Cell }
 import ./desk
 import ./pasting { Paste }
-import ./survey { Cell, Survey }
+import ./survey { Survey }
 import ./tables
 import ./vocabulary
 import ./wording { counted, listed }

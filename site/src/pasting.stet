@@ -3,11 +3,13 @@ import csv
 import time { Date }
 import extra/data_table/clipboard_text
 import ./calendar
+import ./cells { Cell }
 import ./field_sheet { Entry, Problem }
 import ./landfill { ProbeName, name_key }
 import ./methane
 import ./rechecks { Recheck }
-import ./survey { Cell, Spot, Survey }
+import ./spots { Spot }
+import ./survey { Survey }
 
 // `spots` has each reading and recheck that it enters.
 pub data Paste { survey: Survey, spots: Set<Spot> = Set(), problems: List<Problem> = [] }
@@ -111,7 +113,7 @@ spec fn keeps_the_rest(after: Survey, before: Survey) -> Bool {
 spec fn Paste.keeps_other_rechecks(self, before: Survey) -> Bool {
   every spot: Spot {
     every recheck: Recheck {
-      @spots.has(Spot { ..spot, recheck: recheck.id })
+      @spots.has(spot.for_recheck(recheck.id))
         or @survey.rechecks_of(spot).all.has(recheck) == before.rechecks_of(spot).all.has(recheck)
     }
   }
@@ -149,7 +151,7 @@ spec fn Paste.has_entered(self, entry: Entry) -> Bool {
 spec fn Paste.has_rechecked(self, entry: Entry, high_cells: [Cell]) -> Bool {
   rechecked_by(entry, high_cells) is some(high)
     and any recheck in @survey.rechecks_of(high.spot).all {
-      @spots.has(Spot { ..high.spot, recheck: recheck.id })
+      @spots.has(high.spot.for_recheck(recheck.id))
         and recheck.date == entry.date
         and recheck.reading == entry.reading
     }
@@ -175,7 +177,7 @@ fn Paste.add(edit self, entry: Entry) {
   spot = {
     visit = @survey.visit_on(entry.date)?.id else @survey.add_visit(entry.date)
     probe = @survey.probe_named(name)?.id else @survey.add_probe(name)
-    Spot { probe, visit }
+    Spot(probe, visit)
   } catch refusal {
     fail Problem { line, message: refusal.message() }
   }
@@ -227,7 +229,7 @@ fn Paste.add_recheck(edit self, entry: Entry, high_cells: [Cell], today: Date) {
 
   entered = @survey.rechecks_of(high.spot)
   recheck = Recheck { id: entered.id_for(entry.date), date: entry.date, reading: entry.reading }
-  spot = Spot { ..high.spot, recheck: recheck.id }
+  spot = high.spot.for_recheck(recheck.id)
   if @spots.has(spot) and not entered.all.has(recheck) {
     fail Problem { line, message: "{high.probe} has two different rechecks for that date." }
   }

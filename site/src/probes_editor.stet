@@ -1,11 +1,12 @@
 import icons { Icon }
 import widgets/toasts
 import ./calendar { full_date }
+import ./cells { Cell }
 import ./checked_input { CheckedInput }
 import ./desk
 import ./landfill { Probe, ProbeName, Zone, name_key }
 import ./prose_editor { ProseField }
-import ./survey { Cell, Refusal }
+import ./survey { Refusal }
 import ./wording
 
 pub view ProbesEditor() {

@@ -2,12 +2,13 @@
 import browser
 import icons { Icon }
 import ./attention
+import ./cells { Cell }
 import ./checked_input { CheckedInput }
 import ./desk
 import ./methane
 import ./paste_dialog { PasteDialog }
 import ./pasting
-import ./survey { Cell, Spot }
+import ./spots { Spot }
 import ./tables { ReadingsTable }
 
 pub view ReadingsEditor() {

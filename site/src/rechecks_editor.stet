@@ -2,12 +2,13 @@
 import icons { Icon }
 import time { Date }
 import ./calendar { full_date }
+import ./cells { Cell }
 import ./checked_input { CheckedInput }
 import ./desk
 import ./manuscript { Place }
 import ./methane
 import ./rechecks { Recheck }
-import ./survey { Cell, Spot }
+import ./spots { Spot }
 
 // The rows stay in the order that they were added, so that none moves while its date is typed.
 pub view RechecksEditor(cell: Cell) {

@@ -2,13 +2,15 @@
 import json { Json }
 import ./calendar { Quarter }
 import ./carrying
+import ./cells { Cell }
 import ./citations { Citation, Scope, Statistic }
 import ./follow_up { FollowUp }
 import ./keeping
 import ./landfill { Letterhead }
 import ./manuscript { Manuscript, Place, Section }
 import ./sentences { Sentence }
-import ./survey { Cell, Spot, Survey }
+import ./spots { Spot }
+import ./survey { Survey }
 import ./typing { Span }
 import ./vocabulary
 
@@ -55,7 +57,7 @@ pub fn Report.for_next_quarter(self) -> Report? {
   claim if result is some(next) {
     every spot: Spot {
       next.survey.reading(spot) == :unread(:missing)
-        and (spot.carried is not none or next.survey.rechecks_of(spot).all.is_empty())
+        and (spot.is_carried() or next.survey.rechecks_of(spot).all.is_empty())
         and not next.to_carry.has(spot)
         and not next.prose.is_written(:action(spot))
     }
@@ -125,7 +127,7 @@ pub proof fn a_final_report_hides_no_high_reading(report: Report) {
   require not report.is_draft()
   claim every visit in report.survey.visits {
     every probe in report.survey.probes {
-      spot = Spot { probe: probe.id, visit: visit.id }
+      spot = Spot(probe.id, visit.id)
       if report.survey.reading(spot) is :measured(level)
           and level > report.survey.limits.of(probe.zone) {
         report.prose.is_written(:action(spot))
@@ -150,7 +152,7 @@ pub proof fn a_final_report_hides_no_high_reading(report: Report) {
 // Nor may it fall silent about one that's still over, whichever quarter that came from.
 pub proof fn a_final_report_closes_or_carries_each(report: Report, spot: Spot, cell: Cell) {
   require not report.is_draft() and report.survey.cell_at(spot) == cell
-  require cell.is_high() or spot.carried is not none
+  require cell.is_high() or spot.is_carried()
   claim any item in report.follow_ups() {
     item.cell == cell
       and (report.survey.is_last_rechecked(cell, is_over: false)
@@ -215,7 +217,7 @@ spec fn Report.prints(self, place: Place) -> Bool {
   match place {
     :section(_) => true
     :probe(id) => @survey.has_probe(id)
-    :action(spot) if spot.carried is not none => @survey.has_reading_at(spot)
+    :action(spot) if spot.is_carried() => @survey.has_reading_at(spot)
     :action(spot) => @survey.has_visit(spot.visit) and any probe in @survey.probes {
       probe.id == spot.probe
         and @survey.reading(spot) is :measured(level)
@@ -362,7 +364,7 @@ pub fn Report.remove_visit(edit self, id: Int) {
 }
 
 pub fn Report.remove_carried(edit self, spot: Spot) {
-  require spot.carried is not none
+  require spot.is_carried()
   claim @lacks_only(spot, old self)
 
   @survey.remove_carried(spot)
@@ -387,7 +389,7 @@ pub spec fn Report.lacks_only(self, spot: Spot, before: Report) -> Bool {
 
 // The harm to rule out is a removed number that lingers in a sentence, or as the highest.
 pub proof fn a_removed_passage_prints_nothing(survey: Survey, before: Survey, cited: Spot) {
-  require cited.carried is not none and survey.lacks_only(cited.followed(), before)
+  require cited.followed().is_carried() and survey.lacks_only(cited.followed(), before)
   claim Citation.reading(cited).fact(survey) is none
     and Citation.recheck(cited).fact(survey) is none
   claim every cell: Cell { cell.spot != cited or not survey.is_current(cell) }

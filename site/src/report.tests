@@ -7,7 +7,7 @@ import ./methane
 import ./pasting
 import ./wording
 
-const high = Spot { probe: 1, visit: 2 }
+const high = Spot(1, 2)
 
 fn with_high_reading() -> Report {
   var report = Report(small_survey().quarter)

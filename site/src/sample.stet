@@ -6,7 +6,8 @@ import ./landfill { Letterhead, Probe, Zone }
 import ./methane
 import ./rechecks { Recheck }
 import ./report { Report }
-import ./survey { Spot, Survey, Visit }
+import ./spots { Spot }
+import ./survey { Survey, Visit }
 
 data SampleProbe { name: Text, location: Text, readings: Text, zone: Zone = :boundary }
 
@@ -55,7 +56,7 @@ fn build() -> Report {
   take_readings(edit made.survey)
   write_prose(edit made)
 
-  answered = Spot { probe: 3, visit: 2 }
+  answered = Spot(3, 2)
   made.survey.record_recheck(answered, Recheck {
     id: 1,
     date: day(11, 19),
@@ -66,7 +67,7 @@ fn build() -> Report {
     :action(answered),
     "We notified the county that day, and raised the vacuum on extraction wells 7 and 8.",
   )
-  made.survey.record(Spot { probe: 2, visit: 3 }, :measured(4.6))
+  made.survey.record(Spot(2, 3), :measured(4.6))
   made
 }
 
@@ -82,7 +83,7 @@ fn take_readings(edit survey: Survey) {
     survey.update_probe(Probe { id, name: probe.name, location: probe.location, zone: probe.zone })
     for index, word in probe.readings.words().list() {
       reading = methane.parse_reading(word) else panic("that isn't a reading")
-      survey.record(Spot { probe: id, visit: index + 1 }, reading)
+      survey.record(Spot(id, index + 1), reading)
     }
   }
 }

@@ -2,7 +2,8 @@
 // stored, but found by comparing that with the survey, so no way of changing a number can skip it.
 import unicode
 import ./citations { Citation, Fact }
-import ./survey { Spot, Survey }
+import ./spots { Spot }
+import ./survey { Survey }
 import ./vocabulary
 import ./wording
 

@@ -1,6 +1,6 @@
 // The figures that are worked out from readings. Each is none, and not zero, if nothing was read.
+import ./cells { Cell }
 import ./methane { Percent }
-import ./survey { Cell }
 
 pub fn highest(cells: [Cell]) -> Percent? {
   claim (result is none) == (every cell in cells { cell.reading is :unread(_) })

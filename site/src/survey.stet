@@ -3,48 +3,22 @@
 import json { Json }
 import time { Date }
 import ./calendar { Quarter }
+import ./cells { Cell }
 import ./landfill { Limits, Probe, ProbeName, name_key }
 import ./methane { Percent, Reading }
 import ./rechecks { Recheck, Rechecks }
+import ./spots { Spot }
 
 pub data Visit { key id: Int, date: Date, conditions: Text = "" }
 
-// Where a reading belongs, by the ids of its probe and its visit. A recheck has the spot of the
-// reading that it follows, and its own id. A reading that was `carried` from an earlier quarter has
-// its date there, and its visit isn't one of this survey's.
-pub data Spot { probe: Int, visit: Int, carried: Date? = none, recheck: Int? = none }
-
-pub fn Spot.is_at_visit(self, id: Int) -> Bool { @visit == id and @carried is none }
-
-// The spot of the reading that a recheck follows.
-pub fn Spot.followed(self) -> Spot { Spot { ..self, recheck: none } }
-
-// A reading, with all that a sentence about it might rely on.
-pub data Cell { key spot: Spot, probe: Text, date: Date, reading: Reading, limit: Percent }
-
-pub fn Cell.is_high(self) -> Bool { @reading.is_over(@limit) }
-
-// A carried reading has to be closed even if its limit has since been raised above it.
-pub fn Cell.needs_follow_up(self) -> Bool { @is_high() or @spot.carried is not none }
-
-pub fn Cell.is_read(self) -> Bool { @reading is :measured(_) }
-
-pub fn Cell.is_recheck(self) -> Bool { @spot.recheck is not none }
-
-pub fn Cell.label(self) -> Text {
-  if @is_recheck() {
-    return "{@probe}, recheck on {calendar.short_date_with_year(@date)}"
+// The cell of one of a reading's rechecks, if that counts.
+fn counted_cell(recheck: Recheck, cell: Cell) -> Cell? {
+  date = try recheck.date
+  if not cell.needs_follow_up() or date < cell.date or recheck.reading == :unread(:missing) {
+    return none
   }
 
-  if @spot.carried is not none { return "{@probe}, {calendar.short_date_with_year(@date)}" }
-  "{@probe}, {calendar.short_date(@date)}"
-}
-
-// The cell of one of this reading's rechecks, if that counts.
-fn Cell.rechecked(self, recheck: Recheck) -> Cell? {
-  date = try recheck.date
-  if not @needs_follow_up() or date < @date or recheck.reading == :unread(:missing) { return none }
-  Cell { ..self, spot: Spot { ..@spot, recheck: recheck.id }, date, reading: recheck.reading }
+  Cell { ..cell, spot: cell.spot.for_recheck(recheck.id), date, reading: recheck.reading }
 }
 
 // A copy of a high reading that an earlier quarter left open, with the limit that it was over.
@@ -58,7 +32,7 @@ pub data Carried {
   limit: Percent,
 }
 
-pub fn Carried.spot(self) -> Spot { Spot { probe: @probe, visit: @visit, carried: @date } }
+pub fn Carried.spot(self) -> Spot { Spot.carried_from(@probe, @visit, @date) }
 
 // A new number brings its own limit, or the passage could say that 0.4% was over 1.25%.
 fn Carried.corrected(self, given: [Carried]) -> Carried {
@@ -216,7 +190,8 @@ pub fn Survey.rechecks_of(self, spot: Spot) -> Rechecks { @rechecks.get(spot) el
 
 // What has been entered for the recheck at this spot, whether or not it counts.
 pub fn Survey.entered_at(self, spot: Spot) -> Recheck? {
-  @rechecks_of(spot.followed()).all.first_where(recheck => recheck.id == spot.recheck)
+  :recheck(id) = spot.kind() else return none
+  @rechecks_of(spot.followed()).all.first_where(recheck => recheck.id == id)
 }
 
 pub fn Survey.record_recheck(edit self, spot: Spot, recheck: Recheck) {
@@ -262,7 +237,7 @@ pub fn Survey.recheck_cells(self, cell: Cell) -> List<Cell> {
     every i in 0..j { result[i].date < result[j].date }
   }
 
-  counted = @rechecks_of(cell.spot).all.filter_map(it => cell.rechecked(it))
+  counted = @rechecks_of(cell.spot).all.filter_map(it => counted_cell(it, cell))
   prove every j in 0..counted.size {
     every i in 0..j { counted[i].date != counted[j].date }
   }
@@ -273,7 +248,7 @@ pub fn Survey.recheck_cells(self, cell: Cell) -> List<Cell> {
 // A recheck counts while its reading has a passage, once it has been filled in and is no earlier.
 pub spec fn Survey.is_recheck_of(self, found: Cell, cell: Cell) -> Bool {
   was_entered = any recheck in @rechecks_of(cell.spot).all {
-    found.spot == Spot { ..cell.spot, recheck: recheck.id }
+    found.spot == cell.spot.for_recheck(recheck.id)
       and recheck.date == found.date
       and recheck.reading == found.reading
   }
@@ -352,19 +327,19 @@ pub spec fn Survey.is_last_rechecked(self, cell: Cell, is_over: Bool) -> Bool {
 pub fn Survey.recheck_at(self, spot: Spot) -> Cell? {
   claim match @cell_at(spot.followed()) {
     none => result is none
-    some(cell) if spot.recheck is none => result == @latest_recheck(cell)
+    some(cell) if not spot.is_recheck() => result == @latest_recheck(cell)
     some(cell) => every found: Cell {
       (result == found) == (@is_recheck_of(found, cell) and found.spot == spot)
     }
   }
 
   cell = try @cell_at(spot.followed())
-  if spot.recheck is none { return @latest_recheck(cell) }
+  if not spot.is_recheck() { return @latest_recheck(cell) }
   @recheck_cells(cell).first_where(recheck => recheck.spot == spot)
 }
 
 pub fn Survey.cell(self, probe: Probe, visit: Visit) -> Cell {
-  spot = Spot { probe: probe.id, visit: visit.id }
+  spot = Spot(probe.id, visit.id)
   Cell {
     spot,
     probe: probe.name,
@@ -378,9 +353,11 @@ pub fn Survey.cell_at(self, spot: Spot) -> Cell? {
   claim (result is not none) == @has_reading_at(spot)
   claim if result is some(cell) { cell.spot == spot and @agrees_with(cell) }
 
-  if spot.recheck is not none { return none }
-  if spot.carried is not none { return @carried_cell(try @carried_at(spot)) }
-  @cell(try @probe(spot.probe), try @visit(spot.visit))
+  match spot.kind() {
+    :own => @cell(try @probe(spot.probe), try @visit(spot.visit))
+    :carried(_) => @carried_cell(try @carried_at(spot))
+    :recheck(_) => none
+  }
 }
 
 pub fn Survey.carried_at(self, spot: Spot) -> Carried? {
@@ -437,7 +414,7 @@ pub fn Survey.correct_carried(edit self, given: [Carried]) {
 }
 
 pub fn Survey.origin_of(self, cell: Cell) -> Origin {
-  redated_from = if cell.spot.carried is none { @first_dates.get(cell.spot.visit) } else { none }
+  redated_from = if cell.spot.is_carried() { none } else { @first_dates.get(cell.spot.visit) }
   Origin {
     spot: cell.spot,
     first_name: @first_names.get(cell.spot.probe) else cell.probe,
@@ -458,7 +435,7 @@ pub fn Survey.origins_of(self, spot: Spot) -> List<Origin> {
 }
 
 pub fn Survey.remove_carried(edit self, spot: Spot) {
-  require spot.carried is not none
+  require spot.is_carried()
   claim @lacks_only(spot, old self)
 
   @carried.retain(it => it.spot() != spot)
@@ -481,11 +458,11 @@ pub spec fn Survey.lacks_only(self, spot: Spot, before: Survey) -> Bool {
 }
 
 pub spec fn Survey.has_reading_at(self, spot: Spot) -> Bool {
-  if spot.carried is not none {
-    return any one in @carried { one.spot() == spot }
+  match spot.kind() {
+    :own => @has_probe(spot.probe) and @has_visit(spot.visit)
+    :carried(_) => any one in @carried { one.spot() == spot }
+    :recheck(_) => false
   }
-
-  spot.recheck is none and @has_probe(spot.probe) and @has_visit(spot.visit)
 }
 
 pub spec fn Survey.has_probe(self, id: Int) -> Bool {
@@ -504,17 +481,14 @@ pub spec fn Survey.agrees_with(self, cell: Cell) -> Bool {
       and cell.limit == @limits.of(probe.zone)
   }
 
-  if cell.spot.carried is not none {
-    return is_of_its_probe and any one in @carried {
+  is_of_its_probe and match cell.spot.kind() {
+    :own => cell.reading == @reading(cell.spot)
+      and any visit in @visits { visit.id == cell.spot.visit and cell.date == visit.date }
+    :carried(_) => any one in @carried {
       one.spot() == cell.spot and one.date == cell.date and cell.reading == :measured(one.level)
     }
+    :recheck(_) => false
   }
-
-  is_of_its_visit = any visit in @visits { visit.id == cell.spot.visit and cell.date == visit.date }
-  not cell.is_recheck()
-    and cell.reading == @reading(cell.spot)
-    and is_of_its_probe
-    and is_of_its_visit
 }
 
 // The cell is one of this survey's readings, or a recheck that counts in its quarter, as it is now.
@@ -530,7 +504,7 @@ pub spec fn has_no_spot_twice(cells: [Cell]) -> Bool {
 
 // Every probe at every visit, whether or not it was read, from the first visit to the last.
 pub fn Survey.cells(self) -> List<Cell> {
-  claim every cell in result { @agrees_with(cell) and cell.spot.carried is none }
+  claim every cell in result { @agrees_with(cell) and cell.spot.kind() == :own }
 
   claim every visit in @visits {
     every probe in @probes { result.has(@cell(probe, visit)) }
@@ -614,7 +588,7 @@ pub spec fn Survey.keeps_entries_of(self, before: Survey) -> Bool {
     and (every probe in before.probes { @probes.has(probe) })
     and (every one in before.carried { @has_reading_at(one.spot()) })
     and every spot: Spot {
-      if spot.carried is none or before.has_reading_at(spot) {
+      if not spot.is_carried() or before.has_reading_at(spot) {
         @rechecks_of(spot) == before.rechecks_of(spot)
       }
     }

@@ -2,10 +2,12 @@
 import fields
 import extra/data_table { Column, Query }
 import ./calendar
+import ./cells { Cell }
 import ./citations { Scope, Statistic }
 import ./desk
 import ./methane { percent }
-import ./survey { Cell, Spot, Visit }
+import ./spots { Spot }
+import ./survey { Visit }
 import ./wording
 
 // A row stands for a probe or a visit. Its numbers are read from the survey as they're drawn.
@@ -48,7 +50,7 @@ pub view ReadingsTable(
   >
     view cell(row, field) {
       if field.to_int() is some(visit) {
-        if desk.survey.cell_at(Spot { probe: row.id, visit }) is some(found) { reading(found) }
+        if desk.survey.cell_at(Spot(row.id, visit)) is some(found) { reading(found) }
       } else if Statistic.from_name(field) is some(statistic) {
         <span class="figure">{figure(statistic, :probe(row.id))}</span>
       } else {

@@ -3,7 +3,8 @@
 import ./calendar
 import ./citations { Citation, Statistic }
 import ./landfill { Zone }
-import ./survey { Spot, Survey }
+import ./spots { Spot }
+import ./survey { Survey }
 
 pub fn name_of(citation: Citation, survey: Survey) -> Text {
   match citation {
@@ -21,7 +22,7 @@ pub fn name_of(citation: Citation, survey: Survey) -> Text {
 }
 
 pub fn name_at(spot: Spot, survey: Survey) -> Text {
-  name_of(if spot.recheck is none { :reading(spot) } else { :recheck(spot) }, survey)
+  name_of(if spot.is_recheck() { :recheck(spot) } else { :reading(spot) }, survey)
 }
 
 pub fn probe_name(id: Int, survey: Survey) -> Text {
@@ -33,11 +34,12 @@ fn visit_name(id: Int, survey: Survey) -> Text {
 }
 
 fn day_name(spot: Spot, survey: Survey) -> Text {
-  calendar.short_date_with_year(spot.carried else return visit_name(spot.visit, survey))
+  :carried(date) = spot.followed().kind() else return visit_name(spot.visit, survey)
+  calendar.short_date_with_year(date)
 }
 
 fn recheck_name(spot: Spot, survey: Survey) -> Text {
-  id = spot.recheck else return "recheck"
+  :recheck(id) = spot.kind() else return "recheck"
   date = survey.entered_at(spot)?.date else return "recheck {id}"
   if date.year == survey.quarter.year { return "recheck on {calendar.short_date(date)}" }
   "recheck on {calendar.short_date_with_year(date)}"
