@@ -3,11 +3,9 @@ import json { Json }
 import time { Date }
 import ./carrying
 import ./catching_up
-import ./cells { Cell }
-import ./pairing
+import ./removal
 import ./report { Report }
 import ./spots { Spot }
-import ./survey { Carried, Refusal, Survey }
 
 pub type Binder { pub readonly reports: List<Report>, pub readonly open_at: Size = 0 }
   where open_at < reports.size
@@ -33,15 +31,42 @@ pub fn Binder.replace_open(edit self, take report: Report) {
   // Refusing every time would satisfy those.
   claim if fails {
     any kept in (old self).open().survey.carried {
-      not report.survey.has_reading_at(kept.spot()) and (old self).may_need(kept)
+      not report.survey.has_reading_at(kept.spot())
+        and removal.is_refused(kept, (old self).open(), old @reports)
     }
   }
 
   for kept in @open().survey.carried {
-    if report.survey.carried_at(kept.spot()) is none { @check_removable(kept.spot()) }
+    if report.survey.carried_at(kept.spot()) is none {
+      removal.check(kept.spot(), @open(), @reports)
+    }
   }
 
   @reports[@open_at] = report
+}
+
+pub fn Binder.remove_carried(edit self, spot: Spot) {
+  require spot.is_carried()
+  spec was = (old self).open()
+  claim if fails { identical(self, old self) } else { @open().lacks_only(spot, was) }
+  claim @open_at == old @open_at and @reports.size == (old @reports).size
+  claim every at, kept in old @reports { at == @open_at or @reports.get(at) == kept }
+  claim @loses_no_high_reading(old self)
+
+  // Refusing every time would satisfy those.
+  claim fails
+    == (was.survey.carried_at(spot) is some(kept) and removal.is_refused(kept, was, old @reports))
+
+  removal.check(spot, @open(), @reports)
+  @reports[@open_at].remove_carried(spot)
+}
+
+// The harm to rule out is losing a passage that holds the only record of something high.
+spec fn Binder.loses_no_high_reading(self, before: Binder) -> Bool {
+  every kept in before.open().survey.carried {
+    @open().survey.has_reading_at(kept.spot())
+      or not removal.must_stay(kept, before.open(), before.reports)
+  }
 }
 
 pub fn Binder.refuse_future_rechecks(edit self, today: Date) {
@@ -128,82 +153,4 @@ spec fn Binder.keeps_entries_of(self, before: Binder) -> Bool {
     and every at, was in before.reports {
       @reports[at].differs_only_in_survey(was) and @reports[at].survey.keeps_entries_of(was.survey)
     }
-}
-
-// The harm to rule out is losing a passage that holds the only record of something high.
-spec fn Binder.loses_no_high_reading(self, before: Binder) -> Bool {
-  every kept in before.open().survey.carried {
-    @open().survey.has_reading_at(kept.spot()) or not before.needs(kept)
-  }
-}
-
-// Last quarter left its reading open, or may have, or it has a high recheck since then.
-spec fn Binder.needs(self, kept: Carried) -> Bool {
-  next = @open().survey
-  cell = next.cell_at(kept.spot()) else return false
-  (any last in @reports {
-    last.precedes(@open()) and pairing.has_open_original(kept, last.survey, next)
-  })
-    or not (next.is_last_rechecked(cell, is_over: false)
-      or any last in @reports { last.precedes(@open()) })
-    or has_new_high_recheck(cell, next)
-}
-
-// The same, except that a reading which is merely like its own counts too.
-spec fn Binder.may_need(self, kept: Carried) -> Bool {
-  @needs(kept) or any last in @reports {
-    last.precedes(@open()) and pairing.is_still_open(kept, last.survey, @open().survey)
-  }
-}
-
-spec fn has_new_high_recheck(cell: Cell, next: Survey) -> Bool {
-  any recheck in next.rechecks_of(cell.spot).all {
-    recheck.reading is :measured(level)
-      and level > cell.limit
-      and recheck.date is some(date)
-      and not next.quarter.starts_after(date)
-  }
-}
-
-// No high reading may be dropped, and only last quarter's report can show that one was a mistake.
-pub fn Binder.check_removable(self, spot: Spot) {
-  claim if @open().survey.carried_at(spot) is some(kept) {
-    fails == @may_need(kept)
-  } else {
-    succeeds
-  }
-
-  next = @open().survey
-  (some(kept), some(cell)) = (next.carried_at(spot), next.cell_at(spot)) else return
-  earlier = @reports.filter(report => report.precedes(@open()))
-  if earlier.first_where(it => pairing.is_still_open(kept, it.survey, next)) is some(last) {
-    fail Refusal.open_in(last.title())
-  }
-
-  if earlier.is_empty() and next.standing(cell) != :closed { fail Refusal.no_earlier_report }
-
-  if new_high_recheck(cell, next) is some(recheck) { fail Refusal.high_recheck(recheck) }
-}
-
-fn new_high_recheck(cell: Cell, next: Survey) -> Cell? {
-  proved require cell.spot.is_carried() and next.quarter.starts_after(cell.date)
-  claim (result is not none) == has_new_high_recheck(cell, next)
-
-  next.recheck_cells(cell)
-    .first_where(it => it.is_high() and not next.quarter.starts_after(it.date))
-}
-
-pub fn Binder.remove_carried(edit self, spot: Spot) {
-  require spot.is_carried()
-  spec was = (old self).open()
-  claim if fails { identical(self, old self) } else { @open().lacks_only(spot, was) }
-  claim @open_at == old @open_at and @reports.size == (old @reports).size
-  claim every at, kept in old @reports { at == @open_at or @reports.get(at) == kept }
-  claim @loses_no_high_reading(old self)
-
-  // Refusing every time would satisfy those.
-  claim fails == (was.survey.carried_at(spot) is some(kept) and (old self).may_need(kept))
-
-  @check_removable(spot)
-  @reports[@open_at].remove_carried(spot)
 }

@@ -7,6 +7,7 @@ import widgets/dialog
 import widgets/toasts
 import ./binder { Binder }
 import ./manuscript { Place }
+import ./removal { Objection }
 import ./report { Report }
 import ./sample
 import ./survey { Refusal }
@@ -65,12 +66,17 @@ pub fn name_site(name: Str) {
 
 // If any part of a change is refused, none of it is kept, and a toast says why.
 pub fn change_binder(
-  make_change: fn(edit Binder) fails Refusal,
+  make_change: fn(edit Binder) fails Refusal | Objection,
   typed_in: Text? = none,
 ) -> ignorable Bool {
   var changed = copy @binder
-  make_change(edit changed) catch refusal {
-    toasts.show(refusal.message(), kind: :warning)
+  make_change(edit changed) catch failure {
+    why = match failure {
+      Refusal(refusal) => refusal.message()
+      Objection(objection) => objection.message()
+    }
+
+    toasts.show(why, kind: :warning)
     return false
   }
 

@@ -1,12 +1,10 @@
 // Where each high reading gets its action and its rechecks.
 import icons { Icon }
-import widgets/toasts
-import ./calendar { full_date }
-import ./cells { Cell }
 import ./desk
 import ./follow_up { FollowUp }
 import ./prose_editor { ProseField }
 import ./rechecks_editor { RechecksEditor }
+import ./removal_dialog
 import ./spots { Spot }
 
 pub view FollowUpEditor() {
@@ -33,7 +31,11 @@ view Answer(item: FollowUp) {
     if cell.spot.is_carried() {
       <div class="row">
         <p class="hint">"Carried in from an earlier quarter"</p>
-        <button class="small end" aria-label="Remove {cell.label()}" on.click={await remove(cell)}>
+        <button
+          class="small end"
+          aria-label="Remove {cell.label()}"
+          on.click={await removal_dialog.remove(:passage(cell))}
+        >
           <Icon name={icons.trash_2}/>"Remove"
         </button>
       </div>
@@ -76,16 +78,3 @@ view CarryForward(item: FollowUp) {
 }
 
 fn confirm_action(spot: Spot) { desk.change(report => report.confirm_action(spot)) }
-
-fn remove(cell: Cell) {
-  desk.binder.check_removable(cell.spot) catch refusal {
-    toasts.show(refusal.message(), kind: :warning)
-    return
-  }
-
-  question = "Remove {cell.probe}’s passage for {full_date(cell.date)}?"
-  detail = "Its reading of {cell.reading.in_words()}, its action and its rechecks go from this report, and the sentences that cite them will be marked."
-  if await desk.confirm(question, "Remove", detail) {
-    desk.change_binder(it => it.remove_carried(cell.spot))
-  }
-}

@@ -105,7 +105,7 @@ fn Likeness.holds(self, kept: Carried, cell: Cell, last: Survey, next: Survey) -
 
 // Whether one of the next quarter's carried readings stands for one that's high and isn't closed in
 // the last. Its probe may have been renamed in either, or removed from the last and added again.
-pub fn is_still_open(kept: Carried, last: Survey, next: Survey) -> Bool {
+pub fn looks_open(kept: Carried, last: Survey, next: Survey) -> Bool {
   claim if has_open_original(kept, last, next) { result }
   claim if result {
     any cell in open_cells(last) { resembles(kept, cell, last, next) }

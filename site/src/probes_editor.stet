@@ -1,13 +1,10 @@
 import icons { Icon }
-import widgets/toasts
-import ./calendar { full_date }
-import ./cells { Cell }
 import ./checked_input { CheckedInput }
 import ./desk
 import ./landfill { Probe, ProbeName, Zone, name_key }
 import ./prose_editor { ProseField }
+import ./removal_dialog
 import ./survey { Refusal }
-import ./wording
 
 pub view ProbesEditor() {
   <ProseField place={:section(:probes)} label="About the probes"/>
@@ -53,7 +50,7 @@ view ProbeFields(probe: Probe) {
       class="ghost icon"
       aria-label="Remove {probe.name}"
       data-tip="Remove this probe"
-      on.click={await remove(probe)}
+      on.click={await removal_dialog.remove(:probe(probe))}
     >
       <Icon name={icons.trash_2}/>
     </button>
@@ -103,30 +100,4 @@ fn rename(probe: Probe, typed: Str) {
 
 fn update(probe: Probe, typed_in: Text? = none) {
   desk.change(report => report.survey.update_probe(probe), typed_in)
-}
-
-fn remove(probe: Probe) {
-  passages = desk.survey.carried_cells().filter(cell => cell.spot.probe == probe.id)
-  for cell in passages {
-    desk.binder.check_removable(cell.spot) catch refusal {
-      toasts.show(why_kept(refusal), kind: :warning)
-      return
-    }
-  }
-
-  if await desk.confirm("Remove {probe.name}?", "Remove", what_goes(passages)) {
-    desk.change(report => report.remove_probe(probe.id))
-  }
-}
-
-fn why_kept(refusal: Refusal) -> Text {
-  if refusal is :high_recheck(_) { return refusal.message() }
-  "This probe can’t be removed until its reading from an earlier quarter is closed. {refusal.message()}"
-}
-
-fn what_goes(passages: [Cell]) -> Text {
-  own = "Its readings and its note go too, and the sentences that cite it will be marked."
-  named = passages.map(cell => "its passage for {full_date(cell.date)} ({cell.reading.in_words()})")
-  listed = wording.listed(named) else return own
-  "{own} It also takes {listed}, with any action and rechecks."
 }

@@ -69,9 +69,6 @@ pub type Refusal =
   | unfit_name
   | name_taken
   | recheck_date_taken
-  | open_in(report_title: Text)
-  | no_earlier_report
-  | high_recheck(Cell)
 
 pub fn Refusal.message(self) -> Text {
   match self {
@@ -80,10 +77,6 @@ pub fn Refusal.message(self) -> Text {
     :unfit_name => landfill.naming_rule
     :name_taken => "Another probe has that name."
     :recheck_date_taken => "There is already a recheck on that date."
-    :open_in(title) =>
-      "This reading is still open in {title}. Correct, close or remove it there first."
-    :no_earlier_report => "Last quarter’s report isn’t here under this site’s name, so this reading may still be open. Open a copy of that report, or close the reading here first."
-    :high_recheck(recheck) => "{recheck.probe}’s carried passage has a recheck of {recheck.reading.in_words()} on {calendar.full_date(recheck.date)}, over the limit, which would be lost. If that’s a mistake, correct it first."
   }
 }
 
