@@ -75,10 +75,7 @@ pub fn Binder.refuse_future_rechecks(edit self, today: Date) {
   @reports[@open_at].survey.refuse_future_rechecks(today)
 }
 
-pub fn Binder.name_site(edit self, name: Str) {
-  @reports[@open_at].letterhead.site = name
-  @catch_up()
-}
+pub fn Binder.name_site(edit self, name: Str) { @reports[@open_at].letterhead.site = name }
 
 pub fn Binder.turn_to(edit self, index: Size) {
   if index < @reports.size { @open_at = index }

@@ -15,8 +15,10 @@ import ./typing { Span }
 
 var history = History<Binder>.new(max_steps: 100)
 
+type Field = site_name | other(key: Text)
+
 // The field that made the last change, if that was a keystroke. A run of those is undone as one.
-var last_typed_in: Text? = none
+var last_typed_in: Field? = none
 
 // The reports as they were before the run of keys that's naming the site.
 var before_naming: Binder? = none
@@ -58,10 +60,10 @@ pub fn write(place: Place, text: Str, inserted: Span = Span {}) {
 // A name may be another site's on its way to being typed. Each key starts from the reports as they
 // were, so that nothing stays that was caught up from there.
 pub fn name_site(name: Str) {
-  if @last_typed_in != "site" { @before_naming = @binder }
+  if @last_typed_in != :site_name { @before_naming = @binder }
   var named = copy (@before_naming else panic("the run's first key kept them"))
   named.name_site(name)
-  change_binder(it => it = copy named, typed_in: "site")
+  commit(named, :site_name)
 }
 
 // If any part of a change is refused, none of it is kept, and a toast says why.
@@ -80,10 +82,14 @@ pub fn change_binder(
     return false
   }
 
-  if changed == @binder { return true }
+  commit(changed, typed_in.map(key => Field.other(key)))
+  true
+}
+
+fn commit(take changed: Binder, typed_in: Field?) {
+  if changed == @binder { return }
   if typed_in is none or typed_in != @last_typed_in { @history.record(@binder) }
   save(changed, typed_in)
-  true
 }
 
 // Asks before something is removed. A yes is only about the report as it was when she was asked.
@@ -112,11 +118,11 @@ pub fn today() -> Date {
   locale.local_date(now) else time.date(now)  // A browser that knows no zone goes by UTC.
 }
 
-// Every change comes through here, so a recheck that's dated ahead is refused however it got in,
-// and a report catches up however it came to be open. That's too slow to do at every key.
-fn save(take changed: Binder, typed_in: Text?) {
-  if not changed.is_open_as(@binder) { changed.catch_up() }
-  changed.refuse_future_rechecks(today())
+// Catching up goes through all of the site's earlier reports, which is too slow to do at every key.
+// An ordinary edit doesn't need it, since it changes neither those reports nor which they are.
+fn save(take changed: Binder, typed_in: Field?) {
+  is_ordinary_edit = changed.is_open_as(@binder) and typed_in != :site_name
+  settle(edit changed, catches_up: not is_ordinary_edit)
   @last_typed_in = typed_in
   @store.set(changed)
 }
@@ -129,8 +135,14 @@ fn take_up_saved() {
   @history.clear()
   end_typing()
 
-  var checked = copy @binder
-  checked.catch_up()
-  checked.refuse_future_rechecks(today())
-  if checked != @binder { save(checked, none) }
+  var saved = copy @binder
+  settle(edit saved)
+  if saved != @binder { @store.set(saved) }
+}
+
+// Whatever is saved or loaded comes through here. So a report catches up however it came to be
+// open, and a recheck that's dated ahead is refused however it got in.
+fn settle(edit reports: Binder, catches_up: Bool = true) {
+  if catches_up { reports.catch_up() }
+  reports.refuse_future_rechecks(today())
 }
