@@ -101,7 +101,7 @@ pub fn Binder.remove_open(edit self) {
 pub fn Binder.turn_to_next_quarter(edit self) {
   claim every at, kept in old @reports { at == @open_at or @reports.get(at) == kept }
   claim if (old @reports).get(@open_at) is some(was) {
-    @open().prose == was.prose and @open().survey.keeps_all_of(was.survey)
+    @open().prose == was.prose and @open().survey.only_adds_to(was.survey)
   }
 
   claim if (old self).open().survey.quarter.next() is not none {
@@ -121,7 +121,7 @@ pub fn Binder.turn_to_next_quarter(edit self) {
 
 // The open report takes what's open in last quarter's, once the earlier ones have done the same.
 pub fn Binder.catch_up(edit self) {
-  claim @keeps_entries_of(old self)
+  claim @only_corrects_or_adds_to(old self)
 
   // The harm to rule out is a report that lacks one of last quarter's open readings, or has it low.
   claim every last in @reports {
@@ -144,10 +144,11 @@ fn Binder.catch_up_one(edit self, index: Size) {
 }
 
 // Each report has its words, its answers, its readings and its rechecks, and has lost nothing.
-spec fn Binder.keeps_entries_of(self, before: Binder) -> Bool {
+spec fn Binder.only_corrects_or_adds_to(self, before: Binder) -> Bool {
   @open_at == before.open_at
     and @reports.size == before.reports.size
     and every at, was in before.reports {
-      @reports[at].differs_only_in_survey(was) and @reports[at].survey.keeps_entries_of(was.survey)
+      @reports[at].differs_only_in_survey(was)
+        and @reports[at].survey.only_corrects_or_adds_to(was.survey)
     }
 }

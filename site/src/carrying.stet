@@ -132,7 +132,7 @@ fn give_passages(open: [Cell], last: Survey, edit next: Survey) -> Map<Spot, Spo
 // The probe for a reading that has no passage yet. One is added if there's no heir, or if the
 // heir's passage for that date is `taken` by another reading.
 fn probe_for(cell: Cell, taken: [Spot], last: Survey, edit next: Survey) -> Int {
-  claim next.has_probe(result) and next.keeps_all_of(old next) and next.carried == old next.carried
+  claim next.has_probe(result) and next.only_adds_to(old next) and next.carried == old next.carried
   claim every spot: Spot { next.rechecks_of(spot) == (old next).rechecks_of(spot) }
   claim every origin: Origin { next.spot_of(origin) == (old next).spot_of(origin) }
   claim every spot in taken {
@@ -204,7 +204,7 @@ pub spec fn drops_nothing(last: Survey, next: Survey) -> Bool {
 
 // It gains nothing but copies of open readings, with their rechecks, and the probes that they need.
 spec fn only_gains_copies(last: Survey, before: Survey, next: Survey) -> Bool {
-  next.keeps_all_of(before) and keeps_spent_ids(before, next) and every kept in next.carried {
+  next.only_adds_to(before) and keeps_spent_ids(before, next) and every kept in next.carried {
     before.carried.has(kept) or any cell in last.high_cells() {
       not last.is_last_rechecked(cell, is_over: false)
         and is_new_copy(kept, cell, last, before, next)

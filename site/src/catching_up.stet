@@ -9,7 +9,7 @@ import ./survey { Carried, Survey }
 // Brings along what's open in each of last quarter's surveys, and corrects the passages' numbers.
 pub fn catch_up(lasts: [Survey], edit next: Survey) {
   require every last in lasts { last.quarter.next() == next.quarter }
-  claim next.keeps_entries_of(old next)
+  claim next.only_corrects_or_adds_to(old next)
   claim every last in lasts { is_caught_up(last, next) }
 
   // A number that's merely high enough would satisfy that.
