@@ -45,7 +45,14 @@ test "a passage can be removed however its reading stopped being open" {
   expect passage_labels(binder) == ["GP-2, Nov 9, 2026"]
 }
 
-type Disguise = number | date | flooded_recheck | name_there | name_here | added_again | second_copy
+type Disguise =
+  | number
+  | date
+  | flooded_recheck
+  | name_there
+  | name_here
+  | added_again
+  | second_report
 
 test "but not while it's open, whatever else has changed" {
   var binder = with_two_carried()
@@ -64,7 +71,7 @@ test "but not while it's open, whatever else has changed" {
       last.remove_probe(1)
       last.survey.record(spot(last.survey.add_probe("gp1"), 2), :measured(6))
     }
-    :second_copy => {
+    :second_report => {
       original = copy last
       last.survey.record(high, :measured(1))
       binder.reports.push(original)
@@ -180,9 +187,9 @@ test "after any edits, the open report has each open reading once, at its highes
         binder.catch_up()
         for (_, found), level in open {
           top = max(open.get((0, found)) else 0, open.get((3, found)) else 0)
-          copies = binder.open().survey.carried
+          passages = binder.open().survey.carried
             .filter(it => (it.probe, it.visit) == (found.probe, found.visit))
-          if level > 5 { expect copies.map(it => it.level.units) == [top * 100] }
+          if level > 5 { expect passages.map(it => it.level.units) == [top * 100] }
         }
 
         // Two tabs would otherwise go on saving over each other.

@@ -3,7 +3,8 @@
 import ./cells { Cell }
 import ./landfill { Probe, name_key }
 import ./pairing {
-  are_apart, each_has_its_own, has_copy, has_passage, is_open, may_stand_for, open_cells, pair_up,
+  are_apart, each_has_its_own, has_tied_passage, has_passage, is_open, may_stand_for, open_cells,
+  pair_up,
 }
 import ./spots { Spot }
 import ./survey { Carried, Origin, Survey }
@@ -13,12 +14,12 @@ pub fn next_quarter(last: Survey) -> Survey? {
   claim (result is none) == (last.quarter.next() is none)
   claim if result is some(next) { drops_nothing(last, next) and next.probes == last.probes }
   claim if result is some(next) and last.for_next_quarter() is some(blank) {
-    only_gains_copies(last, blank, next)
+    only_gains_passages(last, blank, next)
   }
 
   claim if result is some(next) {
     every cell in open_cells(last) {
-      next.spot_of(last.origin_of(cell)) is some(spot)
+      next.tied_spot(last.origin_of(cell)) is some(spot)
         and spot.probe == cell.spot.probe
         and spot.kind() == :carried(cell.date)
     }
@@ -28,10 +29,10 @@ pub fn next_quarter(last: Survey) -> Survey? {
   spec blank = next
   open = open_cells(last)
   for at, cell in open {
-    invariant only_gains_copies(last, blank, next)
+    invariant only_gains_passages(last, blank, next)
     invariant next.probes == last.probes
     invariant every done in open[..at] {
-      next.spot_of(last.origin_of(done)) is some(spot)
+      next.tied_spot(last.origin_of(done)) is some(spot)
         and has_passage(spot, next)
         and spot.probe == done.spot.probe
         and spot.kind() == :carried(done.date)
@@ -48,7 +49,7 @@ pub fn next_quarter(last: Survey) -> Survey? {
     next.tie(last.origin_of(cell), spot)
     prove every done in open[..at] {
       done.spot == cell.spot
-        or next.spot_of(last.origin_of(done)) == before.spot_of(last.origin_of(done))
+        or next.tied_spot(last.origin_of(done)) == before.tied_spot(last.origin_of(done))
     }
   }
 
@@ -57,9 +58,9 @@ pub fn next_quarter(last: Survey) -> Survey? {
 
 pub fn bring_along(last: Survey, edit next: Survey) {
   require last.quarter.next() == next.quarter
-  claim drops_nothing(last, next) and only_gains_copies(last, old next, next)
+  claim drops_nothing(last, next) and only_gains_passages(last, old next, next)
   claim every origin: Origin {
-    if has_copy(origin, old next) { has_copy(origin, next) }
+    if has_tied_passage(origin, old next) { has_tied_passage(origin, next) }
   }
 
   // The harms to rule out are a passage that stands for two readings, and a reading with two.
@@ -68,7 +69,7 @@ pub fn bring_along(last: Survey, edit next: Survey) {
 
   // Tying a reading to just any passage would satisfy those.
   claim every cell in open_cells(last) {
-    next.spot_of(last.origin_of(cell)) is some(spot) and may_stand_for(spot, cell, last, old next)
+    next.tied_spot(last.origin_of(cell)) is some(spot) and may_stand_for(spot, cell, last, old next)
   }
 
   open = open_cells(last)
@@ -76,11 +77,11 @@ pub fn bring_along(last: Survey, edit next: Survey) {
   spec given = next
   for at, cell in open {
     invariant every origin: Origin {
-      if has_copy(origin, given) { has_copy(origin, next) }
+      if has_tied_passage(origin, given) { has_tied_passage(origin, next) }
     }
 
     invariant every done in open[..at] {
-      next.spot_of(last.origin_of(done)) == passages.get(done.spot)
+      next.tied_spot(last.origin_of(done)) == passages.get(done.spot)
     }
 
     next.tie(last.origin_of(cell), passages.get(cell.spot) else panic("each has been given one"))
@@ -98,8 +99,8 @@ fn give_passages(open: [Cell], last: Survey, edit next: Survey) -> Map<Spot, Spo
     result.get(cell.spot) is some(spot) and may_stand_for(spot, cell, last, old next)
   }
 
-  claim are_apart(result, next) and only_gains_copies(last, old next, next)
-  claim every origin: Origin { next.spot_of(origin) == (old next).spot_of(origin) }
+  claim are_apart(result, next) and only_gains_passages(last, old next, next)
+  claim every origin: Origin { next.tied_spot(origin) == (old next).tied_spot(origin) }
   claim if each_has_its_own(open, last, old next) { next.carried == old next.carried }
 
   var passages = Map<Spot, Spot>()
@@ -134,7 +135,7 @@ fn give_passages(open: [Cell], last: Survey, edit next: Survey) -> Map<Spot, Spo
 fn probe_for(cell: Cell, taken: [Spot], last: Survey, edit next: Survey) -> Int {
   claim next.has_probe(result) and next.only_adds_to(old next) and next.carried == old next.carried
   claim every spot: Spot { next.rechecks_of(spot) == (old next).rechecks_of(spot) }
-  claim every origin: Origin { next.spot_of(origin) == (old next).spot_of(origin) }
+  claim every origin: Origin { next.tied_spot(origin) == (old next).tied_spot(origin) }
   claim every spot in taken {
     if has_passage(spot, next) { spot.probe != result or spot.kind() != :carried(cell.date) }
   }
@@ -182,8 +183,8 @@ fn bring_one(cell: Cell, probe: Int, last: Survey, edit next: Survey) -> Spot {
   proved require last.quarter.next() == next.quarter and next.has_probe(probe)
   proved require is_open(cell, last) and last.agrees_with(cell)
   claim has_passage(result, next) and result.probe == probe and result.kind() == :carried(cell.date)
-  claim only_gains_copies(last, old next, next) and next.probes == old next.probes
-  claim every origin: Origin { next.spot_of(origin) == (old next).spot_of(origin) }
+  claim only_gains_passages(last, old next, next) and next.probes == old next.probes
+  claim every origin: Origin { next.tied_spot(origin) == (old next).tied_spot(origin) }
 
   carried = Carried { ..as_carried(cell, last), probe }
   if next.carried.first_where(it => it.probe == carried.probe and it.date == carried.date)
@@ -198,23 +199,23 @@ fn bring_one(cell: Cell, probe: Int, last: Survey, edit next: Survey) -> Spot {
 
 pub spec fn drops_nothing(last: Survey, next: Survey) -> Bool {
   every cell in last.high_cells() {
-    last.is_last_rechecked(cell, is_over: false) or has_copy(last.origin_of(cell), next)
+    last.is_last_rechecked(cell, is_over: false) or has_tied_passage(last.origin_of(cell), next)
   }
 }
 
-// It gains nothing but copies of open readings, with their rechecks, and the probes that they need.
-spec fn only_gains_copies(last: Survey, before: Survey, next: Survey) -> Bool {
+// It gains nothing but passages for open readings, with their rechecks, and the probes they need.
+spec fn only_gains_passages(last: Survey, before: Survey, next: Survey) -> Bool {
   next.only_adds_to(before) and keeps_spent_ids(before, next) and every kept in next.carried {
     before.carried.has(kept) or any cell in last.high_cells() {
       not last.is_last_rechecked(cell, is_over: false)
-        and is_new_copy(kept, cell, last, before, next)
+        and is_new_passage(kept, cell, last, before, next)
     }
   }
 }
 
 proof fn gains_add_up(last: Survey, first: Survey, middle: Survey, next: Survey) {
-  require only_gains_copies(last, first, middle) and only_gains_copies(last, middle, next)
-  claim only_gains_copies(last, first, next)
+  require only_gains_passages(last, first, middle) and only_gains_passages(last, middle, next)
+  claim only_gains_passages(last, first, next)
 
   prove every kept in next.carried {
     if middle.carried.has(kept) {
@@ -233,7 +234,13 @@ spec fn keeps_spent_ids(before: Survey, next: Survey) -> Bool {
   }
 }
 
-spec fn is_new_copy(kept: Carried, cell: Cell, last: Survey, before: Survey, next: Survey) -> Bool {
+spec fn is_new_passage(
+  kept: Carried,
+  cell: Cell,
+  last: Survey,
+  before: Survey,
+  next: Survey,
+) -> Bool {
   kept.date == cell.date
     and cell.reading == :measured(kept.level)
     and next.rechecks_of(kept.spot())

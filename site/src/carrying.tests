@@ -35,7 +35,7 @@ test "each reading that isn't closed comes along, for as many quarters as that t
 
 type Correction = number | date | name_there | name_here
 
-test "no run of corrections makes a second copy, or alters the first" (steps: List<Correction>) {
+test "no run of corrections makes a second passage, or alters the first" (steps: List<Correction>) {
   var last = last_quarter(), next = started_from(last)
   for at, step in steps {
     match step {
@@ -100,7 +100,7 @@ test "another report's reading isn't mistaken for one that has its ids" {
   expect standings(next) == both + ["{name}, Nov {date}, 2026: unchecked"]
 }
 
-test "nor does its copy of a reading get a second passage, whichever probe now has the name" {
+test "a reading that two reports have gets one passage, whichever probe now has the name" {
   var next = started_from(last_quarter()), other = Survey(last_quarter().quarter)
   next.update_probe(Probe { id: 2, name: "Old" })
   _ = next.add_probe("GP-2")

@@ -16,7 +16,7 @@ pub fn catch_up(lasts: [Survey], edit next: Survey) {
   claim every last in lasts {
     every cell in open_cells(last) {
       any kept in next.carried {
-        next.spot_of(last.origin_of(cell)) == kept.spot()
+        next.tied_spot(last.origin_of(cell)) == kept.spot()
           and any source in lasts { gives_number(source, kept.spot(), kept.level, next) }
       }
     }
@@ -30,7 +30,7 @@ pub fn catch_up(lasts: [Survey], edit next: Survey) {
   prove every last in lasts {
     every cell in open_cells(last) {
       any one in originals {
-        next.spot_of(last.origin_of(cell)) == one.spot()
+        next.tied_spot(last.origin_of(cell)) == one.spot()
           and cell.reading == :measured(one.level)
           and has_passage(one.spot(), brought)
       }
@@ -53,7 +53,7 @@ fn open_originals(lasts: [Survey], next: Survey) -> List<Carried> {
   claim every last in lasts {
     every cell in open_cells(last) {
       any one in result {
-        next.spot_of(last.origin_of(cell)) == one.spot() and cell.reading == :measured(one.level)
+        next.tied_spot(last.origin_of(cell)) == one.spot() and cell.reading == :measured(one.level)
       }
     }
   }
@@ -62,10 +62,10 @@ fn open_originals(lasts: [Survey], next: Survey) -> List<Carried> {
 }
 
 fn original(cell: Cell, last: Survey, next: Survey) -> Carried {
-  claim next.spot_of(last.origin_of(cell)) == result.spot() and has_passage(result.spot(), next)
+  claim next.tied_spot(last.origin_of(cell)) == result.spot() and has_passage(result.spot(), next)
   claim if last.agrees_with(cell) { cell.reading == :measured(result.level) }
 
-  kept = next.copy_of(last.origin_of(cell)) else panic("it has been brought along")
+  kept = next.tied_passage(last.origin_of(cell)) else panic("it has been brought along")
   now = as_carried(cell, last)
   Carried { ..kept, level: now.level, limit: now.limit }
 }
@@ -74,7 +74,7 @@ fn original(cell: Cell, last: Survey, next: Survey) -> Carried {
 pub spec fn is_caught_up(last: Survey, next: Survey) -> Bool {
   every cell in last.high_cells() {
     last.is_last_rechecked(cell, is_over: false) or any kept in next.carried {
-      next.spot_of(last.origin_of(cell)) == kept.spot()
+      next.tied_spot(last.origin_of(cell)) == kept.spot()
         and cell.reading is :measured(level)
         and kept.level >= level
     }
@@ -83,6 +83,6 @@ pub spec fn is_caught_up(last: Survey, next: Survey) -> Bool {
 
 spec fn gives_number(last: Survey, spot: Spot, level: Percent, next: Survey) -> Bool {
   any cell in open_cells(last) {
-    next.spot_of(last.origin_of(cell)) == spot and cell.reading == :measured(level)
+    next.tied_spot(last.origin_of(cell)) == spot and cell.reading == :measured(level)
   }
 }

@@ -18,10 +18,10 @@ pub spec fn keeps_marks(before: [Sentence], after: [Sentence]) -> Bool {
 
 // Whether `these` has more sentences in these words than `those` has.
 pub spec fn is_surplus(sentence: Sentence, these: [Sentence], those: [Sentence]) -> Bool {
-  copies(sentence, these) > copies(sentence, those)
+  occurrences(sentence, these) > occurrences(sentence, those)
 }
 
-pub spec fn copies(sentence: Sentence, passage: [Sentence]) -> Int {
+pub spec fn occurrences(sentence: Sentence, passage: [Sentence]) -> Int {
   passage.count(other => other.reads_like(sentence))
 }
 
@@ -107,13 +107,18 @@ pub spec fn read_alike(these: [Sentence], those: [Sentence]) -> Bool {
   these.size == those.size and every at, sentence in these { sentence.reads_like(those[at]) }
 }
 
-pub proof fn copies_agree(one: Sentence, other: Sentence, these: [Sentence], those: [Sentence]) {
+pub proof fn occurrences_agree(
+  one: Sentence,
+  other: Sentence,
+  these: [Sentence],
+  those: [Sentence],
+) {
   require one.reads_like(other) and read_alike(these, those)
-  claim copies(one, these) == copies(other, those)
+  claim occurrences(one, these) == occurrences(other, those)
 
   if these.size > 0 {
     last = these.size - 1
-    copies_agree(one, other, these[..last], those[..last])
+    occurrences_agree(one, other, these[..last], those[..last])
     prove these[last].reads_like(one) == those[last].reads_like(other)
   }
 }
@@ -125,14 +130,14 @@ pub proof fn adding_marks_keeps_them(before: [Sentence], revised: [Sentence], af
   prove every was in before {
     is_surplus(was, before, after) == is_surplus(was, before, revised)
   } by {
-    copies_agree(was, was, after, revised)
+    occurrences_agree(was, was, after, revised)
   }
 
   prove every at, now in after {
     is_surplus(now, after, before) == is_surplus(revised[at], revised, before)
   } by {
-    copies_agree(now, revised[at], after, revised)
-    copies_agree(now, revised[at], before, before)
+    occurrences_agree(now, revised[at], after, revised)
+    occurrences_agree(now, revised[at], before, before)
   }
 
   prove every at, now in after {

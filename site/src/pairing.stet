@@ -41,7 +41,7 @@ pub fn pair_up(
 
     if passages.has(cell.spot) { continue }
     prove if each_has_its_own(open, last, next) {
-      every _, taken in passages { next.spot_of(last.origin_of(cell)) != taken }
+      every _, taken in passages { next.tied_spot(last.origin_of(cell)) != taken }
     }
 
     prove if likeness == :same_visit and each_has_its_own(open, last, next) {
@@ -65,7 +65,7 @@ spec fn are_paired(passages: Map<Spot, Spot>, open: [Cell], last: Survey, next: 
     and every cell in open {
       if passages.get(cell.spot) is some(spot) {
         may_stand_for(spot, cell, last, next)
-          and (if next.spot_of(last.origin_of(cell)) is some(own) { own == spot })
+          and (if next.tied_spot(last.origin_of(cell)) is some(own) { own == spot })
       }
     }
 }
@@ -78,7 +78,7 @@ pub spec fn are_apart(passages: Map<Spot, Spot>, next: Survey) -> Bool {
 }
 
 fn Likeness.holds(self, kept: Carried, cell: Cell, last: Survey, next: Survey) -> Bool {
-  claim if next.spot_of(last.origin_of(cell)) is some(own) {
+  claim if next.tied_spot(last.origin_of(cell)) is some(own) {
     result == (self == :same_visit and own == kept.spot())
   } else {
     not result or resembles(kept, cell, last, next)
@@ -86,7 +86,7 @@ fn Likeness.holds(self, kept: Carried, cell: Cell, last: Survey, next: Survey) -
 
   if self != :same_visit and kept.date != cell.date { return false }
   origin = last.origin_of(cell)
-  if next.spot_of(origin) is some(own) { return self == :same_visit and own == kept.spot() }
+  if next.tied_spot(origin) is some(own) { return self == :same_visit and own == kept.spot() }
   origins = next.origins_of(kept.spot())
   if not origins.is_empty() {
     return match self {
@@ -115,7 +115,7 @@ pub fn looks_open(kept: Carried, last: Survey, next: Survey) -> Bool {
 }
 
 fn could_be(kept: Carried, cell: Cell, last: Survey, next: Survey) -> Bool {
-  claim if next.spot_of(last.origin_of(cell)) == kept.spot() { result }
+  claim if next.tied_spot(last.origin_of(cell)) == kept.spot() { result }
   claim if result { resembles(kept, cell, last, next) }
 
   probe = next.probe(kept.probe) else panic("a carried reading's probe is in the survey")
@@ -124,7 +124,7 @@ fn could_be(kept: Carried, cell: Cell, last: Survey, next: Survey) -> Bool {
 }
 
 spec fn resembles(kept: Carried, cell: Cell, last: Survey, next: Survey) -> Bool {
-  next.spot_of(last.origin_of(cell)) == kept.spot()
+  next.tied_spot(last.origin_of(cell)) == kept.spot()
     or ((cell.date == kept.date or cell.spot.is_at_visit(kept.visit))
       and may_share_probe(kept, cell, last, next))
 }
@@ -138,7 +138,8 @@ spec fn may_share_probe(kept: Carried, cell: Cell, last: Survey, next: Survey) -
 // It stands for a high reading that the last quarter hasn't closed.
 pub spec fn has_open_original(kept: Carried, last: Survey, next: Survey) -> Bool {
   any cell in last.high_cells() {
-    next.copy_of(last.origin_of(cell)) == kept and not last.is_last_rechecked(cell, is_over: false)
+    next.tied_passage(last.origin_of(cell)) == kept
+      and not last.is_last_rechecked(cell, is_over: false)
   }
 }
 
@@ -150,22 +151,22 @@ pub spec fn has_passage(spot: Spot, next: Survey) -> Bool {
   any kept in next.carried { kept.spot() == spot }
 }
 
-pub spec fn has_copy(origin: Origin, next: Survey) -> Bool {
-  next.spot_of(origin) is some(spot) and has_passage(spot, next)
+pub spec fn has_tied_passage(origin: Origin, next: Survey) -> Bool {
+  next.tied_spot(origin) is some(spot) and has_passage(spot, next)
 }
 
 pub spec fn each_has_its_own(open: [Cell], last: Survey, next: Survey) -> Bool {
   every cell in open {
-    has_copy(last.origin_of(cell), next) and every other in open {
+    has_tied_passage(last.origin_of(cell), next) and every other in open {
       other.spot == cell.spot
-        or next.spot_of(last.origin_of(other)) != next.spot_of(last.origin_of(cell))
+        or next.tied_spot(last.origin_of(other)) != next.tied_spot(last.origin_of(cell))
     }
   }
 }
 
 // The passage was the reading's already, or has its date or its visit.
 pub spec fn may_stand_for(spot: Spot, cell: Cell, last: Survey, before: Survey) -> Bool {
-  before.spot_of(last.origin_of(cell)) == spot
+  before.tied_spot(last.origin_of(cell)) == spot
     or spot.kind() == :carried(cell.date)
     or cell.spot.is_at_visit(spot.visit)
 }

@@ -97,7 +97,7 @@ fn text_before_caret(id: Str, text: Str) -> Text {
   String.slice(text, 0, field.selection_end)
 }
 
-// A textarea can't color parts of its text, so the highlights are on an invisible copy behind it.
+// A textarea can't color parts of its text, so the highlights are on an invisible twin behind it.
 view Backdrop(passage: List<Sentence>) {
   <div class="backdrop" aria-hidden="true">
     for index, sentence in passage key index {

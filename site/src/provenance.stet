@@ -70,11 +70,11 @@ fn Arrival.mark_piece(self, piece: Piece, sources: [Sentence]) -> Piece {
   :cite(Cite { ..cite, is_pasted: true })
 }
 
-// A source is no use if it was itself pasted in, or if the copy has come without its mark.
-fn vouches_for(source: Sentence, copied: Cite) -> Bool {
+// A source is no use if it was itself pasted in, or if the paste has come without its mark.
+fn vouches_for(source: Sentence, arrived: Cite) -> Bool {
   source.cites().any(cite => {
-    cite.citation == copied.citation
+    cite.citation == arrived.citation
       and not cite.is_pasted
-      and (cite == copied or copied.is_in_doubt)
+      and (cite == arrived or arrived.is_in_doubt)
   })
 }

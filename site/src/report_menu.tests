@@ -113,7 +113,7 @@ test "a copy that was edited to give two probes one name isn't opened" {
   expect tab.is_visible("That file isn’t a copy of a report.")
 }
 
-test "a reading isn't copied again when a new probe has taken its probe's name" {
+test "a reading isn't carried in again when a new probe has taken its probe's name" {
   tab = open_closed_start()
   go_to(tab, "Probes")
   enter(tab, "Name of SH-1", "SH-1 old")

@@ -42,14 +42,14 @@ pub fn revise(
   prove every was in before {
     keeping.is_surplus(was, before, after) == change.replaced.has(was)
   } by {
-    keeping.copies_agree(was, was, after, drafts)
+    keeping.occurrences_agree(was, was, after, drafts)
   }
 
   prove every at, draft in drafts {
     keeping.is_surplus(after[at], after, before) == change.written.has(draft)
   } by {
-    keeping.copies_agree(after[at], draft, after, drafts)
-    keeping.copies_agree(after[at], draft, before, before)
+    keeping.occurrences_agree(after[at], draft, after, drafts)
+    keeping.occurrences_agree(after[at], draft, before, before)
   }
 
   prove every at, draft in drafts {
@@ -148,10 +148,10 @@ pub fn surplus(these: [Sentence], those: [Sentence]) -> List<Sentence> {
     result.has(sentence) == keeping.is_surplus(sentence, these, those)
   }
 
-  these.filter(sentence => copies(sentence, these) > copies(sentence, those))
+  these.filter(sentence => occurrences(sentence, these) > occurrences(sentence, those))
 }
 
-fn copies(sentence: Sentence, passage: [Sentence]) -> Int {
+fn occurrences(sentence: Sentence, passage: [Sentence]) -> Int {
   passage.count(other => other.reads_like(sentence))
 }
 
@@ -276,7 +276,7 @@ fn quoted(draft: Sentence, put_in: [Cite], known: [Sentence]) -> List<Sentence> 
   claim every sentence in result { known.has(sentence) }
 
   wanted = phrases(draft).filter(phrase => times_cited(phrase.citation, put_in) > 0)
-  if wanted.is_empty() or copies(draft, known) > 0 { return [] }
+  if wanted.is_empty() or occurrences(draft, known) > 0 { return [] }
   known.filter(sentence => phrases(sentence).any(phrase => wanted.has(phrase)))
 }
 

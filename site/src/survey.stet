@@ -46,7 +46,7 @@ pub type Survey {
   first_names: Map<Int, Text> = Map(),
   first_dates: Map<Int, Date> = Map(),
   // The spot here of each reading that was carried from last quarter.
-  copies: Map<Origin, Spot> = Map(),
+  ties: Map<Origin, Spot> = Map(),
 }
   claim every visit in @visits { @quarter.has(visit.date) }
   // With a repeated id, one reading would show in two cells and be counted twice.
@@ -87,7 +87,7 @@ spec fn are_in_order(visits: [Visit]) -> Bool {
   }
 }
 
-pub Survey is Json
+pub Survey is Json { ties as "copies" }
 
 pub fn Survey.new(quarter: Quarter) -> Survey { Survey { quarter } }
 
@@ -256,7 +256,7 @@ pub fn Survey.remove_probe(edit self, id: Int) {
   }
 
   @carried.retain(it => it.probe != id)
-  @copies.retain((_, tied) => tied.probe != id)
+  @ties.retain((_, tied) => tied.probe != id)
   @probes.retain(probe => probe.id != id)
   @readings.retain((spot, _) => spot.probe != id)
   @rechecks.retain((spot, _) => spot.probe != id)

@@ -1,7 +1,7 @@
 // The readings that a survey has carried in from earlier quarters. Each has a passage of its own.
 part of survey
 
-// A copy of a high reading that an earlier quarter left open, with the limit that it was over.
+// A high reading that an earlier quarter left open, with the limit that it was over.
 // `visit` and `times_reused` say which visit it came from.
 pub data Carried {
   probe: Int,
@@ -51,7 +51,7 @@ pub fn Survey.take_in_probe(edit self, wanted: Probe, last: Survey) -> Int {
   claim @only_adds_to(old self)
     and identical(@carried, old @carried)
     and identical(@rechecks, old @rechecks)
-    and identical(@copies, old @copies)
+    and identical(@ties, old @ties)
   claim not (old self).has_probe(result) and any probe in @probes {
     probe.id == result and identical(@first_name(probe), last.first_name(wanted))
   }
@@ -109,7 +109,7 @@ pub fn Survey.remove_carried(edit self, spot: Spot) {
   claim @lacks_only(spot, old self)
 
   @carried.retain(it => it.spot() != spot)
-  @copies.retain((_, tied) => tied != spot)
+  @ties.retain((_, tied) => tied != spot)
 
   // The reading may be carried in again, and its rechecks mustn't then take these ones' citations.
   if edit @rechecks.get(spot) is some(entered) { entered.clear() }
@@ -117,9 +117,9 @@ pub fn Survey.remove_carried(edit self, spot: Spot) {
 
 // It has lost that carried reading and its rechecks, and nothing else has changed.
 pub spec fn Survey.lacks_only(self, spot: Spot, before: Survey) -> Bool {
-  identical(self, Survey { ..before, carried: @carried, rechecks: @rechecks, copies: @copies })
+  identical(self, Survey { ..before, carried: @carried, rechecks: @rechecks, ties: @ties })
     and @carried == before.carried.filter(one => one.spot() != spot)
-    and (every origin, tied in before.copies { tied == spot or @copies.get(origin) == tied })
+    and (every origin, tied in before.ties { tied == spot or @ties.get(origin) == tied })
     and @rechecks_of(spot).all.is_empty()
     and @rechecks_of(spot).next_id == before.rechecks_of(spot).next_id
     and every other: Spot {

@@ -25,15 +25,15 @@ pub fn Survey.origin_of(self, cell: Cell) -> Origin {
 pub fn Survey.first_name(self, probe: Probe) -> Text { @first_names.get(probe.id) else probe.name }
 
 // Records that one of last quarter's readings has its passage at this spot.
-pub fn Survey.tie(edit self, origin: Origin, spot: Spot) { @copies[origin] = spot }
+pub fn Survey.tie(edit self, origin: Origin, spot: Spot) { @ties[origin] = spot }
 
-pub fn Survey.spot_of(self, origin: Origin) -> Spot? { @copies.get(origin) }
+pub fn Survey.tied_spot(self, origin: Origin) -> Spot? { @ties.get(origin) }
 
-pub fn Survey.copy_of(self, origin: Origin) -> Carried? { @carried_at(try @spot_of(origin)) }
+pub fn Survey.tied_passage(self, origin: Origin) -> Carried? { @carried_at(try @tied_spot(origin)) }
 
 // A passage has more than one origin if two reports for last quarter have its reading.
 pub fn Survey.origins_of(self, spot: Spot) -> List<Origin> {
-  @copies.filter((_, tied) => tied == spot).keys()
+  @ties.filter((_, tied) => tied == spot).keys()
 }
 
 pub fn Survey.older_heir_of(self, last_id: Int) -> Probe? {
