@@ -2,6 +2,7 @@
 // started and changed already.
 import ./cells { Cell }
 import ./landfill { Probe, name_key }
+import ./older_saves
 import ./pairing {
   are_apart, each_has_its_own, has_tied_passage, has_passage, is_open, may_stand_for, open_cells,
   pair_up,
@@ -104,9 +105,9 @@ fn give_passages(open: [Cell], last: Survey, edit next: Survey) -> Map<Spot, Spo
   claim if each_has_its_own(open, last, old next) { next.carried == old next.carried }
 
   var passages = Map<Spot, Spot>()
-  pair_up(:same_day, open, last, next, edit passages)
-  pair_up(:same_visit, open, last, next, edit passages)
-  pair_up(:same_first_name, open, last, next, edit passages)
+  pair_up(:same_probe_and_day, open, last, next, edit passages)
+  pair_up(:already_tied, open, last, next, edit passages)
+  pair_up(:same_name_and_day, open, last, next, edit passages)
   for cell in open {
     invariant are_apart(passages, next)
     invariant every other in open {
@@ -144,7 +145,8 @@ fn probe_for(cell: Cell, taken: [Spot], last: Survey, edit next: Survey) -> Int 
     and any probe in next.probes { probe.id == result and is_heir(probe, was, last, next) }
 
   wanted = last.probe(cell.spot.probe) else panic("a reading's probe is in its survey")
-  if heir_of(wanted, last, next) is some(heir)
+  found = heir_of(wanted, last, next) else older_saves.renamed_heir_of(wanted, last, next)
+  if found is some(heir)
       and not taken.any(spot => spot.probe == heir.id and spot.kind() == :carried(cell.date)) {
     return heir.id
   }
@@ -160,9 +162,6 @@ fn heir_of(wanted: Probe, last: Survey, next: Survey) -> Probe? {
   names = [name_key(wanted.name), name_key(last.first_name(wanted))]
   renamed = next.probes.filter(probe => last.probe_named(probe.name) is none)
   renamed.first_where(probe => names.has(name_key(next.first_name(probe))))
-    else renamed.first_where(
-      probe => next.older_heir_of(wanted.id) == probe and has_same_ids(last, next)
-    )
 }
 
 spec fn is_heir(probe: Probe, was: Probe, last: Survey, next: Survey) -> Bool {
@@ -170,12 +169,6 @@ spec fn is_heir(probe: Probe, was: Probe, last: Survey, next: Survey) -> Bool {
     or name_key(next.first_name(probe)) == name_key(was.name)
     or name_key(next.first_name(probe)) == name_key(last.first_name(was))
     or next.older_heir_of(was.id) == probe
-}
-
-// An older save doesn't say which report it took its probes from, and another may have other ids.
-fn has_same_ids(last: Survey, next: Survey) -> Bool {
-  2 * last.probes.count(probe => next.older_heir_of(probe.id)?.name == probe.name)
-    >= last.probes.size
 }
 
 // The probe's passage for the reading's date, which is made if there's none.
@@ -255,7 +248,6 @@ pub fn as_carried(cell: Cell, last: Survey) -> Carried {
   last.carried_at(cell.spot) else Carried {
     probe: cell.spot.probe,
     visit: cell.spot.visit,
-    times_reused: last.times_reused(cell.spot.visit),
     date: cell.date,
     level: cell.reading.level() else panic("a high reading has a number"),
     limit: cell.limit,

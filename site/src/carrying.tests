@@ -127,6 +127,23 @@ test "and so is a probe that it had renamed" {
   expect standings(next)[0] == "Old, Oct 5, 2026: unchecked"
 }
 
+test "but only while half of last quarter's probes have the names that its ids give them" {
+  var last = last_quarter(), next = json.decode<Survey>(older_survey.replace("GP-2", "GP-7"))
+  last.record(spot(2, 1), :measured(7))
+  (added, probe) = each((1, "Old"), (2, "GP-2"))
+  for number in 0..added { _ = last.add_probe("New {number}") }
+  bring_along(last, edit next)
+  expect standings(next)[0] == "{probe}, Oct 5, 2026: unchecked"
+}
+
+test "an older save's passage isn't given to a later visit that has its visit's id" {
+  var last = last_quarter(), next = json.decode<Survey>(older_survey)
+  last.remove_visit(2)
+  last.record(spot(3, last.add_visit(day(11, 2))), :measured(6))
+  bring_along(last, edit next)
+  expect standings(next) == ["B-1, Nov 2, 2026: unchecked", "Old, Nov 9, 2026: unchecked", both[1]]
+}
+
 test "a reading keeps its own passage when its visit takes the date of another's" {
   var last = last_quarter()
   last.record(spot(2, 1), :measured(7))

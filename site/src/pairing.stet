@@ -1,6 +1,8 @@
-// Which of the next quarter's passages stands for which of the last one's open readings.
+// Which of the next quarter's passages stands for which of the last one's open readings. A
+// passage is tied to its reading's Origin when it's made, so usually that tie is the answer.
 import ./cells { Cell }
 import ./landfill { name_key }
+import ./older_saves
 import ./spots { Spot }
 import ./survey { Carried, Origin, Survey }
 
@@ -12,9 +14,38 @@ pub fn open_cells(last: Survey) -> List<Cell> {
 }
 
 // The ways in which a passage can be a reading's own, in the order that they're tried. None goes by
-// its probe's present name, which may have been passed on. A passage keeps its date when its visit
-// is redated, so it's given up if the probe has a new reading for that date.
-pub type Likeness = same_day | same_visit | same_first_name
+// its probe's present name, which may have been passed on.
+pub type Likeness =
+  // The reading isn't tied yet, and the passage has its date and came from its probe. This outranks
+  // a tie, since a passage keeps its date when its own reading's visit is redated.
+  | same_probe_and_day
+  | already_tied
+  // As the first, but going by the probe's first name, since a second report for last quarter may
+  // have given it another id.
+  | same_name_and_day
+
+fn Likeness.holds(self, kept: Carried, cell: Cell, last: Survey, next: Survey) -> Bool {
+  if self == :already_tied { return next.tied_spot(last.origin_of(cell)) == kept.spot() }
+  if kept.date != cell.date { return false }
+  origin = last.origin_of(cell)
+  if next.tied_spot(origin) is not none { return false }
+  next.origins_of(kept.spot()).any(it => if self == :same_probe_and_day {
+    it.has_probe_of(origin)
+  } else {
+    it.has_name_of(origin)
+  })
+}
+
+// A passage from an older save has no tie, and so has a rule of its own.
+fn is_like(likeness: Likeness, kept: Carried, cell: Cell, last: Survey, next: Survey) -> Bool {
+  claim if next.tied_spot(last.origin_of(cell)) is some(own) {
+    result == (likeness == :already_tied and own == kept.spot())
+  } else {
+    not result or resembles(kept, cell, last, next)
+  }
+
+  likeness.holds(kept, cell, last, next) or older_saves.is_like(likeness, kept, cell, last, next)
+}
 
 // Gives each reading that lacks one a passage that's like it. One can't stand for two readings, or
 // one of them would be dropped.
@@ -29,13 +60,13 @@ pub fn pair_up(
   proved require are_paired(passages, open, last, next)
   claim are_paired(passages, open, last, next)
   claim every reading, _ in old passages { passages.has(reading) }
-  claim if likeness == :same_visit and each_has_its_own(open, last, next) {
+  claim if likeness == :already_tied and each_has_its_own(open, last, next) {
     every cell in open { passages.has(cell.spot) }
   }
 
   for at, cell in open {
     invariant are_paired(passages, open, last, next)
-    invariant if likeness == :same_visit and each_has_its_own(open, last, next) {
+    invariant if likeness == :already_tied and each_has_its_own(open, last, next) {
       every done in open[..at] { passages.has(done.spot) }
     }
 
@@ -44,14 +75,14 @@ pub fn pair_up(
       every _, taken in passages { next.tied_spot(last.origin_of(cell)) != taken }
     }
 
-    prove if likeness == :same_visit and each_has_its_own(open, last, next) {
+    prove if likeness == :already_tied and each_has_its_own(open, last, next) {
       any kept in next.carried {
-        likeness.holds(kept, cell, last, next) and not passages.values().has(kept.spot())
+        is_like(likeness, kept, cell, last, next) and not passages.values().has(kept.spot())
       }
     }
 
     own = next.carried.first_where(
-      kept => likeness.holds(kept, cell, last, next) and not passages.values().has(kept.spot())
+      kept => is_like(likeness, kept, cell, last, next) and not passages.values().has(kept.spot())
     ) else continue
     passages[cell.spot] = own.spot()
   }
@@ -77,32 +108,6 @@ pub spec fn are_apart(passages: Map<Spot, Spot>, next: Survey) -> Bool {
   }
 }
 
-fn Likeness.holds(self, kept: Carried, cell: Cell, last: Survey, next: Survey) -> Bool {
-  claim if next.tied_spot(last.origin_of(cell)) is some(own) {
-    result == (self == :same_visit and own == kept.spot())
-  } else {
-    not result or resembles(kept, cell, last, next)
-  }
-
-  if self != :same_visit and kept.date != cell.date { return false }
-  origin = last.origin_of(cell)
-  if next.tied_spot(origin) is some(own) { return self == :same_visit and own == kept.spot() }
-  origins = next.origins_of(kept.spot())
-  if not origins.is_empty() {
-    return match self {
-      :same_day => origins.any(it => it.has_probe_of(origin))
-      :same_visit => false
-      :same_first_name => origins.any(it => it.has_name_of(origin))
-    }
-  }
-
-  // An older save has no origins, and so only ids to go by.
-  is_same_visit = last.quarter.has(kept.date)
-    and cell.spot.is_at_visit(kept.visit)
-    and last.times_reused(kept.visit) == kept.times_reused
-  next.older_heir_of(cell.spot.probe)?.id == kept.probe and (self == :same_day or is_same_visit)
-}
-
 // Whether one of the next quarter's carried readings stands for one that's high and isn't closed in
 // the last. Its probe may have been renamed in either, or removed from the last and added again.
 pub fn looks_open(kept: Carried, last: Survey, next: Survey) -> Bool {
@@ -119,7 +124,7 @@ fn could_be(kept: Carried, cell: Cell, last: Survey, next: Survey) -> Bool {
   claim if result { resembles(kept, cell, last, next) }
 
   probe = next.probe(kept.probe) else panic("a carried reading's probe is in the survey")
-  Likeness.all.any(likeness => likeness.holds(kept, cell, last, next))
+  Likeness.all.any(likeness => is_like(likeness, kept, cell, last, next))
     or (cell.date == kept.date and name_key(cell.probe) == name_key(probe.name))
 }
 

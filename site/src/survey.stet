@@ -39,7 +39,8 @@ pub type Survey {
   readings: Map<Spot, Reading> = Map(),
   rechecks: Map<Spot, Rechecks> = Map(),
   next_probe_id: Int = 1,
-  // Only in older saves: the id here of each probe that came from last quarter, by its id there.
+  // Only older_saves.stet reads these two: the id here of each probe that came from last quarter,
+  // by its id there, and the id of each visit that has been removed.
   inherited_probes: Map<Int, Int> = Map(),
   removed_visits: List<Int> = [],
   // What each renamed probe and each redated visit had at first, by its id.

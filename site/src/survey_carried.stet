@@ -2,11 +2,11 @@
 part of survey
 
 // A high reading that an earlier quarter left open, with the limit that it was over.
-// `visit` and `times_reused` say which visit it came from.
+// `visit` is the id that its visit had there.
 pub data Carried {
   probe: Int,
   visit: Int,
-  times_reused: Int = 0,
+  times_reused: Int = 0,  // Only older_saves.stet reads this.
   date: Date,
   level: Percent,
   limit: Percent,

@@ -36,6 +36,7 @@ pub fn Survey.origins_of(self, spot: Spot) -> List<Origin> {
   @ties.filter((_, tied) => tied == spot).keys()
 }
 
+// The probe that came from last quarter's with that id. Only an older save has recorded this.
 pub fn Survey.older_heir_of(self, last_id: Int) -> Probe? {
   @probe(try @inherited_probes.get(last_id))
 }
