@@ -73,6 +73,12 @@ pub fn bring_along(last: Survey, edit next: Survey) {
     next.tied_spot(last.origin_of(cell)) is some(spot) and may_stand_for(spot, cell, last, old next)
   }
 
+  // A new passage is on the heir of its reading's probe, and not on just any probe.
+  claim every cell in open_cells(last) {
+    next.tied_spot(last.origin_of(cell)) is some(spot)
+      and (has_passage(spot, old next) or is_on_heir(spot.probe, cell, last, next))
+  }
+
   open = open_cells(last)
   passages = give_passages(open, last, edit next)
   spec given = next
@@ -100,6 +106,11 @@ fn give_passages(open: [Cell], last: Survey, edit next: Survey) -> Map<Spot, Spo
     result.get(cell.spot) is some(spot) and may_stand_for(spot, cell, last, old next)
   }
 
+  claim every cell in open {
+    result.get(cell.spot) is some(spot)
+      and (has_passage(spot, old next) or is_on_heir(spot.probe, cell, last, next))
+  }
+
   claim are_apart(result, next) and only_gains_passages(last, old next, next)
   claim every origin: Origin { next.tied_spot(origin) == (old next).tied_spot(origin) }
   claim if each_has_its_own(open, last, old next) { next.carried == old next.carried }
@@ -112,6 +123,12 @@ fn give_passages(open: [Cell], last: Survey, edit next: Survey) -> Map<Spot, Spo
     invariant are_apart(passages, next)
     invariant every other in open {
       if passages.get(other.spot) is some(spot) { may_stand_for(spot, other, last, old next) }
+    }
+
+    invariant every other in open {
+      if passages.get(other.spot) is some(spot) {
+        has_passage(spot, old next) or is_on_heir(spot.probe, other, last, next)
+      }
     }
 
     invariant if each_has_its_own(open, last, old next) {
@@ -135,14 +152,14 @@ fn give_passages(open: [Cell], last: Survey, edit next: Survey) -> Map<Spot, Spo
 // heir's passage for that date is `taken` by another reading.
 fn probe_for(cell: Cell, taken: [Spot], last: Survey, edit next: Survey) -> Int {
   claim next.has_probe(result) and next.only_adds_to(old next) and next.carried == old next.carried
+  claim keeps_heirs(old next, next)
   claim every spot: Spot { next.rechecks_of(spot) == (old next).rechecks_of(spot) }
   claim every origin: Origin { next.tied_spot(origin) == (old next).tied_spot(origin) }
   claim every spot in taken {
     if has_passage(spot, next) { spot.probe != result or spot.kind() != :carried(cell.date) }
   }
 
-  claim last.probe(cell.spot.probe) is some(was)
-    and any probe in next.probes { probe.id == result and is_heir(probe, was, last, next) }
+  claim is_on_heir(result, cell, last, next)
 
   wanted = last.probe(cell.spot.probe) else panic("a reading's probe is in its survey")
   found = heir_of(wanted, last, next) else older_saves.renamed_heir_of(wanted, last, next)
@@ -164,6 +181,11 @@ fn heir_of(wanted: Probe, last: Survey, next: Survey) -> Probe? {
   renamed.first_where(probe => names.has(name_key(next.first_name(probe))))
 }
 
+spec fn is_on_heir(id: Int, cell: Cell, last: Survey, next: Survey) -> Bool {
+  last.probe(cell.spot.probe) is some(was)
+    and any probe in next.probes { probe.id == id and is_heir(probe, was, last, next) }
+}
+
 spec fn is_heir(probe: Probe, was: Probe, last: Survey, next: Survey) -> Bool {
   name_key(probe.name) == name_key(was.name)
     or name_key(next.first_name(probe)) == name_key(was.name)
@@ -175,6 +197,7 @@ spec fn is_heir(probe: Probe, was: Probe, last: Survey, next: Survey) -> Bool {
 fn bring_one(cell: Cell, probe: Int, last: Survey, edit next: Survey) -> Spot {
   proved require last.quarter.next() == next.quarter and next.has_probe(probe)
   proved require is_open(cell, last) and last.agrees_with(cell)
+  proved require is_on_heir(probe, cell, last, next)
   claim has_passage(result, next) and result.probe == probe and result.kind() == :carried(cell.date)
   claim only_gains_passages(last, old next, next) and next.probes == old next.probes
   claim every origin: Origin { next.tied_spot(origin) == (old next).tied_spot(origin) }
@@ -198,12 +221,15 @@ pub spec fn drops_nothing(last: Survey, next: Survey) -> Bool {
 
 // It gains nothing but passages for open readings, with their rechecks, and the probes they need.
 spec fn only_gains_passages(last: Survey, before: Survey, next: Survey) -> Bool {
-  next.only_adds_to(before) and keeps_spent_ids(before, next) and every kept in next.carried {
-    before.carried.has(kept) or any cell in last.high_cells() {
-      not last.is_last_rechecked(cell, is_over: false)
-        and is_new_passage(kept, cell, last, before, next)
+  next.only_adds_to(before)
+    and keeps_heirs(before, next)
+    and keeps_spent_ids(before, next)
+    and every kept in next.carried {
+      before.carried.has(kept) or any cell in last.high_cells() {
+        not last.is_last_rechecked(cell, is_over: false)
+          and is_new_passage(kept, cell, last, before, next)
+      }
     }
-  }
 }
 
 proof fn gains_add_up(last: Survey, first: Survey, middle: Survey, next: Survey) {
@@ -220,6 +246,14 @@ proof fn gains_add_up(last: Survey, first: Survey, middle: Survey, next: Survey)
   }
 }
 
+// A probe that was another's heir still is.
+spec fn keeps_heirs(before: Survey, next: Survey) -> Bool {
+  (every probe in before.probes { identical(next.first_name(probe), before.first_name(probe)) })
+    and every id: Int {
+      if before.older_heir_of(id) is some(heir) { next.older_heir_of(id) == heir }
+    }
+}
+
 // What a removed passage left behind is untouched until its reading is carried in again.
 spec fn keeps_spent_ids(before: Survey, next: Survey) -> Bool {
   every spot: Spot {
@@ -234,7 +268,8 @@ spec fn is_new_passage(
   before: Survey,
   next: Survey,
 ) -> Bool {
-  kept.date == cell.date
+  is_on_heir(kept.probe, cell, last, next)
+    and kept.date == cell.date
     and cell.reading == :measured(kept.level)
     and next.rechecks_of(kept.spot())
       == last.rechecks_of(cell.spot).numbered_after(before.rechecks_of(kept.spot()))
