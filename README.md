@@ -145,16 +145,16 @@ A sentence is marked when what one of its citations prints or leans on changes. 
 
 The proofs are about the values that the page draws from. They don't cover what's drawn or rule out a panic, and they ignore a recheck that doesn't count. These things are proved:
 
-- **Draft.** The function that decides it follows its rule, and looks at just the report's passages. A Final report has answered each high or carried reading, for its present number, limit and date.
+- **Draft.** The function that decides it follows its rule, and looks at just the four sections, each probe's note and each action. A Final report has answered each high or carried reading, for its present number, limit and date.
 - **Passages.** Each high or carried reading has one, with its own action and rechecks, and no other reading has any. Given today's date, the check on rechecks takes away each later date, and no other.
 - **Figures.** Each comes from just the readings and rechecks that the rules give it, with none unread taken as zero, and a citation prints it digit for digit. The tables' highest and average come from the same function. Nothing in the quarter that's in a table or a passage, or can be cited, is above its highest. No change repeats a probe's name or a visit's date.
 - **Charts.** Points, limits and bars are to scale, and an unread probe gets no point. The highest point has its number, the spaces for two numbers never overlap, and one that's due is left out only if it has no room.
 - **Pasted readings.** No line is passed over, and a paste with any problem changes nothing. One with none puts each reading and recheck where it belongs, and changes none that it doesn't list for the preview, nor any limit or existing probe.
-- **Marks.** The table under Citations holds, and a sentence with no mark has each figure and reading as it was last read. Rereading clears just one sentence. Only **Still true** rereads, and only **It still applies** confirms an answer again.
+- **Marks.** The table under Citations holds, and a sentence with no mark has each figure and reading as it was last read. Rereading touches one sentence, and clears it unless it cites something that's gone. Only **Still true** rereads, and only **It still applies** confirms an answer again.
 - **One edit of prose.** A sentence that's kept, reworded, split or joined stays marked while it cites what changed, and remembers a citation that's taken out. A carried one stays marked while it has its old text, or one whole side of a doubtful stop. Given what a paste brought to a sentence, it's marked if that has a citation and words and isn't found in the report.
 - **The next quarter.** It has the probes, the limits and the prose, all marked, and no readings or actions. Each open reading has a passage on its own probe, with its number, date and rechecks.
 - **Catching up.** Each open reading gets a passage, with the highest number that's open for it, and no report loses what was entered. No two readings of one report share a passage, and none is added if each has its own. A new one goes on a probe that shares a present or first name with its reading's, or that an older save recorded for it.
-- **Removing.** Remove and Delete act only after a yes, and take no other passage's words and no other report. Removing a carried passage takes just what the rules say. No edit takes one that Remove must refuse, and no other is refused unless an open reading looks like its own.
+- **Removing.** A carried passage, a probe, a visit or a report goes only after a yes, and takes no unrelated prose and no other report. Removing a carried passage takes just what the rules say. No edit takes one that Remove must refuse, and no other is refused unless an open reading looks like its own.
 
 These things are only tested:
 
