@@ -6,6 +6,7 @@ import ./landfill { Probe }
 import ./pairing { Likeness }
 import ./survey { Carried, Survey }
 
+// The reading is one that isn't tied to any passage yet.
 pub fn is_like(likeness: Likeness, kept: Carried, cell: Cell, last: Survey, next: Survey) -> Bool {
   is_alike = match likeness {
     :same_probe_and_day => kept.date == cell.date
@@ -15,7 +16,6 @@ pub fn is_like(likeness: Likeness, kept: Carried, cell: Cell, last: Survey, next
 
   is_alike
     and next.older_heir_of(cell.spot.probe)?.id == kept.probe
-    and next.tied_spot(last.origin_of(cell)) is none
     and next.origins_of(kept.spot()).is_empty()
 }
 

@@ -24,11 +24,18 @@ pub type Likeness =
   // have given it another id.
   | same_name_and_day
 
-fn Likeness.holds(self, kept: Carried, cell: Cell, last: Survey, next: Survey) -> Bool {
-  if self == :already_tied { return next.tied_spot(last.origin_of(cell)) == kept.spot() }
-  if kept.date != cell.date { return false }
+// `tied` is the spot that the reading is tied to. It's looked up once, and not for each passage.
+fn Likeness.holds(
+  self,
+  kept: Carried,
+  cell: Cell,
+  tied: Spot?,
+  last: Survey,
+  next: Survey,
+) -> Bool {
+  if self == :already_tied { return tied == kept.spot() }
+  if tied is not none or kept.date != cell.date { return false }
   origin = last.origin_of(cell)
-  if next.tied_spot(origin) is not none { return false }
   next.origins_of(kept.spot()).any(it => if self == :same_probe_and_day {
     it.has_probe_of(origin)
   } else {
@@ -37,14 +44,23 @@ fn Likeness.holds(self, kept: Carried, cell: Cell, last: Survey, next: Survey) -
 }
 
 // A passage from an older save has no tie, and so has a rule of its own.
-fn is_like(likeness: Likeness, kept: Carried, cell: Cell, last: Survey, next: Survey) -> Bool {
-  claim if next.tied_spot(last.origin_of(cell)) is some(own) {
+fn is_like(
+  likeness: Likeness,
+  kept: Carried,
+  cell: Cell,
+  tied: Spot?,
+  last: Survey,
+  next: Survey,
+) -> Bool {
+  proved require tied == next.tied_spot(last.origin_of(cell))
+  claim if tied is some(own) {
     result == (likeness == :already_tied and own == kept.spot())
   } else {
     not result or resembles(kept, cell, last, next)
   }
 
-  likeness.holds(kept, cell, last, next) or older_saves.is_like(likeness, kept, cell, last, next)
+  likeness.holds(kept, cell, tied, last, next)
+    or (tied is none and older_saves.is_like(likeness, kept, cell, last, next))
 }
 
 // Gives each reading that lacks one a passage that's like it. One can't stand for two readings, or
@@ -71,18 +87,20 @@ pub fn pair_up(
     }
 
     if passages.has(cell.spot) { continue }
+    tied = next.tied_spot(last.origin_of(cell))
     prove if each_has_its_own(open, last, next) {
-      every _, taken in passages { next.tied_spot(last.origin_of(cell)) != taken }
+      every _, taken in passages { tied != taken }
     }
 
     prove if likeness == :already_tied and each_has_its_own(open, last, next) {
       any kept in next.carried {
-        is_like(likeness, kept, cell, last, next) and not passages.values().has(kept.spot())
+        is_like(likeness, kept, cell, tied, last, next) and not passages.values().has(kept.spot())
       }
     }
 
     own = next.carried.first_where(
-      kept => is_like(likeness, kept, cell, last, next) and not passages.values().has(kept.spot())
+      kept => is_like(likeness, kept, cell, tied, last, next)
+        and not passages.values().has(kept.spot())
     ) else continue
     passages[cell.spot] = own.spot()
   }
@@ -124,7 +142,8 @@ fn could_be(kept: Carried, cell: Cell, last: Survey, next: Survey) -> Bool {
   claim if result { resembles(kept, cell, last, next) }
 
   probe = next.probe(kept.probe) else panic("a carried reading's probe is in the survey")
-  Likeness.all.any(likeness => is_like(likeness, kept, cell, last, next))
+  tied = next.tied_spot(last.origin_of(cell))
+  Likeness.all.any(likeness => is_like(likeness, kept, cell, tied, last, next))
     or (cell.date == kept.date and name_key(cell.probe) == name_key(probe.name))
 }
 
